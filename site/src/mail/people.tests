@@ -1,0 +1,23 @@
+const ann = Person { name: "Ann Lee", address: "ann.lee@a.example" }
+
+expect parse_person(`"Ann Lee" <Ann.Lee@A.example>`) == ann
+expect parse_person("Ann Lee [mailto:ann.lee@a.example]") == ann
+expect parse_person("Ann Lee <ann.lee@a.example<mailto:ann.lee@a.example>>") == ann
+expect parse_person("").short() == "Unknown sender"
+
+fn names_in(text: Str) -> List<Text> { parse_people(text).map(person => person.short()) }
+
+expect names_in(`"Lee, Ann" <a@a.example>, bo@b.example, Cy Ray`)
+  == ["Lee, Ann", "bo@b.example", "Cy Ray"]
+
+expect names_in("Lee, Ann; Ray, Cy;") == ["Lee, Ann", "Ray, Cy"]
+expect names_in("Lee, Ann") == ["Lee, Ann"]
+expect names_in(" ").is_empty()
+
+test "a person is recognized however they are spelled" {
+  expect ann.is_same(parse_person(each("LEE, Ann", "ann.lee@a.example", "A. <ann.lee@a.example>")))
+  expect parse_person("Ann Lee").is_same(parse_person("ann.lee@a.example"))
+}
+
+expect not ann.is_same(parse_person("Ann Lee <ann@home.example>"))
+expect not Person {}.is_same(Person {})
