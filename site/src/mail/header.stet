@@ -1,0 +1,140 @@
+// The lines that say who wrote a message, whether they top an email or introduce a quotation.
+import unicode
+
+import ./dates { Sent, parse_sent }
+import ./people { Person, parse_people, parse_person }
+
+pub data Header {
+  sender: Person = Person {},
+  to: List<Person> = [],
+  cc: List<Person> = [],
+  bcc: List<Person> = [],
+  sent: Sent? = none,
+  sent_as_written: Text = "",
+  subject: Text = "",
+  attachments: List<Text> = [],
+  message_id: Text = "",
+  in_reply_to: Text = "",
+  bates: Text = "",
+}
+
+// Only these count as fields, so that an opening line such as "Note: don't ship" stays in the text.
+pub const field_names: List<Text> = [
+  "Bates", "From", "Sent", "Date", "To", "Cc", "Bcc", "Reply-To", "Subject", "Attachments",
+  "Importance", "Sensitivity", "Custodian", "Message-ID", "In-Reply-To", "References",
+]
+
+const forward_prefixes: List<Text> = ["fw", "fwd"]
+const reply_prefixes: List<Text> = ["re"]
+
+pub fn Header.recipients(self) -> List<Person> { @to + @cc + @bcc }
+
+pub fn Header.people(self) -> List<Person> {
+  if @sender.is_known() { [@sender] + @recipients() } else { @recipients() }
+}
+
+pub fn Header.when(self) -> Text {
+  @sent?.full() else if @sent_as_written.is_empty() { "date unknown" } else { @sent_as_written }
+}
+
+// A key that sorts by time, with undated messages last.
+pub fn Header.order(self) -> Int { @sent?.minute() else Int.max_value() }
+
+pub fn Header.is_forward(self) -> Bool { forward_prefixes.has(prefix_of(@subject)) }
+
+pub fn Header.is_reply(self) -> Bool { reply_prefixes.has(prefix_of(@subject)) }
+
+// The subject, without any "Re:" or "Fwd:".
+pub fn Header.topic(self) -> Text {
+  var rest = @subject[..]
+  while forward_prefixes.has(prefix_of(rest)) or reply_prefixes.has(prefix_of(rest)) {
+    rest = rest.cut(':').1 else ""
+  }
+
+  rest.trim()
+}
+
+fn prefix_of(subject: Str) -> Text {
+  if subject.cut(':') is (prefix, some(_)) { prefix.trim().lower_ascii() } else { "" }
+}
+
+// Reads a block of fields at the start of `lines`, and says how many lines it takes.
+pub fn read_fields(lines: [Text]) -> (Header, Int)? {
+  var fields = Map<Text, Text>(), last = "", used = 0
+  for line in lines {
+    if parse_field(line) is some((name, value)) {
+      if fields.has(name) { break }
+      fields[name] = value
+      last = name
+    } else if edit fields.get(last) is some(value) and continues(last, value, line) {
+      value.add(" {line.trim()}")
+    } else {
+      break
+    }
+
+    used += 1
+  }
+
+  // "From: Seattle" and "To: Boston" alone are more likely a journey than a message.
+  if not fields.has("from") or not ["sent", "date", "subject"].any(name => fields.has(name)) {
+    return none
+  }
+
+  (header_of(fields), used)
+}
+
+// Gmail turns Outlook's bold names into "*From:*".
+fn parse_field(line: Str) -> (Text, Text)? {
+  (before, some(value)) = line.cut(':') else return none
+  name = before.trim().trim_prefix("*")
+  if not field_names.any(known => known.bytes.equals_no_case_ascii(name)) { return none }
+  (name.lower_ascii(), unicode.trim(value.trim_prefix("*")))
+}
+
+// A long list of people is often wrapped with no indent.
+fn continues(name: Str, value: Str, line: Str) -> Bool {
+  if line.is_blank() or name == "subject" { return false }
+  is_unfinished = [",", ";", "<"].any(end => value.ends_with(end)) or line.starts_with("<")
+  line.starts_with(" ") or line.starts_with("\t") or (name is "to" | "cc" | "bcc" and is_unfinished)
+}
+
+fn header_of(fields: Map<Text, Text>) -> Header {
+  sent_as_written = fields.get("sent") else fields.get("date") else ""
+  attachments = (fields.get("attachments") else "").split_text(";").map(name => "{name.trim()}")
+  Header {
+    sender: parse_person(fields.get("from") else ""),
+    to: parse_people(fields.get("to") else ""),
+    cc: parse_people(fields.get("cc") else ""),
+    bcc: parse_people(fields.get("bcc") else ""),
+    sent: parse_sent(sent_as_written),
+    sent_as_written,
+    subject: fields.get("subject") else "",
+    attachments: attachments.filter(name => not name.is_empty()),
+    message_id: fields.get("message-id") else "",
+    in_reply_to: fields.get("in-reply-to") else "",
+    bates: fields.get("bates") else "",
+  }
+}
+
+// Reads "On Mar 4, 2025 at 2:05 PM, Ann Lee <ann@example.com> wrote:", or just "Ann Lee wrote:".
+pub fn parse_attribution(line: Str) -> Header? {
+  words = unicode.words(try line.trim().strip_suffix("wrote:")).map(word => "{word}")
+  if words.first() != "On" { return Header { sender: parse_person(words.join(" ")) } }
+
+  var end = 1 + try words.find_last_where(word => word[0].is_digit() and not word.has('@'))
+  while words.get(end) is some(word) and follows_a_time(word) { end += 1 }
+  sent_as_written = words[1..end].join(" ").trim_suffix(",")
+  Header {
+    sender: parse_person(words[end..].join(" ")),
+    sent: parse_sent(sent_as_written),
+    sent_as_written,
+  }
+}
+
+const time_suffixes: List<Text> = [
+  "am", "pm", "a.m.", "p.m.", "utc", "gmt", "est", "edt", "cst", "cdt", "mst", "mdt", "pst", "pdt",
+]
+
+fn follows_a_time(word: Str) -> Bool {
+  word[0] is '+' | '-' or time_suffixes.has(word.trim_suffix(",").lower_ascii())
+}
