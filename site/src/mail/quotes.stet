@@ -1,0 +1,123 @@
+// Splits an email's body into its own text and the messages that it quotes.
+import unicode
+
+import ./email { Passage, wording_of }
+import ./header { Header, parse_attribution, read_fields }
+import ./people { Person }
+
+// A body's lines without their ">" marks, and how many marks each had.
+data Lines { texts: List<Text>, depths: List<Int> }
+
+// The lines that introduce a quotation, whose own lines have `depth` marks and begin at `end`.
+data Opening { header: Header, depth: Int, end: Int, is_forwarded: Bool = false }
+
+// `open` has the passage that a line goes to, by the number of its marks.
+type Splitter { passages: List<Passage> = [], open: Map<Int, Size> = Map() }
+
+pub fn split(header: Header, body: [Text]) -> List<Passage> {
+  lines = unquote(body)
+  var splitter = Splitter {}, at = 0
+  splitter.begin(header, 0)
+  while at < body.size {
+    if lines.opening_at(at) is some(opening) {
+      splitter.begin(opening.header, opening.depth, is_forwarded: opening.is_forwarded)
+      at = opening.end
+    } else {
+      splitter.add(lines.texts[at], lines.depths[at])
+      at += 1
+    }
+  }
+
+  splitter.passages.map(it => Passage { ..it, text: it.text.trim(), wording: wording_of(it.text) })
+}
+
+fn Splitter.begin(edit self, header: Header, depth: Int, is_forwarded: Bool = false) {
+  @open.retain((other, _) => other <= depth)
+  quoted_by = @open.keys().max().map(nearest => @open[nearest])
+  @open[depth] = @passages.size
+  @passages.push(Passage { header, text: "", wording: "", quoted_by, is_forwarded })
+}
+
+fn Splitter.add(edit self, line: Str, depth: Int) {
+  if not @open.has(depth) {
+    if line.is_blank() { return }
+    @begin(Header {}, depth)
+  }
+
+  @passages[@open[depth]].text.add("{line.trim_end()}\n")
+}
+
+fn unquote(body: [Text]) -> Lines {
+  var lines = Lines { texts: [], depths: [] }
+  for line in body {
+    var rest = line[..], depth = 0
+    while strip_mark(rest) is some(inner) {
+      rest = inner
+      depth += 1
+    }
+
+    lines.texts.push(rest)
+    lines.depths.push(depth)
+  }
+
+  lines
+}
+
+// The sign in ">5 ppm" is no mark.
+fn strip_mark(line: Str) -> Str? {
+  rest = try line.strip_prefix(">")
+  if rest.get(0) is some('0'..='9' | '=' | '$') { none } else { rest.trim_prefix(" ") }
+}
+
+fn Lines.opening_at(self, at: Int) -> Opening? {
+  @ruled_fields_at(at) else @fields_at(at) else try @attribution_at(at)
+}
+
+fn Lines.next_filled(self, from: Int) -> Int? {
+  from + try @texts[from..].find_where(text => not text.is_blank())
+}
+
+fn Lines.fields_at(self, at: Int) -> Opening? {
+  (header, used) = try read_fields(@texts[at..])
+  Opening { header, depth: @depths[at], end: at + used }
+}
+
+fn Lines.ruled_fields_at(self, at: Int) -> Opening? {
+  if not is_quotation_rule(@texts[at]) { return none }
+  opening = try @fields_at(try @next_filled(at + 1))
+  Opening { ..opening, is_forwarded: @texts[at].lower_ascii().contains("forwarded") }
+}
+
+// Whether this is a line such as "-----Original Message-----".
+pub fn is_quotation_rule(line: Str) -> Bool {
+  words = line.trim_chars(ascii_set("-_: \t")).lower_ascii()
+  not line.is_blank()
+    and words is "" | "original message" | "forwarded message" | "begin forwarded message"
+}
+
+fn Lines.attribution_at(self, at: Int) -> Opening? {
+  (header, end) = try @read_attribution(at)
+  if not could_be_someone(header.sender) { return none }
+  next_depth = @depths[@next_filled(end) else at]
+  if next_depth > @depths[at] { return Opening { header, depth: @depths[at] + 1, end } }
+
+  // With no marks to go by, only a time of day tells an attribution from a sentence.
+  if header.sent?.clock is none { return none }
+  Opening { header, depth: @depths[at], end }
+}
+
+// A long address pushes the end of an attribution onto a second line.
+fn Lines.read_attribution(self, at: Int) -> (Header, Int)? {
+  if parse_attribution(@texts[at]) is some(header) { return (header, at + 1) }
+  if not @texts[at].starts_with("On ") { return none }
+  wrapped = try parse_attribution("{@texts[at]} {try @texts.get(at + 1)}")
+  if wrapped.sent is none or wrapped.sender.address.is_empty() { return none }
+  (wrapped, at + 2)
+}
+
+// "I can't believe what she wrote:" is the writer's own sentence, and mustn't vanish into a name.
+fn could_be_someone(person: Person) -> Bool {
+  words = unicode.words(person.name)
+  is_a_name = words.all(word => word[0] is not 'a'..='z') or not person.address.is_empty()
+  person.is_known() and is_a_name and words.size <= 6 and not person.address.has(' ')
+}

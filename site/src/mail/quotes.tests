@@ -1,0 +1,93 @@
+fn passages_in(body: Str) -> List<Passage> {
+  split(Header { sender: Person { name: "Me" } }, body.lines().map(line => "{line}"))
+}
+
+fn outline(body: Str) -> List<Text> {
+  passages_in(body).map(it => "{it.header.sender.short()} in {it.quoted_by else 0}: {it.wording}")
+}
+
+test "Outlook's quotations run to the end, each inside the last" {
+  expect outline("""
+    Fine.
+
+    -----Original Message-----
+    From: Bo Kim
+    Sent: Tuesday, March 4, 2025 2:05 PM
+
+    Ship it?
+    ________________________________
+    From: Ann Lee
+    Sent: Monday, March 3, 2025 9:00 AM
+
+    It's ready.
+    ---
+    Ann
+    """)
+    == ["Me in 0: Fine.", "Bo Kim in 0: Ship it?", "Ann Lee in 1: It's ready. --- Ann"]
+}
+
+test "answers between quoted lines belong to the one who answers" {
+  expect outline("""
+    On Tue, Mar 4, 2025 at 2:05 PM Bo Kim <
+    bo@b.example> wrote:
+    > Is it safe?
+
+    No. It reads
+    >5 ppm.
+
+    > On Mar 3, 2025, Ann Lee wrote:
+    >> It's ready.
+    > Can we ship?
+    Never.
+    """)
+    == [
+      "Me in 0: No. It reads >5 ppm. Never.",
+      "Bo Kim in 0: Is it safe? Can we ship?",
+      "Ann Lee in 1: It's ready.",
+    ]
+}
+
+test "Apple Mail puts its headers inside the marks" {
+  body = """
+    Begin forwarded message:
+
+    > From: Bo Kim <bo@b.example>
+    > Date: March 4, 2025 at 2:05:31 PM PST
+    >
+    > Look.
+    >> On Mar 3, 2025, at 9:00 AM, Ann Lee <ann@a.example> wrote:
+    >>
+    >> It's ready.
+    """
+  expect outline(body) == ["Me in 0: ", "Bo Kim in 0: Look.", "Ann Lee in 1: It's ready."]
+  expect passages_in(body).map(it => it.is_forwarded) == [false, true, false]
+}
+
+expect outline("> Ready?\nYes.") == ["Me in 0: Yes.", "Unknown sender in 0: Ready?"]
+expect outline("Look what she wrote:\n> No.")[0] == "Me in 0: Look what she wrote:"
+expect outline("On March 3, 2025, Inspector Ray wrote:\nIt leaks.").size == 1
+
+table Line    | text: Str {
+  words       | "WORD"
+  blank       | ""
+  rule        | "-----Original Message-----"
+  sender      | "From: Ann Lee"
+  date        | "Sent: March 3, 2025 9:00 AM"
+  attribution | "On Mar 3, 2025, at 9:00 AM, Ann Lee <ann@a.example> wrote:"
+  sentence    | "On March 3, 2025 we said WORD"
+  note        | "Note: WORD"
+}
+
+test "each line that someone wrote lands in just one passage" (lines: List<(Line, u8)>) {
+  var body = ""
+  for i, (line, marks) in lines {
+    body.add("{"> ".repeat(marks % 4)}{line.text.replace("WORD", "[{i}]")}\n")
+  }
+
+  passages = passages_in(body)
+  for i, (line, _) in lines {
+    if line.text.contains("WORD") { expect passages.count(it => it.text.contains("[{i}]")) == 1 }
+  }
+}
+
+test "any text can be split" (body: Text) { expect passages_in(body).size > 0 }
