@@ -1,0 +1,33 @@
+// An email in the form that's saved: as plain text, with a fingerprint in place of each file.
+import codec
+import json { Json }
+import sha256
+
+import ./email { Attachment, Email }
+import ./header { Header, read_fields }
+import ./quotes
+
+pub data Fingerprint { name: Text, digest: Text }
+pub Fingerprint is Json
+
+// `label` is what people call it: a Bates number, a file's name, or a number that the page gave it.
+pub data Document { label: Text, text: Text, files: List<Fingerprint> = [] }
+pub Document is Json
+
+pub fn Document.read(self, id: Str) -> Email {
+  lines = lines_of(@text)
+  (header, used) = read_fields(lines) else (Header {}, 0)
+  var attachments = @files.map(file => Attachment { name: file.name, digest: file.digest })
+  for name in header.attachments {
+    if not @files.any(file => file.name == name) { attachments.push(Attachment { name }) }
+  }
+
+  Email { id, label: @label, passages: quotes.split(header, lines[used..]), attachments }
+}
+
+// The same document always gets the same id, so adding it twice can be noticed.
+pub fn Document.id(self) -> Text { digest_of(json.encode(self)).first_bytes(20) }
+
+pub fn digest_of(bytes: [u8]) -> Text { codec.hex(sha256.sha256(bytes)) }
+
+pub fn lines_of(text: Str) -> List<Text> { text.lines().map(line => "{line}") }

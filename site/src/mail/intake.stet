@@ -1,0 +1,126 @@
+// Turns what's pasted, or a .txt, .eml or .mbox file, into documents.
+import extra/mbox
+import extra/mime
+
+import ./document { Document, Fingerprint, digest_of, lines_of }
+import ./header { field_names, read_fields }
+import ./html_text
+import ./quotes { is_quotation_rule }
+
+// Text that can't be read whole is refused, since a passage that's dropped would never be read.
+pub table Refusal | reason: Str {
+  no_header       | "An email has to begin with its header: a From line, and a Date, Sent or Subject line."
+  damaged         | "An email in it is damaged or cut short, so some of its parts would be lost."
+  not_text        | "It isn't UTF-8 text. Save it as an .eml, .mbox or plain text file first."
+}
+
+// `name` labels a document that has no Bates number. It's empty for a paste.
+pub fn read_documents(source: [u8], name: Str = "") -> List<Document> fails Refusal {
+  bytes = (source.strip_prefix("\u{feff}") else source).trim()
+  var documents = List<Document>()
+  if bytes.starts_with("From ") {
+    messages = mbox.parse(bytes) catch _ { fail Refusal.no_header }
+    documents = messages.map(message => decode(message.bytes))
+  } else if bytes.utf8() is some(text) {
+    documents = separate(lines_of(text)).map(piece => read_piece(piece))
+  } else if is_mime(bytes) {
+    documents = [decode(bytes)]
+  } else {
+    fail Refusal.not_text
+  }
+
+  count = documents.size
+  for i, edit document in documents {
+    fallback = if count == 1 or name.is_empty() { "{name}" } else { "{name} #{i + 1}" }
+    document.label = bates_number(document) else fallback
+  }
+
+  documents
+}
+
+fn bates_number(document: Document) -> Text? {
+  (header, _) = try read_fields(lines_of(document.text))
+  if header.bates.is_empty() { none } else { header.bates }
+}
+
+// A header in the middle of the text is a quotation's, unless something shows that it isn't. To
+// take a quotation for an email would hide the fact that its original is missing.
+fn separate(lines: [Text]) -> List<Text> {
+  var pieces = List<Text>(), start = 0, previous = 0
+  for at, line in lines {
+    if line.is_blank() { continue }
+    is_divided = is_divider(lines[previous]) and begins_email(lines[at..])
+    is_apart = at > previous + 1 and not is_quotation_rule(lines[previous])
+    if is_divided or (is_apart and begins_original(lines[at..])) {
+      end = if is_divided { previous } else { at }
+      if end > start { pieces.push(lines[start..end].join("\n")) }
+      start = at
+    }
+
+    previous = at
+  }
+
+  end = if previous > start and is_divider(lines[previous]) { previous } else { lines.size }
+  pieces + [lines[start..end].join("\n")]
+}
+
+fn is_divider(line: Str) -> Bool {
+  line.trim().size >= 3 and line.trim().bytes.all(c => c == '=')
+}
+
+fn begins_email(lines: [Text]) -> Bool {
+  first_block = lines[..(lines.find_where(line => line.is_blank()) else lines.size)]
+  read_fields(lines) is not none or is_mime(first_block.join("\n"))
+}
+
+// No mail program writes a Bates number into a quotation.
+fn begins_original(lines: [Text]) -> Bool {
+  read_fields(lines) is some((header, _)) and not header.bates.is_empty()
+}
+
+fn read_piece(text: Str) -> Document fails Refusal {
+  if is_mime(text) { return decode(text) }
+  if read_fields(lines_of(text)) is none { fail Refusal.no_header }
+  Document { label: "", text: text.trim() }
+}
+
+fn is_mime(bytes: [u8]) -> Bool {
+  headers = mime.Headers.parse(bytes)
+  headers.get("from") is not none
+    and ["mime-version", "content-type", "received", "message-id"].any(
+      name => headers.get(name) is not none
+    )
+}
+
+fn decode(bytes: [u8]) -> Document fails Refusal {
+  (message, problems) = mime.parse(bytes, mime.Limits {})
+  if not problems.is_empty() { fail Refusal.damaged }
+  var text = "From: {field_text(message.headers, "From") else ""}\n"
+  for name in field_names {
+    if name != "From" and field_text(message.headers, name) is some(value) {
+      text.add("{name}: {value}\n")
+    }
+  }
+
+  for part in message.body_parts("text/plain") {
+    is_html = part.headers.content_type() == "text/html"
+    text.add("\n{if is_html { html_text.of(part.text_lossy()) } else { part.text_lossy() }}\n")
+  }
+
+  Document {
+    label: "",
+    text: text.trim(),
+    files: message.attachments().map(part => fingerprint(part)),
+  }
+}
+
+fn field_text(headers: mime.Headers, name: Str) -> Text? {
+  lines_of(try headers.get_text(name)).join(" ")
+}
+
+fn fingerprint(part: mime.Part) -> Fingerprint {
+  Fingerprint {
+    name: part.headers.file_name() else "unnamed {part.headers.content_type()}",
+    digest: digest_of(part.decoded_body_lossy()),
+  }
+}

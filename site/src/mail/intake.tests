@@ -1,0 +1,64 @@
+const first = "From: Ann Lee\nDate: March 3, 2025 9:00 AM\nAttachments: a.pdf\n\nReady."
+const second = "From: Bo Kim\nSubject: Bolts\n\nResults\n=======\nAll good."
+
+const raw = """
+  Received: by mail.example
+  From: =?utf-8?q?Ren=C3=A9e?= <renee@a.example>
+  Date: Mon, 3 Mar 2025 09:00:00 -0800
+  Content-Type: multipart/mixed; boundary=cut
+
+  --cut
+  Content-Type: text/html; charset=utf-8
+  Content-Transfer-Encoding: quoted-printable
+
+  <p>Caf=C3=A9?</p>On Mar 2, 2025 at 8:00 AM Bo Kim wrote:<blockquote>Where?</blockquote>
+  --cut
+  Content-Disposition: attachment; filename=menu.bin
+  Content-Type: application/octet-stream
+  Content-Transfer-Encoding: base64
+
+  YWJj
+  --cut--
+  """
+
+fn texts_in(source: Str) -> List<Text> { read_documents(source).map(it => it.text) }
+
+fn labels_in(source: Str, name: Str) -> List<Text> {
+  read_documents(source, name).map(it => it.label)
+}
+
+expect texts_in("{first}\n=====\n{second}") == [first, second]
+
+expect texts_in("\u{feff}\n===\n\n{first}\n\n===\n\n{second}\n===\n".replace("\n", "\r\n"))
+  == [first, second]
+
+expect texts_in("{raw}\n=====\n{raw}").size == 2
+
+test "a second header is a quotation's, unless it has a Bates number" {
+  expect labels_in("{first}\n\n{second}", "") == [""]
+  expect labels_in("{first}\n\nBates: X-2\n{second}", "box.txt") == ["box.txt #1", "X-2"]
+}
+
+test "a raw email is decoded, and its files are fingerprinted" {
+  email = read_documents(raw, "lunch.eml")[0].read("id")
+  expect (email.label, email.header().sender.name) == ("lunch.eml", "Renée")
+  expect email.passages.map(it => it.wording) == ["Café?", "Where?"]
+  expect email.attachments.map(it => (it.name, it.digest)) == [("menu.bin", some(digest_of("abc")))]
+}
+
+test "a mailbox gives each of its emails" {
+  separator = "From a@a.example Mon Mar  3 09:00:00 2025"
+  expect labels_in("{separator}\n{raw}\n\n{separator}\n{first}\n", "in") == ["in #1", "in #2"]
+}
+
+expect read_documents(first)[0].read("id").attachments.map(it => it.name) == ["a.pdf"]
+expect read_documents("") fails Refusal.no_header
+expect read_documents("From the desk of Ann") fails Refusal.no_header
+expect read_documents("Here they are.\n=====\n{first}") fails Refusal.no_header
+expect read_documents(raw.trim_suffix("--cut--")) fails Refusal.damaged
+expect read_documents([0xd0, 0xcf, 0x11, 0xe0]) fails Refusal.not_text
+
+test "any text is read or refused" (text: Text) {
+  documents = read_documents("{each("", first, raw)}{text}") catch _ { return }
+  expect documents.size > 0 and documents.all(it => it.read("id").passages.size > 0)
+}
