@@ -1,0 +1,147 @@
+// Decides which passages are the same message. This is a judgment, so it's tested and not proved.
+// A wrong match can't hide any words, since the reading list keeps every wording of a message.
+import unicode
+
+import ../mail/email { Email, Passage }
+import ../mail/header { Header }
+
+// A quotation's time can be off by a whole time zone, and by a minute of rounding.
+const widest_zone_gap = 18 * 60
+const zone_step = 30
+const rounding = 1
+
+// Two texts are alike if this percentage of the shorter one's words are in the other.
+const alike_percent = 60
+
+// How well two times agree, from worst to best.
+type Timing = apart | unknown | other_zone | rounded | exact
+
+// The first passage that was seen of each message, and the messages of each day.
+type Known { messages: List<Passage> = [], by_day: Map<Int?, List<Size>> = Map() }
+
+// Gives each passage the number of its message. Originals go first, so that a quotation can find
+// its original wherever that is in the pile.
+pub fn identify(edit emails: List<Email>) {
+  var known = Known {}
+  for edit email in emails {
+    own = copy email.passages[0]
+    twin = known.near(own.header).first_where(it => is_duplicate(known.messages[it], own))
+    email.passages[0].message = twin else known.add(own)
+  }
+
+  for edit email in emails {
+    for position in 1..email.passages.size {
+      quote = copy email.passages[position]
+      found = known.best_match(quote, quoters_of(email, position))
+      email.passages[position].message = found else known.add(quote)
+    }
+  }
+}
+
+// No message quotes itself, so these can't be what's at `position`.
+fn quoters_of(email: Email, position: Size) -> List<Size> {
+  var messages = List<Size>(), at = position
+  while email.passages[at].quoted_by is some(outer) {
+    messages.push(email.passages[outer].message)
+    at = outer
+  }
+
+  messages
+}
+
+fn Known.add(edit self, passage: Passage) -> Size {
+  message = @messages.size
+  @by_day.get_or_insert(day_of(passage.header), []).push(message)
+  @messages.push(passage)
+  message
+}
+
+fn day_of(header: Header) -> Int? { (try header.sent).date.day_number() }
+
+fn Known.near(self, header: Header) -> List<Size> {
+  day = day_of(header) else return @by_day.values().flatten()
+  days: List<Int?> = [day - 1, day, day + 1, none]
+  days.flat_map(it => @by_day.get(it) else [])
+}
+
+fn Known.best_match(self, quote: Passage, excluded: [Size]) -> Size? {
+  candidates = @near(quote.header).filter(it => not excluded.has(it))
+  scored = candidates.filter_map(it => some((try score(@messages[it], quote), it)))
+  scored.max_by(it => it.0)?.1
+}
+
+// Two people's copies of one email. Only the sender's shows its blind copies.
+fn is_duplicate(a: Passage, b: Passage) -> Bool {
+  (first, second) = (a.header, b.header)
+  a.wording == b.wording
+    and first.subject == second.subject
+    and timing(first, second) == :exact
+    and first.sender.is_same(second.sender)
+    and (first.to, first.cc) == (second.to, second.cc)
+    and not conflict(first.message_id, second.message_id)
+}
+
+// How good a match `quote` is, where more is better, or none if it's another message.
+fn score(message: Passage, quote: Passage) -> (Int, Bool, Int)? {
+  (first, second) = (message.header, quote.header)
+  time = timing(first, second)
+  if time == :apart { return none }
+  has_senders = first.sender.is_known() and second.sender.is_known()
+  if has_senders and not first.sender.is_same(second.sender) { return none }
+
+  is_verbatim = message.wording == quote.wording
+  likeness = if is_verbatim { 100 } else { shared_percent(message.wording, quote.wording) }
+  is_on_topic = not conflict(unicode.lower(first.topic()), unicode.lower(second.topic()))
+  if not is_match(time, is_on_topic, likeness >= alike_percent) { return none }
+  (Int(time), is_verbatim, likeness)
+}
+
+// A quotation with the right sender and minute is that message, however much it was rewritten.
+table is_match(time: Timing, is_on_topic: Bool, is_alike: Bool) -> Bool {
+  :exact                              | true | _    => true
+  :exact                              | _    | true => true
+  :rounded or :other_zone or :unknown | true | true => true
+  _                                   | _    | _    => false
+}
+
+fn conflict(a: Str, b: Str) -> Bool { not a.is_empty() and not b.is_empty() and a != b }
+
+fn timing(a: Header, b: Header) -> Timing {
+  (some(first), some(second)) = (a.sent, b.sent) else {
+    are_both_unread = a.sent is none and b.sent is none
+    return if are_both_unread and conflict(a.sent_as_written, b.sent_as_written) {
+      :apart
+    } else {
+      :unknown
+    }
+  }
+
+  if first.clock is none or second.clock is none {
+    return if first.date == second.date { :unknown } else { :apart }
+  }
+
+  gap = first.minute() - second.minute()
+  if (first.zone_minutes, second.zone_minutes) is (some(first_zone), some(second_zone)) {
+    return closeness(gap - first_zone + second_zone)
+  }
+
+  is_zone_gap =
+    rounding < gap.abs() <= widest_zone_gap and (gap.abs() + rounding) % zone_step <= 2 * rounding
+  if is_zone_gap { :other_zone } else { closeness(gap) }
+}
+
+fn closeness(gap: Int) -> Timing {
+  if gap == 0 { :exact } else if gap.abs() <= rounding { :rounded } else { :apart }
+}
+
+fn shared_percent(a: Str, b: Str) -> Int {
+  (first, second) = (vocabulary(a), vocabulary(b))
+  fewest = min(first.size, second.size)
+  if fewest == 0 { 0 } else { 100 * first.count(word => second.has(word)) / fewest }
+}
+
+fn vocabulary(text: Str) -> Set<Text> {
+  lowered = unicode.lower(text)
+  words = unicode.split_where(lowered, c => not unicode.is_word_char(c))
+  Set.of(words.filter(word => not word.is_empty()).map(word => "{word}"))
+}

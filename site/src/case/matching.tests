@@ -1,0 +1,51 @@
+import ./piles { note, pile }
+
+fn numbers(texts: List<Text>) -> List<List<Size>> {
+  var emails = pile(texts)
+  identify(edit emails)
+  emails.map(email => email.passages.map(it => it.message))
+}
+
+const warning = "The bolts will not hold the load."
+
+fn is_taken_for_the_warning(quote: Str) -> Bool {
+  numbers([note("Ann", "9:07", warning), note("Bo", "23:00", "Oh.") + quote])[1][1] == 0
+}
+
+expect is_taken_for_the_warning(note("Ann", "9:07", warning))
+expect is_taken_for_the_warning(note("Ann", "9:07", "Everything is fine."))
+expect is_taken_for_the_warning(note("Ann", "9:07", warning, fields: "Subject: Lunch"))
+expect is_taken_for_the_warning(note("Ann", each("9:08", "12:07", "3:36"), "The bolts will hold."))
+expect is_taken_for_the_warning("> will not hold")
+expect not is_taken_for_the_warning(note("Cy", "9:07", warning))
+expect not is_taken_for_the_warning(note("Ann", "9:20", warning))
+expect not is_taken_for_the_warning(note("Ann", "12:07", "Everything is fine."))
+expect not is_taken_for_the_warning(note("Ann", "9:07", "Soup?", fields: "Subject: Lunch"))
+expect not is_taken_for_the_warning("> Soup?")
+
+test "where both zones are given, the instant has to agree" {
+  original = note("Ann", "9:07 -0800", warning)
+  reply = note("Bo", "23:00", "Oh.")
+  expect numbers([original, reply + note("Ann", "12:07 -0500", warning)])[1] == [1, 0]
+  expect numbers([original, reply + note("Ann", "12:07 -0800", warning)])[1] == [1, 2]
+}
+
+test "two copies are one message, but the same words to someone else are another" {
+  to_bo = note("Ann", "9:07", warning, fields: "To: Bo")
+  expect numbers([to_bo, to_bo, note("Ann", "9:07", warning, fields: "To: Cy")]) == [[0], [0], [1]]
+}
+
+test "a quotation finds the nearer of two like messages, wherever it is in the pile" {
+  (nine, ten) = (note("Ann", "9:00", "Approved."), note("Ann", "10:00", "Approved."))
+  expect numbers([note("Bo", "11:10", "Thanks.") + ten, nine, ten]) == [[0, 2], [1], [2]]
+}
+
+test "a message isn't taken for the one that quotes it" {
+  expect numbers([note("Ann", "10:00", "Any news?") + note("Ann", "9:00", "Any news?")]) == [[0, 1]]
+}
+
+test "two quotations of a missing message are one message" {
+  lost = note("Ann", "9:07", warning)
+  expect numbers([note("Bo", "9:30", "Oh.") + lost, note("Cy", "9:45", "Ah.") + lost])
+    == [[0, 2], [1, 2]]
+}
