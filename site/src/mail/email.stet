@@ -30,4 +30,6 @@ pub data Email {
 
 pub fn Email.header(self) -> read Header { @passages[0].header }
 
+pub fn Email.message(self) -> Size { @passages[0].message }
+
 pub fn wording_of(text: Str) -> Text { unicode.words(text).map(word => "{word}").join(" ") }

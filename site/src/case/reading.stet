@@ -1,0 +1,125 @@
+// Picks the emails that need reading. The brief's first two rules are claims of `pick`.
+import ../mail/email { Attachment, Email }
+import ../mail/people { Person }
+import ./cover
+
+// Something that a reader must come across at least once.
+pub type Fact =
+  | passage(message: Size, wording: Text)
+  | file(name: Text, digest: Text)
+  // A name alone can't show that two files are the same, so each message's counts as its own.
+  | listed_file(message: Size, name: Text)
+  | blind_copy(message: Size, person: Person)
+  | topic(Text)
+  // Only this email has this fact, so nothing can stand in for it.
+  | altered_original(email: Size)
+
+// The result says, for each email, whether it's on the reading list.
+pub fn pick(emails: [Email]) -> List<Bool> {
+  claim result.size == emails.size
+
+  // Every passage is on the list, word for word and as part of the same message.
+  claim every e in 0..emails.size {
+    every passage in emails[e].passages {
+      any k in 0..emails.size {
+        result[k] and says(emails[k], passage.message, passage.wording)
+      }
+    }
+  }
+
+  // Every attachment is on the list. One that's known only by name is there with its own message.
+  claim every e in 0..emails.size {
+    every file in emails[e].attachments {
+      any k in 0..emails.size {
+        result[k]
+          and emails[k].attachments.has(file)
+          and (file.digest is not none or emails[k].message() == emails[e].message())
+      }
+    }
+  }
+
+  // An email whose words appear differently anywhere is never skipped.
+  claim every e in 0..emails.size {
+    if is_altered(emails, emails[e]) { result[e] }
+  }
+
+  // Each email on the list has a fact that no other one there has.
+  claim every e in 0..emails.size {
+    if result[e] { cover.is_needed(facts_of(emails), result, e) }
+  }
+
+  cover.choose(facts_of(emails))
+}
+
+spec fn says(email: Email, message: Size, wording: Text) -> Bool {
+  any passage in email.passages { passage.message == message and passage.wording == wording }
+}
+
+spec fn is_altered(emails: [Email], original: Email) -> Bool {
+  any email in emails {
+    any quote in email.passages {
+      quote.message == original.message() and quote.wording != original.passages[0].wording
+    }
+  }
+}
+
+// The facts in each email.
+pub fn facts_of(emails: [Email]) -> List<List<Fact>> {
+  claim result.size == emails.size
+  claim every e in 0..emails.size { describes(result[e], emails[e], e) }
+  claim every e in 0..emails.size {
+    if is_altered(emails, emails[e]) { result[e].has(:altered_original(e)) }
+  }
+
+  disputed = disputed_messages(emails)
+  List.filled_by(emails.size, e => facts_in(emails[e], e, disputed.has(emails[e].message())))
+}
+
+// The facts have all of the email's passages and attachments, and nothing that the email lacks.
+spec fn describes(facts: [Fact], email: Email, position: Int) -> Bool {
+  (every passage in email.passages { facts.has(:passage(passage.message, passage.wording)) })
+    and (every file in email.attachments { facts.has(file_fact(email.message(), file)) })
+    and (every fact in facts { is_true_of(fact, email, position) })
+}
+
+spec fn is_true_of(fact: Fact, email: Email, position: Int) -> Bool {
+  match fact {
+    :passage(message, wording) => says(email, message, wording)
+    :file(name, digest) => email.attachments.has(Attachment { name, digest })
+    :listed_file(message, name) =>
+      message == email.message() and email.attachments.has(Attachment { name })
+    :altered_original(original) => original == position
+    :blind_copy(_, _) | :topic(_) => true
+  }
+}
+
+fn facts_in(email: Email, position: Size, is_disputed: Bool) -> List<Fact> {
+  claim describes(result, email, position)
+  claim if is_disputed { result.has(:altered_original(position)) }
+
+  pin: List<Fact> = if is_disputed { [:altered_original(position)] } else { [] }
+  pin
+    + email.passages.map(it => Fact.passage(it.message, it.wording))
+    + email.attachments.map(file => file_fact(email.message(), file))
+    + email.header().bcc.map(person => Fact.blind_copy(email.message(), person))
+    + [Fact.topic(email.header().topic())]
+}
+
+fn file_fact(message: Size, file: Attachment) -> Fact {
+  if file.digest is some(digest) {
+    :file(file.name, digest)
+  } else {
+    :listed_file(message, file.name)
+  }
+}
+
+// The messages that appear in more than one wording.
+fn disputed_messages(emails: [Email]) -> Set<Size> {
+  claim every email in emails {
+    if is_altered(emails, email) { result.has(email.message()) }
+  }
+
+  passages = emails.flat_map(email => email.passages)
+  one_wording = Map.of(passages, it => (it.message, it.wording))
+  Set.of(passages.filter(it => one_wording.get(it.message) != it.wording).map(it => it.message))
+}
