@@ -1,11 +1,6 @@
-import ./matching
-import ./piles { note, pile }
+import ./piles { matched_pile, note }
 
-fn to_read(texts: List<Text>) -> List<Bool> {
-  var emails = pile(texts)
-  matching.identify(edit emails)
-  pick(emails)
-}
+fn to_read(texts: List<Text>) -> List<Bool> { pick(matched_pile(texts)) }
 
 const warning = note("Ann", "9:07", "The bolts will not hold the load.")
 const reply = note("Bo", "9:30", "Noted.")

@@ -1,0 +1,26 @@
+import ./piles { matched_pile, note }
+
+const warning = note("Ann", "9:07", "The bolts will not hold.", fields: "To: Bo\nSubject: Bolts")
+
+test "a message that's only quoted is reconstructed from all of its quotations" {
+  bare = note("Bo", "9:30", "Oh.") + "On March 3, 2025 9:07, Ann wrote:\n> The bolts will not hold."
+  messages = rebuild(matched_pile([bare, note("Cy", "9:45", "Ah.") + warning])).values()
+  [lost] = messages.filter(it => it.is_reconstructed()) else panic("one is missing")
+  expect messages.size == 3
+  expect lost.text == "The bolts will not hold." and not lost.is_altered()
+  expect lost.sources.quotations()
+    == [Place { email: 0, position: 1 }, Place { email: 1, position: 1 }]
+  expect (lost.header.subject, lost.header.to[0].name) == ("Bolts", "Bo")
+}
+
+test "an original's text wins, and each other wording is a variant" {
+  altered = note("Ann", "9:07", "The bolts will hold.")
+  texts: List<Text> = [
+    note("Bo", "9:30", "Oh.") + altered,
+    note("Cy", "9:45", "Ah.") + altered,
+    warning,
+  ]
+  message = rebuild(matched_pile(texts))[2]
+  expect message.text == "The bolts will not hold." and not message.is_reconstructed()
+  expect message.variants.map(it => (it.wording, it.places.size)) == [("The bolts will hold.", 2)]
+}
