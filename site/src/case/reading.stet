@@ -16,32 +16,9 @@ pub type Fact =
 
 // The result says, for each email, whether it's on the reading list.
 pub fn pick(emails: [Email]) -> List<Bool> {
-  claim result.size == emails.size
-
-  // Every passage is on the list, word for word and as part of the same message.
-  claim every e in 0..emails.size {
-    every passage in emails[e].passages {
-      any k in 0..emails.size {
-        result[k] and says(emails[k], passage.message, passage.wording)
-      }
-    }
-  }
-
-  // Every attachment is on the list. One that's known only by name is there with its own message.
-  claim every e in 0..emails.size {
-    every file in emails[e].attachments {
-      any k in 0..emails.size {
-        result[k]
-          and emails[k].attachments.has(file)
-          and (file.digest is not none or emails[k].message() == emails[e].message())
-      }
-    }
-  }
-
-  // An email whose words appear differently anywhere is never skipped.
-  claim every e in 0..emails.size {
-    if is_altered(emails, emails[e]) { result[e] }
-  }
+  claim has_every_passage(emails, result)
+  claim has_every_attachment(emails, result)
+  claim has_every_altered_original(emails, result)
 
   // Each email on the list has a fact that no other one there has.
   claim every e in 0..emails.size {
@@ -49,6 +26,37 @@ pub fn pick(emails: [Email]) -> List<Bool> {
   }
 
   cover.choose(facts_of(emails))
+}
+
+// Every passage is on the list, word for word and as part of the same message.
+pub spec fn has_every_passage(emails: [Email], listed: [Bool]) -> Bool {
+  listed.size == emails.size and every e in 0..emails.size {
+    every passage in emails[e].passages {
+      any k in 0..emails.size {
+        listed[k] and says(emails[k], passage.message, passage.wording)
+      }
+    }
+  }
+}
+
+// Every attachment is on the list. One that's known only by name is there with its own message.
+pub spec fn has_every_attachment(emails: [Email], listed: [Bool]) -> Bool {
+  listed.size == emails.size and every e in 0..emails.size {
+    every file in emails[e].attachments {
+      any k in 0..emails.size {
+        listed[k]
+          and emails[k].attachments.has(file)
+          and (file.digest is not none or emails[k].message() == emails[e].message())
+      }
+    }
+  }
+}
+
+// An email whose words appear differently anywhere is never skipped.
+pub spec fn has_every_altered_original(emails: [Email], listed: [Bool]) -> Bool {
+  listed.size == emails.size and every e in 0..emails.size {
+    if is_altered(emails, emails[e]) { listed[e] }
+  }
 }
 
 spec fn says(email: Email, message: Size, wording: Text) -> Bool {

@@ -1,0 +1,51 @@
+// All that's worked out from a pile of email.
+import ../mail/email { Email }
+import ./matching
+import ./messages { Message, is_faithful, rebuild }
+import ./reading
+import ./threads { Conversation, Threads, by_time }
+
+// These claims are the brief's rules. The page draws only from a Case, and nothing can make one
+// that breaks them.
+pub type Case {
+  pub readonly emails: List<Email>,
+  pub readonly is_listed: List<Bool>,
+  pub readonly messages: Map<Size, Message>,
+  pub readonly threads: Threads,
+  pub readonly conversations: List<Conversation>,
+}
+  claim reading.has_every_passage(@emails, @is_listed)
+  claim reading.has_every_attachment(@emails, @is_listed)
+  claim reading.has_every_altered_original(@emails, @is_listed)
+  claim every email in @emails {
+    every passage in email.passages { @messages.has(passage.message) }
+  }
+  claim every number, message in @messages { is_faithful(message, number, @emails) }
+
+// The emails are sorted first, so that the order in which they were added makes no difference.
+pub fn Case.new(pile: [Email]) -> Case {
+  var emails = pile.sorted_by(email => (email.header().order(), email.label[..], email.id[..]))
+  matching.identify(edit emails)
+  found = rebuild(emails)
+  links = Threads(emails, found)
+  Case {
+    is_listed: reading.pick(emails),
+    conversations: links.conversations(found),
+    emails,
+    messages: found,
+    threads: links,
+  }
+}
+
+// The messages whose originals weren't handed over, the earliest first.
+pub fn Case.missing(self) -> List<Size> {
+  by_time(@messages).filter(number => @messages[number].is_reconstructed())
+}
+
+pub fn Case.altered(self) -> List<Size> {
+  by_time(@messages).filter(number => @messages[number].is_altered())
+}
+
+pub fn Case.conversation_of(self, message: Size) -> read Conversation {
+  @conversations.first_where(it => it.members.has(message)) else panic("every message has a root")
+}
