@@ -1,11 +1,11 @@
 import ../case/case { Case }
 
-pub fn northgate_case() -> Case {
+fn northgate_case() -> Case {
   Case(documents().map(document => document.read(document.label)))
 }
 
 // The number of the message that the email with this label is the original of.
-pub fn message_in(case: Case, label: Str) -> Size {
+fn message_in(case: Case, label: Str) -> Size {
   case.emails.first_where(email => email.label == label)?.message() else panic("no such email")
 }
 

@@ -1,0 +1,19 @@
+import ../sample/northgate { documents }
+
+fn shares_from(label: Str) -> List<Text> {
+  case = Case(documents().map(document => document.read(document.label)))
+  email = case.emails.first_where(it => it.label == label) else panic("no such email")
+  shares_of(case, email.message()).map(share => {
+    "{share.name}, {case.messages[share.message].header.sender.name}: {share.likeness.name}"
+  })
+}
+
+expect shares_from("NCS-101") == ["room-4-inspection.pdf, Grant Ellery: different_file"]
+expect shares_from("NCS-106") == ["coldline-estimate.pdf, Owen Pike: same_file"]
+expect shares_from("NCS-102").is_empty()
+
+const plan = Attachment { name: "plan.pdf", digest: "1" }
+
+expect compare(plan, Attachment { ..plan, name: "renamed.pdf" }) == Likeness.same_file
+expect compare(plan, Attachment { name: "plan.pdf" }) == Likeness.same_name
+expect compare(Attachment { name: "a.pdf" }, Attachment { name: "b.pdf" }) is none
