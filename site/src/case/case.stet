@@ -49,3 +49,19 @@ pub fn Case.altered(self) -> List<Size> {
 pub fn Case.conversation_of(self, message: Size) -> read Conversation {
   @conversations.first_where(it => it.members.has(message)) else panic("every message has a root")
 }
+
+// A name for a message that, unlike its number, still finds it after more emails have been added.
+pub fn Case.bookmark(self, message: Size) -> Text {
+  basis = @messages[message].basis
+  "{@emails[basis.email].id}.{basis.position}"
+}
+
+pub fn Case.find(self, bookmark: Str) -> Size? {
+  (id, position) = bookmark.cut_last('.')
+  email = try @emails.first_where(it => it.id == id)
+  email.passages.get(try position?.to_int())?.message
+}
+
+pub fn Case.starting_point(self) -> Size? {
+  @missing().first() else try @conversations.first()?.root
+}

@@ -1,0 +1,105 @@
+// The screen for following a conversation: a list of them, a map of one, and its central message.
+import text_search
+import extra/panes { Pane, Panes }
+
+import ../case/messages { Message }
+import ../case/threads { Conversation }
+import ../mail/email { wording_of }
+import ../mail/people { full_names }
+import ./desk
+import ./thread_map { ThreadMap }
+
+const columns = [
+  Pane { label: "Conversations", size: 230, least: 170 },
+  Pane { label: "Map", least: 260 },
+]
+
+const wide_screen = "(min-width: 900px)"
+
+var is_wide = Window.matches_media(wide_screen)
+
+task follow_width {
+  loop {
+    await Window.wait_for(["resize"])
+    @is_wide = Window.matches_media(wide_screen)
+  }
+}
+
+pub view Conversations(central: Size) {
+  if @is_wide {
+    <Panes panes={columns}>
+      view pane(index) { <Column index={index} central={central}/> }
+    </Panes>
+  } else {
+    for index in 0..columns.size { <Column index={index} central={central}/> }
+  }
+}
+
+view Column(index: Int, central: Size) {
+  match index {
+    0 => <Index central={central}/>
+    else => <Board central={central}/>
+  }
+}
+
+view Index(central: Size) {
+  var search = ""
+  live found = desk.case.conversations.filter_map(it => some((it, try first_match(it, @search))))
+
+  <nav class="index" aria-label="Conversations in this case">
+    <input
+      type="search"
+      aria-label="Search the messages"
+      placeholder="Search words or people"
+      value={edit @search}
+    />
+    <ul>
+      for (conversation, message) in @found key conversation.root {
+        <li>
+          <button
+            class="plain"
+            aria-current={if conversation.members.has(central) { "true" }}
+            on.click={desk.center_on(message)}
+          >
+            <Summary conversation={conversation}/>
+          </button>
+        </li>
+      }
+    </ul>
+    if @found.is_empty() { <p class="muted">"No message has those words."</p> }
+  </nav>
+}
+
+fn first_match(conversation: Conversation, search: Str) -> Size? {
+  wanted = wording_of(search)
+  if wanted.is_empty() { return conversation.root }
+  conversation.members.first_where(
+    it => text_search.contains(searchable(desk.case.messages[it]), wanted)
+  )
+}
+
+fn searchable(message: Message) -> Text {
+  parts = [message.header.subject, full_names(message.header.people()), wording_of(message.text)]
+  (parts + message.variants.map(variant => variant.wording)).join(" ")
+}
+
+view Summary(conversation: Conversation) {
+  missing = conversation.members.count(it => desk.case.messages[it].is_reconstructed())
+  altered = conversation.members.count(it => desk.case.messages[it].is_altered())
+
+  <b>{conversation.title}</b>
+  <small>
+    {conversation.members.size.with_noun("message", "messages")}
+    if missing > 0 { ", " <span class="missing">"{missing} missing"</span> }
+    if altered > 0 { ", " <span class="altered">"{altered} altered"</span> }
+  </small>
+}
+
+view Board(central: Size) {
+  live conversation = desk.case.conversation_of(central)
+
+  <section class="board" aria-label="Map of the conversation">
+    <h2>{@conversation.title}</h2>
+    <div class="scroller"><ThreadMap conversation={@conversation} central={central}/></div>
+  </section>
+}

@@ -1,0 +1,50 @@
+import test_tabs { css, open_tab }
+
+with test_tabs
+
+test "each conversation is listed with what's wrong in it" {
+  tab = open_tab("/?case=invented")
+  expect tab.texts(css(".index small")) == [
+    "12 messages, 2 missing, 1 altered",
+    "4 messages, 1 missing",
+    "6 messages, 1 missing",
+    "3 messages, 1 missing",
+    "1 message",
+  ]
+}
+
+test "the map joins each message to its parent, and labels the reconstructed one" {
+  tab = open_tab("/?case=invented")
+  tab.click(css(".index b", text: "Space for the pear harvest"))
+  expect tab.texts(css(".map .bates, .map .stamp"))
+    == ["NCS-115", "NCS-116", "Reconstructed", "NCS-117", "NCS-118", "NCS-119"]
+  expect tab.texts(css(".arrival > span")) == ["forward", "reply", "reply", "reply", "reply"]
+  expect tab.texts(css(".joined, .left-off")) == ["+ 2 people"]
+  expect tab.attribute(css(".map > svg > path.forward"), "d") == "M14 92V136"
+  expect tab.attribute(css(".map > svg > path:nth-of-type(4)"), "d")
+    == "M184 46H202Q216 46 216 60V136"
+  expect tab.attribute(css(".map > svg > path:nth-of-type(5)"), "d") == "M216 228V272"
+}
+
+test "the map marks who joined, who was left off and what was altered" {
+  tab = open_tab("/?case=invented")
+  expect tab.texts(css(".joined, .left-off")) == [
+    "+ Grant Ellery",
+    "− Tomas Reyes",
+    "+ dwhitlock@homemail.example",
+    "− Grant Ellery",
+    "+ Helen Marsh",
+    "+ Marian Voss",
+  ]
+  expect tab.texts(css(".message-card:has(mark) .bates")) == ["NCS-101"]
+}
+
+test "a search leads to the message that has the words, even across a line break" {
+  tab = open_tab("/?case=invented")
+  tab.type("Search the messages", "same on the PHONE")
+  tab.click(css(".index button"))
+  expect tab.texts(css(".map [aria-current] b, .map [aria-current] .stamp"))
+    == ["Owen Pike", "Reconstructed"]
+  tab.type("Search the messages", "zebra")
+  expect tab.is_visible("No message has those words.")
+}

@@ -1,0 +1,36 @@
+// The page's state: which pile is open, what's been worked out from it, and where the reader is.
+// Her place is kept in the address, so that Back retraces the links that she followed.
+import router
+
+import ../case/case { Case }
+import ../mail/document { Document }
+import ../sample/northgate
+
+pub type Pile = invented
+
+pub table Screen | title: Str {
+  conversations  | "Conversations"
+}
+
+pub live pile = Pile.from_name(router.query("case") else "")
+pub live screen = Screen.from_name(router.query("view") else "") else :conversations
+
+pub live documents: Map<Text, Document> = match @pile {
+  some(:invented) => Map.of(northgate.documents(), document => (document.label, document))
+  none => Map()
+}
+
+pub live case = Case(@documents.map((id, document) => document.read(id)))
+
+// The message whose links are being followed. It's none only if the pile is empty.
+pub live central = @case.find(router.query("message") else "") else @case.starting_point()
+
+pub fn open(chosen: Pile) { router.push("?case={chosen.name}") }
+
+pub fn show(chosen: Screen) { go(chosen, router.query("message") else "") }
+
+pub fn center_on(message: Size) { go(:conversations, @case.bookmark(message)) }
+
+fn go(chosen: Screen, bookmark: Str) {
+  router.step("?case={@pile?.name else ""}&view={chosen.name}&message={bookmark}")
+}

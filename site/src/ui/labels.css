@@ -1,0 +1,20 @@
+.stamp {
+  padding: 0 0.4em;
+  border: 1.5px solid;
+  border-radius: 3px;
+  font: 700 0.66rem/1.45 var(--font-stamp);
+  letter-spacing: 0.06em;
+  text-transform: uppercase;
+  white-space: nowrap;
+  color: var(--missing);
+}
+
+.highlight {
+  padding: 0 0.45em;
+  border: 1px solid color-mix(in srgb, currentColor 35%, transparent);
+  border-radius: 3px;
+  font: 600 0.72rem/1.4 var(--font-sans);
+  white-space: nowrap;
+  color: var(--altered);
+  background: var(--altered-paper);
+}
