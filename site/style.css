@@ -16,6 +16,11 @@
   --lift: 0 1px 2px #0000001a, 0 4px 12px #0000000d;
 }
 
+h1, h2, h3, p, ul, ol, dl { margin: 0 }
+h2 { font-family: var(--font-serif) }
+
+.bare { padding: 0; list-style: none }
+
 .eyebrow {
   font: 600 0.72rem var(--font-sans);
   letter-spacing: 0.08em;

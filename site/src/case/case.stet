@@ -4,6 +4,7 @@ import ./matching
 import ./messages { Message, is_faithful, rebuild }
 import ./reading
 import ./threads { Conversation, Threads, by_time }
+import ./sources { Place }
 
 // These claims are the brief's rules. The page draws only from a Case, and nothing can make one
 // that breaks them.
@@ -64,4 +65,9 @@ pub fn Case.find(self, bookmark: Str) -> Size? {
 
 pub fn Case.starting_point(self) -> Size? {
   @missing().first() else try @conversations.first()?.root
+}
+
+// Whether the words at this place differ from the message's own.
+pub fn Case.is_misquoted(self, place: Place) -> Bool {
+  @messages[place.passage(@emails).message].variants.any(variant => variant.places.has(place))
 }

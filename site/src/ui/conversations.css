@@ -5,6 +5,7 @@
 .index button {
   display: grid;
   gap: 2px;
+  justify-content: stretch;
   width: 100%;
   padding: 9px 8px;
   border-radius: var(--radius);

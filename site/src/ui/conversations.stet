@@ -7,11 +7,13 @@ import ../case/threads { Conversation }
 import ../mail/email { wording_of }
 import ../mail/people { full_names }
 import ./desk
+import ./reader { Reader }
 import ./thread_map { ThreadMap }
 
 const columns = [
   Pane { label: "Conversations", size: 230, least: 170 },
   Pane { label: "Map", least: 260 },
+  Pane { label: "Message", size: 420, least: 300 },
 ]
 
 const wide_screen = "(min-width: 900px)"
@@ -38,7 +40,8 @@ pub view Conversations(central: Size) {
 view Column(index: Int, central: Size) {
   match index {
     0 => <Index central={central}/>
-    else => <Board central={central}/>
+    1 => <Board central={central}/>
+    else => <Reader message={central}/>
   }
 }
 
@@ -50,7 +53,7 @@ view Index(central: Size) {
     <input
       type="search"
       aria-label="Search the messages"
-      placeholder="Search words or people"
+      placeholder="Words or people"
       value={edit @search}
     />
     <ul>

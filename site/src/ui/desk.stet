@@ -3,6 +3,7 @@
 import router
 
 import ../case/case { Case }
+import ../case/sources { Place }
 import ../mail/document { Document }
 import ../sample/northgate
 
@@ -25,6 +26,18 @@ pub live case = Case(@documents.map((id, document) => document.read(id)))
 // The message whose links are being followed. It's none only if the pile is empty.
 pub live central = @case.find(router.query("message") else "") else @case.starting_point()
 
+// The email that's open in a dialog, by its id, and the passage in it that was asked for.
+var inspected: (Text, Size)? = none
+
+pub live inspected_place: Place? = {
+  (id, position) = try @inspected
+  Place { email: try @case.emails.find_where(email => email.id == id), position }
+}
+
+pub fn inspect(place: Place) { @inspected = (@case.emails[place.email].id, place.position) }
+
+pub fn stop_inspecting() { @inspected = none }
+
 pub fn open(chosen: Pile) { router.push("?case={chosen.name}") }
 
 pub fn show(chosen: Screen) { go(chosen, router.query("message") else "") }
@@ -32,5 +45,6 @@ pub fn show(chosen: Screen) { go(chosen, router.query("message") else "") }
 pub fn center_on(message: Size) { go(:conversations, @case.bookmark(message)) }
 
 fn go(chosen: Screen, bookmark: Str) {
+  stop_inspecting()
   router.step("?case={@pile?.name else ""}&view={chosen.name}&message={bookmark}")
 }

@@ -30,7 +30,7 @@ figure { width: 25rem; max-width: 100%; margin: 0 }
 .sheet header { display: flex; align-items: center; justify-content: space-between }
 .sheet p { font: 1.2rem/1.35 var(--font-serif) }
 .sheet small { color: var(--missing) }
-.sheet blockquote { margin: 0; border-color: var(--missing); font: 1rem/1.4 var(--font-serif) }
+.sheet blockquote { margin: 0; border-inline-start: 2px solid var(--missing); font: 1rem/1.4 var(--font-serif) }
 
 .sheet.reconstructed {
   border: 2px dashed var(--missing);

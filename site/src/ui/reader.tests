@@ -1,0 +1,43 @@
+import test_tabs { css, open_tab }
+
+with test_tabs
+
+test "a reconstructed message is labeled, and points to its sources" {
+  tab = open_tab("/?case=invented")
+  expect tab.texts(css(".envelope .stamp")) == ["Reconstructed"]
+  expect tab.texts(css(".who > *"))
+    == ["Grant Ellery", "Aug 11, 2025 at 6:05 PM", "To: Dana Whitlock"]
+  expect tab.has_text(css(".reader .body"), "Run it until it breaks.")
+  expect tab.texts(css(".absence button")) == ["NCS-104", "NCS-105"]
+  expect tab.texts(css(".note")) == ["Left off here: Tomas Reyes"]
+}
+
+test "links lead from message to message, and Back retraces them" {
+  tab = open_tab("/?case=invented")
+  tab.click(css(".links small", text: "Replies to"))
+  expect tab.count(css(".envelope .stamp, .absence")) == 0
+  expect tab.texts(css(".note")) == ["Joined here: Grant Ellery"]
+  expect tab.texts(css(".links .bates, .links .stamp")) == ["NCS-101", "Reconstructed", "NCS-106"]
+  expect tab.texts(css(".appearances p:first-of-type button")) == ["NCS-102", "NCS-103"]
+  tab.click(css(".links b", text: "Tomas Reyes, Aug 14"))
+  tab.click(css(".links small", text: "Same file: coldline-estimate.pdf"))
+  tab.reload()
+  expect tab.texts(css(".board h2, .envelope .bates")) == ["Estimate for a new unit", "NCS-112"]
+  tab.back()
+  expect tab.texts(css(".board h2, .envelope .bates")) == ["Room 4 compressor", "NCS-106"]
+}
+
+test "an altered message shows which words were changed, and where" {
+  tab = open_tab("/?case=invented&message=NCS-109.0")
+  tab.click(css(".links small", text: "Forwards, with its words changed"))
+  expect tab.texts(css(".redline .sources button")) == ["NCS-109", "NCS-110", "NCS-111"]
+  expect tab.texts(css(".redline del")) == ["badly", "not", "before", "load"]
+  expect tab.texts(css(".redline ins")) == ["no", "lightly", "after", "empty"]
+  expect tab.is_visible("Same name, different contents: room-4-inspection.pdf")
+  expect tab.texts(css(".message-card:has(.shared) .bates")) == ["NCS-109"]
+}
+
+test "an address that names no message falls back to the first missing one" {
+  tab = open_tab("/?case=invented&view=nonsense&message=NCS-101.7")
+  expect tab.texts(css(".when")) == ["Aug 11, 2025 at 6:05 PM"]
+}
