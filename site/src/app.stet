@@ -5,6 +5,7 @@ import widgets/tabs
 import ./sample/northgate
 import ./ui/conversations { Conversations }
 import ./ui/desk { Pile, Screen }
+import ./ui/email_sheet { EmailDialog }
 import ./ui/welcome { Welcome }
 
 const config = site.Config { base: "./" }
@@ -45,6 +46,7 @@ view Workspace(pile: Pile) {
       }
     </tabs.Panel>
   </main>
+  if desk.inspected_place is some(place) { <EmailDialog key={place} place={place}/> }
 }
 
 table title_of(pile: Pile) -> Str { :invented => northgate.title }

@@ -1,0 +1,80 @@
+// A whole email as it was handed over, with each of its quotations marked up.
+import icons { Icon }
+import widgets/dialog
+
+import ../case/sources { Place }
+import ../mail/email { Attachment }
+import ./desk
+import ./labels { Highlight, SourceLinks, Stamp }
+import ./letter { Body, Envelope, FileNames, Redline }
+
+// `sought` is the position of a quotation to point out.
+pub view EmailSheet(email: Size, sought: Size = 0) {
+  found = desk.case.emails[email]
+
+  <div class="sheet">
+    for position in 0..found.passages.size {
+      <Layer place={Place { email, position }} is_sought={position > 0 and position == sought}/>
+    }
+    <details>
+      <summary>"The plain text of {found.label}"</summary>
+      <pre>{desk.documents[found.id].text}</pre>
+    </details>
+  </div>
+}
+
+view Layer(place: Place, is_sought: Bool) {
+  passage = place.passage(desk.case.emails)
+  message = desk.case.messages[passage.message]
+  is_misquoted = desk.case.is_misquoted(place)
+
+  <section
+    id={if is_sought { "sought" }}
+    class="layer"
+    class.quoted={place.is_quotation()}
+    class.reconstructed={message.is_reconstructed()}
+  >
+    <Envelope header={passage.header}>
+      <div class="marks">
+        if message.is_reconstructed() { <Stamp/> }
+        if is_misquoted { <Highlight text="Words changed"/> }
+        <button class="link" on.click={desk.center_on(passage.message)}>"Show on the map"</button>
+      </div>
+    </Envelope>
+    if not passage.header.subject.is_empty() { <b>{passage.header.subject}</b> }
+    <Body text={passage.text}/>
+    <FileNames files={files_at(place)}/>
+    if is_misquoted {
+      <Redline before={message.text} after={passage.text}>
+        <b>"How this differs from "</b>
+        <SourceLinks places={[message.basis]}/>
+      </Redline>
+    }
+    if message.is_reconstructed() {
+      <p class="survives">
+        "Never handed over. It survives in " <SourceLinks places={message.sources.quotations()}/>
+      </p>
+    }
+  </section>
+}
+
+fn files_at(place: Place) -> List<Attachment> {
+  if not place.is_quotation() { return desk.case.emails[place.email].attachments }
+  place.passage(desk.case.emails).header.attachments.map(name => Attachment { name })
+}
+
+pub view EmailDialog(place: Place) {
+  task reveal_sought { Window.scroll_into_view("sought") }
+
+  label = desk.case.emails[place.email].label
+
+  <dialog.Dialog class="email-dialog" aria-label="Email {label}" on.close={desk.stop_inspecting()}>
+    <div class="title">
+      <h2>{label}</h2>
+      <button class="ghost icon" aria-label="Close" on.click={desk.stop_inspecting()}>
+        <Icon name={icons.x}/>
+      </button>
+    </div>
+    <div class="pages"><EmailSheet email={place.email} sought={place.position}/></div>
+  </dialog.Dialog>
+}
