@@ -1,0 +1,112 @@
+// The reading list in order, with why each email is on it, or what stands in for one that isn't.
+import csv
+
+import ./case { Case }
+import ./cover
+import ./reading { Fact, facts_of }
+import ./sources { Place }
+
+pub type Verdict = read(reasons: List<Text>) | skip(covered_by: List<Size>)
+
+// The emails to read, one conversation after another.
+pub fn reading_list(case: Case) -> List<Int> {
+  claim every email in 0..case.emails.size { result.has(email) == case.is_listed[email] }
+
+  var rank = Map<Size, Int>()
+  for i, conversation in case.conversations {
+    for message in conversation.members { rank[message] = i }
+  }
+
+  listed = List.filled_by(case.emails.size, email => email).filter(email => case.is_listed[email])
+  listed.sorted_by(email => rank[case.emails[email].message()])
+}
+
+// One for each email.
+pub fn verdicts_of(case: Case) -> List<Verdict> {
+  facts = facts_of(case.emails)
+  var readers = cover.index(facts)
+  for _, edit holders in readers { holders.retain(email => case.is_listed[email]) }
+
+  List.filled_by(facts.size, email => {
+    if not case.is_listed[email] { return Verdict.skip(stand_ins(facts[email], readers)) }
+    unique = facts[email].filter(fact => readers[fact].all(reader => reader == email))
+    Verdict.read(reasons(case, email, unique))
+  })
+}
+
+// A single email that has all of the facts, or else several that have them between them.
+fn stand_ins(facts: [Fact], readers: Map<Fact, List<Size>>) -> List<Size> {
+  candidates = readers[facts[0]]
+  if candidates.first_where(it => facts.all(fact => readers[fact].has(it))) is some(one) {
+    return [one]
+  }
+
+  Set.of(facts.map(fact => readers[fact][0])).keys().sorted()
+}
+
+fn reasons(case: Case, email: Size, unique: [Fact]) -> List<Text> {
+  var found = unique.filter_map(fact => explain(fact, case.emails[email].message()))
+  for position, passage in case.emails[email].passages {
+    sender = passage.header.sender.short()
+    if case.messages[passage.message].is_reconstructed() {
+      found.push_unique("Quotes a missing message from {sender}")
+    }
+
+    if case.is_misquoted(Place { email, position }) {
+      found.push_unique("Quotes {sender} with different words")
+    }
+  }
+
+  if found.is_empty() {
+    ["Has a quotation or a subject that nothing else on the list has"]
+  } else {
+    found
+  }
+}
+
+fn explain(fact: Fact, own_message: Size) -> Text? {
+  match fact {
+    :altered_original(_) => "Its words were changed in a later quotation"
+    :passage(message, _) if message == own_message => "Its text is nowhere else on the list"
+    :file(name, _) | :listed_file(_, name) => "Carries {name}"
+    :blind_copy(_, person) => "Shows a blind copy to {person.short()}"
+    else => none
+  }
+}
+
+// A spreadsheet that accounts for every email: first those to read, and then the rest.
+pub fn spreadsheet(case: Case) -> Text {
+  verdicts = verdicts_of(case)
+  var writer = csv.Writer.for_people(',', List.filled(6, csv.ColumnFormat.words))
+  writer.write_row(["Email", "Sent", "From", "Subject", "Verdict", "Why"])
+  for email in reading_list(case) + skipped(case) {
+    header = case.emails[email].header()
+    verdict = verdicts[email]
+    writer.write_row([
+      case.emails[email].label,
+      header.when(),
+      header.sender.full(),
+      header.subject,
+      verdict.word(),
+      verdict.why(case),
+    ])
+  }
+
+  // Excel needs this mark to read the file as UTF-8.
+  "\u{feff}{writer.take_text()}"
+}
+
+pub fn skipped(case: Case) -> List<Int> {
+  List.filled_by(case.emails.size, email => email).filter(email => not case.is_listed[email])
+}
+
+pub fn Verdict.word(self) -> Text {
+  if self is :read(_) { "Read" } else { "Skip" }
+}
+
+pub fn Verdict.why(self, case: Case) -> Text {
+  match self {
+    :read(found) => found.join("; ")
+    :skip(others) => "All of it is in {others.map(it => case.emails[it].label).join(" and ")}"
+  }
+}

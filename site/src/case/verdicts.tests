@@ -1,0 +1,35 @@
+import ./piles { note, pile }
+
+const first = note("Ann", "9:07", "The bolts are here.")
+const second = note("Bo", "9:20", "Count them.")
+
+fn explanations(texts: List<Text>) -> List<Text> {
+  case = Case(pile(texts))
+  verdicts_of(case).map(verdict => verdict.why(case))
+}
+
+test "a skipped email names one that has all of it" {
+  expect explanations([first, note("Cy", "9:45", "Twelve.") + second + first]) == [
+    "All of it is in E1",
+    "Its text is nowhere else on the list; Quotes a missing message from Bo",
+  ]
+}
+
+test "a skipped email names several if no one email has all of it" {
+  texts: List<Text> = [
+    second + first,
+    note("Cy", "9:45", "Twelve.") + second,
+    note("Di", "9:55", "Good.") + first,
+  ]
+  expect explanations(texts)[0] == "All of it is in E1 and E2"
+}
+
+test "the spreadsheet has the emails to read, and then the others" {
+  rows = csv.rows(spreadsheet(Case(pile([first, second + first]))), ',')
+
+  // A label that a spreadsheet could take for a number gets an apostrophe.
+  expect rows[1..].map(row => row.join("|")) == [
+    "'E1|Mar 3, 2025 at 9:20 AM|Bo|Bolts|Read|Its text is nowhere else on the list",
+    "'E0|Mar 3, 2025 at 9:07 AM|Ann|Bolts|Skip|All of it is in E1",
+  ]
+}
