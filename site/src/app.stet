@@ -6,6 +6,7 @@ import ./sample/northgate
 import ./ui/conversations { Conversations }
 import ./ui/desk { Pile, Screen }
 import ./ui/email_sheet { EmailDialog }
+import ./ui/reading_list { ReadingList }
 import ./ui/welcome { Welcome }
 
 const config = site.Config { base: "./" }
@@ -43,6 +44,7 @@ view Workspace(pile: Pile) {
     <tabs.Panel id="screens" class="screen">
       match desk.screen {
         :conversations => <Conversations central={central}/>
+        :reading => <ReadingList/>
       }
     </tabs.Panel>
   </main>
@@ -60,5 +62,6 @@ fn findings() -> Text {
 fn count_for(screen: Screen) -> Int {
   match screen {
     :conversations => desk.case.conversations.size
+    :reading => desk.to_read.size
   }
 }

@@ -4,6 +4,7 @@ import router
 
 import ../case/case { Case }
 import ../case/sources { Place }
+import ../case/verdicts { reading_list, verdicts_of }
 import ../mail/document { Document }
 import ../sample/northgate
 
@@ -11,6 +12,7 @@ pub type Pile = invented
 
 pub table Screen | title: Str {
   conversations  | "Conversations"
+  reading        | "Reading list"
 }
 
 pub live pile = Pile.from_name(router.query("case") else "")
@@ -22,6 +24,8 @@ pub live documents: Map<Text, Document> = match @pile {
 }
 
 pub live case = Case(@documents.map((id, document) => document.read(id)))
+pub live to_read = reading_list(@case)
+pub live verdicts = verdicts_of(@case)
 
 // The message whose links are being followed. It's none only if the pile is empty.
 pub live central = @case.find(router.query("message") else "") else @case.starting_point()

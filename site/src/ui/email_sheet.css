@@ -13,6 +13,8 @@
 
 .marks { display: grid; gap: 2px; justify-items: end }
 .marks button { font-size: 0.8rem }
+.layer:has(.seen) { color: var(--muted-foreground) }
+.seen { color: var(--success) }
 .survives { color: var(--missing) }
 pre { white-space: pre-wrap; overflow-wrap: anywhere }
 

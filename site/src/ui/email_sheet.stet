@@ -7,6 +7,7 @@ import ../mail/email { Attachment }
 import ./desk
 import ./labels { Highlight, SourceLinks, Stamp }
 import ./letter { Body, Envelope, FileNames, Redline }
+import ./progress
 
 // `sought` is the position of a quotation to point out.
 pub view EmailSheet(email: Size, sought: Size = 0) {
@@ -38,6 +39,9 @@ view Layer(place: Place, is_sought: Bool) {
       <div class="marks">
         if message.is_reconstructed() { <Stamp/> }
         if is_misquoted { <Highlight text="Words changed"/> }
+        if progress.read_elsewhere(place) is some(label) {
+          <small class="seen">"Already read in {label}"</small>
+        }
         <button class="link" on.click={desk.center_on(passage.message)}>"Show on the map"</button>
       </div>
     </Envelope>

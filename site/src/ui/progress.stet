@@ -1,0 +1,36 @@
+// Which emails have been read. It's kept in the browser, by their ids.
+import json { Json }
+import storage
+
+import ../case/sources { Place }
+import ./desk
+
+data Progress { read: List<Text> = [] }
+Progress is Json
+
+live saved = storage.slot("progress", Progress {})
+live read_ids = Set.of(@saved.value.read)
+
+pub fn is_read(email: Int) -> Bool { @read_ids.has(desk.case.emails[email].id) }
+
+pub fn set_read(email: Int, has_read: Bool) {
+  id = copy desk.case.emails[email].id
+  @saved.change(it => if has_read {
+    it.read.push_unique(copy id)
+  } else {
+    it.read.retain(other => other != id)
+  })
+}
+
+// The label of another email, which has been read, that has this passage word for word.
+pub fn read_elsewhere(place: Place) -> Text? {
+  emails = desk.case.emails
+  passage = place.passage(emails)
+  found = try desk.case.messages[passage.message].sources.places.first_where(other => {
+    other.email != place.email
+      and is_read(other.email)
+      and other.passage(emails).wording == passage.wording
+  })
+
+  emails[found.email].label
+}

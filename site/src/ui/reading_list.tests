@@ -1,0 +1,64 @@
+import test_tabs { css, open_tab, wait }
+
+with test_tabs
+
+const address = "/?case=invented&view=reading"
+
+// Worked out by hand: the last email of each branch, and those with a file or a blind copy.
+const expected = [101, 104, 105, 106, 108, 109, 111, 114, 117, 118, 119, 121, 123]
+
+test "the list has the emails that need reading, each with its reasons" {
+  tab = open_tab(address)
+  expect tab.texts(css(".tally h2")) == ["Read 13 of 23 emails"]
+  expect tab.texts(css(".entry .bates")) == expected.map(number => "NCS-{number}")
+  expect tab.texts(css(".entry:nth-of-type(-n+2) small")) == [
+    "Its words were changed in a later quotation",
+    "Carries room-4-inspection.pdf",
+    "Shows a blind copy to dwhitlock@homemail.example",
+    "Quotes a missing message from Grant Ellery",
+  ]
+  expect tab.texts(css(".entry:nth-of-type(6) small"))
+    == ["Carries room-4-inspection.pdf", "Quotes Tomas Reyes with different words"]
+}
+
+test "reading goes through the whole list" {
+  tab = open_tab(address)
+  for i, number in expected {
+    expect tab.texts(css(".done, .paper h2")) == ["{i} read, {13 - i} to go", "NCS-{number}"]
+    tab.click("Mark as read and go on")
+    wait(1s)
+  }
+
+  expect tab.is_visible("That's the whole list.")
+  tab.click("I have read NCS-108")
+  expect tab.texts(css(".done, .paper h2")) == ["12 read, 1 to go", "NCS-108"]
+}
+
+test "a double click ticks off just one email" {
+  tab = open_tab(address)
+  tab.double_click("Mark as read and go on")
+  expect tab.texts(css(".done")) == ["1 read, 12 to go"]
+}
+
+test "a passage is marked as already read only if its words are the same" {
+  tab = open_tab(address)
+  tab.click("Mark as read and go on")
+  expect tab.texts(css(".seen")) == ["Already read in NCS-101"]
+  tab.click(css(".entry .bates", text: "NCS-109"))
+  expect tab.count(css(".seen")) == 0 and tab.is_visible("Words changed")
+}
+
+test "ticks from two tabs add up, and outlast a reload" {
+  (first, second) = (open_tab(address), open_tab(address))
+  first.click("I have read NCS-104")
+  second.click("I have read NCS-105")
+  first.reload()
+  expect first.texts(css(".done")) == ["2 read, 11 to go"]
+}
+
+test "the download accounts for every email" {
+  tab = open_tab(address)
+  tab.click("Download the list")
+  [file] = tab.downloads() else panic("there's one download")
+  expect file.name == "reading-list.csv" and file.text().lines().size == 24
+}
