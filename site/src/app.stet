@@ -1,11 +1,13 @@
 import icons { Icon }
 import site
 import widgets/tabs
+import widgets/toasts
 
 import ./sample/northgate
 import ./ui/conversations { Conversations }
 import ./ui/desk { Pile, Screen }
 import ./ui/email_sheet { EmailDialog }
+import ./ui/missing { Missing }
 import ./ui/reading_list { ReadingList }
 import ./ui/welcome { Welcome }
 
@@ -17,6 +19,7 @@ view Page() {
       <a class="name" href="?"><Icon name={icons.mail_search}/>"The Missing Message"</a>
     </header>
     if desk.pile is some(pile) { <Workspace key={pile} pile={pile}/> } else { <Welcome/> }
+    <toasts.ToastList/>
   </div>
 }
 
@@ -45,6 +48,7 @@ view Workspace(pile: Pile) {
       match desk.screen {
         :conversations => <Conversations central={central}/>
         :reading => <ReadingList/>
+        :missing => <Missing/>
       }
     </tabs.Panel>
   </main>
@@ -63,5 +67,6 @@ fn count_for(screen: Screen) -> Int {
   match screen {
     :conversations => desk.case.conversations.size
     :reading => desk.to_read.size
+    :missing => desk.case.missing().size
   }
 }

@@ -2,6 +2,7 @@
 // A wrong match can't hide any words, since the reading list keeps every wording of a message.
 import unicode
 
+import ../mail/dates { Sent }
 import ../mail/email { Email, Passage }
 import ../mail/header { Header }
 
@@ -125,9 +126,17 @@ fn timing(a: Header, b: Header) -> Timing {
     return closeness(gap - first_zone + second_zone)
   }
 
-  is_zone_gap =
-    rounding < gap.abs() <= widest_zone_gap and (gap.abs() + rounding) % zone_step <= 2 * rounding
-  if is_zone_gap { :other_zone } else { closeness(gap) }
+  if may_differ_by_zone(first, second) { :other_zone } else { closeness(gap) }
+}
+
+// Whether two times that differ could be one instant, on clocks whose zones aren't both known.
+pub fn may_differ_by_zone(a: Sent, b: Sent) -> Bool {
+  gap = (a.minute() - b.minute()).abs()
+  a.clock is not none
+    and b.clock is not none
+    and (a.zone_minutes is none or b.zone_minutes is none)
+    and rounding < gap <= widest_zone_gap
+    and (gap + rounding) % zone_step <= 2 * rounding
 }
 
 fn closeness(gap: Int) -> Timing {

@@ -13,6 +13,7 @@ pub type Pile = invented
 pub table Screen | title: Str {
   conversations  | "Conversations"
   reading        | "Reading list"
+  missing        | "Missing originals"
 }
 
 pub live pile = Pile.from_name(router.query("case") else "")

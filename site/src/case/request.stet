@@ -1,0 +1,83 @@
+// What to ask the other side for: the missing originals, and other signs that something is absent.
+import ../mail/people { short_names }
+import ./attachments { files_of }
+import ./case { Case }
+import ./matching { may_differ_by_zone }
+import ./messages { Message }
+import ./threads { by_time }
+
+// A message with fewer words than this, such as "Approved.", may well have been sent twice.
+const distinctive_words = 12
+
+pub data LooseEnd { message: Size, wanted: Text }
+
+pub fn loose_ends(case: Case) -> List<LooseEnd> {
+  by_time(case.messages).flat_map(number => {
+    message = case.messages[number]
+    found =
+      unquoted_parent(case, message) + absent_files(case, message) + doubtful_times(case, message)
+    found.map(wanted => LooseEnd { message: number, wanted })
+  })
+}
+
+fn unquoted_parent(case: Case, message: Message) -> List<Text> {
+  is_reply = message.header.is_reply() or not message.header.in_reply_to.is_empty()
+  if not is_reply or case.threads.link(message.number) is not none { return [] }
+  ["The message that {name_of(case, message)} replies to but does not quote."]
+}
+
+fn absent_files(case: Case, message: Message) -> List<Text> {
+  if message.is_reconstructed() { return [] }
+  carried = message.sources.originals().flat_map(place => case.emails[place.email].attachments)
+  files_of(case, message.number).filter(file => not carried.has(file)).map(file => {
+    "The file {file.name}, which a quotation lists as attached to {name_of(case, message)}."
+  })
+}
+
+// Matching puts a gap of whole hours down to time zones. If it was wrong, a message is missing.
+fn doubtful_times(case: Case, message: Message) -> List<Text> {
+  own = message.header.sent else return []
+  is_distinctive = message.text.words().list().size >= distinctive_words
+  var found = Map<Int, Text>()
+  for place in message.sources.quotations() {
+    quoted = place.passage(case.emails).header.sent else continue
+    if not may_differ_by_zone(own, quoted) or (is_distinctive and not case.is_misquoted(place)) {
+      continue
+    }
+
+    found[quoted.minute()] =
+      "Any separate message that {message.header.sender.short()} sent on {quoted.full()}. "
+        + "{case.emails[place.email].label} quotes one with that time, which resembles {name_of(case, message)}."
+  }
+
+  found.values()
+}
+
+fn name_of(case: Case, message: Message) -> Text {
+  label = case.emails[message.basis.email].label
+  if not message.is_reconstructed() { return label }
+  "{message.header.sender.short()}'s message (reconstructed from {label})"
+}
+
+pub fn draft_letter(case: Case) -> Text {
+  originals = case.missing().map(number => describe(case, case.messages[number]))
+  var text = "Counsel:\n\nThe emails that you produced quote or refer to the following, which we "
+    + "do not find in your production. Please produce each in native form, with its attachments "
+    + "and metadata, or identify it on your privilege log.\n"
+  for i, item in originals + loose_ends(case).map(it => it.wanted) {
+    text.add("\n{i + 1}. {item}\n")
+  }
+
+  text
+}
+
+fn describe(case: Case, message: Message) -> Text {
+  header = message.header
+  var text = "The email from {header.sender.short()}"
+  if not header.to.is_empty() { text.add(" to {short_names(header.to)}") }
+  text.add(", {header.when()}")
+  if not header.subject.is_empty() { text.add(", “{header.subject}”") }
+  if not header.attachments.is_empty() { text.add(", attaching {header.attachments.join(", ")}") }
+  labels = message.sources.quotations().map(place => case.emails[place.email].label)
+  "{text}. Reconstructed from {labels.join(", ")}."
+}

@@ -1,0 +1,85 @@
+// The screen of missing originals, and the letter that asks for them.
+import browser
+import icons { Icon }
+import widgets/toasts
+
+import ../case/attachments { files_of }
+import ../case/request { LooseEnd, draft_letter, loose_ends }
+import ./desk
+import ./labels { Highlight, Provenance, SourceLinks }
+import ./letter { Body, Envelope, FileNames }
+
+pub view Missing() {
+  live originals = desk.case.missing()
+  live others = loose_ends(desk.case)
+
+  <div class="missing">
+    <section class="wanted">
+      <hgroup>
+        <h2>"{@originals.size.with_noun("original", "originals")} to request"</h2>
+        <p>
+          if @originals.is_empty() {
+            "Every message that's quoted was also handed over."
+          } else {
+            "These messages survive only as quotations in other emails."
+          }
+        </p>
+      </hgroup>
+      for message in @originals { <Original message={message}/> }
+      if not @others.is_empty() { <LooseEnds ends={@others}/> }
+    </section>
+    if @originals.size + @others.size > 0 { <Request/> }
+  </div>
+}
+
+view Original(message: Size) {
+  found = desk.case.messages[message]
+
+  <article class="original">
+    <Envelope header={found.header}><Provenance message={message}/></Envelope>
+    <Body text={found.text}/>
+    <FileNames files={files_of(desk.case, message)}/>
+    <div class="row">
+      "Survives in " <SourceLinks places={found.sources.quotations()}/>
+      if found.is_altered() { <Highlight text="The quotations disagree"/> }
+      <button class="link end" on.click={desk.center_on(message)}>"Show on the map"</button>
+    </div>
+  </article>
+}
+
+view LooseEnds(ends: [LooseEnd]) {
+  <h2>"Also worth asking for"</h2>
+  for i, end in ends key i {
+    <div class="loose-end row">
+      <span>{end.wanted}</span>
+      <button class="link end" on.click={desk.center_on(end.message)}>"Show on the map"</button>
+    </div>
+  }
+}
+
+view Request() {
+  live text = draft_letter(desk.case)
+
+  <section class="request">
+    <div class="row">
+      <h2>"A draft of the request"</h2>
+      <button class="end" on.click={Files.download(File([@text], "request.txt"))}>
+        <Icon name={icons.download}/>"Download"
+      </button>
+      <button class="primary" on.click={copy_request(@text)}>
+        <Icon name={icons.clipboard}/>"Copy"
+      </button>
+    </div>
+    <p class="draft">{@text}</p>
+  </section>
+}
+
+action copy_request(text: Text) {
+  skip if running
+
+  if await Clipboard.write(text) {
+    toasts.show("The request was copied.", kind: :success)
+  } else {
+    toasts.show("This browser wouldn't copy it. Try Download.", kind: :error)
+  }
+}

@@ -1,0 +1,44 @@
+import test_tabs { css, open_tab }
+
+with test_tabs
+
+const address = "/?case=invented&view=missing"
+
+test "each missing original is labeled, with the emails that it survives in" {
+  tab = open_tab(address)
+  expect tab.is_visible("5 originals to request") and tab.count(css(".original .stamp")) == 5
+  expect tab.texts(css(".original .bates"))
+    == ["NCS-104", "NCS-105", "NCS-114", "NCS-117", "NCS-120", "NCS-121", "NCS-122", "NCS-111"]
+  tab.click(css(".loose-end button"))
+  expect tab.texts(css(".board h2")) == ["What we tell the growers"]
+}
+
+test "the request lists them all, whether it's copied or downloaded" {
+  tab = open_tab(address)
+  tab.click("Copy")
+  tab.click("Download")
+  text = tab.downloads()[0].text()
+  expect tab.copied() == text
+  expect text.trim()
+      .split_text("\n\n")[2..]
+      .join("\n")
+      .replace(". Re", ".\nRe")
+      .replace(", “", ",\n“")
+    == """
+      1. The email from Grant Ellery to Dana Whitlock, Aug 11, 2025 at 6:05 PM,
+      “RE: Room 4 compressor”.
+      Reconstructed from NCS-104, NCS-105.
+      2. The email from Owen Pike, Aug 19, 2025 at 11:46 AM.
+      Reconstructed from NCS-114.
+      3. The email from Dana Whitlock to Priya Nair, Aug 25, 2025 at 1:19 PM,
+      “RE: Space for the pear harvest”.
+      Reconstructed from NCS-117.
+      4. The email from Plant Monitor to Tomas Reyes, Oct 4, 2025 at 2:13 AM,
+      “ALARM: Room 4 at 47°F”, attaching temperature-log.csv.
+      Reconstructed from NCS-120, NCS-121, NCS-122.
+      5. The email from Grant Ellery to Marian Voss, Oct 10, 2025 at 2:51 PM,
+      “FW: Room 4 compressor”.
+      Reconstructed from NCS-111.
+      6. The message that NCS-123 replies to but does not quote.
+      """
+}
