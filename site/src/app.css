@@ -22,6 +22,8 @@
 
 .name :global(svg) { color: var(--missing) }
 
+.nothing-yet { flex: 1; place-content: center; border: 0; background: var(--desk) }
+
 .workspace { display: flex; flex: 1; flex-direction: column; min-height: 0 }
 
 .workspace > header {

@@ -3,11 +3,12 @@ import site
 import widgets/tabs
 import widgets/toasts
 
-import ./sample/northgate
+import ./ui/adding
 import ./ui/conversations { Conversations }
 import ./ui/desk { Pile, Screen }
 import ./ui/email_sheet { EmailDialog }
 import ./ui/missing { Missing }
+import ./ui/own_pile
 import ./ui/reading_list { ReadingList }
 import ./ui/welcome { Welcome }
 
@@ -15,12 +16,42 @@ const config = site.Config { base: "./" }
 
 view Page() {
   <div class="frame">
-    <header class="top">
-      <a class="name" href="?"><Icon name={icons.mail_search}/>"The Missing Message"</a>
-    </header>
-    if desk.pile is some(pile) { <Workspace key={pile} pile={pile}/> } else { <Welcome/> }
+    <TopBar/>
+    if desk.pile == :own and own_pile.is_incomplete {
+      <p class="alert danger" role="alert">
+        "Some saved emails couldn't be read, so these lists may be incomplete."
+      </p>
+    }
+    match desk.pile {
+      none => <Welcome/>
+      some(_) if desk.case.emails.is_empty() => <EmptyPile/>
+      some(pile) => <Workspace key={pile} pile={pile}/>
+    }
+    if adding.is_open { <adding.AddDialog/> }
     <toasts.ToastList/>
   </div>
+}
+
+view TopBar() {
+  <header class="top">
+    <a class="name" href="?"><Icon name={icons.mail_search}/>"The Missing Message"</a>
+    <div class="segmented" role="group" aria-label="Which emails to show">
+      for pile in Pile.all {
+        <button aria-pressed={desk.pile == pile} on.click={desk.open(pile)}>{pile.label}</button>
+      }
+    </div>
+    <button on.click={adding.open()}><Icon name={icons.plus}/>"Add emails"</button>
+  </header>
+}
+
+view EmptyPile() {
+  if own_pile.is_loading { return }
+  <main class="empty nothing-yet">
+    <Icon name={icons.inbox}/>
+    <h1>"Your pile is empty"</h1>
+    <p>"Paste the emails that you were given, or open their files. They stay in this browser."</p>
+    <button class="primary" on.click={adding.open()}>"Paste your own emails"</button>
+  </main>
 }
 
 view Workspace(pile: Pile) {
@@ -29,7 +60,7 @@ view Workspace(pile: Pile) {
   <main class="workspace">
     <header>
       <hgroup>
-        <h1>{title_of(pile)}</h1>
+        <h1>{pile.title}</h1>
         <p class="findings">{findings()}</p>
       </hgroup>
       <tabs.Tabs
@@ -54,8 +85,6 @@ view Workspace(pile: Pile) {
   </main>
   if desk.inspected_place is some(place) { <EmailDialog key={place} place={place}/> }
 }
-
-table title_of(pile: Pile) -> Str { :invented => northgate.title }
 
 fn findings() -> Text {
   emails = desk.case.emails.size.with_noun("email holds", "emails hold")

@@ -7,8 +7,12 @@ import ../case/sources { Place }
 import ../case/verdicts { reading_list, verdicts_of }
 import ../mail/document { Document }
 import ../sample/northgate
+import ./own_pile
 
-pub type Pile = invented
+pub table Pile | label: Str      | title: Str {
+  invented     | "Invented case" | northgate.title
+  own          | "My pile"       | "The emails that you added"
+}
 
 pub table Screen | title: Str {
   conversations  | "Conversations"
@@ -21,6 +25,7 @@ pub live screen = Screen.from_name(router.query("view") else "") else :conversat
 
 pub live documents: Map<Text, Document> = match @pile {
   some(:invented) => Map.of(northgate.documents(), document => (document.label, document))
+  some(:own) => own_pile.documents
   none => Map()
 }
 

@@ -14,6 +14,8 @@
 h1 { font-size: clamp(2.3rem, 5vw, 3.7rem); font-weight: 600; line-height: 1.05 }
 h1 em { display: block; color: var(--missing) }
 .lead { font-size: 1.1rem; line-height: 1.55 }
+button { height: 2.75rem; padding-inline: 1.2rem; font-size: 1rem }
+button:not(.primary) { border: 1px solid var(--input) }
 
 figure { width: 25rem; max-width: 100%; margin: 0 }
 

@@ -1,6 +1,7 @@
 // The first screen, which shows the idea in one picture.
 import icons { Icon }
 
+import ./adding
 import ./desk
 import ./labels { Stamp }
 
@@ -15,6 +16,7 @@ pub view Welcome() {
       </p>
       <div class="row">
         <button class="primary" on.click={desk.open(:invented)}>"Open the invented case"</button>
+        <button on.click={adding.open()}>"Paste your own emails"</button>
       </div>
       <p class="muted"><Icon name={icons.lock}/>" Your emails never leave this browser."</p>
     </div>

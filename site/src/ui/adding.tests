@@ -1,0 +1,89 @@
+import test_tabs { BrowserTab, css, open_tab, wait }
+
+import ../case/piles { note }
+
+with test_tabs
+
+const warning = note("Ann", "9:07", "The bolts will not hold.")
+const reply = note("Bo", "9:20", "Ship them.") + warning
+const lunch = note("Cy", "11:45", "Soup?", fields: "Subject: Lunch")
+
+pub fn add_by_pasting(tab: BrowserTab, text: Str) {
+  tab.click("Add emails")
+  tab.type("Paste them here", text)
+  tab.click("Add to my pile")
+}
+
+test "a paste is previewed, added and kept" {
+  tab = open_tab("/")
+  tab.click("Paste your own emails")
+  tab.type("Paste them here", "{reply}=====\n{lunch}")
+  expect tab.texts(css(".preview li")) == [
+    "Bo, Mar 3, 2025 at 9:20 AM, quoting 1 earlier message",
+    "Cy, Mar 3, 2025 at 11:45 AM, quoting 0 earlier messages",
+  ]
+  tab.click("Add to my pile")
+  wait(1s)
+  tab.reload()
+  expect tab.texts(css(".findings")) == ["2 emails hold 3 messages: 1 missing, 0 altered."]
+}
+
+test "when the original arrives, its message is no longer reconstructed" {
+  tab = open_tab("/")
+  add_by_pasting(tab, reply)
+  expect tab.texts(css(".map .stamp, .map .bates")) == ["Reconstructed", "DOC-001"]
+  add_by_pasting(tab, warning)
+  expect tab.texts(css(".map .stamp, .map .bates")) == ["DOC-002", "DOC-001"]
+  tab.click("Missing originals 0")
+  expect tab.is_visible("Every message that's quoted was also handed over.")
+}
+
+test "an original that differs from its quotation joins the reading list" {
+  tab = open_tab("/")
+  add_by_pasting(tab, reply)
+  tab.click("Reading list 1")
+  add_by_pasting(tab, warning.replace("hold", "hold at all"))
+  expect tab.texts(css(".entry .bates")) == ["DOC-002", "DOC-001"]
+}
+
+test "the same paste isn't added twice" {
+  tab = open_tab("/")
+  add_by_pasting(tab, reply)
+  add_by_pasting(tab, "{reply}=====\n{lunch}")
+  expect tab.is_visible("Added 1 email. 1 was in the pile already.")
+}
+
+test "text that isn't an email is refused, and a closed dialog keeps its draft" {
+  tab = open_tab("/?case=own")
+  expect tab.is_visible("Your pile is empty")
+  tab.click("Add emails")
+  tab.type("Paste them here", "Dear Bo,")
+  expect tab.is_disabled("Add to my pile") and tab.is_visible(Refusal.no_header.reason)
+  tab.press("escape")
+  tab.click("Add emails")
+  expect tab.value("Paste them here") == "Dear Bo,"
+}
+
+test "good files are added, and a bad one is named" {
+  tab = open_tab("/?case=invented")
+  tab.click("Add emails")
+  tab.add_file("reply.eml", "message/rfc822", reply.bytes)
+  tab.add_file("old.msg", "application/octet-stream", [0xd0, 0xcf, 0x11])
+  tab.drop_files(css(".drop"), ["old.msg", "reply.eml"])
+  expect tab.is_visible("old.msg wasn't added. {Refusal.not_text.reason}")
+  tab.click("Close")
+  expect tab.texts(css(".map .bates")) == ["reply.eml"]
+  tab.click("Invented case")
+  expect tab.has_text(css(".findings"), "23 emails")
+}
+
+test "two tabs add to one pile" {
+  (first, second) = (open_tab("/"), open_tab("/"))
+  first.click("Add emails")
+  first.type("Paste them here", reply)
+  add_by_pasting(second, warning)
+  first.click("Add to my pile")
+  wait(1s)
+  expect first.texts(css(".map .bates")) == ["DOC-001", "DOC-002"]
+  expect second.texts(css(".map .bates")) == ["DOC-001", "DOC-002"]
+}
