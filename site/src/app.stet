@@ -1,9 +1,11 @@
 import icons { Icon }
 import site
+import widgets/dialog
 import widgets/tabs
 import widgets/toasts
 
 import ./ui/adding
+import ./ui/all_emails { AllEmails }
 import ./ui/conversations { Conversations }
 import ./ui/desk { Pile, Screen }
 import ./ui/email_sheet { EmailDialog }
@@ -28,6 +30,7 @@ view Page() {
       some(pile) => <Workspace key={pile} pile={pile}/>
     }
     if adding.is_open { <adding.AddDialog/> }
+    <dialog.ConfirmDialog/>
     <toasts.ToastList/>
   </div>
 }
@@ -80,6 +83,7 @@ view Workspace(pile: Pile) {
         :conversations => <Conversations central={central}/>
         :reading => <ReadingList/>
         :missing => <Missing/>
+        :emails => <AllEmails can_remove={pile == :own}/>
       }
     </tabs.Panel>
   </main>
@@ -97,5 +101,6 @@ fn count_for(screen: Screen) -> Int {
     :conversations => desk.case.conversations.size
     :reading => desk.to_read.size
     :missing => desk.case.missing().size
+    :emails => desk.case.emails.size
   }
 }

@@ -8,7 +8,7 @@ const warning = note("Ann", "9:07", "The bolts will not hold.")
 const reply = note("Bo", "9:20", "Ship them.") + warning
 const lunch = note("Cy", "11:45", "Soup?", fields: "Subject: Lunch")
 
-pub fn add_by_pasting(tab: BrowserTab, text: Str) {
+fn add_by_pasting(tab: BrowserTab, text: Str) {
   tab.click("Add emails")
   tab.type("Paste them here", text)
   tab.click("Add to my pile")

@@ -18,6 +18,7 @@ pub table Screen | title: Str {
   conversations  | "Conversations"
   reading        | "Reading list"
   missing        | "Missing originals"
+  emails         | "All emails"
 }
 
 pub live pile = Pile.from_name(router.query("case") else "")

@@ -30,6 +30,8 @@ pub fn add(arrivals: [Document]) -> Int {
   added
 }
 
+pub fn remove(id: Str) { @saved.remove(id) }
+
 fn last_number() -> Int {
   numbers =
     @saved.all.filter_map((_, it) => u32.of(try it.label.strip_prefix(label_prefix)?.to_int()))

@@ -1,0 +1,38 @@
+import test_tabs { css, open_tab, wait }
+
+import ../case/piles { note }
+
+with test_tabs
+
+test "each skipped email names the one on the list that has all of it" {
+  tab = open_tab("/?case=invented&view=emails")
+  expect tab.count(css("tbody .bates")) == 23
+  skipped = [102, 103, 107, 110, 112, 113, 115, 116, 120, 122]
+  stand_ins = ["104", "104", "108", "111", "106 and NCS-114", "114", "117", "117", "121", "121"]
+  expect tab.texts(css("tbody tr:not(:has(.primary)) .bates")) == skipped.map(it => "NCS-{it}")
+  expect tab.texts(css("tbody tr:not(:has(.primary)) .why"))
+    == stand_ins.map(it => "All of it is in NCS-{it}")
+  tab.click("NCS-110")
+  expect tab.texts(css("dialog h2")) == ["NCS-110"]
+}
+
+test "removing an original makes it a missing one, and removing the rest empties the pile" {
+  warning = note("Ann", "9:07", "The bolts will not hold.")
+  tab = open_tab("/?case=own&view=emails")
+  tab.click("Add emails")
+  tab.type("Paste them here", "{warning}=====\n{note("Bo", "9:20", "Ship them.")}{warning}")
+  tab.click("Add to my pile")
+  tab.click("Select DOC-001")
+  tab.click("Remove selected")
+  tab.click("Cancel")
+  expect tab.count(css("tbody .bates")) == 2
+  tab.click("Remove selected")
+  tab.click("Remove")
+  expect tab.texts(css(".findings")) == ["1 email holds 2 messages: 1 missing, 0 altered."]
+  tab.click("Select DOC-002")
+  tab.click("Remove selected")
+  tab.click("Remove")
+  wait(1s)
+  tab.reload()
+  expect tab.is_visible("Your pile is empty")
+}
