@@ -42,6 +42,10 @@ h1 { font-size: 1.3rem }
 .findings { margin: 0 }
 .screen { flex: 1; min-height: 0; margin: 0; padding: 0 }
 
+@media (max-width: 560px) {
+  .workspace > header :global([role="tablist"]) { flex-wrap: wrap; row-gap: 0 }
+}
+
 @media screen and (min-width: 900px) {
   .frame { height: 100dvh }
   .screen { overflow: auto }

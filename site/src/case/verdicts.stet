@@ -101,7 +101,7 @@ pub fn skipped(case: Case) -> List<Int> {
 }
 
 pub fn Verdict.word(self) -> Text {
-  if self is :read(_) { "Read" } else { "Skip" }
+  if self is :read(_) { "To read" } else { "Skip" }
 }
 
 pub fn Verdict.why(self, case: Case) -> Text {

@@ -29,7 +29,7 @@ test "the spreadsheet has the emails to read, and then the others" {
 
   // A label that a spreadsheet could take for a number gets an apostrophe.
   expect rows[1..].map(row => row.join("|")) == [
-    "'E1|Mar 3, 2025 at 9:20 AM|Bo|Bolts|Read|Its text is nowhere else on the list",
+    "'E1|Mar 3, 2025 at 9:20 AM|Bo|Bolts|To read|Its text is nowhere else on the list",
     "'E0|Mar 3, 2025 at 9:07 AM|Ann|Bolts|Skip|All of it is in E1",
   ]
 }

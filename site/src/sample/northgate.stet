@@ -1,9 +1,13 @@
-// The invented case. Northgate says that a compressor failed without warning, and these are the
-// emails that it handed over. Each function writes a whole conversation, and returns only some.
+// The invented case. Each function writes a whole conversation, and returns only the part of it
+// that was handed over.
 import ../mail/document { Document }
 import ./compose { Enclosure, Mail }
 
 pub const title = "Alder Creek Growers v. Northgate Cold Storage"
+pub const premise = """
+  Four hundred tons of pears spoiled in Northgate's Room 4. Northgate says that the compressor
+  failed without warning, and has handed over these emails. Everyone here is invented.
+  """
 
 const tomas = "Tomas Reyes <tomas@northgate.example>"
 const dana = "Dana Whitlock <dana@northgate.example>"

@@ -20,12 +20,22 @@
 .missing { color: var(--missing); white-space: nowrap }
 .altered { color: var(--altered); white-space: nowrap }
 
+.premise {
+  margin: 12px 8px 0;
+  padding-top: 12px;
+  border-top: 1px solid var(--border);
+  font: italic 0.95rem/1.4 var(--font-serif);
+  color: var(--muted-foreground);
+}
+
 .board { display: flex; flex-direction: column; height: 100%; background: var(--desk) }
-.board h2 { margin: 0; padding: 14px 20px 6px; font-size: 1.3rem }
+.board header { display: flex; gap: 12px; align-items: baseline; padding: 14px 20px 6px }
+.board h2 { flex: 1; font-size: 1.3rem; overflow-wrap: anywhere }
+.board small { color: var(--muted-foreground) }
 .scroller { display: flex; flex: 1; align-items: start; padding: 10px 18px 24px; overflow: auto }
 
 @media (max-width: 899px) {
   .index, .board { height: auto }
   .index ul { grid-auto-flow: column; grid-auto-columns: 13rem; overflow-x: auto }
-  .scroller { flex: none; max-height: 45dvh }
+  .scroller { flex: none; max-height: 45dvh; border-block: 1px solid var(--border) }
 }

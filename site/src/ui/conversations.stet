@@ -6,6 +6,7 @@ import ../case/messages { Message }
 import ../case/threads { Conversation }
 import ../mail/email { wording_of }
 import ../mail/people { full_names }
+import ../sample/northgate
 import ./desk
 import ./reader { Reader }
 import ./thread_map { ThreadMap }
@@ -70,6 +71,7 @@ view Index(central: Size) {
       }
     </ul>
     if @found.is_empty() { <p class="muted">"No message has those words."</p> }
+    if desk.pile == :invented { <p class="premise">{northgate.premise}</p> }
   </nav>
 }
 
@@ -102,7 +104,10 @@ view Board(central: Size) {
   live conversation = desk.case.conversation_of(central)
 
   <section class="board" aria-label="Map of the conversation">
-    <h2>{@conversation.title}</h2>
+    <header>
+      <h2>{@conversation.title}</h2>
+      <small><b class="success">"+"</b>" joined, "<b>"−"</b>" left off"</small>
+    </header>
     <div class="scroller"><ThreadMap conversation={@conversation} central={central}/></div>
   </section>
 }

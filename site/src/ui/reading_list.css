@@ -51,6 +51,7 @@ footer {
 @media screen and (min-width: 900px) {
   .reading { display: grid; grid-template-columns: 28rem minmax(0, 1fr); height: 100% }
   .queue, .blotter { overflow: auto }
+  .queue { border-inline-end: 1px solid var(--border) }
 }
 
 @media screen and (max-width: 899px) {

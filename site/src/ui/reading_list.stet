@@ -17,6 +17,7 @@ pub view ReadingList() {
 
   fn turn_to(email: Int?) {
     @chosen_id = email.map(it => desk.case.emails[it].id) else ""
+    if email is some(next) { Window.scroll_into_view("entry-{next}") }
     Window.scroll_into_view("open-email")
   }
 
@@ -62,7 +63,7 @@ view Tally(unread: Int) {
   (listed, total) = (desk.to_read.size, desk.case.emails.size)
 
   <div class="tally">
-    <h2>"Read {listed} of {total.with_noun("email", "emails")}"</h2>
+    <h2>"{listed} of {total.with_noun("email", "emails")} to read"</h2>
     <p class="muted">"Between them, these have every passage and attachment in the pile."</p>
     <progress aria-label="Emails read" max={listed} value={listed - unread}></progress>
     <div class="row">
@@ -80,7 +81,7 @@ view Tally(unread: Int) {
 view Entry(email: Int, is_current: Bool, on.open) {
   found = desk.case.emails[email]
 
-  <li class="entry" class.current={is_current}>
+  <li id="entry-{email}" class="entry" class.current={is_current}>
     <input
       type="checkbox"
       aria-label="I have read {found.label}"
@@ -103,6 +104,6 @@ view Finished() {
   <div class="paper finished">
     <Icon name={icons.circle_check}/>
     <h2>"That's the whole list."</h2>
-    <p>"You have now come across every passage and attachment in the pile."</p>
+    <p>"You have seen every passage. Open the attachments from the files that you were given."</p>
   </div>
 }

@@ -9,7 +9,7 @@ const expected = [101, 104, 105, 106, 108, 109, 111, 114, 117, 118, 119, 121, 12
 
 test "the list has the emails that need reading, each with its reasons" {
   tab = open_tab(address)
-  expect tab.texts(css(".tally h2")) == ["Read 13 of 23 emails"]
+  expect tab.texts(css(".tally h2")) == ["13 of 23 emails to read"]
   expect tab.texts(css(".entry .bates")) == expected.map(number => "NCS-{number}")
   expect tab.texts(css(".entry:nth-of-type(-n+2) small")) == [
     "Its words were changed in a later quotation",
