@@ -11,8 +11,12 @@ const widest_zone_gap = 18 * 60
 const zone_step = 30
 const rounding = 1
 
-// Two texts are alike if this percentage of the shorter one's words are in the other.
+// Two texts are alike if this percentage of the longer one's words are in the other.
 const alike_percent = 60
+
+// So are they if the shorter has a few words, and nearly all of those are in the longer.
+const excerpt_words = 3
+const excerpt_percent = 85
 
 // How well two times agree, from worst to best.
 type Timing = apart | unknown | other_zone | rounded | exact
@@ -143,10 +147,15 @@ fn closeness(gap: Int) -> Timing {
   if gap == 0 { :exact } else if gap.abs() <= rounding { :rounded } else { :apart }
 }
 
+// An excerpt only just counts as alike, so that a closer match is preferred.
 fn shared_percent(a: Str, b: Str) -> Int {
   (first, second) = (vocabulary(a), vocabulary(b))
-  fewest = min(first.size, second.size)
-  if fewest == 0 { 0 } else { 100 * first.count(word => second.has(word)) / fewest }
+  shared = first.count(word => second.has(word))
+  if shared == 0 { return 0 }
+  percent = 100 * shared / max(first.size, second.size)
+  is_excerpt =
+    shared >= excerpt_words and 100 * shared >= excerpt_percent * min(first.size, second.size)
+  if is_excerpt { max(percent, alike_percent) } else { percent }
 }
 
 fn vocabulary(text: Str) -> Set<Text> {

@@ -23,6 +23,10 @@ expect not is_taken_for_the_warning(note("Ann", "12:07", "Everything is fine."))
 expect not is_taken_for_the_warning(note("Ann", "9:07", "Soup?", fields: "Subject: Lunch"))
 expect not is_taken_for_the_warning("> Soup?")
 
+test "a short message an hour later isn't a misquotation, though it shares small words" {
+  expect not is_taken_for_the_warning(note("Ann", "10:07", each("I will not.", "Hold.")))
+}
+
 test "where both zones are given, the instant has to agree" {
   original = note("Ann", "9:07 -0800", warning)
   reply = note("Bo", "23:00", "Oh.")
