@@ -61,6 +61,9 @@ fn prefix_of(subject: Str) -> Text {
 // Reads a block of fields at the start of `lines`, and says how many lines it takes.
 pub fn read_fields(lines: [Text]) -> (Header, Int)? {
   var fields = Map<Text, Text>(), last = "", used = 0
+
+  // Text that's copied from a PDF often has a blank line after each field.
+  is_double_spaced = lines.get(1)?.is_blank() == true
   for line in lines {
     if parse_field(line) is some((name, value)) {
       if fields.has(name) { break }
@@ -68,6 +71,8 @@ pub fn read_fields(lines: [Text]) -> (Header, Int)? {
       last = name
     } else if edit fields.get(last) is some(value) and continues(last, value, line) {
       value.add(" {line.trim()}")
+    } else if is_double_spaced and line.is_blank() and last is not "" | "subject" {
+      last = ""
     } else {
       break
     }

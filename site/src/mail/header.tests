@@ -20,6 +20,7 @@ test "a block of fields is read up to the first line of text" {
   expect header.attachments == ["a, b.pdf", "c.xlsx"]
 }
 
+expect fields_in("From: Ann\n\nTo: Bo\n\nSubject: Bolts\n\nDate: not set yet")?.1 == 5
 expect fields_in("From: Seattle\nTo: Boston") is none
 expect fields_in("From: Ann\nSubject: Bolts\n  An indented first line.")?.1 == 2
 expect fields_in("From: Ann\nDate: mardi 4 mars")?.0.when() == "mardi 4 mars"
