@@ -13,6 +13,8 @@ pub data Passage {
   // The position of the passage that quotes this one, or none for the email's own text.
   quoted_by: Size? = none,
   is_forwarded: Bool = false,
+  // Whether quoted lines came in the middle of it.
+  is_interleaved: Bool = false,
   // Passages share this number if they're taken for the same message. See case/matching.
   message: Size = 0,
 }

@@ -11,8 +11,9 @@ data Lines { texts: List<Text>, depths: List<Int> }
 // The lines that introduce a quotation, whose own lines have `depth` marks and begin at `end`.
 data Opening { header: Header, depth: Int, end: Int, is_forwarded: Bool = false }
 
-// `open` has the passage that a line goes to, by the number of its marks.
-type Splitter { passages: List<Passage> = [], open: Map<Int, Size> = Map() }
+// `open` has the passage that a line goes to, by the number of its marks. `latest` is the one
+// that the last words went to.
+type Splitter { passages: List<Passage> = [], open: Map<Int, Size> = Map(), latest: Size = 0 }
 
 pub fn split(header: Header, body: [Text]) -> List<Passage> {
   lines = unquote(body)
@@ -44,7 +45,14 @@ fn Splitter.add(edit self, line: Str, depth: Int) {
     @begin(Header {}, depth)
   }
 
-  @passages[@open[depth]].text.add("{line.trim_end()}\n")
+  position = @open[depth]
+  edit passage = @passages[position]
+  if not line.is_blank() {
+    if position != @latest and not passage.text.is_blank() { passage.is_interleaved = true }
+    @latest = position
+  }
+
+  passage.text.add("{line.trim_end()}\n")
 }
 
 fn unquote(body: [Text]) -> Lines {

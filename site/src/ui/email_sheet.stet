@@ -12,15 +12,20 @@ import ./progress
 // `sought` is the position of a quotation to point out.
 pub view EmailSheet(email: Size, sought: Size = 0) {
   found = desk.case.emails[email]
+  text = desk.documents[found.id].text
+  is_interleaved = found.passages.any(it => it.is_interleaved)
 
   <div class="sheet">
+    if is_interleaved {
+      <p>"Its answers are written between the lines that they answer, so here it is in order:"</p>
+      <pre>{text}</pre>
+    }
     for position in 0..found.passages.size {
       <Layer place={Place { email, position }} is_sought={position > 0 and position == sought}/>
     }
-    <details>
-      <summary>"The plain text of {found.label}"</summary>
-      <pre>{desk.documents[found.id].text}</pre>
-    </details>
+    if not is_interleaved {
+      <details><summary>"The plain text of {found.label}"</summary><pre>{text}</pre></details>
+    }
   </div>
 }
 

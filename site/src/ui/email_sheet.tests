@@ -25,3 +25,14 @@ test "an email shows a changed quotation in its own words, and leads back to the
   expect tab.count(css("dialog")) == 0
   expect tab.has_text(css(".reader .body"), "It will not last through harvest.")
 }
+
+test "answers between quoted lines are shown beside their questions" {
+  tab = open_tab("/?case=own&view=reading")
+  tab.click("Add emails")
+  tab.type("Paste them here", "From: Bo\nSubject: Bolts\n\n> Safe?\nNo.\n> Shipped?\nYes.")
+  tab.click("Add to my pile")
+  expect tab.has_text(css(".sheet > pre"), "> Safe?\nNo.\n> Shipped?\nYes.")
+  tab.visit("/?case=invented&view=reading")
+  tab.click(css(".entry .bates", text: "NCS-114"))
+  expect tab.count(css(".sheet > pre")) == 0
+}
