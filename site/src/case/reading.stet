@@ -9,6 +9,8 @@ pub type Fact =
   | file(name: Text, digest: Text)
   // A name alone can't show that two files are the same, so each message's counts as its own.
   | listed_file(message: Size, name: Text)
+  // A quotation's header may be the only trace of a file.
+  | mentioned_file(message: Size, name: Text)
   | blind_copy(message: Size, person: Person)
   | topic(Text)
   // Only this email has this fact, so nothing can stand in for it.
@@ -97,7 +99,7 @@ spec fn is_true_of(fact: Fact, email: Email, position: Int) -> Bool {
     :listed_file(message, name) =>
       message == email.message() and email.attachments.has(Attachment { name })
     :altered_original(original) => original == position
-    :blind_copy(_, _) | :topic(_) => true
+    :mentioned_file(_, _) | :blind_copy(_, _) | :topic(_) => true
   }
 }
 
@@ -109,8 +111,25 @@ fn facts_in(email: Email, position: Size, is_disputed: Bool) -> List<Fact> {
   pin
     + email.passages.map(it => Fact.passage(it.message, it.wording))
     + email.attachments.map(file => file_fact(email.message(), file))
-    + email.header().bcc.map(person => Fact.blind_copy(email.message(), person))
-    + [Fact.topic(email.header().topic())]
+    + header_facts(email)
+}
+
+fn header_facts(email: Email) -> List<Fact> {
+  claim every fact in result {
+    fact is :mentioned_file(_, _) | :blind_copy(_, _) | :topic(_)
+  }
+
+  var facts = List<Fact>()
+  for position, passage in email.passages {
+    topic = passage.header.topic()
+    if not topic.is_empty() { facts.push(:topic(topic)) }
+    for person in passage.header.bcc { facts.push(:blind_copy(passage.message, person)) }
+
+    if position == 0 { continue }
+    for name in passage.header.attachments { facts.push(:mentioned_file(passage.message, name)) }
+  }
+
+  facts
 }
 
 fn file_fact(message: Size, file: Attachment) -> Fact {

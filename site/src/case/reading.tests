@@ -50,4 +50,9 @@ test "a subject that no quotation repeats is read" {
   expect to_read([original, reply + "On March 3, 2025 9:07, Ann wrote:\n> Now."]) == [true, true]
 }
 
+test "the only quotation that names a missing message's file is read" {
+  fuller = warning.replace("Subject:", "Attachments: a.pdf\nSubject:")
+  expect to_read([reply + fuller, note("Cy", "9:45", "Why?") + reply + warning]) == [true, true]
+}
+
 expect to_read([]).is_empty()
