@@ -25,6 +25,11 @@ pub type Case {
 
 // The emails are sorted first, so that the order in which they were added makes no difference.
 pub fn Case.new(pile: [Email]) -> Case {
+  claim result.emails.size == pile.size
+  claim every given in pile {
+    any email in result.emails { matching.is_same_email(email, given) }
+  }
+
   var emails = pile.sorted_by(email => (email.header().order(), email.label[..], email.id[..]))
   matching.identify(edit emails)
   found = rebuild(emails)
@@ -40,6 +45,8 @@ pub fn Case.new(pile: [Email]) -> Case {
 
 // The messages whose originals weren't handed over, the earliest first.
 pub fn Case.missing(self) -> List<Size> {
+  claim every number, message in @messages { result.has(number) == message.is_reconstructed() }
+
   by_time(@messages).filter(number => @messages[number].is_reconstructed())
 }
 

@@ -27,6 +27,9 @@ type Known { messages: List<Passage> = [], by_day: Map<Int?, List<Size>> = Map()
 // Gives each passage the number of its message. Originals go first, so that a quotation can find
 // its original wherever that is in the pile.
 pub fn identify(edit emails: List<Email>) {
+  claim emails.size == (old emails).size
+  claim every i in 0..emails.size { is_same_email(emails[i], (old emails)[i]) }
+
   var known = Known {}
   for edit email in emails {
     own = copy email.passages[0]
@@ -41,6 +44,16 @@ pub fn identify(edit emails: List<Email>) {
       email.passages[position].message = found else known.add(quote)
     }
   }
+}
+
+// They have the same words and attachments, though their passages may be numbered differently.
+pub spec fn is_same_email(a: Email, b: Email) -> Bool {
+  a.id == b.id
+    and a.attachments == b.attachments
+    and a.passages.size == b.passages.size
+    and every p in 0..a.passages.size {
+      a.passages[p].text == b.passages[p].text and a.passages[p].wording == b.passages[p].wording
+    }
 }
 
 // No message quotes itself, so these can't be what's at `position`.
