@@ -12,6 +12,7 @@ pub fn choose<T: Key + Copy + Owned>(lists: [List<T>]) -> List<Bool> {
   var kept = List.filled(lists.size, true)
   order = smallest_first(lists)
   for at, i in order {
+    // Nothing is ever uncovered, and a list that was needed stays so as others are dropped.
     invariant kept.size == lists.size and is_covered(lists, kept)
     invariant every done in order[..at] {
       if kept[done] { is_needed(lists, kept, done) }
