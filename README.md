@@ -74,5 +74,5 @@ toasts. It leaves out these parts that might have fit:
 - tree_view draws indented rows, where the map needs branches side by side with notes on the links.
 - zoomable begins by showing a whole picture, which would make a long thread too small to read.
 - combobox picks one option, where the search only narrows a list that's already showing.
-- tooltips and shortcuts. The only hints are people's full addresses, which a `title` gives, and
+- tooltips and shortcuts. The only hints are full addresses and labels, which a `title` gives, and
   every action is a button that the keyboard reaches.

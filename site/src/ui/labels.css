@@ -1,3 +1,6 @@
+/* A file's name can be far longer than a Bates number. */
+.origin { max-width: 8.5rem }
+
 .stamp {
   padding: 0 0.4em;
   border: 1.5px solid;

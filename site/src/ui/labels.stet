@@ -9,7 +9,8 @@ pub view Provenance(message: Size) {
   if found.is_reconstructed() {
     <Stamp/>
   } else {
-    <span class="bates muted one-line">{desk.case.emails[found.basis.email].label}</span>
+    label = desk.case.emails[found.basis.email].label
+    <span class="origin bates muted one-line" title={label}>{label}</span>
   }
 }
 

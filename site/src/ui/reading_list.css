@@ -37,8 +37,6 @@ h2 { font-size: 1.4rem; overflow-wrap: anywhere }
 }
 
 footer {
-  position: sticky;
-  bottom: 0;
   padding-block: 12px;
   border-top: 1px solid var(--border);
   text-align: end;
@@ -51,6 +49,7 @@ footer {
 @media screen and (min-width: 900px) {
   .reading { display: grid; grid-template-columns: 28rem minmax(0, 1fr); height: 100% }
   .queue, .blotter { overflow: auto }
+  footer { position: sticky; bottom: 0 }
   .queue { border-inline-end: 1px solid var(--border) }
 }
 

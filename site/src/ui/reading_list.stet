@@ -18,7 +18,7 @@ pub view ReadingList() {
   fn turn_to(email: Int?) {
     @chosen_id = email.map(it => desk.case.emails[it].id) else ""
     if email is some(next) { Window.scroll_into_view("entry-{next}") }
-    Window.scroll_into_view("open-email")
+    Window.scroll_to("open-email")
   }
 
   // The pause stops a double click from ticking off the next email unseen.
