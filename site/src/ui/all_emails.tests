@@ -36,3 +36,10 @@ test "removing an original makes it a missing one, and removing the rest empties
   tab.reload()
   expect tab.is_visible("Your pile is empty")
 }
+
+test "the table sorts by when each email was sent" {
+  tab = open_tab("/?case=invented&view=emails")
+  tab.click("Sent")
+  expect tab.texts(css("tbody .bates")).last_items(4)
+    == ["NCS-123", "NCS-109", "NCS-110", "NCS-111"]
+}

@@ -48,3 +48,8 @@ test "a search leads to the message that has the words, even across a line break
   tab.type("Search the messages", "zebra")
   expect tab.is_visible("No message has those words.")
 }
+
+test "the lines that lead to the central message stand out" {
+  tab = open_tab("/?case=invented&message=NCS-102.0")
+  expect tab.attribute(css("path.on-trail"), "d") == "M14 92V136"
+}

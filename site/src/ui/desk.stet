@@ -49,6 +49,12 @@ pub fn inspect(place: Place) { @inspected = (@case.emails[place.email].id, place
 
 pub fn stop_inspecting() { @inspected = none }
 
+task close_on_back {
+  restart on router.url
+
+  stop_inspecting()
+}
+
 pub fn open(chosen: Pile) { router.push("?case={chosen.name}") }
 
 pub fn show(chosen: Screen) { go(chosen, router.query("message") else "") }

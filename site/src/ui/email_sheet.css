@@ -11,7 +11,7 @@
 
 #sought { border-radius: var(--radius); outline: 2px solid var(--primary-text); outline-offset: 2px }
 
-.marks { display: grid; gap: 2px; justify-items: end }
+.marks { display: grid; gap: 2px; justify-items: end; max-width: 45%; text-align: end }
 .marks button { font-size: 0.8rem }
 .layer:has(.seen) { color: var(--muted-foreground) }
 .seen { color: var(--success) }

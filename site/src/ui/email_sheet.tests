@@ -36,3 +36,21 @@ test "answers between quoted lines are shown beside their questions" {
   tab.click(css(".entry .bates", text: "NCS-114"))
   expect tab.count(css(".sheet > pre")) == 0
 }
+
+test "an email shows its attachments, and strikes out the original's words" {
+  tab = open_tab("/?case=invented&message=NCS-109.0")
+  tab.click("Open NCS-109")
+  expect tab.texts(css("dialog del")) == ["badly", "not", "before", "load"]
+  tab.visit("/?case=invented&message=NCS-106.0")
+  tab.click("Open NCS-106")
+  expect tab.texts(css("dialog .files li")) == ["coldline-estimate.pdf", "room-4-inspection.pdf"]
+}
+
+test "going Back closes an open email" {
+  tab = open_tab("/?case=invented")
+  tab.click("Missing originals 5")
+  tab.click("Open NCS-114")
+  expect tab.count(css("dialog")) == 1
+  tab.back()
+  expect tab.count(css("dialog")) == 0
+}

@@ -41,3 +41,9 @@ test "an address that names no message falls back to the first missing one" {
   tab = open_tab("/?case=invented&view=nonsense&message=NCS-101.7")
   expect tab.texts(css(".when")) == ["Aug 11, 2025 at 6:05 PM"]
 }
+
+test "each link says how it relates to the central message" {
+  tab = open_tab("/?case=invented&message=NCS-115.0")
+  expect tab.texts(css(".links small, .links .bates"))
+    == ["Forwarded by", "NCS-116", "Answered by", "NCS-118"]
+}
