@@ -18,3 +18,25 @@ pub fn matched_pile(texts: List<Text>) -> List<Email> {
   matching.identify(edit emails)
   emails
 }
+
+pub const ann_lee = "Ann Lee <alee@acme.example>"
+pub const bo_kim = "Bo Kim <bkim@acme.example>"
+pub const cy_fox = "Cy Fox <cfox@acme.example>"
+
+// Ann refuses, and Bo and Cy each answer her.
+pub fn from_ann(
+  sender: Str = ann_lee,
+  clock: Str = "9:07 AM",
+  subject: Str = "Bolts",
+  text: Str = "Not approved.",
+) -> Text {
+  note(sender, clock, text, fields: "To: {bo_kim}; {cy_fox}\nSubject: {subject}")
+}
+
+pub fn from_bo(to: Str = "{ann_lee}; {cy_fox}", subject: Str = "RE: Bolts") -> Text {
+  note(bo_kim, "9:40 AM", "Shipping today.", fields: "To: {to}\nSubject: {subject}")
+}
+
+pub fn from_cy() -> Text {
+  note(cy_fox, "9:30 AM", "Understood.", fields: "To: {ann_lee}; {bo_kim}\nSubject: RE: Bolts")
+}
