@@ -1,5 +1,6 @@
 // All that's worked out from a pile of email.
 import ../mail/email { Email }
+import ./lookalikes
 import ./matching
 import ./messages { Message, is_faithful, rebuild }
 import ./reading
@@ -18,6 +19,11 @@ pub type Case {
   claim reading.has_every_passage(@emails, @is_listed)
   claim reading.has_every_attachment(@emails, @is_listed)
   claim reading.has_every_altered_original(@emails, @is_listed)
+  claim every _, message in @messages {
+    every e in 0..@emails.size {
+      if lookalikes.may_be(message, @emails[e], @emails) { @is_listed[e] }
+    }
+  }
   claim every email in @emails {
     every passage in email.passages { @messages.has(passage.message) }
   }

@@ -109,7 +109,7 @@ fn score(message: Passage, quote: Passage) -> (Int, Bool, Int)? {
 
   is_verbatim = message.wording == quote.wording
   likeness = if is_verbatim { 100 } else { shared_percent(message.wording, quote.wording) }
-  is_on_topic = not conflict(unicode.lower(first.topic()), unicode.lower(second.topic()))
+  is_on_topic = not subjects_disagree(first, second)
   if not is_match(time, is_on_topic, likeness >= alike_percent) { return none }
   (Int(time), is_verbatim, likeness)
 }
@@ -121,6 +121,13 @@ table is_match(time: Timing, is_on_topic: Bool, is_alike: Bool) -> Bool {
   :rounded or :other_zone or :unknown | true | true => true
   _                                   | _    | _    => false
 }
+
+pub fn subjects_disagree(a: Header, b: Header) -> Bool {
+  conflict(unicode.lower(a.topic()), unicode.lower(b.topic()))
+}
+
+// Both give a time, and those are off by no more than a minute or a time zone.
+pub fn times_agree(a: Header, b: Header) -> Bool { timing(a, b) is :exact | :rounded | :other_zone }
 
 fn conflict(a: Str, b: Str) -> Bool { not a.is_empty() and not b.is_empty() and a != b }
 

@@ -1,6 +1,6 @@
 // Whether a quotation is connected with its original, judged by what the paralegal is told.
 import ./case { Case }
-import ./piles { ann_lee, from_ann, from_bo, from_cy, pile }
+import ./piles { ann_lee, from_ann, from_bo, from_cy, note, pile }
 
 fn findings(texts: List<Text>) -> Text {
   case = Case(pile(texts))
@@ -33,4 +33,54 @@ test "a message that quotes an email is no alteration of it" {
     from_ann(),
     from_bo() + from_ann(clock: "9:08 AM", text: "Call me.") + from_ann(),
   ]) == "3 messages: 1 missing, 0 altered. Read E1"
+}
+
+// The ways in which a quotation can differ from Ann's email, and whether it may still be that
+// email.
+table Sender | text: Str                    | fits: Bool {
+  same       | ann_lee                      | true
+  name_only  | "Lee, Ann"                   | true
+  namesake   | "Ann Lee <ann@bolt.example>" | false
+  stranger   | "Di Ray"                     | false
+}
+
+table Subject | text: Str   | fits: Bool {
+  same        | "Bolts"     | true
+  reply       | "RE: bolts" | true
+  absent      | ""          | true
+  other       | "Lunch"     | false
+}
+
+table Time         | text: Str | fits: Bool {
+  minute_early     | "9:06 AM" | true
+  minute_late      | "9:08 AM" | true
+  west             | "6:07 AM" | true
+  east_and_rounded | "7:38 PM" | true
+  two_minutes_late | "9:09 AM" | false
+  west_and_late    | "6:20 AM" | false
+  absent           | ""        | false
+}
+
+table Nesting    | fits: Bool {
+  apart          | true
+  quotes_hers    | false
+  quoted_by_hers | false
+}
+
+test "a faithfully quoted email is read just when other words may be an alteration of it" {
+  (sender, subject, time) = (each(Sender.all), each(Subject.all), each(Time.all))
+  nesting = each(Nesting.all)
+  between = each("", note("Ed", "8:15", "Well?"))
+  other = from_ann(sender: sender.text, clock: time.text, subject: subject.text, text: "Go ahead.")
+  (hers, quotation) = match nesting {
+    :apart => (from_ann() + between, other + between)
+    :quotes_hers => (from_ann(), other + between + from_ann())
+    :quoted_by_hers => (from_ann() + between + other, other)
+  }
+
+  case = Case(pile([hers, from_bo() + quotation, from_cy() + hers]))
+  email = case.emails.find_where(it => it.label == "E0") else panic("no email is dropped")
+  expect case.is_listed[email] == (sender.fits and subject.fits and time.fits and nesting.fits)
+  expect case.missing().any(it => case.messages[it].text == "Go ahead.")
+    and case.altered().is_empty()
 }
