@@ -26,6 +26,13 @@ the next, or drop .eml, .mbox or .txt files. A `Bates:` line in a header gives a
 A *passage* is all that one person wrote in one message. Two are the same only if they belong to the
 same message and differ in nothing but spacing, so a trimmed quotation counts as altered.
 
+A reconstructed message *may be* an email that was handed over when the sender is the same, the
+subjects don't disagree, and the times are off by no more than a minute or a time zone. It can't be
+if either one quotes the other, at any depth, even by way of another email. The pile can't settle
+whether it's a misquotation or a second message, so both stand. The email goes on the reading list,
+with a reason that names the quoting emails. The reconstructed message keeps its label and is still
+requested, and neither counts as altered on that account.
+
 These are **proved** for any pile, once its emails have been split into passages. The claims are on
 the `Case` type in site/src/case/case.stet.
 
@@ -36,10 +43,12 @@ the `Case` type in site/src/case/case.stet.
 3. **A message counts as reconstructed just when no email was matched to it as its original.** It
    then has at least one source, its sources are exactly the quotations that were matched to it, its
    text is the text of one of them, and it's on the list of missing originals.
+4. **An email is never skipped if a reconstructed message may be it.** Comparing two senders, two
+   subjects or two times is only tested.
 
 It's also proved that the analysis drops no email and changes no passage's words, and that no email
-on the list is spare: each is an altered original, or has a passage, a file, a blind copy or a
-subject that the others lack. The list isn't always the shortest possible.
+on the list is spare: each is or may be an altered original, or has a passage, a file, a blind copy
+or a subject that the others lack. The list isn't always the shortest possible.
 
 These are **only tested**:
 
@@ -55,6 +64,10 @@ These are **only tested**:
 - A quotation matches a message with the same sender and minute, unless both the subject and the
   words differ. If the words are alike, its time may be absent, or off by a minute or a time zone.
   One whose sender or date was falsified is listed as a missing message, and not as an altered one.
+- A time zone is any whole number of half hours up to 18 hours, give or take a minute, unless both
+  zones are given. So someone's emails at 9:07 and 10:37 on one subject may both be read for one
+  quotation. A quotation with no sender or no time of day never puts an email on the list as one
+  that it may be. If a message's quotations give different senders, subjects or times, any will do.
 - A header in the middle of a paste is taken for a quotation's, unless it follows `=====` or has a
   Bates number. The dialog previews how the paste was divided.
 - It knows the English quoting styles of Outlook, Gmail and Apple Mail. Any other quotation stays in

@@ -13,17 +13,16 @@ pub type Case {
   pub readonly emails: List<Email>,
   pub readonly is_listed: List<Bool>,
   pub readonly messages: Map<Size, Message>,
+  // For each email, the reconstructed messages that may be it.
+  pub readonly lookalikes: List<List<Size>>,
   pub readonly threads: Threads,
   pub readonly conversations: List<Conversation>,
 }
   claim reading.has_every_passage(@emails, @is_listed)
   claim reading.has_every_attachment(@emails, @is_listed)
   claim reading.has_every_altered_original(@emails, @is_listed)
-  claim every _, message in @messages {
-    every e in 0..@emails.size {
-      if lookalikes.may_be(message, @emails[e], @emails) { @is_listed[e] }
-    }
-  }
+  claim lookalikes.are_lookalikes(@lookalikes, @emails, @messages)
+  claim every e in 0..@emails.size { @is_listed[e] or @lookalikes[e].is_empty() }
   claim every email in @emails {
     every passage in email.passages { @messages.has(passage.message) }
   }
@@ -40,8 +39,10 @@ pub fn Case.new(pile: [Email]) -> Case {
   matching.identify(edit emails)
   found = rebuild(emails)
   links = Threads(emails, found)
+  alike = lookalikes.find(emails, found)
   Case {
-    is_listed: reading.pick(emails),
+    is_listed: reading.pick(emails, alike),
+    lookalikes: alike,
     conversations: links.conversations(found),
     emails,
     messages: found,

@@ -58,6 +58,26 @@ pub fn index<T: Key + Copy + Owned>(lists: [List<T>]) -> Map<T, List<Size>> {
   holders
 }
 
+// Each position that an index has under any of these items, once.
+pub fn look_up<T: Key + Copy + Owned>(items: [T], holders: Map<T, List<Size>>) -> List<Size> {
+  claim every i in result {
+    any item in items { holders.has(item) and holders[item].has(i) }
+  }
+
+  claim every item in items {
+    if holders.has(item) {
+      every i in holders[item] { result.has(i) }
+    }
+  }
+
+  var found = Set<Size>()
+  for item in items {
+    if holders.get(item) is some(more) { found.extend(more) }
+  }
+
+  found.keys()
+}
+
 // Dropping the small lists first leaves a few large ones. Of two that are equal, the first stays.
 fn smallest_first<T>(lists: [List<T>]) -> List<Int> {
   claim every i in result { 0 <= i < lists.size }

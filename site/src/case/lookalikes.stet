@@ -2,37 +2,119 @@
 // second message. The pile can't settle which, so both stand.
 import ../mail/email { Email }
 import ../mail/header { Header }
-import ./matching { subjects_disagree, times_agree }
+import ./cover
+import ./matching { day_of, days_around, subjects_disagree, times_agree }
 import ./messages { Message }
+import ./quoting { Quoting, quotes }
+
+// For each email, the reconstructed messages that may be it.
+pub fn find(emails: [Email], messages: Map<Size, Message>) -> List<List<Size>> {
+  claim are_lookalikes(result, emails, messages)
+
+  missing = messages.keys().filter(number => messages[number].is_reconstructed())
+  days = missing.map(number => days_of(messages[number], emails))
+  by_day = cover.index(days)
+  nesting = Quoting(emails)
+  var found = List<List<Size>>()
+  for e, email in emails {
+    invariant found.size == e
+    invariant every k in 0..e { are_lookalikes_of(found[k], emails[k], emails, messages) }
+
+    around = days_around(email.header())
+    near = cover.look_up(around, by_day)
+    prove every i in 0..missing.size {
+      if may_be(messages[missing[i]], email, emails) {
+        (any day in days[i] { around.has(day) }) and near.has(i)
+      }
+    }
+
+    numbers = near.map(i => missing[i])
+    prove every number, message in messages {
+      if may_be(message, email, emails) { missing.has(number) and numbers.has(number) }
+    }
+
+    alike = confirmed(numbers, email, emails, messages, nesting)
+    prove are_lookalikes_of(alike, email, emails, messages)
+    found.push(alike)
+  }
+
+  found
+}
+
+pub spec fn are_lookalikes(
+  found: [List<Size>],
+  emails: [Email],
+  messages: Map<Size, Message>,
+) -> Bool {
+  found.size == emails.size
+    and every e in 0..emails.size { are_lookalikes_of(found[e], emails[e], emails, messages) }
+}
+
+spec fn are_lookalikes_of(
+  found: [Size],
+  email: Email,
+  emails: [Email],
+  messages: Map<Size, Message>,
+) -> Bool {
+  every number: Size {
+    found.has(number) == (messages.has(number) and may_be(messages[number], email, emails))
+  }
+}
 
 // Whether a reconstructed message may be this email.
 pub spec fn may_be(message: Message, email: Email, emails: [Email]) -> Bool {
-  message.is_reconstructed() and resembles(message, email.header(), emails) and every depth: Int {
-    not quotes(emails, message.number, email.message(), depth)
-      and not quotes(emails, email.message(), message.number, depth)
-  }
+  message.is_reconstructed()
+    and resembles(message, email.header(), emails)
+    and not quotes(emails, message.number, email.message())
+    and not quotes(emails, email.message(), message.number)
 }
 
-// Whether one message quotes another, with `depth` messages between them.
-spec fn quotes(emails: [Email], outer: Size, inner: Size, depth: Int) -> Bool {
-  if depth <= 0 { return quotes_directly(emails, outer, inner) }
-  any middle: Size {
-    quotes(emails, outer, middle, depth - 1) and quotes_directly(emails, middle, inner)
+fn confirmed(
+  candidates: [Size],
+  email: Email,
+  emails: [Email],
+  messages: Map<Size, Message>,
+  nesting: Quoting,
+) -> List<Size> {
+  proved require nesting.emails == emails
+  proved require every number in candidates {
+    messages.has(number) and messages[number].is_reconstructed()
   }
-}
 
-spec fn quotes_directly(emails: [Email], outer: Size, inner: Size) -> Bool {
-  any email in emails {
-    any quote in email.passages {
-      quote.message == inner
-        and quote.quoted_by is some(at)
-        and email.passages.get(at)?.message == outer
+  claim every number in result {
+    candidates.has(number) and may_be(messages[number], email, emails)
+  }
+
+  claim every number in candidates {
+    if may_be(messages[number], email, emails) { result.has(number) }
+  }
+
+  var found = List<Size>()
+  for at, number in candidates {
+    invariant every it in found { candidates.has(it) and may_be(messages[it], email, emails) }
+    invariant every it in candidates[..at] {
+      if may_be(messages[it], email, emails) { found.has(it) }
+    }
+
+    message = messages[number]
+    if resembles(message, email.header(), emails)
+        and not nesting.under(message.number).has(email.message())
+        and not nesting.under(email.message()).has(message.number) {
+      found.push(number)
     }
   }
+
+  found
 }
 
 // A message's quotations can give different headers, so each part need only fit in one of them.
 fn resembles(message: Message, own: Header, emails: [Email]) -> Bool {
+  claim if result {
+    any place in message.sources.places {
+      days_around(own).has(day_of(place.passage(emails).header))
+    }
+  }
+
   places = message.sources.places
   places.any(it => times_agree(it.passage(emails).header, own))
     and places.any(it => it.passage(emails).header.sender.is_same(own.sender))
@@ -40,4 +122,8 @@ fn resembles(message: Message, own: Header, emails: [Email]) -> Bool {
       quoted = it.passage(emails).header
       not quoted.topic().is_empty() and not subjects_disagree(quoted, own)
     }))
+}
+
+fn days_of(message: Message, emails: [Email]) -> List<Int?> {
+  message.sources.places.map(place => day_of(place.passage(emails).header))
 }

@@ -74,12 +74,17 @@ fn Known.add(edit self, passage: Passage) -> Size {
   message
 }
 
-fn day_of(header: Header) -> Int? { (try header.sent).date.day_number() }
+pub fn day_of(header: Header) -> Int? { (try header.sent).date.day_number() }
+
+// The days on which another time zone could put this message.
+pub fn days_around(header: Header) -> List<Int?> {
+  day = day_of(header) else return []
+  [day - 1, day, day + 1]
+}
 
 fn Known.near(self, header: Header) -> List<Size> {
-  day = day_of(header) else return @by_day.values().flatten()
-  days: List<Int?> = [day - 1, day, day + 1, none]
-  days.flat_map(it => @by_day.get(it) else [])
+  if header.sent is none { return @by_day.values().flatten() }
+  (days_around(header) + [none]).flat_map(it => @by_day.get(it) else [])
 }
 
 fn Known.best_match(self, quote: Passage, excluded: [Size]) -> Size? {
@@ -127,7 +132,9 @@ pub fn subjects_disagree(a: Header, b: Header) -> Bool {
 }
 
 // Both give a time, and those are off by no more than a minute or a time zone.
-pub fn times_agree(a: Header, b: Header) -> Bool { timing(a, b) is :exact | :rounded | :other_zone }
+pub fn times_agree(a: Header, b: Header) -> Bool {
+  timing(a, b) is :exact | :rounded | :other_zone and days_around(b).has(day_of(a))
+}
 
 fn conflict(a: Str, b: Str) -> Bool { not a.is_empty() and not b.is_empty() and a != b }
 

@@ -35,6 +35,46 @@ test "a message that quotes an email is no alteration of it" {
   ]) == "3 messages: 1 missing, 0 altered. Read E1"
 }
 
+test "nor is one that quotes it by way of another email, or in a circle" {
+  later = from_ann(clock: "10:07 AM", text: "Call me.") + from_cy()
+  expect findings([
+    from_ann() + each("", from_cy()),
+    from_bo() + later,
+    from_cy() + from_ann(),
+    note("Di", "11:15", "Why?") + from_ann(),
+  ]) == "5 messages: 1 missing, 0 altered. Read E1 E3"
+}
+
+test "every email that a message may be is read, and every copy of it" {
+  earlier = from_ann(clock: "8:07 AM", text: "Still testing.")
+  altered = from_ann(clock: "9:08 AM", text: "Approved.")
+  expect findings([
+    earlier,
+    from_ann(),
+    from_ann(),
+    from_bo() + altered,
+    from_cy() + from_ann() + earlier,
+  ]) == "5 messages: 1 missing, 0 altered. Read E0 E1 E2 E3 E4"
+}
+
+test "a vaguer quotation of the same words doesn't hide the one that fits" {
+  vague = "{each("On March 3, 2025, Ann Lee wrote:\n", "Ann Lee wrote:\n", "")}> Approved."
+  expect findings([
+    from_ann(),
+    from_bo() + from_ann(clock: "9:08 AM", text: "Approved."),
+    from_cy() + from_ann(),
+    note("Di", "9:15", "Good.") + vague,
+  ]) == "5 messages: 1 missing, 0 altered. Read E0 E1 E2 E3"
+}
+
+test "a time zone can put the quotation on the day before, unless both zones are given" {
+  altered = from_ann(clock: "11:07 PM -1000", text: "Approved.").replace("March 3", "March 2")
+  (clock, listed) = each(("9:07", "E0 E1 E2"), ("9:06 +0000", "E0 E1 E2"), ("9:07 +0100", "E1 E2"))
+  hers = from_ann(clock: clock)
+  expect findings([hers, from_bo() + altered, from_cy() + hers])
+    == "4 messages: 1 missing, 0 altered. Read {listed}"
+}
+
 // The ways in which a quotation can differ from Ann's email, and whether it may still be that
 // email.
 table Sender | text: Str                    | fits: Bool {

@@ -13,21 +13,36 @@ pub type Fact =
   | mentioned_file(message: Size, name: Text)
   | blind_copy(message: Size, person: Person)
   | topic(Text)
-  // Only this email has this fact, so nothing can stand in for it.
+  // Only this email has these facts, so nothing can stand in for it.
   | altered_original(email: Size)
+  | possibly_altered(email: Size)
 
-// The result says, for each email, whether it's on the reading list.
-pub fn pick(emails: [Email]) -> List<Bool> {
+// The result says, for each email, whether it's on the reading list. `lookalikes` has the
+// reconstructed messages that may be each email.
+pub fn pick(emails: [Email], lookalikes: [List<Size>]) -> List<Bool> {
+  require lookalikes.size == emails.size
   claim has_every_passage(emails, result)
   claim has_every_attachment(emails, result)
   claim has_every_altered_original(emails, result)
+  claim every e in 0..emails.size { result[e] or lookalikes[e].is_empty() }
 
   // Each email on the list has a fact that no other one there has.
   claim every e in 0..emails.size {
-    if result[e] { cover.is_needed(facts_of(emails), result, e) }
+    if result[e] { cover.is_needed(facts_of(emails, lookalikes), result, e) }
   }
 
-  cover.choose(facts_of(emails))
+  facts = facts_of(emails, lookalikes)
+  listed = cover.choose(facts)
+  proof covers_attachments(emails, facts, listed)
+  listed
+}
+
+proof fn covers_attachments(emails: [Email], facts: [List<Fact>], listed: [Bool]) {
+  require facts.size == emails.size
+    and listed.size == emails.size
+    and cover.is_covered(facts, listed)
+  require every e in 0..emails.size { describes(facts[e], emails[e], e) }
+  claim has_every_attachment(emails, listed)
 }
 
 // Every passage is on the list, word for word and as part of the same message.
@@ -74,15 +89,22 @@ spec fn is_altered(emails: [Email], original: Email) -> Bool {
 }
 
 // The facts in each email.
-pub fn facts_of(emails: [Email]) -> List<List<Fact>> {
+pub fn facts_of(emails: [Email], lookalikes: [List<Size>]) -> List<List<Fact>> {
+  require lookalikes.size == emails.size
   claim result.size == emails.size
   claim every e in 0..emails.size { describes(result[e], emails[e], e) }
   claim every e in 0..emails.size {
     if is_altered(emails, emails[e]) { result[e].has(:altered_original(e)) }
   }
 
+  claim every e in 0..emails.size {
+    result[e].has(:possibly_altered(e)) == not lookalikes[e].is_empty()
+  }
+
   disputed = disputed_messages(emails)
-  List.filled_by(emails.size, e => facts_in(emails[e], e, disputed.has(emails[e].message())))
+  List.filled_by(emails.size, e => {
+    facts_in(emails[e], e, disputed.has(emails[e].message()), not lookalikes[e].is_empty())
+  })
 }
 
 // The facts have all of the email's passages and attachments, and nothing that the email lacks.
@@ -98,17 +120,20 @@ spec fn is_true_of(fact: Fact, email: Email, position: Int) -> Bool {
     :file(name, digest) => email.attachments.has(Attachment { name, digest })
     :listed_file(message, name) =>
       message == email.message() and email.attachments.has(Attachment { name })
-    :altered_original(original) => original == position
+    :altered_original(original) | :possibly_altered(original) => original == position
     :mentioned_file(_, _) | :blind_copy(_, _) | :topic(_) => true
   }
 }
 
-fn facts_in(email: Email, position: Size, is_disputed: Bool) -> List<Fact> {
+fn facts_in(email: Email, position: Size, is_disputed: Bool, has_lookalike: Bool) -> List<Fact> {
   claim describes(result, email, position)
   claim if is_disputed { result.has(:altered_original(position)) }
+  claim result.has(:possibly_altered(position)) == has_lookalike
 
   pin: List<Fact> = if is_disputed { [:altered_original(position)] } else { [] }
+  doubt: List<Fact> = if has_lookalike { [:possibly_altered(position)] } else { [] }
   pin
+    + doubt
     + email.passages.map(it => Fact.passage(it.message, it.wording))
     + email.attachments.map(file => file_fact(email.message(), file))
     + header_facts(email)

@@ -1,6 +1,11 @@
+import ./lookalikes
+import ./messages { rebuild }
 import ./piles { matched_pile, note }
 
-fn to_read(texts: List<Text>) -> List<Bool> { pick(matched_pile(texts)) }
+fn to_read(texts: List<Text>) -> List<Bool> {
+  emails = matched_pile(texts)
+  pick(emails, lookalikes.find(emails, rebuild(emails)))
+}
 
 const warning = note("Ann", "9:07", "The bolts will not hold the load.")
 const reply = note("Bo", "9:30", "Noted.")

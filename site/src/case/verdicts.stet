@@ -23,7 +23,7 @@ pub fn reading_list(case: Case) -> List<Int> {
 
 // One for each email.
 pub fn verdicts_of(case: Case) -> List<Verdict> {
-  facts = facts_of(case.emails)
+  facts = facts_of(case.emails, case.lookalikes)
   var readers = cover.index(facts)
   for _, edit holders in readers { holders.retain(email => case.is_listed[email]) }
 
@@ -45,7 +45,7 @@ fn stand_ins(facts: [Fact], readers: Map<Fact, List<Size>>) -> List<Size> {
 }
 
 fn reasons(case: Case, email: Size, unique: [Fact]) -> List<Text> {
-  var found = unique.filter_map(fact => explain(fact, case.emails[email].message()))
+  var found = unique.filter_map(fact => explain(case, fact, case.emails[email].message()))
   for position, passage in case.emails[email].passages {
     sender = passage.header.sender.short()
     if case.messages[passage.message].is_reconstructed() {
@@ -64,14 +64,21 @@ fn reasons(case: Case, email: Size, unique: [Fact]) -> List<Text> {
   }
 }
 
-fn explain(fact: Fact, own_message: Size) -> Text? {
+fn explain(case: Case, fact: Fact, own_message: Size) -> Text? {
   match fact {
     :altered_original(_) => "Its words were changed in a later quotation"
+    :possibly_altered(email) =>
+      "It may have been altered in a quotation in {quoting_labels(case, case.lookalikes[email])}"
     :passage(message, _) if message == own_message => "Its text is nowhere else on the list"
     :file(name, _) | :listed_file(_, name) => "Carries {name}"
     :blind_copy(_, person) => "Shows a blind copy to {person.short()}"
     else => none
   }
+}
+
+fn quoting_labels(case: Case, messages: [Size]) -> Text {
+  quoters = messages.flat_map(it => case.messages[it].sources.places).map(place => place.email)
+  Set.of(quoters.sorted()).map(email => case.emails[email].label).join(", ")
 }
 
 // A spreadsheet that accounts for every email: first those to read, and then the rest.

@@ -1,4 +1,4 @@
-import ./piles { note, pile }
+import ./piles { from_ann, from_bo, from_cy, note, pile }
 
 const first = note("Ann", "9:07", "The bolts are here.")
 const second = note("Bo", "9:20", "Count them.")
@@ -22,6 +22,14 @@ test "a skipped email names several if no one email has all of it" {
     note("Di", "9:55", "Good.") + first,
   ]
   expect explanations(texts)[0] == "All of it is in E1 and E2"
+}
+
+test "an email that may have been altered names each email that has the other words, once" {
+  (late, west) = (from_ann(clock: "9:08", text: "Approved."), from_ann(clock: "6:07", text: "Go."))
+  expect explanations([from_ann(), from_bo() + each(late, west), from_cy() + from_ann()])[0]
+    == "It may have been altered in a quotation in E1"
+  expect explanations([from_ann(), from_cy() + late + west, from_bo() + late])[0]
+    == "It may have been altered in a quotation in E1, E2; Its text is nowhere else on the list"
 }
 
 test "the spreadsheet has the emails to read, and then the others" {

@@ -1,0 +1,131 @@
+// Which messages quote which, at any depth. A chain of quotations can run from one email into
+// another, and doctored emails can make it a circle.
+import ../mail/email { Email, Passage }
+import ./cover
+
+pub spec fn quotes(emails: [Email], outer: Size, inner: Size) -> Bool {
+  opaque
+  any depth: Int { quotes_at(emails, outer, inner, depth) }
+}
+
+// `depth` is the number of messages between the two.
+spec fn quotes_at(emails: [Email], outer: Size, inner: Size, depth: Int) -> Bool {
+  if depth <= 0 { return quotes_directly(emails, outer, inner) }
+  any middle: Size {
+    quotes_at(emails, outer, middle, depth - 1) and quotes_directly(emails, middle, inner)
+  }
+}
+
+spec fn quotes_directly(emails: [Email], outer: Size, inner: Size) -> Bool {
+  opaque
+  any email in emails {
+    any quote in email.passages { quote.message == inner and quoter_of(quote, email) == outer }
+  }
+}
+
+fn quoter_of(quote: Passage, email: Email) -> Size? {
+  email.passages.get(try quote.quoted_by)?.message
+}
+
+pub type Quoting { direct: Map<Size, List<Size>>, pub readonly emails: ProofOnly<[Email]> }
+  claim every outer, inners in @direct {
+    every inner in inners { quotes_directly(@emails, outer, inner) }
+  }
+  claim every outer: Size {
+    every inner: Size {
+      if quotes_directly(@emails, outer, inner) { @direct.has(outer) and @direct[outer].has(inner) }
+    }
+  }
+
+pub fn Quoting.new(emails: [Email]) -> Quoting {
+  claim result.emails == emails
+
+  var direct = Map<Size, List<Size>>()
+  for e, email in emails {
+    invariant every outer, inners in direct {
+      every inner in inners { quotes_directly(emails, outer, inner) }
+    }
+
+    invariant every done in emails[..e] { are_recorded(done.passages, done, direct) }
+
+    for p, quote in email.passages {
+      invariant every outer, inners in direct {
+        every inner in inners { quotes_directly(emails, outer, inner) }
+      }
+
+      invariant every done in emails[..e] { are_recorded(done.passages, done, direct) }
+      invariant are_recorded(email.passages[..p], email, direct)
+
+      quoter = quoter_of(quote, email) else continue
+      prove quotes_directly(emails, quoter, quote.message)
+      direct.get_or_insert(quoter, []).push_unique(quote.message)
+    }
+  }
+
+  Quoting { direct, emails: proof_only(emails) }
+}
+
+spec fn are_recorded(passages: [Passage], email: Email, direct: Map<Size, List<Size>>) -> Bool {
+  every quote in passages {
+    if quoter_of(quote, email) is some(outer) {
+      direct.has(outer) and direct[outer].has(quote.message)
+    }
+  }
+}
+
+// All the messages that this one quotes.
+pub fn Quoting.under(self, outer: Size) -> Set<Size> {
+  claim every inner: Size { result.has(inner) == quotes(@emails, outer, inner) }
+
+  var found = Set<Size>(), latest: List<Size> = [outer], depth = 0
+  while not latest.is_empty() {
+    invariant depth >= 0
+    invariant every it in found { quotes(@emails, outer, it) }
+    invariant every it in latest {
+      if depth == 0 { it == outer } else { quotes_at(@emails, outer, it, depth - 1) }
+    }
+
+    invariant every it: Size {
+      if it == outer or found.has(it) { latest.has(it) or is_followed(it, found, @emails) }
+    }
+
+    next = cover.look_up(latest, @direct)
+    prove every it in latest {
+      every inner: Size {
+        if quotes_directly(@emails, it, inner) { next.has(inner) }
+      }
+    }
+
+    prove every it in next { quotes_at(@emails, outer, it, depth) }
+    prove every it in next { quotes(@emails, outer, it) }
+    latest = next.filter(it => not found.has(it))
+    found.extend(latest)
+    prove every it in next { found.has(it) }
+    depth += 1
+  }
+
+  prove every deep: Int {
+    every inner: Size {
+      if quotes_at(@emails, outer, inner, deep) { found.has(inner) }
+    }
+  } by {
+    has_every_depth(@emails, outer, found, deep)
+  }
+
+  found
+}
+
+spec fn is_followed(message: Size, found: Set<Size>, emails: [Email]) -> Bool {
+  every inner: Size {
+    if quotes_directly(emails, message, inner) { found.has(inner) }
+  }
+}
+
+proof fn has_every_depth(emails: [Email], outer: Size, found: Set<Size>, depth: Int) {
+  require is_followed(outer, found, emails) and every it in found { is_followed(it, found, emails) }
+  claim every inner: Size {
+    if quotes_at(emails, outer, inner, depth) { found.has(inner) }
+  }
+
+  if depth > 0 { has_every_depth(emails, outer, found, depth - 1) }
+}
