@@ -61,6 +61,17 @@ pub fn Case.altered(self) -> List<Size> {
   by_time(@messages).filter(number => @messages[number].is_altered())
 }
 
+// The emails' messages that a reconstructed one may be, or the other way around.
+pub fn Case.lookalikes_of(self, message: Size) -> List<Size> {
+  var others = Set<Size>()
+  for e, email in @emails {
+    if email.message() == message { others.extend(@lookalikes[e]) }
+    if @lookalikes[e].has(message) { others.add(email.message()) }
+  }
+
+  others.keys()
+}
+
 pub fn Case.conversation_of(self, message: Size) -> read Conversation {
   @conversations.first_where(it => it.members.has(message)) else panic("every message has a root")
 }

@@ -86,7 +86,13 @@ view Links(message: Size) {
 
 fn links_from(message: Size) -> List<(Text, Size)> {
   threads = desk.case.threads
-  var links = List<(Text, Size)>()
+  doubt = if desk.case.messages[message].is_reconstructed() {
+    "May be an altered quotation of"
+  } else {
+    "May have been altered, and quoted as"
+  }
+
+  var links = desk.case.lookalikes_of(message).map(other => ("{doubt}", other))
   if threads.link(message) is some(link) {
     verb = if link.kind == :forward { "Forwards" } else { "Replies to" }
     links.push(

@@ -1,4 +1,6 @@
-import test_tabs { css, open_tab }
+import test_tabs { BrowserTab, css, open_tab }
+
+import ../case/piles { ann_lee, from_ann, from_bo, from_cy }
 
 with test_tabs
 
@@ -46,4 +48,35 @@ test "each link says how it relates to the central message" {
   tab = open_tab("/?case=invented&message=NCS-115.0")
   expect tab.texts(css(".links small, .links .bates"))
     == ["Forwarded by", "NCS-116", "Answered by", "NCS-118"]
+}
+
+fn open_pile(texts: List<Text>) -> BrowserTab {
+  tab = open_tab("/")
+  tab.click("Add emails")
+  tab.type("Paste them here", texts.join("=====\n"))
+  tab.click("Add to my pile")
+  tab
+}
+
+test "an email and a reconstructed message that may be it link to each other" {
+  quotation = each(
+    from_ann(clock: "9:08 AM", text: "Approved."),
+    from_ann(clock: "6:07 AM", text: "Approved."),
+    "On March 3, 2025 at 9:08 AM, {ann_lee} wrote:\n> Approved.\n",
+  )
+  tab = open_pile([from_ann(), from_bo() + quotation, from_cy() + from_ann()])
+  links = css(".links small, .links .bates, .links .stamp")
+  expect tab.texts(css(".findings")) == ["3 emails hold 4 messages: 1 missing, 0 altered."]
+  expect tab.texts(links) == ["May be an altered quotation of", "DOC-001", "Answered by", "DOC-002"]
+  tab.click(css(".links small", text: "May be an altered quotation of"))
+  expect tab.texts(css(".envelope .bates, .reader .body")) == ["DOC-001", "Not approved."]
+  expect tab.texts(links)
+    == ["May have been altered, and quoted as", "Reconstructed", "Answered by", "DOC-003"]
+  tab.click(css(".links small", text: "May have been altered, and quoted as"))
+  expect tab.texts(css(".envelope .stamp, .reader .body")) == ["Reconstructed", "Approved."]
+  tab.click("Reading list 3")
+  expect tab.texts(css("#entry-0 .bates, #entry-0 small"))
+    == ["DOC-001", "It may have been altered in a quotation in DOC-002"]
+  tab.click("Missing originals 1")
+  expect tab.has_text(css(".draft"), "1. The email from Ann Lee")
 }
