@@ -124,3 +124,10 @@ test "a faithfully quoted email is read just when other words may be an alterati
   expect case.missing().any(it => case.messages[it].text == "Go ahead.")
     and case.altered().is_empty()
 }
+
+const namesake = "Ann Lee <ann@bolt.example>"
+
+test "a copy with no address doesn't let a namesake's quotation pass for the email" {
+  expect findings([from_ann(sender: "Ann Lee"), from_ann(), from_bo() + from_ann(sender: namesake)])
+    == "3 messages: 1 missing, 0 altered. Read E0 E2"
+}
