@@ -23,6 +23,7 @@ pub type Case {
   claim reading.has_every_altered_original(@emails, @is_listed)
   claim lookalikes.are_lookalikes(@lookalikes, @emails, @messages)
   claim every e in 0..@emails.size { @is_listed[e] or @lookalikes[e].is_empty() }
+  claim matching.keeps_senders_apart(@emails)
   claim every email in @emails {
     every passage in email.passages { @messages.has(passage.message) }
   }

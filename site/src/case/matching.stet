@@ -29,6 +29,7 @@ type Known { messages: List<Passage> = [], by_day: Map<Int?, List<Size>> = Map()
 pub fn identify(edit emails: List<Email>) {
   claim emails.size == (old emails).size
   claim every i in 0..emails.size { is_same_email(emails[i], (old emails)[i]) }
+  claim keeps_senders_apart(emails)
 
   var known = Known {}
   for edit email in emails {
@@ -54,6 +55,21 @@ pub spec fn is_same_email(a: Email, b: Email) -> Bool {
     and every p in 0..a.passages.size {
       a.passages[p].text == b.passages[p].text and a.passages[p].wording == b.passages[p].wording
     }
+}
+
+// No passage is taken for the email of a sender with a different address.
+pub spec fn keeps_senders_apart(emails: [Email]) -> Bool {
+  every email in emails {
+    every passage in email.passages { suits_its_originals(passage, emails) }
+  }
+}
+
+spec fn suits_its_originals(passage: Passage, emails: [Email]) -> Bool {
+  every original in emails {
+    if original.message() == passage.message {
+      not conflict(original.header().sender.address, passage.header.sender.address)
+    }
+  }
 }
 
 // No message quotes itself, so these can't be what's at `position`.
