@@ -45,6 +45,8 @@ the `Case` type in site/src/case/case.stet.
    text is the text of one of them, and it's on the list of missing originals.
 4. **An email is never skipped if a reconstructed message may be it.** Comparing two senders, two
    subjects or two times is only tested.
+5. **No quotation is taken for the email of a sender with a different address,** whichever copy of
+   that email gives the address. Reading an address out of a header is only tested.
 
 It's also proved that the analysis drops no email and changes no passage's words, and that no email
 on the list is spare: each is or may be an altered original, or has a passage, a file, a blind copy

@@ -1,10 +1,11 @@
-// Decides which passages are the same message. This is a judgment, so it's tested and not proved.
+// Decides which passages are the same message. This is a judgment, so most of it is only tested.
 // A wrong match can't hide any words, since the reading list keeps every wording of a message.
 import unicode
 
 import ../mail/dates { Sent }
 import ../mail/email { Email, Passage }
 import ../mail/header { Header }
+import ../mail/people { Person }
 
 // A quotation's time can be off by a whole time zone, and by a minute of rounding.
 const widest_zone_gap = 18 * 60
@@ -21,8 +22,15 @@ const excerpt_percent = 85
 // How well two times agree, from worst to best.
 type Timing = apart | unknown | other_zone | rounded | exact
 
-// The first passage that was seen of each message, and the messages of each day.
-type Known { messages: List<Passage> = [], by_day: Map<Int?, List<Size>> = Map() }
+// The first passage that was seen of a message, and its sender as each copy spells them. If no copy
+// was handed over, the spellings are those of its quotations.
+data Seen { first: Passage, senders: List<Person> }
+
+// Each message, and the messages of each day.
+type Known { messages: List<Seen> = [], by_day: Map<Int?, List<Size>> = Map() }
+  claim every seen in @messages {
+    every sender in seen.senders { shares_address(sender, seen.senders) }
+  }
 
 // Gives each passage the number of its message. Originals go first, so that a quotation can find
 // its original wherever that is in the pile.
@@ -32,19 +40,93 @@ pub fn identify(edit emails: List<Email>) {
   claim keeps_senders_apart(emails)
 
   var known = Known {}
-  for edit email in emails {
-    own = copy email.passages[0]
-    twin = known.near(own.header).first_where(it => is_duplicate(known.messages[it], own))
-    email.passages[0].message = twin else known.add(own)
+  for e in 0..emails.size {
+    invariant emails.size == (old emails).size
+    invariant every i in 0..emails.size { is_same_email(emails[i], (old emails)[i]) }
+    invariant every i in 0..e {
+      known.has_sender(emails[i].message(), emails[i].header().sender)
+    }
+
+    number = known.place_original(emails[e].passages[0])
+    emails[e].passages[0].message = number
   }
 
-  for edit email in emails {
-    for position in 1..email.passages.size {
-      quote = copy email.passages[position]
-      found = known.best_match(quote, quoters_of(email, position))
-      email.passages[position].message = found else known.add(quote)
+  handed_over = known.messages.size
+  spec originals = known
+  for e in 0..emails.size {
+    invariant emails.size == (old emails).size
+    invariant every i in 0..emails.size { is_same_email(emails[i], (old emails)[i]) }
+    invariant every i in 0..emails.size {
+      originals.has_sender(emails[i].message(), emails[i].header().sender)
     }
+
+    invariant known.extends(originals, handed_over)
+    invariant every i in 0..e {
+      every p in 1..emails[i].passages.size {
+        originals.admits(
+          emails[i].passages[p].message,
+          emails[i].passages[p].header.sender,
+          handed_over,
+        )
+      }
+    }
+
+    known.place_quotations(edit emails[e], handed_over)
   }
+}
+
+fn Known.place_original(edit self, own: Passage) -> Size {
+  claim @has_sender(result, own.header.sender)
+  claim every number in 0..(old self).messages.size {
+    every sender in (old self).messages[number].senders { @has_sender(number, sender) }
+  }
+
+  twin = @near(own.header).first_where(it => is_duplicate(@messages[it], own)) else return @add(own)
+  @messages[twin].senders.push_unique(own.header.sender)
+  twin
+}
+
+// The first `handed_over` messages are those that have originals.
+fn Known.place_quotations(edit self, edit email: Email, handed_over: Size) {
+  proved require handed_over <= @messages.size
+  claim is_same_email(email, old email) and identical(email.passages[0], (old email).passages[0])
+  claim @extends(old self, handed_over)
+  claim every p in 1..email.passages.size {
+    (old self).admits(email.passages[p].message, email.passages[p].header.sender, handed_over)
+  }
+
+  for position in 1..email.passages.size {
+    invariant is_same_email(email, old email)
+      and identical(email.passages[0], (old email).passages[0])
+    invariant @extends(old self, handed_over)
+    invariant every p in 1..position {
+      (old self).admits(email.passages[p].message, email.passages[p].header.sender, handed_over)
+    }
+
+    quote = copy email.passages[position]
+    number = @best_match(quote, quoters_of(email, position)) else @add(quote)
+    if number >= handed_over { @messages[number].senders.push_unique(quote.header.sender) }
+    email.passages[position].message = number
+  }
+}
+
+spec fn Known.has_sender(self, number: Int, sender: Person) -> Bool {
+  0 <= number < @messages.size and @messages[number].senders.has(sender)
+}
+
+spec fn Known.admits(self, number: Size, sender: Person, handed_over: Size) -> Bool {
+  number >= handed_over
+    or (number < @messages.size and shares_address(sender, @messages[number].senders))
+}
+
+spec fn Known.extends(self, earlier: Known, handed_over: Size) -> Bool {
+  handed_over <= min(@messages.size, earlier.messages.size) and every number in 0..handed_over {
+    @messages[number].senders == earlier.messages[number].senders
+  }
+}
+
+spec fn shares_address(sender: Person, others: [Person]) -> Bool {
+  every other in others { not conflict(other.address, sender.address) }
 }
 
 // They have the same words and attachments, though their passages may be numbered differently.
@@ -86,7 +168,7 @@ fn quoters_of(email: Email, position: Size) -> List<Size> {
 fn Known.add(edit self, passage: Passage) -> Size {
   message = @messages.size
   @by_day.get_or_insert(day_of(passage.header), []).push(message)
-  @messages.push(passage)
+  @messages.push(Seen { first: passage, senders: [passage.header.sender] })
   message
 }
 
@@ -104,32 +186,41 @@ fn Known.near(self, header: Header) -> List<Size> {
 }
 
 fn Known.best_match(self, quote: Passage, excluded: [Size]) -> Size? {
+  claim if result is some(number) {
+    number < @messages.size and shares_address(quote.header.sender, @messages[number].senders)
+  }
+
   candidates = @near(quote.header).filter(it => not excluded.has(it))
   scored = candidates.filter_map(it => some((try score(@messages[it], quote), it)))
   scored.max_by(it => it.0)?.1
 }
 
 // Two people's copies of one email. Only the sender's shows its blind copies.
-fn is_duplicate(a: Passage, b: Passage) -> Bool {
-  (first, second) = (a.header, b.header)
-  a.wording == b.wording
+fn is_duplicate(message: Seen, own: Passage) -> Bool {
+  claim if result { shares_address(own.header.sender, message.senders) }
+
+  (first, second) = (message.first.header, own.header)
+  message.first.wording == own.wording
     and first.subject == second.subject
     and timing(first, second) == :exact
-    and first.sender.is_same(second.sender)
+    and second.sender.fits(message.senders)
     and (first.to, first.cc) == (second.to, second.cc)
     and not conflict(first.message_id, second.message_id)
 }
 
 // How good a match `quote` is, where more is better, or none if it's another message.
-fn score(message: Passage, quote: Passage) -> (Int, Bool, Int)? {
-  (first, second) = (message.header, quote.header)
+fn score(message: Seen, quote: Passage) -> (Int, Bool, Int)? {
+  claim if result is not none { shares_address(quote.header.sender, message.senders) }
+
+  (first, second) = (message.first.header, quote.header)
   time = timing(first, second)
   if time == :apart { return none }
   has_senders = first.sender.is_known() and second.sender.is_known()
-  if has_senders and not first.sender.is_same(second.sender) { return none }
+  if has_senders and not message.senders.any(it => it.is_same(second.sender)) { return none }
+  if message.senders.any(it => it.contradicts(second.sender)) { return none }
 
-  is_verbatim = message.wording == quote.wording
-  likeness = if is_verbatim { 100 } else { shared_percent(message.wording, quote.wording) }
+  is_verbatim = message.first.wording == quote.wording
+  likeness = if is_verbatim { 100 } else { shared_percent(message.first.wording, quote.wording) }
   is_on_topic = not subjects_disagree(first, second)
   if not is_match(time, is_on_topic, likeness >= alike_percent) { return none }
   (Int(time), is_verbatim, likeness)

@@ -53,3 +53,22 @@ test "two quotations of a missing message are one message" {
   expect numbers([note("Bo", "9:30", "Oh.") + lost, note("Cy", "9:45", "Ah.") + lost])
     == [[0, 2], [1, 2]]
 }
+
+test "a bare name doesn't make two namesakes one, as copies or as quotations" {
+  [bare, work, home] = ["Ann", "Ann <a@work.example>", "Ann <a@home.example>"].map(
+    it => note(it, "9:07", warning)
+  ) else panic("there are three")
+  expect numbers([bare, work, home]) == [[0], [0], [1]]
+  replies: List<Text> = [
+    note("Bo", "9:30", "Oh.") + bare,
+    note("Cy", "9:45", "Ah.") + work,
+    note("Di", "9:50", "Eh?") + home,
+  ]
+  expect numbers(replies) == [[0, 3], [1, 3], [2, 4]]
+}
+
+test "a quotation finds its sender in whichever copy names her" {
+  copies = ["Ann", "Ann <a@work.example>"].map(it => note(it, "9:07", warning))
+  expect numbers(copies + [note("Bo", "9:30", "Oh.") + note("a@work.example", "9:07", warning)])
+    == [[0], [0], [1, 0]]
+}

@@ -22,6 +22,16 @@ pub fn Person.is_same(self, other: Person) -> Bool {
   @is_known() and other.is_known() and @name_words() == other.name_words()
 }
 
+pub fn Person.contradicts(self, other: Person) -> Bool {
+  not @address.is_empty() and not other.address.is_empty() and @address != other.address
+}
+
+// Whether this is the one person whom all of these name. A bare name is the same as each of two
+// namesakes, and mustn't make them one.
+pub fn Person.fits(self, spellings: [Person]) -> Bool {
+  spellings.any(it => @is_same(it)) and not spellings.any(it => @contradicts(it))
+}
+
 // "Reyes, Tomas", "Tomas Reyes" and tomas.reyes@example.com all give the same words.
 fn Person.name_words(self) -> List<Text> {
   name = unicode.lower(if @name.is_empty() { @address.cut('@').0 } else { @name })
