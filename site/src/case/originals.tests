@@ -1,4 +1,5 @@
 // Whether a quotation is connected with its original, judged by what the paralegal is told.
+import ./audience { Audience, audience_of }
 import ./case { Case }
 import ./piles { ann_lee, from_ann, from_bo, from_cy, note, pile }
 
@@ -130,4 +131,29 @@ const namesake = "Ann Lee <ann@bolt.example>"
 test "a copy with no address doesn't let a namesake's quotation pass for the email" {
   expect findings([from_ann(sender: "Ann Lee"), from_ann(), from_bo() + from_ann(sender: namesake)])
     == "3 messages: 1 missing, 0 altered. Read E0 E2"
+}
+
+test "an email isn't requested because its sender is spelled another way" {
+  respelled = from_ann(
+    sender: each(
+      "Ann Lee [alee@acme.example]",
+      "Ann Lee </O=ACME/OU=EXCHANGE/CN=RECIPIENTS/CN=ALEE>",
+      "Lee, Ann M.",
+      "Lee, Ann (Quality)",
+    )
+  )
+  (original, quotation) = each((respelled, from_ann()), (from_ann(), respelled))
+  expect findings([original, from_bo() + quotation]) == "2 messages: 0 missing, 0 altered. Read E1"
+}
+
+test "another address or initial is another sender" {
+  (hers, other) = each((ann_lee, namesake), ("Lee, Ann M.", "Lee, Ann K."))
+  expect findings([from_ann(sender: hers), from_bo() + from_ann(sender: other)])
+    == "3 messages: 1 missing, 0 altered. Read E0 E1"
+}
+
+test "nobody joins or is left off by being spelled another way" {
+  case =
+    Case(pile([from_ann(), from_bo(to: "Lee, Ann M.; Cy Fox [cfox@acme.example]") + from_ann()]))
+  expect case.threads.link(1)?.parent == 0 and audience_of(case, 1) == Audience {}
 }
