@@ -1,4 +1,5 @@
 // Whether a quotation is connected with its original, judged by what the paralegal is told.
+import ../mail/spellings { Someone, Spelling }
 import ./audience { Audience, audience_of }
 import ./case { Case }
 import ./piles { ann_lee, from_ann, from_bo, from_cy, note, pile }
@@ -156,4 +157,74 @@ test "nobody joins or is left off by being spelled another way" {
   case =
     Case(pile([from_ann(), from_bo(to: "Lee, Ann M.; Cy Fox [cfox@acme.example]") + from_ann()]))
   expect case.threads.link(1)?.parent == 0 and audience_of(case, 1) == Audience {}
+}
+
+const ann = Someone {
+  given: "Ann",
+  initial: "M.",
+  surname: "Lee",
+  note: "Quality and Safety",
+  address: "alee@acme.example",
+}
+
+const bo = Someone {
+  given: "Bo",
+  initial: "J",
+  surname: "Kim",
+  note: "Sales, West",
+  address: "bkim@acme.example",
+}
+
+const cy = Someone {
+  given: "Cy",
+  initial: "É.",
+  surname: "Fox",
+  note: "Legal; on leave",
+  address: "cfox@acme.example",
+}
+
+const di = Someone {
+  given: "Di",
+  initial: "T.",
+  surname: "O'Ray",
+  note: "Plant 2",
+  address: "dray@acme.example",
+}
+
+data Spellings {
+  sender: Spelling,
+  first: Spelling,
+  second: Spelling,
+  blind: Spelling,
+  uses_commas: Bool,
+}
+
+fn Spellings.to(self, first: Someone, second: Someone) -> Text {
+  "To: {first.spelled(@first)}{if @uses_commas { "," } else { ";" }} {second.spelled(@second)}"
+}
+
+fn Spellings.refusal(self, sender: Someone, blind: Someone) -> Text {
+  fields = "{@to(bo, cy)}\nBcc: {blind.spelled(@blind)}\nSubject: Bolts"
+  note(sender.spelled(@sender), "9:07 AM", "Not approved.", fields: fields)
+}
+
+test "no finding depends on how each header spells its people" (
+  original: Spellings,
+  twin: Spellings,
+  quoted: Spellings,
+  reply: Spellings,
+  attributed: Spelling,
+) {
+  (sender, blind) = each((ann, di), (di, ann))
+  answer = note(bo.spelled(reply.sender), "9:40 AM", "Why?", fields: reply.to(sender, cy))
+  texts: List<Text> = [
+    original.refusal(sender, blind),
+    twin.refusal(sender, blind),
+    answer + quoted.refusal(sender, blind),
+    note("Ed", "9:50 AM", "Oh.")
+      + "On March 3, 2025 at 9:07 AM, {sender.spelled(attributed)} wrote:\n> Not approved.",
+  ]
+  expect findings(texts) == "3 messages: 0 missing, 0 altered. Read E2 E3"
+  case = Case(pile(texts))
+  expect case.threads.children(0) == [1, 2] and audience_of(case, 1) == Audience {}
 }

@@ -1,3 +1,5 @@
+import ./spellings { Someone, Spelling }
+
 const ann = Person { name: "Ann Lee", address: "ann.lee@a.example" }
 
 expect parse_person(`"Ann Lee" <Ann.Lee@A.example>`) == ann
@@ -21,3 +23,34 @@ test "a person is recognized however they are spelled" {
 
 expect not ann.is_same(parse_person("Ann Lee <ann@home.example>"))
 expect not Person {}.is_same(Person {})
+
+test "two spellings are one person unless something that both give differs" (
+  a: Spelling,
+  b: Spelling,
+) {
+  one = Someone {
+    given: "Ann",
+    initial: "M.",
+    surname: each("Lee", "O'Day"),
+    note: "Quality",
+    address: "ann@a.example",
+  }
+
+  other = each(
+    one,
+    Someone { ..one, given: "Amy" },
+    Someone { ..one, initial: "K." },
+    Someone { ..one, surname: "Day" },
+    Someone { ..one, note: "Sales" },
+    Someone { ..one, address: "ann@b.example" },
+  )
+  is_one_person = if a.locator.has_address and b.locator.has_address {
+    one.address == other.address
+  } else {
+    (one.given, one.surname) == (other.given, other.surname)
+      and (one.initial == other.initial or not a.has_initial or not b.has_initial)
+      and (one.note == other.note or not a.has_note or not b.has_note)
+  }
+
+  expect parse_person(one.spelled(a)).is_same(parse_person(other.spelled(b))) == is_one_person
+}
