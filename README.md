@@ -70,6 +70,12 @@ These are **only tested**:
   zones are given. So someone's emails at 9:07 and 10:37 on one subject may both be read for one
   quotation. A quotation with no sender or no time of day never puts an email on the list as one
   that it may be. If a message's quotations give different senders, subjects or times, any will do.
+- Two people who both have addresses are the same just when those are. An address stands alone, or
+  in angle or square brackets. A path that begins `/O=` or `/o=` isn't one. Otherwise the names
+  decide, in any case or order, and a middle initial or a note in round brackets makes no difference
+  if only one of the two has one. Two different initials or notes mean two people. That goes for
+  senders, recipients and blind copies. Nicknames, first initials and whole middle names aren't
+  allowed for, and two people with one name and nothing to tell them apart are taken for one.
 - A header in the middle of a paste is taken for a quotation's, unless it follows `=====` or has a
   Bates number. The dialog previews how the paste was divided.
 - It knows the English quoting styles of Outlook, Gmail and Apple Mail. Any other quotation stays in

@@ -22,9 +22,9 @@ const excerpt_percent = 85
 // How well two times agree, from worst to best.
 type Timing = apart | unknown | other_zone | rounded | exact
 
-// The first passage that was seen of a message, and its sender as each copy spells them. If no copy
-// was handed over, the spellings are those of its quotations.
-data Seen { first: Passage, senders: List<Person> }
+// The first passage that was seen of a message, and how each copy spells its sender and each of its
+// open recipients. If no copy was handed over, the sender's spellings are those of its quotations.
+data Seen { first: Passage, senders: List<Person>, recipients: List<List<Person>> }
 
 // Each message, and the messages of each day.
 type Known { messages: List<Seen> = [], by_day: Map<Int?, List<Size>> = Map() }
@@ -83,6 +83,10 @@ fn Known.place_original(edit self, own: Passage) -> Size {
 
   twin = @near(own.header).first_where(it => is_duplicate(@messages[it], own)) else return @add(own)
   @messages[twin].senders.push_unique(own.header.sender)
+  for i, person in own.header.open_recipients() {
+    @messages[twin].recipients[i].push_unique(person)
+  }
+
   twin
 }
 
@@ -168,7 +172,12 @@ fn quoters_of(email: Email, position: Size) -> List<Size> {
 fn Known.add(edit self, passage: Passage) -> Size {
   message = @messages.size
   @by_day.get_or_insert(day_of(passage.header), []).push(message)
-  @messages.push(Seen { first: passage, senders: [passage.header.sender] })
+  @messages.push(Seen {
+    first: passage,
+    senders: [passage.header.sender],
+    recipients: passage.header.open_recipients().map(person => [person].list()),
+  })
+
   message
 }
 
@@ -204,8 +213,17 @@ fn is_duplicate(message: Seen, own: Passage) -> Bool {
     and first.subject == second.subject
     and timing(first, second) == :exact
     and second.sender.fits(message.senders)
-    and (first.to, first.cc) == (second.to, second.cc)
+    and (first.to.size, first.cc.size) == (second.to.size, second.cc.size)
+    and each_fits(second.open_recipients(), message.recipients)
     and not conflict(first.message_id, second.message_id)
+}
+
+fn each_fits(people: [Person], spellings: [List<Person>]) -> Bool {
+  for i, person in people {
+    if not person.fits(spellings[i]) { return false }
+  }
+
+  true
 }
 
 // How good a match `quote` is, where more is better, or none if it's another message.

@@ -67,6 +67,13 @@ test "a bare name doesn't make two namesakes one, as copies or as quotations" {
   expect numbers(replies) == [[0, 3], [1, 3], [2, 4]]
 }
 
+test "the same words to two namesakes are two messages, though a third copy has the bare name" {
+  copies = ["Bo", "Bo <b@work.example>", "Bo <b@home.example>"].map(
+    it => note("Ann", "9:07", warning, fields: "To: {it}")
+  )
+  expect numbers(copies) == [[0], [0], [1]]
+}
+
 test "a quotation finds its sender in whichever copy names her" {
   copies = ["Ann", "Ann <a@work.example>"].map(it => note(it, "9:07", warning))
   expect numbers(copies + [note("Bo", "9:30", "Oh.") + note("a@work.example", "9:07", warning)])

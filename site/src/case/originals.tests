@@ -187,7 +187,7 @@ const di = Someone {
   given: "Di",
   initial: "T.",
   surname: "O'Ray",
-  note: "Plant 2",
+  note: "Plant 2 East",
   address: "dray@acme.example",
 }
 

@@ -17,6 +17,9 @@ pub type Fact =
   | altered_original(email: Size)
   | possibly_altered(email: Size)
 
+// For each spelling of a message's blind recipient, the first spelling of the same person.
+type BlindRecipients = Map<(Size, Person), Person>
+
 // The result says, for each email, whether it's on the reading list. `lookalikes` has the
 // reconstructed messages that may be each email.
 pub fn pick(emails: [Email], lookalikes: [List<Size>]) -> List<Bool> {
@@ -102,8 +105,9 @@ pub fn facts_of(emails: [Email], lookalikes: [List<Size>]) -> List<List<Fact>> {
   }
 
   disputed = disputed_messages(emails)
+  blind = blind_recipients(emails)
   List.filled_by(emails.size, e => {
-    facts_in(emails[e], e, disputed.has(emails[e].message()), not lookalikes[e].is_empty())
+    facts_in(emails[e], e, disputed.has(emails[e].message()), not lookalikes[e].is_empty(), blind)
   })
 }
 
@@ -125,7 +129,13 @@ spec fn is_true_of(fact: Fact, email: Email, position: Int) -> Bool {
   }
 }
 
-fn facts_in(email: Email, position: Size, is_disputed: Bool, has_lookalike: Bool) -> List<Fact> {
+fn facts_in(
+  email: Email,
+  position: Size,
+  is_disputed: Bool,
+  has_lookalike: Bool,
+  blind: BlindRecipients,
+) -> List<Fact> {
   claim describes(result, email, position)
   claim if is_disputed { result.has(:altered_original(position)) }
   claim result.has(:possibly_altered(position)) == has_lookalike
@@ -136,10 +146,10 @@ fn facts_in(email: Email, position: Size, is_disputed: Bool, has_lookalike: Bool
     + doubt
     + email.passages.map(it => Fact.passage(it.message, it.wording))
     + email.attachments.map(file => file_fact(email.message(), file))
-    + header_facts(email)
+    + header_facts(email, blind)
 }
 
-fn header_facts(email: Email) -> List<Fact> {
+fn header_facts(email: Email, blind: BlindRecipients) -> List<Fact> {
   claim every fact in result {
     fact is :mentioned_file(_, _) | :blind_copy(_, _) | :topic(_)
   }
@@ -148,13 +158,35 @@ fn header_facts(email: Email) -> List<Fact> {
   for position, passage in email.passages {
     topic = passage.header.topic()
     if not topic.is_empty() { facts.push(:topic(topic)) }
-    for person in passage.header.bcc { facts.push(:blind_copy(passage.message, person)) }
+    for person in passage.header.bcc {
+      facts.push(:blind_copy(passage.message, blind[(passage.message, person)]))
+    }
 
     if position == 0 { continue }
     for name in passage.header.attachments { facts.push(:mentioned_file(passage.message, name)) }
   }
 
   facts
+}
+
+fn blind_recipients(emails: [Email]) -> BlindRecipients {
+  var firsts = Map<(Size, Person), Person>(), by_message = Map<Size, List<List<Person>>>()
+  for email in emails {
+    for passage in email.passages {
+      if passage.header.bcc.is_empty() { continue }
+      edit people = by_message.get_or_insert(passage.message, [])
+      in_earlier_headers = people.size
+      for person in passage.header.bcc {
+        if firsts.has((passage.message, person)) { continue }
+        at = people[..in_earlier_headers].find_where(it => person.fits(it)) else people.size
+        if at == people.size { people.push([]) }
+        people[at].push(person)
+        firsts[(passage.message, person)] = people[at][0]
+      }
+    }
+  }
+
+  firsts
 }
 
 fn file_fact(message: Size, file: Attachment) -> Fact {

@@ -40,6 +40,13 @@ test "a quotation doesn't stand in for an attachment or a blind copy" {
   expect to_read([original, reply + warning]) == [true, true]
 }
 
+test "a bare name in a blind copy doesn't stand in for two namesakes" {
+  copies = ["Cy", "Cy <cy@work.example>", "Cy <cy@home.example>"].map(
+    it => note("Ann", "9:07", "Now.", fields: "Bcc: {it}")
+  )
+  expect to_read(copies) == [true, false, true]
+}
+
 test "files that only share a name are both read" {
   first = note("Ann", "9:07", "A draft.", fields: "Attachments: deal.doc")
   second = note("Bo", "9:30", "My changes.", fields: "Attachments: deal.doc")

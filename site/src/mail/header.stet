@@ -29,6 +29,8 @@ const reply_prefixes: List<Text> = ["re"]
 
 pub fn Header.recipients(self) -> List<Person> { @to + @cc + @bcc }
 
+pub fn Header.open_recipients(self) -> List<Person> { @to + @cc }
+
 pub fn Header.people(self) -> List<Person> {
   if @sender.is_known() { [@sender] + @recipients() } else { @recipients() }
 }
@@ -126,7 +128,7 @@ pub fn parse_attribution(line: Str) -> Header? {
   words = unicode.words(try line.trim().strip_suffix("wrote:")).map(word => "{word}")
   if words.first() != "On" { return Header { sender: parse_person(words.join(" ")) } }
 
-  var end = 1 + try words.find_last_where(word => word[0].is_digit() and not word.has('@'))
+  var end = 1 + try last_number(words)
   while words.get(end) is some(word) and follows_a_time(word) { end += 1 }
   sent_as_written = words[1..end].join(" ").trim_suffix(",")
   Header {
@@ -134,6 +136,17 @@ pub fn parse_attribution(line: Str) -> Header? {
     sent: parse_sent(sent_as_written),
     sent_as_written,
   }
+}
+
+// The position of the last number that isn't in an address, a path or a note such as "(Plant 2)".
+fn last_number(words: [Text]) -> Int? {
+  var last: Int? = none, is_in_note = false
+  for at, word in words {
+    if word[0].is_digit() and not (is_in_note or word.has('@') or word.has('=')) { last = at }
+    is_in_note = (is_in_note or word.has('(')) and not word.has(')')
+  }
+
+  last
 }
 
 const time_suffixes: List<Text> = [

@@ -1,10 +1,13 @@
 // The people on an email, whom each mail program spells in its own way.
 import unicode
 
+import ./names { Name, cut_notes }
+
 const wrapping = ascii_set(" \t\"',")
 
-// A quotation often gives only a name or only an address, so either may be empty.
-pub data Person { name: Text = "", address: Text = "" }
+// A quotation often gives only a name or only an address, so either may be empty. Exchange can put
+// a path such as /O=ACME/CN=ALEE in place of the address, which is shown but never compared.
+pub data Person { name: Text = "", address: Text = "", path: Text = "" }
 
 pub fn Person.is_known(self) -> Bool { not @name.is_empty() or not @address.is_empty() }
 
@@ -13,17 +16,24 @@ pub fn Person.short(self) -> Text {
 }
 
 pub fn Person.full(self) -> Text {
-  if @name.is_empty() or @address.is_empty() { @short() } else { "{@name} <{@address}>" }
+  detail = @address_or_path()
+  if detail.is_empty() or detail == @short() { @short() } else { "{@name} <{detail}>" }
+}
+
+pub fn Person.address_or_path(self) -> Str {
+  if @address.is_empty() { @path } else { @address }
 }
 
 // Addresses decide where there are two, since different people can share a name.
 pub fn Person.is_same(self, other: Person) -> Bool {
   if not @address.is_empty() and not other.address.is_empty() { return @address == other.address }
-  @is_known() and other.is_known() and @name_words() == other.name_words()
+  @is_known() and other.is_known() and @compared_name().is_same(other.compared_name())
 }
 
+// Whether something that both give shows that they're two people.
 pub fn Person.contradicts(self, other: Person) -> Bool {
-  not @address.is_empty() and not other.address.is_empty() and @address != other.address
+  if not @address.is_empty() and not other.address.is_empty() { return @address != other.address }
+  @compared_name().contradicts(other.compared_name())
 }
 
 // Whether this is the one person whom all of these name. A bare name is the same as each of two
@@ -32,29 +42,48 @@ pub fn Person.fits(self, spellings: [Person]) -> Bool {
   spellings.any(it => @is_same(it)) and not spellings.any(it => @contradicts(it))
 }
 
-// "Reyes, Tomas", "Tomas Reyes" and tomas.reyes@example.com all give the same words.
-fn Person.name_words(self) -> List<Text> {
-  name = unicode.lower(if @name.is_empty() { @address.cut('@').0 } else { @name })
-  words = unicode.split_where(name, c => not unicode.is_letter(c) and not unicode.is_digit(c))
-  words.filter(word => not word.is_empty()).map(word => "{word}").sorted()
+fn Person.compared_name(self) -> Name {
+  Name(if @name.is_empty() { @address.cut('@').0 } else { @name })
 }
 
-// Reads "Ann Lee <ann@example.com>", "Ann Lee [mailto:ann@example.com]", a name or an address.
+// Reads a name, an address, or a name and then an address or a path in angle or square brackets.
 pub fn parse_person(text: Str) -> Person {
   plain = text.replace("[mailto:", "<").replace("<mailto:", "<")
-  (before, after) = plain.cut('<')
-  name = before.trim_chars(wrapping)
-  if after is some(rest) {
-    address = rest.cut_in(ascii_set("<>]")).0.trim().lower_ascii()
-    return Person { name: if name.lower_ascii() == address { "" } else { name }, address }
+  (path_at, path) = find_bracketed(plain, '<', is_path)
+    else find_bracketed(plain, '[', is_path)
+    else (plain.size, "")
+  (address_at, written) = find_bracketed(plain, '<', it => not is_path(it))
+    else find_bracketed(plain, '[', is_address)
+    else (plain.size, "")
+
+  name = plain[..min(path_at, address_at)].trim_chars(wrapping)
+  address = (if written.is_empty() and is_address(name) { name } else { written[..] }).lower_ascii()
+
+  // A path that stands alone serves as the name, since an unknown sender would match anyone.
+  if name.is_empty() and address.is_empty() { return Person { name: path, path } }
+  Person { name: if name.lower_ascii() == address { "" } else { name }, address, path }
+}
+
+// Where the first such bracket opens, and what it holds.
+fn find_bracketed(text: Str, opener: Ascii, is_wanted: fn(Str) -> Bool) -> (Int, Text)? {
+  var at = -1
+  for piece in text.split(opener) {
+    inside = piece.cut_in(ascii_set(">]")).0.trim()
+    if at >= 0 and is_wanted(inside) { return (at, inside) }
+    at += piece.size + 1
   }
 
-  if name.has('@') { Person { address: name.lower_ascii() } } else { Person { name } }
+  none
 }
+
+fn is_path(text: Str) -> Bool { text.starts_with("/O=") or text.starts_with("/o=") }
+
+fn is_address(text: Str) -> Bool { text.has('@') and not is_path(text) }
 
 // Outlook puts semicolons between people, and leaves the comma in "Lee, Ann" unquoted.
 pub fn parse_people(text: Str) -> List<Person> {
-  entries = if text.has(';') { split_unquoted(text, ';') } else { split_at_commas(text) }
+  var entries = split_unquoted(text, ';')
+  if entries.size == 1 { entries = split_at_commas(text) }
   entries.map(entry => parse_person(entry)).filter(person => person.is_known())
 }
 
@@ -71,20 +100,37 @@ fn split_at_commas(text: Str) -> List<Text> {
   entries
 }
 
-fn is_surname(entry: Str) -> Bool { unicode.words(entry).size == 1 and not entry.has('@') }
+fn is_surname(entry: Str) -> Bool {
+  unicode.words(entry).size == 1 and parse_person(entry).address_or_path().is_empty()
+}
 
-fn split_unquoted(text: Str, separator: Char) -> List<Text> {
-  var entries = List<Text>(), entry = "", is_quoted = false
-  for c in text.chars {
-    if c == '"' { is_quoted = not is_quoted }
-    if c == separator and not is_quoted {
-      entries.push(replace(edit entry, ""))
-    } else {
-      entry.push_char(c)
+// A note or a path can hold a separator too. A bracket that isn't closed hides nobody.
+fn split_unquoted(text: Str, separator: Ascii) -> List<Text> {
+  var entries = List<Text>(), start = 0, at = 0, is_quoted = false
+  while at < text.size {
+    if text[at] == '"' { is_quoted = not is_quoted }
+    if text[at] == separator and not is_quoted {
+      entries.push(text[start..at])
+      start = at + 1
     }
+
+    at += if is_quoted { 1 } else { bracketed_size(text.bytes[at..]) else 1 }
   }
 
-  entries + [entry]
+  entries + ["{text[start..]}"]
+}
+
+// The size of a pair of brackets at the start of `rest`, with what they hold.
+fn bracketed_size(rest: [u8]) -> Int? {
+  pair = match rest[0] {
+    '(' => ascii_set("()")
+    '<' => ascii_set("<>")
+    '[' => ascii_set("[]")
+    else => return none
+  }
+
+  end = 1 + try rest[1..].find_in(pair)
+  if rest[end] == rest[0] { none } else { end + 1 }
 }
 
 pub fn short_names(people: [Person]) -> Text { people.map(person => person.short()).join(", ") }

@@ -54,3 +54,42 @@ test "two spellings are one person unless something that both give differs" (
 
   expect parse_person(one.spelled(a)).is_same(parse_person(other.spelled(b))) == is_one_person
 }
+
+fn are_one(a: Str, b: Str) -> Bool { parse_person(a).is_same(parse_person(b)) }
+
+test are_one {
+  "Lee Ann M", "Ann M. Lee"                => true
+  "ann.lee@a.example", "Lee, Ann M."       => true
+  "</O=ACME/CN=ALEE>", "[/o=acme/cn=alee]" => true
+  "</O=ACME/CN=ALEE>", "</O=ACME/CN=BKIM>" => false
+  "Ann M. K. Lee", "Ann M. Lee"            => false
+  "Lee, A.", "Lee"                         => false
+  "Ann L.", "Ann"                          => false
+  "Ann Marie Lee", "Ann Lee"               => false
+  "Ann Lee [Quality]", "Ann Lee"           => false
+  `"Ann Lee [ann@a.example]" <ann@b.example>`, "ann@a.example" => false
+}
+
+expect parse_person("Lee, Ann M. (Quality) </O=Acme/CN=ALEE>").full()
+  == "Lee, Ann M. (Quality) </O=Acme/CN=ALEE>"
+
+expect names_in("</O=ACME/CN=ALEE>, Bo Kim") == ["/O=ACME/CN=ALEE", "Bo Kim"]
+expect names_in("Ann Lee <a@a.example; Bo Kim <b@b.example>") == ["Ann Lee", "Bo Kim"]
+expect names_in("Ann Lee (Quality; Bo Kim (Sales)") == ["Ann Lee (Quality", "Bo Kim (Sales)"]
+
+table Scrap | text: Str {
+  name      | "Ann"
+  initial   | " É"
+  dotted    | "İ"
+  address   | "a@b"
+  path      | "/O="
+}
+
+test "anyone who is read from a header is the same as themselves" (
+  scraps: List<(Scrap, u8)>,
+  tail: Text,
+) {
+  marks = `<>[]()",;.'_- `
+  text = scraps.map(((scrap, at)) => "{scrap.text}{Char(marks[at % marks.size])}").join("") + tail
+  expect parse_people(text).all(person => person.fits([person]))
+}

@@ -3,6 +3,7 @@ import unicode
 
 import ./email { Passage, wording_of }
 import ./header { Header, parse_attribution, read_fields }
+import ./names { cut_notes }
 import ./people { Person }
 
 // A body's lines without their ">" marks, and how many marks each had.
@@ -119,13 +120,14 @@ fn Lines.read_attribution(self, at: Int) -> (Header, Int)? {
   if parse_attribution(@texts[at]) is some(header) { return (header, at + 1) }
   if not @texts[at].starts_with("On ") { return none }
   wrapped = try parse_attribution("{@texts[at]} {try @texts.get(at + 1)}")
-  if wrapped.sent is none or wrapped.sender.address.is_empty() { return none }
+  if wrapped.sent is none or wrapped.sender.address_or_path().is_empty() { return none }
   (wrapped, at + 2)
 }
 
 // "I can't believe what she wrote:" is the writer's own sentence, and mustn't vanish into a name.
 fn could_be_someone(person: Person) -> Bool {
-  words = unicode.words(person.name)
-  is_a_name = words.all(word => word[0] is not 'a'..='z') or not person.address.is_empty()
+  name = cut_notes(person.name).0
+  words = unicode.words(name)
+  is_a_name = words.all(word => word[0] is not 'a'..='z') or not person.address_or_path().is_empty()
   person.is_known() and is_a_name and words.size <= 6 and not person.address.has(' ')
 }

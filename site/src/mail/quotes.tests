@@ -63,6 +63,9 @@ test "Apple Mail puts its headers inside the marks" {
   expect passages_in(body).map(it => it.is_forwarded) == [false, true, false]
 }
 
+expect outline("On Mar 3, 2025 at 9:00 AM Ann van Lee <\n/O=ACME/CN=ALEE> wrote:\n> No.")[1]
+  == "Ann van Lee in 0: No."
+
 expect outline("> Ready?\nYes.") == ["Me in 0: Yes.", "Unknown sender in 0: Ready?"]
 expect outline("Look what she wrote:\n> No.")[0] == "Me in 0: Look what she wrote:"
 expect outline("On March 3, 2025, Inspector Ray wrote:\nIt leaks.").size == 1

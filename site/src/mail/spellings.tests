@@ -1,11 +1,11 @@
 // The ways in which mail programs spell a person, for tests to draw from.
-pub table Locator | text: Str | has_address: Bool {
-  absent | "" | false
-  angled | " <ADDRESS>" | true
-  square | " [ADDRESS]" | true
-  mailto | " [mailto:ADDRESS]" | true
-  angled_path | " </O=ACME, INC./OU=EXCHANGE GROUP (FYDIBOHF23SPDLT)/CN=RECIPIENTS/CN=U1>" | false
-  square_path | " [/o=Acme/ou=Exchange/cn=Recipients/cn=u2@old.example]" | false
+pub table Locator  | text: Str                    | has_address: Bool {
+  absent           | ""                           | false
+  angled           | " <ADDRESS>"                 | true
+  square           | " [ADDRESS]"                 | true
+  mailto           | " [mailto:ADDRESS]"          | true
+  angled_path      | " </O=ACME, INC./OU=EXCHANGE GROUP (FYDIBOHF23SPDLT)/CN=RECIPIENTS/CN=U1>" | false
+  square_path      | " [/o=Acme/ou=Exchange/cn=Recipients/cn=u2@old.example]" | false
   path_and_address | " </o=Acme/cn=u3> [ADDRESS]" | true
 }
 

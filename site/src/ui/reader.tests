@@ -80,3 +80,16 @@ test "an email and a reconstructed message that may be it link to each other" {
   tab.click("Missing originals 1")
   expect tab.has_text(css(".draft"), "1. The email from Ann Lee")
 }
+
+test "each header shows its own spellings, and the map has nobody joining or leaving" {
+  path = "</O=ACME/OU=EXCHANGE/CN=RECIPIENTS/CN=ALEE>"
+  tab = open_pile([
+    from_ann(sender: "Lee, Ann (Quality) {path}"),
+    from_bo(to: "Lee, Ann M.; Cy Fox [cfox@acme.example]") + from_ann(),
+  ])
+  expect tab.texts(css(".arrival")) == ["reply"]
+  expect tab.texts(css(".who b")) == ["Lee, Ann (Quality)"]
+  expect tab.attribute(css(".who b"), "title") == "Lee, Ann (Quality) {path}"
+  tab.click(css(".links small", text: "Answered by"))
+  expect tab.texts(css(".recipients")) == ["To: Lee, Ann M., Cy Fox"]
+}

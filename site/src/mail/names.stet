@@ -1,0 +1,63 @@
+// A person's name, in a form that can be compared.
+import unicode
+
+// The words are sorted, so "Reyes, Tomas", "Tomas Reyes" and "tomas.reyes" all give the same ones.
+// They include the middle initials, and not the note.
+pub type Name { words: List<Text>, initials: List<Text>, note: List<Text> }
+
+pub fn Name.new(text: Str) -> Name {
+  (name, note) = cut_notes(unicode.lower(text))
+  words = words_of(name)
+  initials = if words.any(word => is_initial(word)) { middle_initials(name) } else { [] }
+  Name { words, initials, note: words_of(note) }
+}
+
+// A middle initial or a note makes no difference if only one of the two has one.
+pub fn Name.is_same(self, other: Name) -> Bool {
+  not @contradicts(other)
+    and (@words == other.words or @without_initials() == other.without_initials())
+}
+
+pub fn Name.contradicts(self, other: Name) -> Bool {
+  differ(@initials, other.initials) or differ(@note, other.note)
+}
+
+fn differ(a: [Text], b: [Text]) -> Bool { not a.is_empty() and not b.is_empty() and a != b }
+
+fn Name.without_initials(self) -> List<Text> {
+  var rest = @words
+  for initial in @initials { rest.remove(rest.find(initial) else panic("an initial is a word")) }
+
+  rest
+}
+
+// What's outside round brackets, and what's inside them.
+pub fn cut_notes(text: Str) -> (Text, Text) {
+  var outside = "", inside = "", rest = text
+  while rest.cut('(') is (before, some(opened)) and opened.cut(')') is (note, some(after)) {
+    outside.add("{before} ")
+    inside.add("{note} ")
+    rest = after
+  }
+
+  (outside + rest, inside)
+}
+
+fn words_of(text: Str) -> List<Text> {
+  words = unicode.split_where(text, c => not unicode.is_letter(c) and not unicode.is_digit(c))
+  words.filter(word => not word.is_empty()).map(word => "{word}").sorted()
+}
+
+// Neither the A of "Lee, A." nor the O of "Ann O'Day" is one.
+fn middle_initials(name: Str) -> List<Text> {
+  (before, after) = name.cut(',')
+  in_order = "{after else ""} {before}"
+  parts = unicode.split_where(in_order, c => not unicode.is_word_char(c) and c is not '\'' | '’' | '-')
+    .filter(part => not part.is_empty())
+  if parts.size < 3 { return [] }
+  parts[1..parts.size - 1].filter(part => is_initial(part)).map(part => "{part}")
+}
+
+fn is_initial(word: Str) -> Bool {
+  word.char_count() == 1 and word.char_list().all(c => unicode.is_letter(c) and unicode.is_lower(c))
+}
