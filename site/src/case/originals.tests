@@ -228,3 +228,9 @@ test "no finding depends on how each header spells its people" (
   case = Case(pile(texts))
   expect case.threads.children(0) == [1, 2] and audience_of(case, 1) == Audience {}
 }
+
+test "an email isn't requested because its quotation's subject is tagged as external" {
+  quotation = from_ann(clock: each("6:07 AM", "9:08 AM"), subject: "[EXTERNAL] Bolts")
+  expect findings([from_ann(), from_bo(subject: "RE: [EXTERNAL] Bolts") + quotation])
+    == "2 messages: 0 missing, 0 altered. Read E1"
+}
