@@ -76,6 +76,10 @@ These are **only tested**:
   if only one of the two has one. Two different initials or notes mean two people. That goes for
   senders, recipients and blind copies. Nicknames, first initials and whole middle names aren't
   allowed for, and two people with one name and nothing to tell them apart are taken for one.
+- Subjects are compared without any RE:, FW:, `[EXTERNAL]` or `[EXT]` at their start, in any case or
+  order. Other tags, and whatever follows them, stay part of the subject. Two emails are copies of
+  one message only if their whole subjects are equal, so there a tag tells them apart, as RE: does.
+  An email's own header shows its names and subject as written.
 - A header in the middle of a paste is taken for a quotation's, unless it follows `=====` or has a
   Bates number. The dialog previews how the paste was divided.
 - It knows the English quoting styles of Outlook, Gmail and Apple Mail. Any other quotation stays in

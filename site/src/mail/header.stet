@@ -26,6 +26,7 @@ pub const field_names: List<Text> = [
 
 const forward_prefixes: List<Text> = ["fw", "fwd"]
 const reply_prefixes: List<Text> = ["re"]
+const external_tags: List<Text> = ["[external]", "[ext]"]
 
 pub fn Header.recipients(self) -> List<Person> { @to + @cc + @bcc }
 
@@ -46,18 +47,28 @@ pub fn Header.is_forward(self) -> Bool { forward_prefixes.has(prefix_of(@subject
 
 pub fn Header.is_reply(self) -> Bool { reply_prefixes.has(prefix_of(@subject)) }
 
-// The subject, without any "Re:" or "Fwd:".
+// The subject, without any "Re:", "Fwd:" or "[EXTERNAL]" in front of it.
 pub fn Header.topic(self) -> Text {
   var rest = @subject[..]
   while forward_prefixes.has(prefix_of(rest)) or reply_prefixes.has(prefix_of(rest)) {
     rest = rest.cut(':').1 else ""
   }
 
-  rest.trim()
+  untagged(rest)
 }
 
 fn prefix_of(subject: Str) -> Text {
-  if subject.cut(':') is (prefix, some(_)) { prefix.trim().lower_ascii() } else { "" }
+  if untagged(subject).cut(':') is (prefix, some(_)) { prefix.trim().lower_ascii() } else { "" }
+}
+
+fn untagged(subject: Str) -> Str {
+  var rest = subject.trim()
+  while external_tags.first_where(it => it.bytes.equals_no_case_ascii(rest.first_bytes(it.size)))
+      is some(tag) {
+    rest = rest[tag.size..].trim()
+  }
+
+  rest
 }
 
 // Reads a block of fields at the start of `lines`, and says how many lines it takes.

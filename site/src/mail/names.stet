@@ -26,7 +26,9 @@ fn differ(a: [Text], b: [Text]) -> Bool { not a.is_empty() and not b.is_empty() 
 
 fn Name.without_initials(self) -> List<Text> {
   var rest = @words
-  for initial in @initials { rest.remove(rest.find(initial) else panic("an initial is a word")) }
+  for initial in @initials {
+    rest.remove(rest.find(initial) else panic("an initial is a word"))
+  }
 
   rest
 }
@@ -52,7 +54,8 @@ fn words_of(text: Str) -> List<Text> {
 fn middle_initials(name: Str) -> List<Text> {
   (before, after) = name.cut(',')
   in_order = "{after else ""} {before}"
-  parts = unicode.split_where(in_order, c => not unicode.is_word_char(c) and c is not '\'' | '’' | '-')
+  parts = unicode
+    .split_where(in_order, c => not unicode.is_word_char(c) and c is not '\'' | '’' | '-')
     .filter(part => not part.is_empty())
   if parts.size < 3 { return [] }
   parts[1..parts.size - 1].filter(part => is_initial(part)).map(part => "{part}")

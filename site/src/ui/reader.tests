@@ -85,11 +85,11 @@ test "each header shows its own spellings, and the map has nobody joining or lea
   path = "</O=ACME/OU=EXCHANGE/CN=RECIPIENTS/CN=ALEE>"
   tab = open_pile([
     from_ann(sender: "Lee, Ann (Quality) {path}"),
-    from_bo(to: "Lee, Ann M.; Cy Fox [cfox@acme.example]") + from_ann(),
+    from_bo(to: "Lee, Ann M.; Cy Fox [cfox@acme.example]", subject: "RE: [EXT] Bolts") + from_ann(),
   ])
   expect tab.texts(css(".arrival")) == ["reply"]
   expect tab.texts(css(".who b")) == ["Lee, Ann (Quality)"]
   expect tab.attribute(css(".who b"), "title") == "Lee, Ann (Quality) {path}"
   tab.click(css(".links small", text: "Answered by"))
-  expect tab.texts(css(".recipients")) == ["To: Lee, Ann M., Cy Fox"]
+  expect tab.texts(css(".recipients, .reader h2")) == ["To: Lee, Ann M., Cy Fox", "RE: [EXT] Bolts"]
 }
