@@ -7,8 +7,8 @@ import ./reading
 import ./threads { Conversation, Threads, by_time }
 import ./sources { Place }
 
-// These claims are the brief's rules. The page draws only from a Case, and nothing can make one
-// that breaks them.
+// These claims are the rules in README.md. The page draws only from a Case, and nothing can make
+// one that breaks them.
 pub type Case {
   pub readonly emails: List<Email>,
   pub readonly is_listed: List<Bool>,

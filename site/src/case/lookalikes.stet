@@ -7,6 +7,14 @@ import ./matching { day_of, days_around, subjects_disagree, times_agree }
 import ./messages { Message }
 import ./quoting { Quoting, quotes }
 
+// Whether a reconstructed message may be this email.
+pub spec fn may_be(message: Message, email: Email, emails: [Email]) -> Bool {
+  message.is_reconstructed()
+    and resembles(message, email.header(), emails)
+    and not quotes(emails, message.number, email.message())
+    and not quotes(emails, email.message(), message.number)
+}
+
 // For each email, the reconstructed messages that may be it.
 pub fn find(emails: [Email], messages: Map<Size, Message>) -> List<List<Size>> {
   claim are_lookalikes(result, emails, messages)
@@ -17,11 +25,12 @@ pub fn find(emails: [Email], messages: Map<Size, Message>) -> List<List<Size>> {
   nesting = Quoting(emails)
   var found = List<List<Size>>()
   for e, email in emails {
-    invariant found.size == e
     invariant every k in 0..e { are_lookalikes_of(found[k], emails[k], emails, messages) }
 
     around = days_around(email.header())
     near = cover.look_up(around, by_day)
+
+    // Looking only at the nearest days misses none.
     prove every i in 0..missing.size {
       if may_be(messages[missing[i]], email, emails) {
         (any day in days[i] { around.has(day) }) and near.has(i)
@@ -33,9 +42,7 @@ pub fn find(emails: [Email], messages: Map<Size, Message>) -> List<List<Size>> {
       if may_be(message, email, emails) { missing.has(number) and numbers.has(number) }
     }
 
-    alike = confirmed(numbers, email, emails, messages, nesting)
-    prove are_lookalikes_of(alike, email, emails, messages)
-    found.push(alike)
+    found.push(confirmed(numbers, email, emails, messages, nesting))
   }
 
   found
@@ -61,14 +68,7 @@ spec fn are_lookalikes_of(
   }
 }
 
-// Whether a reconstructed message may be this email.
-pub spec fn may_be(message: Message, email: Email, emails: [Email]) -> Bool {
-  message.is_reconstructed()
-    and resembles(message, email.header(), emails)
-    and not quotes(emails, message.number, email.message())
-    and not quotes(emails, email.message(), message.number)
-}
-
+// Those of these reconstructed messages that may be the email.
 fn confirmed(
   candidates: [Size],
   email: Email,

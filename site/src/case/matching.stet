@@ -7,6 +7,8 @@ import ../mail/email { Email, Passage }
 import ../mail/header { Header }
 import ../mail/people { Person }
 
+part proofs/matching
+
 // A quotation's time can be off by a whole time zone, and by a minute of rounding.
 const widest_zone_gap = 18 * 60
 const zone_step = 30
@@ -41,8 +43,6 @@ pub fn identify(edit emails: List<Email>) {
 
   var known = Known {}
   for e in 0..emails.size {
-    invariant emails.size == (old emails).size
-    invariant every i in 0..emails.size { is_same_email(emails[i], (old emails)[i]) }
     invariant every i in 0..e {
       known.has_sender(emails[i].message(), emails[i].header().sender)
     }
@@ -54,8 +54,6 @@ pub fn identify(edit emails: List<Email>) {
   handed_over = known.messages.size
   spec originals = known
   for e in 0..emails.size {
-    invariant emails.size == (old emails).size
-    invariant every i in 0..emails.size { is_same_email(emails[i], (old emails)[i]) }
     invariant every i in 0..emails.size {
       originals.has_sender(emails[i].message(), emails[i].header().sender)
     }
@@ -102,35 +100,12 @@ fn Known.place_quotations(edit self, edit email: Email, handed_over: Size) {
   for position in 1..email.passages.size {
     invariant is_same_email(email, old email)
       and identical(email.passages[0], (old email).passages[0])
-    invariant @extends(old self, handed_over)
-    invariant every p in 1..position {
-      (old self).admits(email.passages[p].message, email.passages[p].header.sender, handed_over)
-    }
 
     quote = copy email.passages[position]
     number = @best_match(quote, quoters_of(email, position)) else @add(quote)
     if number >= handed_over { @messages[number].senders.push_unique(quote.header.sender) }
     email.passages[position].message = number
   }
-}
-
-spec fn Known.has_sender(self, number: Int, sender: Person) -> Bool {
-  0 <= number < @messages.size and @messages[number].senders.has(sender)
-}
-
-spec fn Known.admits(self, number: Size, sender: Person, handed_over: Size) -> Bool {
-  number >= handed_over
-    or (number < @messages.size and shares_address(sender, @messages[number].senders))
-}
-
-spec fn Known.extends(self, earlier: Known, handed_over: Size) -> Bool {
-  handed_over <= min(@messages.size, earlier.messages.size) and every number in 0..handed_over {
-    @messages[number].senders == earlier.messages[number].senders
-  }
-}
-
-spec fn shares_address(sender: Person, others: [Person]) -> Bool {
-  every other in others { not conflict(other.address, sender.address) }
 }
 
 // They have the same words and attachments, though their passages may be numbered differently.

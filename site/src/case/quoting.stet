@@ -3,6 +3,8 @@
 import ../mail/email { Email, Passage }
 import ./cover
 
+part proofs/quoting
+
 pub spec fn quotes(emails: [Email], outer: Size, inner: Size) -> Bool {
   opaque
   any depth: Int { quotes_at(emails, outer, inner, depth) }
@@ -42,35 +44,15 @@ pub fn Quoting.new(emails: [Email]) -> Quoting {
 
   var direct = Map<Size, List<Size>>()
   for e, email in emails {
-    invariant every outer, inners in direct {
-      every inner in inners { quotes_directly(emails, outer, inner) }
-    }
-
-    invariant every done in emails[..e] { are_recorded(done.passages, done, direct) }
-
-    for p, quote in email.passages {
-      invariant every outer, inners in direct {
-        every inner in inners { quotes_directly(emails, outer, inner) }
-      }
-
+    for quote in email.passages {
       invariant every done in emails[..e] { are_recorded(done.passages, done, direct) }
-      invariant are_recorded(email.passages[..p], email, direct)
 
       quoter = quoter_of(quote, email) else continue
-      prove quotes_directly(emails, quoter, quote.message)
       direct.get_or_insert(quoter, []).push_unique(quote.message)
     }
   }
 
   Quoting { direct, emails: proof_only(emails) }
-}
-
-spec fn are_recorded(passages: [Passage], email: Email, direct: Map<Size, List<Size>>) -> Bool {
-  every quote in passages {
-    if quoter_of(quote, email) is some(outer) {
-      direct.has(outer) and direct[outer].has(quote.message)
-    }
-  }
 }
 
 // All the messages that this one quotes.
@@ -79,7 +61,6 @@ pub fn Quoting.under(self, outer: Size) -> Set<Size> {
 
   var found = Set<Size>(), latest: List<Size> = [outer], depth = 0
   while not latest.is_empty() {
-    invariant depth >= 0
     invariant every it in found { quotes(@emails, outer, it) }
     invariant every it in latest {
       if depth == 0 { it == outer } else { quotes_at(@emails, outer, it, depth - 1) }
@@ -90,14 +71,7 @@ pub fn Quoting.under(self, outer: Size) -> Set<Size> {
     }
 
     next = cover.look_up(latest, @direct)
-    prove every it in latest {
-      every inner: Size {
-        if quotes_directly(@emails, it, inner) { next.has(inner) }
-      }
-    }
-
     prove every it in next { quotes_at(@emails, outer, it, depth) }
-    prove every it in next { quotes(@emails, outer, it) }
     latest = next.filter(it => not found.has(it))
     found.extend(latest)
     prove every it in next { found.has(it) }
@@ -113,19 +87,4 @@ pub fn Quoting.under(self, outer: Size) -> Set<Size> {
   }
 
   found
-}
-
-spec fn is_followed(message: Size, found: Set<Size>, emails: [Email]) -> Bool {
-  every inner: Size {
-    if quotes_directly(emails, message, inner) { found.has(inner) }
-  }
-}
-
-proof fn has_every_depth(emails: [Email], outer: Size, found: Set<Size>, depth: Int) {
-  require is_followed(outer, found, emails) and every it in found { is_followed(it, found, emails) }
-  claim every inner: Size {
-    if quotes_at(emails, outer, inner, depth) { found.has(inner) }
-  }
-
-  if depth > 0 { has_every_depth(emails, outer, found, depth - 1) }
 }

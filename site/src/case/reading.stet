@@ -40,6 +40,7 @@ pub fn pick(emails: [Email], lookalikes: [List<Size>]) -> List<Bool> {
   listed
 }
 
+// On its own, this part of what `pick` claims is quick to prove.
 proof fn covers_attachments(emails: [Email], facts: [List<Fact>], listed: [Bool]) {
   require facts.size == emails.size
     and listed.size == emails.size
