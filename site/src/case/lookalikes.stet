@@ -22,9 +22,9 @@ pub fn find(emails: [Email], messages: Map<Size, Message>) -> List<List<Size>> {
   missing = messages.keys().filter(number => messages[number].is_reconstructed())
   days = missing.map(number => days_of(messages[number], emails))
   by_day = cover.index(days)
-  nesting = Quoting(emails)
-  var found = List<List<Size>>()
+  var nesting = Quoting(emails), found = List<List<Size>>()
   for e, email in emails {
+    invariant nesting.emails == emails
     invariant every k in 0..e { are_lookalikes_of(found[k], emails[k], emails, messages) }
 
     around = days_around(email.header())
@@ -42,7 +42,7 @@ pub fn find(emails: [Email], messages: Map<Size, Message>) -> List<List<Size>> {
       if may_be(message, email, emails) { missing.has(number) and numbers.has(number) }
     }
 
-    found.push(confirmed(numbers, email, emails, messages, nesting))
+    found.push(confirmed(numbers, email, emails, messages, edit nesting))
   }
 
   found
@@ -74,13 +74,14 @@ fn confirmed(
   email: Email,
   emails: [Email],
   messages: Map<Size, Message>,
-  nesting: Quoting,
+  edit nesting: Quoting,
 ) -> List<Size> {
   proved require nesting.emails == emails
   proved require every number in candidates {
     messages.has(number) and messages[number].is_reconstructed()
   }
 
+  claim nesting.emails == emails
   claim every number in result {
     candidates.has(number) and may_be(messages[number], email, emails)
   }
@@ -91,6 +92,7 @@ fn confirmed(
 
   var found = List<Size>()
   for at, number in candidates {
+    invariant nesting.emails == emails
     invariant every it in found { candidates.has(it) and may_be(messages[it], email, emails) }
     invariant every it in candidates[..at] {
       if may_be(messages[it], email, emails) { found.has(it) }
@@ -98,8 +100,8 @@ fn confirmed(
 
     message = messages[number]
     if resembles(message, email.header(), emails)
-        and not nesting.under(message.number).has(email.message())
-        and not nesting.under(email.message()).has(message.number) {
+        and not nesting.has_chain(message.number, email.message())
+        and not nesting.has_chain(email.message(), message.number) {
       found.push(number)
     }
   }

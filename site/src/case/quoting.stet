@@ -29,7 +29,15 @@ fn quoter_of(quote: Passage, email: Email) -> Size? {
   email.passages.get(try quote.quoted_by)?.message
 }
 
-pub type Quoting { direct: Map<Size, List<Size>>, pub readonly emails: ProofOnly<[Email]> }
+pub type Quoting {
+  direct: Map<Size, List<Size>>,
+  // Each search is kept, since a long thread is asked about many times.
+  searched: Map<Size, Set<Size>> = Map(),
+  pub readonly emails: ProofOnly<[Email]>,
+}
+  claim every outer, found in @searched {
+    every inner: Size { found.has(inner) == quotes(@emails, outer, inner) }
+  }
   claim every outer, inners in @direct {
     every inner in inners { quotes_directly(@emails, outer, inner) }
   }
@@ -55,8 +63,16 @@ pub fn Quoting.new(emails: [Email]) -> Quoting {
   Quoting { direct, emails: proof_only(emails) }
 }
 
+pub fn Quoting.has_chain(edit self, outer: Size, inner: Size) -> Bool {
+  claim result == quotes(@emails, outer, inner)
+  claim identical(@emails, old @emails)
+
+  if not @searched.has(outer) { @searched[outer] = @under(outer) }
+  @searched[outer].has(inner)
+}
+
 // All the messages that this one quotes.
-pub fn Quoting.under(self, outer: Size) -> Set<Size> {
+fn Quoting.under(self, outer: Size) -> Set<Size> {
   claim every inner: Size { result.has(inner) == quotes(@emails, outer, inner) }
 
   var found = Set<Size>(), latest: List<Size> = [outer], depth = 0
