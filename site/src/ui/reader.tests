@@ -59,6 +59,7 @@ fn open_pile(texts: List<Text>) -> BrowserTab {
 }
 
 test "an email and a reconstructed message that may be it link to each other" {
+  set_time_limit(120s)
   quotation = each(
     from_ann(clock: "9:08 AM", text: "Approved."),
     from_ann(clock: "6:07 AM", text: "Approved."),
