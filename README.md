@@ -30,8 +30,9 @@ A reconstructed message *may be* an email that was handed over when the sender i
 subjects don't disagree, and the times are off by no more than a minute or a time zone. It can't be
 if either one quotes the other, at any depth, even by way of another email. The pile can't settle
 whether it's a misquotation or a second message, so both stand. The email goes on the reading list,
-with a reason that names the quoting emails. The reconstructed message keeps its label and is still
-requested, and neither counts as altered on that account.
+with a reason that names the quoting emails, and choosing either message shows a link to the other.
+The reconstructed message keeps its label and is still requested, and neither counts as altered on
+that account.
 
 These are **proved** for any pile, once its emails have been split into passages. The claims are on
 the `Case` type in site/src/case/case.stet.
@@ -43,8 +44,8 @@ the `Case` type in site/src/case/case.stet.
 3. **A message counts as reconstructed just when no email was matched to it as its original.** It
    then has at least one source, its sources are exactly the quotations that were matched to it, its
    text is the text of one of them, and it's on the list of missing originals.
-4. **An email is never skipped if a reconstructed message may be it.** Comparing two senders, two
-   subjects or two times is only tested.
+4. **An email is never skipped if a reconstructed message may be it.** Whether their senders,
+   subjects and times agree is only tested.
 5. **No quotation is taken for the email of a sender with a different address,** whichever copy of
    that email gives the address. Reading an address out of a header is only tested.
 
@@ -66,6 +67,8 @@ These are **only tested**:
 - A quotation matches a message with the same sender and minute, unless both the subject and the
   words differ. If the words are alike, its time may be absent, or off by a minute or a time zone.
   One whose sender or date was falsified is listed as a missing message, and not as an altered one.
+  If a short or altered quotation matches a time zone off, the request still asks for any separate
+  message of that time.
 - A time zone is any whole number of half hours up to 18 hours, give or take a minute, unless both
   zones are given. So someone's emails at 9:07 and 10:37 on one subject may both be read for one
   quotation. A quotation with no sender or no time of day never puts an email on the list as one
@@ -75,7 +78,8 @@ These are **only tested**:
   decide, in any case or order, and a middle initial or a note in round brackets makes no difference
   if only one of the two has one. Two different initials or notes mean two people. That goes for
   senders, recipients and blind copies. Nicknames, first initials and whole middle names aren't
-  allowed for, and two people with one name and nothing to tell them apart are taken for one.
+  allowed for, nor is an address in round brackets. Two people with one name and nothing to tell
+  them apart are taken for one.
 - Subjects are compared without any RE:, FW:, `[EXTERNAL]` or `[EXT]` at their start, in any case or
   order. Other tags, and whatever follows them, stay part of the subject. Two emails are copies of
   one message only if their whole subjects are equal, so there a tag tells them apart, as RE: does.
