@@ -33,6 +33,8 @@ pub fn audience_of(case: Case, message: Size) -> Audience {
 fn without(people: [Person], others: [Person]) -> List<Person> {
   var rest = List<Person>()
   for person in people {
+    // Most people are spelled alike, which is far quicker to see.
+    if others.has(person) { continue }
     is_listed = others.any(it => it.is_same(person)) or rest.any(it => it.is_same(person))
     if person.is_known() and not is_listed { rest.push(person) }
   }
