@@ -1,22 +1,46 @@
 // An email that was handed over, and the passages that it's made of.
-import unicode
-
 import ./header { Header }
+import ./wording { evened, ink, is_wording_of, wording_of }
 
 // What one person wrote in one message, as it appears in one email.
-pub data Passage {
-  header: Header,
-  text: Text,
+pub type Passage {
+  pub readonly header: Header,
+  pub readonly text: Text,
   // The text with its spacing evened out, since quoting wraps lines anew. Two passages say the
   // same only if this is equal, down to the last comma.
-  wording: Text,
+  pub readonly wording: Text,
   // The position of the passage that quotes this one, or none for the email's own text.
+  pub readonly quoted_by: Size?,
+  pub readonly is_forwarded: Bool,
+  // Whether quoted lines came in the middle of it.
+  pub readonly is_interleaved: Bool,
+  // Passages share this number if they're taken for the same message. See case/matching.
+  pub message: Size = 0,
+}
+  // The rules compare wordings, and the reader sees the text.
+  claim is_wording_of(@wording, @text)
+
+// A passage while its lines are still being gathered.
+pub data Draft {
+  header: Header,
+  text: Text = "",
   quoted_by: Size? = none,
   is_forwarded: Bool = false,
-  // Whether quoted lines came in the middle of it.
   is_interleaved: Bool = false,
-  // Passages share this number if they're taken for the same message. See case/matching.
-  message: Size = 0,
+}
+
+pub fn Passage.new(take draft: Draft) -> Passage {
+  Draft { header, text: written, quoted_by, is_forwarded, is_interleaved } = take draft
+  text = written.trim()
+  Passage { header, text, wording: wording_of(text), quoted_by, is_forwarded, is_interleaved }
+}
+
+// One passage stands in for another only if a reader would see the same characters in both.
+pub proof fn wordings_hide_nothing(a: Passage, b: Passage) {
+  claim (a.wording == b.wording) == (evened(utf8_chars(a.text)) == evened(utf8_chars(b.text)))
+  claim if a.wording == b.wording { ink(a.text) == ink(b.text) }
+
+  utf8_back(a.wording, b.wording)
 }
 
 // The digest is none if the email only lists the file's name, as a pasted one does.
@@ -33,5 +57,3 @@ pub data Email {
 pub fn Email.header(self) -> read Header { @passages[0].header }
 
 pub fn Email.message(self) -> Size { @passages[0].message }
-
-pub fn wording_of(text: Str) -> Text { unicode.words(text).map(word => "{word}").join(" ") }

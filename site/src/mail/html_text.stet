@@ -1,7 +1,7 @@
 // The text of an email that only comes as HTML, with ">" marks in place of its blockquotes.
 import html
 
-import ./email { wording_of }
+import ./wording { wording_of }
 
 const unseen_tags: List<Text> = ["style", "script", "title"]
 const cell_tags: List<Text> = ["td", "th"]

@@ -1,7 +1,7 @@
 // Splits an email's body into its own text and the messages that it quotes.
 import unicode
 
-import ./email { Passage, wording_of }
+import ./email { Draft, Passage }
 import ./header { Header, parse_attribution, read_fields }
 import ./names { cut_notes }
 import ./people { Person }
@@ -14,7 +14,7 @@ data Opening { header: Header, depth: Int, end: Int, is_forwarded: Bool = false 
 
 // `open` has the passage that a line goes to, by the number of its marks. `latest` is the one
 // that the last words went to.
-type Splitter { passages: List<Passage> = [], open: Map<Int, Size> = Map(), latest: Size = 0 }
+type Splitter { passages: List<Draft> = [], open: Map<Int, Size> = Map(), latest: Size = 0 }
 
 pub fn split(header: Header, body: [Text]) -> List<Passage> {
   lines = unquote(body)
@@ -30,14 +30,14 @@ pub fn split(header: Header, body: [Text]) -> List<Passage> {
     }
   }
 
-  splitter.passages.map(it => Passage { ..it, text: it.text.trim(), wording: wording_of(it.text) })
+  splitter.passages.map(draft => Passage(draft))
 }
 
 fn Splitter.begin(edit self, header: Header, depth: Int, is_forwarded: Bool = false) {
   @open.retain((other, _) => other <= depth)
   quoted_by = @open.keys().max().map(nearest => @open[nearest])
   @open[depth] = @passages.size
-  @passages.push(Passage { header, text: "", wording: "", quoted_by, is_forwarded })
+  @passages.push(Draft { header, quoted_by, is_forwarded })
 }
 
 fn Splitter.add(edit self, line: Str, depth: Int) {

@@ -4,8 +4,8 @@ import extra/panes { Pane, Panes }
 
 import ../case/messages { Message }
 import ../case/threads { Conversation }
-import ../mail/email { wording_of }
 import ../mail/people { full_names }
+import ../mail/wording { wording_of }
 import ../sample/northgate
 import ./desk
 import ./reader { Reader }

@@ -4,12 +4,10 @@ import icons { Icon }
 import extra/diff_view
 import extra/prose_diff
 
-import ../mail/email { Attachment, wording_of }
+import ../mail/email { Attachment }
 import ../mail/header { Header }
 import ../mail/people { full_names, short_names }
-
-// A line that's at least this long was probably broken by a mail program and not by its writer.
-const wrapped_line = 55
+import ../mail/wording { reflow, wording_of }
 
 pub view Envelope(header: Header, children: view()) {
   <header class="envelope">
@@ -34,22 +32,6 @@ pub view Body(text: Str) {
     <p class="body">{reflow(text)}</p>
   }
 }
-
-fn reflow(text: Str) -> Text {
-  lines = text.lines()
-  var flowed = ""
-  for i, line in lines {
-    if i > 0 {
-      flowed.add(if lines[i - 1].size >= wrapped_line and not line.is_empty() { " " } else { "\n" })
-    }
-
-    flowed.add(line)
-  }
-
-  flowed
-}
-
-expect reflow("{"a".repeat(60)}\nb\n\nc\nd") == "{"a".repeat(60)} b\n\nc\nd"
 
 pub view FileNames(files: [Attachment]) {
   if files.is_empty() { return }
