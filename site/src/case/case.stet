@@ -2,10 +2,12 @@
 import ../mail/email { Email }
 import ./lookalikes
 import ./matching
-import ./messages { Message, is_faithful, rebuild }
+import ./messages { Message, has_its_variants, is_faithful, rebuild }
 import ./reading
 import ./threads { Conversation, Threads, by_time }
-import ./sources { Place }
+import ./sources { Place, is_in }
+
+part proofs/case
 
 // These claims are the rules in README.md. The page draws only from a Case, and nothing can make
 // one that breaks them.
@@ -28,6 +30,7 @@ pub type Case {
     every passage in email.passages { @messages.has(passage.message) }
   }
   claim every number, message in @messages { is_faithful(message, number, @emails) }
+  claim every _, message in @messages { has_its_variants(message, @emails) }
 
 // The emails are sorted first, so that the order in which they were added makes no difference.
 pub fn Case.new(pile: [Email]) -> Case {
@@ -58,7 +61,10 @@ pub fn Case.missing(self) -> List<Size> {
   by_time(@messages).filter(number => @messages[number].is_reconstructed())
 }
 
+// The messages that appear in more than one wording, the earliest first.
 pub fn Case.altered(self) -> List<Size> {
+  claim every number, message in @messages { result.has(number) == message.is_altered() }
+
   by_time(@messages).filter(number => @messages[number].is_altered())
 }
 
@@ -95,5 +101,24 @@ pub fn Case.starting_point(self) -> Size? {
 
 // Whether the words at this place differ from the message's own.
 pub fn Case.is_misquoted(self, place: Place) -> Bool {
-  @messages[place.passage(@emails).message].variants.any(variant => variant.places.has(place))
+  require place.email < @emails.size and place.position < @emails[place.email].passages.size
+  spec quoted = place.passage(@emails)
+  claim result == (quoted.wording != @messages[quoted.message].basis.passage(@emails).wording)
+
+  message = @messages[place.passage(@emails).message]
+  proof is_variant_if_different(message, place, @emails)
+  message.variants.any(variant => variant.places.has(place))
+}
+
+// An email has the Altered mark just when its words appear differently somewhere, and one that has
+// the mark is never skipped.
+pub proof fn marks_what_was_altered(case: Case, e: Int) {
+  require 0 <= e < case.emails.size
+
+  spec email = case.emails[e]
+  spec message = case.messages[email.message()]
+  claim message.is_altered() == reading.is_altered(case.emails, email)
+  claim if message.is_altered() { case.is_listed[e] }
+
+  is_marked_if_altered(message, case.emails, e)
 }

@@ -24,3 +24,10 @@ test "an original's text wins, and each other wording is a variant" {
   expect message.text == "The bolts will not hold." and not message.is_reconstructed()
   expect message.variants.map(it => (it.wording, it.places.size)) == [("The bolts will hold.", 2)]
 }
+
+test "a quotation is a variant however deep it lies" {
+  chain = List.filled_by(30, i => note("P{i}", "10:{59 - i}", "Reply {i}.")).join("")
+  texts: List<Text> = [warning, chain + note("Ann", "9:07", "The bolts will hold.")]
+  expect rebuild(matched_pile(texts))[0].variants
+    == [Variant { wording: "The bolts will hold.", places: [Place { email: 1, position: 30 }] }]
+}

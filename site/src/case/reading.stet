@@ -84,7 +84,7 @@ spec fn says(email: Email, message: Size, wording: Text) -> Bool {
   any passage in email.passages { passage.message == message and passage.wording == wording }
 }
 
-spec fn is_altered(emails: [Email], original: Email) -> Bool {
+pub spec fn is_altered(emails: [Email], original: Email) -> Bool {
   any email in emails {
     any quote in email.passages {
       quote.message == original.message() and quote.wording != original.passages[0].wording

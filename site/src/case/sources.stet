@@ -35,7 +35,7 @@ pub spec fn are_sources_of(places: [Place], message: Size, emails: [Email]) -> B
     }
 }
 
-spec fn is_in(place: Place, emails: [Email]) -> Bool {
+pub spec fn is_in(place: Place, emails: [Email]) -> Bool {
   place.email < emails.size and place.position < emails[place.email].passages.size
 }
 
