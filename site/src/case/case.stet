@@ -1,5 +1,6 @@
 // All that's worked out from a pile of email.
 import ../mail/email { Email }
+import ./facts { is_altered }
 import ./lookalikes
 import ./matching
 import ./messages { Message, has_its_variants, is_faithful, rebuild }
@@ -22,6 +23,8 @@ pub type Case {
 }
   claim reading.has_every_passage(@emails, @is_listed)
   claim reading.has_every_attachment(@emails, @is_listed)
+  claim reading.has_every_fact(@emails, @is_listed)
+  claim reading.has_none_spare(@emails, @lookalikes, @is_listed)
   claim reading.has_every_altered_original(@emails, @is_listed)
   claim lookalikes.are_lookalikes(@lookalikes, @emails, @messages)
   claim every e in 0..@emails.size { @is_listed[e] or @lookalikes[e].is_empty() }
@@ -117,7 +120,7 @@ pub proof fn marks_what_was_altered(case: Case, e: Int) {
 
   spec email = case.emails[e]
   spec message = case.messages[email.message()]
-  claim message.is_altered() == reading.is_altered(case.emails, email)
+  claim message.is_altered() == is_altered(case.emails, email)
   claim if message.is_altered() { case.is_listed[e] }
 
   is_marked_if_altered(message, case.emails, e)

@@ -3,7 +3,7 @@ import csv
 
 import ./case { Case }
 import ./cover
-import ./reading { Fact, facts_of }
+import ./facts { Fact, facts_of }
 import ./sources { Place }
 
 pub type Verdict = read(reasons: List<Text>) | skip(covered_by: List<Size>)

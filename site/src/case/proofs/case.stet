@@ -4,7 +4,7 @@ part of case
 proof fn is_marked_if_altered(message: Message, emails: [Email], e: Size) {
   require e < emails.size and is_faithful(message, emails[e].message(), emails)
   require has_its_variants(message, emails)
-  claim message.is_altered() == reading.is_altered(emails, emails[e])
+  claim message.is_altered() == is_altered(emails, emails[e])
 
   own = message.basis.passage(emails).wording
   prove message.sources.places.has(Place { email: e, position: 0 })
@@ -12,7 +12,7 @@ proof fn is_marked_if_altered(message: Message, emails: [Email], e: Size) {
     == any place in message.sources.places { place.passage(emails).wording != own }
   prove every place in message.sources.places {
     if place.passage(emails).wording != emails[e].passages[0].wording {
-      reading.is_altered(emails, emails[e])
+      is_altered(emails, emails[e])
     }
   }
 

@@ -1,0 +1,199 @@
+// The facts in each email, which between them the emails on the reading list have to hold.
+import ../mail/email { Attachment, Email, Passage }
+import ../mail/people { Person }
+
+// Something that a reader must come across at least once.
+pub type Fact =
+  | passage(message: Size, wording: Text)
+  | file(name: Text, digest: Text)
+  // A name alone can't show that two files are the same, so each message's counts as its own.
+  | listed_file(message: Size, name: Text)
+  // A quotation's header may be the only trace of a file.
+  | mentioned_file(message: Size, name: Text)
+  | blind_copy(message: Size, person: Person)
+  | topic(Text)
+  // Only this email has these facts, so nothing can stand in for it.
+  | altered_original(email: Size)
+  | possibly_altered(email: Size)
+
+// For each spelling of a message's blind recipient, the first spelling of the same person.
+pub type BlindRecipients = Map<(Size, Person), Person>
+
+// Whether a reader of this email comes across the fact.
+pub spec fn shows(email: Email, fact: Fact) -> Bool {
+  match fact {
+    :passage(message, wording) => says(email, message, wording)
+    :file(name, digest) => email.attachments.has(Attachment { name, digest })
+    :listed_file(message, name) =>
+      message == email.message() and email.attachments.has(Attachment { name })
+    :altered_original(_) | :possibly_altered(_) => false
+    else => any position in 0..email.passages.size {
+      header_shows(email.passages[position], position, fact)
+    }
+  }
+}
+
+spec fn header_shows(passage: Passage, position: Int, fact: Fact) -> Bool {
+  match fact {
+    :mentioned_file(message, name) =>
+      message == passage.message and position > 0 and passage.header.attachments.has(name)
+    :blind_copy(message, person) => message == passage.message and passage.header.bcc.has(person)
+    :topic(topic) => topic == passage.header.topic() and not topic.is_empty()
+    else => false
+  }
+}
+
+pub spec fn says(email: Email, message: Size, wording: Text) -> Bool {
+  any passage in email.passages { passage.message == message and passage.wording == wording }
+}
+
+pub spec fn is_altered(emails: [Email], original: Email) -> Bool {
+  any email in emails {
+    any quote in email.passages {
+      quote.message == original.message() and quote.wording != original.passages[0].wording
+    }
+  }
+}
+
+pub fn facts_of(emails: [Email], lookalikes: [List<Size>]) -> List<List<Fact>> {
+  require lookalikes.size == emails.size
+  claim are_facts_of(result, emails, lookalikes, blind_recipients(emails))
+
+  disputed = disputed_messages(emails)
+  blind = blind_recipients(emails)
+  List.filled_by(emails.size, e => {
+    facts_in(emails[e], e, disputed.has(emails[e].message()), not lookalikes[e].is_empty(), blind)
+  })
+}
+
+pub spec fn are_facts_of(
+  facts: [List<Fact>],
+  emails: [Email],
+  lookalikes: [List<Size>],
+  blind: BlindRecipients,
+) -> Bool {
+  facts.size == emails.size and lookalikes.size == emails.size and every e in 0..emails.size {
+    describes(facts[e], emails[e], e, blind)
+      and facts[e].has(:altered_original(e)) == is_altered(emails, emails[e])
+      and facts[e].has(:possibly_altered(e)) == not lookalikes[e].is_empty()
+  }
+}
+
+// The facts have all that the email shows. Apart from the two that pin it, they have nothing else.
+pub spec fn describes(facts: [Fact], email: Email, position: Size, blind: BlindRecipients) -> Bool {
+  opaque
+  (every shown: Fact {
+    if shows(email, shown) { facts.has(respelled(shown, blind)) }
+  })
+    and every fact in facts {
+      fact == :altered_original(position)
+        or fact == :possibly_altered(position)
+        or any shown: Fact { shows(email, shown) and fact == respelled(shown, blind) }
+    }
+}
+
+pub spec fn respelled(fact: Fact, blind: BlindRecipients) -> Fact {
+  :blind_copy(message, person) = fact else return fact
+  :blind_copy(message, blind.get((message, person)) else person)
+}
+
+fn facts_in(
+  email: Email,
+  position: Size,
+  is_disputed: Bool,
+  has_lookalike: Bool,
+  blind: BlindRecipients,
+) -> List<Fact> {
+  claim describes(result, email, position, blind)
+  claim result.has(:altered_original(position)) == is_disputed
+  claim result.has(:possibly_altered(position)) == has_lookalike
+
+  pin: List<Fact> = if is_disputed { [:altered_original(position)] } else { [] }
+  doubt: List<Fact> = if has_lookalike { [:possibly_altered(position)] } else { [] }
+  pin + doubt + shown_by(email).map(fact => respell(fact, blind))
+}
+
+fn respell(take fact: Fact, blind: BlindRecipients) -> Fact {
+  claim result == respelled(old fact, blind)
+
+  :blind_copy(message, person) = fact else return fact
+  :blind_copy(message, blind[(message, person)])
+}
+
+fn shown_by(email: Email) -> List<Fact> {
+  claim every fact: Fact { result.has(fact) == shows(email, fact) }
+
+  email.passages.map(it => Fact.passage(it.message, it.wording))
+    + email.attachments.map(file => file_fact(email.message(), file))
+    + header_facts(email)
+}
+
+fn header_facts(email: Email) -> List<Fact> {
+  claim every fact: Fact {
+    result.has(fact) == any position in 0..email.passages.size {
+      header_shows(email.passages[position], position, fact)
+    }
+  }
+
+  var facts = List<Fact>()
+  for position, passage in email.passages {
+    invariant every fact: Fact {
+      facts.has(fact) == any done in 0..position { header_shows(email.passages[done], done, fact) }
+    }
+
+    facts.append(facts_in_header(passage, position))
+  }
+
+  facts
+}
+
+fn facts_in_header(passage: Passage, position: Int) -> List<Fact> {
+  claim every fact: Fact { result.has(fact) == header_shows(passage, position, fact) }
+
+  (header, message) = (passage.header, passage.message)
+  topic = header.topic()
+  var facts: List<Fact> = if topic.is_empty() { [] } else { [:topic(topic)] }
+  facts += header.bcc.map(person => Fact.blind_copy(message, person))
+  if position > 0 {
+    facts += header.attachments.map(name => Fact.mentioned_file(message, name))
+  }
+
+  facts
+}
+
+pub fn blind_recipients(emails: [Email]) -> BlindRecipients {
+  var firsts = Map<(Size, Person), Person>(), by_message = Map<Size, List<List<Person>>>()
+  for email in emails {
+    for passage in email.passages {
+      if passage.header.bcc.is_empty() { continue }
+      edit people = by_message.get_or_insert(passage.message, [])
+      in_earlier_headers = people.size
+      for person in passage.header.bcc {
+        if firsts.has((passage.message, person)) { continue }
+        at = people[..in_earlier_headers].find_where(it => person.fits(it)) else people.size
+        if at == people.size { people.push([]) }
+        people[at].push(person)
+        firsts[(passage.message, person)] = people[at][0]
+      }
+    }
+  }
+
+  firsts
+}
+
+pub fn file_fact(message: Size, file: Attachment) -> Fact {
+  if file.digest is some(digest) {
+    :file(file.name, digest)
+  } else {
+    :listed_file(message, file.name)
+  }
+}
+
+// The messages that appear in more than one wording.
+fn disputed_messages(emails: [Email]) -> Set<Size> {
+  claim every email in emails { result.has(email.message()) == is_altered(emails, email) }
+
+  passages = emails.flat_map(email => email.passages)
+  one_wording = Map.of(passages, it => (it.message, it.wording))
+  Set.of(passages.filter(it => one_wording.get(it.message) != it.wording).map(it => it.message))
+}

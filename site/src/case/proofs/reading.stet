@@ -1,0 +1,76 @@
+// The steps from a cover of the facts to the rules of the reading list.
+part of reading
+
+proof fn covers_facts(
+  emails: [Email],
+  lookalikes: [List<Size>],
+  found: [List<Fact>],
+  blind: BlindRecipients,
+  listed: [Bool],
+) {
+  require are_facts_of(found, emails, lookalikes, blind)
+  require listed.size == emails.size and cover.is_covered(found, listed)
+  claim has_every_fact(emails, listed)
+
+  prove every e in 0..emails.size {
+    every fact: Fact {
+      if fact is not :blind_copy(_, _) | :altered_original(_) | :possibly_altered(_) {
+        found[e].has(fact) == shows(emails[e], fact)
+      }
+    }
+  }
+}
+
+proof fn covers_passages(emails: [Email], listed: [Bool]) {
+  require has_every_fact(emails, listed)
+  claim has_every_passage(emails, listed)
+
+  prove every e in 0..emails.size {
+    every passage in emails[e].passages {
+      shows(emails[e], :passage(passage.message, passage.wording))
+    }
+  }
+}
+
+proof fn covers_attachments(emails: [Email], listed: [Bool]) {
+  require has_every_fact(emails, listed)
+  claim has_every_attachment(emails, listed)
+
+  prove every e in 0..emails.size {
+    every file in emails[e].attachments { shows(emails[e], file_fact(emails[e].message(), file)) }
+  }
+}
+
+proof fn covers_pins(
+  emails: [Email],
+  lookalikes: [List<Size>],
+  found: [List<Fact>],
+  blind: BlindRecipients,
+  listed: [Bool],
+) {
+  require are_facts_of(found, emails, lookalikes, blind)
+  require listed.size == emails.size and cover.is_covered(found, listed)
+  claim has_every_altered_original(emails, listed)
+  claim every e in 0..emails.size { listed[e] or lookalikes[e].is_empty() }
+
+  prove every k in 0..emails.size {
+    every e in 0..emails.size {
+      if found[k].has(:altered_original(e)) or found[k].has(:possibly_altered(e)) { k == e }
+    }
+  }
+}
+
+proof fn needs_each(
+  emails: [Email],
+  lookalikes: [List<Size>],
+  found: [List<Fact>],
+  blind: BlindRecipients,
+  listed: [Bool],
+) {
+  require are_facts_of(found, emails, lookalikes, blind)
+  require listed.size == emails.size and every e in 0..emails.size {
+    if listed[e] { cover.is_needed(found, listed, e) }
+  }
+
+  claim has_none_spare(emails, lookalikes, listed)
+}
