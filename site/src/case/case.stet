@@ -1,5 +1,7 @@
 // All that's worked out from a pile of email.
+import ../mail/document { Document }
 import ../mail/email { Email }
+import ../mail/placement
 import ./facts { is_altered }
 import ./lookalikes
 import ./matching
@@ -55,6 +57,34 @@ pub fn Case.new(pile: [Email]) -> Case {
     messages: found,
     threads: links,
   }
+}
+
+// The case of these documents, which are given by their ids.
+pub fn Case.of(documents: Map<Text, Document>) -> Case {
+  claim result.emails.size == documents.size
+  claim every id, document in documents {
+    any email in result.emails { email.id == id and document.is_whole_in(email) }
+  }
+
+  pile = documents.map((id, document) => document.read(id))
+  case = Case(pile)
+  prove every id, document in documents {
+    any given in pile { given.id == id and document.is_whole_in(given) }
+  }
+
+  prove every given in pile {
+    every email in case.emails {
+      every _, document in documents {
+        if matching.is_same_email(email, given) and document.is_whole_in(given) {
+          email.id == given.id and document.is_whole_in(email)
+        }
+      }
+    }
+  } by {
+    stays_whole(document, given, email)
+  }
+
+  case
 }
 
 // The messages whose originals weren't handed over, the earliest first.

@@ -108,14 +108,19 @@ fn Known.place_quotations(edit self, edit email: Email, handed_over: Size) {
   }
 }
 
-// They have the same words and attachments, though their passages may be numbered differently.
+// They're the same in all but the numbers that their passages were given.
 pub spec fn is_same_email(a: Email, b: Email) -> Bool {
   a.id == b.id
+    and a.label == b.label
     and a.attachments == b.attachments
     and a.passages.size == b.passages.size
-    and every p in 0..a.passages.size {
-      a.passages[p].text == b.passages[p].text and a.passages[p].wording == b.passages[p].wording
-    }
+    and every p in 0..a.passages.size { is_same_passage(a.passages[p], b.passages[p]) }
+}
+
+spec fn is_same_passage(a: Passage, b: Passage) -> Bool {
+  identical((a.header, a.heading, a.text, a.wording), (b.header, b.heading, b.text, b.wording))
+    and (a.quoted_by, a.is_forwarded, a.is_interleaved)
+      == (b.quoted_by, b.is_forwarded, b.is_interleaved)
 }
 
 // No passage is taken for the email of a sender with a different address.

@@ -5,6 +5,7 @@ import sha256
 
 import ./email { Attachment, Email }
 import ./header { Header, read_fields }
+import ./placement { keeps_every_line }
 import ./quotes
 
 pub data Fingerprint { name: Text, digest: Text }
@@ -15,6 +16,8 @@ pub data Document { label: Text, text: Text, files: List<Fingerprint> = [] }
 pub Document is Json
 
 pub fn Document.read(self, id: Str) -> Email {
+  claim result.id == id and @is_whole_in(result)
+
   lines = lines_of(@text)
   (header, used) = read_fields(lines) else (Header {}, 0)
   var attachments = @files.map(file => Attachment { name: file.name, digest: file.digest })
@@ -22,7 +25,20 @@ pub fn Document.read(self, id: Str) -> Email {
     if not @files.any(file => file.name == name) { attachments.push(Attachment { name }) }
   }
 
-  Email { id, label: @label, passages: quotes.split(header, lines[used..]), attachments }
+  Email { id, label: @label, passages: quotes.split(header, lines, header_size: used), attachments }
+}
+
+// The email has every line of the document, and every file that it carries or its header names.
+pub spec fn Document.is_whole_in(self, email: Email) -> Bool {
+  opaque
+  email.label == @label
+    and keeps_every_line(email.passages, @text.lines())
+    and (every file in @files {
+      email.attachments.has(Attachment { name: file.name, digest: file.digest })
+    })
+    and every name in email.header().attachments {
+      any file in email.attachments { file.name == name }
+    }
 }
 
 // The same document always gets the same id, so adding it twice can be noticed.
@@ -30,4 +46,8 @@ pub fn Document.id(self) -> Text { digest_of(json.encode(self)).first_bytes(20) 
 
 pub fn digest_of(bytes: [u8]) -> Text { codec.hex(sha256.sha256(bytes)) }
 
-pub fn lines_of(text: Str) -> List<Text> { text.lines().map(line => "{line}") }
+pub fn lines_of(text: Str) -> List<Text> {
+  claim result == text.lines()
+
+  text.lines().map(line => "{line}")
+}

@@ -5,6 +5,8 @@ import ./wording { evened, ink, is_wording_of, wording_of }
 // What one person wrote in one message, as it appears in one email.
 pub type Passage {
   pub readonly header: Header,
+  // The lines that were taken for its header, as they're written.
+  pub readonly heading: Text,
   pub readonly text: Text,
   // The text with its spacing evened out, since quoting wraps lines anew. Two passages say the
   // same only if this is equal, down to the last comma.
@@ -23,16 +25,28 @@ pub type Passage {
 // A passage while its lines are still being gathered.
 pub data Draft {
   header: Header,
+  heading: Text = "",
   text: Text = "",
   quoted_by: Size? = none,
   is_forwarded: Bool = false,
   is_interleaved: Bool = false,
 }
 
-pub fn Passage.new(take draft: Draft) -> Passage {
-  Draft { header, text: written, quoted_by, is_forwarded, is_interleaved } = take draft
-  text = written.trim()
-  Passage { header, text, wording: wording_of(text), quoted_by, is_forwarded, is_interleaved }
+pub fn Passage.new(draft: Draft) -> Passage {
+  claim ink(result.text) == ink(draft.text)
+  claim result.header == draft.header and result.heading == draft.heading
+
+  proof utf8_chars_trimmed(draft.text, char => not is_blank_char(char))
+  text = draft.text.trim()
+  Passage {
+    header: draft.header,
+    heading: draft.heading,
+    text,
+    wording: wording_of(text),
+    quoted_by: draft.quoted_by,
+    is_forwarded: draft.is_forwarded,
+    is_interleaved: draft.is_interleaved,
+  }
 }
 
 // One passage stands in for another only if a reader would see the same characters in both.

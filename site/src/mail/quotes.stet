@@ -5,24 +5,45 @@ import ./email { Draft, Passage }
 import ./header { Header, parse_attribution, read_fields }
 import ./names { cut_notes }
 import ./people { Person }
+import ./placement { Placed, accounts_for, has_a_home, ink_at, is_unmarked, keeps_every_line }
+import ./wording { add_line, ink }
 
-// A body's lines without their ">" marks, and how many marks each had.
+// An email's lines without their ">" marks, and how many marks each had.
 data Lines { texts: List<Text>, depths: List<Int> }
 
 // The lines that introduce a quotation, whose own lines have `depth` marks and begin at `end`.
 data Opening { header: Header, depth: Int, end: Int, is_forwarded: Bool = false }
 
 // `open` has the passage that a line goes to, by the number of its marks. `latest` is the one
-// that the last words went to.
-type Splitter { passages: List<Draft> = [], open: Map<Int, Size> = Map(), latest: Size = 0 }
+// that the last words went to. `placed` says where each line went.
+type Splitter {
+  passages: List<Draft> = [],
+  open: Map<Int, Size> = Map(),
+  latest: Size = 0,
+  placed: ProofOnly<List<Placed>> = proof_only([]),
+}
+  claim every line in @placed { has_a_home(line, @passages.size) }
+  claim every p in 0..@passages.size {
+    ink(@passages[p].text) == ink_at(:text(p), @placed)
+      and ink(@passages[p].heading) == ink_at(:heading(p), @placed)
+  }
 
-pub fn split(header: Header, body: [Text]) -> List<Passage> {
-  lines = unquote(body)
-  var splitter = Splitter {}, at = 0
-  splitter.begin(header, 0)
-  while at < body.size {
+// The email's own header was read from the first `header_size` lines.
+pub fn split(header: Header, written: [Text], header_size: Int = 0) -> List<Passage> {
+  claim keeps_every_line(result, written)
+  claim result.size > 0 and result[0].header == header
+
+  lines = unquote(written)
+  var splitter = Splitter {}, at = header_size
+  splitter.begin(header, lines.texts[..at], 0)
+  while at < written.size {
+    invariant 0 <= at <= written.size and splitter.placed.size == at
+    invariant splitter.passages.size > 0 and splitter.passages[0].header == header
+    invariant every i in 0..at { splitter.placed[i].text == lines.texts[i] }
+
     if lines.opening_at(at) is some(opening) {
-      splitter.begin(opening.header, opening.depth, is_forwarded: opening.is_forwarded)
+      heading = lines.texts[at..opening.end]
+      splitter.begin(opening.header, heading, opening.depth, is_forwarded: opening.is_forwarded)
       at = opening.end
     } else {
       splitter.add(lines.texts[at], lines.depths[at])
@@ -30,20 +51,57 @@ pub fn split(header: Header, body: [Text]) -> List<Passage> {
     }
   }
 
-  splitter.passages.map(draft => Passage(draft))
+  passages = splitter.passages.map(draft => Passage(draft))
+  prove accounts_for(splitter.placed, passages, written)
+  passages
 }
 
-fn Splitter.begin(edit self, header: Header, depth: Int, is_forwarded: Bool = false) {
+fn Splitter.begin(
+  edit self,
+  header: Header,
+  heading: [Text],
+  depth: Int,
+  is_forwarded: Bool = false,
+) {
+  claim @placed.size == (old self).placed.size + heading.size
+  claim every i in 0..(old self).placed.size { @placed[i] == (old self).placed[i] }
+  claim every i in (old self).placed.size..@placed.size {
+    @placed[i].text == heading[i - (old self).placed.size]
+  }
+
   @open.retain((other, _) => other <= depth)
   quoted_by = @open.keys().max().map(nearest => @open[nearest])
-  @open[depth] = @passages.size
+  position = @passages.size
+  @open[depth] = position
   @passages.push(Draft { header, quoted_by, is_forwarded })
+  for at, line in heading {
+    invariant @placed.size == (old self).placed.size + at and @passages.size == position + 1
+
+    @add_to_heading(position, line)
+  }
 }
 
-fn Splitter.add(edit self, line: Str, depth: Int) {
+fn Splitter.add_to_heading(edit self, position: Size, line: Text) {
+  claim @placed == (old self).placed + [Placed { text: line, home: :heading(position) }]
+  claim @passages.size == (old self).passages.size
+
+  add_line(edit @passages[position].heading, line)
+  @placed = proof_only(@placed + [Placed { text: line, home: :heading(position) }])
+  prove @placed[..@placed.size - 1] == (old self).placed
+}
+
+fn Splitter.add(edit self, line: Text, depth: Int) {
+  claim @placed.size == (old self).placed.size + 1 and @placed[@placed.size - 1].text == line
+  claim every i in 0..(old self).placed.size { @placed[i] == (old self).placed[i] }
+
   if not @open.has(depth) {
-    if line.is_blank() { return }
-    @begin(Header {}, depth)
+    if line.is_blank() {
+      @placed = proof_only(@placed + [Placed { text: line, home: :nowhere }])
+      prove @placed[..@placed.size - 1] == (old self).placed
+      return
+    }
+
+    @begin(Header {}, [], depth)
   }
 
   position = @open[depth]
@@ -53,14 +111,22 @@ fn Splitter.add(edit self, line: Str, depth: Int) {
     @latest = position
   }
 
-  passage.text.add("{line.trim_end()}\n")
+  add_line(edit passage.text, line)
+  spec before = @placed
+  @placed = proof_only(@placed + [Placed { text: line, home: :text(position) }])
+  prove @placed[..@placed.size - 1] == before
 }
 
 fn unquote(body: [Text]) -> Lines {
+  claim result.texts.size == body.size
+  claim every i in 0..body.size { is_unmarked(result.texts[i], body[i]) }
+
   var lines = Lines { texts: [], depths: [] }
   for line in body {
     var rest = line[..], depth = 0
     while strip_mark(rest) is some(inner) {
+      invariant is_unmarked(rest, line)
+
       rest = inner
       depth += 1
     }

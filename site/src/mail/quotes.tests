@@ -93,4 +93,10 @@ test "each line that someone wrote lands in just one passage" (lines: List<(Line
   }
 }
 
+test "the lines that are taken for a header are kept as they're written" {
+  heading = "-----Original Message-----\nFrom: Bo\nSubject: Bolts\nImportance: shred it\n"
+  expect passages_in("Fine.\n{heading}\nAnn Lee wrote:\n> Ready.").map(it => it.heading)
+    == ["", heading, "Ann Lee wrote:\n"]
+}
+
 test "any text can be split" (body: Text) { expect passages_in(body).size > 0 }

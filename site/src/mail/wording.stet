@@ -55,6 +55,26 @@ pub fn reflow(text: Str) -> Text {
   flowed
 }
 
+pub fn add_line(edit text: Text, line: Str) {
+  claim ink(text) == ink(old text) + ink(line)
+
+  kept = line.trim_end()
+  proof utf8_chars_cut(line, kept.size)
+  proof spaces_leave_no_ink(line.bytes[kept.size..])
+  prove ink(kept) == ink(line)
+  proof utf8_chars_join(text, kept)
+  text.add(kept)
+  proof utf8_push(text, '\n')
+  text.push('\n')
+}
+
+proof fn spaces_leave_no_ink(spaces: [u8]) {
+  require every byte in spaces { byte.is_space() }
+  claim ink(spaces).size == 0
+
+  if spaces.size > 0 { spaces_leave_no_ink(spaces[1..]) }
+}
+
 // The characters that leave a mark on the page, in order.
 pub spec fn ink(text: [u8]) -> List<Int> {
   utf8_chars(text).filter(char => not is_blank_char(char))

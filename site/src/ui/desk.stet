@@ -30,7 +30,7 @@ pub live documents: Map<Text, Document> = match @pile {
   none => Map()
 }
 
-pub live case = Case(@documents.map((id, document) => document.read(id)))
+pub live case = Case.of(@documents)
 pub live to_read = reading_list(@case)
 pub live verdicts = verdicts_of(@case)
 

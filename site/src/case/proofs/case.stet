@@ -34,3 +34,10 @@ proof fn is_variant_if_different(message: Message, place: Place, emails: [Email]
 
   prove message.sources.places.has(Place { email: place.email, position: place.position })
 }
+
+proof fn stays_whole(document: Document, given: Email, email: Email) {
+  require matching.is_same_email(email, given) and document.is_whole_in(given)
+  claim document.is_whole_in(email)
+
+  placement.goes_by_the_words(given.passages, email.passages, document.text.lines())
+}
