@@ -1,5 +1,6 @@
 // The facts in each email, which between them the emails on the reading list have to hold.
 import ../mail/email { Attachment, Email, Passage }
+import ../mail/heading { remarks_in, words_in }
 import ../mail/people { Person }
 
 // Something that a reader must come across at least once.
@@ -12,6 +13,9 @@ pub type Fact =
   | mentioned_file(message: Size, name: Text)
   | blind_copy(message: Size, person: Person)
   | topic(Text)
+  | remark(message: Size, wording: Text)
+  // One word of a quotation's header. Mail programs differ too much for whole lines to be compared.
+  | header_word(message: Size, word: Text)
   // Only this email has these facts, so nothing can stand in for it.
   | altered_original(email: Size)
   | possibly_altered(email: Size)
@@ -19,8 +23,12 @@ pub type Fact =
 // For each spelling of a message's blind recipient, the first spelling of the same person.
 pub type BlindRecipients = Map<(Size, Person), Person>
 
+// The words in the headers of each message's originals.
+type OwnWords = Map<Size, Set<Text>>
+
 // Whether a reader of this email comes across the fact.
 pub spec fn shows(email: Email, fact: Fact) -> Bool {
+  opaque
   match fact {
     :passage(message, wording) => says(email, message, wording)
     :file(name, digest) => email.attachments.has(Attachment { name, digest })
@@ -39,6 +47,10 @@ spec fn header_shows(passage: Passage, position: Int, fact: Fact) -> Bool {
       message == passage.message and position > 0 and passage.header.attachments.has(name)
     :blind_copy(message, person) => message == passage.message and passage.header.bcc.has(person)
     :topic(topic) => topic == passage.header.topic() and not topic.is_empty()
+    :remark(message, wording) =>
+      message == passage.message and remarks_in(passage.heading, position > 0).has(wording)
+    :header_word(message, word) =>
+      message == passage.message and position > 0 and words_in(passage.heading).has(word)
     else => false
   }
 }
@@ -55,14 +67,34 @@ pub spec fn is_altered(emails: [Email], original: Email) -> Bool {
   }
 }
 
+// A quotation's header says nothing new by repeating a word from the header of its original.
+pub spec fn is_repeated(fact: Fact, emails: [Email]) -> Bool {
+  opaque
+  fact is :header_word(message, word) and any email in emails {
+    email.message() == message and words_in(email.passages[0].heading).has(word)
+  }
+}
+
+pub spec fn is_news_in(email: Email, fact: Fact, emails: [Email]) -> Bool {
+  shows(email, fact) and not is_repeated(fact, emails)
+}
+
 pub fn facts_of(emails: [Email], lookalikes: [List<Size>]) -> List<List<Fact>> {
   require lookalikes.size == emails.size
   claim are_facts_of(result, emails, lookalikes, blind_recipients(emails))
 
   disputed = disputed_messages(emails)
   blind = blind_recipients(emails)
+  own_words = own_header_words(emails)
   List.filled_by(emails.size, e => {
-    facts_in(emails[e], e, disputed.has(emails[e].message()), not lookalikes[e].is_empty(), blind)
+    facts_in(
+      emails,
+      e,
+      disputed.has(emails[e].message()),
+      not lookalikes[e].is_empty(),
+      blind,
+      own_words,
+    )
   })
 }
 
@@ -73,22 +105,23 @@ pub spec fn are_facts_of(
   blind: BlindRecipients,
 ) -> Bool {
   facts.size == emails.size and lookalikes.size == emails.size and every e in 0..emails.size {
-    describes(facts[e], emails[e], e, blind)
+    describes(facts[e], e, emails, blind)
       and facts[e].has(:altered_original(e)) == is_altered(emails, emails[e])
       and facts[e].has(:possibly_altered(e)) == not lookalikes[e].is_empty()
   }
 }
 
-// The facts have all that the email shows. Apart from the two that pin it, they have nothing else.
-pub spec fn describes(facts: [Fact], email: Email, position: Size, blind: BlindRecipients) -> Bool {
+// The facts have all that's new in the email, and nothing else but the two that pin it.
+pub spec fn describes(facts: [Fact], e: Size, emails: [Email], blind: BlindRecipients) -> Bool {
   opaque
-  (every shown: Fact {
-    if shows(email, shown) { facts.has(respelled(shown, blind)) }
-  })
+  e < emails.size
+    and (every shown: Fact {
+      if is_news_in(emails[e], shown, emails) { facts.has(respelled(shown, blind)) }
+    })
     and every fact in facts {
-      fact == :altered_original(position)
-        or fact == :possibly_altered(position)
-        or any shown: Fact { shows(email, shown) and fact == respelled(shown, blind) }
+      fact == :altered_original(e) or fact == :possibly_altered(e) or any shown: Fact {
+        is_news_in(emails[e], shown, emails) and fact == respelled(shown, blind)
+      }
     }
 }
 
@@ -98,19 +131,23 @@ pub spec fn respelled(fact: Fact, blind: BlindRecipients) -> Fact {
 }
 
 fn facts_in(
-  email: Email,
-  position: Size,
+  emails: [Email],
+  e: Size,
   is_disputed: Bool,
   has_lookalike: Bool,
   blind: BlindRecipients,
+  own_words: OwnWords,
 ) -> List<Fact> {
-  claim describes(result, email, position, blind)
-  claim result.has(:altered_original(position)) == is_disputed
-  claim result.has(:possibly_altered(position)) == has_lookalike
+  proved require every fact: Fact { repeats(fact, own_words) == is_repeated(fact, emails) }
+  claim describes(result, e, emails, blind)
+  claim result.has(:altered_original(e)) == is_disputed
+  claim result.has(:possibly_altered(e)) == has_lookalike
 
-  pin: List<Fact> = if is_disputed { [:altered_original(position)] } else { [] }
-  doubt: List<Fact> = if has_lookalike { [:possibly_altered(position)] } else { [] }
-  pin + doubt + shown_by(email).map(fact => respell(fact, blind))
+  pin: List<Fact> = if is_disputed { [:altered_original(e)] } else { [] }
+  doubt: List<Fact> = if has_lookalike { [:possibly_altered(e)] } else { [] }
+  news = shown_by(emails[e]).filter(fact => not repeats(fact, own_words))
+  prove every fact: Fact { news.has(fact) == is_news_in(emails[e], fact, emails) }
+  pin + doubt + news.map(fact => respell(fact, blind))
 }
 
 fn respell(take fact: Fact, blind: BlindRecipients) -> Fact {
@@ -154,11 +191,30 @@ fn facts_in_header(passage: Passage, position: Int) -> List<Fact> {
   topic = header.topic()
   var facts: List<Fact> = if topic.is_empty() { [] } else { [:topic(topic)] }
   facts += header.bcc.map(person => Fact.blind_copy(message, person))
+  facts += remarks_in(passage.heading, position > 0).map(it => Fact.remark(message, it))
   if position > 0 {
     facts += header.attachments.map(name => Fact.mentioned_file(message, name))
+    facts += words_in(passage.heading).map(word => Fact.header_word(message, word))
   }
 
   facts
+}
+
+fn own_header_words(emails: [Email]) -> OwnWords {
+  claim every fact: Fact { repeats(fact, result) == is_repeated(fact, emails) }
+
+  var found = Map<Size, Set<Text>>()
+  for at, email in emails {
+    invariant every fact: Fact { repeats(fact, found) == is_repeated(fact, emails[..at]) }
+
+    found.get_or_insert(email.message(), Set()).extend(words_in(email.passages[0].heading))
+  }
+
+  found
+}
+
+fn repeats(fact: Fact, own_words: OwnWords) -> Bool {
+  fact is :header_word(message, word) and own_words.get(message) is some(words) and words.has(word)
 }
 
 pub fn blind_recipients(emails: [Email]) -> BlindRecipients {

@@ -3,7 +3,7 @@ import ../mail/email { Email }
 import ./cover
 import ./facts {
   BlindRecipients, Fact, are_facts_of, blind_recipients, describes, facts_of, file_fact, is_altered,
-  respelled, says, shows,
+  is_news_in, respelled, says, shows,
 }
 
 part proofs/reading
@@ -61,12 +61,12 @@ pub spec fn has_every_altered_original(emails: [Email], listed: [Bool]) -> Bool 
   }
 }
 
-// All that any email shows is on the list. A blind copy may be there in another spelling.
+// All that's new in any email is on the list. A blind copy may be there in another spelling.
 pub spec fn has_every_fact(emails: [Email], listed: [Bool]) -> Bool {
   opaque
   listed.size == emails.size and every e in 0..emails.size {
     every fact: Fact {
-      if shows(emails[e], fact) and fact is not :blind_copy(_, _) {
+      if is_news_in(emails[e], fact, emails) and fact is not :blind_copy(_, _) {
         any k in 0..emails.size { listed[k] and shows(emails[k], fact) }
       }
     }
@@ -78,9 +78,9 @@ pub spec fn has_none_spare(emails: [Email], lookalikes: [List<Size>], listed: [B
   opaque
   listed.size == emails.size and lookalikes.size == emails.size and every e in 0..emails.size {
     if listed[e] {
-      is_altered(emails, emails[e])
-        or not lookalikes[e].is_empty()
-        or any fact: Fact { is_only_in(e, fact, emails, listed) }
+      is_altered(emails, emails[e]) or not lookalikes[e].is_empty() or any fact: Fact {
+        is_news_in(emails[e], fact, emails) and is_only_in(e, fact, emails, listed)
+      }
     }
   }
 }

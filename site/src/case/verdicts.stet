@@ -1,10 +1,13 @@
 // The reading list in order, with why each email is on it, or what stands in for one that isn't.
 import csv
 
+import ../mail/heading { words_in }
 import ./case { Case }
 import ./cover
 import ./facts { Fact, facts_of }
 import ./sources { Place }
+
+const named_words = 6
 
 pub type Verdict = read(reasons: List<Text>) | skip(covered_by: List<Size>)
 
@@ -46,6 +49,7 @@ fn stand_ins(facts: [Fact], readers: Map<Fact, List<Size>>) -> List<Size> {
 
 fn reasons(case: Case, email: Size, unique: [Fact]) -> List<Text> {
   var found = unique.filter_map(fact => explain(case, fact, case.emails[email].message()))
+  if words_reason(case, unique) is some(reason) { found.push(reason) }
   for position, passage in case.emails[email].passages {
     sender = passage.header.sender.short()
     if case.messages[passage.message].is_reconstructed() {
@@ -64,6 +68,25 @@ fn reasons(case: Case, email: Size, unique: [Fact]) -> List<Text> {
   }
 }
 
+// All of a missing message's header is new, and it has a reason of its own.
+fn words_reason(case: Case, unique: [Fact]) -> Text? {
+  var words = Set<Text>(), remarks = ""
+  for fact in unique {
+    if fact is :header_word(message, word) and not case.messages[message].is_reconstructed() {
+      words.add(word)
+    }
+
+    if fact is :remark(_, wording) { remarks.add("{wording} ") }
+  }
+
+  // A remark's own reason has its words already.
+  told = words_in(remarks)
+  untold = words.keys().filter(word => not told.has(word))
+  if untold.is_empty() { return none }
+  more = if untold.size > named_words { " and {untold.size - named_words} more" } else { "" }
+  "A quoted header has words that the list would lack: {untold.first_items(named_words).join(", ")}{more}"
+}
+
 fn explain(case: Case, fact: Fact, own_message: Size) -> Text? {
   match fact {
     :altered_original(_) => "Its words were changed in a later quotation"
@@ -72,6 +95,7 @@ fn explain(case: Case, fact: Fact, own_message: Size) -> Text? {
     :passage(message, _) if message == own_message => "Its text is nowhere else on the list"
     :file(name, _) | :listed_file(_, name) => "Carries {name}"
     :blind_copy(_, person) => "Shows a blind copy to {person.short()}"
+    :remark(_, wording) => "A header in it says “{wording}”"
     else => none
   }
 }

@@ -41,3 +41,17 @@ test "the spreadsheet has the emails to read, and then the others" {
     "'E0|Mar 3, 2025 at 9:07 AM|Ann|Bolts|Skip|All of it is in E1",
   ]
 }
+
+test "an email that's read for the words in a header says which they are" {
+  (line, reason) = each(
+    ("Importance: shred the report", "A header in it says “Importance: shred the report”"),
+    ("Cc: Di Ray", "A quoted header has words that the list would lack: di, ray"),
+    (
+      "Cc: Aa Bb; Dd Ee; Ff Gg; Hh Ii",
+      "A quoted header has words that the list would lack: aa, bb, dd, ee, ff, gg and 2 more",
+    ),
+  )
+  doctored = from_ann(subject: "Bolts\n{line}")
+  expect explanations([from_ann(), from_bo() + doctored, from_cy() + from_bo() + from_ann()])[2]
+    == reason
+}

@@ -102,7 +102,7 @@ pub fn read_fields(lines: [Text]) -> (Header, Int)? {
 }
 
 // Gmail turns Outlook's bold names into "*From:*".
-fn parse_field(line: Str) -> (Text, Text)? {
+pub fn parse_field(line: Str) -> (Text, Text)? {
   (before, some(value)) = line.cut(':') else return none
   name = before.trim().trim_prefix("*")
   if not field_names.any(known => known.bytes.equals_no_case_ascii(name)) { return none }

@@ -14,9 +14,15 @@ proof fn covers_facts(
 
   prove every e in 0..emails.size {
     every fact: Fact {
-      if fact is not :blind_copy(_, _) | :altered_original(_) | :possibly_altered(_) {
-        found[e].has(fact) == shows(emails[e], fact)
+      if is_news_in(emails[e], fact, emails) and fact is not :blind_copy(_, _) {
+        any k in 0..emails.size { listed[k] and shows(emails[k], fact) }
       }
+    }
+  } by {
+    prove found[e].has(fact) by { prove respelled(fact, blind) == fact }
+    prove any k in 0..emails.size { listed[k] and found[k].has(fact) }
+    prove every k in 0..emails.size {
+      if found[k].has(fact) { shows(emails[k], fact) }
     }
   }
 }

@@ -1,0 +1,89 @@
+// A header's lines as they're written. Text that only looks like a header is taken for one, and a
+// Header leaves some of it out, so this says which of it someone has to read.
+import unicode
+
+import ./header { field_names, parse_field }
+import ./wording { wording_of }
+
+// Lines above the first field, such as "Ann Lee wrote:", make one that has no name.
+data Field { name: Text, value: Text, is_continued: Bool = false }
+
+const parsed_fields: List<Text> = [
+  "", "from", "sent", "date", "to", "cc", "bcc", "subject", "attachments",
+]
+
+const filing_fields: List<Text> = [
+  "bates", "custodian", "reply-to", "message-id", "in-reply-to", "references",
+]
+
+const long_fields: List<Text> = [
+  "", "from", "to", "cc", "bcc", "reply-to", "references", "attachments",
+]
+
+const usual_flags: List<Text> = [
+  "", "high", "normal", "low", "personal", "private", "confidential", "company-confidential",
+]
+
+// Mail programs write these by themselves, each in its own way.
+const routine_words = Set.of(
+  """
+    {field_names.join(" ").lower_ascii().replace("-", " ")}
+    original begin forwarded on at wrote mailto re fw fwd external ext
+    january february march april may june july august september october november december
+    jan feb mar apr jun jul aug sep sept oct nov dec
+    monday tuesday wednesday thursday friday saturday sunday mon tue tues wed thu thur thurs fri sat sun
+    am pm utc gmt est edt cst cdt mst mdt pst pdt
+    """.words()
+    .map(word => "{word}")
+)
+
+const punctuation = ascii_set_where(c => c is not 'a'..='z' | '0'..='9')
+
+// Its runs of letters and digits in lower case, apart from routine ones, initials and numbers.
+pub fn words_in(heading: Str) -> List<Text> {
+  lowered = unicode.lower(heading)
+
+  // Nearly every header is ASCII, which is ten times as quick to split.
+  words = if lowered.bytes.is_ascii() {
+    lowered.split_in(punctuation)
+  } else {
+    unicode.split_where(lowered, c => c == '_' or not unicode.is_word_char(c))
+  }
+
+  distinct = Set.of(words.filter(word => word.size > 1 and not word[0].is_digit()))
+  distinct.keys().filter(word => not routine_words.has(word)).map(word => "{word}")
+}
+
+// The fields that a Header makes no sense of, word for word.
+pub fn remarks_in(heading: Str, is_quoted: Bool) -> List<Text> {
+  fields_in(heading).filter(field => field.is_remark(is_quoted)).map(field => field.text())
+}
+
+// An email's own header is expected to say how it was filed, and no quotation repeats that.
+fn Field.is_remark(self, is_quoted: Bool) -> Bool {
+  if @is_continued and not long_fields.has(@name) { return true }
+  if parsed_fields.has(@name) { return false }
+  if filing_fields.has(@name) { is_quoted } else { not usual_flags.has(@value.lower_ascii()) }
+}
+
+fn Field.text(self) -> Text {
+  label = field_names.first_where(it => it.lower_ascii() == @name) else return wording_of(@value)
+  wording_of("{label}: {@value}")
+}
+
+fn fields_in(heading: Str) -> List<Field> {
+  var fields = List<Field>()
+  for line in heading.lines() {
+    if line.is_blank() { continue }
+    if parse_field(line) is some((name, value)) {
+      fields.push(Field { name, value })
+    } else if edit fields.last() is some(last) {
+      last.value.add(" {line}")
+      last.is_continued = true
+    } else {
+      fields.push(Field { name: "", value: line })
+    }
+  }
+
+  fields
+}
