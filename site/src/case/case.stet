@@ -2,7 +2,7 @@
 import ../mail/document { Document }
 import ../mail/email { Email }
 import ../mail/placement
-import ./facts { is_altered }
+import ./facts { Fact, are_facts_of, facts_of, is_altered }
 import ./lookalikes
 import ./matching
 import ./messages { Message, has_its_variants, is_faithful, rebuild }
@@ -20,6 +20,7 @@ pub type Case {
   pub readonly messages: Map<Size, Message>,
   // For each email, the reconstructed messages that may be it.
   pub readonly lookalikes: List<List<Size>>,
+  pub readonly facts: List<List<Fact>>,
   pub readonly threads: Threads,
   pub readonly conversations: List<Conversation>,
 }
@@ -28,6 +29,7 @@ pub type Case {
   claim reading.has_every_fact(@emails, @is_listed)
   claim reading.has_none_spare(@emails, @lookalikes, @is_listed)
   claim reading.has_every_altered_original(@emails, @is_listed)
+  claim are_facts_of(@facts, @emails, @lookalikes)
   claim lookalikes.are_lookalikes(@lookalikes, @emails, @messages)
   claim every e in 0..@emails.size { @is_listed[e] or @lookalikes[e].is_empty() }
   claim matching.keeps_senders_apart(@emails)
@@ -49,8 +51,10 @@ pub fn Case.new(pile: [Email]) -> Case {
   found = rebuild(emails)
   links = Threads(emails, found)
   alike = lookalikes.find(emails, found)
+  held = facts_of(emails, alike)
   Case {
-    is_listed: reading.pick(emails, alike),
+    is_listed: reading.pick(emails, alike, held),
+    facts: held,
     lookalikes: alike,
     conversations: links.conversations(found),
     emails,

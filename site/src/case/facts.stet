@@ -81,12 +81,12 @@ pub spec fn is_news_in(email: Email, fact: Fact, emails: [Email]) -> Bool {
 
 pub fn facts_of(emails: [Email], lookalikes: [List<Size>]) -> List<List<Fact>> {
   require lookalikes.size == emails.size
-  claim are_facts_of(result, emails, lookalikes, blind_recipients(emails))
+  claim are_facts_of(result, emails, lookalikes)
 
   disputed = disputed_messages(emails)
   blind = blind_recipients(emails)
   own_words = own_header_words(emails)
-  List.filled_by(emails.size, e => {
+  found = List.filled_by(emails.size, e => {
     facts_in(
       emails,
       e,
@@ -96,9 +96,19 @@ pub fn facts_of(emails: [Email], lookalikes: [List<Size>]) -> List<List<Fact>> {
       own_words,
     )
   })
+
+  prove are_facts_by(found, emails, lookalikes, blind)
+  found
 }
 
-pub spec fn are_facts_of(
+// Which spellings are of one blind recipient is a judgment, and the rules hold whatever it is.
+pub spec fn are_facts_of(facts: [List<Fact>], emails: [Email], lookalikes: [List<Size>]) -> Bool {
+  facts.size == emails.size
+    and lookalikes.size == emails.size
+    and any blind: BlindRecipients { are_facts_by(facts, emails, lookalikes, blind) }
+}
+
+pub spec fn are_facts_by(
   facts: [List<Fact>],
   emails: [Email],
   lookalikes: [List<Size>],
@@ -217,7 +227,7 @@ fn repeats(fact: Fact, own_words: OwnWords) -> Bool {
   fact is :header_word(message, word) and own_words.get(message) is some(words) and words.has(word)
 }
 
-pub fn blind_recipients(emails: [Email]) -> BlindRecipients {
+fn blind_recipients(emails: [Email]) -> BlindRecipients {
   var firsts = Map<(Size, Person), Person>(), by_message = Map<Size, List<List<Person>>>()
   for email in emails {
     for passage in email.passages {
@@ -249,7 +259,23 @@ pub fn file_fact(message: Size, file: Attachment) -> Fact {
 fn disputed_messages(emails: [Email]) -> Set<Size> {
   claim every email in emails { result.has(email.message()) == is_altered(emails, email) }
 
-  passages = emails.flat_map(email => email.passages)
-  one_wording = Map.of(passages, it => (it.message, it.wording))
-  Set.of(passages.filter(it => one_wording.get(it.message) != it.wording).map(it => it.message))
+  said = emails.flat_map(email => email.passages.map(it => (it.message, it.wording[..])))
+  prove every pair in said {
+    any email in emails {
+      any it in email.passages { it.message == pair.0 and it.wording == pair.1 }
+    }
+  }
+
+  prove every email in emails {
+    every it in email.passages {
+      any pair in said { it.message == pair.0 and it.wording == pair.1 }
+    }
+  }
+
+  one_wording = Map.of(said, it => it)
+  prove every message, wording in one_wording {
+    any pair in said { pair.0 == message and pair.1 == wording }
+  }
+
+  Set.of(said.filter(((message, wording)) => one_wording.get(message) != wording).map(it => it.0))
 }

@@ -2,16 +2,16 @@
 import ../mail/email { Email }
 import ./cover
 import ./facts {
-  BlindRecipients, Fact, are_facts_of, blind_recipients, describes, facts_of, file_fact, is_altered,
-  is_news_in, respelled, says, shows,
+  BlindRecipients, Fact, are_facts_of, are_facts_by, describes, file_fact, is_altered, is_news_in,
+  respelled, says, shows,
 }
 
 part proofs/reading
 
 // The result says, for each email, whether it's on the reading list. `lookalikes` has the
-// reconstructed messages that may be each email.
-pub fn pick(emails: [Email], lookalikes: [List<Size>]) -> List<Bool> {
-  require lookalikes.size == emails.size
+// reconstructed messages that may be each email, and `found` has its facts.
+pub fn pick(emails: [Email], lookalikes: [List<Size>], found: [List<Fact>]) -> List<Bool> {
+  proved require are_facts_of(found, emails, lookalikes)
   claim has_every_passage(emails, result)
   claim has_every_attachment(emails, result)
   claim has_every_altered_original(emails, result)
@@ -19,14 +19,10 @@ pub fn pick(emails: [Email], lookalikes: [List<Size>]) -> List<Bool> {
   claim has_every_fact(emails, result)
   claim has_none_spare(emails, lookalikes, result)
 
-  found = facts_of(emails, lookalikes)
   listed = cover.choose(found)
-  spec blind = blind_recipients(emails)
-  proof covers_facts(emails, lookalikes, found, blind, listed)
+  proof keeps_the_rules(emails, lookalikes, found, listed)
   proof covers_passages(emails, listed)
   proof covers_attachments(emails, listed)
-  proof covers_pins(emails, lookalikes, found, blind, listed)
-  proof needs_each(emails, lookalikes, found, blind, listed)
   listed
 }
 

@@ -4,7 +4,8 @@ import ./piles { matched_pile, note }
 
 fn to_read(texts: List<Text>) -> List<Bool> {
   emails = matched_pile(texts)
-  pick(emails, lookalikes.find(emails, rebuild(emails)))
+  alike = lookalikes.find(emails, rebuild(emails))
+  pick(emails, alike, facts.facts_of(emails, alike))
 }
 
 const warning = note("Ann", "9:07", "The bolts will not hold the load.")

@@ -4,7 +4,7 @@ import csv
 import ../mail/heading { words_in }
 import ./case { Case }
 import ./cover
-import ./facts { Fact, facts_of }
+import ./facts { Fact }
 import ./sources { Place }
 
 const named_words = 6
@@ -24,27 +24,72 @@ pub fn reading_list(case: Case) -> List<Int> {
   listed.sorted_by(email => rank[case.emails[email].message()])
 }
 
-// One for each email.
+// One for each email. The emails that stand in for a skipped one are on the list, and have all of
+// it.
 pub fn verdicts_of(case: Case) -> List<Verdict> {
-  facts = facts_of(case.emails, case.lookalikes)
-  var readers = cover.index(facts)
-  for _, edit holders in readers { holders.retain(email => case.is_listed[email]) }
+  claim result.size == case.emails.size
+  claim every e in 0..result.size { (result[e] is :read(_)) == case.is_listed[e] }
+  claim every e in 0..result.size {
+    if result[e] is :skip(others) {
+      stand_in_for(others, case.facts[e], case.facts, case.is_listed)
+    }
+  }
 
-  List.filled_by(facts.size, email => {
-    if not case.is_listed[email] { return Verdict.skip(stand_ins(facts[email], readers)) }
-    unique = facts[email].filter(fact => readers[fact].all(reader => reader == email))
+  readers = readers_of(case.facts, case.is_listed)
+  List.filled_by(case.facts.size, email => {
+    facts = case.facts[email]
+    if not case.is_listed[email] {
+      return Verdict.skip(stand_ins(email, case.facts, case.is_listed, readers))
+    }
+
+    unique = facts.filter(fact => readers[fact].all(reader => reader == email))
     Verdict.read(reasons(case, email, unique))
   })
 }
 
+spec fn stand_in_for(others: [Size], own: [Fact], facts: [List<Fact>], listed: [Bool]) -> Bool {
+  opaque
+  (every k in others { k < facts.size and listed.get(k) == true }) and every fact in own {
+    any k in others { k < facts.size and facts[k].has(fact) }
+  }
+}
+
+spec fn are_readers(readers: Map<Fact, List<Size>>, facts: [List<Fact>], listed: [Bool]) -> Bool {
+  opaque
+  every fact, found in readers {
+    every k in found {
+      k < facts.size and listed.get(k) == true and facts[k].has(fact)
+    }
+  }
+}
+
+// The emails on the list that have each fact.
+fn readers_of(facts: [List<Fact>], listed: [Bool]) -> Map<Fact, List<Size>> {
+  claim are_readers(result, facts, listed)
+
+  var readers = cover.index(facts)
+  for _, edit holders in readers { holders.retain(email => listed[email]) }
+
+  readers
+}
+
 // A single email that has all of the facts, or else several that have them between them.
-fn stand_ins(facts: [Fact], readers: Map<Fact, List<Size>>) -> List<Size> {
-  candidates = readers[facts[0]]
-  if candidates.first_where(it => facts.all(fact => readers[fact].has(it))) is some(one) {
+fn stand_ins(
+  email: Size,
+  facts: [List<Fact>],
+  listed: [Bool],
+  readers: Map<Fact, List<Size>>,
+) -> List<Size> {
+  proved require email < facts.size and are_readers(readers, facts, listed)
+  claim stand_in_for(result, facts[email], facts, listed)
+
+  own = facts[email]
+  candidates = readers[own[0]]
+  if candidates.first_where(it => own.all(fact => readers[fact].has(it))) is some(one) {
     return [one]
   }
 
-  Set.of(facts.map(fact => readers[fact][0])).keys().sorted()
+  Set.of(own.map(fact => readers[fact][0])).keys().sorted()
 }
 
 fn reasons(case: Case, email: Size, unique: [Fact]) -> List<Text> {
@@ -128,6 +173,8 @@ pub fn spreadsheet(case: Case) -> Text {
 }
 
 pub fn skipped(case: Case) -> List<Int> {
+  claim every email in 0..case.emails.size { result.has(email) != case.is_listed[email] }
+
   List.filled_by(case.emails.size, email => email).filter(email => not case.is_listed[email])
 }
 

@@ -1,6 +1,36 @@
 // The steps from a cover of the facts to the rules of the reading list.
 part of reading
 
+proof fn keeps_the_rules(
+  emails: [Email],
+  lookalikes: [List<Size>],
+  found: [List<Fact>],
+  listed: [Bool],
+) {
+  require are_facts_of(found, emails, lookalikes)
+  require listed.size == emails.size and cover.is_covered(found, listed)
+  require every e in 0..emails.size {
+    if listed[e] { cover.is_needed(found, listed, e) }
+  }
+
+  claim has_every_fact(emails, listed) and has_none_spare(emails, lookalikes, listed)
+  claim has_every_altered_original(emails, listed)
+  claim every e in 0..emails.size { listed[e] or lookalikes[e].is_empty() }
+
+  prove every blind: BlindRecipients {
+    if are_facts_by(found, emails, lookalikes, blind) {
+      has_every_fact(emails, listed)
+        and has_none_spare(emails, lookalikes, listed)
+        and has_every_altered_original(emails, listed)
+        and every e in 0..emails.size { listed[e] or lookalikes[e].is_empty() }
+    }
+  } by {
+    covers_facts(emails, lookalikes, found, blind, listed)
+    covers_pins(emails, lookalikes, found, blind, listed)
+    needs_each(emails, lookalikes, found, blind, listed)
+  }
+}
+
 proof fn covers_facts(
   emails: [Email],
   lookalikes: [List<Size>],
@@ -8,7 +38,7 @@ proof fn covers_facts(
   blind: BlindRecipients,
   listed: [Bool],
 ) {
-  require are_facts_of(found, emails, lookalikes, blind)
+  require are_facts_by(found, emails, lookalikes, blind)
   require listed.size == emails.size and cover.is_covered(found, listed)
   claim has_every_fact(emails, listed)
 
@@ -54,7 +84,7 @@ proof fn covers_pins(
   blind: BlindRecipients,
   listed: [Bool],
 ) {
-  require are_facts_of(found, emails, lookalikes, blind)
+  require are_facts_by(found, emails, lookalikes, blind)
   require listed.size == emails.size and cover.is_covered(found, listed)
   claim has_every_altered_original(emails, listed)
   claim every e in 0..emails.size { listed[e] or lookalikes[e].is_empty() }
@@ -73,7 +103,7 @@ proof fn needs_each(
   blind: BlindRecipients,
   listed: [Bool],
 ) {
-  require are_facts_of(found, emails, lookalikes, blind)
+  require are_facts_by(found, emails, lookalikes, blind)
   require listed.size == emails.size and every e in 0..emails.size {
     if listed[e] { cover.is_needed(found, listed, e) }
   }
