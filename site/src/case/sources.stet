@@ -1,5 +1,6 @@
 // Where each message can be found. The brief's third rule rests on the claims here.
 import ../mail/email { Email, Passage }
+import ../mail/heading
 
 // One passage of one email, by their positions.
 pub data Place { email: Size, position: Size }
@@ -10,6 +11,12 @@ pub data Sources { places: List<Place> } where places.size > 0
 pub fn Place.passage(self, emails: [Email]) -> read Passage { emails[@email].passages[@position] }
 
 pub fn Place.is_quotation(self) -> Bool { @position > 0 }
+
+// The lines of its header that have to be shown as they're written.
+pub fn Place.extra_fields(self, emails: [Email]) -> List<Text> {
+  passage = @passage(emails)
+  heading.extra_fields(passage.heading, passage.header, @is_quotation())
+}
 
 pub fn Sources.is_reconstructed(self) -> Bool { @places.all(place => place.is_quotation()) }
 

@@ -2,7 +2,7 @@
 // Header leaves some of it out, so this says which of it someone has to read.
 import unicode
 
-import ./header { field_names, parse_field }
+import ./header { Header, field_names, parse_field }
 import ./wording { wording_of }
 
 // Lines above the first field, such as "Ann Lee wrote:", make one that has no name.
@@ -57,6 +57,18 @@ pub fn words_in(heading: Str) -> List<Text> {
 // The fields that a Header makes no sense of, word for word.
 pub fn remarks_in(heading: Str, is_quoted: Bool) -> List<Text> {
   fields_in(heading).filter(field => field.is_remark(is_quoted)).map(field => field.text())
+}
+
+// The remarks, and any field of a quotation that has words which the Header left out.
+pub fn extra_fields(heading: Str, header: Header, is_quoted: Bool) -> List<Text> {
+  people = header.people().map(it => if it.address.has(' ') { it.name } else { it.full() })
+  shown =
+    Set.of(words_in((people + header.attachments + [header.subject, header.when()]).join(" ")))
+  extra = fields_in(heading).filter(field => {
+    field.is_remark(is_quoted) or (is_quoted and words_in(field.value).any(it => not shown.has(it)))
+  })
+
+  extra.map(field => field.text())
 }
 
 // An email's own header is expected to say how it was filed, and no quotation repeats that.

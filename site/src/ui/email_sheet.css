@@ -15,6 +15,7 @@
 .marks button { font-size: 0.8rem }
 .layer:has(.seen) { color: var(--muted-foreground) }
 .seen { color: var(--success) }
+.extra-field { font-size: 0.9rem }
 .survives { color: var(--missing) }
 pre { white-space: pre-wrap; overflow-wrap: anywhere }
 

@@ -51,6 +51,9 @@ view Layer(place: Place, is_sought: Bool) {
       </div>
     </Envelope>
     if not passage.header.subject.is_empty() { <b>{passage.header.subject}</b> }
+    for i, field in place.extra_fields(desk.case.emails) key i {
+      <p class="extra-field">{field}</p>
+    }
     <Body text={passage.text}/>
     <FileNames files={files_at(place)}/>
     if is_misquoted {

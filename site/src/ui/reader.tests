@@ -1,6 +1,7 @@
-import test_tabs { BrowserTab, css, open_tab }
+import test_tabs { css, open_tab }
 
 import ../case/piles { ann_lee, from_ann, from_bo, from_cy }
+import ./opening { open_pile }
 
 with test_tabs
 
@@ -48,14 +49,6 @@ test "each link says how it relates to the central message" {
   tab = open_tab("/?case=invented&message=NCS-115.0")
   expect tab.texts(css(".links small, .links .bates"))
     == ["Forwarded by", "NCS-116", "Answered by", "NCS-118"]
-}
-
-fn open_pile(texts: List<Text>) -> BrowserTab {
-  tab = open_tab("/")
-  tab.click("Add emails")
-  tab.type("Paste them here", texts.join("=====\n"))
-  tab.click("Add to my pile")
-  tab
 }
 
 test "an email and a reconstructed message that may be it link to each other" {

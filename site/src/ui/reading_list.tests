@@ -1,5 +1,8 @@
 import test_tabs { css, open_tab, wait }
 
+import ../case/piles { from_ann, from_bo, from_cy }
+import ./opening { open_pile }
+
 with test_tabs
 
 const address = "/?case=invented&view=reading"
@@ -46,6 +49,22 @@ test "a passage is marked as already read only if its words are the same" {
   expect tab.texts(css(".seen")) == ["Already read in NCS-101"]
   tab.click(css(".entry .bates", text: "NCS-109"))
   expect tab.count(css(".seen")) == 0 and tab.is_visible("Words changed")
+}
+
+test "words that were taken for a header are shown, and aren't marked as already read" {
+  doctored = from_ann(subject: "Bolts\nImportance: shred the test report")
+  tab = open_pile([from_ann(), from_bo() + doctored, from_cy() + from_bo() + from_ann()])
+  tab.click("Reading list 2")
+  expect tab.texts(css(".entry .bates, .entry small")) == [
+    "DOC-003",
+    "Its text is nowhere else on the list",
+    "DOC-002",
+    "A header in it says “Importance: shred the test report”",
+  ]
+  expect tab.count(css(".extra-field")) == 0
+  tab.click("Mark as read and go on")
+  expect tab.texts(css(".quoted .extra-field")) == ["Importance: shred the test report"]
+  expect tab.texts(css(".layer:has(.seen) .body")) == ["Shipping today."]
 }
 
 test "ticks from two tabs add up, and outlast a reload" {
