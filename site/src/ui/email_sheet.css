@@ -11,12 +11,10 @@
 
 #sought { border-radius: var(--radius); outline: 2px solid var(--primary-text); outline-offset: 2px }
 
-.marks { display: grid; gap: 2px; justify-items: end; max-width: 45%; text-align: end }
-.marks button { font-size: 0.8rem }
+.to-map { font-size: 0.8rem }
 .layer:has(.seen) { color: var(--muted-foreground) }
 .seen { color: var(--success) }
 .extra-field { font-size: 0.9rem }
-.survives { color: var(--missing) }
 pre { white-space: pre-wrap; overflow-wrap: anywhere }
 
 .email-dialog { width: min(46rem, 100vw - 1rem); max-width: none }

@@ -5,8 +5,8 @@ import widgets/dialog
 import ../case/sources { Place }
 import ../mail/email { Attachment }
 import ./desk
-import ./labels { Highlight, SourceLinks, Stamp }
-import ./letter { Body, Envelope, FileNames, Redline }
+import ./labels { Highlight, SourceLinks }
+import ./letter { Body, Envelope, Redline }
 import ./progress
 
 // `sought` is the position of a quotation to point out.
@@ -40,33 +40,27 @@ view Layer(place: Place, is_sought: Bool) {
     class.quoted={place.is_quotation()}
     class.reconstructed={message.is_reconstructed()}
   >
-    <Envelope header={passage.header}>
-      <div class="marks">
-        if message.is_reconstructed() { <Stamp/> }
-        if is_misquoted { <Highlight text="Words changed"/> }
-        if progress.read_elsewhere(place) is some(label) {
-          <small class="seen">"Already read in {label}"</small>
-        }
-        <button class="link" on.click={desk.center_on(passage.message)}>"Show on the map"</button>
-      </div>
+    <Envelope message={passage.message} header={passage.header} setting={:in_email}>
+      if is_misquoted { <Highlight text="Words changed"/> }
+      if progress.read_elsewhere(place) is some(label) {
+        <small class="seen">"Already read in {label}"</small>
+      }
+      <button class="link to-map" on.click={desk.center_on(passage.message)}>
+        "Show on the map"
+      </button>
     </Envelope>
     if not passage.header.subject.is_empty() { <b>{passage.header.subject}</b> }
     for i, field in place.extra_fields(desk.case.emails) key i {
       <p class="extra-field">{field}</p>
     }
-    <Body text={passage.text}/>
-    <FileNames files={files_at(place)}/>
-    if is_misquoted {
-      <Redline before={message.text} after={passage.text}>
-        <b>"How this differs from "</b>
-        <SourceLinks places={[message.basis]}/>
-      </Redline>
-    }
-    if message.is_reconstructed() {
-      <p class="survives">
-        "Never handed over. It survives in " <SourceLinks places={message.sources.quotations()}/>
-      </p>
-    }
+    <Body message={passage.message} text={passage.text} files={files_at(place)} setting={:in_email}>
+      if is_misquoted {
+        <Redline before={message.text} after={passage.text}>
+          <b>"How this differs from "</b>
+          <SourceLinks places={[message.basis]}/>
+        </Redline>
+      }
+    </Body>
   </section>
 }
 

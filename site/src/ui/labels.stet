@@ -1,16 +1,15 @@
 // The marks that go wherever a message is shown.
+import ../case/origins { Citation, cite, origin_of }
 import ../case/sources { Place }
 import ./desk
 
 // Says which email a message is, or else that it's reconstructed.
-pub view Provenance(message: Size) {
-  found = desk.case.messages[message]
-
-  if found.is_reconstructed() {
-    <Stamp/>
-  } else {
-    label = desk.case.emails[found.basis.email].label
-    <span class="origin bates muted one-line" title={label}>{label}</span>
+pub view Provenance(message: Size, names_the_email: Bool = true) {
+  match origin_of(desk.case, message) {
+    :reconstructed(_) => <Stamp/>
+    :handed_over(label) => if names_the_email {
+      <span class="origin bates muted one-line" title={label}>{label}</span>
+    }
   }
 }
 
@@ -19,12 +18,17 @@ pub view Stamp() { <span class="stamp">"Reconstructed"</span> }
 pub view Highlight(text: Str) { <mark class="highlight">{text}</mark> }
 
 // Buttons that each open an email at one of these places.
-pub view SourceLinks(places: [Place]) {
+pub view SourceLinks(places: [Place]) { <Citations sources={cite(desk.case, places)}/> }
+
+pub view Citations(sources: [Citation]) {
   <span class="sources">
-    for place in places key (place.email, place.position) {
-      label = desk.case.emails[place.email].label
-      <button class="small bates" aria-label="Open {label}" on.click={desk.inspect(place)}>
-        {label}
+    for source in sources key (source.place.email, source.place.position) {
+      <button
+        class="small bates"
+        aria-label="Open {source.label}"
+        on.click={desk.inspect(source.place)}
+      >
+        {source.label}
       </button>
     }
   </span>

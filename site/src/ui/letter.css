@@ -1,7 +1,19 @@
 .envelope { display: flex; gap: 10px; align-items: start }
 .who { flex: 1; min-width: 0; overflow-wrap: anywhere }
 .when, .recipients { font-size: 0.8rem; color: var(--muted-foreground) }
+.marks { display: grid; gap: 2px; justify-items: end; max-width: 45%; text-align: end }
+.label { display: contents }
 
+.absence {
+  padding: 10px 12px;
+  border: 1.5px dashed;
+  border-radius: var(--radius);
+  line-height: 1.7;
+  color: var(--missing);
+  background: var(--missing-paper);
+}
+
+.survives { color: var(--missing) }
 .body { font: 1.08rem/1.5 var(--font-serif); white-space: pre-wrap; overflow-wrap: anywhere }
 
 .files { display: flex; flex-wrap: wrap; gap: 6px }

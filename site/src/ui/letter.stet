@@ -1,15 +1,25 @@
 // The parts of a message as they're shown: who it's from, what it says, and what was changed.
+// An Envelope draws a reconstructed message's label and a Body draws its sources, so that no screen
+// can use them and leave those out.
 import avatar { Avatar }
 import icons { Icon }
 import extra/diff_view
 import extra/prose_diff
 
+import ../case/origins { origin_of }
 import ../mail/email { Attachment }
 import ../mail/header { Header }
 import ../mail/people { full_names, short_names }
 import ../mail/wording { reflow, wording_of }
+import ./desk
+import ./labels { Citations, Provenance }
 
-pub view Envelope(header: Header, children: view()) {
+// A message is shown at the center of a conversation, as an original to request, or inside an
+// email.
+pub type Setting = central | wanted | in_email
+
+// In an email, `children` has any other marks.
+pub view Envelope(message: Size, header: Header, setting: Setting, children: view()) {
   <header class="envelope">
     <Avatar name={header.sender.short()}/>
     <div class="who">
@@ -21,19 +31,45 @@ pub view Envelope(header: Header, children: view()) {
         }
       }
     </div>
-    children()
+    <div class.marks={setting == :in_email} class.label={setting != :in_email}>
+      <Provenance message={message} names_the_email={setting != :in_email}/>
+      children()
+    </div>
   </header>
 }
 
-pub view Body(text: Str) {
+pub view Body(message: Size, text: Str, files: [Attachment], setting: Setting, children: view()) {
+  match (origin_of(desk.case, message), setting) {
+    (:handed_over(_), _) => {
+      <Contents text={text} files={files}/>
+      children()
+    }
+    (:reconstructed(sources), :central) => {
+      <p class="absence">
+        "The original was never handed over. This text is rebuilt from what's quoted in "
+        <Citations sources={sources}/>
+      </p>
+      <Contents text={text} files={files}/>
+      children()
+    }
+    (:reconstructed(sources), :wanted) => {
+      <Contents text={text} files={files}/>
+      <div class="row">"Survives in " <Citations sources={sources}/> children()</div>
+    }
+    (:reconstructed(sources), :in_email) => {
+      <Contents text={text} files={files}/>
+      children()
+      <p class="survives">"Never handed over. It survives in " <Citations sources={sources}/></p>
+    }
+  }
+}
+
+view Contents(text: Str, files: [Attachment]) {
   if text.is_empty() {
     <p class="muted">"It has no text of its own."</p>
   } else {
     <p class="body">{reflow(text)}</p>
   }
-}
-
-pub view FileNames(files: [Attachment]) {
   if files.is_empty() { return }
   <ul class="bare files" aria-label="Attachments">
     for i, file in files key i { <li><Icon name={icons.paperclip}/>{file.name}</li> }

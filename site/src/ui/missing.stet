@@ -6,8 +6,8 @@ import widgets/toasts
 import ../case/attachments { files_of }
 import ../case/request { LooseEnd, draft_letter, loose_ends }
 import ./desk
-import ./labels { Highlight, Provenance, SourceLinks }
-import ./letter { Body, Envelope, FileNames }
+import ./labels { Highlight }
+import ./letter { Body, Envelope }
 
 pub view Missing() {
   live originals = desk.case.missing()
@@ -36,14 +36,16 @@ view Original(message: Size) {
   found = desk.case.messages[message]
 
   <article class="original">
-    <Envelope header={found.header}><Provenance message={message}/></Envelope>
-    <Body text={found.text}/>
-    <FileNames files={files_of(desk.case, message)}/>
-    <div class="row">
-      "Survives in " <SourceLinks places={found.sources.quotations()}/>
+    <Envelope message={message} header={found.header} setting={:wanted}/>
+    <Body
+      message={message}
+      text={found.text}
+      files={files_of(desk.case, message)}
+      setting={:wanted}
+    >
       if found.is_altered() { <Highlight text="The quotations disagree"/> }
       <button class="link end" on.click={desk.center_on(message)}>"Show on the map"</button>
-    </div>
+    </Body>
   </article>
 }
 

@@ -12,15 +12,6 @@
 
 h2 { font-size: 1.25rem; overflow-wrap: anywhere }
 
-.absence {
-  padding: 10px 12px;
-  border: 1.5px dashed;
-  border-radius: var(--radius);
-  line-height: 1.7;
-  color: var(--missing);
-  background: var(--missing-paper);
-}
-
 .note { display: flex; gap: 8px; align-items: center; font-weight: 600 }
 
 .links, .appearances { display: grid; gap: 6px; padding-top: 14px; border-top: 1px solid var(--border) }

@@ -8,7 +8,7 @@ import ../case/sources { Place }
 import ../mail/people { short_names }
 import ./desk
 import ./labels { Provenance, SourceLinks }
-import ./letter { Body, Envelope, FileNames, Redline }
+import ./letter { Body, Envelope, Redline }
 
 pub view Reader(message: Size) {
   found = desk.case.messages[message]
@@ -16,17 +16,16 @@ pub view Reader(message: Size) {
   // The outer element takes the focus when a link that was followed goes away.
   <section class="holder" aria-label="The central message" tabindex="-1">
     <article key={message} class="reader">
-      <Envelope header={found.header}><Provenance message={message}/></Envelope>
+      <Envelope message={message} header={found.header} setting={:central}/>
       if not found.header.subject.is_empty() { <h2>{found.header.subject}</h2> }
-      if found.is_reconstructed() {
-        <p class="absence">
-          "The original was never handed over. This text is rebuilt from what's quoted in "
-          <SourceLinks places={found.sources.quotations()}/>
-        </p>
-      }
-      <Body text={found.text}/>
-      <FileNames files={files_of(desk.case, message)}/>
-      <Changes message={found}/>
+      <Body
+        message={message}
+        text={found.text}
+        files={files_of(desk.case, message)}
+        setting={:central}
+      >
+        <Changes message={found}/>
+      </Body>
       <AudienceNotes message={message}/>
       <Links message={message}/>
       if not found.is_reconstructed() { <Appearances message={found}/> }
