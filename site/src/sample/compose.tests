@@ -3,18 +3,18 @@
 import ../case/case { Case }
 import ../mail/intake { read_documents }
 
-data Step { answers: u8, is_withheld: Bool, alters: Bool, uses_marks: Bool, has_file: Bool }
+pub data Step { answers: u8, is_withheld: Bool, alters: Bool, uses_marks: Bool, has_file: Bool }
 
 // Step 0 begins the conversation, and each of the others answers an earlier one.
 fn parent(steps: [Step], i: Int) -> Int? {
   if i == 0 { none } else { Int(steps[i].answers) % i }
 }
 
-fn stems_from(steps: [Step], later: Int, earlier: Int) -> Bool {
+pub fn stems_from(steps: [Step], later: Int, earlier: Int) -> Bool {
   parent(steps, later) is some(above) and (above == earlier or stems_from(steps, above, earlier))
 }
 
-fn is_quoted(steps: [Step], i: Int) -> Bool {
+pub fn is_quoted(steps: [Step], i: Int) -> Bool {
   positions(steps).any(later => not steps[later].is_withheld and stems_from(steps, later, i))
 }
 
@@ -24,9 +24,9 @@ fn is_misquoted(steps: [Step], i: Int) -> Bool {
   positions(steps).any(it => parent(steps, it) == i and steps[it].alters and survives(steps, it))
 }
 
-fn positions(steps: [Step]) -> List<Int> { List.filled_by(steps.size, i => i) }
+pub fn positions(steps: [Step]) -> List<Int> { List.filled_by(steps.size, i => i) }
 
-fn write(steps: [Step]) -> Text {
+pub fn write(steps: [Step]) -> Text {
   var mails = List<Mail>(), pasted = ""
   for i, step in steps {
     var mail = Mail {

@@ -4,7 +4,7 @@ import test_tabs { BrowserTab, open_tab }
 pub fn open_pile(texts: List<Text>) -> BrowserTab {
   tab = open_tab("/")
   tab.click("Add emails")
-  tab.type("Paste them here", texts.join("=====\n"))
+  tab.paste("Paste them here", texts.join("=====\n"))
   tab.click("Add to my pile")
   tab
 }
