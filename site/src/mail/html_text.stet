@@ -10,25 +10,32 @@ const block_tags: List<Text> = [
   "p", "div", "blockquote", "li", "tr", "pre", "hr", "h1", "h2", "h3", "h4", "h5", "h6",
 ]
 
-type Writer { text: Text = "", line: Text = "", depth: Int = 0, is_unseen: Bool = false }
+// `unseen` has what's been read of a style sheet, a script or a title.
+type Writer { text: Text = "", line: Text = "", depth: Int = 0, unseen: Text? = none }
 
 pub fn of(source: Str) -> Text {
   var writer = Writer {}
   for token in html.tokens(source) {
     match token {
-      :start(tag) => writer.open(tag.name)
+      :start(tag) => writer.open(tag.name, tag.is_self_closing)
       :end(name) => writer.close(name)
-      :text(words) if not writer.is_unseen => writer.line.add(words)
+      :text(words) => if edit writer.unseen is some(held) {
+        held.add(words)
+      } else {
+        writer.line.add(words)
+      }
       else => {}
     }
   }
 
+  // One that's never closed has swallowed the rest of the email, so that's kept, tags and all.
+  writer.line.add(writer.unseen.take() else "")
   writer.end_block()
   writer.text
 }
 
-fn Writer.open(edit self, tag: Text) {
-  @is_unseen = unseen_tags.has(tag)
+fn Writer.open(edit self, tag: Text, is_self_closing: Bool) {
+  @unseen = if unseen_tags.has(tag) and not is_self_closing { "" } else { none }
   if tag == "br" { @end_line() }
   if block_tags.has(tag) { @end_block() }
   if cell_tags.has(tag) { @line.add(" ") }
@@ -36,7 +43,7 @@ fn Writer.open(edit self, tag: Text) {
 }
 
 fn Writer.close(edit self, tag: Text) {
-  @is_unseen = false
+  @unseen = none
   if block_tags.has(tag) { @end_block() }
   if tag == "p" { @end_line() }
   if tag == "blockquote" and @depth > 0 { @depth -= 1 }
@@ -55,3 +62,6 @@ expect of("<style>p \{}</style><div>A &amp;\n<b>B</b></div><blockquote>C<br>D</b
   == "A & B\n> C\n> D\nE\n"
 
 expect of("<table><tr><td>1</td><td>2</td></tr></table></blockquote>3") == "1 2\n3\n"
+
+expect of("<title><p>Don't ship.") == "<p>Don't ship.\n"
+expect of("<style/>Don't ship.<style></style>") == "Don't ship.<style>\n"

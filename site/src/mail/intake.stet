@@ -22,7 +22,8 @@ pub fn read_documents(source: [u8], name: Str = "") -> List<Document> fails Refu
     messages = mbox.parse(bytes) catch _ { fail Refusal.no_header }
     documents = messages.map(message => decode(message.bytes))
   } else if bytes.utf8() is some(text) {
-    documents = separate(lines_of(text)).map(piece => read_piece(piece))
+    lines = lines_of(text)
+    documents = separate(lines).map(piece => read_piece(lines[piece.start..piece.end].join("\n")))
   } else if is_mime(bytes) {
     documents = [decode(bytes)]
   } else {
@@ -43,17 +44,30 @@ fn bates_number(document: Document) -> Text? {
   if header.bates.is_empty() { none } else { header.bates }
 }
 
+// The lines that one email takes up in a paste.
+data Piece { start: Int, end: Int }
+
 // A header in the middle of the text is a quotation's, unless something shows that it isn't. To
 // take a quotation for an email would hide the fact that its original is missing.
-fn separate(lines: [Text]) -> List<Text> {
-  var pieces = List<Text>(), start = 0, previous = 0
+fn separate(lines: [Text]) -> List<Piece> {
+  // Only dividers and blank lines are left out, and no line is in two emails.
+  claim every at in 0..lines.size { is_kept(at, lines, result) }
+  claim every i in 1..result.size { result[i - 1].end <= result[i].start }
+
+  var pieces = List<Piece>(), start = 0, previous = 0
   for at, line in lines {
+    invariant 0 <= start <= previous <= at
+    invariant every it in 0..start { is_kept(it, lines, pieces) }
+    invariant every it in previous + 1..at { lines[it].is_blank() }
+    invariant every piece in pieces { piece.end <= start }
+    invariant every i in 1..pieces.size { pieces[i - 1].end <= pieces[i].start }
+
     if line.is_blank() { continue }
     is_divided = is_divider(lines[previous]) and begins_email(lines[at..])
     is_apart = at > previous + 1 and not is_quotation_rule(lines[previous])
     if is_divided or (is_apart and begins_original(lines[at..])) {
       end = if is_divided { previous } else { at }
-      if end > start { pieces.push(lines[start..end].join("\n")) }
+      if end > start { pieces.push(Piece { start, end }) }
       start = at
     }
 
@@ -61,7 +75,13 @@ fn separate(lines: [Text]) -> List<Text> {
   }
 
   end = if previous > start and is_divider(lines[previous]) { previous } else { lines.size }
-  pieces + [lines[start..end].join("\n")]
+  pieces + [Piece { start, end }]
+}
+
+spec fn is_kept(at: Int, lines: [Text], pieces: [Piece]) -> Bool {
+  lines[at].is_blank()
+    or (every byte in lines[at].trim().bytes { byte == '=' })
+    or any piece in pieces { piece.start <= at < piece.end }
 }
 
 fn is_divider(line: Str) -> Bool {

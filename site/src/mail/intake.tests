@@ -58,6 +58,51 @@ expect read_documents("Here they are.\n=====\n{first}") fails Refusal.no_header
 expect read_documents(raw.trim_suffix("--cut--")) fails Refusal.damaged
 expect read_documents([0xd0, 0xcf, 0x11, 0xe0]) fails Refusal.not_text
 
+table Part   | text: Str {
+  words      | "WORD"
+  blank      | ""
+  divider    | "====="
+  header     | "From: Bo Kim\nSubject: WORD"
+  with_bates | "Bates: WORD\nFrom: Bo Kim\nSubject: Bolts"
+  quoted     | "> WORD"
+  rule       | "-----Original Message-----"
+}
+
+test "each word of a paste is in just one passage of one email" (parts: List<Part>) {
+  var paste = "{first}\n"
+  for i, part in parts { paste.add("{part.text.replace("WORD", "[{i}]")}\n") }
+
+  passages = read_documents(paste).flat_map(it => it.read("id").passages)
+  for i, part in parts {
+    if part.text.contains("WORD") {
+      expect passages.sum(it => it.heading.count("[{i}]") + it.text.count("[{i}]")) == 1
+    }
+  }
+}
+
+table Markup | text: Str {
+  words      | "WORD"
+  paragraph  | "<p>WORD</p>"
+  line_break | "<br>"
+  quotation  | "<blockquote>"
+  unquoted   | "</blockquote>"
+  cell       | "<td>WORD"
+  link       | "<a href=x>WORD</a>"
+  style      | "<style>p \{}</style>"
+  empty      | "<style/>"
+  unclosed   | "<title>"
+}
+
+test "each word of an email in HTML is kept" (parts: List<Markup>) {
+  var source = "From: Ann\nSubject: Bolts\nContent-Type: text/html\n\n"
+  for i, part in parts { source.add("{part.text.replace("WORD", "[{i}]")}\n") }
+
+  [text] = texts_in(source) else panic("it's one email")
+  for i, part in parts {
+    if part.text.contains("WORD") { expect text.count("[{i}]") == 1 }
+  }
+}
+
 test "any text is read or refused" (text: Text) {
   documents = read_documents("{each("", first, raw)}{text}") catch _ { return }
   expect documents.size > 0 and documents.all(it => it.read("id").passages.size > 0)
