@@ -72,9 +72,6 @@ pub fn Case.of(documents: Map<Text, Document>) -> Case {
 
   pile = documents.map((id, document) => document.read(id))
   case = Case(pile)
-  prove every id, document in documents {
-    any given in pile { given.id == id and document.is_whole_in(given) }
-  }
 
   prove every given in pile {
     every email in case.emails {

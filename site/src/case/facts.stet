@@ -183,13 +183,7 @@ fn header_facts(email: Email) -> List<Fact> {
   }
 
   var facts = List<Fact>()
-  for position, passage in email.passages {
-    invariant every fact: Fact {
-      facts.has(fact) == any done in 0..position { header_shows(email.passages[done], done, fact) }
-    }
-
-    facts.append(facts_in_header(passage, position))
-  }
+  for position, passage in email.passages { facts.append(facts_in_header(passage, position)) }
 
   facts
 }

@@ -24,7 +24,6 @@ pub fn find(emails: [Email], messages: Map<Size, Message>) -> List<List<Size>> {
   by_day = cover.index(days)
   var nesting = Quoting(emails), found = List<List<Size>>()
   for e, email in emails {
-    invariant nesting.emails == emails
     invariant every k in 0..e { are_lookalikes_of(found[k], emails[k], emails, messages) }
 
     around = days_around(email.header())
@@ -92,7 +91,6 @@ fn confirmed(
 
   var found = List<Size>()
   for at, number in candidates {
-    invariant nesting.emails == emails
     invariant every it in found { candidates.has(it) and may_be(messages[it], email, emails) }
     invariant every it in candidates[..at] {
       if may_be(messages[it], email, emails) { found.has(it) }

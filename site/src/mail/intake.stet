@@ -59,8 +59,6 @@ fn separate(lines: [Text]) -> List<Piece> {
     invariant 0 <= start <= previous <= at
     invariant every it in 0..start { is_kept(it, lines, pieces) }
     invariant every it in previous + 1..at { lines[it].is_blank() }
-    invariant every piece in pieces { piece.end <= start }
-    invariant every i in 1..pieces.size { pieces[i - 1].end <= pieces[i].start }
 
     if line.is_blank() { continue }
     is_divided = is_divider(lines[previous]) and begins_email(lines[at..])

@@ -48,8 +48,4 @@ pub proof fn goes_by_the_words(a: [Passage], b: [Passage], lines: [Text]) {
   require keeps_every_line(a, lines) and a.size == b.size
   require every p in 0..a.size { a[p].text == b[p].text and a[p].heading == b[p].heading }
   claim keeps_every_line(b, lines)
-
-  prove every placed: List<Placed> {
-    if accounts_for(placed, a, lines) { accounts_for(placed, b, lines) }
-  }
 }

@@ -87,7 +87,6 @@ fn Splitter.add_to_heading(edit self, position: Size, line: Text) {
 
   add_line(edit @passages[position].heading, line)
   @placed = proof_only(@placed + [Placed { text: line, home: :heading(position) }])
-  prove @placed[..@placed.size - 1] == (old self).placed
 }
 
 fn Splitter.add(edit self, line: Text, depth: Int) {
@@ -97,7 +96,6 @@ fn Splitter.add(edit self, line: Text, depth: Int) {
   if not @open.has(depth) {
     if line.is_blank() {
       @placed = proof_only(@placed + [Placed { text: line, home: :nowhere }])
-      prove @placed[..@placed.size - 1] == (old self).placed
       return
     }
 
@@ -112,9 +110,7 @@ fn Splitter.add(edit self, line: Text, depth: Int) {
   }
 
   add_line(edit passage.text, line)
-  spec before = @placed
   @placed = proof_only(@placed + [Placed { text: line, home: :text(position) }])
-  prove @placed[..@placed.size - 1] == before
 }
 
 fn unquote(body: [Text]) -> Lines {

@@ -7,23 +7,8 @@ proof fn is_marked_if_altered(message: Message, emails: [Email], e: Size) {
   claim message.is_altered() == is_altered(emails, emails[e])
 
   own = message.basis.passage(emails).wording
-  prove message.sources.places.has(Place { email: e, position: 0 })
   prove message.is_altered()
     == any place in message.sources.places { place.passage(emails).wording != own }
-  prove every place in message.sources.places {
-    if place.passage(emails).wording != emails[e].passages[0].wording {
-      is_altered(emails, emails[e])
-    }
-  }
-
-  prove every k in 0..emails.size {
-    every p in 0..emails[k].passages.size {
-      if emails[k].passages[p].message == emails[e].message() and not message.is_altered() {
-        message.sources.places.has(Place { email: k, position: p })
-          and emails[k].passages[p].wording == own
-      }
-    }
-  }
 }
 
 proof fn is_variant_if_different(message: Message, place: Place, emails: [Email]) {
@@ -31,8 +16,6 @@ proof fn is_variant_if_different(message: Message, place: Place, emails: [Email]
   require has_its_variants(message, emails)
   claim (any variant in message.variants { variant.places.has(place) })
     == (place.passage(emails).wording != message.basis.passage(emails).wording)
-
-  prove message.sources.places.has(Place { email: place.email, position: place.position })
 }
 
 proof fn stays_whole(document: Document, given: Email, email: Email) {

@@ -50,10 +50,6 @@ proof fn covers_facts(
     }
   } by {
     prove found[e].has(fact) by { prove respelled(fact, blind) == fact }
-    prove any k in 0..emails.size { listed[k] and found[k].has(fact) }
-    prove every k in 0..emails.size {
-      if found[k].has(fact) { shows(emails[k], fact) }
-    }
   }
 }
 
