@@ -50,6 +50,8 @@ fn check_everywhere(steps: [Step]) {
   for i in handed_over {
     tab.click(css("tbody .bates", text: "{i}"))
     check_screen(tab, steps)
+    expect tab.count(css("dialog .body"))
+      == 1 + positions(steps).count(it => stems_from(steps, i, it))
     tab.click("Close")
   }
 
