@@ -34,33 +34,63 @@ with a reason that names the quoting emails, and choosing either message shows a
 The reconstructed message keeps its label and is still requested, and neither counts as altered on
 that account.
 
-These are **proved** for any pile, once its emails have been split into passages. The claims are on
-the `Case` type in site/src/case/case.stet.
+Text that only looks like a header is taken for one, so a header's words count too. A *remark* is a
+field that the page makes no sense of, such as `Importance: shred the test report`, and is compared
+word for word. Any other word in a quotation's header is *new* unless the original's own header has
+it, or it's a single letter, begins with a digit or is one that mail programs write by themselves,
+such as "Sent" or "Monday". The open email shows any such field that its sender, recipients, subject
+and files leave out.
 
-1. **Every distinct passage and attachment is in an email on the reading list.** Files that are
-   known only by name are never taken for the same file in two different messages.
-2. **An email is never skipped if a quotation that was matched to it has different words.** By the
-   first rule, the changed wording is on the list too. The matching is only tested.
-3. **A message counts as reconstructed just when no email was matched to it as its original.** It
-   then has at least one source, its sources are exactly the quotations that were matched to it, its
-   text is the text of one of them, and it's on the list of missing originals.
-4. **An email is never skipped if a reconstructed message may be it.** Whether their senders,
+### What's proved
+
+These hold for any pile. Most of the claims are on the `Case` type in site/src/case/case.stet, which
+is all that the page draws from.
+
+1. **Splitting an email loses nothing.** Each line of its plain text is whole in the text or the
+   header of just one passage, in order, apart from spacing and `>` marks. The analysis drops no
+   email or file, and changes no passage. Dividing a paste leaves out only blank lines and lines of
+   `=`. Where the divisions fall, and which lines are taken for a header, is only tested.
+2. **Every distinct passage and attachment is in an email on the reading list.** What's compared is
+   the text that the reader sees, with its spacing evened out, and reflowing it for the page changes
+   nothing but spacing. Files that are known only by name are never taken for the same file in two
+   different messages.
+3. **So is every remark and new header word, every subject, and every file that a quotation names.**
+   Picking those out of a header is only tested.
+4. **An email is never skipped if a quotation that was matched to it has different words.** It has
+   the Altered mark just then. A message's changed wordings are exactly those of its quotations,
+   each with the places that have it, and are on the list too. The matching is only tested.
+5. **A message counts as reconstructed just when no email was matched to it as its original.** It
+   then has at least one source, its sources are exactly the quotations that were matched to it,
+   each cited by its email's label, its text is the text of one of them, and it's on the list of
+   missing originals. Any other message has the text of an original. Drawing the label and links is
+   only tested.
+6. **An email is never skipped if a reconstructed message may be it.** Whether their senders,
    subjects and times agree is only tested.
-5. **No quotation is taken for the email of a sender with a different address,** whichever copy of
+7. **No quotation is taken for the email of a sender with a different address,** whichever copy of
    that email gives the address. Reading an address out of a header is only tested.
+8. **No email on the list is spare.** Each was or may have been altered, as in rules 4 and 6, or has
+   a passage, a file, a subject, a remark, a new header word or a blind copy that the others lack.
+   There a blind copy goes by its spelling. The list isn't always the shortest possible.
+9. **An email is marked Skip just when it's off the list,** and the emails that are named in its
+   place are on the list and have all that rules 2 and 3 ask for.
 
-It's also proved that the analysis drops no email and changes no passage's words, and that no email
-on the list is spare: each is or may be an altered original, or has a passage, a file, a blind copy
-or a subject that the others lack. The list isn't always the shortest possible.
+A proof says nothing of a run that panics or never ends, and nothing here rules those out. No rule
+rests on a check at run time.
 
-These are **only tested**:
+### What's only tested
 
-- Reading headers, dates and files, splitting an email into passages, and evening out their spacing.
+- Decoding .eml and .mbox files and HTML, and reading headers, dates and names. Generated tests
+  follow each word of a paste or an HTML email, and plant words in each part of a quoted header.
 - Matching quotations to messages, and linking messages into conversations. One test invents
   conversations, withholds and alters parts of them, and checks that the truth is found again.
-- Finding subjects and blind copies, who joined, shared attachments, the reasons and the downloads.
-- All that the page draws, including the "Reconstructed" label and the links to sources. On the map
-  a card has the label, and choosing it shows the sources.
+- That every blind copy is on the list in some spelling, who joined, shared attachments, the reasons
+  and the downloads.
+- All that the page draws, since no claim can cover a view. The views that draw a message's header
+  and its text also draw its "Reconstructed" label and its sources, so a screen can't use them and
+  leave those out. ui/labels.tests visits every screen, message and email of some invented piles,
+  and fails if a missing message's words show anywhere without the label, or with the wrong sources.
+  On the map a card has the label, and choosing it shows the sources. An email's plain text is shown
+  as it's written, with no labels in it.
 
 ## What it decides, and its limits
 
@@ -84,11 +114,18 @@ These are **only tested**:
   order. Other tags, and whatever follows them, stay part of the subject. Two emails are copies of
   one message only if their whole subjects are equal, so there a tag tells them apart, as RE: does.
   An email's own header shows its names and subject as written.
+- An email's own header puts it on the list only for its subject, files, blind copies or a remark.
+  Its sender, recipients and date don't, nor does its Bates, Custodian, Reply-To, Message-ID,
+  In-Reply-To or References field, nor a usual Importance or Sensitivity such as "High". Any other
+  field in the header of a raw email is left out. A paste with a Message-ID counts as raw.
+- A quotation that alone gives an address, a path, a note or a recipient has new words, so its email
+  is read, even where it's the same person. A header's other words are compared in any order.
 - A header in the middle of a paste is taken for a quotation's, unless it follows `=====` or has a
   Bates number. The dialog previews how the paste was divided.
 - It knows the English quoting styles of Outlook, Gmail and Apple Mail. Any other quotation stays in
   the text of the email that has it. 3/4/25 is March 4, and times are shown as they're written.
-- An email that comes as both plain text and HTML is read as plain text.
+- An email that comes as both plain text and HTML is read as plain text. In HTML, what follows a
+  style, a script or a title that's never closed is kept as it's written, tags and all.
 - Attachments, including attached emails, are fingerprinted but not kept or opened.
 - The browser keeps one pile, unencrypted, until its emails are removed under **All emails**.
 
