@@ -36,15 +36,22 @@ pub fn verdicts_of(case: Case) -> List<Verdict> {
   }
 
   readers = readers_of(case.facts, case.is_listed)
-  List.filled_by(case.facts.size, email => {
-    facts = case.facts[email]
-    if not case.is_listed[email] {
-      return Verdict.skip(stand_ins(email, case.facts, case.is_listed, readers))
-    }
+  List.filled_by(case.emails.size, email => verdict_of(case, email, readers))
+}
 
-    unique = facts.filter(fact => readers[fact].all(reader => reader == email))
-    Verdict.read(reasons(case, email, unique))
-  })
+fn verdict_of(case: Case, email: Size, readers: Map<Fact, List<Size>>) -> Verdict {
+  proved require email < case.facts.size and are_readers(readers, case.facts, case.is_listed)
+  claim (result is :read(_)) == case.is_listed[email]
+  claim if result is :skip(others) {
+    stand_in_for(others, case.facts[email], case.facts, case.is_listed)
+  }
+
+  if not case.is_listed[email] {
+    return :skip(stand_ins(email, case.facts, case.is_listed, readers))
+  }
+
+  unique = case.facts[email].filter(fact => readers[fact].all(reader => reader == email))
+  :read(reasons(case, email, unique))
 }
 
 spec fn stand_in_for(others: [Size], own: [Fact], facts: [List<Fact>], listed: [Bool]) -> Bool {
