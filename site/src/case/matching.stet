@@ -24,9 +24,10 @@ const excerpt_percent = 85
 // How well two times agree, from worst to best.
 type Timing = apart | unknown | other_zone | rounded | exact
 
-// The first passage that was seen of a message, and how each copy spells its sender and each of its
-// open recipients. If no copy was handed over, the sender's spellings are those of its quotations.
-data Seen { first: Passage, senders: List<Person>, recipients: List<List<Person>> }
+// The passage that others are compared with, and how each copy spells its sender and each of its
+// open recipients. If no copy was handed over, the passage is the quotation with the fullest
+// header, and the sender's spellings are those of all its quotations.
+data Seen { model: Passage, senders: List<Person>, recipients: List<List<Person>> }
 
 // Each message, and the messages of each day.
 type Known { messages: List<Seen> = [], by_day: Map<Int?, List<Size>> = Map() }
@@ -103,7 +104,7 @@ fn Known.place_quotations(edit self, edit email: Email, handed_over: Size) {
 
     quote = copy email.passages[position]
     number = @best_match(quote, quoters_of(email, position)) else @add(quote)
-    if number >= handed_over { @messages[number].senders.push_unique(quote.header.sender) }
+    if number >= handed_over { @learn(number, quote) }
     email.passages[position].message = number
   }
 }
@@ -153,12 +154,31 @@ fn Known.add(edit self, passage: Passage) -> Size {
   message = @messages.size
   @by_day.get_or_insert(day_of(passage.header), []).push(message)
   @messages.push(Seen {
-    first: passage,
+    model: passage,
     senders: [passage.header.sender],
-    recipients: passage.header.open_recipients().map(person => [person].list()),
+    recipients: recipients_of(passage.header),
   })
 
   message
+}
+
+fn recipients_of(header: Header) -> List<List<Person>> {
+  header.open_recipients().map(person => [person].list())
+}
+
+// A vague quotation fits many messages, so it gives way to the first that says which one it is.
+fn Known.learn(edit self, number: Size, quote: Passage) {
+  edit seen = @messages[number]
+  seen.senders.push_unique(quote.header.sender)
+  if fullness(quote.header) <= fullness(seen.model.header) { return }
+  @by_day[day_of(seen.model.header)].retain(other => other != number)
+  @by_day.get_or_insert(day_of(quote.header), []).push(number)
+  seen.model = quote
+  seen.recipients = recipients_of(quote.header)
+}
+
+fn fullness(header: Header) -> (Int, Bool, Bool) {
+  (header.time_exactness(), header.sender.is_known(), not header.subject.is_empty())
 }
 
 pub fn day_of(header: Header) -> Int? { (try header.sent).date.day_number() }
@@ -188,8 +208,8 @@ fn Known.best_match(self, quote: Passage, excluded: [Size]) -> Size? {
 fn is_duplicate(message: Seen, own: Passage) -> Bool {
   claim if result { shares_address(own.header.sender, message.senders) }
 
-  (first, second) = (message.first.header, own.header)
-  message.first.wording == own.wording
+  (first, second) = (message.model.header, own.header)
+  message.model.wording == own.wording
     and first.subject == second.subject
     and timing(first, second) == :exact
     and second.sender.fits(message.senders)
@@ -210,15 +230,15 @@ fn each_fits(people: [Person], spellings: [List<Person>]) -> Bool {
 fn score(message: Seen, quote: Passage) -> (Int, Bool, Int)? {
   claim if result is not none { shares_address(quote.header.sender, message.senders) }
 
-  (first, second) = (message.first.header, quote.header)
+  (first, second) = (message.model.header, quote.header)
   time = timing(first, second)
   if time == :apart { return none }
-  has_senders = first.sender.is_known() and second.sender.is_known()
+  has_senders = message.senders.any(it => it.is_known()) and second.sender.is_known()
   if has_senders and not message.senders.any(it => it.is_same(second.sender)) { return none }
   if message.senders.any(it => it.contradicts(second.sender)) { return none }
 
-  is_verbatim = message.first.wording == quote.wording
-  likeness = if is_verbatim { 100 } else { shared_percent(message.first.wording, quote.wording) }
+  is_verbatim = message.model.wording == quote.wording
+  likeness = if is_verbatim { 100 } else { shared_percent(message.model.wording, quote.wording) }
   is_on_topic = not subjects_disagree(first, second)
   if not is_match(time, is_on_topic, likeness >= alike_percent) { return none }
   (Int(time), is_verbatim, likeness)

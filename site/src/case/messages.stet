@@ -104,7 +104,7 @@ fn pooled_header(basis: Place, found: Sources, emails: [Email]) -> Header {
   for place in found.places {
     other = place.passage(emails).header
     if not header.sender.is_known() { header.sender = other.sender }
-    if header.sent is none { header.sent = other.sent }
+    if other.time_exactness() > header.time_exactness() { header.sent = other.sent }
     if header.subject.is_empty() { header.subject = other.subject }
     if header.recipients().is_empty() {
       (header.to, header.cc, header.bcc) = (other.to, other.cc, other.bcc)

@@ -40,6 +40,11 @@ pub fn Header.when(self) -> Text {
   @sent?.full() else if @sent_as_written.is_empty() { "date unknown" } else { @sent_as_written }
 }
 
+// A time of day counts for more than a date alone, and that for more than nothing.
+pub fn Header.time_exactness(self) -> Int {
+  if @sent is none { 0 } else if @sent?.clock is none { 1 } else { 2 }
+}
+
 // A key that sorts by time, with undated messages last.
 pub fn Header.order(self) -> Int { @sent?.minute() else Int.max_value() }
 
