@@ -46,6 +46,11 @@ test "a raw email is decoded, and its files are fingerprinted" {
   expect email.attachments.map(it => (it.name, it.digest)) == [("menu.bin", some(digest_of("abc")))]
 }
 
+test "a quotation under a line of = in an .eml file isn't taken for an email" {
+  source = "From: Bo\nSubject: RE: Bolts\nMIME-Version: 1.0\n\nShip them.\n=====\n\n{first}"
+  expect labels_in(source, "reply.eml") == ["reply.eml"]
+}
+
 test "a mailbox gives each of its emails" {
   separator = "From a@a.example Mon Mar  3 09:00:00 2025"
   expect labels_in("{separator}\n{raw}\n\n{separator}\n{first}\n", "in") == ["in #1", "in #2"]
