@@ -85,6 +85,18 @@ test "each word of a paste is in just one passage of one email" (parts: List<Par
   }
 }
 
+test "an .eml file is one email whatever its text, and reads as it would in a mailbox" (
+  parts: List<Part>,
+) {
+  body = parts.map(part => part.text).join("\n")
+  source = each(
+    "From: Ann\nSubject: Bolts\nMIME-Version: 1.0\n\n{body}\n",
+    "From: Ann\nSubject: Bolts\nContent-Type: multipart/mixed; boundary=cut\n\n--cut\n\n{body}\n--cut--\n",
+  )
+  expect read_documents(source, each("a.eml", "A.EML")).map(it => it.text)
+    == texts_in("From a@a.example Mon Mar  3 09:00:00 2025\n{source}")
+}
+
 table Markup | text: Str {
   words      | "WORD"
   paragraph  | "<p>WORD</p>"
