@@ -23,7 +23,14 @@ pub fn read_documents(source: [u8], name: Str = "") -> List<Document> fails Refu
     documents = messages.map(message => decode(message.bytes))
   } else if bytes.utf8() is some(text) {
     lines = lines_of(text)
-    documents = separate(lines).map(piece => read_piece(lines[piece.start..piece.end].join("\n")))
+    is_one_email = name.lower_ascii().ends_with(".eml")
+    pieces: List<Piece> = if is_one_email {
+      [Piece { start: 0, end: lines.size }]
+    } else {
+      separate(lines)
+    }
+
+    documents = pieces.map(piece => read_piece(lines[piece.start..piece.end].join("\n")))
   } else if is_mime(bytes) {
     documents = [decode(bytes)]
   } else {
