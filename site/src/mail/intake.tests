@@ -56,6 +56,19 @@ test "a mailbox gives each of its emails" {
   expect labels_in("{separator}\n{raw}\n\n{separator}\n{first}\n", "in") == ["in #1", "in #2"]
 }
 
+fn carrying(file: Str, encoding: Str = "7bit") -> Text {
+  fields = "Content-Disposition: attachment; filename=a.csv\nContent-Transfer-Encoding: {encoding}"
+  raw.replace("--cut--", "--cut\n{fields}\n\n{file}\n--cut--")
+}
+
+fn in_mailbox(email: Str) -> Text { "From a@a.example Mon Mar  3 09:00:00 2025\n{email}" }
+
+test "a text file is the same file in an .eml file and in a mailbox with CR LF" {
+  email = carrying("1,2\n3,4")
+  expect read_documents(in_mailbox(email).replace("\n", "\r\n"))[0].files
+    == read_documents(email.replace("\n", "\r\n"), "a.eml")[0].files
+}
+
 expect read_documents(first)[0].read("id").attachments.map(it => it.name) == ["a.pdf"]
 expect read_documents("") fails Refusal.no_header
 expect read_documents("From the desk of Ann") fails Refusal.no_header
@@ -94,7 +107,7 @@ test "an .eml file is one email whatever its text, and reads as it would in a ma
     "From: Ann\nSubject: Bolts\nContent-Type: multipart/mixed; boundary=cut\n\n--cut\n\n{body}\n--cut--\n",
   )
   expect read_documents(source, each("a.eml", "A.EML")).map(it => it.text)
-    == texts_in("From a@a.example Mon Mar  3 09:00:00 2025\n{source}")
+    == texts_in(in_mailbox(source))
 }
 
 table Markup | text: Str {
