@@ -69,6 +69,20 @@ test "a text file is the same file in an .eml file and in a mailbox with CR LF" 
     == read_documents(email.replace("\n", "\r\n"), "a.eml")[0].files
 }
 
+test "an email reads the same however it's stored" {
+  email = carrying("1,2\nCafé", encoding: each("7bit", "8bit", "quoted-printable"))
+  stored = each(email, in_mailbox(email)).replace("\n", each("\n", "\r\n"))
+
+  // A byte that isn't UTF-8, in a field that's left out, makes no difference either.
+  bytes = stored.bytes.replace("mail.example", concat(["m", [each(u8('a'), 0xe4)], "il.example"]))
+  expect read_documents(bytes) == read_documents(email)
+}
+
+test "the line endings in a binary file are part of it" {
+  bytes = carrying("\u{0}\r\n?", encoding: "binary").bytes.replace("?\n", [0xff, '\n'])
+  expect read_documents(bytes)[0].files[1].digest == digest_of([0, '\r', '\n', 0xff])
+}
+
 expect read_documents(first)[0].read("id").attachments.map(it => it.name) == ["a.pdf"]
 expect read_documents("") fails Refusal.no_header
 expect read_documents("From the desk of Ann") fails Refusal.no_header
