@@ -117,7 +117,10 @@ fn is_mime(bytes: [u8]) -> Bool {
     )
 }
 
-fn decode(bytes: [u8]) -> Document fails Refusal {
+fn decode(stored: [u8]) -> Document fails Refusal {
+  // Line endings depend on how the email was stored, and mustn't change a fingerprint. Only an
+  // email with a binary part can have a zero byte, and there they're part of the file.
+  bytes = if stored.has(0) { stored.list() } else { stored.replace("\r\n", "\n") }
   (message, problems) = mime.parse(bytes, mime.Limits {})
   if not problems.is_empty() { fail Refusal.damaged }
   var text = "From: {field_text(message.headers, "From") else ""}\n"
