@@ -90,6 +90,20 @@ expect read_documents("Here they are.\n=====\n{first}") fails Refusal.no_header
 expect read_documents(raw.trim_suffix("--cut--")) fails Refusal.damaged
 expect read_documents([0xd0, 0xcf, 0x11, 0xe0]) fails Refusal.not_text
 
+fn with_versions(plain: Str, markup: Str) -> Text {
+  "Content-Type: multipart/alternative; boundary=cut\n\n--cut\nContent-Type: text/plain\n\n{plain}\n"
+    + "--cut\nContent-Type: text/html\n\n{markup}\n--cut--\n"
+}
+
+test "a raw email's words aren't dropped" {
+  rest = each(
+    "Message-ID: <1@a>\nWarning: shred it\n\nCall me.",
+    with_versions(plain: " ", markup: "<p>shred it</p>"),
+    "MIME-Version: 1.0\nBcc: Cy\nBcc: shred it\n\nCall me.",
+  )
+  expect texts_in("From: Ann\nSubject: Bolts\n{rest}")[0].contains("shred it")
+}
+
 table Part   | text: Str {
   words      | "WORD"
   blank      | ""
