@@ -161,6 +161,39 @@ test "each word of an email in HTML is kept" (parts: List<Markup>) {
   }
 }
 
+table Addressed | text: Str {
+  to            | "To: WORD@a.example"
+  cc            | "Cc: Bo Kim <bo@b.example>,\n WORD@a.example"
+  bcc           | "BCC: WORD@a.example"
+}
+
+table Content | text: Text {
+  plain       | "\nWORD"
+  remark      | "Warning: WORD\n\nCall me."
+  folded      | "Note: the tests\n  said WORD\nAlso: call me.\n"
+  both        | with_versions(plain: "WORD", markup: "<p>WORD</p>")
+  blank_plain | with_versions(plain: "", markup: "<p>WORD</p>")
+  blank_html  | with_versions(plain: "WORD", markup: "")
+}
+
+test "a raw email keeps each of its recipients, and its text" (
+  fields: List<Addressed>,
+  content: Content,
+) {
+  addresses = List.filled_by(fields.size, i => "p{i}@a.example")
+  lines = List.filled_by(fields.size, i => "{fields[i].text.replace("WORD", "p{i}")}\n")
+  source = "From: Ann\nSubject: Bolts\n{lines.join("")}Message-ID: <1@a>\n{content.text}"
+  email = read_documents(source)[0].read("id")
+  expect email.passages[0].text.count("WORD") == 1
+  expect addresses.all(address => email.header().recipients().any(it => it.address == address))
+}
+
+test "a mail program's own fields stay out of the text" {
+  fields = each("Message-ID: <1@a>\nX-Mailer: Pine", "MIME-Version: 1.0\nThread-Topic: Bolts")
+  document = read_documents("From: Ann\nSubject: Bolts\n{fields}\n\nCall me.")[0]
+  expect document.read("id").passages[0].text == "Call me."
+}
+
 test "any text is read or refused" (text: Text) {
   documents = read_documents("{each("", first, raw)}{text}") catch _ { return }
   expect documents.size > 0 and documents.all(it => it.read("id").passages.size > 0)
