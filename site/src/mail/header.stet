@@ -106,11 +106,15 @@ pub fn read_fields(lines: [Text]) -> (Header, Int)? {
   (header_of(fields), used)
 }
 
+pub fn is_field_name(name: Str) -> Bool {
+  field_names.any(known => known.bytes.equals_no_case_ascii(name))
+}
+
 // Gmail turns Outlook's bold names into "*From:*".
 pub fn parse_field(line: Str) -> (Text, Text)? {
   (before, some(value)) = line.cut(':') else return none
   name = before.trim().trim_prefix("*")
-  if not field_names.any(known => known.bytes.equals_no_case_ascii(name)) { return none }
+  if not is_field_name(name) { return none }
   (name.lower_ascii(), unicode.trim(value.trim_prefix("*")))
 }
 

@@ -3,7 +3,7 @@ import extra/mbox
 import extra/mime
 
 import ./document { Document, Fingerprint, digest_of, lines_of }
-import ./header { field_names, read_fields }
+import ./header { field_names, is_field_name, read_fields }
 import ./html_text
 import ./quotes { is_quotation_rule }
 
@@ -111,10 +111,12 @@ fn read_piece(text: Str) -> Document fails Refusal {
 
 fn is_mime(bytes: [u8]) -> Bool {
   headers = mime.Headers.parse(bytes)
-  headers.get("from") is not none
-    and ["mime-version", "content-type", "received", "message-id"].any(
-      name => headers.get(name) is not none
-    )
+  headers.get("from") is not none and (is_as_sent(headers) or headers.get("message-id") is not none)
+}
+
+// A paste can have a Message-ID too, but only a mail program writes these.
+fn is_as_sent(headers: mime.Headers) -> Bool {
+  ["mime-version", "content-type", "received"].any(name => headers.get(name) is not none)
 }
 
 fn decode(stored: [u8]) -> Document fails Refusal {
@@ -130,10 +132,9 @@ fn decode(stored: [u8]) -> Document fails Refusal {
     }
   }
 
-  for part in message.body_parts("text/plain") {
-    is_html = part.headers.content_type() == "text/html"
-    text.add("\n{if is_html { html_text.of(part.text_lossy()) } else { part.text_lossy() }}\n")
-  }
+  if not is_as_sent(message.headers) { text.add(opening_lines(message.headers)) }
+  plain = body_text(message, "text/plain")
+  text.add(if plain.is_blank() { body_text(message, "text/html") } else { plain })
 
   Document {
     label: "",
@@ -142,8 +143,29 @@ fn decode(stored: [u8]) -> Document fails Refusal {
   }
 }
 
+// People may be listed on several lines.
 fn field_text(headers: mime.Headers, name: Str) -> Text? {
-  lines_of(try headers.get_text(name)).join(" ")
+  values = headers.get_all(name).map(value => lines_of(mime.decode_header_text(value)).join(" "))
+  first = try values.first()
+  if name is "To" | "Cc" | "Bcc" { values.join(", ") } else { first }
+}
+
+// In a paste, a line such as "Note: don't ship" can come straight under the header.
+fn opening_lines(headers: mime.Headers) -> Text {
+  fields = headers.fields()
+  last = fields.find_last_where(field => is_field_name(field.name)) else return ""
+  written = fields[last + 1..].filter(field => not field.name.lower_ascii().starts_with("x-"))
+  if written.is_empty() { "" } else { "\n" + written.map(it => it.raw.utf8_lossy()).join("") }
+}
+
+fn body_text(message: mime.Part, preferred: Str) -> Text {
+  var text = ""
+  for part in message.body_parts(preferred) {
+    is_html = part.headers.content_type() == "text/html"
+    text.add("\n{if is_html { html_text.of(part.text_lossy()) } else { part.text_lossy() }}\n")
+  }
+
+  text
 }
 
 fn fingerprint(part: mime.Part) -> Fingerprint {

@@ -185,7 +185,8 @@ test "a raw email keeps each of its recipients, and its text" (
   source = "From: Ann\nSubject: Bolts\n{lines.join("")}Message-ID: <1@a>\n{content.text}"
   email = read_documents(source)[0].read("id")
   expect email.passages[0].text.count("WORD") == 1
-  expect addresses.all(address => email.header().recipients().any(it => it.address == address))
+  found = email.header().recipients().map(person => person.address)
+  expect addresses.all(address => found.has(address))
 }
 
 test "a mail program's own fields stay out of the text" {
