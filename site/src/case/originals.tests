@@ -234,3 +234,27 @@ test "an email isn't requested because its quotation's subject is tagged as exte
   expect findings([from_ann(), from_bo(subject: "RE: [EXTERNAL] Bolts") + quotation])
     == "2 messages: 0 missing, 0 altered. Read E1"
 }
+
+test "an email with its time zone spelled out isn't requested, and doesn't stand in for another" {
+  hers = from_ann(clock: "9:07 AM Eastern Standard Time")
+  expect findings([hers, from_bo() + from_ann(text: "Approved."), from_cy() + from_ann()])
+    == "3 messages: 0 missing, 1 altered. Read E0 E1 E2"
+  expect findings([hers, from_bo() + from_ann().replace("March 3", "January 20")])
+    == "3 messages: 1 missing, 0 altered. Read E0 E1"
+}
+
+test "an altered email is read when a zone or a number comes between the time and the name" {
+  (sender, named) = each((ann_lee, "GMT+1, Ann Lee"), ("3M Sales <s@m.example>", "3M Sales"))
+  hers = from_ann(sender: sender)
+  altered = "On March 3, 2025 at 9:07 AM {named} wrote:\n> Approved."
+  expect findings([hers, from_bo() + altered, from_cy() + hers])
+    == "3 messages: 0 missing, 1 altered. Read E0 E1 E2"
+}
+
+test "an altered email is read when its quotation repeats a date that can't be read" {
+  [hers, altered] = ["Not approved.", "Approved."].map(
+    it => from_ann(text: it).replace("March 3, 2025", "Montag, 3. März 2025")
+  ) else panic("there are two")
+  expect findings([hers, from_bo() + altered, from_cy() + hers])
+    == "3 messages: 0 missing, 1 altered. Read E0 E1 E2"
+}
