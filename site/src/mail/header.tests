@@ -1,3 +1,5 @@
+import ./spellings { zone_spellings }
+
 fn fields_in(text: Str) -> (Header, Int)? { read_fields(text.lines().map(line => "{line}")) }
 
 test "a block of fields is read up to the first line of text" {
@@ -35,6 +37,15 @@ test "an attribution gives a sender and a time" {
     )
   ) else panic("that's an attribution")
   expect (header.sender.name, header.when()) == ("Ann Lee", "Mar 4, 2025 at 2:05 PM")
+}
+
+test "an attribution's time ends where its sender begins" {
+  time = each("Tue, Mar 4, 2025 at 2:05 PM", "4 Mar 2025, at 14:05:31", "3/4/25, 2:05 PM")
+  zone = each(zone_spellings.filter(it => it.words().list().size <= 1))
+  name = each("Ann Lee", "3M Sales", "Plant 2 Manager", "Route 66", "Ann Lee 3rd")
+  line = "On {time}{zone}{each(",", "")} {name}{each("", " <a@a.example>")} wrote:"
+  header = parse_attribution(line) else panic("that's an attribution")
+  expect (header.sender.name, header.when()) == (name, "Mar 4, 2025 at 2:05 PM")
 }
 
 expect parse_attribution("On reflection, this is what he wrote:") is none

@@ -26,3 +26,10 @@ pub fn Someone.spelled(self, how: Spelling) -> Text {
   if how.is_in_quotes { name = "\"{name}\"" }
   name + how.locator.text.replace("ADDRESS", @address)
 }
+
+// The ways in which they write a time zone after a time.
+pub const zone_spellings: List<Text> = [
+  "", " -0500", " EST", " UTC", " GMT+1", " GMT-05:00", " UTC+5:30", " Eastern Standard Time",
+  " GMT Standard Time", " W. Europe Daylight Time", " (UTC-08:00) Pacific Time (US & Canada)",
+  " (UTC+01:00) Amsterdam, Berlin, Bern, Rome", " (GMT) Dublin, London",
+]
