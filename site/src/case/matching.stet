@@ -264,15 +264,11 @@ pub fn times_agree(a: Header, b: Header) -> Bool {
 fn conflict(a: Str, b: Str) -> Bool { not a.is_empty() and not b.is_empty() and a != b }
 
 fn timing(a: Header, b: Header) -> Timing {
-  (some(first), some(second)) = (a.sent, b.sent) else {
-    are_both_unread = a.sent is none and b.sent is none
-    return if are_both_unread and conflict(a.sent_as_written, b.sent_as_written) {
-      :apart
-    } else {
-      :unknown
-    }
+  if a.sent is none and b.sent is none {
+    return unread_timing(a.sent_as_written, b.sent_as_written)
   }
 
+  (some(first), some(second)) = (a.sent, b.sent) else return :unknown
   if first.clock is none or second.clock is none {
     return if first.date == second.date { :unknown } else { :apart }
   }
@@ -283,6 +279,11 @@ fn timing(a: Header, b: Header) -> Timing {
   }
 
   if may_differ_by_zone(first, second) { :other_zone } else { closeness(gap) }
+}
+
+// Times that can't be read can still be compared as they're written.
+fn unread_timing(a: Str, b: Str) -> Timing {
+  if conflict(a, b) { :apart } else if a == b and a.has(':') { :exact } else { :unknown }
 }
 
 // Whether two times that differ could be one instant, on clocks whose zones aren't both known.

@@ -25,14 +25,34 @@ pub fn Sent.full(self) -> Text {
 fn month_name(month: time.Month) -> Text { time.month_names[month - 1].first_bytes(3) }
 
 pub fn parse_sent(text: Str) -> Sent? {
-  spelled = unicode.words(text).map(word => spell_date(word) else "{word}").join(" ")
-  parsed = try zone.parse_email_date(spelled)
+  words = unicode.words(text).map(word => spell_date(word) else "{word}")
+  parsed = parse_words(words) else try parse_words(words[..try spelled_zone_at(words)])
   local = parsed.local_time()
   Sent {
     date: local.date,
     clock: if text.has(':') { local.time } else { none },
     zone_minutes: parsed.offset.map(seconds => seconds / 60),
   }
+}
+
+fn parse_words(words: [Text]) -> zone.ParsedTime? {
+  text = words.join(" ")
+  zone.parse_email_date(text) else try zone.parse_iso8601(text)
+}
+
+// Where a zone such as "GMT+1", "EST" or "Eastern Standard Time" follows the time. It's left
+// unknown.
+fn spelled_zone_at(words: [Text]) -> Int? {
+  var at = 1 + try words.find_where(word => word.has(':'))
+  if words.get(at)?.lower_ascii() is some("am" | "pm" | "a.m." | "p.m.") { at += 1 }
+  word = try words.get(at)
+  is_abbreviation = at == words.size - 1 and word.bytes.all(c => c is 'A'..='Z')
+  if is_offset(word) or is_abbreviation or words.last() == "Time" { at } else { none }
+}
+
+// Whether a word is one such as "GMT+1" or "(UTC-08:00)".
+pub fn is_offset(word: Str) -> Bool {
+  word.trim_prefix("(").cut_in(ascii_set("+-)")).0 is "GMT" | "UTC"
 }
 
 // Turns 2025-03-04 or 3/4/25 into "4 Mar 2025".

@@ -1,7 +1,7 @@
 // The lines that say who wrote a message, whether they top an email or introduce a quotation.
 import unicode
 
-import ./dates { Sent, parse_sent }
+import ./dates { Sent, is_offset, parse_sent }
 import ./people { Person, parse_people, parse_person }
 
 pub data Header {
@@ -148,9 +148,11 @@ pub fn parse_attribution(line: Str) -> Header? {
   words = unicode.words(try line.trim().strip_suffix("wrote:")).map(word => "{word}")
   if words.first() != "On" { return Header { sender: parse_person(words.join(" ")) } }
 
-  var end = 1 + try last_number(words)
-  while words.get(end) is some(word) and follows_a_time(word) { end += 1 }
-  sent_as_written = words[1..end].join(" ").trim_suffix(",")
+  // A name can have a number in it too, as "3M Sales" does.
+  ends = time_ends(words)
+  end = ends.first_where(it => parse_sent(time_before(it, words))?.clock is not none)
+    else try ends.last()
+  sent_as_written = time_before(end, words)
   Header {
     sender: parse_person(words[end..].join(" ")),
     sent: parse_sent(sent_as_written),
@@ -158,15 +160,23 @@ pub fn parse_attribution(line: Str) -> Header? {
   }
 }
 
-// The position of the last number that isn't in an address, a path or a note such as "(Plant 2)".
-fn last_number(words: [Text]) -> Int? {
-  var last: Int? = none, is_in_note = false
+fn time_before(end: Int, words: [Text]) -> Text { words[1..end].join(" ").trim_suffix(",") }
+
+// Where the time could end: after any number that isn't in an address, a path or a note such as
+// "(Plant 2)".
+fn time_ends(words: [Text]) -> List<Int> {
+  var ends = List<Int>(), is_in_note = false
   for at, word in words {
-    if word[0].is_digit() and not (is_in_note or word.has('@') or word.has('=')) { last = at }
+    if word[0].is_digit() and not (is_in_note or word.has('@') or word.has('=')) {
+      var end = at + 1
+      while words.get(end) is some(next) and follows_a_time(next) { end += 1 }
+      ends.push(end)
+    }
+
     is_in_note = (is_in_note or word.has('(')) and not word.has(')')
   }
 
-  last
+  ends
 }
 
 const time_suffixes: List<Text> = [
@@ -174,5 +184,5 @@ const time_suffixes: List<Text> = [
 ]
 
 fn follows_a_time(word: Str) -> Bool {
-  word[0] is '+' | '-' or time_suffixes.has(word.trim_suffix(",").lower_ascii())
+  word[0] is '+' | '-' or is_offset(word) or time_suffixes.has(word.trim_suffix(",").lower_ascii())
 }

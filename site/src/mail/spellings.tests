@@ -29,7 +29,17 @@ pub fn Someone.spelled(self, how: Spelling) -> Text {
 
 // The ways in which they write a time zone after a time.
 pub const zone_spellings: List<Text> = [
-  "", " -0500", " EST", " UTC", " GMT+1", " GMT-05:00", " UTC+5:30", " Eastern Standard Time",
-  " GMT Standard Time", " W. Europe Daylight Time", " (UTC-08:00) Pacific Time (US & Canada)",
-  " (UTC+01:00) Amsterdam, Berlin, Bern, Rome", " (GMT) Dublin, London",
+  "",
+  " -0500",
+  " EST",
+  " UTC",
+  " GMT+1",
+  " GMT-05:00",
+  " UTC+5:30",
+  " Eastern Standard Time",
+  " GMT Standard Time",
+  " W. Europe Daylight Time",
+  " (UTC-08:00) Pacific Time (US & Canada)",
+  " (UTC+01:00) Amsterdam, Berlin, Bern, Rome",
+  " (GMT) Dublin, London",
 ]
