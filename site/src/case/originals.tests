@@ -258,3 +258,13 @@ test "an altered email is read when its quotation repeats a date that can't be r
   expect findings([hers, from_bo() + altered, from_cy() + hers])
     == "3 messages: 0 missing, 1 altered. Read E0 E1 E2"
 }
+
+test "an altered email is read, though another of the same minute has the altered words" {
+  lunch = from_ann(subject: "Lunch", text: "Approved.")
+  expect findings([
+    from_ann(),
+    from_bo() + from_ann(text: "Approved."),
+    from_cy() + from_ann(),
+    lunch,
+  ]) == "4 messages: 0 missing, 1 altered. Read E0 E1 E2 E3"
+}
