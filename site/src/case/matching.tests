@@ -79,3 +79,33 @@ test "a quotation finds its sender in whichever copy names her" {
   expect numbers(copies + [note("Bo", "9:30", "Oh.") + note("a@work.example", "9:07", warning)])
     == [[0], [0], [1, 0]]
 }
+
+table Errand | to: Str  | subject: Str {
+  first      | "Bo"     | "Invoice 1"
+  second     | "Bo"     | "Invoice 2"
+  to_another | "Cy"     | "Invoice 1"
+  to_both    | "Bo; Cy" | "Invoice 1"
+}
+
+fn Errand.written(self, is_approved: Bool) -> Text {
+  text = if is_approved { "Approved." } else { "Not approved." }
+  note("Ann", "9:07", text, fields: "To: {@to}\nSubject: {@subject}")
+}
+
+test "of one minute's emails, a quotation is of the one with its header, whatever their words" (
+  approvals: [Bool; 4],
+  quoted: Errand,
+  is_quoted_as_approved: Bool,
+) {
+  originals = Errand.all.map(it => it.written(approvals[Int(it)]))
+  reply = note("Di", "9:40", "Oh.") + quoted.written(is_quoted_as_approved)
+  expect numbers(originals + [reply])[4][1] == Int(quoted)
+}
+
+test "if a quotation's header and words fit two emails, the reply's subject decides" {
+  originals: List<Text> = [Errand.first.written(true), Errand.second.written(true)]
+  quoted = each(Errand.first, Errand.second)
+  reply = note("Bo", "9:40", "Oh.", fields: "Subject: RE: {quoted.subject}")
+    + "On March 3, 2025 9:07, Ann wrote:\n> Approved."
+  expect numbers(originals + [reply])[2][1] == Int(quoted)
+}
