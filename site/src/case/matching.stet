@@ -24,6 +24,19 @@ const excerpt_percent = 85
 // How well two times agree, from worst to best.
 type Timing = apart | unknown | other_zone | rounded | exact
 
+// How well a quotation fits a message, with what counts most first. The header comes before the
+// words, since those may have been altered.
+data Score {
+  time: Int,
+  is_on_topic: Bool,
+  is_to_same_people: Bool,
+  is_verbatim: Bool,
+  likeness: Int,
+  shares_quoters_topic: Bool,
+}
+
+Score is Ordered
+
 // The passage that others are compared with, and how each copy spells its sender and each of its
 // open recipients. If no copy was handed over, the passage is the quotation with the fullest
 // header, and the sender's spellings are those of all its quotations.
@@ -103,7 +116,8 @@ fn Known.place_quotations(edit self, edit email: Email, handed_over: Size) {
       and identical(email.passages[0], (old email).passages[0])
 
     quote = copy email.passages[position]
-    number = @best_match(quote, quoters_of(email, position)) else @add(quote)
+    quoter = email.passages[quote.quoted_by else 0].header
+    number = @best_match(quote, quoter, quoters_of(email, position)) else @add(quote)
     if number >= handed_over { @learn(number, quote) }
     email.passages[position].message = number
   }
@@ -194,13 +208,13 @@ fn Known.near(self, header: Header) -> List<Size> {
   (days_around(header) + [none]).flat_map(it => @by_day.get(it) else [])
 }
 
-fn Known.best_match(self, quote: Passage, excluded: [Size]) -> Size? {
+fn Known.best_match(self, quote: Passage, quoter: Header, excluded: [Size]) -> Size? {
   claim if result is some(number) {
     number < @messages.size and shares_address(quote.header.sender, @messages[number].senders)
   }
 
   candidates = @near(quote.header).filter(it => not excluded.has(it))
-  scored = candidates.filter_map(it => some((try score(@messages[it], quote), it)))
+  scored = candidates.filter_map(it => some((try score(@messages[it], quote, quoter), it)))
   scored.max_by(it => it.0)?.1
 }
 
@@ -227,7 +241,7 @@ fn each_fits(people: [Person], spellings: [List<Person>]) -> Bool {
 }
 
 // How good a match `quote` is, where more is better, or none if it's another message.
-fn score(message: Seen, quote: Passage) -> (Int, Bool, Int)? {
+fn score(message: Seen, quote: Passage, quoter: Header) -> Score? {
   claim if result is not none { shares_address(quote.header.sender, message.senders) }
 
   (first, second) = (message.model.header, quote.header)
@@ -241,7 +255,20 @@ fn score(message: Seen, quote: Passage) -> (Int, Bool, Int)? {
   likeness = if is_verbatim { 100 } else { shared_percent(message.model.wording, quote.wording) }
   is_on_topic = not subjects_disagree(first, second)
   if not is_match(time, is_on_topic, likeness >= alike_percent) { return none }
-  (Int(time), is_verbatim, likeness)
+  Score {
+    time: Int(time),
+    is_on_topic,
+    is_to_same_people: recipients_agree(second.open_recipients(), message.recipients),
+    is_verbatim,
+    likeness,
+    shares_quoters_topic: not subjects_disagree(first, quoter),
+  }
+}
+
+fn recipients_agree(people: [Person], spellings: [List<Person>]) -> Bool {
+  people.is_empty()
+    or spellings.is_empty()
+    or (people.size == spellings.size and each_fits(people, spellings))
 }
 
 // A quotation with the right sender and minute is that message, however much it was rewritten.
