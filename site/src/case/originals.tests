@@ -268,3 +268,11 @@ test "an altered email is read, though another of the same minute has the altere
     lunch,
   ]) == "4 messages: 0 missing, 1 altered. Read E0 E1 E2 E3"
 }
+
+test "a quotation whose header was wrapped is neither altered nor missing" {
+  people = "Bo Kim; Cy Fox; Diane Whitlock; Grant Ellery; Owen Pike; Tomas Reyes"
+  subject = "Results of the load tests on the bolts for the north bridge at Millbrook"
+  hers = note(ann_lee, "9:07 AM", "No.", fields: "To: {people}; Priya Nair\nSubject: {subject}")
+  wrapped = each(hers.replace(" Reyes", "\nReyes"), hers.replace(" Millbrook", "\nMillbrook"))
+  expect findings([hers, from_bo() + wrapped]) == "2 messages: 0 missing, 0 altered. Read E1"
+}
