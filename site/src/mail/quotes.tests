@@ -1,3 +1,5 @@
+import unicode/wrapping
+
 fn passages_in(body: Str) -> List<Passage> {
   split(Header { sender: Person { name: "Me" } }, body.lines().map(line => "{line}"))
 }
@@ -69,6 +71,49 @@ expect outline("On Mar 3, 2025 at 9:00 AM Ann van Lee <\n/O=ACME/CN=ALEE> wrote:
 expect outline("> Ready?\nYes.") == ["Me in 0: Yes.", "Unknown sender in 0: Ready?"]
 expect outline("Look what she wrote:\n> No.")[0] == "Me in 0: Look what she wrote:"
 expect outline("On March 3, 2025, Inspector Ray wrote:\nIt leaks.").size == 1
+
+fn wrapped(text: Str, width: Int) -> Text {
+  lines =
+    text.lines().map(line => wrapping.at_spaces(line, F64(width), it => F64(it.size)).join("\n"))
+  lines.join("\n")
+}
+
+fn meaning(body: Str) -> List<(Header, Text)> {
+  passages_in(body).map(it => (it.header, it.wording))
+}
+
+test "the width at which a quotation was wrapped changes neither its header nor its words" (
+  people: u8,
+  words: u8,
+) {
+  names = List.filled_by(1 + people % 20, i => "Person{i} van Dyke <p{i}@a.example>").join("; ")
+  subject = "Subject: RE:{" more bolts".repeat(words % 11)}"
+  fields = each(
+    "To: {names}\nCc: {names}\n{subject}",
+    "{subject}\nTo: {names}\nAttachments:{" a load test.pdf;".repeat(words % 7)} b.pdf",
+  )
+  body = "Fine.\n\nFrom: Bo Kim\nSent: March 4, 2025 2:05 PM\n{fields}\n\nShip it?"
+  expect meaning(wrapped(body, each(72, 76, 78))) == meaning(body)
+}
+
+test "nor do the breaks that Gmail puts in an attribution" {
+  line =
+    "On Tue, Mar 4, 2025 at 2:05 PM Bo Kim <{each("", "\n")}bo@b.example>{each(" ", "\n")}wrote:"
+  expect outline("Fine.\n\n{line}\n\n> Ship it?") == ["Me in 0: Fine.", "Bo Kim in 0: Ship it?"]
+}
+
+test "text that comes straight under a header isn't taken for the rest of its last line" {
+  long = "Results of the load tests on the bolts for the north bridge"
+  (last, text) = each(
+    ("Subject: Bolts", "Approved.\n\nBo"),
+    ("Subject: {long} {long}", "Approved.\n\nBo"),
+    ("Subject: {long}", "Approved: {long}\nare fine.\n\nBo"),
+    ("Subject: {long}", "Approved.\nFrom: Ann\nSubject: Bolts"),
+    ("To: {long} team", "Approved.\n\nBo"),
+  )
+  expect passages_in("From: Bo\nSent: March 4, 2025\n{last}\n{text}")[1].text
+    .starts_with("Approved")
+}
 
 table Line    | text: Str {
   words       | "WORD"
