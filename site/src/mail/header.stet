@@ -24,6 +24,10 @@ pub const field_names: List<Text> = [
   "Importance", "Sensitivity", "Custodian", "Message-ID", "In-Reply-To", "References",
 ]
 
+// Mail programs wrap plain text at a width between these, less any ">" marks.
+const narrowest_wrap = 68
+const widest_wrap = 80
+
 const forward_prefixes: List<Text> = ["fw", "fwd"]
 const reply_prefixes: List<Text> = ["re"]
 const external_tags: List<Text> = ["[external]", "[ext]"]
@@ -77,7 +81,7 @@ fn untagged(subject: Str) -> Str {
 }
 
 // Reads a block of fields at the start of `lines`, and says how many lines it takes.
-pub fn read_fields(lines: [Text]) -> (Header, Int)? {
+pub fn read_fields(lines: [Text], is_quoted: Bool = false) -> (Header, Int)? {
   var fields = Map<Text, Text>(), last = "", used = 0
 
   // Text that's copied from a PDF often has a blank line after each field.
@@ -87,7 +91,8 @@ pub fn read_fields(lines: [Text]) -> (Header, Int)? {
       if fields.has(name) { break }
       fields[name] = value
       last = name
-    } else if edit fields.get(last) is some(value) and continues(last, value, line) {
+    } else if edit fields.get(last) is some(value)
+        and (continues(last, value, line) or is_wrapped(last, lines[used - 1..], is_quoted)) {
       value.add(" {line.trim()}")
     } else if is_double_spaced and line.is_blank() and last is not "" | "subject" {
       last = ""
@@ -123,6 +128,27 @@ fn continues(name: Str, value: Str, line: Str) -> Bool {
   if line.is_blank() or name == "subject" { return false }
   is_unfinished = [",", ";", "<"].any(end => value.ends_with(end)) or line.starts_with("<")
   line.starts_with(" ") or line.starts_with("\t") or (name is "to" | "cc" | "bcc" and is_unfinished)
+}
+
+// Whether the second of these lines is the rest of the first. A message's text can come straight
+// under its header, so the lines after it have to show that it's no such thing.
+fn is_wrapped(name: Str, lines: [Text], is_quoted: Bool) -> Bool {
+  var end = 1
+  while lines.get(end) is some(line)
+      and parse_field(line) is none
+      and spills(lines[end - 1], line) {
+    end += 1
+  }
+
+  next = lines.get(end) else return false
+  if parse_field(next) is some((following, _)) { return end > 1 and following != "from" }
+  is_quoted and name is "subject" | "attachments" and end == 2 and next.is_blank()
+}
+
+// Whether a line was too full for the first word of the next.
+fn spills(line: Str, next: Str) -> Bool {
+  word = unicode.words(next).first() else return false
+  line.char_count() <= widest_wrap and line.char_count() + 1 + word.char_count() > narrowest_wrap
 }
 
 fn header_of(fields: Map<Text, Text>) -> Header {

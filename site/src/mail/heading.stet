@@ -17,7 +17,7 @@ const filing_fields: List<Text> = [
 ]
 
 const long_fields: List<Text> = [
-  "", "from", "to", "cc", "bcc", "reply-to", "references", "attachments",
+  "", "from", "to", "cc", "bcc", "reply-to", "references", "subject", "attachments",
 ]
 
 const usual_flags: List<Text> = [

@@ -149,7 +149,7 @@ fn Lines.next_filled(self, from: Int) -> Int? {
 }
 
 fn Lines.fields_at(self, at: Int) -> Opening? {
-  (header, used) = try read_fields(@texts[at..])
+  (header, used) = try read_fields(@texts[at..], is_quoted: true)
   Opening { header, depth: @depths[at], end: at + used }
 }
 
@@ -177,13 +177,16 @@ fn Lines.attribution_at(self, at: Int) -> Opening? {
   Opening { header, depth: @depths[at], end }
 }
 
-// A long address pushes the end of an attribution onto a second line.
+// A long address pushes the end of an attribution onto a second line, or its last word onto a
+// third.
 fn Lines.read_attribution(self, at: Int) -> (Header, Int)? {
   if parse_attribution(@texts[at]) is some(header) { return (header, at + 1) }
   if not @texts[at].starts_with("On ") { return none }
-  wrapped = try parse_attribution("{@texts[at]} {try @texts.get(at + 1)}")
+  end = if @texts.get(at + 2)?.trim() == "wrote:" { at + 3 } else { at + 2 }
+  if end > @texts.size { return none }
+  wrapped = try parse_attribution(@texts[at..end].join(" "))
   if wrapped.sent is none or wrapped.sender.address_or_path().is_empty() { return none }
-  (wrapped, at + 2)
+  (wrapped, end)
 }
 
 // "I can't believe what she wrote:" is the writer's own sentence, and mustn't vanish into a name.
