@@ -39,3 +39,19 @@ test "emails that quote each other still make one conversation" {
 }
 
 expect Case([]).conversations.is_empty()
+
+fn marked(sender: Str, clock: Str, text: Str) -> Text {
+  "On March 3, 2025 at {clock}, {sender} wrote:\n> {text}\n\n"
+}
+
+test "two messages that one reply quotes in turn don't answer each other" {
+  both =
+    marked("Ann", "9:07", "The bolts are here.") + "Good.\n\n" + marked("Bo", "9:20", "Count them.")
+  expect outlines(Case(pile([first, second + first, note("Cy", "9:45", both + "Twelve.")])))
+    == ["Bolts: Ann, Bo reply Ann, Cy reply Ann"]
+}
+
+test "an email that one reply quotes twice isn't requested" {
+  twice = marked("Ann", "9:07", "The bolts") + "Which?\n\n" + marked("Ann", "9:07", "are here.")
+  expect Case(pile([first, note("Cy", "9:45", twice + "Where?")])).missing().is_empty()
+}
