@@ -115,6 +115,25 @@ test "text that comes straight under a header isn't taken for the rest of its la
     .starts_with("Approved")
 }
 
+// Each step quotes one more message, in any of the messages that are still open. Apple Mail puts
+// the attribution inside the marks.
+test "each quotation belongs to the message that it's written in" (steps: List<(u8, Bool)>) {
+  var body = "", open: List<Size> = [0], quoters: List<Size?> = [none]
+  for (choice, is_apple) in steps.first_items(12) {
+    depth = choice % open.size
+    (outer, inner) = ("> ".repeat(depth), "> ".repeat(depth + 1))
+    attribution = "On March 3, 2025 at 9:00 AM, Ann Lee wrote:"
+    body.add(
+      "{outer}See this.\n\n{if is_apple { inner } else { outer }}{attribution}\n{inner}Words.\n"
+    )
+    open.truncate(depth + 1)
+    open.push(quoters.size)
+    quoters.push(open[depth])
+  }
+
+  expect passages_in(body).map(it => it.quoted_by) == quoters
+}
+
 table Line    | text: Str {
   words       | "WORD"
   blank       | ""
