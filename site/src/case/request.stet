@@ -78,6 +78,7 @@ fn describe(case: Case, message: Message) -> Text {
   text.add(", {header.when()}")
   if not header.subject.is_empty() { text.add(", “{header.subject}”") }
   if not header.attachments.is_empty() { text.add(", attaching {header.attachments.join(", ")}") }
-  labels = message.sources.quotations().map(place => case.emails[place.email].label)
+  quoters = Set.of(message.sources.quotations().map(place => place.email))
+  labels = quoters.map(email => case.emails[email].label)
   "{text}. Reconstructed from {labels.join(", ")}."
 }

@@ -26,3 +26,8 @@ test "a short message that's quoted an hour off may be another one" {
       + "E1 quotes one with that time, which resembles E0.",
   ]
 }
+
+test "an email that quotes a missing message twice is cited once" {
+  quoted = "On March 3, 2025 9:00, Ann wrote:\n> Approved.\nWhy?\n"
+  expect draft_letter(Case(pile([thanks + quoted + quoted]))).ends_with("Reconstructed from E0.\n")
+}

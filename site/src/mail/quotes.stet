@@ -12,7 +12,8 @@ import ./wording { add_line, ink }
 data Lines { texts: List<Text>, depths: List<Int> }
 
 // The lines that introduce a quotation, whose own lines have `depth` marks and begin at `end`.
-data Opening { header: Header, depth: Int, end: Int, is_forwarded: Bool = false }
+// Those of the passage that quotes it have at most `outer_depth`.
+data Opening { header: Header, depth: Int, outer_depth: Int, end: Int, is_forwarded: Bool = false }
 
 // `open` has the passage that a line goes to, by the number of its marks. `latest` is the one
 // that the last words went to. `placed` says where each line went.
@@ -43,6 +44,7 @@ pub fn split(header: Header, written: [Text], header_size: Int = 0) -> List<Pass
 
     if lines.opening_at(at) is some(opening) {
       heading = lines.texts[at..opening.end]
+      splitter.open.retain((depth, _) => depth <= opening.outer_depth)
       splitter.begin(opening.header, heading, opening.depth, is_forwarded: opening.is_forwarded)
       at = opening.end
     } else {
@@ -150,7 +152,7 @@ fn Lines.next_filled(self, from: Int) -> Int? {
 
 fn Lines.fields_at(self, at: Int) -> Opening? {
   (header, used) = try read_fields(@texts[at..], is_quoted: true)
-  Opening { header, depth: @depths[at], end: at + used }
+  Opening { header, depth: @depths[at], outer_depth: @depths[at], end: at + used }
 }
 
 fn Lines.ruled_fields_at(self, at: Int) -> Opening? {
@@ -169,12 +171,23 @@ pub fn is_quotation_rule(line: Str) -> Bool {
 fn Lines.attribution_at(self, at: Int) -> Opening? {
   (header, end) = try @read_attribution(at)
   if not could_be_someone(header.sender) { return none }
+  depth = @depths[at]
   next_depth = @depths[@next_filled(end) else at]
-  if next_depth > @depths[at] { return Opening { header, depth: @depths[at] + 1, end } }
+  if next_depth > depth {
+    return Opening { header, depth: depth + 1, outer_depth: depth, end }
+  }
 
   // With no marks to go by, only a time of day tells an attribution from a sentence.
   if header.sent?.clock is none { return none }
-  Opening { header, depth: @depths[at], end }
+
+  // Apple Mail gives it the marks of the quotation that it opens.
+  previous = @texts[..at].find_last_where(text => not text.is_blank()) else at
+  Opening {
+    header,
+    depth,
+    outer_depth: if @depths[previous] < depth { depth - 1 } else { depth },
+    end,
+  }
 }
 
 // A long address pushes the end of an attribution onto a second line, or its last word onto a
