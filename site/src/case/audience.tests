@@ -26,3 +26,9 @@ test "a quotation with no recipients can't show who was there already" {
   reply = note("Bo", "9:20", "Yes.", fields: "To: Ann; Di")
   expect changes(reply + "On March 3, 2025 9:07, Ann wrote:\n> Ready?") == ("Di", false, "")
 }
+
+test "a blind copy joins, whichever copy of the email shows it" {
+  reply = note("Bo", "9:20", "Is it?", fields: "To: Ann; Cy") + opening
+  senders_copy = reply.replace("To: Ann; Cy", "To: Ann; Cy\nBcc: Di")
+  expect short_names(audience_of(Case(pile([reply, senders_copy])), 0).joined) == "Di"
+}
