@@ -31,3 +31,19 @@ test "a quotation is a variant however deep it lies" {
   expect rebuild(matched_pile(texts))[0].variants
     == [Variant { wording: "The bolts will hold.", places: [Place { email: 1, position: 30 }] }]
 }
+
+table Holder | fields: Str {
+  recipient  | "To: Bo"
+  sender     | "To: Bo\nBcc: Cy Fox; Di"
+  blind      | "To: Bo\nBcc: Fox, Cy"
+  filed      | "To: Bo\nIn-Reply-To: <1@a>"
+}
+
+test "a message has all that its copies give, in whatever order they come" (holders: List<Holder>) {
+  if holders.is_empty() { return }
+  texts = holders.map(holder => note("Ann", "9:07", "Now.", fields: holder.fields))
+  header = rebuild(matched_pile(texts))[0].header
+  blind = if holders.has(:sender) { 2 } else if holders.has(:blind) { 1 } else { 0 }
+  expect header.bcc.size == blind
+  expect (header.in_reply_to == "<1@a>") == holders.has(:filed)
+}
