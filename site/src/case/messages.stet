@@ -79,7 +79,11 @@ fn assemble(number: Size, found: Sources, emails: [Email]) -> Message {
     number,
     sources: found,
     basis,
-    header: if basis.is_quotation() { pooled_header(basis, found, emails) } else { own.header },
+    header: if basis.is_quotation() {
+      pooled_header(basis, found, emails)
+    } else {
+      merged_header(own.header, found, emails)
+    },
     text: own.text,
     variants: variants_among(found.places, own.wording, emails),
   }
@@ -111,6 +115,20 @@ fn pooled_header(basis: Place, found: Sources, emails: [Email]) -> Header {
     }
 
     for name in other.attachments { header.attachments.push_unique(name) }
+  }
+
+  header
+}
+
+// Only the sender's copy of an email has all of its blind copies, and a paste seldom has its ids.
+fn merged_header(take header: Header, found: Sources, emails: [Email]) -> Header {
+  for place in found.originals() {
+    other = place.passage(emails).header
+    unlisted = other.bcc.filter(
+      it => not header.bcc.has(it) and not header.bcc.any(listed => listed.is_same(it))
+    )
+    header.bcc.append(unlisted)
+    if header.in_reply_to.is_empty() { header.in_reply_to = other.in_reply_to }
   }
 
   header
