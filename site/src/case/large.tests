@@ -1,0 +1,28 @@
+// Large piles. The whole case is worked out again each time that the page opens.
+import random
+
+import ./case { Case }
+import ./piles { pile }
+
+// Words of which a few are common, and most are rare.
+fn prose(seed: Int) -> Text {
+  var rng = random.new(u64(seed))
+  List.filled_by(120, _ => "w{rng.below(1 + rng.below(3000))}").join(" ")
+}
+
+fn sent_at(i: Int) -> Text { "March {1 + i / 40}, 2025 {8 + i % 40 / 5}:{10 + i % 5 * 7}" }
+
+// Every second email answers the one before, and quotes it under this heading.
+fn correspondence(emails: Int, heading: Str) -> List<Text> {
+  List.filled_by(emails, i => {
+    own = "From: Ann Lee\nSent: {sent_at(i)}\nSubject: Bolts\n\n{prose(i)}\n"
+    if i % 2 == 0 { return own }
+    "{own}{heading.replace("WHEN", sent_at(i - 1))}\n> {prose(i - 1)}"
+  })
+}
+
+test "a thousand emails whose quotations have no headers don't take minutes" {
+  set_time_limit(30s)
+  case = Case(pile(correspondence(1000, "Am WHEN schrieb Ann Lee:")))
+  expect (case.messages.size, case.conversations.size) == (1000, 500)
+}
