@@ -26,3 +26,14 @@ test "a thousand emails whose quotations have no headers don't take minutes" {
   case = Case(pile(correspondence(1000, "Am WHEN schrieb Ann Lee:")))
   expect (case.messages.size, case.conversations.size) == (1000, 500)
 }
+
+test "nor do those with any other header that fits many messages" {
+  set_time_limit(30s)
+  heading = each(
+    "Ann Lee wrote:",
+    "On 3.3.2025 um 9.07, Ann Lee wrote:",
+    "> From: Ann Lee\n> Subject: Bolts\n>",
+  )
+  case = Case(pile(correspondence(1000, heading)))
+  expect (case.messages.size, case.conversations.size) == (1000, 500)
+}
