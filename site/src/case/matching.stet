@@ -6,6 +6,7 @@ import ../mail/dates { Sent }
 import ../mail/email { Email, Passage }
 import ../mail/header { Header }
 import ../mail/people { Person }
+import ./likeness { Lexicon, alike_percent }
 
 part proofs/matching
 
@@ -13,13 +14,6 @@ part proofs/matching
 const widest_zone_gap = 18 * 60
 const zone_step = 30
 const rounding = 1
-
-// Two texts are alike if this percentage of the longer one's words are in the other.
-const alike_percent = 60
-
-// So are they if the shorter has a few words, and nearly all of those are in the longer.
-const excerpt_words = 3
-const excerpt_percent = 85
 
 // How well two times agree, from worst to best.
 type Timing = apart | unknown | other_zone | rounded | exact
@@ -43,7 +37,11 @@ Score is Ordered
 data Seen { model: Passage, senders: List<Person>, recipients: List<List<Person>> }
 
 // Each message, and the messages of each day.
-type Known { messages: List<Seen> = [], by_day: Map<Int?, List<Size>> = Map() }
+type Known {
+  messages: List<Seen> = [],
+  by_day: Map<Int?, List<Size>> = Map(),
+  lexicon: Lexicon = Lexicon(),
+}
   claim every seen in @messages {
     every sender in seen.senders { shares_address(sender, seen.senders) }
   }
@@ -187,6 +185,7 @@ fn Known.learn(edit self, number: Size, quote: Passage) {
   if fullness(quote.header) <= fullness(seen.model.header) { return }
   @by_day[day_of(seen.model.header)].retain(other => other != number)
   @by_day.get_or_insert(day_of(quote.header), []).push(number)
+  @lexicon.forget(number)
   seen.model = quote
   seen.recipients = recipients_of(quote.header)
 }
@@ -208,13 +207,20 @@ fn Known.near(self, header: Header) -> List<Size> {
   (days_around(header) + [none]).flat_map(it => @by_day.get(it) else [])
 }
 
-fn Known.best_match(self, quote: Passage, quoter: Header, excluded: [Size]) -> Size? {
+fn Known.best_match(edit self, quote: Passage, quoter: Header, excluded: [Size]) -> Size? {
   claim if result is some(number) {
     number < @messages.size and shares_address(quote.header.sender, @messages[number].senders)
   }
 
-  candidates = @near(quote.header).filter(it => not excluded.has(it))
-  scored = candidates.filter_map(it => some((try score(@messages[it], quote, quoter), it)))
+  candidates = @near(quote.header)
+    .filter(it => not excluded.has(it) and header_fits(@messages[it], quote.header))
+  wordings = candidates.map(it => (it, @messages[it].model.wording[..]))
+  likenesses = @lexicon.likenesses(quote.wording, wordings)
+  var scored = List<(Score, Size)>()
+  for i, number in candidates {
+    scored.push((score(@messages[number], quote, likenesses[i], quoter) else continue, number))
+  }
+
   scored.max_by(it => it.0)?.1
 }
 
@@ -240,26 +246,30 @@ fn each_fits(people: [Person], spellings: [List<Person>]) -> Bool {
   true
 }
 
-// How good a match `quote` is, where more is better, or none if it's another message.
-fn score(message: Seen, quote: Passage, quoter: Header) -> Score? {
-  claim if result is not none { shares_address(quote.header.sender, message.senders) }
+// Whether a quotation's time and sender allow it to be this message.
+fn header_fits(message: Seen, quoted: Header) -> Bool {
+  claim if result { shares_address(quoted.sender, message.senders) }
 
+  if timing(message.model.header, quoted) == :apart { return false }
+  if not quoted.sender.is_known() { return true }
+  quoted.sender.fits(message.senders) or not message.senders.any(it => it.is_known())
+}
+
+// How good a match `quote` is, or none if it's another message.
+fn score(message: Seen, quote: Passage, likeness: Int, quoter: Header) -> Score? {
   (first, second) = (message.model.header, quote.header)
   time = timing(first, second)
-  if time == :apart { return none }
-  has_senders = message.senders.any(it => it.is_known()) and second.sender.is_known()
-  if has_senders and not message.senders.any(it => it.is_same(second.sender)) { return none }
-  if message.senders.any(it => it.contradicts(second.sender)) { return none }
+  is_alike = likeness >= alike_percent
 
-  is_verbatim = message.model.wording == quote.wording
-  likeness = if is_verbatim { 100 } else { shared_percent(message.model.wording, quote.wording) }
+  // This rules out most of the messages that a vague quotation fits, and is quicker than the rest.
+  if not is_match(time, true, is_alike) { return none }
   is_on_topic = not subjects_disagree(first, second)
-  if not is_match(time, is_on_topic, likeness >= alike_percent) { return none }
+  if not is_match(time, is_on_topic, is_alike) { return none }
   Score {
     time: Int(time),
     is_on_topic,
     is_to_same_people: recipients_agree(second.open_recipients(), message.recipients),
-    is_verbatim,
+    is_verbatim: message.model.wording == quote.wording,
     likeness,
     shares_quoters_topic: not subjects_disagree(first, quoter),
   }
@@ -325,21 +335,4 @@ pub fn may_differ_by_zone(a: Sent, b: Sent) -> Bool {
 
 fn closeness(gap: Int) -> Timing {
   if gap == 0 { :exact } else if gap.abs() <= rounding { :rounded } else { :apart }
-}
-
-// An excerpt only just counts as alike, so that a closer match is preferred.
-fn shared_percent(a: Str, b: Str) -> Int {
-  (first, second) = (vocabulary(a), vocabulary(b))
-  shared = first.count(word => second.has(word))
-  if shared == 0 { return 0 }
-  percent = 100 * shared / max(first.size, second.size)
-  is_excerpt =
-    shared >= excerpt_words and 100 * shared >= excerpt_percent * min(first.size, second.size)
-  if is_excerpt { max(percent, alike_percent) } else { percent }
-}
-
-fn vocabulary(text: Str) -> Set<Text> {
-  lowered = unicode.lower(text)
-  words = unicode.split_where(lowered, c => not unicode.is_word_char(c))
-  Set.of(words.filter(word => not word.is_empty()).map(word => "{word}"))
 }
