@@ -180,6 +180,9 @@ fn recipients_of(header: Header) -> List<List<Person>> {
 
 // A vague quotation fits many messages, so it gives way to the first that says which one it is.
 fn Known.learn(edit self, number: Size, quote: Passage) {
+  proved require number < @messages.size
+  proved require shares_address(quote.header.sender, @messages[number].senders)
+
   edit seen = @messages[number]
   seen.senders.push_unique(quote.header.sender)
   if fullness(quote.header) <= fullness(seen.model.header) { return }
@@ -208,6 +211,7 @@ fn Known.near(self, header: Header) -> List<Size> {
 }
 
 fn Known.best_match(edit self, quote: Passage, quoter: Header, excluded: [Size]) -> Size? {
+  claim identical(@messages, old @messages)
   claim if result is some(number) {
     number < @messages.size and shares_address(quote.header.sender, @messages[number].senders)
   }
