@@ -109,3 +109,11 @@ test "if a quotation's header and words fit two emails, the reply's subject deci
     + "On March 3, 2025 9:07, Ann wrote:\n> Approved."
   expect numbers(originals + [reply])[2][1] == Int(quoted)
 }
+
+test "once a fuller quotation has taken over from an excerpt, its words are the ones compared" {
+  expect numbers([
+    note("Bo", "9:30", "Oh.\n> will not hold"),
+    note("Cy", "9:45", "Ah.") + note("Ann", "9:07", warning),
+    note("Di", "9:50", "Eh?") + note("Ann", "12:07", "The bolts will hold the load."),
+  ]) == [[0, 3], [1, 3], [2, 3]]
+}

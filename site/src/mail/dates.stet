@@ -44,7 +44,10 @@ fn parse_words(words: [Text]) -> zone.ParsedTime? {
 // unknown.
 fn spelled_zone_at(words: [Text]) -> Int? {
   var at = 1 + try words.find_where(word => word.has(':'))
-  if words.get(at)?.lower_ascii() is some("am" | "pm" | "a.m." | "p.m.") { at += 1 }
+  if words.get(at)?.trim_suffix(",").lower_ascii() is some("am" | "pm" | "a.m." | "p.m.") {
+    at += 1
+  }
+
   word = try words.get(at)
   is_abbreviation = at == words.size - 1 and word.bytes.all(c => c is 'A'..='Z')
   if is_offset(word) or is_abbreviation or words.last() == "Time" { at } else { none }

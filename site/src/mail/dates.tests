@@ -20,6 +20,7 @@ test "no way of writing a zone changes the time" {
 }
 
 expect parse_sent("2025-03-04T14:05:31{each("Z", ".250Z", "+00:00")}")?.zone_minutes == 0
+expect parse_sent("3/4/2025 2:05 PM, Eastern Standard Time")?.full() == "Mar 4, 2025 at 2:05 PM"
 expect parse_sent("25/3/2025 00:10")?.full() == "Mar 25, 2025 at 12:10 AM"
 expect parse_sent("3/25/2025 12:10")?.full() == "Mar 25, 2025 at 12:10 PM"
 expect parse_sent("March 4, 2025")?.full() == "Mar 4, 2025"

@@ -142,7 +142,12 @@ fn is_wrapped(name: Str, lines: [Text], is_quoted: Bool) -> Bool {
 
   next = lines.get(end) else return false
   if parse_field(next) is some((following, _)) { return end > 1 and following != "from" }
-  is_quoted and name is "subject" | "attachments" and end == 2 and next.is_blank()
+  is_sentence = [".", ",", ":", "!"].any(mark => lines[1].trim().ends_with(mark))
+  is_quoted
+    and name is "subject" | "attachments"
+    and end == 2
+    and next.is_blank()
+    and not is_sentence
 }
 
 // Whether a line was too full for the first word of the next.

@@ -33,6 +33,7 @@ test "an attribution gives a sender and a time" {
       "On Tue, Mar 4, 2025 at 2:05 PM Ann Lee <ann@a.example> wrote:",
       "On Mar 4, 2025, at 14:05, Ann Lee <4ann@a.example> wrote:",
       "On Tue, 4 Mar 2025 14:05:00 -0800, Ann Lee wrote:",
+      "On Tue Mar 4 14:05:00 2025, Ann Lee wrote:",
       `On 3/4/25, 2:05 PM, "Ann Lee" <ann@a.example> wrote:`,
     )
   ) else panic("that's an attribution")

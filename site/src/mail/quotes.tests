@@ -109,6 +109,8 @@ test "text that comes straight under a header isn't taken for the rest of its la
     ("Subject: {long} {long}", "Approved.\n\nBo"),
     ("Subject: {long}", "Approved: {long}\nare fine.\n\nBo"),
     ("Subject: {long}", "Approved.\nFrom: Ann\nSubject: Bolts"),
+    ("Subject: {long}", "Approved.\n\nBo"),
+    ("Subject: {long}", "Approved,\n\nBo"),
     ("To: {long} team", "Approved.\n\nBo"),
   )
   expect passages_in("From: Bo\nSent: March 4, 2025\n{last}\n{text}")[1].text
