@@ -10,6 +10,33 @@ It's written in Stet, whose web pages are experimental and have been tried mostl
     stet prove && stet test
     stet release        # writes the site to site/dist
 
+## Questions for the owner
+
+The spec doesn't settle these, and each can mislead a paralegal. The likeliest to hurt come first.
+
+1. **Should the same words under another subject, or to other people, be requested?** Ann sends
+   "Approved." about two invoices in one minute, and only one email is handed over. A quotation of
+   the other is taken for it, so nothing is requested. The letter could ask for any separate
+   message, but would then also ask whenever a gateway had retagged a subject.
+2. **Should an email be read if no listed email shows all of its recipients?** If a quotation drops
+   "Cc: Counsel", the original is skipped with "All of it is in ...". So it is for words in its
+   Custodian field. Reading those with more recipients would add most emails that Gmail quotes.
+3. **Should a quotation with no time of day put an email on the list?** "Not approved." is skipped
+   if one reply quotes it faithfully, and another as "Approved." under a date alone or a false time.
+   The other words are listed as a missing message, with no link to the email.
+4. **Should more of an HTML email be kept?** A link's address and a picture's description are left
+   out, and struck-out words read as ordinary ones. A plain version that only says "see the HTML" is
+   all that's read. Keeping links would mark an email Altered wherever a gateway rewrote them.
+5. **Should attached emails be opened?** One that's quoted elsewhere is demanded as missing, though
+   it was handed over as an attachment.
+6. **Should she be able to strike an item from the request?** An itinerary with From, To and Date
+   lines, a line that begins "> 5 ppm" or an indented block in HTML is listed as a missing message.
+   So is an email in a paste or a .txt file that has a page stamp between `=====` and its header.
+7. **Should the words outrank the minute?** If Ann wrote at 9:07 and 9:08, and a faithful quotation
+   of the first says 9:08, the second is marked Altered. The other choice could hide an alteration.
+8. **Should an email's plain text carry labels?** It's shown as written, so a missing message has
+   none there. The labeled passage is always in the same sheet.
+
 ## Using it
 
 Open the invented case, or choose **Add emails**. Paste them with a line of `=====` between one and
@@ -63,7 +90,7 @@ is all that the page draws from.
    then has at least one source, its sources are exactly the quotations that were matched to it,
    each cited by its email's label, its text is the text of one of them, and it's on the list of
    missing originals. Any other message has the text of an original. Drawing the label and links is
-   only tested.
+   only tested, and so is that a withheld message isn't matched to some other one.
 6. **An email is never skipped if a reconstructed message may be it.** Whether their senders,
    subjects and times agree is only tested.
 7. **No quotation is taken for the email of a sender with a different address,** whichever copy of
@@ -80,7 +107,8 @@ rests on a check at run time.
 ### What's only tested
 
 - Decoding .eml and .mbox files and HTML, and reading headers, dates and names. Generated tests
-  follow each word of a paste or an HTML email, and plant words in each part of a quoted header.
+  follow each word of a paste, a raw email or an HTML one, wrap headers at the usual widths, and
+  plant words in each part of a quoted header. The proofs begin with the decoded text.
 - Matching quotations to messages, and linking messages into conversations. One test invents
   conversations, withholds and alters parts of them, and checks that the truth is found again.
 - That every blind copy is on the list in some spelling, who joined, shared attachments, the reasons
@@ -99,6 +127,11 @@ rests on a check at run time.
   One whose sender or date was falsified is listed as a missing message, and not as an altered one.
   If a short or altered quotation matches a time zone off, the request still asks for any separate
   message of that time.
+- If several messages match, the time decides, then the subject, the recipients, the words, and last
+  the subject of the reply. A missing message is compared by its quotation with the fullest header.
+- A time that can't be read, such as 04.03.2025 14:05, is the same as one that's written alike, and
+  counts as absent beside one that can be read. A zone such as "GMT+1" or "Eastern Standard Time"
+  counts as not given.
 - A time zone is any whole number of half hours up to 18 hours, give or take a minute, unless both
   zones are given. So someone's emails at 9:07 and 10:37 on one subject may both be read for one
   quotation. A quotation with no sender or no time of day never puts an email on the list as one
@@ -117,16 +150,25 @@ rests on a check at run time.
 - An email's own header puts it on the list only for its subject, files, blind copies or a remark.
   Its sender, recipients and date don't, nor does its Bates, Custodian, Reply-To, Message-ID,
   In-Reply-To or References field, nor a usual Importance or Sensitivity such as "High". Any other
-  field in the header of a raw email is left out. A paste with a Message-ID counts as raw.
+  field in the header of a raw email is left out. A paste with a Message-ID counts as raw, but if it
+  has no Received, MIME-Version or Content-Type field, a line such as "Note: ..." at the end of its
+  header is kept as text, unless it begins with "X-".
 - A quotation that alone gives an address, a path, a note or a recipient has new words, so its email
   is read, even where it's the same person. A header's other words are compared in any order.
 - A header in the middle of a paste is taken for a quotation's, unless it follows `=====` or has a
-  Bates number. The dialog previews how the paste was divided.
+  Bates number. The dialog previews how the paste was divided. A .txt file is divided in the same
+  way, and an .eml file never is.
+- A header's line that was wrapped at 68 to 80 characters is joined up again if another field
+  follows. A quotation's last field, if it's its subject or files, is joined with one more line if a
+  blank one follows, and it doesn't end as a sentence or a greeting does.
 - It knows the English quoting styles of Outlook, Gmail and Apple Mail. Any other quotation stays in
   the text of the email that has it. 3/4/25 is March 4, and times are shown as they're written.
-- An email that comes as both plain text and HTML is read as plain text. In HTML, what follows a
-  style, a script or a title that's never closed is kept as it's written, tags and all.
+- An email that comes as both plain text and HTML is read as plain text, unless that's blank. In
+  HTML, what follows a style, a script or a title that's never closed is kept as it's written, tags
+  and all.
 - Attachments, including attached emails, are fingerprinted but not kept or opened.
+- A quotation with no date is compared with every message, each time that the page opens. Where half
+  the emails have one, 1,000 emails take about 2 seconds, and 3,000 take 8.
 - The browser keeps one pile, unencrypted, until its emails are removed under **All emails**.
 
 ## The code
