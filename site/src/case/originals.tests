@@ -2,14 +2,9 @@
 import ../mail/spellings { Someone, Spelling }
 import ./audience { Audience, audience_of }
 import ./case { Case }
-import ./piles { ann_lee, from_ann, from_bo, from_cy, note, pile }
+import ./piles { ann_lee, findings_in, from_ann, from_bo, from_cy, note, pile }
 
-fn findings(texts: List<Text>) -> Text {
-  case = Case(pile(texts))
-  listed = List.filled_by(texts.size, e => e).filter(e => case.is_listed[e])
-  "{case.messages.size} messages: {case.missing().size} missing, {case.altered().size} altered. "
-    + "Read {listed.map(e => case.emails[e].label).sorted().join(" ")}"
-}
+fn findings(texts: List<Text>) -> Text { findings_in(Case(pile(texts))) }
 
 // Ann's email is E0. Bo's is E1 and has this quotation, and Cy's is E2 and quotes her faithfully.
 fn findings_with(quotation: Str) -> Text {

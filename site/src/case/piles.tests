@@ -1,6 +1,7 @@
 // Helpers that write small piles of email for tests. Everything is sent on March 3, 2025.
 import ../mail/document { Document }
 import ../mail/email { Email }
+import ./case { Case }
 import ./matching
 
 // One message, which quotes any that are joined on after it.
@@ -17,6 +18,12 @@ pub fn matched_pile(texts: List<Text>) -> List<Email> {
   var emails = pile(texts)
   matching.identify(edit emails)
   emails
+}
+
+pub fn findings_in(case: Case) -> Text {
+  listed = List.filled_by(case.emails.size, e => e).filter(e => case.is_listed[e])
+  "{case.messages.size} messages: {case.missing().size} missing, {case.altered().size} altered. "
+    + "Read {listed.map(e => case.emails[e].label).sorted().join(" ")}"
 }
 
 pub const ann_lee = "Ann Lee <alee@acme.example>"

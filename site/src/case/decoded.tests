@@ -1,0 +1,35 @@
+// What the paralegal is told about emails that have to be decoded first.
+import ../mail/document { Document }
+import ../mail/intake { read_documents }
+import ./case { Case }
+import ./piles { ann_lee, bo_kim, findings_in, note }
+
+const anns_header = "From: {ann_lee}\nTo: {bo_kim}\nDate: March 3, 2025 9:07 AM\nSubject: Bolts\n"
+
+// The files' emails are labeled E0, E1 and so on.
+fn case_of(files: List<List<u8>>) -> Case {
+  documents = files.flat_map(file => read_documents(file))
+  Case(List.filled_by(documents.size, i => Document { ..documents[i], label: "E{i}" }.read("e{i}")))
+}
+
+fn texts_of(case: Case) -> List<Text> { case.emails.map(email => email.passages[0].wording) }
+
+fn reply_quoting(text: Str) -> Text {
+  note(bo_kim, "9:40 AM", "Ok.", fields: "To: {ann_lee}\nSubject: RE: Bolts")
+    + note(ann_lee, "9:07 AM", text, fields: "To: {bo_kim}\nSubject: Bolts")
+}
+
+fn in_utf8(before: Str, byte: u8, after: Str) -> List<u8> {
+  concat([anns_header, "Content-Type: text/plain; charset=utf-8\n\n", before, [byte], after])
+}
+
+test "emails that differ only in a byte that isn't UTF-8 are both read" {
+  case = case_of([in_utf8("Pay ", 0xa3, "500."), in_utf8("Pay ", 0x80, "500.")])
+  expect texts_of(case) == ["Pay £500.", "Pay €500."]
+  expect findings_in(case) == "2 messages: 0 missing, 0 altered. Read E0 E1"
+}
+
+test "such a byte doesn't garble the good UTF-8 beside it" {
+  case = case_of([in_utf8("Núñez ", 0xa3, "500"), reply_quoting("Núñez £500").into_bytes()])
+  expect findings_in(case) == "2 messages: 0 missing, 0 altered. Read E1"
+}
