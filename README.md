@@ -166,6 +166,9 @@ rests on a check at run time.
 - An email that comes as both plain text and HTML is read as plain text, unless that's blank. In
   HTML, what follows a style, a script or a title that's never closed is kept as it's written, tags
   and all.
+- In text that claims to be UTF-8, each invalid byte is read as its Windows-1252 character. That goes
+  for fields and files' names too. A byte that's invalid in any other charset becomes U+FFFD, so two
+  emails that differ only in such bytes count as copies.
 - Attachments, including attached emails, are fingerprinted but not kept or opened.
 - A quotation with no date is compared with every message, each time that the page opens. Where half
   the emails have one, 1,000 emails take about 2 seconds, and 3,000 take 8.

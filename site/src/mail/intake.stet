@@ -6,6 +6,7 @@ import ./document { Document, Fingerprint, digest_of, lines_of }
 import ./header { field_names, is_field_name, read_fields }
 import ./html_text
 import ./quotes { is_quotation_rule }
+import ./utf8
 
 // Text that can't be read whole is refused, since a passage that's dropped would never be read.
 pub table Refusal | reason: Str {
@@ -125,11 +126,9 @@ fn decode(stored: [u8]) -> Document fails Refusal {
   bytes = if stored.has(0) { stored.list() } else { stored.replace("\r\n", "\n") }
   (message, problems) = mime.parse(bytes, mime.Limits {})
   if not problems.is_empty() { fail Refusal.damaged }
-  var text = "From: {field_text(message.headers, "From") else ""}\n"
+  var text = "From: {field_text(message, "From") else ""}\n"
   for name in field_names {
-    if name != "From" and field_text(message.headers, name) is some(value) {
-      text.add("{name}: {value}\n")
-    }
+    if name != "From" and field_text(message, name) is some(value) { text.add("{name}: {value}\n") }
   }
 
   if not is_as_sent(message.headers) { text.add(opening_lines(message.headers)) }
@@ -139,13 +138,13 @@ fn decode(stored: [u8]) -> Document fails Refusal {
   Document {
     label: "",
     text: text.trim(),
-    files: message.attachments().map(part => fingerprint(part)),
+    files: message.attachments().map(part => fingerprint(part, message)),
   }
 }
 
 // People may be listed on several lines.
-fn field_text(headers: mime.Headers, name: Str) -> Text? {
-  values = headers.get_all(name).map(value => lines_of(mime.decode_header_text(value)).join(" "))
+fn field_text(message: mime.Part, name: Str) -> Text? {
+  values = message.headers.get_all(name).map(it => lines_of(utf8.field_of(it, message)).join(" "))
   first = try values.first()
   if name is "To" | "Cc" | "Bcc" { values.join(", ") } else { first }
 }
@@ -155,22 +154,23 @@ fn opening_lines(headers: mime.Headers) -> Text {
   fields = headers.fields()
   last = fields.find_last_where(field => is_field_name(field.name)) else return ""
   written = fields[last + 1..].filter(field => not field.name.lower_ascii().starts_with("x-"))
-  if written.is_empty() { "" } else { "\n" + written.map(it => it.raw.utf8_lossy()).join("") }
+  if written.is_empty() { "" } else { "\n" + written.map(it => utf8.mend(it.raw)).join("") }
 }
 
 fn body_text(message: mime.Part, preferred: Str) -> Text {
   var text = ""
   for part in message.body_parts(preferred) {
     is_html = part.headers.content_type() == "text/html"
-    text.add("\n{if is_html { html_text.of(part.text_lossy()) } else { part.text_lossy() }}\n")
+    body = utf8.body_of(part)
+    text.add("\n{if is_html { html_text.of(body) } else { body }}\n")
   }
 
   text
 }
 
-fn fingerprint(part: mime.Part) -> Fingerprint {
+fn fingerprint(part: mime.Part, message: mime.Part) -> Fingerprint {
   Fingerprint {
-    name: part.headers.file_name() else "unnamed {part.headers.content_type()}",
+    name: utf8.file_name_of(part, message) else "unnamed {part.headers.content_type()}",
     digest: digest_of(part.decoded_body_lossy()),
   }
 }

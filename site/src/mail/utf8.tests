@@ -34,9 +34,12 @@ const spots: List<Text> = [
   "Content-Type: text/plain; charset=LABEL\nSubject: RAW\n\nHello.",
   "{attached} filename*=LABEL''PERCENT\n\n1",
   "{attached} filename=\"=?LABEL?q?QUOTED?=\"\n\n1",
+  "Content-Type: multipart/mixed; boundary=cut\n\n--cut\nContent-Type: text/plain; charset=LABEL\n\n"
+    + "Hello.\n--cut\n{attached} filename=\"RAW\"\n\n1\n--cut--",
+  "Message-ID: <1@a>\nNote: RAW\n\nHello.",
 ]
 
-fn read_with(spot: Str, label: Str, bytes: [u8]) -> (Text, List<Text>) {
+fn read_with(spot: Str, label: Str, bytes: [u8]) -> Text {
   percent = bytes.percent_encode()
   email = "From: Ann\n{spot}"
     .replace("LABEL", label)
@@ -44,7 +47,7 @@ fn read_with(spot: Str, label: Str, bytes: [u8]) -> (Text, List<Text>) {
     .replace("QUOTED", percent.replace("%", "="))
     .replace("BASE64", codec.base64(bytes))
   document = read_documents(email.bytes.replace("RAW", bytes))[0]
-  (document.text, document.files.map(file => file.name))
+  document.text + document.files.map(file => file.name).join("")
 }
 
 test "whatever claims to be UTF-8 reads as if its invalid bytes had been good Windows-1252" (
@@ -53,7 +56,8 @@ test "whatever claims to be UTF-8 reads as if its invalid bytes had been good Wi
   (spot, label) = (each(spots), each("utf-8", "UTF8"))
   written = codec.from_hex("78{scraps.map(it => it.hex).join("")}78") else panic("it's hex")
   meant = "x{scraps.map(it => it.reading).join("")}x"
-  expect read_with(spot, label, written) == read_with(spot, label, meant)
+  expect read_with(spot, label, written) == read_with(spot, label, "WORD").replace("WORD", meant)
+  expect read_with(spot, label, written).contains(meant)
 }
 
 test "no two bytes read alike there" {
@@ -70,5 +74,8 @@ test "text in any other charset is read by that one" {
     ("shift_jis", "ff", "\u{fffd}"),
   )
   written = codec.from_hex(bytes) else panic("it's hex")
-  expect read_with(each(spots[0], spots[5]), label, written).0.contains(reading)
+  expect read_with(each(spots[0], spots[5]), label, written).contains(reading)
 }
+
+expect read_with(each(spots), "utf-8", concat(["x", [0xff], "\u{f7a3}", [0x81], "x"]))
+  .contains("xÿ\u{f7a3}\u{81}x")
