@@ -33,3 +33,10 @@ test "such a byte doesn't garble the good UTF-8 beside it" {
   case = case_of([in_utf8("Núñez ", 0xa3, "500"), reply_quoting("Núñez £500").into_bytes()])
   expect findings_in(case) == "2 messages: 0 missing, 0 altered. Read E1"
 }
+
+test "a paste is taken in though a sentence comes straight under a header with a Message-ID" {
+  hers = "Message-ID: <1@acme.example>\n{anns_header}Do not ship the bolts."
+  case = case_of(["{reply_quoting("Do not ship the bolts.")}=====\n{hers}".into_bytes()])
+  expect texts_of(case) == ["Do not ship the bolts.", "Ok."]
+  expect findings_in(case) == "2 messages: 0 missing, 0 altered. Read E0"
+}
