@@ -1,3 +1,5 @@
+import ./header { Header }
+
 const first = "From: Ann Lee\nDate: March 3, 2025 9:00 AM\nAttachments: a.pdf\n\nReady."
 const second = "From: Bo Kim\nSubject: Bolts\n\nResults\n=======\nAll good."
 
@@ -187,6 +189,65 @@ test "a raw email keeps each of its recipients, and its text" (
   expect email.passages[0].text.count("WORD") == 1
   found = email.header().recipients().map(person => person.address)
   expect addresses.all(address => found.has(address))
+}
+
+// The lines that a text can begin with, and go on with.
+table Opening | text: Str {
+  sentence    | "Do not ship the bolts."
+  with_colon  | "Do not ship: the bolts."
+  greeting    | "Grüße,"
+  quoted      | "> Ready?"
+  attribution | "Bo Kim wrote:"
+  rule        | "-----Original Message-----\nFrom: Bo Kim\nMessage-ID: <2@a>\nSubject: Lunch"
+}
+
+table Sequel | text: Str {
+  sentence   | "Call me."
+  blank      | ""
+  indented   | "  Ann"
+  note       | "Note: shred it"
+  date       | "Date: Friday"
+  received   | "Received: 5 bolts"
+  quotation  | "From: Bo Kim\nTo: Ann\nSubject: Lunch"
+}
+
+fn as_read(paste: Str) -> List<(Header, Text)> {
+  passages = read_documents(paste).flat_map(it => it.read("id").passages)
+  passages.map(it => (Header { ..it.header, message_id: "" }, it.wording))
+}
+
+test "a paste reads the same with or without a Message-ID, and a blank line under its header" (
+  opening: Opening,
+  rest: List<Sequel>,
+) {
+  people = List.filled_by(9, i => "Person {i}").join("; ")
+  to = each("Bo", "Bo Kim,\nCy Fox", "{people[..people.size - 22]}\nPerson 7; Person 8")
+  text = ([opening.text] + rest.map(it => it.text)).join("\n")
+  plain = "From: Ann\nTo: {to}\nSubject: Bolts\n\n{text}\n=====\n{first}"
+  pasted = plain
+    .replace_first("To:", each("To:", "Message-ID: <1@a>\nTo:"))
+    .replace_first("\n\n", each("\n", "\n \n", "\n\n"))
+  expect as_read(pasted) == as_read(plain)
+}
+
+test "so does one with a mail program's own fields" (opening: Opening) {
+  fields = each("X-Mailer: Pine", "MIME-Version: 1.0", "Content-Type: text/plain; charset=utf-8")
+  header = "From: Ann\n{fields}\nMessage-ID: <1@a>\nSubject: =?utf-8?q?Caf=C3=A9?=\n"
+  text = "{opening.text}\nNote: shred it\n\nAnn"
+  expect read_documents(header + text) == read_documents("{header}\n{text}")
+}
+
+test "a stray line is still damage if a field or a part would be lost by it" {
+  rest = each(
+    "MIME-Version: 1.0\nTo: Bo Kim,\nCy Fox\nCc: Counsel\n\nCall me.",
+    "Do not ship.\nContent-Transfer-Encoding: base64\n\nYWJj",
+    "Content-Transfer-Encoding: base64\nDo not ship.\n\nYWJj",
+    "Content-Type: application/pdf\nDo not ship.\n\n1",
+    "Content-Type: multipart/mixed; boundary=cut\nDo not ship.\n\n--cut\n\nCall me.\n--cut--",
+  )
+  expect read_documents(
+    "From: Ann\nSubject: Bolts\nMessage-ID: <1@a>\n{rest}"
+  ) fails Refusal.damaged
 }
 
 test "a mail program's own fields stay out of the text" {
