@@ -153,6 +153,8 @@ rests on a check at run time.
   field in the header of a raw email is left out. A paste with a Message-ID counts as raw, but if it
   has no Received, MIME-Version or Content-Type field, a line such as "Note: ..." at the end of its
   header is kept as text, unless it begins with "X-".
+- An email's text can begin straight under its header, with no blank line. A raw one is still refused
+  as damaged if that would cost it a field or a part, as when a Content-Type line comes further down.
 - A quotation that alone gives an address, a path, a note or a recipient has new words, so its email
   is read, even where it's the same person. A header's other words are compared in any order.
 - A header in the middle of a paste is taken for a quotation's, unless it follows `=====` or has a

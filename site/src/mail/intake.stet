@@ -6,6 +6,7 @@ import ./document { Document, Fingerprint, digest_of, lines_of }
 import ./header { field_names, is_field_name, read_fields }
 import ./html_text
 import ./quotes { is_quotation_rule }
+import ./strays
 import ./utf8
 
 // Text that can't be read whole is refused, since a passage that's dropped would never be read.
@@ -124,7 +125,8 @@ fn decode(stored: [u8]) -> Document fails Refusal {
   // Line endings depend on how the email was stored, and mustn't change a fingerprint. Only an
   // email with a binary part can have a zero byte, and there they're part of the file.
   bytes = if stored.has(0) { stored.list() } else { stored.replace("\r\n", "\n") }
-  (message, problems) = mime.parse(bytes, mime.Limits {})
+  mended = strays.mend(bytes) else bytes
+  (message, problems) = mime.parse(mended, mime.Limits {})
   if not problems.is_empty() { fail Refusal.damaged }
   var text = "From: {field_text(message, "From") else ""}\n"
   for name in field_names {

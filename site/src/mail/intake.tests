@@ -230,7 +230,12 @@ test "a paste reads the same with or without a Message-ID, and a blank line unde
   expect as_read(pasted) == as_read(plain)
 }
 
-test "so does one with a mail program's own fields" (opening: Opening) {
+expect texts_in("From: Ann\nSubject: Bolts\nHello,\nReceived: 5 bolts\n\nAnn")
+  == ["From: Ann\nSubject: Bolts\n\nHello,\nReceived: 5 bolts\n\nAnn"]
+
+test "a blank line makes no difference under a mail program's own fields either" (
+  opening: Opening,
+) {
   fields = each("X-Mailer: Pine", "MIME-Version: 1.0", "Content-Type: text/plain; charset=utf-8")
   header = "From: Ann\n{fields}\nMessage-ID: <1@a>\nSubject: =?utf-8?q?Caf=C3=A9?=\n"
   text = "{opening.text}\nNote: shred it\n\nAnn"
