@@ -271,3 +271,14 @@ test "a quotation whose header was wrapped is neither altered nor missing" {
   wrapped = each(hers.replace(" Reyes", "\nReyes"), hers.replace(" Millbrook", "\nMillbrook"))
   expect findings([hers, from_bo() + wrapped]) == "2 messages: 0 missing, 0 altered. Read E1"
 }
+
+test "a quoted line that begins with a number isn't credited to the one who replies" {
+  hers = from_ann(text: "Send us 5 bolts by Friday.")
+  quotation = "On March 3, 2025 at 9:07 AM, {ann_lee} wrote:\n>Send us\n>5 bolts by Friday."
+  texts: List<Text> = [hers, note("Bo Kim", "9:40 AM", "Ok.") + quotation]
+  expect findings(texts) == "2 messages: 0 missing, 0 altered. Read E1"
+  expect pile(texts)[1].passages[0].text == "Ok."
+}
+
+expect findings([from_ann(text: "Lead was\n>5 ppm in lot 4.")])
+  == "1 messages: 0 missing, 0 altered. Read E0"
