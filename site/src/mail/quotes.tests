@@ -136,6 +136,35 @@ test "each quotation belongs to the message that it's written in" (steps: List<(
   expect passages_in(body).map(it => it.quoted_by) == quoters
 }
 
+table Start | text: Str | may_be_sign: Bool {
+  word      | "bolts"   | false
+  digit     | "5 bolts" | true
+  equals    | "= 5"     | true
+  price     | "$40"     | true
+}
+
+// Each line has up to three marks. Where a ">" could be a sign and has no mark above it, it's meant
+// as one.
+test "each line goes to its writer, whether or not a space follows its marks" (
+  lines: List<(u8, Start)>,
+) {
+  gap = each("", " ")
+  var body = "", by_depth = List.filled(4, Text()), above = 0
+  for (marks, start) in lines {
+    written = marks % 4
+    is_sign = start.may_be_sign and written > above
+    depth = if is_sign { written - 1 } else { written }
+    body.add("{List.filled(written, ">").join(gap)}{start.text}\n")
+    by_depth[depth].add("{if is_sign { ">" } else { "" }}{start.text} ")
+    above = depth
+  }
+
+  // This opens a passage for each depth, and leaves a line with no marks above the first.
+  opening = "A\n> B\n>> C\n>>> D\n\n"
+  expect passages_in(opening + body).map(it => it.wording[1..].trim())
+    == by_depth.map(it => it.trim())
+}
+
 table Line    | text: Str {
   words       | "WORD"
   blank       | ""
