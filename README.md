@@ -165,6 +165,8 @@ rests on a check at run time.
   blank one follows, and it doesn't end as a sentence or a greeting does.
 - It knows the English quoting styles of Outlook, Gmail and Apple Mail. Any other quotation stays in
   the text of the email that has it. 3/4/25 is March 4, and times are shown as they're written.
+- A ">" before a digit, "=" or "$" is a quotation mark just when the line directly above has a mark
+  in that position. Positions are counted in marks, so ">>" and "> >" are alike.
 - An email that comes as both plain text and HTML is read as plain text, unless that's blank. In
   HTML, what follows a style, a script or a title that's never closed is kept as it's written, tags
   and all.

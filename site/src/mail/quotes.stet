@@ -121,8 +121,9 @@ fn unquote(body: [Text]) -> Lines {
 
   var lines = Lines { texts: [], depths: [] }
   for line in body {
+    marks_above = lines.depths.last() else 0
     var rest = line[..], depth = 0
-    while strip_mark(rest) is some(inner) {
+    while strip_mark(rest, depth < marks_above) is some(inner) {
       invariant is_unmarked(rest, line)
 
       rest = inner
@@ -136,10 +137,11 @@ fn unquote(body: [Text]) -> Lines {
   lines
 }
 
-// The sign in ">5 ppm" is no mark.
-fn strip_mark(line: Str) -> Str? {
+// The sign in ">5 ppm" is no mark, unless it's under one.
+fn strip_mark(line: Str, is_under_mark: Bool) -> Str? {
   rest = try line.strip_prefix(">")
-  if rest.get(0) is some('0'..='9' | '=' | '$') { none } else { rest.trim_prefix(" ") }
+  is_sign = rest.get(0) is some('0'..='9' | '=' | '$') and not is_under_mark
+  if is_sign { none } else { rest.trim_prefix(" ") }
 }
 
 fn Lines.opening_at(self, at: Int) -> Opening? {
