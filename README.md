@@ -10,33 +10,6 @@ It's written in Stet, whose web pages are experimental and have been tried mostl
     stet prove && stet test
     stet release        # writes the site to site/dist
 
-## Questions for the owner
-
-The spec doesn't settle these, and each can mislead a paralegal. The likeliest to hurt come first.
-
-1. **Should the same words under another subject, or to other people, be requested?** Ann sends
-   "Approved." about two invoices in one minute, and only one email is handed over. A quotation of
-   the other is taken for it, so nothing is requested. The letter could ask for any separate
-   message, but would then also ask whenever a gateway had retagged a subject.
-2. **Should an email be read if no listed email shows all of its recipients?** If a quotation drops
-   "Cc: Counsel", the original is skipped with "All of it is in ...". So it is for words in its
-   Custodian field. Reading those with more recipients would add most emails that Gmail quotes.
-3. **Should a quotation with no time of day put an email on the list?** "Not approved." is skipped
-   if one reply quotes it faithfully, and another as "Approved." under a date alone or a false time.
-   The other words are listed as a missing message, with no link to the email.
-4. **Should more of an HTML email be kept?** A link's address and a picture's description are left
-   out, and struck-out words read as ordinary ones. A plain version that only says "see the HTML" is
-   all that's read. Keeping links would mark an email Altered wherever a gateway rewrote them.
-5. **Should attached emails be opened?** One that's quoted elsewhere is demanded as missing, though
-   it was handed over as an attachment.
-6. **Should she be able to strike an item from the request?** An itinerary with From, To and Date
-   lines, a line that begins "> 5 ppm" or an indented block in HTML is listed as a missing message.
-   So is an email in a paste or a .txt file that has a page stamp between `=====` and its header.
-7. **Should the words outrank the minute?** If Ann wrote at 9:07 and 9:08, and a faithful quotation
-   of the first says 9:08, the second is marked Altered. The other choice could hide an alteration.
-8. **Should an email's plain text carry labels?** It's shown as written, so a missing message has
-   none there. The labeled passage is always in the same sheet.
-
 ## Using it
 
 Open the invented case, or choose **Add emails**. Paste them with a line of `=====` between one and
@@ -60,6 +33,19 @@ whether it's a misquotation or a second message, so both stand. The email goes o
 with a reason that names the quoting emails, and choosing either message shows a link to the other.
 The reconstructed message keeps its label and is still requested, and neither counts as altered on
 that account.
+
+A quotation may be of a *separate message* if its subject disagrees with that of the message that it
+was matched to, or if both give recipients and have none in common, counting blind copies. The match
+stands and the counts don't change, but the request asks for any separate message. The item gives
+the quotation's sender, time, subject and recipients, and names the emails that quote it so.
+Quotations share an item if one of them gives all that the others do. That goes for reconstructed
+messages too.
+
+A quotation *leaves someone out* if it gives any To or Cc recipients, and they lack someone in the
+To or Cc of the email that it was matched to. That email goes on the reading list, with a reason
+that names the people and the quoting emails, and it doesn't count as altered on that account. A
+move between To and Cc leaves nobody out, but a move to Bcc does. One bare name doesn't stand for
+two namesakes. A quotation that gives no recipients, as Gmail's don't, leaves nobody out.
 
 Text that only looks like a header is taken for one, so a header's words count too. A *remark* is a
 field that the page makes no sense of, such as `Importance: shred the test report`, and is compared
@@ -128,7 +114,9 @@ rests on a check at run time.
   If a short or altered quotation matches a time zone off, the request still asks for any separate
   message of that time.
 - If several messages match, the time decides, then the subject, the recipients, the words, and last
-  the subject of the reply. A missing message is compared by its quotation with the fullest header.
+  the subject of the reply. So if Ann wrote at 9:07 and 9:08, and a faithful quotation of the first
+  says 9:08, the second is marked Altered. A missing message is compared by its quotation with the
+  fullest header.
 - A time that can't be read, such as 04.03.2025 14:05, is the same as one that's written alike, and
   counts as absent beside one that can be read. A zone such as "GMT+1" or "Eastern Standard Time"
   counts as not given.
@@ -136,6 +124,8 @@ rests on a check at run time.
   zones are given. So someone's emails at 9:07 and 10:37 on one subject may both be read for one
   quotation. A quotation with no sender or no time of day never puts an email on the list as one
   that it may be. If a message's quotations give different senders, subjects or times, any will do.
+- So "Not approved." is skipped if one reply quotes it faithfully, and another as "Approved." under
+  a date alone or a false time. The other words are listed as a missing message, with no link to it.
 - Two people who both have addresses are the same just when those are. An address stands alone, or
   in angle or square brackets. A path that begins `/O=` or `/o=` isn't one. Otherwise the names
   decide, in any case or order, and a middle initial or a note in round brackets makes no difference
@@ -147,12 +137,12 @@ rests on a check at run time.
   order. Other tags, and whatever follows them, stay part of the subject. Two emails are copies of
   one message only if their whole subjects are equal, so there a tag tells them apart, as RE: does.
   An email's own header shows its names and subject as written.
-- An email's own header puts it on the list only for its subject, files, blind copies or a remark.
-  Its sender, recipients and date don't, nor does its Bates, Custodian, Reply-To, Message-ID,
-  In-Reply-To or References field, nor a usual Importance or Sensitivity such as "High". Any other
-  field in the header of a raw email is left out. A paste with a Message-ID counts as raw, but if it
-  has no Received, MIME-Version or Content-Type field, a line such as "Note: ..." at the end of its
-  header is kept as text, unless it begins with "X-".
+- An email's own header puts it on the list only for its subject, files, blind copies, a remark or a
+  recipient whom a quotation leaves out. Its sender and date don't, nor does its Bates, Custodian,
+  Reply-To, Message-ID, In-Reply-To or References field, nor a usual Importance or Sensitivity such
+  as "High". Any other field in the header of a raw email is left out. A paste with a Message-ID
+  counts as raw, but if it has no Received, MIME-Version or Content-Type field, a line such as
+  "Note: ..." at the end of its header is kept as text, unless it begins with "X-".
 - An email's text can begin straight under its header, with no blank line. A raw one is still refused
   as damaged if that would cost it a field or a part, as when a Content-Type line comes further down.
 - A quotation that alone gives an address, a path, a note or a recipient has new words, so its email
@@ -167,13 +157,24 @@ rests on a check at run time.
   the text of the email that has it. 3/4/25 is March 4, and times are shown as they're written.
 - A ">" before a digit, "=" or "$" is a quotation mark just when the line directly above has a mark
   in that position. Positions are counted in marks, so ">>" and "> >" are alike.
-- An email that comes as both plain text and HTML is read as plain text, unless that's blank. In
-  HTML, what follows a style, a script or a title that's never closed is kept as it's written, tags
-  and all.
+- An email that comes as both plain text and HTML is read as plain text, unless that's blank. If the
+  plain version lacks more than half of the HTML version's distinct words, in any case, both are
+  kept, the plain one first. Together they're its text, so a quotation of just one counts as altered.
+- Wherever HTML is read, words inside s, strike or del tags are shown as "[struck: $40]", which counts
+  as part of the text. Each paragraph has its own brackets, and a tag that's never closed strikes all
+  the rest. Words that a style strikes out read as ordinary ones, and so do any in an email that's
+  read as plain text. A link's address and a picture's description are left out. What follows a
+  style, a script or a title that's never closed is kept as it's written, tags and all.
 - In text that claims to be UTF-8, each invalid byte is read as its Windows-1252 character. That goes
   for fields and files' names too. A byte that's invalid in any other charset becomes U+FFFD, so two
   emails that differ only in such bytes count as copies.
-- Attachments, including attached emails, are fingerprinted but not kept or opened.
+- Attachments, including attached emails, are fingerprinted but not kept or opened. So an attached
+  email that's quoted elsewhere is listed as missing, though it was handed over as an attachment.
+- An itinerary with From, To and Date lines, a line that begins "> 5 ppm" or an indented block in
+  HTML is listed as a missing message. So is an email in a paste or a .txt file that has a page stamp
+  between `=====` and its header. The page has no way to strike an item from the request.
+- An email's plain text is shown as it's written, so a missing message has no label there. The
+  labeled passage is always in the same sheet.
 - A quotation with no date is compared with every message, each time that the page opens. Where half
   the emails have one, 1,000 emails take about 2 seconds, and 3,000 take 8.
 - The browser keeps one pile, unencrypted, until its emails are removed under **All emails**.
