@@ -6,6 +6,7 @@ import ./facts { Fact, are_facts_of, facts_of, is_altered }
 import ./lookalikes
 import ./matching
 import ./messages { Message, has_its_variants, is_faithful, rebuild }
+import ./omissions
 import ./reading
 import ./threads { Conversation, Threads, by_time }
 import ./sources { Place, is_in }
@@ -29,6 +30,7 @@ pub type Case {
   claim reading.has_every_fact(@emails, @is_listed)
   claim reading.has_none_spare(@emails, @lookalikes, @is_listed)
   claim reading.has_every_altered_original(@emails, @is_listed)
+  claim reading.has_every_omission(@emails, @is_listed)
   claim are_facts_of(@facts, @emails, @lookalikes)
   claim lookalikes.are_lookalikes(@lookalikes, @emails, @messages)
   claim every e in 0..@emails.size { @is_listed[e] or @lookalikes[e].is_empty() }
@@ -113,6 +115,11 @@ pub fn Case.lookalikes_of(self, message: Size) -> List<Size> {
   others.keys()
 }
 
+// The emails that have these places, each named once.
+pub fn Case.labels_of(self, places: [Place]) -> Text {
+  Set.of(places.map(it => it.email).sorted()).map(email => @emails[email].label).join(", ")
+}
+
 pub fn Case.conversation_of(self, message: Size) -> read Conversation {
   @conversations.first_where(it => it.members.has(message)) else panic("every message has a root")
 }
@@ -155,4 +162,19 @@ pub proof fn marks_what_was_altered(case: Case, e: Int) {
   claim if message.is_altered() { case.is_listed[e] }
 
   is_marked_if_altered(message, case.emails, e)
+}
+
+// If an email is skipped, nobody in its To or Cc is lacking from a quotation that gives either.
+pub proof fn hides_no_recipient(case: Case, e: Int, quoter: Int, position: Int) {
+  require 0 <= e < case.emails.size and not case.is_listed[e]
+  require 0 <= quoter < case.emails.size and 0 < position < case.emails[quoter].passages.size
+
+  spec own = case.emails[e].header()
+  spec quote = case.emails[quoter].passages[position]
+  spec given = quote.header.to + quote.header.cc
+  claim if quote.message == case.emails[e].message() and given.size > 0 {
+    every person in own.to + own.cc {
+      any entry in given { entry == person or entry.is_same(person) }
+    }
+  }
 }

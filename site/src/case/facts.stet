@@ -2,6 +2,7 @@
 import ../mail/email { Attachment, Email, Passage }
 import ../mail/heading { remarks_in, words_in }
 import ../mail/people { Person }
+import ./omissions { loses_someone }
 
 // Something that a reader must come across at least once.
 pub type Fact =
@@ -19,6 +20,7 @@ pub type Fact =
   // Only this email has these facts, so nothing can stand in for it.
   | altered_original(email: Size)
   | possibly_altered(email: Size)
+  | recipient_left_out(email: Size)
 
 // For each spelling of a message's blind recipient, the first spelling of the same person.
 pub type BlindRecipients = Map<(Size, Person), Person>
@@ -34,7 +36,7 @@ pub spec fn shows(email: Email, fact: Fact) -> Bool {
     :file(name, digest) => email.attachments.has(Attachment { name, digest })
     :listed_file(message, name) =>
       message == email.message() and email.attachments.has(Attachment { name })
-    :altered_original(_) | :possibly_altered(_) => false
+    :altered_original(_) | :possibly_altered(_) | :recipient_left_out(_) => false
     else => any position in 0..email.passages.size {
       header_shows(email.passages[position], position, fact)
     }
@@ -84,6 +86,7 @@ pub fn facts_of(emails: [Email], lookalikes: [List<Size>]) -> List<List<Fact>> {
   claim are_facts_of(result, emails, lookalikes)
 
   disputed = disputed_messages(emails)
+  has_omission = omissions.find(emails)
   blind = blind_recipients(emails)
   own_words = own_header_words(emails)
   found = List.filled_by(emails.size, e => {
@@ -92,6 +95,7 @@ pub fn facts_of(emails: [Email], lookalikes: [List<Size>]) -> List<List<Fact>> {
       e,
       disputed.has(emails[e].message()),
       not lookalikes[e].is_empty(),
+      has_omission[e],
       blind,
       own_words,
     )
@@ -118,10 +122,11 @@ pub spec fn are_facts_by(
     describes(facts[e], e, emails, blind)
       and facts[e].has(:altered_original(e)) == is_altered(emails, emails[e])
       and facts[e].has(:possibly_altered(e)) == not lookalikes[e].is_empty()
+      and facts[e].has(:recipient_left_out(e)) == loses_someone(emails, emails[e])
   }
 }
 
-// The facts have all that's new in the email, and nothing else but the two that pin it.
+// The facts have all that's new in the email, and nothing else but the three that pin it.
 pub spec fn describes(facts: [Fact], e: Size, emails: [Email], blind: BlindRecipients) -> Bool {
   opaque
   e < emails.size
@@ -129,10 +134,14 @@ pub spec fn describes(facts: [Fact], e: Size, emails: [Email], blind: BlindRecip
       if is_news_in(emails[e], shown, emails) { facts.has(respelled(shown, blind)) }
     })
     and every fact in facts {
-      fact == :altered_original(e) or fact == :possibly_altered(e) or any shown: Fact {
+      is_pin(fact, e) or any shown: Fact {
         is_news_in(emails[e], shown, emails) and fact == respelled(shown, blind)
       }
     }
+}
+
+spec fn is_pin(fact: Fact, e: Size) -> Bool {
+  fact == :altered_original(e) or fact == :possibly_altered(e) or fact == :recipient_left_out(e)
 }
 
 pub spec fn respelled(fact: Fact, blind: BlindRecipients) -> Fact {
@@ -145,6 +154,7 @@ fn facts_in(
   e: Size,
   is_disputed: Bool,
   has_lookalike: Bool,
+  has_omission: Bool,
   blind: BlindRecipients,
   own_words: OwnWords,
 ) -> List<Fact> {
@@ -152,12 +162,14 @@ fn facts_in(
   claim describes(result, e, emails, blind)
   claim result.has(:altered_original(e)) == is_disputed
   claim result.has(:possibly_altered(e)) == has_lookalike
+  claim result.has(:recipient_left_out(e)) == has_omission
 
   pin: List<Fact> = if is_disputed { [:altered_original(e)] } else { [] }
   doubt: List<Fact> = if has_lookalike { [:possibly_altered(e)] } else { [] }
+  omission: List<Fact> = if has_omission { [:recipient_left_out(e)] } else { [] }
   news = shown_by(emails[e]).filter(fact => not repeats(fact, own_words))
   prove every fact: Fact { news.has(fact) == is_news_in(emails[e], fact, emails) }
-  pin + doubt + news.map(fact => respell(fact, blind))
+  pin + doubt + omission + news.map(fact => respell(fact, blind))
 }
 
 fn respell(take fact: Fact, blind: BlindRecipients) -> Fact {

@@ -5,6 +5,7 @@ import ./facts {
   BlindRecipients, Fact, are_facts_of, are_facts_by, describes, file_fact, is_altered, is_news_in,
   respelled, says, shows,
 }
+import ./omissions { loses_someone }
 
 part proofs/reading
 
@@ -16,6 +17,7 @@ pub fn pick(emails: [Email], lookalikes: [List<Size>], found: [List<Fact>]) -> L
   claim has_every_attachment(emails, result)
   claim has_every_altered_original(emails, result)
   claim every e in 0..emails.size { result[e] or lookalikes[e].is_empty() }
+  claim has_every_omission(emails, result)
   claim has_every_fact(emails, result)
   claim has_none_spare(emails, lookalikes, result)
 
@@ -57,6 +59,13 @@ pub spec fn has_every_altered_original(emails: [Email], listed: [Bool]) -> Bool 
   }
 }
 
+// Nor is one that has a recipient whom a quotation of it leaves out.
+pub spec fn has_every_omission(emails: [Email], listed: [Bool]) -> Bool {
+  listed.size == emails.size and every e in 0..emails.size {
+    if loses_someone(emails, emails[e]) { listed[e] }
+  }
+}
+
 // All that's new in any email is on the list. A blind copy may be there in another spelling.
 pub spec fn has_every_fact(emails: [Email], listed: [Bool]) -> Bool {
   opaque
@@ -69,14 +78,18 @@ pub spec fn has_every_fact(emails: [Email], listed: [Bool]) -> Bool {
   }
 }
 
-// Each email on the list was or may have been altered, or shows something that no other there does.
+// Each email on the list was or may have been altered, has a recipient whom a quotation leaves out,
+// or shows something that no other there does.
 pub spec fn has_none_spare(emails: [Email], lookalikes: [List<Size>], listed: [Bool]) -> Bool {
   opaque
   listed.size == emails.size and lookalikes.size == emails.size and every e in 0..emails.size {
     if listed[e] {
-      is_altered(emails, emails[e]) or not lookalikes[e].is_empty() or any fact: Fact {
-        is_news_in(emails[e], fact, emails) and is_only_in(e, fact, emails, listed)
-      }
+      is_altered(emails, emails[e])
+        or not lookalikes[e].is_empty()
+        or loses_someone(emails, emails[e])
+        or any fact: Fact {
+          is_news_in(emails[e], fact, emails) and is_only_in(e, fact, emails, listed)
+        }
     }
   }
 }

@@ -78,7 +78,5 @@ fn describe(case: Case, message: Message) -> Text {
   text.add(", {header.when()}")
   if not header.subject.is_empty() { text.add(", “{header.subject}”") }
   if not header.attachments.is_empty() { text.add(", attaching {header.attachments.join(", ")}") }
-  quoters = Set.of(message.sources.quotations().map(place => place.email))
-  labels = quoters.map(email => case.emails[email].label)
-  "{text}. Reconstructed from {labels.join(", ")}."
+  "{text}. Reconstructed from {case.labels_of(message.sources.quotations())}."
 }

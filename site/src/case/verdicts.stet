@@ -2,9 +2,11 @@
 import csv
 
 import ../mail/heading { words_in }
+import ../mail/people { full_names }
 import ./case { Case }
 import ./cover
 import ./facts { Fact }
+import ./omissions { left_out }
 import ./sources { Place }
 
 const named_words = 6
@@ -101,6 +103,7 @@ fn stand_ins(
 
 fn reasons(case: Case, email: Size, unique: [Fact]) -> List<Text> {
   var found = unique.filter_map(fact => explain(case, fact, case.emails[email].message()))
+  if unique.has(:recipient_left_out(email)) { found += omission_reasons(case, email) }
   if words_reason(case, unique) is some(reason) { found.push(reason) }
   for position, passage in case.emails[email].passages {
     sender = passage.header.sender.short()
@@ -118,6 +121,18 @@ fn reasons(case: Case, email: Size, unique: [Fact]) -> List<Text> {
   } else {
     found
   }
+}
+
+// One for each group of people that's left out.
+fn omission_reasons(case: Case, email: Size) -> List<Text> {
+  original = case.emails[email]
+  var quoters = Map<Text, List<Place>>()
+  for place in case.messages[original.message()].sources.quotations() {
+    people = left_out(original.header(), place.passage(case.emails).header.open_recipients())
+    if not people.is_empty() { quoters.get_or_insert(full_names(people), []).push(place) }
+  }
+
+  quoters.map((names, places) => "A quotation in {case.labels_of(places)} leaves out {names}")
 }
 
 // All of a missing message's header is new, and it has a reason of its own.
@@ -153,8 +168,7 @@ fn explain(case: Case, fact: Fact, own_message: Size) -> Text? {
 }
 
 fn quoting_labels(case: Case, messages: [Size]) -> Text {
-  quoters = messages.flat_map(it => case.messages[it].sources.places).map(place => place.email)
-  Set.of(quoters.sorted()).map(email => case.emails[email].label).join(", ")
+  case.labels_of(messages.flat_map(it => case.messages[it].sources.places))
 }
 
 // A spreadsheet that accounts for every email: first those to read, and then the rest.

@@ -22,6 +22,9 @@ pub fn Name.contradicts(self, other: Name) -> Bool {
   differ(@initials, other.initials) or differ(@note, other.note)
 }
 
+// What any two names that are the same have in common.
+pub fn Name.stem(self) -> Text { @words.filter(word => not is_initial(word)).join(" ") }
+
 fn differ(a: [Text], b: [Text]) -> Bool { not a.is_empty() and not b.is_empty() and a != b }
 
 fn Name.without_initials(self) -> List<Text> {

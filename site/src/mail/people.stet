@@ -42,6 +42,41 @@ pub fn Person.fits(self, spellings: [Person]) -> Bool {
   spellings.any(it => @is_same(it)) and not spellings.any(it => @contradicts(it))
 }
 
+// Those of these people whom a list lacks. Each of its entries stands for just one person, so a bare
+// name doesn't do for two namesakes.
+pub fn absent_from(list: [Person], people: [Person]) -> List<Person> {
+  claim every person in people {
+    result.has(person) or any entry in list { entry == person or entry.is_same(person) }
+  }
+
+  if list == people { return [] }
+  var found = Set<Person>()
+  for candidates in candidates_for(list, people).sorted_by(it => it.size) {
+    var spellings = List<Person>()
+    for person in candidates {
+      if not found.has(person) and not spellings.any(it => it.contradicts(person)) {
+        spellings.push(person)
+      }
+    }
+
+    found.extend(spellings)
+  }
+
+  Set.of(people).keys().filter(person => not found.has(person))
+}
+
+// For each entry, the people whom it could name. Their stems are far quicker to compare.
+fn candidates_for(list: [Person], people: [Person]) -> List<List<Person>> {
+  stemmed = people.map(person => (person, person.compared_name().stem()))
+  list.map(entry => {
+    stem = entry.compared_name().stem()
+    near = stemmed.filter(
+      it => it.1 == stem or (it.0.address == entry.address and not entry.address.is_empty())
+    )
+    near.map(it => it.0).filter(person => entry.is_same(person))
+  })
+}
+
 fn Person.compared_name(self) -> Name {
   Name(if @name.is_empty() { @address.cut('@').0 } else { @name })
 }

@@ -81,3 +81,16 @@ test "the download accounts for every email" {
   [file] = tab.downloads() else panic("there's one download")
   expect file.name == "reading-list.csv" and file.text().lines().size == 24
 }
+
+test "an email is listed for a lawyer whom its quotation leaves out" {
+  copied = from_ann(subject: "Bolts\nCc: Gil Roth <groth@law.example>")
+  tab = open_pile([copied, from_bo() + from_ann()])
+  tab.click("Reading list 2")
+  expect tab.texts(css(".findings, .entry .bates, .entry small")) == [
+    "2 emails hold 2 messages: 0 missing, 0 altered.",
+    "DOC-001",
+    "A quotation in DOC-002 leaves out Gil Roth <groth@law.example>",
+    "DOC-002",
+    "Its text is nowhere else on the list",
+  ]
+}

@@ -14,7 +14,7 @@ proof fn keeps_the_rules(
   }
 
   claim has_every_fact(emails, listed) and has_none_spare(emails, lookalikes, listed)
-  claim has_every_altered_original(emails, listed)
+  claim has_every_altered_original(emails, listed) and has_every_omission(emails, listed)
   claim every e in 0..emails.size { listed[e] or lookalikes[e].is_empty() }
 
   prove every blind: BlindRecipients {
@@ -22,6 +22,7 @@ proof fn keeps_the_rules(
       has_every_fact(emails, listed)
         and has_none_spare(emails, lookalikes, listed)
         and has_every_altered_original(emails, listed)
+        and has_every_omission(emails, listed)
         and every e in 0..emails.size { listed[e] or lookalikes[e].is_empty() }
     }
   } by {
@@ -82,12 +83,18 @@ proof fn covers_pins(
 ) {
   require are_facts_by(found, emails, lookalikes, blind)
   require listed.size == emails.size and cover.is_covered(found, listed)
-  claim has_every_altered_original(emails, listed)
+  claim has_every_altered_original(emails, listed) and has_every_omission(emails, listed)
   claim every e in 0..emails.size { listed[e] or lookalikes[e].is_empty() }
 
   prove every k in 0..emails.size {
     every e in 0..emails.size {
       if found[k].has(:altered_original(e)) or found[k].has(:possibly_altered(e)) { k == e }
+    }
+  }
+
+  prove every k in 0..emails.size {
+    every e in 0..emails.size {
+      if found[k].has(:recipient_left_out(e)) { k == e }
     }
   }
 }
