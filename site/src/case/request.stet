@@ -1,23 +1,50 @@
 // What to ask the other side for: the missing originals, and other signs that something is absent.
-import ../mail/people { short_names }
+import ../mail/people { full_names, short_names }
 import ./attachments { files_of }
 import ./case { Case }
-import ./matching { may_differ_by_zone }
+import ./matching { may_differ_by_zone, subjects_disagree }
 import ./messages { Message }
+import ./separates { Separate, may_be_separate }
+import ./sources { Place }
 import ./threads { by_time }
 
 // A message with fewer words than this, such as "Approved.", may well have been sent twice.
 const distinctive_words = 12
 
-pub data LooseEnd { message: Size, wanted: Text }
+// If it asks for a separate message, `quotations` has those that gave rise to it.
+pub data LooseEnd { message: Size, wanted: Text, quotations: List<Place> = [] }
 
 pub fn loose_ends(case: Case) -> List<LooseEnd> {
-  by_time(case.messages).flat_map(number => {
+  // A quotation whose subject disagrees with its message's always leads to an item.
+  claim every _, message in case.messages {
+    every place in message.sources.places {
+      if place.is_quotation()
+          and subjects_disagree(place.passage(case.emails).header, message.header) {
+        any end in result { end.quotations.has(place) }
+      }
+    }
+  }
+
+  ends = by_time(case.messages).flat_map(number => {
     message = case.messages[number]
     found =
       unquoted_parent(case, message) + absent_files(case, message) + doubtful_times(case, message)
     found.map(wanted => LooseEnd { message: number, wanted })
   })
+
+  ends + separates.find(case).map(separate => separate_message(case, separate))
+}
+
+fn separate_message(case: Case, separate: Separate) -> LooseEnd {
+  quote = separate.fullest.passage(case.emails)
+  header = quote.header
+  var text = "Any separate message from {header.sender.short()}"
+  if not header.recipients().is_empty() { text.add(" to {full_names(header.recipients())}") }
+  text.add(", {header.when()}")
+  if not header.subject.is_empty() { text.add(", “{header.subject}”") }
+  text.add(". It is quoted that way in {case.labels_of(separate.places)}, ")
+  text.add("and resembles {name_of(case, case.messages[quote.message])}.")
+  LooseEnd { message: quote.message, wanted: text, quotations: separate.places }
 }
 
 fn unquoted_parent(case: Case, message: Message) -> List<Text> {
@@ -45,6 +72,8 @@ fn doubtful_times(case: Case, message: Message) -> List<Text> {
       continue
     }
 
+    // Its own item gives the time.
+    if may_be_separate(case, message, place) { continue }
     found[quoted.minute()] =
       "Any separate message that {message.header.sender.short()} sent on {quoted.full()}. "
         + "{case.emails[place.email].label} quotes one with that time, which resembles {name_of(case, message)}."

@@ -1,5 +1,8 @@
 import test_tabs { css, open_tab }
 
+import ../case/piles { from_ann, from_bo }
+import ./opening { open_pile }
+
 with test_tabs
 
 const address = "/?case=invented&view=missing"
@@ -41,4 +44,18 @@ test "the request lists them all, whether it's copied or downloaded" {
       Reconstructed from NCS-111.
       6. The message that NCS-123 replies to but does not quote.
       """
+}
+
+test "a second approval is asked for, though nothing counts as missing" {
+  [held, quoted] = ["Invoice 101", "Invoice 202"].map(
+    it => from_ann(subject: it, text: "Approved.")
+  ) else panic("there are two")
+  tab = open_pile([held, from_bo() + quoted])
+  tab.click("Missing originals 0")
+  item = "Any separate message from Ann Lee to Bo Kim <bkim@acme.example>; "
+    + "Cy Fox <cfox@acme.example>, Mar 3, 2025 at 9:07 AM, “Invoice 202”. "
+    + "It is quoted that way in DOC-002, and resembles DOC-001."
+  expect tab.texts(css(".findings, .loose-end span"))
+    == ["2 emails hold 2 messages: 0 missing, 0 altered.", item]
+  expect tab.has_text(css(".draft"), "1. {item}")
 }

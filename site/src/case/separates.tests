@@ -1,0 +1,130 @@
+import ./piles { ann_lee, bo_kim, findings_in, note, pile }
+import ./request { draft_letter }
+import ./verdicts { verdicts_of }
+
+fn approval(subject: Str = "Invoice 101", to: Str = "Bo Kim", clock: Str = "9:07 AM") -> Text {
+  note(ann_lee, clock, "Approved.", fields: "To: {to}\nSubject: {subject}")
+}
+
+// Each of these is quoted by an email of its own, after the emails that are held.
+fn case_with(held: List<Text>, quotations: List<Text>) -> Case {
+  Case(
+    pile(
+      held + List.filled_by(quotations.size, i => {
+        note("Reader {i}", "11:45 PM", "Reply {i}.") + quotations[i]
+      })
+    )
+  )
+}
+
+// The items of the letter, without their numbers.
+fn items(case: Case) -> List<Text> {
+  draft_letter(case).trim().split_text("\n\n")[2..].map(item => "{item.cut(' ').1 else ""}")
+}
+
+const second_invoice =
+  "Any separate message from Ann Lee to Bo Kim, Mar 3, 2025 at 9:07 AM, “Invoice 202”."
+
+test "a quotation under another subject stays matched, and is asked for" {
+  case = case_with([approval()], [approval(subject: "Invoice 202")])
+  expect findings_in(case).starts_with("2 messages: 0 missing, 0 altered.")
+  expect items(case) == ["{second_invoice} It is quoted that way in E1, and resembles E0."]
+}
+
+test "it's asked for once, however many emails quote it and however they spell it" {
+  again = each(
+    approval(subject: "Invoice 202"),
+    approval(subject: "[EXTERNAL] RE: invoice 202", to: "Kim, Bo"),
+    approval(subject: "Invoice 202", to: ""),
+  )
+  expect items(case_with([approval()], [approval(subject: "Invoice 202"), again]))
+    == ["{second_invoice} It is quoted that way in E1, E2, and resembles E0."]
+}
+
+test "even if its quotations were matched to two different emails" {
+  held: List<Text> = [approval(), approval(subject: "Invoice 303")]
+  replies = ["101", "303"].map(it => {
+    note("Bo", "9:40 AM", "Paid {it}.", fields: "Subject: Invoice {it}")
+      + approval(subject: "Invoice 202")
+  })
+
+  expect items(Case(pile(held + replies)))
+    == ["{second_invoice} It is quoted that way in E2, E3, and resembles E0."]
+}
+
+test "a tag, an absent field or one recipient in common gives nothing to request" {
+  quotation = each(
+    approval(subject: "[EXTERNAL] Invoice 101"),
+    approval(subject: ""),
+    approval(to: ""),
+    approval(to: "Di Ray; Kim, Bo"),
+    approval(to: "Cy Fox"),
+  )
+  expect items(case_with([approval(to: "Bo Kim\nBcc: Cy Fox")], [quotation])).is_empty()
+}
+
+expect items(case_with([approval(subject: "", to: "")], [approval()])).is_empty()
+
+test "a missing message that's quoted under two subjects is asked for under each" {
+  case = case_with([], [approval(), approval(subject: "Invoice 202")])
+  expect case.missing().size == 1
+  expect items(case) == [
+    "The email from Ann Lee to Bo Kim, Mar 3, 2025 at 9:07 AM, “Invoice 101”. "
+      + "Reconstructed from E0, E1.",
+    "{second_invoice} It is quoted that way in E1, "
+      + "and resembles Ann Lee's message (reconstructed from E0).",
+  ]
+}
+
+test "a quotation to other people is asked for once, even an hour off, and the email is read" {
+  clock = each("9:07 AM", "10:07 AM")
+  case = case_with([approval(to: bo_kim)], [approval(to: "Di Ray", clock: clock)])
+  expect items(case) == [
+    "Any separate message from Ann Lee to Di Ray, Mar 3, 2025 at {clock}, “Invoice 101”. "
+      + "It is quoted that way in E1, and resembles E0.",
+  ]
+  expect verdicts_of(case)[0].why(case) == "A quotation in E1 leaves out {bo_kim}"
+}
+
+test "every copy's spelling of a recipient counts" {
+  copies: List<Text> = [approval(), approval(to: bo_kim)]
+  (to, count) = each(("bkim@acme.example", 0), ("Bo Kim <bo@other.example>", 1))
+  expect items(case_with(copies, [approval(to: to)])).size == count
+}
+
+table Topic | subject: Str    | invoice: Str {
+  absent    | ""              | ""
+  held      | "Invoice 1"     | "1"
+  second    | "Invoice 2"     | "2"
+  replied   | "RE: invoice 2" | "2"
+  third     | "Invoice 3"     | "3"
+}
+
+table Addressee | to: Str {
+  absent        | ""
+  held          | "Bo Kim"
+  second        | "Di Ray"
+  third         | "Ed Fox"
+}
+
+test "an item gives each other subject and recipient with its quoter, and none is asked twice" (
+  drawn: List<(Topic, Addressee)>,
+  is_held: Bool,
+) {
+  // If Ann's email is withheld, the first quotation gives its header.
+  first: List<Text> = [approval(subject: Topic.held.subject)]
+  quotations = drawn.first_items(9).map(it => approval(subject: it.0.subject, to: it.1.to))
+  case = if is_held { case_with(first, quotations) } else { case_with([], first + quotations) }
+  expect case.missing().size == Int(not is_held) and case.altered().is_empty()
+
+  asked = items(case).filter(it => it.starts_with("Any separate message"))
+  for i, (topic, addressee) in drawn.first_items(9) {
+    naming = asked.filter(it => it.contains("E{i + 1},"))
+    expect naming.size == Int(topic is not :absent | :held or addressee is not :absent | :held)
+    expect naming.all(it => it.contains(addressee.to))
+    expect topic == :absent or naming.all(it => it.contains("nvoice {topic.invoice}”"))
+  }
+
+  headers = asked.map(it => it.cut('.').0.lower_ascii().replace("re: ", ""))
+  expect Set.of(headers).size == asked.size
+}
