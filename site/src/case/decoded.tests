@@ -40,3 +40,20 @@ test "a paste is taken in though a sentence comes straight under a header with a
   expect texts_of(case) == ["Do not ship the bolts.", "Ok."]
   expect findings_in(case) == "2 messages: 0 missing, 0 altered. Read E0"
 }
+
+const in_html = "Content-Type: text/html\n\n"
+
+test "a quotation that strikes out other words alters an email" {
+  hers = "{anns_header}{in_html}The price is <s>$40</s> $55."
+  (quoted, findings) = each(
+    ("$40 <s>$55</s>", "2 messages: 0 missing, 1 altered. Read E0 E1"),
+    ("$40 $55", "2 messages: 0 missing, 1 altered. Read E0 E1"),
+    ("<del>$40 </del>$55", "2 messages: 0 missing, 0 altered. Read E1"),
+  )
+  his = "From: {bo_kim}\nDate: March 3, 2025 9:40 AM\nSubject: RE: Bolts\n{in_html}<p>Ok.</p>"
+    + "From: Ann Lee<br>Sent: March 3, 2025 9:07 AM<br>To: Bo Kim<br>Subject: Bolts"
+    + "<p><br>The price is {quoted}.</p>"
+  case = case_of([hers.into_bytes(), his.into_bytes()])
+  expect texts_of(case) == ["The price is [struck: $40] $55.", "Ok."]
+  expect findings_in(case) == findings
+}

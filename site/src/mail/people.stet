@@ -42,8 +42,8 @@ pub fn Person.fits(self, spellings: [Person]) -> Bool {
   spellings.any(it => @is_same(it)) and not spellings.any(it => @contradicts(it))
 }
 
-// Those of these people whom a list lacks. Each of its entries stands for just one person, so a bare
-// name doesn't do for two namesakes.
+// Those of these people whom a list lacks. Each of its entries stands for just one person, so a
+// bare name doesn't do for two namesakes.
 pub fn absent_from(list: [Person], people: [Person]) -> List<Person> {
   claim every person in people {
     result.has(person) or any entry in list { entry == person or entry.is_same(person) }
