@@ -159,7 +159,8 @@ rests on a check at run time.
   in that position. Positions are counted in marks, so ">>" and "> >" are alike.
 - An email that comes as both plain text and HTML is read as plain text, unless that's blank. If the
   plain version lacks more than half of the HTML version's distinct words, in any case, both are
-  kept, the plain one first. Together they're its text, so a quotation of just one counts as altered.
+  kept, the plain one first, with ">" marks on its quotations to show where they end. Together the
+  two are its text, so a quotation of just one counts as altered.
 - Wherever HTML is read, words inside s, strike or del tags are shown as "[struck: $40]", which counts
   as part of the text. Each paragraph has its own brackets, and a tag that's never closed strikes all
   the rest. Words that a style strikes out read as ordinary ones, and so do any in an email that's

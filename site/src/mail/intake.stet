@@ -1,11 +1,12 @@
 // Turns what's pasted, or a .txt, .eml or .mbox file, into documents.
+import unicode
 import extra/mbox
 import extra/mime
 
 import ./document { Document, Fingerprint, digest_of, lines_of }
 import ./header { field_names, is_field_name, read_fields }
 import ./html_text
-import ./quotes { is_quotation_rule }
+import ./quotes { is_quotation_rule, with_quotations_marked }
 import ./strays
 import ./utf8
 
@@ -134,8 +135,7 @@ fn decode(stored: [u8]) -> Document fails Refusal {
   }
 
   if not is_as_sent(message.headers) { text.add(opening_lines(message.headers)) }
-  plain = body_text(message, "text/plain")
-  text.add(if plain.is_blank() { body_text(message, "text/html") } else { plain })
+  text.add(body_text(message))
 
   Document {
     label: "",
@@ -159,9 +159,35 @@ fn opening_lines(headers: mime.Headers) -> Text {
   if written.is_empty() { "" } else { "\n" + written.map(it => utf8.mend(it.raw)).join("") }
 }
 
-fn body_text(message: mime.Part, preferred: Str) -> Text {
+// The plain version, and then the HTML one if most of its words would be lost.
+fn body_text(message: mime.Part) -> Text {
+  (plain_parts, html_parts) = (message.body_parts("text/plain"), message.body_parts("text/html"))
+  plain = text_of(plain_parts)
+  if plain.is_blank() { return text_of(html_parts) }
+
+  // A part that has no other version, such as a mailing list's footer, is in both lists.
+  marked_up = text_of(apart_from(html_parts, plain_parts))
+  words = distinct_words(marked_up)
+  if words.is_empty() { return plain }
+  kept = distinct_words(text_of(apart_from(plain_parts, html_parts)))
+  is_lacking = 2 * words.keys().count(word => not kept.has(word)) > words.size
+  if is_lacking { with_quotations_marked(plain) + marked_up } else { plain }
+}
+
+fn apart_from(parts: [mime.Part], others: [mime.Part]) -> List<mime.Part> {
+  starts = Set.of(others.map(part => part.start))
+  parts.filter(part => not starts.has(part.start))
+}
+
+fn distinct_words(text: Str) -> Set<Text> {
+  lowered = unicode.lower(text)
+  words = unicode.split_where(lowered, c => not unicode.is_word_char(c))
+  Set.of(words.filter(word => not word.is_empty()).map(word => "{word}"))
+}
+
+fn text_of(parts: [mime.Part]) -> Text {
   var text = ""
-  for part in message.body_parts(preferred) {
+  for part in parts {
     is_html = part.headers.content_type() == "text/html"
     body = utf8.body_of(part)
     text.add("\n{if is_html { html_text.of(body) } else { body }}\n")

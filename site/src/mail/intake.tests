@@ -106,6 +106,48 @@ test "a raw email's words aren't dropped" {
   expect texts_in("From: Ann\nSubject: Bolts\n{rest}")[0].contains("shred it")
 }
 
+fn passages_with(plain: Str, markup: Str) -> List<Text> {
+  email = read_documents("From: Ann\nSubject: Bolts\n{with_versions(plain, markup)}")[0].read("id")
+  email.passages.map(it => "{it.header.sender.short()}: {it.wording}")
+}
+
+const stub = "This message needs an HTML viewer."
+const order = "Do not ship lot 4471."
+
+expect passages_with(stub, order) == ["Ann: {stub} {order}"]
+expect passages_with(order, order) == ["Ann: {order}"]
+
+expect passages_with("*DO NOT SHIP* lot 4471", "<b>Do not ship</b> lot 4471.")
+    .map(it => it.count("4471"))
+  == [1]
+
+test "both versions are kept just when the plain one lacks more than half of the distinct words" (
+  plain: List<u8>,
+  markup: List<u8>,
+) {
+  (own, others) = (["a"] + plain.map(it => "w{it % 8}"), markup.map(it => "w{it % 8}"))
+  lacking = Set.of(others.filter(it => not own.has(it))).size
+  shown = if lacking > Set.of(others).size - lacking { own + others } else { own }
+  expect passages_with(own.join(" "), others.join("<br>")) == ["Ann: {shown.join(" ")}"]
+}
+
+test "the HTML version's words aren't credited to someone whom the plain one quotes" {
+  quotation = each(
+    "-----Original Message-----\nFrom: Bo\nSubject: Bolts\n\nReady?\n>5 ppm",
+    "On March 3, 2025 at 9:00 AM, Bo wrote:\nReady?\n>5 ppm",
+    "Bo wrote:\n> Ready?\n> >5 ppm",
+  )
+  expect passages_with("{stub}\n\n{quotation}", order)
+    == ["Ann: {stub} {order}", "Bo: Ready? >5 ppm"]
+}
+
+test "a footer that has no other version is kept once, and doesn't pass for the plain one" {
+  footer = "Do not ship this lot to anyone."
+  source = "From: Ann\nSubject: Bolts\nContent-Type: multipart/mixed; boundary=out\n\n--out\n"
+    + "{with_versions(stub, order)}--out\n\n{footer}\n--out--\n"
+  expect read_documents(source)[0].read("id").passages[0].wording == "{stub} {footer} {order}"
+}
+
 table Part   | text: Str {
   words      | "WORD"
   blank      | ""

@@ -58,6 +58,20 @@ pub fn split(header: Header, written: [Text], header_size: Int = 0) -> List<Pass
   passages
 }
 
+// A quotation with no marks runs to the end of the email. With them, more of the writer's own text
+// can follow it.
+pub fn with_quotations_marked(body: Str) -> Text {
+  written = body.lines().map(line => "{line}")
+  lines = unquote(written)
+  var text = "", is_in_quotation = false
+  for at, line in written {
+    is_in_quotation = is_in_quotation or lines.opening_at(at)?.depth == 0
+    text.add("{if is_in_quotation { "> " } else { "" }}{line}\n")
+  }
+
+  text
+}
+
 fn Splitter.begin(
   edit self,
   header: Header,

@@ -77,6 +77,27 @@ test "good files are added, and a bad one is named" {
   expect tab.has_text(css(".findings"), "23 emails")
 }
 
+test "an HTML email shows its real text, and what it strikes out" {
+  tab = open_tab("/")
+  add_by_pasting(tab, """
+    From: Ann
+    Subject: Bolts
+    Content-Type: multipart/alternative; boundary=cut
+
+    --cut
+
+    This message needs an HTML viewer.
+    --cut
+    Content-Type: text/html
+
+    The price is <s>$40</s> $55.
+    --cut--
+    """)
+  tab.click("Reading list 1")
+  expect tab.texts(css(".paper .body"))
+    == ["This message needs an HTML viewer. The price is [struck: $40] $55."]
+}
+
 test "two tabs add to one pile" {
   (first, second) = (open_tab("/"), open_tab("/"))
   first.click("Add emails")
