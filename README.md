@@ -81,11 +81,18 @@ is all that the page draws from.
    subjects and times agree is only tested.
 7. **No quotation is taken for the email of a sender with a different address,** whichever copy of
    that email gives the address. Reading an address out of a header is only tested.
-8. **No email on the list is spare.** Each was or may have been altered, as in rules 4 and 6, or has
-   a passage, a file, a subject, a remark, a new header word or a blind copy that the others lack.
-   There a blind copy goes by its spelling. The list isn't always the shortest possible.
+8. **No email on the list is spare.** Each was or may have been altered, as in rules 4 and 6, has a
+   recipient who was found to be left out, as in rule 10, or has a passage, a file, a subject, a
+   remark, a new header word or a blind copy that the others lack. There a blind copy goes by its
+   spelling. The list isn't always the shortest possible.
 9. **An email is marked Skip just when it's off the list,** and the emails that are named in its
    place are on the list and have all that rules 2 and 3 ask for.
+10. **An email is never skipped if a quotation that was matched to it gives To or Cc recipients, and
+    lacks someone in its own.** Reading the names, whether two are one person, telling namesakes
+    apart, and that nobody is wrongly found to be left out are only tested.
+11. **A quotation whose subject disagrees with its message's always has an item** among the loose
+    ends of the request. Whether two subjects disagree, the item's words, that it's asked just once,
+    the items for other recipients, and copying the items into the letter are only tested.
 
 A proof says nothing of a run that panics or never ends, and nothing here rules those out. No rule
 rests on a check at run time.
@@ -94,7 +101,9 @@ rests on a check at run time.
 
 - Decoding .eml and .mbox files and HTML, and reading headers, dates and names. Generated tests
   follow each word of a paste, a raw email or an HTML one, wrap headers at the usual widths, and
-  plant words in each part of a quoted header. The proofs begin with the decoded text.
+  plant words in each part of a quoted header. Others draw invalid UTF-8, the lines straight under a
+  header, ">" marks, struck words and the words of an email's two versions. The proofs begin with
+  the decoded text.
 - Matching quotations to messages, and linking messages into conversations. One test invents
   conversations, withholds and alters parts of them, and checks that the truth is found again.
 - That every blind copy is on the list in some spelling, who joined, shared attachments, the reasons

@@ -1,6 +1,7 @@
 // All that's worked out from a pile of email.
 import ../mail/document { Document }
 import ../mail/email { Email }
+import ../mail/people { Person, is_named_in }
 import ../mail/placement
 import ./facts { Fact, are_facts_of, facts_of, is_altered }
 import ./lookalikes
@@ -165,16 +166,26 @@ pub proof fn marks_what_was_altered(case: Case, e: Int) {
 }
 
 // If an email is skipped, nobody in its To or Cc is lacking from a quotation that gives either.
-pub proof fn hides_no_recipient(case: Case, e: Int, quoter: Int, position: Int) {
+pub proof fn hides_no_recipient(
+  case: Case,
+  e: Int,
+  quoter: Int,
+  position: Int,
+  given: List<Person>,
+) {
   require 0 <= e < case.emails.size and not case.is_listed[e]
   require 0 <= quoter < case.emails.size and 0 < position < case.emails[quoter].passages.size
 
   spec own = case.emails[e].header()
   spec quote = case.emails[quoter].passages[position]
-  spec given = quote.header.to + quote.header.cc
-  claim if quote.message == case.emails[e].message() and given.size > 0 {
-    every person in own.to + own.cc {
-      any entry in given { entry == person or entry.is_same(person) }
-    }
+
+  require quote.message == case.emails[e].message()
+  require given == quote.header.open_recipients() and given.size > 0
+
+  claim if omissions.left_out(own, given) returns _ {
+    every person in own.open_recipients() { is_named_in(given, person) }
   }
+
+  prove omissions.is_quoted_with(case.emails, quote.message, given)
+  prove not omissions.loses_someone(case.emails, case.emails[e])
 }

@@ -1,20 +1,30 @@
 // Quotations that leave out one of an email's recipients. Who was copied can decide privilege.
 import ../mail/email { Email }
 import ../mail/header { Header }
-import ../mail/people { Person, absent_from }
+import ../mail/people { Person, absent_from, is_named_in }
 
 // Those in an email's To and Cc who aren't in a quotation's. One that gives no recipients leaves
 // nobody out.
 pub fn left_out(own: Header, quoted: List<Person>) -> List<Person> {
+  claim quoted.is_empty()
+    or every person in own.open_recipients() { result.has(person) or is_named_in(quoted, person) }
+
   if quoted.is_empty() { [] } else { absent_from(quoted, own.open_recipients()) }
 }
 
 pub spec fn loses_someone(emails: [Email], original: Email) -> Bool {
   opaque
+  any quoted: List<Person> {
+    is_quoted_with(emails, original.message(), quoted)
+      and not left_out(original.header(), quoted).is_empty()
+  }
+}
+
+// Whether a quotation of this message gives these people in its To and Cc.
+pub spec fn is_quoted_with(emails: [Email], message: Size, people: List<Person>) -> Bool {
   any email in emails {
     any quote in email.passages[1..] {
-      quote.message == original.message()
-        and not left_out(original.header(), quote.header.open_recipients()).is_empty()
+      quote.message == message and quote.header.open_recipients() == people
     }
   }
 }
@@ -33,6 +43,16 @@ pub fn find(emails: [Email]) -> List<Bool> {
 
 // The recipients that each message's quotations give. A long thread repeats them many times.
 fn quoted_recipients(emails: [Email]) -> Map<Size, Set<List<Person>>> {
+  claim every message, lists in result {
+    every people in lists { is_quoted_with(emails, message, people) }
+  }
+
+  claim every email in emails {
+    every quote in email.passages[1..] {
+      result.has(quote.message) and result[quote.message].has(quote.header.open_recipients())
+    }
+  }
+
   var found = Map<Size, Set<List<Person>>>()
   for email in emails {
     for quote in email.passages[1..] {

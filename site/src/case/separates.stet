@@ -42,13 +42,38 @@ pub fn find(case: Case) -> List<Separate> {
     }
   }
 
+  group(case, doubtful_quotations(case))
+}
+
+// Those with the fullest headers come first.
+fn doubtful_quotations(case: Case) -> List<Place> {
+  claim every _, message in case.messages {
+    every place in message.sources.places {
+      if may_be_separate(case, message, place) { result.has(place) }
+    }
+  }
+
   var places = List<Place>()
   for _, message in case.messages {
-    places += message.sources.places.filter(place => may_be_separate(case, message, place))
+    for place in message.sources.places {
+      if may_be_separate(case, message, place) { places.push(place) }
+    }
+  }
+
+  places.sorted_by(it => vagueness(it.passage(case.emails).header))
+}
+
+fn group(case: Case, places: [Place]) -> List<Separate> {
+  claim every place in places {
+    any separate in result { separate.places.has(place) }
   }
 
   var found = List<Separate>()
-  for place in places.sorted_by(it => vagueness(it.passage(case.emails).header)) {
+  for done, place in places {
+    invariant every it in places[..done] {
+      any separate in found { separate.places.has(it) }
+    }
+
     if found.find_where(it => stands_for(case, it.fullest, place)) is some(at) {
       found[at].places.push(place)
     } else {

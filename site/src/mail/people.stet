@@ -45,15 +45,17 @@ pub fn Person.fits(self, spellings: [Person]) -> Bool {
 // Those of these people whom a list lacks. Each of its entries stands for just one person, so a
 // bare name doesn't do for two namesakes.
 pub fn absent_from(list: [Person], people: [Person]) -> List<Person> {
-  claim every person in people {
-    result.has(person) or any entry in list { entry == person or entry.is_same(person) }
-  }
+  claim every person in people { result.has(person) or is_named_in(list, person) }
 
   if list == people { return [] }
   var found = Set<Person>()
   for candidates in candidates_for(list, people).sorted_by(it => it.size) {
+    invariant every it in found { is_named_in(list, it) }
+
     var spellings = List<Person>()
     for person in candidates {
+      invariant every it in spellings { candidates.has(it) }
+
       if not found.has(person) and not spellings.any(it => it.contradicts(person)) {
         spellings.push(person)
       }
@@ -65,8 +67,17 @@ pub fn absent_from(list: [Person], people: [Person]) -> List<Person> {
   Set.of(people).keys().filter(person => not found.has(person))
 }
 
+pub spec fn is_named_in(list: [Person], person: Person) -> Bool {
+  opaque
+  any entry in list { entry == person or entry.is_same(person) }
+}
+
 // For each entry, the people whom it could name. Their stems are far quicker to compare.
 fn candidates_for(list: [Person], people: [Person]) -> List<List<Person>> {
+  claim every candidates in result {
+    every person in candidates { is_named_in(list, person) }
+  }
+
   stemmed = people.map(person => (person, person.compared_name().stem()))
   list.map(entry => {
     stem = entry.compared_name().stem()
