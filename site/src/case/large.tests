@@ -3,6 +3,8 @@ import random
 
 import ./case { Case }
 import ./piles { pile }
+import ./request { loose_ends }
+import ./verdicts { reading_list, verdicts_of }
 
 // Words of which a few are common, and most are rare.
 fn prose(seed: Int) -> Text {
@@ -36,4 +38,16 @@ test "nor do those with any other header that fits many messages" {
   )
   case = Case(pile(correspondence(1000, heading)))
   expect (case.messages.size, case.conversations.size) == (1000, 500)
+}
+
+test "nor do those with fifty recipients, whose quotations respell them, drop one and add a tag" {
+  set_time_limit(60s)
+  own = List.filled_by(50, i => "Given{i} Surname{i} <p{i}@a.example>").join("; ")
+  respelled = List.filled_by(49, i => "Surname{49 - i}, Given{49 - i}").join("; ")
+  heading = "From: Ann Lee\nSent: WHEN\nTo: {respelled}\nSubject: [SPAM] Bolts\n"
+  texts = correspondence(1000, heading)
+    .map(it => it.replace_first("Subject:", "To: {own}\nSubject:").replace("\n> ", "\n"))
+  case = Case(pile(texts))
+  expect (case.messages.size, reading_list(case).size, loose_ends(case).size) == (1000, 1000, 500)
+  expect verdicts_of(case)[0].why(case).contains("leaves out Given0 Surname0")
 }
