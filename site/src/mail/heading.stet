@@ -3,7 +3,7 @@
 import unicode
 
 import ./header { Header, field_names, parse_field }
-import ./wording { wording_of }
+import ./wording { split_words, wording_of }
 
 // Lines above the first field, such as "Ann Lee wrote:", make one that has no name.
 data Field { name: Text, value: Text, is_continued: Bool = false }
@@ -37,20 +37,10 @@ const routine_words = Set.of(
     .map(word => "{word}")
 )
 
-const punctuation = ascii_set_where(c => c is not 'a'..='z' | '0'..='9')
-
 // Its runs of letters and digits in lower case, apart from routine ones, initials and numbers.
 pub fn words_in(heading: Str) -> List<Text> {
   lowered = unicode.lower(heading)
-
-  // Nearly every header is ASCII, which is ten times as quick to split.
-  words = if lowered.bytes.is_ascii() {
-    lowered.split_in(punctuation)
-  } else {
-    unicode.split_where(lowered, c => c == '_' or not unicode.is_word_char(c))
-  }
-
-  distinct = Set.of(words.filter(word => word.size > 1 and not word[0].is_digit()))
+  distinct = Set.of(split_words(lowered).filter(word => word.size > 1 and not word[0].is_digit()))
   distinct.keys().filter(word => not routine_words.has(word)).map(word => "{word}")
 }
 

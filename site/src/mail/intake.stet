@@ -9,6 +9,7 @@ import ./html_text
 import ./quotes { is_quotation_rule, with_quotations_marked }
 import ./strays
 import ./utf8
+import ./wording { split_words }
 
 // Text that can't be read whole is refused, since a passage that's dropped would never be read.
 pub table Refusal | reason: Str {
@@ -181,8 +182,7 @@ fn apart_from(parts: [mime.Part], others: [mime.Part]) -> List<mime.Part> {
 
 fn distinct_words(text: Str) -> Set<Text> {
   lowered = unicode.lower(text)
-  words = unicode.split_where(lowered, c => not unicode.is_word_char(c))
-  Set.of(words.filter(word => not word.is_empty()).map(word => "{word}"))
+  Set.of(split_words(lowered).filter(word => not word.is_empty()).map(word => "{word}"))
 }
 
 fn text_of(parts: [mime.Part]) -> Text {

@@ -116,6 +116,7 @@ const order = "Do not ship lot 4471."
 
 expect passages_with(stub, order) == ["Ann: {stub} {order}"]
 expect passages_with(order, order) == ["Ann: {order}"]
+expect passages_with("_Núñez_", "<i>NÚÑEZ</i>") == ["Ann: _Núñez_"]
 
 expect passages_with("*DO NOT SHIP* lot 4471", "<b>Do not ship</b> lot 4471.")
     .map(it => it.count("4471"))

@@ -1,7 +1,17 @@
 // What a text says, apart from its spacing. Quoting wraps lines anew, and so does the page.
+import unicode
 
 // A line that's at least this long was probably broken by a mail program and not by its writer.
 const wrapped_line = 55
+
+const punctuation = ascii_set_where(c => c is not 'a'..='z' | '0'..='9')
+
+// The runs of letters and digits in a text that's in lower case. Some are empty.
+pub fn split_words(lowered: Str) -> List<Str> {
+  // Most email is ASCII, which is ten times as quick to split.
+  if lowered.bytes.is_ascii() { return lowered.split_in(punctuation) }
+  unicode.split_where(lowered, c => c == '_' or not unicode.is_word_char(c))
+}
 
 // The words of a text, with one space between each and the next.
 pub fn wording_of(text: Str) -> Text {
