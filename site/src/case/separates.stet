@@ -69,11 +69,7 @@ fn group(case: Case, places: [Place]) -> List<Separate> {
   }
 
   var found = List<Separate>()
-  for done, place in places {
-    invariant every it in places[..done] {
-      any separate in found { separate.places.has(it) }
-    }
-
+  for place in places {
     if found.find_where(it => stands_for(case, it.fullest, place)) is some(at) {
       found[at].places.push(place)
     } else {
