@@ -18,10 +18,12 @@ pub view Missing() {
       <hgroup>
         <h2>"{@originals.size.with_noun("original", "originals")} to request"</h2>
         <p>
-          if @originals.is_empty() {
-            "Every message that's quoted was also handed over."
-          } else {
+          if not @originals.is_empty() {
             "These messages survive only as quotations in other emails."
+          } else if @others.any(end => not end.quotations.is_empty()) {
+            "Every quotation resembles an email that was handed over, but it may be of another."
+          } else {
+            "Every message that's quoted was also handed over."
           }
         </p>
       </hgroup>

@@ -58,4 +58,6 @@ test "a second approval is asked for, though nothing counts as missing" {
   expect tab.texts(css(".findings, .loose-end span"))
     == ["2 emails hold 2 messages: 0 missing, 0 altered.", item]
   expect tab.has_text(css(".draft"), "1. {item}")
+  expect tab.texts(css(".wanted hgroup p"))
+    == ["Every quotation resembles an email that was handed over, but it may be of another."]
 }
