@@ -133,7 +133,7 @@ rests on a check at run time.
   zones are given. So someone's emails at 9:07 and 10:37 on one subject may both be read for one
   quotation. A quotation with no sender or no time of day never puts an email on the list as one
   that it may be. If a message's quotations give different senders, subjects or times, any will do.
-- So "Not approved." is skipped if one reply quotes it faithfully, and another as "Approved." under
+- "Not approved." is skipped if one reply quotes it faithfully, and another as "Approved." under
   a date alone or a false time. The other words are listed as a missing message, with no link to it.
 - Two people who both have addresses are the same just when those are. An address stands alone, or
   in angle or square brackets. A path that begins `/O=` or `/o=` isn't one. Otherwise the names
@@ -152,8 +152,9 @@ rests on a check at run time.
   as "High". Any other field in the header of a raw email is left out. A paste with a Message-ID
   counts as raw, but if it has no Received, MIME-Version or Content-Type field, a line such as
   "Note: ..." at the end of its header is kept as text, unless it begins with "X-".
-- An email's text can begin straight under its header, with no blank line. A raw one is still refused
-  as damaged if that would cost it a field or a part, as when a Content-Type line comes further down.
+- An email's text can begin straight under its header, with no blank line. A raw one is still
+  refused as damaged if that would cost it a field or a part, as when a Content-Type line comes
+  further down.
 - A quotation that alone gives an address, a path, a note or a recipient has new words, so its email
   is read, even where it's the same person. A header's other words are compared in any order.
 - A header in the middle of a paste is taken for a quotation's, unless it follows `=====` or has a
@@ -170,24 +171,26 @@ rests on a check at run time.
   plain version lacks more than half of the HTML version's distinct words, in any case, both are
   kept, the plain one first, with ">" marks on its quotations to show where they end. Together the
   two are its text, so a quotation of just one counts as altered.
-- Wherever HTML is read, words inside s, strike or del tags are shown as "[struck: $40]", which counts
-  as part of the text. Each paragraph has its own brackets, and a tag that's never closed strikes all
-  the rest. Words that a style strikes out read as ordinary ones, and so do any in an email that's
-  read as plain text. A link's address and a picture's description are left out. What follows a
-  style, a script or a title that's never closed is kept as it's written, tags and all.
-- In text that claims to be UTF-8, each invalid byte is read as its Windows-1252 character. That goes
-  for fields and files' names too. A byte that's invalid in any other charset becomes U+FFFD, so two
-  emails that differ only in such bytes count as copies.
+- Wherever HTML is read, words inside s, strike or del tags are shown as "[struck: $40]", which
+  counts as part of the text. Each paragraph has its own brackets, and a tag that's never closed
+  strikes all the rest. Words that a style strikes out read as ordinary ones, and so do any in an
+  email that's read as plain text. A link's address and a picture's description are left out. What
+  follows a style, a script or a title that's never closed is kept as it's written, tags and all.
+- In text that claims to be UTF-8, each invalid byte is read as its Windows-1252 character. That
+  goes for fields and files' names too. A byte that's invalid in any other charset becomes U+FFFD,
+  so two emails that differ only in such bytes count as copies.
 - Attachments, including attached emails, are fingerprinted but not kept or opened. So an attached
   email that's quoted elsewhere is listed as missing, though it was handed over as an attachment.
 - An itinerary with From, To and Date lines, a line that begins "> 5 ppm" or an indented block in
-  HTML is listed as a missing message. So is an email in a paste or a .txt file that has a page stamp
-  between `=====` and its header. The page has no way to strike an item from the request.
+  HTML is listed as a missing message. So is an email in a paste or a .txt file that has a page
+  stamp between `=====` and its header. The page has no way to strike an item from the request.
 - An email's plain text is shown as it's written, so a missing message has no label there. The
   labeled passage is always in the same sheet.
 - A quotation with no date is compared with every message, each time that the page opens. Where half
   the emails have one, 1,000 emails take about 2 seconds, and 3,000 take 8.
-- The browser keeps one pile, unencrypted, until its emails are removed under **All emails**.
+- The browser keeps one pile, unencrypted, until its emails are removed under **All emails**. An
+  email is decoded once, as it's added, so to have it read by newer rules for charsets or HTML,
+  remove it and add it again.
 
 ## The code
 

@@ -86,6 +86,13 @@ test "a quotation to other people is asked for once, even an hour off, and the e
   expect verdicts_of(case)[0].why(case) == "A quotation in E1 leaves out {bo_kim}"
 }
 
+test "quotations share an item unless their times are a time zone apart" {
+  (clock, count) = each(("9:08 AM", 1), ("", 1), ("6:07 AM", 2))
+  quotations: List<Text> = [approval(to: "Di Ray", clock: clock), approval(to: "Di Ray")]
+  asked = items(case_with([approval()], quotations))
+  expect asked.size == count and asked[0].contains(if clock == "" { "9:07 AM" } else { clock })
+}
+
 test "every copy's spelling of a recipient counts" {
   copies: List<Text> = [approval(), approval(to: bo_kim)]
   (to, count) = each(("bkim@acme.example", 0), ("Bo Kim <bo@other.example>", 1))
