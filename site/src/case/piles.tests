@@ -3,6 +3,7 @@ import ../mail/document { Document }
 import ../mail/email { Email }
 import ./case { Case }
 import ./matching
+import ./request { draft_letter }
 
 // One message, which quotes any that are joined on after it.
 pub fn note(sender: Str, clock: Str, text: Str, fields: Str = "Subject: Bolts") -> Text {
@@ -25,6 +26,17 @@ pub fn findings_in(case: Case) -> Text {
   "{case.messages.size} messages: {case.missing().size} missing, {case.altered().size} altered. "
     + "Read {listed.map(e => case.emails[e].label).sorted().join(" ")}"
 }
+
+// The items of the letter, without their numbers.
+pub fn items(case: Case) -> List<Text> {
+  draft_letter(case).trim().split_text("\n\n")[2..].map(item => "{item.cut(' ').1 else ""}")
+}
+
+// Any two short messages that end with this are alike.
+pub const notice = "\n\nThis message and any attachments are intended only for the named addressee "
+  + "and may contain information that is confidential or protected by law. If you received it in "
+  + "error, please notify the sender at once, delete every copy, and do not read, print, forward "
+  + "or otherwise disclose its contents to anyone."
 
 pub const ann_lee = "Ann Lee <alee@acme.example>"
 pub const bo_kim = "Bo Kim <bkim@acme.example>"

@@ -1,5 +1,4 @@
-import ./piles { ann_lee, bo_kim, findings_in, note, pile }
-import ./request { draft_letter }
+import ./piles { ann_lee, bo_kim, findings_in, items, note, pile }
 import ./verdicts { verdicts_of }
 
 fn approval(subject: Str = "Invoice 101", to: Str = "Bo Kim", clock: Str = "9:07 AM") -> Text {
@@ -15,11 +14,6 @@ fn case_with(held: List<Text>, quotations: List<Text>) -> Case {
       })
     )
   )
-}
-
-// The items of the letter, without their numbers.
-fn items(case: Case) -> List<Text> {
-  draft_letter(case).trim().split_text("\n\n")[2..].map(item => "{item.cut(' ').1 else ""}")
 }
 
 const second_invoice =

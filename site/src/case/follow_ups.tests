@@ -1,0 +1,101 @@
+// Ann sends two emails that are alike, since both end with her firm's notice.
+import ../sample/compose { Mail }
+import ./case { Case }
+import ./piles { ann_lee, findings_in, items, notice, pile }
+
+fn mail(sender: Str, clock: Str, text: Str, subject: Str = "RE: Bolts") -> Mail {
+  to = if sender == ann_lee { "Bo Kim" } else { ann_lee }
+  Mail { sender, to, sent: "March 3, 2025 {clock}", subject, text }
+}
+
+fn hold(clock: Str = "9:07 AM", text: Str = "Hold the bolts.{notice}") -> Mail {
+  mail(ann_lee, clock, text, subject: "Bolts")
+}
+
+fn release(clock: Str = "10:07 AM", text: Str = "Release them today.{notice}") -> Mail {
+  mail(ann_lee, clock, text)
+}
+
+fn bo() -> Mail { mail("Bo Kim", "11:00 AM", "Shipping now.") }
+
+fn cy() -> Mail { mail("Cy Fox", "9:30 AM", "Why?") }
+
+// An email in which each of these quotes the next.
+fn chain(mails: List<Mail>, uses_marks: Bool = false) -> Text {
+  var quoting = ""
+  for quoted in reverse mails[1..] {
+    whole = Mail { ..quoted, quoting }
+    quoting = if uses_marks { whole.marked() } else { whole.quoted() }
+  }
+
+  Mail { ..mails[0], quoting }.document("").text
+}
+
+fn release_from(sources: Str, clock: Str = "10:07 AM") -> Text {
+  "The email from Ann Lee to Bo Kim, Mar 3, 2025 at {clock}, “RE: Bolts”. "
+    + "Reconstructed from {sources}."
+}
+
+fn hold_from(sources: Str) -> Text {
+  "The email from Ann Lee to Bo Kim, Mar 3, 2025 at 9:07 AM, “Bolts”. Reconstructed from {sources}."
+}
+
+test "a withheld follow-up doesn't pass for the email under it" {
+  case = Case(pile([chain([hold()]), chain([bo(), release(), hold()])]))
+  expect findings_in(case) == "3 messages: 1 missing, 0 altered. Read E1"
+  expect items(case) == [release_from("E1")]
+}
+
+test "nor does it in Gmail's style" {
+  case = Case(pile([chain([hold()]), chain([bo(), release(), hold()], uses_marks: true)]))
+  expect findings_in(case) == "3 messages: 1 missing, 0 altered. Read E1"
+  expect items(case) == ["The email from Ann Lee, Mar 3, 2025 at 10:07 AM. Reconstructed from E1."]
+}
+
+test "nor with another message between them" {
+  case = Case(pile([chain([hold()]), chain([bo(), release(), cy(), hold()])]))
+  expect findings_in(case) == "4 messages: 2 missing, 0 altered. Read E1"
+  expect items(case) == [
+    "The email from Cy Fox to Ann Lee, Mar 3, 2025 at 9:30 AM, “RE: Bolts”. Reconstructed from E1.",
+    release_from("E1"),
+  ]
+}
+
+test "nor for a reconstructed message under it" {
+  case = Case(pile([chain([cy(), hold()]), chain([bo(), release(), hold()])]))
+  expect findings_in(case) == "4 messages: 2 missing, 0 altered. Read E0 E1"
+  expect items(case) == [hold_from("E0, E1"), release_from("E1")]
+}
+
+test "if both quotations are a time zone off, the words decide" {
+  reply = chain([bo(), release(clock: "7:07 AM"), hold(clock: "6:07 AM")])
+  case = Case(pile([chain([hold()]), reply]))
+  expect findings_in(case) == "3 messages: 1 missing, 0 altered. Read E1"
+  expect items(case) == [release_from("E1", clock: "7:07 AM")]
+}
+
+test "so they do if both were sent in one minute, with no notice" {
+  first = hold(text: "Hold the bolts.")
+  second = release(clock: "9:07 AM", text: "Release them today.")
+  case = Case(pile([chain([first]), chain([bo(), second, first])]))
+  expect findings_in(case) == "3 messages: 1 missing, 0 altered. Read E1"
+  expect items(case) == [release_from("E1", clock: "9:07 AM")]
+  expect case.missing().map(it => case.messages[it].text) == ["Release them today."]
+}
+
+test "an email that's misquoted under the follow-up is still altered" {
+  reply = chain([bo(), release(), hold(text: "Do not hold the bolts.{notice}")])
+  case = Case(pile([chain([hold()]), reply]))
+  expect findings_in(case) == "3 messages: 1 missing, 1 altered. Read E0 E1"
+  expect case.altered() == [case.emails[0].message()]
+  expect items(case) == [release_from("E1")]
+}
+
+test "if nothing shows that there were two, the follow-up passes for an alteration" {
+  case = Case(pile([chain([hold()]), chain([bo(), release()])]))
+  expect findings_in(case) == "2 messages: 0 missing, 1 altered. Read E0 E1"
+  expect items(case) == [
+    "Any separate message that Ann Lee sent on Mar 3, 2025 at 10:07 AM. "
+      + "E1 quotes one with that time, which resembles E0.",
+  ]
+}
