@@ -1,0 +1,103 @@
+// Which quotation gets a message that several could match.
+import ./piles { matched_pile, note }
+
+// The ways in which a quotation can differ from Ann's email. A higher rank is a better match.
+table Time | clock: Str | rank: Int {
+  exact    | "9:07 AM"  | 4
+  rounded  | "9:08 AM"  | 3
+  west     | "6:07 AM"  | 2
+  east     | "10:07 AM" | 2
+  absent   | ""         | 1
+  apart    | "9:20 AM"  | 0
+}
+
+table Subject | text: Str   | rank: Int {
+  same        | "Bolts"     | 1
+  reply       | "RE: Bolts" | 1
+  other       | "Lunch"     | 0
+}
+
+table Recipients | to: Str          | rank: Int {
+  same           | "Bo Kim; Cy Fox" | 1
+  absent         | ""               | 1
+  other          | "Bo Kim; Di Ray" | 0
+}
+
+table Words | text: Str                           | rank: Int {
+  same      | "Hold the bolts until Monday noon." | 3
+  close     | "Ship the bolts until Monday noon." | 2
+  loose     | "Ship the nuts until Monday noon."  | 1
+  other     | "Approved."                         | 0
+}
+
+data Quotation { time: Time, subject: Subject, recipients: Recipients, words: Words }
+
+const faithful = Quotation { time: :exact, subject: :same, recipients: :same, words: :same }
+
+fn Quotation.written(self) -> Text {
+  fields = "To: {@recipients.to}\nSubject: {@subject.text}"
+  note("Ann Lee", @time.clock, @words.text, fields: fields)
+}
+
+// These two follow README.md.
+fn Quotation.could_match(self) -> Bool {
+  (is_on_topic, is_alike) = (@subject != :other, @words != :other)
+  if @time == :exact {
+    is_on_topic or is_alike
+  } else {
+    @time != :apart and is_on_topic and is_alike
+  }
+}
+
+fn Quotation.rank(self) -> (Int, Int, Int, Int) {
+  (@time.rank, @subject.rank, @recipients.rank, @words.rank)
+}
+
+test "of quotations that quote each other, the best gets the message, or on a tie the outermost" (
+  drawn: List<Quotation>,
+) {
+  // Ann's email is handed over or only quoted, and other people's may come between her quotations.
+  first = each("", note("Cy", "9:30", "Why?")) + faithful.written()
+  between = each("", note("Ed", "8:15", "Well?"))
+  quotations = drawn.first_items(6)
+  reply = note("Bo", "11:00", "Oh.") + quotations.map(it => it.written()).join(between)
+
+  emails = matched_pile([first, reply])
+  hers = emails.flat_map(it => it.passages).filter(it => it.header.sender.name == "Ann Lee")
+  best = quotations.filter(it => it.could_match()).map(it => it.rank()).max()
+  winner = quotations.find_where(it => it.could_match() and it.rank() == best)
+  for i in 0..quotations.size {
+    expect (hers[i + 1].message == hers[0].message) == (winner == i)
+  }
+
+  expect Set.of(hers[1..].map(it => it.message)).size == quotations.size
+}
+
+test "a quotation that loses one email is matched with the next best, or else is missing" (
+  is_held: [Bool; 5],
+) {
+  // Each is an hour after the next, and is quoted faithfully on top of it.
+  mails = List.filled_by(5, i => note("Ann", "{13 - i}:07", "Hold the bolts in lot {i}."))
+  held = List.filled_by(5, i => i).filter(i => is_held[i])
+  emails = matched_pile(held.map(i => mails[i]) + [note("Bo", "15:00", "Oh.") + mails.join("")])
+  for i, quote in emails[held.size].passages[1..] {
+    expect emails.find_where(it => it.message() == quote.message) == held.find(i)
+  }
+}
+
+// Someone's answer to a message that has this quotation.
+fn answer_to(quotation: Quotation) -> Text {
+  marked = quotation.written().lines().map(line => "> {line}\n").join("")
+  "On March 3, 2025 at 10:50, Ed Poe wrote:\n> Look.\n>\n{marked}Oh.\n"
+}
+
+test "quotations that stand side by side don't compete, but each does with one that has both" (
+  outer: Quotation,
+  first: Quotation,
+) {
+  both = note("Bo", "11:00", answer_to(first) + answer_to(faithful))
+  emails = matched_pile([faithful.written(), note("Di", "11:40", "Oh.") + outer.written() + both])
+  hers = emails[1].passages.filter(it => it.header.sender.name == "Ann Lee")
+  is_tie = outer.rank() == faithful.rank()
+  expect hers.map(it => it.message == 0) == [is_tie, not is_tie and first.could_match(), not is_tie]
+}
