@@ -26,6 +26,11 @@ the next, or drop .eml, .mbox or .txt files. A `Bates:` line in a header gives a
 A *passage* is all that one person wrote in one message. Two are the same only if they belong to the
 same message and differ in nothing but spacing, so a trimmed quotation counts as altered.
 
+No message quotes itself. So when one quotation quotes another, at any depth, and both could match
+one message, the *better match* gets it, whether that message was handed over or reconstructed. The
+time decides, then the subject, the recipients and the words, and on a tie the outer one gets it.
+The other is then matched like any other quotation, and is a missing message if nothing else fits.
+
 A reconstructed message *may be* an email that was handed over when the sender is the same, the
 subjects don't disagree, and the times are off by no more than a minute or a time zone. It can't be
 if either one quotes the other, at any depth, even by way of another email. The pile can't settle

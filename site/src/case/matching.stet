@@ -26,10 +26,11 @@ data Score {
   is_to_same_people: Bool,
   is_verbatim: Bool,
   likeness: Int,
-  shares_quoters_topic: Bool,
 }
 
 Score is Ordered
+
+data Match { message: Size, score: Score }
 
 // The passage that others are compared with, and how each copy spells its sender and each of its
 // open recipients. If no copy was handed over, the passage is the quotation with the fullest
@@ -109,16 +110,58 @@ fn Known.place_quotations(edit self, edit email: Email, handed_over: Size) {
     (old self).admits(email.passages[p].message, email.passages[p].header.sender, handed_over)
   }
 
-  for position in 1..email.passages.size {
+  var is_placed = List.filled_by(email.passages.size, position => position == 0)
+  var turns = List<Size>()
+  for position in reverse 1..email.passages.size { turns.push(position) }
+
+  // Those that have let a rival go first since one was last placed. Two mustn't wait for each
+  // other.
+  var waiting = List<Size>()
+  while turns.pop() is some(position) {
     invariant is_same_email(email, old email)
       and identical(email.passages[0], (old email).passages[0])
 
+    if is_placed[position] { continue }
     quote = copy email.passages[position]
     quoter = email.passages[quote.quoted_by else 0].header
-    number = @best_match(quote, quoter, quoters_of(email, position)) else @add(quote)
+    nested = nested_with(email, position)
+    taken = nested.filter(it => is_placed[it]).map(it => email.passages[it].message)
+    found = @best_match(quote, quoter, taken)
+
+    // A rival may have a still better match elsewhere, so this one gets another turn after it.
+    others = nested.filter(it => not is_placed[it] and not waiting.has(it))
+    if found is some(wanted) and @rival(email, position, wanted, others) is some(rival) {
+      waiting.push(position)
+      turns.extend([position, rival])
+      continue
+    }
+
+    number = found?.message else @add(quote)
     if number >= handed_over { @learn(number, quote) }
     email.passages[position].message = number
+    is_placed[position] = true
+    waiting.clear()
   }
+}
+
+// The best of `others` for the message that the quotation at `position` wants, if it beats that
+// one. On a tie the outer one wins.
+fn Known.rival(edit self, email: Email, position: Size, wanted: Match, others: [Size]) -> Size? {
+  message = @messages[wanted.message]
+  var winner = position, best = wanted.score
+  for other in others {
+    quote = email.passages[other]
+    if not header_fits(message, quote.header) { continue }
+
+    // Comparing words is slow, and is seldom needed.
+    at_best = score(message, quote, 100) else continue
+    if at_best < best { continue }
+    likenesses = @lexicon.likenesses(quote.wording, [(wanted.message, message.model.wording[..])])
+    theirs = score(message, quote, likenesses[0]) else continue
+    if theirs > best or (theirs == best and other < winner) { (winner, best) = (other, theirs) }
+  }
+
+  if winner == position { none } else { winner }
 }
 
 // They're the same in all but the numbers that their passages were given.
@@ -151,15 +194,19 @@ spec fn suits_its_originals(passage: Passage, emails: [Email]) -> Bool {
   }
 }
 
-// No message quotes itself, so these can't be what's at `position`.
-fn quoters_of(email: Email, position: Size) -> List<Size> {
-  var messages = List<Size>(), at = position
-  while email.passages[at].quoted_by is some(outer) {
-    messages.push(email.passages[outer].message)
-    at = outer
+// The passages that quote this one or that it quotes, at any depth. No message quotes itself, so
+// none of them can be the same message.
+fn nested_with(email: Email, position: Size) -> List<Size> {
+  var nested = List<Size>()
+  while email.passages[nested.last() else position].quoted_by is some(outer) { nested.push(outer) }
+
+  // All that a passage quotes comes straight after it.
+  for inner in position + 1..email.passages.size {
+    if (email.passages[inner].quoted_by else 0) < position { break }
+    nested.push(inner)
   }
 
-  messages
+  nested
 }
 
 fn Known.add(edit self, passage: Passage) -> Size {
@@ -210,22 +257,28 @@ fn Known.near(self, header: Header) -> List<Size> {
   (days_around(header) + [none]).flat_map(it => @by_day.get(it) else [])
 }
 
-fn Known.best_match(edit self, quote: Passage, quoter: Header, excluded: [Size]) -> Size? {
+fn Known.best_match(edit self, quote: Passage, quoter: Header, excluded: [Size]) -> Match? {
   claim identical(@messages, old @messages)
-  claim if result is some(number) {
-    number < @messages.size and shares_address(quote.header.sender, @messages[number].senders)
+  claim if result is some(found) {
+    found.message < @messages.size
+      and shares_address(quote.header.sender, @messages[found.message].senders)
   }
 
   candidates = @near(quote.header)
     .filter(it => not excluded.has(it) and header_fits(@messages[it], quote.header))
   wordings = candidates.map(it => (it, @messages[it].model.wording[..]))
   likenesses = @lexicon.likenesses(quote.wording, wordings)
-  var scored = List<(Score, Size)>()
-  for i, number in candidates {
-    scored.push((score(@messages[number], quote, likenesses[i], quoter) else continue, number))
+  var matches = List<Match>()
+  for i, message in candidates {
+    matches.push(Match {
+      message,
+      score: score(@messages[message], quote, likenesses[i]) else continue,
+    })
   }
 
-  scored.max_by(it => it.0)?.1
+  matches.max_by(
+    it => (it.score, not subjects_disagree(@messages[it.message].model.header, quoter))
+  )
 }
 
 // Two people's copies of one email. Only the sender's shows its blind copies.
@@ -260,7 +313,7 @@ fn header_fits(message: Seen, quoted: Header) -> Bool {
 }
 
 // How good a match `quote` is, or none if it's another message.
-fn score(message: Seen, quote: Passage, likeness: Int, quoter: Header) -> Score? {
+fn score(message: Seen, quote: Passage, likeness: Int) -> Score? {
   (first, second) = (message.model.header, quote.header)
   time = timing(first, second)
   is_alike = likeness >= alike_percent
@@ -275,7 +328,6 @@ fn score(message: Seen, quote: Passage, likeness: Int, quoter: Header) -> Score?
     is_to_same_people: recipients_agree(second.open_recipients(), message.recipients),
     is_verbatim: message.model.wording == quote.wording,
     likeness,
-    shares_quoters_topic: not subjects_disagree(first, quoter),
   }
 }
 

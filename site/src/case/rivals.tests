@@ -73,6 +73,30 @@ test "of quotations that quote each other, the best gets the message, or on a ti
   expect Set.of(hers[1..].map(it => it.message)).size == quotations.size
 }
 
+test "if two emails fit them equally, the best two quotations get those" (drawn: List<Quotation>) {
+  held = ["1", "2"].map(id => "Message-ID: <{id}@a>\n" + faithful.written())
+  quotations = drawn.first_items(6)
+  reply = note("Bo", "11:00", "Oh.") + quotations.map(it => it.written()).join("")
+  quotes = matched_pile(held + [reply])[2].passages[1..]
+  positions = List.filled_by(quotations.size, i => i)
+  best_first = positions
+    .filter(i => quotations[i].could_match())
+    .sorted_by(i => (quotations[i].rank(), -i))
+    .reversed()
+  expect positions.filter(i => quotes[i].message < 2) == best_first.first_items(2).sorted()
+}
+
+test "two that lose one email compete afresh for the next" {
+  [hold, ship, like_both, like_hold] = [
+    "Hold the bolts until Monday noon.",
+    "Ship the nuts on Friday.",
+    "Hold the bolts until Friday.",
+    "Hold the bolts until Monday.",
+  ].map(it => note("Ann", "9:07", it)) else panic("there are four")
+  emails = matched_pile([hold, ship, note("Bo", "11:00", "Oh.") + like_both + like_hold + hold])
+  expect emails[2].passages.map(it => it.message) == [2, 1, 3, 0]
+}
+
 test "a quotation that loses one email is matched with the next best, or else is missing" (
   is_held: [Bool; 5],
 ) {
