@@ -20,6 +20,8 @@ fn bo() -> Mail { mail("Bo Kim", "11:00 AM", "Shipping now.") }
 
 fn cy() -> Mail { mail("Cy Fox", "9:30 AM", "Why?") }
 
+fn di() -> Mail { mail("Di Ray", "10:30 AM", "Good.") }
+
 // An email in which each of these quotes the next.
 fn chain(mails: List<Mail>, uses_marks: Bool = false) -> Text {
   var quoting = ""
@@ -98,4 +100,17 @@ test "if nothing shows that there were two, the follow-up passes for an alterati
     "Any separate message that Ann Lee sent on Mar 3, 2025 at 10:07 AM. "
       + "E1 quotes one with that time, which resembles E0.",
   ]
+}
+
+test "a quotation of a withheld email doesn't pass for the follow-up that quotes it too" {
+  case = Case(pile([chain([cy(), hold()]), chain([release(), hold()])]))
+  expect findings_in(case) == "3 messages: 1 missing, 0 altered. Read E0 E1"
+  expect items(case) == [hold_from("E0, E1")]
+}
+
+test "a follow-up that's quoted alone is a source of the one that a later email shows is missing" {
+  alone = chain([di(), release()], uses_marks: each(false, true))
+  case = Case(pile([chain([hold()]), alone, chain([bo(), release(), hold()])]))
+  expect findings_in(case) == "4 messages: 1 missing, 0 altered. Read E1 E2"
+  expect items(case) == [release_from("E1, E2")]
 }
