@@ -114,3 +114,44 @@ test "a follow-up that's quoted alone is a source of the one that a later email 
   expect findings_in(case) == "4 messages: 1 missing, 0 altered. Read E1 E2"
   expect items(case) == [release_from("E1, E2")]
 }
+
+// Any one of Ann's emails could pass for any other.
+table Update | clock: Str | words: Str {
+  first      | "9:07 AM"  | "Hold the bolts."
+  hasty      | "9:07 AM"  | "And the nuts too."
+  second     | "10:07 AM" | "Release them today."
+  third      | "11:37 AM" | "Wait for my call."
+}
+
+fn Update.mail(self) -> Mail { mail(ann_lee, @clock, "{@words}{notice}") }
+
+// An email quotes these updates faithfully, the latest on top.
+data Quoted { updates: [Bool; 4], uses_marks: Bool }
+
+fn Quoted.under(self, top: Mail, before: Int = Update.all.size) -> Text {
+  quoted = Update.all.reversed().filter(it => @updates[Int(it)] and Int(it) < before)
+  chain([top] + quoted.map(it => it.mail()), uses_marks: @uses_marks)
+}
+
+test "a faithful quotation is a source of the message that has its words, in any order" (
+  held: [Quoted?; 4],
+  replies: List<Quoted>,
+) {
+  var texts = Update.all.filter_map(it => held[Int(it)]?.under(it.mail(), before: Int(it)))
+  for i, quoted in replies.first_items(6) {
+    texts.push(quoted.under(mail("Reader {i}", "{2 * i + 8}:15", "Reply {i}.")))
+  }
+
+  case = Case(pile(texts))
+  for email in case.emails {
+    for quote in email.passages[1..] {
+      for number, message in case.messages {
+        if message.basis.passage(case.emails).wording != quote.wording { continue }
+
+        // All of an email's passages quote each other, so just one of them can be this message.
+        is_taken = email.passages.any(it => it.message == number)
+        expect quote.message == number or (message.is_reconstructed() and is_taken)
+      }
+    }
+  }
+}
