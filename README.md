@@ -31,6 +31,11 @@ one message, the *better match* gets it, whether that message was handed over or
 time decides, then the subject, the recipients and the words, and on a tie the outer one gets it.
 The other is then matched like any other quotation, and is a missing message if nothing else fits.
 
+A quotation that *repeats* a missing message, with its header and words, is one of its sources,
+whichever email comes first. It isn't counted as an altered quotation of another message, unless it
+quotes that missing message or is quoted by it. The header may lack fields, as Gmail's does, or be a
+time zone off, so long as no other message is a better match.
+
 A reconstructed message *may be* an email that was handed over when the sender is the same, the
 subjects don't disagree, and the times are off by no more than a minute or a time zone. It can't be
 if either one quotes the other, at any depth, even by way of another email. The pile can't settle
@@ -131,6 +136,11 @@ rests on a check at run time.
   the subject of the reply. So if Ann wrote at 9:07 and 9:08, and a faithful quotation of the first
   says 9:08, the second is marked Altered. A missing message is compared by its quotation with the
   fullest header.
+- Where nothing in the pile shows that there were two messages, they're taken for one. Say that
+  Ann's emails of 9:07 and 10:07 are alike, as a long legal notice makes them, and a reply quotes
+  just the second, which was withheld. Then the first is marked Altered, both emails are read, and
+  the request asks for any separate message of 10:07. It takes an email with one above the other to
+  show that there were two. A chain that runs by way of another email doesn't.
 - A time that can't be read, such as 04.03.2025 14:05, is the same as one that's written alike, and
   counts as absent beside one that can be read. A zone such as "GMT+1" or "Eastern Standard Time"
   counts as not given.

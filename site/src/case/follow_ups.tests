@@ -115,6 +115,39 @@ test "a follow-up that's quoted alone is a source of the one that a later email 
   expect items(case) == [release_from("E1, E2")]
 }
 
+test "it isn't a source of a missing message that it quotes" {
+  case = Case(pile([chain([hold()]), chain([bo(), release(), release()])]))
+  expect findings_in(case) == "3 messages: 1 missing, 1 altered. Read E0 E1"
+  expect case.emails[1].passages.map(it => it.message) == [1, 0, 2]
+}
+
+test "nor of one that it only resembles" {
+  altered = chain([di(), release(text: "Ship the bolts.{notice}")])
+  case = Case(pile([chain([hold()]), altered, chain([bo(), release(), hold()])]))
+  expect findings_in(case) == "4 messages: 1 missing, 1 altered. Read E0 E1 E2"
+}
+
+test "a quotation that lost an email to the follow-up gets it once that is known to be missing" {
+  // Di's email comes before Bo's or after it.
+  top = Mail { ..di(), sent: "March 3, 2025 {each("10:30 AM", "11:30 AM")}" }
+  trimmed = chain([top, release()]) + "\n> Hold the bolts."
+  case = Case(pile([chain([hold()]), trimmed, chain([bo(), release(), hold()])]))
+  expect findings_in(case) == "4 messages: 1 missing, 1 altered. Read E0 E1 E2"
+  expect case.altered() == [case.emails[0].message()]
+}
+
+test "a quotation that repeats a missing message's other wording doesn't alter an email" {
+  third = release(clock: "10:37 AM", text: "Wait for my call.{notice}")
+  last = mail("Ed Poe", "11:50 AM", "Waiting.")
+  case = Case(pile([
+    chain([hold()]),
+    chain([di(), third]),
+    chain([bo(), release(), hold()]),
+    chain([last, third, hold()]),
+  ]))
+  expect not case.messages[case.emails[0].message()].is_altered()
+}
+
 // Any one of Ann's emails could pass for any other.
 table Update | clock: Str | words: Str {
   first      | "9:07 AM"  | "Hold the bolts."
@@ -145,12 +178,13 @@ test "a faithful quotation is a source of the message that has its words, in any
   case = Case(pile(texts))
   for email in case.emails {
     for quote in email.passages[1..] {
-      for number, message in case.messages {
-        if message.basis.passage(case.emails).wording != quote.wording { continue }
-
-        // All of an email's passages quote each other, so just one of them can be this message.
-        is_taken = email.passages.any(it => it.message == number)
-        expect quote.message == number or (message.is_reconstructed() and is_taken)
+      showing =
+        case.messages.values().filter(it => it.basis.passage(case.emails).wording == quote.wording)
+      if showing.first_where(it => not it.is_reconstructed()) is some(original) {
+        expect quote.message == original.number
+      } else if not showing.any(it => it.number == quote.message) {
+        // All of an email's passages quote each other, so just one of them can be each message.
+        expect showing.all(message => email.passages.any(it => it.message == message.number))
       }
     }
   }

@@ -7,7 +7,9 @@ import ../mail/email { Email, Passage }
 import ../mail/header { Header }
 import ../mail/people { Person }
 import ./likeness { Lexicon, alike_percent }
+import ./sources { Place, Sources, gather, places_in }
 
+part repeats
 part proofs/matching
 
 // A quotation's time can be off by a whole time zone, and by a minute of rounding.
@@ -82,8 +84,11 @@ pub fn identify(edit emails: List<Email>) {
       }
     }
 
-    known.place_quotations(edit emails[e], handed_over)
+    is_placed = List.filled_by(emails[e].passages.size, position => position == 0)
+    known.place_quotations(edit emails[e], is_placed, handed_over)
   }
+
+  known.move_repeats(edit emails, handed_over)
 }
 
 fn Known.place_original(edit self, own: Passage) -> Size {
@@ -102,7 +107,12 @@ fn Known.place_original(edit self, own: Passage) -> Size {
 }
 
 // The first `handed_over` messages are those that have originals.
-fn Known.place_quotations(edit self, edit email: Email, handed_over: Size) {
+fn Known.place_quotations(
+  edit self,
+  edit email: Email,
+  take is_placed: List<Bool>,
+  handed_over: Size,
+) {
   proved require handed_over <= @messages.size
   claim is_same_email(email, old email) and identical(email.passages[0], (old email).passages[0])
   claim @extends(old self, handed_over)
@@ -110,7 +120,6 @@ fn Known.place_quotations(edit self, edit email: Email, handed_over: Size) {
     (old self).admits(email.passages[p].message, email.passages[p].header.sender, handed_over)
   }
 
-  var is_placed = List.filled_by(email.passages.size, position => position == 0)
   var turns = List<Size>()
   for position in reverse 1..email.passages.size { turns.push(position) }
 
@@ -212,13 +221,17 @@ fn nested_with(email: Email, position: Size) -> List<Size> {
 fn Known.add(edit self, passage: Passage) -> Size {
   message = @messages.size
   @by_day.get_or_insert(day_of(passage.header), []).push(message)
-  @messages.push(Seen {
-    model: passage,
-    senders: [passage.header.sender],
-    recipients: recipients_of(passage.header),
-  })
-
+  @messages.push(Seen(passage))
   message
+}
+
+// Nothing more is matched to this message.
+fn Known.withdraw(edit self, number: Size) {
+  @by_day[day_of(@messages[number].model.header)].retain(other => other != number)
+}
+
+fn Seen.new(model: Passage) -> Seen {
+  Seen { model, senders: [model.header.sender], recipients: recipients_of(model.header) }
 }
 
 fn recipients_of(header: Header) -> List<List<Person>> {

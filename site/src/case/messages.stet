@@ -9,7 +9,7 @@ pub data Variant { wording: Text, places: List<Place> }
 pub data Message {
   number: Size,
   sources: Sources,
-  // Where the text comes from: the original, or else the most direct and earliest quotation.
+  // Where the text comes from.
   basis: Place,
   header: Header,
   text: Text,
@@ -73,7 +73,7 @@ fn assemble(number: Size, found: Sources, emails: [Email]) -> Message {
   claim is_faithful(result, number, emails)
   claim has_its_variants(result, emails)
 
-  basis = found.places.min_by(place => (place.position, place.email)) else panic("has a source")
+  basis = found.basis()
   own = basis.passage(emails)
   Message {
     number,

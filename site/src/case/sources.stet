@@ -20,6 +20,11 @@ pub fn Place.extra_fields(self, emails: [Email]) -> List<Text> {
 
 pub fn Sources.is_reconstructed(self) -> Bool { @places.all(place => place.is_quotation()) }
 
+// Where the text comes from: the original, or else the most direct and earliest quotation.
+pub fn Sources.basis(self) -> Place {
+  @places.min_by(place => (place.position, place.email)) else panic("has a source")
+}
+
 pub fn Sources.originals(self) -> List<Place> { @places.filter(place => not place.is_quotation()) }
 
 pub fn Sources.quotations(self) -> List<Place> {
@@ -72,7 +77,7 @@ pub fn gather(emails: [Email]) -> Map<Size, Sources> {
   found
 }
 
-fn places_in(emails: [Email]) -> List<Place> {
+pub fn places_in(emails: [Email]) -> List<Place> {
   claim every place in result { is_in(place, emails) }
   claim every email in 0..emails.size {
     every position in 0..emails[email].passages.size { result.has(Place { email, position }) }

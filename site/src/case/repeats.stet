@@ -1,0 +1,126 @@
+// A quotation can be placed before the missing message that it repeats has come to light. This
+// moves it there, so that it doesn't matter which email comes first.
+part of matching
+
+// `twins` has the passages with each wording. `sources` is as it was when the latest round began.
+type Survey {
+  twins: Map<Text, List<Place>> = Map(),
+  sources: Map<Size, Sources> = Map(),
+  moves: Set<(Place, Size)> = Set(),
+}
+
+// How well a message suits a quotation. A missing one is shown by one of its wordings, and may be
+// compared by another.
+data Standing { score: Score, is_shown: Bool, is_compared: Bool }
+
+Standing is Ordered
+
+const no_match = Score {
+  time: Int(Timing.apart),
+  is_on_topic: false,
+  is_to_same_people: false,
+  is_verbatim: false,
+  likeness: 0,
+}
+
+fn Known.move_repeats(edit self, edit emails: List<Email>, handed_over: Size) {
+  var survey = Survey {}
+  for place in places_in(emails) {
+    survey.twins.get_or_insert(place.passage(emails).wording, []).push(place)
+  }
+
+  // One move can lead to another. None is made twice, so the rounds come to an end.
+  loop {
+    survey.sources = gather(emails)
+    earlier_moves = survey.moves.size
+    for e in 0..emails.size {
+      for position in 1..emails[e].passages.size {
+        place = Place { email: e, position }
+        number = @repeated_by(place, emails, survey, handed_over) else continue
+        survey.moves.add((place, number))
+        @learn(number, emails[e].passages[position])
+        emails[e].passages[position].message = number
+        is_placed = @unsettle_around(place, emails, survey, handed_over)
+        @place_quotations(edit emails[e], is_placed, handed_over)
+      }
+    }
+
+    if survey.moves.size == earlier_moves { return }
+  }
+}
+
+// A missing message with a source that has this quotation's words, if it suits the quotation better
+// than its present message does.
+fn Known.repeated_by(
+  self,
+  place: Place,
+  emails: [Email],
+  survey: Survey,
+  handed_over: Size,
+) -> Size? {
+  quote = place.passage(emails)
+  twins = survey.twins[quote.wording].filter(it => {
+    number = it.passage(emails).message
+    number >= handed_over
+      and number != quote.message
+      and header_fits(@messages[number], quote.header)
+  })
+
+  if twins.is_empty() { return none }
+  email = emails[place.email]
+  taken = nested_with(email, place.position).map(it => email.passages[it].message)
+  var best = @standing(quote.message, quote, emails, survey), found: Size? = none
+  for at in twins {
+    twin = at.passage(emails)
+    if taken.has(twin.message) or survey.moves.has((place, twin.message)) { continue }
+    var offer = @standing(twin.message, quote, emails, survey)
+
+    // If these words are only one of that message's variants, it still spares an email its mark.
+    if offer.is_shown or offer.is_compared or quote.message < handed_over {
+      offer.score = score(Seen(twin), quote, 100) else continue
+      if offer > best { (best, found) = (offer, twin.message) }
+    }
+  }
+
+  found
+}
+
+fn Known.standing(self, number: Size, quote: Passage, emails: [Email], survey: Survey) -> Standing {
+  message = @messages[number]
+  shown = survey.sources.get(number)?.basis().passage(emails) else message.model
+  is_shown = shown.wording == quote.wording
+  scores = [
+    score(message, quote, 100),
+    if is_shown { score(Seen(shown), quote, 100) } else { none },
+  ]
+  Standing {
+    score: scores.filter_map(it => it).max() else no_match,
+    is_shown,
+    is_compared: message.model.wording == quote.wording,
+  }
+}
+
+// A move frees a message, which a quotation above or under it may have lost. So those are matched
+// again, unless another passage bears them out. The result says which of the email's passages stay.
+fn Known.unsettle_around(
+  edit self,
+  moved: Place,
+  emails: [Email],
+  survey: Survey,
+  handed_over: Size,
+) -> List<Bool> {
+  email = emails[moved.email]
+  var stays = List.filled(email.passages.size, true)
+  for position in nested_with(email, moved.position) {
+    quote = email.passages[position]
+    numbers = survey.twins[quote.wording].map(it => it.passage(emails).message)
+    if position == 0 or numbers.count(it => it == quote.message or it >= handed_over) > 1 {
+      continue
+    }
+
+    stays[position] = false
+    if survey.sources.get(quote.message)?.places.size == 1 { @withdraw(quote.message) }
+  }
+
+  stays
+}
