@@ -125,3 +125,22 @@ test "quotations that stand side by side don't compete, but each does with one t
   is_tie = outer.rank() == faithful.rank()
   expect hers.map(it => it.message == 0) == [is_tie, not is_tie and first.could_match(), not is_tie]
 }
+
+test "a faithful quotation isn't requested because it has the recipients in another order" {
+  to = each("Cy Fox; Bo Kim", "Cy Fox\nCc: Kim, Bo")
+  reordered = faithful.written().replace("Bo Kim; Cy Fox", to)
+  rival = Quotation { ..faithful, words: :other }.written()
+  (quotations, position) = each((reordered + rival, 1), (rival + reordered, 2))
+  emails = matched_pile([faithful.written(), note("Bo", "11:00", "Oh.") + quotations])
+  expect emails[1].passages[position].message == 0
+}
+
+test "nor because a missing message is just like the email" {
+  twin = each(faithful.written(), "On March 3, 2025 9:07 AM, Ann Lee wrote:\n> {Words.same.text}")
+  emails = matched_pile([
+    faithful.written(),
+    note("Bo", "11:00", "Oh.") + faithful.written() + twin,
+    note("Cy", "11:20", "Ah.", fields: "Subject: Lunch") + faithful.written(),
+  ])
+  expect emails.map(email => email.passages.map(it => it.message)) == [[0], [1, 0, 3], [2, 0]]
+}
