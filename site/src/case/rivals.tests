@@ -14,11 +14,13 @@ table Time | clock: Str | rank: Int {
 table Subject | text: Str   | rank: Int {
   same        | "Bolts"     | 1
   reply       | "RE: Bolts" | 1
+  absent      | ""          | 1
   other       | "Lunch"     | 0
 }
 
 table Recipients | to: Str          | rank: Int {
   same           | "Bo Kim; Cy Fox" | 1
+  reordered      | "Cy Fox; Bo Kim" | 1
   absent         | ""               | 1
   other          | "Bo Kim; Di Ray" | 0
 }
@@ -143,4 +145,22 @@ test "nor because a missing message is just like the email" {
     note("Cy", "11:20", "Ah.", fields: "Subject: Lunch") + faithful.written(),
   ])
   expect emails.map(email => email.passages.map(it => it.message)) == [[0], [1, 0, 3], [2, 0]]
+}
+
+test "a faithful quotation is of its email, unless it's inside one that matches as well" (
+  replies: List<(Subject, List<Quotation>)>,
+) {
+  drawn = replies.first_items(5).map(it => (it.0, it.1.first_items(4).list()))
+  texts = drawn.map(((subject, quotations)) => {
+    note("Bo", "11:00", "Oh.", fields: "Subject: {subject.text}")
+      + quotations.map(it => it.written()).join("")
+  })
+
+  emails = matched_pile([faithful.written()] + texts)
+  for e, (_, quotations) in drawn {
+    first = quotations.find_where(it => it.rank() == faithful.rank()) else continue
+    if quotations[first].subject != :absent {
+      expect emails[e + 1].passages[first + 1].message == 0
+    }
+  }
 }
