@@ -5,7 +5,7 @@ import unicode
 import ../mail/dates { Sent }
 import ../mail/email { Email, Passage }
 import ../mail/header { Header }
-import ../mail/people { Person }
+import ../mail/people { Person, absent_from }
 import ./likeness { Lexicon, alike_percent }
 import ./sources { Place, Sources, gather, places_in }
 
@@ -31,6 +31,14 @@ data Score {
 }
 
 Score is Ordered
+
+const perfect = Score {
+  time: Int(Timing.exact),
+  is_on_topic: true,
+  is_to_same_people: true,
+  is_verbatim: true,
+  likeness: 100,
+}
 
 data Match { message: Size, score: Score }
 
@@ -135,7 +143,7 @@ fn Known.place_quotations(
     quoter = email.passages[quote.quoted_by else 0].header
     nested = nested_with(email, position)
     taken = nested.filter(it => is_placed[it]).map(it => email.passages[it].message)
-    found = @best_match(quote, quoter, taken)
+    found = @best_match(quote, quoter, taken, handed_over)
 
     // A rival may have a still better match elsewhere, so this one gets another turn after it.
     others = nested.filter(it => not is_placed[it] and not waiting.has(it))
@@ -159,15 +167,19 @@ fn Known.rival(edit self, email: Email, position: Size, wanted: Match, others: [
   message = @messages[wanted.message]
   var winner = position, best = wanted.score
   for other in others {
+    // Comparing names and words is slow, and is seldom needed.
+    if best == perfect and other > winner { continue }
     quote = email.passages[other]
-    if not header_fits(message, quote.header) { continue }
+    at_most = Score {
+      ..perfect,
+      time: Int(timing(message.model.header, quote.header)),
+      is_verbatim: message.model.wording == quote.wording,
+    }
 
-    // Comparing words is slow, and is seldom needed.
-    at_best = score(message, quote, 100) else continue
-    if at_best < best { continue }
+    if (at_most, -other) < (best, -winner) or not header_fits(message, quote.header) { continue }
     likenesses = @lexicon.likenesses(quote.wording, [(wanted.message, message.model.wording[..])])
     theirs = score(message, quote, likenesses[0]) else continue
-    if theirs > best or (theirs == best and other < winner) { (winner, best) = (other, theirs) }
+    if (theirs, -other) > (best, -winner) { (winner, best) = (other, theirs) }
   }
 
   if winner == position { none } else { winner }
@@ -270,7 +282,13 @@ fn Known.near(self, header: Header) -> List<Size> {
   (days_around(header) + [none]).flat_map(it => @by_day.get(it) else [])
 }
 
-fn Known.best_match(edit self, quote: Passage, quoter: Header, excluded: [Size]) -> Match? {
+fn Known.best_match(
+  edit self,
+  quote: Passage,
+  quoter: Header,
+  excluded: [Size],
+  handed_over: Size,
+) -> Match? {
   claim identical(@messages, old @messages)
   claim if result is some(found) {
     found.message < @messages.size
@@ -289,9 +307,13 @@ fn Known.best_match(edit self, quote: Passage, quoter: Header, excluded: [Size])
     })
   }
 
-  matches.max_by(
-    it => (it.score, not subjects_disagree(@messages[it.message].model.header, quoter))
-  )
+  // On a tie the reply's subject decides, but it never takes a faithful quotation from its email.
+  matches.max_by(it => {
+    header = @messages[it.message].model.header
+    is_faithful =
+      it.score == perfect and unicode.lower(header.topic()) == unicode.lower(quote.header.topic())
+    (it.score, is_faithful and it.message < handed_over, not subjects_disagree(header, quoter))
+  })
 }
 
 // Two people's copies of one email. Only the sender's shows its blind copies.
@@ -335,19 +357,22 @@ fn score(message: Seen, quote: Passage, likeness: Int) -> Score? {
   if not is_match(time, true, is_alike) { return none }
   is_on_topic = not subjects_disagree(first, second)
   if not is_match(time, is_on_topic, is_alike) { return none }
+  is_verbatim = message.model.wording == quote.wording
   Score {
     time: Int(time),
     is_on_topic,
-    is_to_same_people: recipients_agree(second.open_recipients(), message.recipients),
-    is_verbatim: message.model.wording == quote.wording,
+    is_to_same_people: recipients_agree(second.open_recipients(), message.recipients, is_verbatim),
+    is_verbatim,
     likeness,
   }
 }
 
-fn recipients_agree(people: [Person], spellings: [List<Person>]) -> Bool {
-  people.is_empty()
-    or spellings.is_empty()
-    or (people.size == spellings.size and each_fits(people, spellings))
+// Trying every order is slow, so that's kept for a quotation that's faithful in its words.
+fn recipients_agree(people: [Person], spellings: [List<Person>], is_verbatim: Bool) -> Bool {
+  if people.is_empty() or spellings.is_empty() { return true }
+  people.size == spellings.size
+    and (each_fits(people, spellings)
+      or (is_verbatim and absent_from(people, spellings.flatten()).is_empty()))
 }
 
 // A quotation with the right sender and minute is that message, however much it was rewritten.

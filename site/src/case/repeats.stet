@@ -15,13 +15,7 @@ data Standing { score: Score, is_shown: Bool, is_compared: Bool }
 
 Standing is Ordered
 
-const no_match = Score {
-  time: Int(Timing.apart),
-  is_on_topic: false,
-  is_to_same_people: false,
-  is_verbatim: false,
-  likeness: 0,
-}
+const no_match = Score { ..perfect, time: Int(Timing.apart) }
 
 fn Known.move_repeats(edit self, edit emails: List<Email>, handed_over: Size) {
   var survey = Survey {}

@@ -52,7 +52,8 @@ fn Quotation.could_match(self) -> Bool {
 }
 
 fn Quotation.rank(self) -> (Int, Int, Int, Int) {
-  (@time.rank, @subject.rank, @recipients.rank, @words.rank)
+  is_other_list = @recipients == :reordered and @words != :same
+  (@time.rank, @subject.rank, if is_other_list { 0 } else { @recipients.rank }, @words.rank)
 }
 
 test "of quotations that quote each other, the best gets the message, or on a tie the outermost" (
