@@ -2,7 +2,7 @@
 import random
 
 import ./case { Case }
-import ./piles { pile }
+import ./piles { notice, pile }
 import ./request { loose_ends }
 import ./verdicts { reading_list, verdicts_of }
 
@@ -50,4 +50,26 @@ test "nor do those with fifty recipients, whose quotations respell them, drop on
   case = Case(pile(texts))
   expect (case.messages.size, reading_list(case).size, loose_ends(case).size) == (1000, 1000, 500)
   expect verdicts_of(case)[0].why(case).contains("leaves out Given0 Surname0")
+}
+
+test "nor do those that quote a withheld follow-up before anything shows that it's missing" {
+  set_time_limit(30s)
+  texts = List.filled_by(330, i => {
+    [held, withheld] = [9, 10].map(hour => {
+      "From: Ann Lee\nSent: March 3, {2025 + i} {hour}:07\n\nLot {i} at {hour}.{notice}\n\n"
+    }) else panic("there are two")
+
+    reply = "From: Bo Kim\nSent: March 3, {2025 + i} CLOCK\n\nNoted.\n\n{withheld}"
+    [held, reply.replace("CLOCK", "11:20"), reply.replace("CLOCK", "11:40") + held].list()
+  })
+
+  case = Case(pile(texts.flatten()))
+  expect (case.messages.size, case.missing().size, case.altered().size) == (1320, 330, 0)
+}
+
+test "nor does a long thread in which every second email is withheld, and all are alike" {
+  set_time_limit(30s)
+  mails = List.filled_by(60, i => "From: Ann Lee\nSent: {sent_at(i)}\n\nLot {i}.{notice}\n\n")
+  case = Case(pile(List.filled_by(30, i => mails[..=2 * i + 1].reversed().join(""))))
+  expect (case.messages.size, case.missing().size, case.altered().size) == (60, 30, 0)
 }

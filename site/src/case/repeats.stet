@@ -55,17 +55,18 @@ fn Known.repeated_by(
   quote = place.passage(emails)
   twins = survey.twins[quote.wording].filter(it => {
     number = it.passage(emails).message
-    number >= handed_over
-      and number != quote.message
-      and header_fits(@messages[number], quote.header)
+    number >= handed_over and number != quote.message
   })
 
   if twins.is_empty() { return none }
+  var best = @standing(quote.message, quote, emails, survey), found: Size? = none
+  if best == Standing { score: perfect, is_shown: true, is_compared: true } { return none }
+
   email = emails[place.email]
   taken = nested_with(email, place.position).map(it => email.passages[it].message)
-  var best = @standing(quote.message, quote, emails, survey), found: Size? = none
   for at in twins {
     twin = at.passage(emails)
+    if not header_fits(@messages[twin.message], quote.header) { continue }
     if taken.has(twin.message) or survey.moves.has((place, twin.message)) { continue }
     var offer = @standing(twin.message, quote, emails, survey)
 

@@ -1,6 +1,6 @@
 import test_tabs { css, open_tab }
 
-import ../case/piles { from_ann, from_bo }
+import ../case/piles { from_ann, from_bo, from_cy, notice }
 import ./opening { open_pile }
 
 with test_tabs
@@ -60,4 +60,18 @@ test "a second approval is asked for, though nothing counts as missing" {
   expect tab.has_text(css(".draft"), "1. {item}")
   expect tab.texts(css(".wanted hgroup p"))
     == ["Every quotation resembles an email that was handed over, but it may be of another."]
+}
+
+test "a withheld follow-up is requested, and the email under it isn't marked Altered" {
+  hold = from_ann(clock: "8:07 AM", text: "Hold the bolts.{notice}")
+  release = from_ann(subject: "RE: Bolts", text: "Release them today.{notice}")
+  tab = open_pile([hold, from_cy() + release, from_bo() + release + hold])
+  tab.click("Missing originals 1")
+  expect tab.texts(css(".findings")) == ["3 emails hold 4 messages: 1 missing, 0 altered."]
+  expect tab.has_text(css(".original"), "Release them today.")
+  expect tab.texts(css(".original .bates")) == ["DOC-002", "DOC-003"]
+  expect tab.texts(css(".draft"))[0].ends_with(
+    "1. The email from Ann Lee to Bo Kim, Cy Fox, Mar 3, 2025 at 9:07 AM, “RE: Bolts”. "
+      + "Reconstructed from DOC-002, DOC-003."
+  )
 }
