@@ -122,14 +122,19 @@ fn Known.place_quotations(
   handed_over: Size,
 ) {
   proved require handed_over <= @messages.size
+    and is_placed.size == email.passages.size
+    and is_placed[0]
   claim is_same_email(email, old email) and identical(email.passages[0], (old email).passages[0])
   claim @extends(old self, handed_over)
   claim every p in 1..email.passages.size {
-    (old self).admits(email.passages[p].message, email.passages[p].header.sender, handed_over)
+    if (old is_placed)[p] {
+      email.passages[p].message == (old email).passages[p].message
+    } else {
+      (old self).admits(email.passages[p].message, email.passages[p].header.sender, handed_over)
+    }
   }
 
-  var turns = List<Size>()
-  for position in reverse 1..email.passages.size { turns.push(position) }
+  var turns = List.filled_by(email.passages.size, position => Size(position)).reversed()
 
   // Those that have let a rival go first since one was last placed. Two mustn't wait for each
   // other.
@@ -137,6 +142,16 @@ fn Known.place_quotations(
   while turns.pop() is some(position) {
     invariant is_same_email(email, old email)
       and identical(email.passages[0], (old email).passages[0])
+
+    invariant @extends(old self, handed_over) and is_placed.size == email.passages.size
+    invariant every p in 0..email.passages.size { is_placed[p] or turns.has(p) }
+    invariant every p in 0..email.passages.size {
+      if (old is_placed)[p] {
+        is_placed[p] and email.passages[p].message == (old email).passages[p].message
+      } else if is_placed[p] {
+        (old self).admits(email.passages[p].message, email.passages[p].header.sender, handed_over)
+      }
+    }
 
     if is_placed[position] { continue }
     quote = copy email.passages[position]
@@ -164,6 +179,8 @@ fn Known.place_quotations(
 // The best of `others` for the message that the quotation at `position` wants, if it beats that
 // one. On a tie the outer one wins.
 fn Known.rival(edit self, email: Email, position: Size, wanted: Match, others: [Size]) -> Size? {
+  claim identical(@messages, old @messages)
+
   message = @messages[wanted.message]
   var winner = position, best = wanted.score
   for other in others {
@@ -301,19 +318,29 @@ fn Known.best_match(
   likenesses = @lexicon.likenesses(quote.wording, wordings)
   var matches = List<Match>()
   for i, message in candidates {
+    invariant every it in matches { candidates.has(it.message) }
+
     matches.push(Match {
       message,
       score: score(@messages[message], quote, likenesses[i]) else continue,
     })
   }
 
-  // On a tie the reply's subject decides, but it never takes a faithful quotation from its email.
-  matches.max_by(it => {
-    header = @messages[it.message].model.header
-    is_faithful =
-      it.score == perfect and unicode.lower(header.topic()) == unicode.lower(quote.header.topic())
-    (it.score, is_faithful and it.message < handed_over, not subjects_disagree(header, quoter))
-  })
+  matches.max_by(it => @preference(it, quote.header, quoter, handed_over))
+}
+
+// On a tie the reply's subject decides, but it never takes a faithful quotation from its email.
+fn Known.preference(
+  self,
+  found: Match,
+  quoted: Header,
+  quoter: Header,
+  handed_over: Size,
+) -> (Score, Bool, Bool) {
+  header = @messages[found.message].model.header
+  is_faithful =
+    found.score == perfect and unicode.lower(header.topic()) == unicode.lower(quoted.topic())
+  (found.score, is_faithful and found.message < handed_over, not subjects_disagree(header, quoter))
 }
 
 // Two people's copies of one email. Only the sender's shows its blind copies.

@@ -18,25 +18,34 @@ Standing is Ordered
 const no_match = Score { ..perfect, time: Int(Timing.apart) }
 
 fn Known.move_repeats(edit self, edit emails: List<Email>, handed_over: Size) {
+  proved require handed_over <= @messages.size
+  proved require every i in 0..emails.size { @admits_quotations(emails[i], handed_over) }
+  claim (old self).rematches(emails, old emails, handed_over)
+
   var survey = Survey {}
-  for place in places_in(emails) {
+  places = places_in(emails)
+  for place in places {
     survey.twins.get_or_insert(place.passage(emails).wording, []).push(place)
   }
 
   // One move can lead to another. None is made twice, so the rounds come to an end.
   loop {
+    invariant @extends(old self, handed_over)
+      and (old self).rematches(emails, old emails, handed_over)
+
     survey.sources = gather(emails)
     earlier_moves = survey.moves.size
-    for e in 0..emails.size {
-      for position in 1..emails[e].passages.size {
-        place = Place { email: e, position }
-        number = @repeated_by(place, emails, survey, handed_over) else continue
-        survey.moves.add((place, number))
-        @learn(number, emails[e].passages[position])
-        emails[e].passages[position].message = number
-        is_placed = @unsettle_around(place, emails, survey, handed_over)
-        @place_quotations(edit emails[e], is_placed, handed_over)
-      }
+    for place in places {
+      invariant @extends(old self, handed_over)
+        and (old self).rematches(emails, old emails, handed_over)
+
+      if not place.is_quotation() { continue }
+      number = @repeated_by(place, emails, survey, handed_over) else continue
+      survey.moves.add((place, number))
+      @learn(number, place.passage(emails))
+      emails[place.email].passages[place.position].message = number
+      is_placed = @unsettle_around(place, emails, survey, handed_over)
+      @place_quotations(edit emails[place.email], is_placed, handed_over)
     }
 
     if survey.moves.size == earlier_moves { return }
@@ -52,12 +61,13 @@ fn Known.repeated_by(
   survey: Survey,
   handed_over: Size,
 ) -> Size? {
-  quote = place.passage(emails)
-  twins = survey.twins[quote.wording].filter(it => {
-    number = it.passage(emails).message
-    number >= handed_over and number != quote.message
-  })
+  claim if result is some(number) {
+    handed_over <= number < @messages.size
+      and shares_address(place.passage(emails).header.sender, @messages[number].senders)
+  }
 
+  quote = place.passage(emails)
+  twins = survey.twins[quote.wording].filter(it => it.passage(emails).message != quote.message)
   if twins.is_empty() { return none }
   var best = @standing(quote.message, quote, emails, survey), found: Size? = none
   if best == Standing { score: perfect, is_shown: true, is_compared: true } { return none }
@@ -65,8 +75,16 @@ fn Known.repeated_by(
   email = emails[place.email]
   taken = nested_with(email, place.position).map(it => email.passages[it].message)
   for at in twins {
+    invariant if found is some(number) {
+      handed_over <= number < @messages.size
+        and shares_address(quote.header.sender, @messages[number].senders)
+    }
+
     twin = at.passage(emails)
-    if not header_fits(@messages[twin.message], quote.header) { continue }
+    if twin.message < handed_over or not header_fits(@messages[twin.message], quote.header) {
+      continue
+    }
+
     if taken.has(twin.message) or survey.moves.has((place, twin.message)) { continue }
     var offer = @standing(twin.message, quote, emails, survey)
 
@@ -104,6 +122,9 @@ fn Known.unsettle_around(
   survey: Survey,
   handed_over: Size,
 ) -> List<Bool> {
+  claim identical(@messages, old @messages)
+  claim result.size == emails[moved.email].passages.size and result[0]
+
   email = emails[moved.email]
   var stays = List.filled(email.passages.size, true)
   for position in nested_with(email, moved.position) {

@@ -11,6 +11,21 @@ spec fn Known.admits(self, number: Size, sender: Person, handed_over: Size) -> B
     or (number < @messages.size and shares_address(sender, @messages[number].senders))
 }
 
+spec fn Known.admits_quotations(self, email: Email, handed_over: Size) -> Bool {
+  every p in 1..email.passages.size {
+    @admits(email.passages[p].message, email.passages[p].header.sender, handed_over)
+  }
+}
+
+// Each email differs at most in its quotations' numbers, which contradict no original's address.
+spec fn Known.rematches(self, emails: [Email], earlier: [Email], handed_over: Size) -> Bool {
+  emails.size == earlier.size and every i in 0..emails.size {
+    is_same_email(emails[i], earlier[i])
+      and emails[i].message() == earlier[i].message()
+      and @admits_quotations(emails[i], handed_over)
+  }
+}
+
 // Placing quotations leaves the senders of the originals as they were.
 spec fn Known.extends(self, earlier: Known, handed_over: Size) -> Bool {
   handed_over <= min(@messages.size, earlier.messages.size) and every number in 0..handed_over {
