@@ -148,6 +148,13 @@ test "a quotation that repeats a missing message's other wording doesn't alter a
   expect not case.messages[case.emails[0].message()].is_altered()
 }
 
+test "two follow-ups that quote one withheld email don't pass for alterations of each other" {
+  third = release(clock: "10:37 AM", text: "Wait for my call.{notice}")
+  case = Case(pile([chain([release(), hold()]), chain([third, hold()])]))
+  expect findings_in(case) == "3 messages: 1 missing, 0 altered. Read E0 E1"
+  expect items(case) == [hold_from("E0, E1")]
+}
+
 // Any one of Ann's emails could pass for any other.
 table Update | clock: Str | words: Str {
   first      | "9:07 AM"  | "Hold the bolts."
