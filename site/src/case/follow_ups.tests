@@ -173,16 +173,20 @@ fn Quoted.under(self, top: Mail, before: Int = Update.all.size) -> Text {
   chain([top] + quoted.map(it => it.mail()), uses_marks: @uses_marks)
 }
 
-test "a faithful quotation is a source of the message that has its words, in any order" (
-  held: [Quoted?; 4],
-  replies: List<Quoted>,
-) {
+fn case_of(held: [Quoted?; 4], replies: [Quoted]) -> Case {
   var texts = Update.all.filter_map(it => held[Int(it)]?.under(it.mail(), before: Int(it)))
   for i, quoted in replies.first_items(6) {
     texts.push(quoted.under(mail("Reader {i}", "{2 * i + 8}:15", "Reply {i}.")))
   }
 
-  case = Case(pile(texts))
+  Case(pile(texts))
+}
+
+test "a faithful quotation is a source of the message that has its words, in any order" (
+  held: [Quoted?; 4],
+  replies: List<Quoted>,
+) {
+  case = case_of(held, replies)
   for email in case.emails {
     for quote in email.passages[1..] {
       showing =
@@ -194,5 +198,23 @@ test "a faithful quotation is a source of the message that has its words, in any
         expect showing.all(message => email.passages.any(it => it.message == message.number))
       }
     }
+  }
+}
+
+test "no email is marked Altered for words that some email has above or under its own" (
+  held: [Quoted?; 4],
+  replies: List<Quoted>,
+) {
+  case = case_of(held, replies)
+  chains = case.emails.map(email => email.passages.map(it => it.wording))
+
+  // A quotation above or under a missing message with its words can still count as altered.
+  missing = case.missing().flat_map(
+    it => case.messages[it].sources.places.map(place => place.passage(case.emails).wording)
+  )
+  for email in case.emails {
+    own = email.passages[0].wording
+    variants = case.messages[email.message()].variants.filter(it => not missing.has(it.wording))
+    expect not variants.any(variant => chains.any(it => it.has(own) and it.has(variant.wording)))
   }
 }
