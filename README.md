@@ -34,7 +34,9 @@ The other is then matched like any other quotation, and is a missing message if 
 A quotation that *repeats* a missing message, with its header and words, is one of its sources,
 whichever email comes first. It isn't counted as an altered quotation of another message, unless it
 quotes that missing message or is quoted by it. The header may lack fields, as Gmail's does, or be a
-time zone off, so long as no other message is a better match.
+time zone off, so long as no other message is a better match. Nor is a quotation taken for an
+alteration of an email if its header and words stand, in some other email, above or under that
+email's own words. If no missing message has them yet, it becomes one.
 
 A reconstructed message *may be* an email that was handed over when the sender is the same, the
 subjects don't disagree, and the times are off by no more than a minute or a time zone. It can't be
@@ -115,7 +117,10 @@ rests on a check at run time.
   header, ">" marks, struck words and the words of an email's two versions. The proofs begin with
   the decoded text.
 - Matching quotations to messages, and linking messages into conversations. One test invents
-  conversations, withholds and alters parts of them, and checks that the truth is found again.
+  conversations, withholds and alters parts of them, and checks that the truth is found again. Others
+  draw quotations that compete for one message, and piles of emails that all end with one notice. So
+  which is the better match, which missing message a quotation repeats, and that a faithful
+  quotation isn't requested as missing are only tested.
 - That every blind copy is on the list in some spelling, who joined, shared attachments, the reasons
   and the downloads.
 - All that the page draws, since no claim can cover a view. The views that draw a message's header
@@ -135,12 +140,15 @@ rests on a check at run time.
 - If several messages match, the time decides, then the subject, the recipients, the words, and last
   the subject of the reply. So if Ann wrote at 9:07 and 9:08, and a faithful quotation of the first
   says 9:08, the second is marked Altered. A missing message is compared by its quotation with the
-  fullest header.
+  fullest header. Recipients in another order count as the same only if the words are the same too.
+  The reply's subject never takes a quotation from an email whose sender, minute, subject,
+  recipients and words it has.
 - Where nothing in the pile shows that there were two messages, they're taken for one. Say that
   Ann's emails of 9:07 and 10:07 are alike, as a long legal notice makes them, and a reply quotes
   just the second, which was withheld. Then the first is marked Altered, both emails are read, and
   the request asks for any separate message of 10:07. It takes an email with one above the other to
-  show that there were two. A chain that runs by way of another email doesn't.
+  show that there were two. A chain that runs by way of another email doesn't. Two withheld emails
+  that are alike can pass for one in the same way, as a missing message whose quotations disagree.
 - A time that can't be read, such as 04.03.2025 14:05, is the same as one that's written alike, and
   counts as absent beside one that can be read. A zone such as "GMT+1" or "Eastern Standard Time"
   counts as not given.

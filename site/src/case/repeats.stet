@@ -3,6 +3,8 @@
 part of matching
 
 // `twins` has the passages with each wording. `sources` is as it was when the latest round began.
+// `moves` has each quotation with the missing messages that it joined, and the emails that it was
+// set apart from.
 type Survey {
   twins: Map<Text, List<Place>> = Map(),
   sources: Map<Size, Sources> = Map(),
@@ -40,9 +42,19 @@ fn Known.move_repeats(edit self, edit emails: List<Email>, handed_over: Size) {
         and (old self).rematches(emails, old emails, handed_over)
 
       if not place.is_quotation() { continue }
-      number = @repeated_by(place, emails, survey, handed_over) else continue
-      survey.moves.add((place, number))
-      @learn(number, place.passage(emails))
+      quote = copy place.passage(emails)
+      var number = quote.message
+      if @repeated_by(place, emails, survey, handed_over) is some(missing) {
+        number = missing
+        survey.moves.add((place, number))
+        @learn(number, quote)
+      } else if @is_shown_apart(place, emails, survey, handed_over) {
+        survey.moves.add((place, number))
+        number = @add(quote)
+      } else {
+        continue
+      }
+
       emails[place.email].passages[place.position].message = number
       is_placed = @unsettle_around(place, emails, survey, handed_over)
       @place_quotations(edit emails[place.email], is_placed, handed_over)
@@ -111,6 +123,38 @@ fn Known.standing(self, number: Size, quote: Passage, emails: [Email], survey: S
     is_shown,
     is_compared: message.model.wording == quote.wording,
   }
+}
+
+// Whether this quotation passes for an alteration of an email, though another email has it above or
+// under that one's own words. Its twins may all pass for other emails, so that none is missing.
+fn Known.is_shown_apart(
+  self,
+  place: Place,
+  emails: [Email],
+  survey: Survey,
+  handed_over: Size,
+) -> Bool {
+  quote = place.passage(emails)
+  original = @messages[quote.message]
+  if quote.message >= handed_over or original.model.wording == quote.wording { return false }
+  if survey.moves.has((place, quote.message)) { return false }
+
+  present = score(original, quote, 100) else no_match
+  twins = survey.twins[quote.wording].filter(it => {
+    twin = it.passage(emails)
+    twin.message != quote.message
+      and timing(twin.header, quote.header) != :apart
+      and header_fits(Seen(twin), quote.header)
+      and (score(Seen(twin), quote, 100) else no_match) > present
+  })
+
+  twins.all(it => it.passage(emails).message < handed_over) and twins.any(twin => {
+    email = emails[twin.email]
+    nested_with(email, twin.position).any(it => {
+      email.passages[it].message == quote.message
+        and email.passages[it].wording == original.model.wording
+    })
+  })
 }
 
 // A move frees a message, which a quotation above or under it may have lost. So those are matched
