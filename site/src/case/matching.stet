@@ -82,15 +82,9 @@ pub fn identify(edit emails: List<Email>) {
     }
 
     invariant known.extends(originals, handed_over)
-    invariant every i in 0..e {
-      every p in 1..emails[i].passages.size {
-        originals.admits(
-          emails[i].passages[p].message,
-          emails[i].passages[p].header.sender,
-          handed_over,
-        )
-      }
-    }
+
+    // No quotation so far is taken for the email of a sender with another address.
+    invariant every i in 0..e { originals.admits_quotations(emails[i], handed_over) }
 
     is_placed = List.filled_by(emails[e].passages.size, position => position == 0)
     known.place_quotations(edit emails[e], is_placed, handed_over)

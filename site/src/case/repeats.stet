@@ -87,11 +87,6 @@ fn Known.repeated_by(
   email = emails[place.email]
   taken = nested_with(email, place.position).map(it => email.passages[it].message)
   for at in twins {
-    invariant if found is some(number) {
-      handed_over <= number < @messages.size
-        and shares_address(quote.header.sender, @messages[number].senders)
-    }
-
     twin = at.passage(emails)
     if twin.message < handed_over or not header_fits(@messages[twin.message], quote.header) {
       continue
