@@ -34,9 +34,11 @@ The other is then matched like any other quotation, and is a missing message if 
 A quotation that *repeats* a missing message, with its header and words, is one of its sources,
 whichever email comes first. It isn't counted as an altered quotation of another message, unless it
 quotes that missing message or is quoted by it. The header may lack fields, as Gmail's does, or be a
-time zone off, so long as no other message is a better match. Nor is a quotation taken for an
-alteration of an email if its header and words stand, in some other email, above or under that
-email's own words. If no missing message has them yet, it becomes one.
+time zone off. If an email that was handed over matches as well, the quotation stays with that.
+
+A quotation that would pass for an alteration of an email is a missing message too, if another email
+has its header and words above or under that email's own words. So two follow-ups that quote one
+withheld email don't alter each other.
 
 A reconstructed message *may be* an email that was handed over when the sender is the same, the
 subjects don't disagree, and the times are off by no more than a minute or a time zone. It can't be
