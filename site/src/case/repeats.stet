@@ -79,8 +79,8 @@ fn Known.repeated_by(
   }
 
   quote = place.passage(emails)
-  twins = survey.twins[quote.wording].filter(it => it.passage(emails).message != quote.message)
-  if twins.is_empty() { return none }
+  twins = survey.twins[quote.wording]
+  if twins.all(it => it.passage(emails).message == quote.message) { return none }
   var best = @standing(quote.message, quote, emails, survey), found: Size? = none
   if best == Standing { score: perfect, is_shown: true, is_compared: true } { return none }
 
@@ -88,11 +88,9 @@ fn Known.repeated_by(
   taken = nested_with(email, place.position).map(it => email.passages[it].message)
   for at in twins {
     twin = at.passage(emails)
-    if twin.message < handed_over or not header_fits(@messages[twin.message], quote.header) {
-      continue
-    }
-
+    if twin.message < handed_over or twin.message == quote.message { continue }
     if taken.has(twin.message) or survey.moves.has((place, twin.message)) { continue }
+    if not header_fits(@messages[twin.message], quote.header) { continue }
     var offer = @standing(twin.message, quote, emails, survey)
 
     // If these words are only one of that message's variants, it still spares an email its mark.
