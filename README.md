@@ -15,16 +15,23 @@ It's written in Stet, whose web pages are experimental and have been tried mostl
 Open the invented case, or choose **Add emails**. Paste them with a line of `=====` between one and
 the next, or drop .eml, .mbox or .txt files. A `Bates:` line in a header gives an email its label.
 
+Page stamps, and a line with just "Message", may stand above a header at the start of a paste or a
+.txt file, or after `=====`, whatever the switches say. They're part of the header, and don't put
+the email on the list. The first stamp's number is its label, unless it has a Bates line. A stamp
+anywhere else begins no email.
+
 - **Conversations** maps each thread, and marks who joined or was left off. Choose a message to see
   any words that a quotation changed, and to follow its replies, forwards and shared attachments.
 - **Reading list** has the emails to read and why. Tick them off, or download the list.
 - **Missing originals** has the messages that survive only as quotations, and a draft request.
 - **All emails** accounts for every email, and names what stands in for each one that's skipped.
+- **Boilerplate** has switches that set aside links, picture marks, stamps, banners and footers.
 
 ## The rules
 
 A *passage* is all that one person wrote in one message. Two are the same only if they belong to the
-same message and differ in nothing but spacing, so a trimmed quotation counts as altered.
+same message and differ in nothing but spacing and any boilerplate that's set aside, so a trimmed
+quotation counts as altered.
 
 No message quotes itself. So when one quotation quotes another, at any depth, and both could match
 one message, the *better match* gets it, whether that message was handed over or reconstructed. The
@@ -67,6 +74,42 @@ word for word. Any other word in a quotation's header is *new* unless the origin
 it, or it's a single letter, begins with a digit or is one that mail programs write by themselves,
 such as "Sent" or "Monday". The open email shows any such field that its sender, recipients, subject
 and files leave out.
+
+### Boilerplate
+
+There's a switch for each of these that the pile has, with an example and the number of emails that
+have it:
+
+- *Repeated links:* `<mailto:X>`, `<http://X>`, `<https://X>` or `<X>` straight after the address X.
+  Any other link still counts.
+- *Picture marks:* `[cid:…]`.
+- *Curly quotes* and apostrophes, which then equal straight ones.
+- *Page stamps,* with a switch for each prefix. A stamp is a line with only a number such as
+  ACME000123 or ACME-000123 (capitals, then five or more digits), perhaps with CONFIDENTIAL before
+  or after it.
+- *Suggested phrases,* commonest first: each paragraph of eight or more words that's in three or
+  more messages while all switches are off.
+- *Phrases that you type* or paste. Each starts on, and can be removed. A blank one is refused.
+
+A phrase is set aside only where it fills whole lines of a passage, word for word, apart from
+spacing, line breaks and whatever the first four kinds set aside. Where phrases overlap, all are set
+aside. Headers, subjects and attachments are never touched.
+
+Passages are then compared without that text: in matching quotations, in finding copies, for the
+Altered mark and its changed words, and for the reading list. A message with nothing but boilerplate
+is still a message, and is reconstructed and requested as usual. Nothing is hidden:
+
+- Set-aside text still shows in place, dimmed, and a search finds whatever it found before.
+- Each phrase that's set aside stays in at least one listed email, and an email that's listed just
+  for that says so. Links, marks and stamps needn't be on the list.
+- A skipped email's reason ends "apart from boilerplate" if a switch touches it, or an email that
+  stands in for it.
+- The reading list says when switches are on, and links to them. Its download then names what was
+  set aside in each email.
+
+The switches start off, are saved with the pile, and apply to emails that are added later. One
+that's on stays on the screen even if no email has it now. The invented case has its own. The
+answers depend only on which are on, and switching keeps your ticks.
 
 ### What's proved
 
@@ -207,8 +250,7 @@ rests on a check at run time.
 - Attachments, including attached emails, are fingerprinted but not kept or opened. So an attached
   email that's quoted elsewhere is listed as missing, though it was handed over as an attachment.
 - An itinerary with From, To and Date lines, a line that begins "> 5 ppm" or an indented block in
-  HTML is listed as a missing message. So is an email in a paste or a .txt file that has a page
-  stamp between `=====` and its header. The page has no way to strike an item from the request.
+  HTML is listed as a missing message. The page has no way to strike an item from the request.
 - An email's plain text is shown as it's written, so a missing message has no label there. The
   labeled passage is always in the same sheet.
 - A quotation with no date is compared with every message, each time that the page opens. Where half
