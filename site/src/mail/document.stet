@@ -7,6 +7,7 @@ import ./email { Attachment, Email }
 import ./header { Header, read_fields }
 import ./placement { keeps_every_line }
 import ./quotes
+import ./stamps { lines_above_header }
 
 pub data Fingerprint { name: Text, digest: Text }
 pub Fingerprint is Json
@@ -19,13 +20,15 @@ pub fn Document.read(self, id: Str) -> Email {
   claim result.id == id and @is_whole_in(result)
 
   lines = lines_of(@text)
-  (header, used) = read_fields(lines) else (Header {}, 0)
+  above = lines_above_header(lines)
+  (header, used) = read_fields(lines[above..]) else (Header {}, 0)
   var attachments = @files.map(file => Attachment { name: file.name, digest: file.digest })
   for name in header.attachments {
     if not @files.any(file => file.name == name) { attachments.push(Attachment { name }) }
   }
 
-  Email { id, label: @label, passages: quotes.split(header, lines, header_size: used), attachments }
+  passages = quotes.split(header, lines, header_size: above + used)
+  Email { id, label: @label, passages, attachments }
 }
 
 // The email has every line of the document, and every file that it carries or its header names.

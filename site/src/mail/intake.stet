@@ -7,6 +7,7 @@ import ./document { Document, Fingerprint, digest_of, lines_of }
 import ./header { field_names, is_field_name, read_fields }
 import ./html_text
 import ./quotes { is_quotation_rule, with_quotations_marked }
+import ./stamps { lines_above_header, read_stamp }
 import ./strays
 import ./utf8
 import ./wording { split_words }
@@ -27,14 +28,11 @@ pub fn read_documents(source: [u8], name: Str = "") -> List<Document> fails Refu
     documents = messages.map(message => decode(message.bytes))
   } else if bytes.utf8() is some(text) {
     lines = lines_of(text)
-    is_one_email = name.lower_ascii().ends_with(".eml")
-    pieces: List<Piece> = if is_one_email {
-      [Piece { start: 0, end: lines.size }]
+    if name.lower_ascii().ends_with(".eml") {
+      documents = [read_piece(lines.join("\n"))]
     } else {
-      separate(lines)
+      documents = separate(lines).map(piece => read_stamped(lines[piece.start..piece.end]))
     }
-
-    documents = pieces.map(piece => read_piece(lines[piece.start..piece.end].join("\n")))
   } else if is_mime(bytes) {
     documents = [decode(bytes)]
   } else {
@@ -50,9 +48,15 @@ pub fn read_documents(source: [u8], name: Str = "") -> List<Document> fails Refu
   documents
 }
 
+// From its Bates line, or else from the first stamp above its header.
 fn bates_number(document: Document) -> Text? {
-  (header, _) = try read_fields(lines_of(document.text))
-  if header.bates.is_empty() { none } else { header.bates }
+  lines = lines_of(document.text)
+  above = lines_above_header(lines)
+  if read_fields(lines[above..]) is some((header, _)) and not header.bates.is_empty() {
+    return header.bates
+  }
+
+  lines[..above].filter_map(line => read_stamp(line).map(it => "{it.number}")).first()
 }
 
 // The lines that one email takes up in a paste.
@@ -65,7 +69,7 @@ fn separate(lines: [Text]) -> List<Piece> {
   claim every at in 0..lines.size { is_kept(at, lines, result) }
   claim every i in 1..result.size { result[i - 1].end <= result[i].start }
 
-  var pieces = List<Piece>(), start = 0, previous = 0
+  var pieces = List<Piece>(), start = 0, previous = 0, header_at = lines_above_header(lines)
   for at, line in lines {
     invariant 0 <= start <= previous <= at
     invariant every it in 0..start { is_kept(it, lines, pieces) }
@@ -73,11 +77,12 @@ fn separate(lines: [Text]) -> List<Piece> {
 
     if line.is_blank() { continue }
     is_divided = is_divider(lines[previous]) and begins_email(lines[at..])
-    is_apart = at > previous + 1 and not is_quotation_rule(lines[previous])
+    is_apart = at > max(previous + 1, header_at) and not is_quotation_rule(lines[previous])
     if is_divided or (is_apart and begins_original(lines[at..])) {
       end = if is_divided { previous } else { at }
       if end > start { pieces.push(Piece { start, end }) }
       start = at
+      header_at = at + lines_above_header(lines[at..])
     }
 
     previous = at
@@ -97,7 +102,8 @@ fn is_divider(line: Str) -> Bool {
   line.trim().size >= 3 and line.trim().bytes.all(c => c == '=')
 }
 
-fn begins_email(lines: [Text]) -> Bool {
+fn begins_email(stamped: [Text]) -> Bool {
+  lines = stamped[lines_above_header(stamped)..]
   first_block = lines[..(lines.find_where(line => line.is_blank()) else lines.size)]
   read_fields(lines) is not none or is_mime(first_block.join("\n"))
 }
@@ -105,6 +111,12 @@ fn begins_email(lines: [Text]) -> Bool {
 // No mail program writes a Bates number into a quotation.
 fn begins_original(lines: [Text]) -> Bool {
   read_fields(lines) is some((header, _)) and not header.bates.is_empty()
+}
+
+fn read_stamped(lines: [Text]) -> Document fails Refusal {
+  above = lines_above_header(lines)
+  document = read_piece(lines[above..].join("\n"))
+  Document { ..document, text: (lines[..above] + [document.text]).join("\n").trim() }
 }
 
 fn read_piece(text: Str) -> Document fails Refusal {

@@ -41,6 +41,34 @@ test "a second header is a quotation's, unless it has a Bates number" {
   expect labels_in("{first}\n\nBates: X-2\n{second}", "box.txt") == ["box.txt #1", "X-2"]
 }
 
+test "stamps and Message may stand above a header, and the first stamp is its label" {
+  above = each(
+    "X00001\n",
+    "Message\nCONFIDENTIAL X00001\nY-00002\n",
+    "X00001 CONFIDENTIAL\n\nMessage\n\n",
+  )
+  email = each(first, raw, "Message-ID: <1@a>\n{first}", first.replace("\n", "\n\n"))
+  plain = read_documents(email)[0]
+  stamped = Document { ..plain, label: "X00001", text: above + plain.text }
+  expect read_documents("{above}{email}\n=====\n{above}{email}", each("", "box.txt"))
+    == [stamped, stamped]
+  expect stamped.read("id").passages.map(it => (it.header, it.text))
+    == plain.read("id").passages.map(it => (it.header, it.text))
+}
+
+test "a Bates line outranks a stamp, and Message alone is no label" {
+  email = "X00001\n{each("", "\n")}Bates: X-2\n{first}"
+  expect labels_in("{email}\n=====\n{email}\n=====\nMessage\n{first}", "box.txt")
+    == ["X-2", "X-2", "box.txt #3"]
+}
+
+test "a stamp anywhere else begins no email" {
+  between = each("\nX00001", "\nX00001\nMessage", "=====\nX00001\nSee below.")
+  expect labels_in("{first}\n{between}\n{second}", "") == [""]
+  expect read_documents("X00001\n{first}", "a.eml") fails Refusal.no_header
+  expect read_documents("X00001\nMessage\n\nReady.") fails Refusal.no_header
+}
+
 test "a raw email is decoded, and its files are fingerprinted" {
   email = read_documents(raw, "lunch.eml")[0].read("id")
   expect (email.label, email.header().sender.name) == ("lunch.eml", "Renée")
@@ -156,6 +184,8 @@ table Part   | text: Str {
   header     | "From: Bo Kim\nSubject: WORD"
   with_bates | "Bates: WORD\nFrom: Bo Kim\nSubject: Bolts"
   quoted     | "> WORD"
+  stamp      | "ACME000123"
+  message    | "Message"
   rule       | "-----Original Message-----"
 }
 
