@@ -1,4 +1,6 @@
 // All that's worked out from a pile of email.
+import ../mail/asides { Switch }
+import ../mail/boilerplate { Boilerplate }
 import ../mail/document { Document }
 import ../mail/email { Email }
 import ../mail/people { Person, is_named_in }
@@ -66,14 +68,15 @@ pub fn Case.new(pile: [Email]) -> Case {
   }
 }
 
-// The case of these documents, which are given by their ids.
-pub fn Case.of(documents: Map<Text, Document>) -> Case {
+// The case of these documents, which are given by their ids, with these switches on.
+pub fn Case.of(documents: Map<Text, Document>, on: [Switch] = []) -> Case {
   claim result.emails.size == documents.size
   claim every id, document in documents {
     any email in result.emails { email.id == id and document.is_whole_in(email) }
   }
 
-  pile = documents.map((id, document) => document.read(id))
+  boilerplate = Boilerplate(on)
+  pile = documents.map((id, document) => document.read(id, boilerplate: boilerplate))
   case = Case(pile)
 
   prove every given in pile {

@@ -207,8 +207,8 @@ pub spec fn is_same_email(a: Email, b: Email) -> Bool {
 
 spec fn is_same_passage(a: Passage, b: Passage) -> Bool {
   identical((a.header, a.heading, a.text, a.wording), (b.header, b.heading, b.text, b.wording))
-    and (a.quoted_by, a.is_forwarded, a.is_interleaved)
-      == (b.quoted_by, b.is_forwarded, b.is_interleaved)
+    and (a.asides, a.quoted_by, a.is_forwarded, a.is_interleaved)
+      == (b.asides, b.quoted_by, b.is_forwarded, b.is_interleaved)
 }
 
 // No passage is taken for the email of a sender with a different address.

@@ -1,4 +1,5 @@
 // What to ask the other side for: the missing originals, and other signs that something is absent.
+import ../mail/asides { remainder }
 import ../mail/people { full_names, short_names }
 import ./attachments { files_of }
 import ./case { Case }
@@ -9,6 +10,7 @@ import ./sources { Place }
 import ./threads { by_time }
 
 // A message with fewer words than this, such as "Approved.", may well have been sent twice.
+// Words that are set aside don't count.
 const distinctive_words = 12
 
 // If it asks for a separate message, `quotations` has those that gave rise to it.
@@ -64,7 +66,8 @@ fn absent_files(case: Case, message: Message) -> List<Text> {
 // Matching puts a gap of whole hours down to time zones. If it was wrong, a message is missing.
 fn doubtful_times(case: Case, message: Message) -> List<Text> {
   own = message.header.sent else return []
-  is_distinctive = message.text.words().list().size >= distinctive_words
+  basis = message.basis.passage(case.emails)
+  is_distinctive = remainder(basis.text, basis.asides).words().list().size >= distinctive_words
   var found = Map<Int, Text>()
   for place in message.sources.quotations() {
     quoted = place.passage(case.emails).header.sent else continue

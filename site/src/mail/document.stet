@@ -3,6 +3,7 @@ import codec
 import json { Json }
 import sha256
 
+import ./boilerplate { Boilerplate }
 import ./email { Attachment, Email }
 import ./header { Header, read_fields }
 import ./placement { keeps_every_line }
@@ -16,7 +17,7 @@ pub Fingerprint is Json
 pub data Document { label: Text, text: Text, files: List<Fingerprint> = [] }
 pub Document is Json
 
-pub fn Document.read(self, id: Str) -> Email {
+pub fn Document.read(self, id: Str, boilerplate: Boilerplate = Boilerplate()) -> Email {
   claim result.id == id and @is_whole_in(result)
 
   lines = lines_of(@text)
@@ -27,7 +28,7 @@ pub fn Document.read(self, id: Str) -> Email {
     if not @files.any(file => file.name == name) { attachments.push(Attachment { name }) }
   }
 
-  passages = quotes.split(header, lines, header_size: above + used)
+  passages = quotes.split(header, lines, header_size: above + used, boilerplate: boilerplate)
   Email { id, label: @label, passages, attachments }
 }
 

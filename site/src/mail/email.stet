@@ -1,4 +1,6 @@
 // An email that was handed over, and the passages that it's made of.
+import ./asides { Aside, remainder }
+import ./boilerplate { Boilerplate }
 import ./header { Header }
 import ./wording { evened, ink, is_wording_of, wording_of }
 
@@ -8,8 +10,10 @@ pub type Passage {
   // The lines that were taken for its header, as they're written.
   pub readonly heading: Text,
   pub readonly text: Text,
-  // The text with its spacing evened out, since quoting wraps lines anew. Two passages say the
-  // same only if this is equal, down to the last comma.
+  // The parts of the text that are set aside as boilerplate. They may overlap.
+  pub readonly asides: List<Aside>,
+  // The rest of the text with its spacing evened out, since quoting wraps lines anew. Two passages
+  // say the same only if this is equal, down to the last comma.
   pub readonly wording: Text,
   // The position of the passage that quotes this one, or none for the email's own text.
   pub readonly quoted_by: Size?,
@@ -20,7 +24,7 @@ pub type Passage {
   pub message: Size = 0,
 }
   // The rules compare wordings, and the reader sees the text.
-  claim is_wording_of(@wording, @text)
+  claim is_wording_of(@wording, remainder(@text, @asides))
 
 // A passage while its lines are still being gathered.
 pub data Draft {
@@ -32,27 +36,31 @@ pub data Draft {
   is_interleaved: Bool = false,
 }
 
-pub fn Passage.new(draft: Draft) -> Passage {
+pub fn Passage.new(draft: Draft, boilerplate: Boilerplate) -> Passage {
   claim ink(result.text) == ink(draft.text)
   claim result.header == draft.header and result.heading == draft.heading
 
   proof utf8_chars_trimmed(draft.text, char => not is_blank_char(char))
   text = draft.text.trim()
+  asides = boilerplate.find(text)
   Passage {
     header: draft.header,
     heading: draft.heading,
     text,
-    wording: wording_of(text),
+    wording: wording_of(remainder(text, asides)),
+    asides,
     quoted_by: draft.quoted_by,
     is_forwarded: draft.is_forwarded,
     is_interleaved: draft.is_interleaved,
   }
 }
 
-// One passage stands in for another only if a reader would see the same characters in both.
+// One passage stands in for another only if a reader would see the same characters in both, apart
+// from what's set aside.
 pub proof fn wordings_hide_nothing(a: Passage, b: Passage) {
-  claim (a.wording == b.wording) == (evened(utf8_chars(a.text)) == evened(utf8_chars(b.text)))
-  claim if a.wording == b.wording { ink(a.text) == ink(b.text) }
+  spec (first, second) = (remainder(a.text, a.asides), remainder(b.text, b.asides))
+  claim (a.wording == b.wording) == (evened(utf8_chars(first)) == evened(utf8_chars(second)))
+  claim if a.wording == b.wording { ink(first) == ink(second) }
 
   utf8_back(a.wording, b.wording)
 }

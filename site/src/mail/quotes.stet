@@ -1,6 +1,7 @@
 // Splits an email's body into its own text and the messages that it quotes.
 import unicode
 
+import ./boilerplate { Boilerplate }
 import ./email { Draft, Passage }
 import ./header { Header, parse_attribution, read_fields }
 import ./names { cut_notes }
@@ -30,7 +31,12 @@ type Splitter {
   }
 
 // The email's own header was read from the first `header_size` lines.
-pub fn split(header: Header, written: [Text], header_size: Int = 0) -> List<Passage> {
+pub fn split(
+  header: Header,
+  written: [Text],
+  header_size: Int = 0,
+  boilerplate: Boilerplate = Boilerplate(),
+) -> List<Passage> {
   claim keeps_every_line(result, written)
   claim result.size > 0 and result[0].header == header
 
@@ -53,7 +59,7 @@ pub fn split(header: Header, written: [Text], header_size: Int = 0) -> List<Pass
     }
   }
 
-  passages = splitter.passages.map(draft => Passage(draft))
+  passages = splitter.passages.map(draft => Passage(draft, boilerplate))
   prove accounts_for(splitter.placed, passages, written)
   passages
 }

@@ -1,0 +1,34 @@
+// The parts of a passage's text that are set aside as boilerplate, and what's left without them.
+
+// Something that the reader can set aside.
+pub type Switch = links | pictures | curly_quotes | stamps(prefix: Text)
+
+// The bytes of a text that a switch touches.
+pub data Aside { start: Size, end: Size, switch: Switch }
+
+// What's compared. Curly quotes are made straight, and any other aside is left out.
+pub fn remainder(text: Str, asides: [Aside]) -> Text {
+  if asides.is_empty() { return text }
+  is_cut = mask(text.size, asides.filter(it => it.switch != :curly_quotes))
+  var kept = List<u8>()
+  for at, byte in text.bytes {
+    if not is_cut[at] { kept.push(byte) }
+  }
+
+  rest = kept.utf8() else panic("an aside has whole characters")
+  if asides.any(it => it.switch == :curly_quotes) { straightened(rest) } else { rest }
+}
+
+// For each byte of a text, whether it's in any of these asides.
+fn mask(size: Size, asides: [Aside]) -> List<Bool> {
+  var is_in = List.filled(size, false)
+  for aside in asides {
+    for at in aside.start..aside.end { is_in[at] = true }
+  }
+
+  is_in
+}
+
+fn straightened(text: Str) -> Text {
+  text.replace("‘", "'").replace("’", "'").replace("“", `"`).replace("”", `"`)
+}
