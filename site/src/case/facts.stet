@@ -7,6 +7,8 @@ import ./omissions { loses_someone }
 // Something that a reader must come across at least once.
 pub type Fact =
   | passage(message: Size, wording: Text)
+  // A phrase that's set aside. It has to be read once, in any message.
+  | phrase(Text)
   | file(name: Text, digest: Text)
   // A name alone can't show that two files are the same, so each message's counts as its own.
   | listed_file(message: Size, name: Text)
@@ -33,6 +35,7 @@ pub spec fn shows(email: Email, fact: Fact) -> Bool {
   opaque
   match fact {
     :passage(message, wording) => says(email, message, wording)
+    :phrase(text) => has_phrase(email, text)
     :file(name, digest) => email.attachments.has(Attachment { name, digest })
     :listed_file(message, name) =>
       message == email.message() and email.attachments.has(Attachment { name })
@@ -59,6 +62,12 @@ spec fn header_shows(passage: Passage, position: Int, fact: Fact) -> Bool {
 
 pub spec fn says(email: Email, message: Size, wording: Text) -> Bool {
   any passage in email.passages { passage.message == message and passage.wording == wording }
+}
+
+pub spec fn has_phrase(email: Email, text: Text) -> Bool {
+  any passage in email.passages {
+    any aside in passage.asides { aside.switch == :phrase(text) }
+  }
 }
 
 pub spec fn is_altered(emails: [Email], original: Email) -> Bool {
@@ -185,6 +194,18 @@ fn shown_by(email: Email) -> List<Fact> {
   email.passages.map(it => Fact.passage(it.message, it.wording))
     + email.attachments.map(file => file_fact(email.message(), file))
     + header_facts(email)
+    + phrase_facts(email)
+}
+
+fn phrase_facts(email: Email) -> List<Fact> {
+  claim every fact: Fact { result.has(fact) == (fact is :phrase(text) and has_phrase(email, text)) }
+
+  var facts = List<Fact>()
+  for switch in email.switches() {
+    if switch is :phrase(text) { facts.push(:phrase(text)) }
+  }
+
+  facts
 }
 
 fn header_facts(email: Email) -> List<Fact> {

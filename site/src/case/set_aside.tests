@@ -1,7 +1,10 @@
 // How passages are compared when switches are on.
 import ../mail/asides { Switch }
-import ./cluttered { asked, asked_again, bolts, case_with, reply }
-import ./piles { findings_in, items }
+import ./cluttered {
+  asked, asked_again, banner, bolts, case_with, lunch, notice_switch, reply, with_follow_up,
+}
+import ./piles { findings_in, items, notice }
+import ./verdicts { verdicts_of }
 
 const altered = "2 messages: 0 missing, 1 altered. Read A B"
 const faithful = "2 messages: 0 missing, 0 altered. Read B"
@@ -47,4 +50,42 @@ test "a message that's short without its boilerplate may have been sent twice" {
   expect items(case_with(texts, [:stamps("ACME")])) == [
     "Any separate message that Ann Lee sent on Mar 3, 2025 at 10:07 AM. B quotes one with that time, which resembles A.",
   ]
+}
+
+test "a phrase that's set aside stays in one listed email, which says so if that's all it's for" {
+  var texts: List<Text> = [bolts(text: "Hold the bolts.{notice}"), reply()]
+  expect findings_in(case_with(texts, [])) == altered
+  case = case_with(texts, [notice_switch])
+  expect findings_in(case) == "2 messages: 0 missing, 0 altered. Read A B"
+  expect verdicts_of(case)[0].why(case)
+    == "Listed just for a set-aside phrase that no other listed email has: “This message and any attachments are…”"
+
+  texts.push(lunch(footer: notice.replace(" and may ", "\nand may\nACME000200\n")))
+  expect findings_in(case_with(texts, [notice_switch]))
+    == "3 messages: 0 missing, 0 altered. Read A B C"
+  fuller = case_with(texts, [notice_switch, :stamps("ACME")])
+  expect findings_in(fuller) == "3 messages: 0 missing, 0 altered. Read B C"
+  expect verdicts_of(fuller)[2].why(fuller) == "Its text is nowhere else on the list"
+}
+
+test "a phrase that's changed, or is only part of a line, isn't set aside" {
+  original = "Hold the bolts.{notice}"
+  expect quoted_as(original, original.replace("do not read", "do read"), [notice_switch]) == altered
+  expect quoted_as("Do not ship.", "Do ship.", [:phrase("not")]) == altered
+}
+
+test "a withheld email comes to light once its notice is set aside, even if it says nothing else" {
+  texts = with_follow_up(text: each("Release them today.", "") + notice)
+  expect findings_in(case_with(texts, [])) == "4 messages: 0 missing, 1 altered. Read A B C D"
+  case = case_with(texts, [notice_switch])
+  expect findings_in(case) == "5 messages: 1 missing, 0 altered. Read A B C D"
+  expect items(case)[0]
+    == "The email from Ann Lee to Bo Kim, Mar 3, 2025 at 10:07 AM, “RE: Bolts”. Reconstructed from B."
+}
+
+test "copies that differ only in a banner are one message, and the one with the banner is read" {
+  texts: List<Text> = [bolts(), bolts(text: "{banner}\nHold the bolts.")]
+  expect findings_in(case_with(texts, [])) == "2 messages: 0 missing, 0 altered. Read A B"
+  expect findings_in(case_with(texts, [:phrase(banner)]))
+    == "1 messages: 0 missing, 0 altered. Read B"
 }

@@ -104,6 +104,7 @@ fn stand_ins(
 fn reasons(case: Case, email: Size, unique: [Fact]) -> List<Text> {
   var found = unique.filter_map(fact => explain(case, fact, case.emails[email].message()))
   if unique.has(:recipient_left_out(email)) { found += omission_reasons(case, email) }
+  if unique.all(fact => fact is :phrase(_)) { found += unique.filter_map(phrase_reason) }
   if words_reason(case, unique) is some(reason) { found.push(reason) }
   for position, passage in case.emails[email].passages {
     sender = passage.header.sender.short()
@@ -121,6 +122,16 @@ fn reasons(case: Case, email: Size, unique: [Fact]) -> List<Text> {
   } else {
     found
   }
+}
+
+fn phrase_reason(fact: Fact) -> Text? {
+  :phrase(text) = fact else return none
+  "Listed just for a set-aside phrase that no other listed email has: “{opening_of(text)}”"
+}
+
+fn opening_of(phrase: Str) -> Text {
+  words = phrase.words().list()
+  "{words.first_items(named_words).join(" ")}{if words.size > named_words { "…" } else { "" }}"
 }
 
 // One for each group of people that's left out.

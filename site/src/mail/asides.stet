@@ -1,7 +1,7 @@
 // The parts of a passage's text that are set aside as boilerplate, and what's left without them.
 
 // Something that the reader can set aside.
-pub type Switch = links | pictures | curly_quotes | stamps(prefix: Text)
+pub type Switch = links | pictures | curly_quotes | stamps(prefix: Text) | phrase(Text)
 
 // The bytes of a text that a switch touches.
 pub data Aside { start: Size, end: Size, switch: Switch }

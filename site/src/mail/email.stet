@@ -1,5 +1,5 @@
 // An email that was handed over, and the passages that it's made of.
-import ./asides { Aside, remainder }
+import ./asides { Aside, Switch, remainder }
 import ./boilerplate { Boilerplate }
 import ./header { Header }
 import ./wording { evened, ink, is_wording_of, wording_of }
@@ -79,3 +79,19 @@ pub data Email {
 pub fn Email.header(self) -> read Header { @passages[0].header }
 
 pub fn Email.message(self) -> Size { @passages[0].message }
+
+// The switches that touch it, each once.
+pub fn Email.switches(self) -> List<Switch> {
+  claim every switch: Switch {
+    result.has(switch) == any passage in @passages {
+      any aside in passage.asides { aside.switch == switch }
+    }
+  }
+
+  var found = List<Switch>()
+  for passage in @passages {
+    for aside in passage.asides { found.push_unique(aside.switch) }
+  }
+
+  found
+}
