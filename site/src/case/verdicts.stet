@@ -11,7 +11,12 @@ import ./sources { Place }
 
 const named_words = 6
 
-pub type Verdict = read(reasons: List<Text>) | skip(covered_by: List<Size>)
+const column_titles: List<Text> = [
+  "Email", "Sent", "From", "Subject", "Verdict", "Why", "Set aside",
+]
+
+// `has_boilerplate` says whether a switch touches a skipped email, or one that stands in for it.
+pub type Verdict = read(reasons: List<Text>) | skip(covered_by: List<Size>, has_boilerplate: Bool)
 
 // The emails to read, one conversation after another.
 pub fn reading_list(case: Case) -> List<Int> {
@@ -32,8 +37,9 @@ pub fn verdicts_of(case: Case) -> List<Verdict> {
   claim result.size == case.emails.size
   claim every e in 0..result.size { (result[e] is :read(_)) == case.is_listed[e] }
   claim every e in 0..result.size {
-    if result[e] is :skip(others) {
+    if result[e] is :skip(others, has_boilerplate) {
       stand_in_for(others, case.facts[e], case.facts, case.is_listed)
+        and has_boilerplate == is_any_touched(case, e, others)
     }
   }
 
@@ -44,16 +50,25 @@ pub fn verdicts_of(case: Case) -> List<Verdict> {
 fn verdict_of(case: Case, email: Size, readers: Map<Fact, List<Size>>) -> Verdict {
   proved require email < case.facts.size and are_readers(readers, case.facts, case.is_listed)
   claim (result is :read(_)) == case.is_listed[email]
-  claim if result is :skip(others) {
+  claim if result is :skip(others, has_boilerplate) {
     stand_in_for(others, case.facts[email], case.facts, case.is_listed)
+      and has_boilerplate == is_any_touched(case, email, others)
   }
 
   if not case.is_listed[email] {
-    return :skip(stand_ins(email, case.facts, case.is_listed, readers))
+    others = stand_ins(email, case.facts, case.is_listed, readers)
+    is_touched = case.emails[email].is_touched() or others.any(it => case.emails[it].is_touched())
+    return :skip(others, is_touched)
   }
 
   unique = case.facts[email].filter(fact => readers[fact].all(reader => reader == email))
   :read(reasons(case, email, unique))
+}
+
+spec fn is_any_touched(case: Case, email: Int, others: [Size]) -> Bool {
+  any k in 0..case.emails.size {
+    (k == email or others.has(k)) and any it in case.emails[k].passages { it.asides.size > 0 }
+  }
 }
 
 spec fn stand_in_for(others: [Size], own: [Fact], facts: [List<Fact>], listed: [Bool]) -> Bool {
@@ -182,22 +197,28 @@ fn quoting_labels(case: Case, messages: [Size]) -> Text {
   case.labels_of(messages.flat_map(it => case.messages[it].sources.places))
 }
 
-// A spreadsheet that accounts for every email: first those to read, and then the rest.
-pub fn spreadsheet(case: Case) -> Text {
+// A spreadsheet that accounts for every email: first those to read, and then the rest. It has its
+// last column only while a switch is on.
+pub fn spreadsheet(case: Case, has_switches: Bool = false) -> Text {
   verdicts = verdicts_of(case)
-  var writer = csv.Writer.for_people(',', List.filled(6, csv.ColumnFormat.words))
-  writer.write_row(["Email", "Sent", "From", "Subject", "Verdict", "Why"])
+  columns = column_titles.size - if has_switches { 0 } else { 1 }
+  var writer = csv.Writer.for_people(',', List.filled(columns, csv.ColumnFormat.words))
+  writer.write_row(column_titles[..columns])
   for email in reading_list(case) + skipped(case) {
     header = case.emails[email].header()
     verdict = verdicts[email]
-    writer.write_row([
-      case.emails[email].label,
-      header.when(),
-      header.sender.full(),
-      header.subject,
-      verdict.word(),
-      verdict.why(case),
-    ])
+    switches = case.emails[email].switches().sorted_by(it => it.order())
+    writer.write_row(
+      [
+        case.emails[email].label,
+        header.when(),
+        header.sender.full(),
+        header.subject,
+        verdict.word(),
+        verdict.why(case),
+        switches.map(it => it.title()).join("; "),
+      ][..columns]
+    )
   }
 
   // Excel needs this mark to read the file as UTF-8.
@@ -217,6 +238,9 @@ pub fn Verdict.word(self) -> Text {
 pub fn Verdict.why(self, case: Case) -> Text {
   match self {
     :read(found) => found.join("; ")
-    :skip(others) => "All of it is in {others.map(it => case.emails[it].label).join(" and ")}"
+    :skip(others, has_boilerplate) => {
+      labels = others.map(it => case.emails[it].label).join(" and ")
+      "All of it is in {labels}{if has_boilerplate { ", apart from boilerplate" } else { "" }}"
+    }
   }
 }

@@ -1,3 +1,5 @@
+import ../mail/asides { Switch }
+import ./cluttered { asked, asked_again, banner, bolts, case_with, reply }
 import ./piles { from_ann, from_bo, from_cy, note, pile }
 
 const first = note("Ann", "9:07", "The bolts are here.")
@@ -54,4 +56,32 @@ test "an email that's read for the words in a header says which they are" {
   doctored = from_ann(subject: "Bolts\n{line}")
   expect explanations([from_ann(), from_bo() + doctored, from_cy() + from_bo() + from_ann()])[2]
     == reason
+}
+
+test "a skipped email's reason mentions boilerplate if a switch touches it or its stand-in" {
+  (original, quotation, reason) = each(
+    ("Go.[cid:1]", "Go.", "All of it is in B, apart from boilerplate"),
+    ("Go.", "Go.[cid:1]", "All of it is in B, apart from boilerplate"),
+    ("Don’t go.", "Don’t go.", "All of it is in B"),
+  )
+  other = note("Cy", "11:30 AM", "[cid:2]")
+  case =
+    case_with([bolts(text: original), reply(quotation: bolts(text: quotation)), other], [:pictures])
+  expect verdicts_of(case)[0].why(case) == reason
+}
+
+test "with switches on, the spreadsheet names what was set aside in each email" {
+  texts: List<Text> = [
+    bolts(text: "{banner}\nACME000101\n{asked}"),
+    reply(quotation: bolts(text: "{banner}\n{asked_again}")),
+    note("Cy", "11:30 AM", "Fine."),
+  ]
+  on: List<Switch> = [:phrase(banner), :stamps("ACME"), :curly_quotes, :pictures, :links]
+  rows = csv.rows(spreadsheet(case_with(texts, on), has_switches: true), ',')
+  expect rows.map(row => row[4..].join("|")) == [
+    "Verdict|Why|Set aside",
+    "To read|Its text is nowhere else on the list|Repeated links; Picture marks; Curly quotes; “{banner}”",
+    "To read|Its text is nowhere else on the list|",
+    "Skip|All of it is in B, apart from boilerplate|Page stamps ACME; “{banner}”",
+  ]
 }

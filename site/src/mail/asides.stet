@@ -3,6 +3,27 @@
 // Something that the reader can set aside.
 pub type Switch = links | pictures | curly_quotes | stamps(prefix: Text) | phrase(Text)
 
+pub fn Switch.title(self) -> Text {
+  match self {
+    :links => "Repeated links"
+    :pictures => "Picture marks"
+    :curly_quotes => "Curly quotes"
+    :stamps(prefix) => "Page stamps {prefix}"
+    :phrase(text) => "“{text.replace("\n", " ")}”"
+  }
+}
+
+// A key that sorts switches as their screen does.
+pub fn Switch.order(self) -> (Int, Text) {
+  match self {
+    :links => (0, "")
+    :pictures => (1, "")
+    :curly_quotes => (2, "")
+    :stamps(prefix) => (3, prefix)
+    :phrase(text) => (4, text)
+  }
+}
+
 // The bytes of a text that a switch touches.
 pub data Aside { start: Size, end: Size, switch: Switch }
 

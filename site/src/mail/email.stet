@@ -80,6 +80,8 @@ pub fn Email.header(self) -> read Header { @passages[0].header }
 
 pub fn Email.message(self) -> Size { @passages[0].message }
 
+pub fn Email.is_touched(self) -> Bool { @passages.any(passage => not passage.asides.is_empty()) }
+
 // The switches that touch it, each once.
 pub fn Email.switches(self) -> List<Switch> {
   claim every switch: Switch {
