@@ -1,7 +1,9 @@
 // The parts of a passage's text that are set aside as boilerplate, and what's left without them.
+import json { Json }
 
 // Something that the reader can set aside.
-pub type Switch = links | pictures | curly_quotes | stamps(prefix: Text) | phrase(Text)
+pub type Switch = links | pictures | curly_quotes | stamps(prefix: Text) | phrase(text: Text)
+pub Switch is Json
 
 pub fn Switch.title(self) -> Text {
   match self {
