@@ -6,12 +6,14 @@ import widgets/toasts
 
 import ./ui/adding
 import ./ui/all_emails { AllEmails }
+import ./ui/boilerplate { BoilerplateScreen }
 import ./ui/conversations { Conversations }
 import ./ui/desk { Pile, Screen }
 import ./ui/email_sheet { EmailDialog }
 import ./ui/missing { Missing }
 import ./ui/own_pile
 import ./ui/reading_list { ReadingList }
+import ./ui/switches
 import ./ui/welcome { Welcome }
 
 const config = site.Config { base: "./" }
@@ -84,6 +86,7 @@ view Workspace(pile: Pile) {
         :reading => <ReadingList/>
         :missing => <Missing/>
         :emails => <AllEmails can_remove={pile == :own}/>
+        :boilerplate => <BoilerplateScreen/>
       }
     </tabs.Panel>
   </main>
@@ -102,5 +105,6 @@ fn count_for(screen: Screen) -> Int {
     :reading => desk.to_read.size
     :missing => desk.case.missing().size
     :emails => desk.case.emails.size
+    :boilerplate => switches.on.size
   }
 }

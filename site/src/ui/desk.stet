@@ -8,6 +8,7 @@ import ../case/verdicts { reading_list, verdicts_of }
 import ../mail/document { Document }
 import ../sample/northgate
 import ./own_pile
+import ./switches
 
 pub table Pile | label: Str      | title: Str {
   invented     | "Invented case" | northgate.title
@@ -19,6 +20,7 @@ pub table Screen | title: Str {
   reading        | "Reading list"
   missing        | "Missing originals"
   emails         | "All emails"
+  boilerplate    | "Boilerplate"
 }
 
 pub live pile = Pile.from_name(router.query("case") else "")
@@ -30,7 +32,7 @@ pub live documents: Map<Text, Document> = match @pile {
   none => Map()
 }
 
-pub live case = Case.of(@documents)
+pub live case = Case.of(@documents, on: switches.on)
 pub live to_read = reading_list(@case)
 pub live verdicts = verdicts_of(@case)
 

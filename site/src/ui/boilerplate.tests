@@ -1,0 +1,96 @@
+import test_tabs { BrowserTab, css, open_tab, role }
+
+import ../case/cluttered { asked, asked_again, banner, bolts, reply, with_follow_up }
+import ../case/piles { notice }
+import ./opening { open_pile }
+
+with test_tabs
+
+const address = "/?case=own&view=boilerplate"
+
+fn open_switches(texts: List<Text>) -> BrowserTab {
+  tab = open_pile(texts)
+  tab.click("Boilerplate 0")
+  tab
+}
+
+fn add_phrase(tab: BrowserTab, text: Str) {
+  tab.paste("A phrase to set aside", text)
+  tab.click("Add phrase")
+}
+
+fn findings(tab: BrowserTab) -> Text { tab.texts(css(".findings"))[0] }
+
+test "each kind has a switch, an example and a count, and the findings follow at once" {
+  tab = open_switches([bolts(text: asked), reply(quotation: bolts(text: asked_again))])
+  expect tab.texts(css(".offer label, .offer samp, .offer .count")) == [
+    "Repeated links", "cy@bolt.example<mailto:cy@bolt.example>", "1 email",
+    "Picture marks", "[cid:image001.png@01DB8C3A]", "1 email",
+    "Curly quotes", "Don’t", "1 email",
+  ]
+  for title in ["Repeated links", "Picture marks", "Curly quotes"] {
+    expect findings(tab) == "2 emails hold 2 messages: 0 missing, 1 altered."
+    expect not tab.is_checked(title)
+    tab.click(title)
+  }
+
+  expect findings(tab) == "2 emails hold 2 messages: 0 missing, 0 altered."
+  expect tab.is_visible("Reading list 1") and tab.is_visible("Boilerplate 3")
+}
+
+test "a suggested phrase brings a withheld email into the request" {
+  tab = open_switches(with_follow_up())
+  expect findings(tab) == "4 emails hold 4 messages: 0 missing, 1 altered."
+  expect tab.texts(css(".suggested label, .suggested .count")) == ["“{notice.trim()}”", "4 emails"]
+  tab.click("“{notice.trim()}”")
+  expect findings(tab) == "4 emails hold 5 messages: 1 missing, 0 altered."
+  tab.click("Missing originals 1")
+  expect tab.has_text(css(".draft"), "10:07 AM, “RE: Bolts”. Reconstructed from DOC-002.")
+}
+
+test "a typed phrase starts on, and can be switched off or removed" {
+  tab = open_switches([bolts(), bolts(text: "{banner}\nHold the bolts.")])
+  add_phrase(tab, banner)
+  expect tab.is_checked("“{banner}”") and tab.value("A phrase to set aside") == ""
+  expect findings(tab) == "2 emails hold 1 message: 0 missing, 0 altered."
+  if each(false, true) {
+    tab.click("“{banner}”")
+    expect tab.texts(css(".typed label.phrase, .typed .count")) == ["“{banner}”", "1 email"]
+    expect findings(tab) == "2 emails hold 2 messages: 0 missing, 0 altered."
+  }
+
+  tab.click("Remove “{banner}”")
+  expect tab.count(css(".offer")) == 0
+  expect findings(tab) == "2 emails hold 2 messages: 0 missing, 0 altered."
+}
+
+test "a blank phrase is refused" {
+  tab = open_switches([bolts()])
+  add_phrase(tab, " \n ")
+  expect tab.texts(role(:alert)) == ["A phrase can't be blank. Type or paste its words."]
+  expect tab.count(css(".offer")) == 0
+}
+
+test "a switch applies to emails that are added later" {
+  tab = open_switches([bolts(text: "Hold the bolts.\nACME000101")])
+  tab.click("Page stamps ACME")
+  tab.click("Add emails")
+  tab.paste("Paste them here", reply(quotation: bolts(text: "Hold the bolts.\nACME000102")))
+  tab.click("Add to my pile")
+  expect findings(tab) == "2 emails hold 2 messages: 0 missing, 0 altered."
+  expect tab.texts(css(".count")) == ["2 emails"]
+}
+
+test "each pile has its own switches, and two tabs' choices add up and outlast a reload" {
+  first = open_switches([bolts()])
+  second = open_tab(address)
+  add_phrase(first, "One.")
+  add_phrase(second, "Two.")
+  first.visit("/?case=invented&view=boilerplate")
+  expect first.is_visible("Boilerplate 0")
+  add_phrase(first, "Three.")
+  second.reload()
+  expect second.texts(css(".offer label, .count")) == ["“One.”", "0 emails", "“Two.”", "0 emails"]
+  first.reload()
+  expect first.texts(css(".offer label")) == ["“Three.”"] and first.is_checked("“Three.”")
+}
