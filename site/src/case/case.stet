@@ -2,7 +2,7 @@
 import ../mail/asides { Switch }
 import ../mail/boilerplate { Boilerplate }
 import ../mail/document { Document }
-import ../mail/email { Email }
+import ../mail/email { Email, Passage }
 import ../mail/people { Person, is_named_in }
 import ../mail/placement
 import ./facts { Fact, are_facts_of, facts_of, is_altered }
@@ -123,6 +123,9 @@ pub fn Case.lookalikes_of(self, message: Size) -> List<Size> {
 pub fn Case.labels_of(self, places: [Place]) -> Text {
   Set.of(places.map(it => it.email).sorted()).map(email => @emails[email].label).join(", ")
 }
+
+// The passage that a message's text comes from.
+pub fn Case.basis_of(self, message: Size) -> read Passage { @messages[message].basis.passage(@emails) }
 
 pub fn Case.conversation_of(self, message: Size) -> read Conversation {
   @conversations.first_where(it => it.members.has(message)) else panic("every message has a root")

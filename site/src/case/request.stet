@@ -66,7 +66,7 @@ fn absent_files(case: Case, message: Message) -> List<Text> {
 // Matching puts a gap of whole hours down to time zones. If it was wrong, a message is missing.
 fn doubtful_times(case: Case, message: Message) -> List<Text> {
   own = message.header.sent else return []
-  basis = message.basis.passage(case.emails)
+  basis = case.basis_of(message.number)
   is_distinctive = remainder(basis.text, basis.asides).words().list().size >= distinctive_words
   var found = Map<Int, Text>()
   for place in message.sources.quotations() {

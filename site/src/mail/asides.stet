@@ -42,11 +42,28 @@ pub fn remainder(text: Str, asides: [Aside]) -> Text {
   if asides.any(it => it.switch == :curly_quotes) { straightened(rest) } else { rest }
 }
 
+// A stretch of text that's all set aside, or all kept.
+pub data Run { text: Text, is_set_aside: Bool }
+
+// The text in runs. It may be just the start of the one that the asides were found in.
+pub fn runs_of(text: Str, asides: [Aside]) -> List<Run> {
+  if asides.is_empty() { return [Run { text, is_set_aside: false }] }
+  is_in = mask(text.size, asides)
+  var runs = List<Run>(), start = 0
+  for end in 1..=text.size {
+    if end < text.size and is_in[end] == is_in[start] { continue }
+    runs.push(Run { text: text[start..end], is_set_aside: is_in[start] })
+    start = end
+  }
+
+  runs
+}
+
 // For each byte of a text, whether it's in any of these asides.
 fn mask(size: Size, asides: [Aside]) -> List<Bool> {
   var is_in = List.filled(size, false)
   for aside in asides {
-    for at in aside.start..aside.end { is_in[at] = true }
+    for at in aside.start..min(aside.end, size) { is_in[at] = true }
   }
 
   is_in

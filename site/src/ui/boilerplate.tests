@@ -94,3 +94,38 @@ test "each pile has its own switches, and two tabs' choices add up and outlast a
   first.reload()
   expect first.texts(css(".offer label")) == ["“Three.”"] and first.is_checked("“Three.”")
 }
+
+test "set-aside text shows in place, dimmed, wherever a message does" {
+  tab = open_switches(with_follow_up())
+  add_phrase(tab, notice)
+  tab.click("Missing originals 1")
+  expect tab.texts(css(".original .stamp, .original .set-aside, .original .sources button"))
+    == ["Reconstructed", notice.trim(), "DOC-002"]
+  expect tab.texts(css(".original .body"))[0].starts_with("Release them today.")
+  tab.click("Open DOC-002")
+  expect tab.texts(css("dialog .set-aside")) == [notice.trim()]
+  tab.click(css("dialog .quoted .to-map"))
+  expect tab.texts(css(".reader .set-aside, .message-card .set-aside"))
+    == [notice.trim().first_chars(69), notice.trim()]
+}
+
+test "just what's set aside is dimmed, in text that's reflowed or isn't ASCII" {
+  text = "{each("", "\u{feff}")}{"é".repeat(60)}\nACME000101\nLOT004471\nDon’t [cid:a]ship."
+  tab = open_switches([bolts(text: text)])
+  for title in ["Page stamps ACME", "Picture marks", "Curly quotes"] { tab.click(title) }
+
+  tab.click("Reading list 1")
+  expect tab.texts(css(".body .set-aside")) == ["ACME000101", "’", "[cid:a]"]
+}
+
+test "what's set aside isn't among the changed words" {
+  tab = open_switches([
+    bolts(text: "Hold this lot:\nLOT004471\nACME000101"),
+    reply(quotation: bolts(text: "Hold this lot:\nCONFIDENTIAL ACME000102\nLOT004417")),
+  ])
+  tab.click("Page stamps ACME")
+  tab.click("Conversations 1")
+  expect tab.texts(css(".reader del, .reader ins")) == ["LOT004471", "LOT004417"]
+  tab.click(css(".redline button"))
+  expect tab.texts(css("dialog del, dialog ins")) == ["LOT004471", "LOT004417"]
+}

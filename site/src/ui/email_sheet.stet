@@ -53,9 +53,9 @@ view Layer(place: Place, is_sought: Bool) {
     for i, field in place.extra_fields(desk.case.emails) key i {
       <p class="extra-field">{field}</p>
     }
-    <Body message={passage.message} text={passage.text} files={files_at(place)} setting={:in_email}>
+    <Body message={passage.message} passage={passage} files={files_at(place)} setting={:in_email}>
       if is_misquoted {
-        <Redline before={message.text} after={passage.text}>
+        <Redline before={desk.case.basis_of(passage.message).wording} after={passage.wording}>
           <b>"How this differs from "</b>
           <SourceLinks places={[message.basis]}/>
         </Redline>

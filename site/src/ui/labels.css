@@ -24,3 +24,5 @@
 
 .sources { display: inline-flex; flex-wrap: wrap; gap: 4px; max-width: 100% }
 .sources button { height: auto; min-height: 24px; padding: 2px 7px; white-space: normal }
+
+.set-aside { opacity: 0.5 }

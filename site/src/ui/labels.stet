@@ -1,6 +1,7 @@
 // The marks that go wherever a message is shown.
 import ../case/origins { Citation, cite, origin_of }
 import ../case/sources { Place }
+import ../mail/asides { Aside, runs_of }
 import ./desk
 
 // Says which email a message is, or else that it's reconstructed.
@@ -16,6 +17,17 @@ pub view Provenance(message: Size, names_the_email: Bool = true) {
 pub view Stamp() { <span class="stamp">"Reconstructed"</span> }
 
 pub view Highlight(text: Str) { <mark class="highlight">{text}</mark> }
+
+// Text, with what's set aside dimmed.
+pub view Dimmed(text: Str, asides: [Aside]) {
+  for i, run in runs_of(text, asides) key i {
+    if run.is_set_aside {
+      <span class="set-aside" title="Set aside as boilerplate">{run.text}</span>
+    } else {
+      {run.text}
+    }
+  }
+}
 
 // Buttons that each open an email at one of these places.
 pub view SourceLinks(places: [Place]) { <Citations sources={cite(desk.case, places)}/> }

@@ -7,12 +7,12 @@ import extra/diff_view
 import extra/prose_diff
 
 import ../case/origins { origin_of }
-import ../mail/email { Attachment }
+import ../mail/email { Attachment, Passage }
 import ../mail/header { Header }
 import ../mail/people { full_names, short_names }
-import ../mail/wording { reflow, wording_of }
+import ../mail/wording { reflow }
 import ./desk
-import ./labels { Citations, Provenance }
+import ./labels { Citations, Dimmed, Provenance }
 
 // A message is shown at the center of a conversation, as an original to request, or inside an
 // email.
@@ -38,10 +38,10 @@ pub view Envelope(message: Size, header: Header, setting: Setting, children: vie
   </header>
 }
 
-pub view Body(message: Size, text: Str, files: [Attachment], setting: Setting, children: view()) {
+pub view Body(message: Size, passage: Passage, files: [Attachment], setting: Setting, children: view()) {
   match (origin_of(desk.case, message), setting) {
     (:handed_over(_), _) => {
-      <Contents text={text} files={files}/>
+      <Contents passage={passage} files={files}/>
       children()
     }
     (:reconstructed(sources), :central) => {
@@ -49,26 +49,26 @@ pub view Body(message: Size, text: Str, files: [Attachment], setting: Setting, c
         "The original was never handed over. This text is rebuilt from what's quoted in "
         <Citations sources={sources}/>
       </p>
-      <Contents text={text} files={files}/>
+      <Contents passage={passage} files={files}/>
       children()
     }
     (:reconstructed(sources), :wanted) => {
-      <Contents text={text} files={files}/>
+      <Contents passage={passage} files={files}/>
       <div class="row">"Survives in " <Citations sources={sources}/> children()</div>
     }
     (:reconstructed(sources), :in_email) => {
-      <Contents text={text} files={files}/>
+      <Contents passage={passage} files={files}/>
       children()
       <p class="survives">"Never handed over. It survives in " <Citations sources={sources}/></p>
     }
   }
 }
 
-view Contents(text: Str, files: [Attachment]) {
-  if text.is_empty() {
+view Contents(passage: Passage, files: [Attachment]) {
+  if passage.text.is_empty() {
     <p class="muted">"It has no text of its own."</p>
   } else {
-    <p class="body">{reflow(text)}</p>
+    <p class="body"><Dimmed text={reflowed_in_place(passage.text)} asides={passage.asides}/></p>
   }
   if files.is_empty() { return }
   <ul class="bare files" aria-label="Attachments">
@@ -76,14 +76,19 @@ view Contents(text: Str, files: [Attachment]) {
   </ul>
 }
 
-// `children` says what's being compared.
+// Asides go by position. Reflowing moves nothing, but drops a byte order mark at the start.
+fn reflowed_in_place(text: Str) -> Text {
+  if text.starts_with("\u{feff}") { "\u{feff}{reflow(text)}" } else { reflow(text) }
+}
+
+// Shows how two wordings differ. `children` says what's being compared.
 pub view Redline(before: Str, after: Str, children: view()) {
   <div class="redline">
     <p>children()</p>
     <diff_view.Prose
       class="changes"
-      before={prose_diff.from_text(wording_of(before))}
-      after={prose_diff.from_text(wording_of(after))}
+      before={prose_diff.from_text(before)}
+      after={prose_diff.from_text(after)}
       whole_text={true}
     />
   </div>

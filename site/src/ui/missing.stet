@@ -41,7 +41,7 @@ view Original(message: Size) {
     <Envelope message={message} header={found.header} setting={:wanted}/>
     <Body
       message={message}
-      text={found.text}
+      passage={desk.case.basis_of(message)}
       files={files_of(desk.case, message)}
       setting={:wanted}
     >

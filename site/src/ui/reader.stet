@@ -20,7 +20,7 @@ pub view Reader(message: Size) {
       if not found.header.subject.is_empty() { <h2>{found.header.subject}</h2> }
       <Body
         message={message}
-        text={found.text}
+        passage={desk.case.basis_of(message)}
         files={files_of(desk.case, message)}
         setting={:central}
       >
@@ -35,7 +35,7 @@ pub view Reader(message: Size) {
 
 view Changes(message: Message) {
   for variant in message.variants key variant.wording {
-    <Redline before={message.text} after={variant.wording}>
+    <Redline before={desk.case.basis_of(message.number).wording} after={variant.wording}>
       <b>"Quoted with different words in "</b>
       <SourceLinks places={variant.places}/>
       if message.is_reconstructed() { " Only the original can show which is right." }

@@ -6,7 +6,7 @@ import ../case/audience { audience_of }
 import ../case/threads { Conversation, Kind }
 import ../mail/people { Person }
 import ./desk
-import ./labels { Highlight, Provenance }
+import ./labels { Dimmed, Highlight, Provenance }
 import ./layout { arrange, card_height, card_width, connector }
 
 pub view ThreadMap(conversation: Conversation, central: Size) {
@@ -91,7 +91,9 @@ view Card(message: Size, is_central: Bool, shares_file: Bool) {
       <b class="one-line">{found.header.sender.short()}</b>
       <span class="day">{found.header.sent?.short_day() else ""}</span>
     </span>
-    <span class="opening">{found.text.first_chars(90)}</span>
+    <span class="opening">
+      <Dimmed text={found.text.first_chars(90)} asides={desk.case.basis_of(message).asides}/>
+    </span>
     <span class="line">
       <Provenance message={message}/>
       if found.is_altered() { <Highlight text="Altered"/> }
