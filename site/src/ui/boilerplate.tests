@@ -1,3 +1,4 @@
+import csv
 import test_tabs { BrowserTab, css, open_tab, role }
 
 import ../case/cluttered { asked, asked_again, banner, bolts, reply, with_follow_up }
@@ -128,4 +129,73 @@ test "what's set aside isn't among the changed words" {
   expect tab.texts(css(".reader del, .reader ins")) == ["LOT004471", "LOT004417"]
   tab.click(css(".redline button"))
   expect tab.texts(css("dialog del, dialog ins")) == ["LOT004471", "LOT004417"]
+}
+
+fn found_by(tab: BrowserTab, search: Str) -> List<Text> {
+  tab.type("Search the messages", search)
+  tab.texts(css(".index b"))
+}
+
+test "a search finds a banner that only the second copy has" {
+  tab = open_switches([bolts(), bolts(text: "{banner}\nHold the bolts.")])
+  add_phrase(tab, banner)
+  tab.click("Conversations 1")
+  expect found_by(tab, "outside the firm") == ["Bolts"]
+  expect found_by(tab, "inside the firm").is_empty()
+}
+
+test "and the words and people of a missing message that a switch matches to an email" {
+  quotation = bolts(text: "Hold.{notice}").replace("9:07", "9:08").replace("To: Bo", "To: Zed")
+  tab = open_switches([bolts(text: "Hold."), reply(quotation: quotation)])
+  expect findings(tab) == "2 emails hold 3 messages: 1 missing, 0 altered."
+  add_phrase(tab, notice)
+  expect findings(tab) == "2 emails hold 2 messages: 0 missing, 0 altered."
+  tab.click("Conversations 1")
+  expect found_by(tab, each("Zed Kim", "Hold. This message")) == ["Bolts"]
+}
+
+// All that the reading list, the table of emails, the request and the download say.
+fn answers(tab: BrowserTab) -> List<Text> {
+  var said = List<Text>()
+  for screen in ["missing", "emails", "reading"] {
+    tab.visit("/?case=own&view={screen}")
+    said.push(tab.screen())
+  }
+
+  tab.click("Download the list")
+  said + [tab.downloads().last()?.text() else panic("it was downloaded")]
+}
+
+test "switching keeps her ticks, outlasts a reload, and can be undone" {
+  tab = open_pile([bolts(text: asked), reply(quotation: bolts(text: asked_again))])
+  tab.click("Reading list 2")
+  tab.click("I have read DOC-002")
+  expect tab.count(css(".switches")) == 0
+  at_first = answers(tab)
+
+  kinds = ["Repeated links", "Picture marks", "Curly quotes"]
+  tab.click("Boilerplate 0")
+  for title in kinds { tab.click(title) }
+
+  tab.reload()
+  expect kinds.all(title => tab.is_checked(title))
+  expect csv.rows(answers(tab)[3], ',')[1..].map(row => row[4..].join("|")) == [
+    "To read|Its text is nowhere else on the list|Repeated links; Picture marks; Curly quotes",
+    "Skip|All of it is in DOC-002, apart from boilerplate|",
+  ]
+  expect tab.is_checked("I have read DOC-002") and tab.count(css(".switches")) == 1
+
+  tab.click("3 switches are on")
+  for title in kinds { tab.click(title) }
+
+  expect answers(tab) == at_first and tab.is_checked("I have read DOC-002")
+}
+
+test "a passage isn't marked as already read while it has a phrase that she hasn't seen" {
+  tab = open_switches([bolts(text: "Hold the bolts.{notice}"), reply()])
+  add_phrase(tab, notice)
+  tab.click("Reading list 2")
+  (ticked, seen) = each(("DOC-002", 0), ("DOC-001", 1))
+  tab.click("I have read {ticked}")
+  expect tab.count(css(".seen")) == seen
 }

@@ -4,11 +4,13 @@ import extra/panes { Pane, Panes }
 
 import ../case/messages { Message }
 import ../case/threads { Conversation }
+import ../mail/header { Header }
 import ../mail/people { full_names }
 import ../mail/wording { wording_of }
 import ../sample/northgate
 import ./desk
 import ./reader { Reader }
+import ./switches
 import ./thread_map { ThreadMap }
 
 const columns = [
@@ -78,14 +80,28 @@ view Index(central: Size) {
 fn first_match(conversation: Conversation, search: Str) -> Size? {
   wanted = wording_of(search)
   if wanted.is_empty() { return conversation.root }
-  conversation.members.first_where(
-    it => text_search.contains(searchable(desk.case.messages[it]), wanted)
-  )
+  conversation.members.first_where(it => text_search.contains(@searchables[it], wanted))
 }
 
+live searchables = Map.of(desk.case.messages.values(), it => (it.number, searchable(it)))
+
 fn searchable(message: Message) -> Text {
-  parts = [message.header.subject, full_names(message.header.people()), wording_of(message.text)]
-  (parts + message.variants.map(variant => variant.wording)).join(" ")
+  var parts = Set.of([words_of(message.header, message.text)])
+  parts.extend(message.variants.map(variant => variant.wording))
+
+  // With the switches off, any of its sources might have been a message of its own.
+  if not switches.on.is_empty() {
+    sources = message.sources.places.map(place => place.passage(desk.case.emails))
+    for (header, text) in Set.of(sources.map(it => (it.header, it.text))) {
+      parts.add(words_of(header, text))
+    }
+  }
+
+  parts.keys().join(" ")
+}
+
+fn words_of(header: Header, text: Str) -> Text {
+  [header.subject, full_names(header.people()), wording_of(text)].join(" ")
 }
 
 view Summary(conversation: Conversation) {

@@ -23,16 +23,18 @@ pub fn set_read(email: Int, has_read: Bool) {
 }
 
 // The label of another email, which has been read, that has this passage word for word, with any
-// extra lines in its header.
+// extra lines in its header and any phrases that are set aside in it.
 pub fn read_elsewhere(place: Place) -> Text? {
   emails = desk.case.emails
   passage = place.passage(emails)
   extra = place.extra_fields(emails)
+  phrases = passage.asides.map(it => it.switch).filter(it => it is :phrase(_))
   found = try desk.case.messages[passage.message].sources.places.first_where(other => {
     other.email != place.email
       and is_read(other.email)
       and other.passage(emails).wording == passage.wording
       and extra.all(field => other.extra_fields(emails).has(field))
+      and phrases.all(phrase => other.passage(emails).asides.any(it => it.switch == phrase))
   })
 
   emails[found.email].label

@@ -6,6 +6,7 @@ import ../case/verdicts { spreadsheet }
 import ./desk
 import ./email_sheet { EmailSheet }
 import ./progress
+import ./switches
 
 const double_click_time = 500ms
 
@@ -65,17 +66,27 @@ view Tally(unread: Int) {
   <div class="tally">
     <h2>"{listed} of {total.with_noun("email", "emails")} to read"</h2>
     <p class="muted">"Between them, these have every passage and attachment in the pile."</p>
+    if not switches.on.is_empty() {
+      <p class="switches">
+        "Boilerplate is set aside, so passages are compared without it. "
+        <button class="link" on.click={desk.show(:boilerplate)}>
+          "{switches.on.size.with_noun("switch is", "switches are")} on"
+        </button>
+      </p>
+    }
     <progress aria-label="Emails read" max={listed} value={listed - unread}></progress>
     <div class="row">
       <span class="done">"{listed - unread} read, {unread} to go"</span>
-      <button
-        class="small end"
-        on.click={Files.download(File([spreadsheet(desk.case)], "reading-list.csv"))}
-      >
+      <button class="small end" on.click={download()}>
         <Icon name={icons.download}/>"Download the list"
       </button>
     </div>
   </div>
+}
+
+fn download() {
+  rows = spreadsheet(desk.case, has_switches: not switches.on.is_empty())
+  Files.download(File([rows], "reading-list.csv"))
 }
 
 view Entry(email: Int, is_current: Bool, on.open) {
