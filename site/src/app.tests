@@ -12,7 +12,9 @@ test "the invented case opens from the first screen, and Back returns there" {
 
 test "no run of clicks breaks the page" {
   set_time_limit(120s)
-  tab = open_tab("/?case=invented&view={each("conversations", "reading", "missing", "emails", "boilerplate")}")
+  tab = open_tab(
+    "/?case=invented&view={each("conversations", "reading", "missing", "emails", "boilerplate")}"
+  )
   tab.run_random_steps(60)
 }
 

@@ -125,7 +125,9 @@ pub fn Case.labels_of(self, places: [Place]) -> Text {
 }
 
 // The passage that a message's text comes from.
-pub fn Case.basis_of(self, message: Size) -> read Passage { @messages[message].basis.passage(@emails) }
+pub fn Case.basis_of(self, message: Size) -> read Passage {
+  @messages[message].basis.passage(@emails)
+}
 
 pub fn Case.conversation_of(self, message: Size) -> read Conversation {
   @conversations.first_where(it => it.members.has(message)) else panic("every message has a root")

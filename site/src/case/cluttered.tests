@@ -32,13 +32,17 @@ pub const notice_switch = Switch.phrase(notice.trim())
 pub const banner = "CAUTION: This email came from outside the firm."
 
 pub const asked = "Don't ship. Ask cy@bolt.example"
+
 pub const asked_again =
   "Don’t ship. Ask cy@bolt.example<mailto:cy@bolt.example>\n[cid:image001.png@01DB8C3A]"
 
 // The emails are labeled A, B and so on.
 pub fn documents_of(texts: List<Text>) -> Map<Text, Document> {
-  documents = List.filled_by(texts.size, i => Document { label: "{Char('A' + u8(i))}", text: texts[i] })
+  documents =
+    List.filled_by(texts.size, i => Document { label: "{Char('A' + u8(i))}", text: texts[i] })
   Map.of(documents, document => (document.label, document))
 }
 
-pub fn case_with(texts: List<Text>, on: List<Switch>) -> Case { Case.of(documents_of(texts), on: on) }
+pub fn case_with(texts: List<Text>, on: List<Switch>) -> Case {
+  Case.of(documents_of(texts), on: on)
+}

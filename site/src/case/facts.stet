@@ -198,7 +198,9 @@ fn shown_by(email: Email) -> List<Fact> {
 }
 
 fn phrase_facts(email: Email) -> List<Fact> {
-  claim every fact: Fact { result.has(fact) == (fact is :phrase(text) and has_phrase(email, text)) }
+  claim every fact: Fact {
+    result.has(fact) == (fact is :phrase(text) and has_phrase(email, text))
+  }
 
   var facts = List<Fact>()
   for switch in email.switches() {

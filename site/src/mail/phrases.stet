@@ -9,7 +9,10 @@ data Line { start: Size, end: Size, wording: Text }
 
 // A pile can have thousands of phrases. So each is looked up by its wording, and `sizes` says how
 // long the wordings are that begin with each word.
-pub type Phrases { by_wording: Map<Text, List<Switch>> = Map(), sizes: Map<Text, Set<Size>> = Map() }
+pub type Phrases {
+  by_wording: Map<Text, List<Switch>> = Map(),
+  sizes: Map<Text, Set<Size>> = Map(),
+}
 
 // The form in which a phrase is kept, so that wrapping it anew doesn't make another. A stamp keeps
 // its own line, or it would no longer be one.
@@ -18,7 +21,10 @@ pub fn phrase_of(text: Str) -> Text {
   for line in text.lines() {
     if line.is_blank() { continue }
     is_stamp = read_stamp(line) is not none
-    if not phrase.is_empty() { phrase.add(if is_stamp or is_under_stamp { "\n" } else { " " }) }
+    if not phrase.is_empty() {
+      phrase.add(if is_stamp or is_under_stamp { "\n" } else { " " })
+    }
+
     phrase.add(wording_of(line))
     is_under_stamp = is_stamp
   }

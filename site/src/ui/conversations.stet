@@ -86,18 +86,20 @@ fn first_match(conversation: Conversation, search: Str) -> Size? {
 live searchables = Map.of(desk.case.messages.values(), it => (it.number, searchable(it)))
 
 fn searchable(message: Message) -> Text {
-  var parts = Set.of([words_of(message.header, message.text)])
-  parts.extend(message.variants.map(variant => variant.wording))
+  var parts = [words_of(message.header, message.text)] + message.variants.map(it => it.wording)
 
   // With the switches off, any of its sources might have been a message of its own.
   if not switches.on.is_empty() {
-    sources = message.sources.places.map(place => place.passage(desk.case.emails))
-    for (header, text) in Set.of(sources.map(it => (it.header, it.text))) {
-      parts.add(words_of(header, text))
+    var seen = Set<Text>()
+    for place in message.sources.places {
+      passage = place.passage(desk.case.emails)
+      if seen.add(passage.heading + passage.text) {
+        parts.push(words_of(passage.header, passage.text))
+      }
     }
   }
 
-  parts.keys().join(" ")
+  parts.join(" ")
 }
 
 fn words_of(header: Header, text: Str) -> Text {

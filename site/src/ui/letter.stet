@@ -38,7 +38,13 @@ pub view Envelope(message: Size, header: Header, setting: Setting, children: vie
   </header>
 }
 
-pub view Body(message: Size, passage: Passage, files: [Attachment], setting: Setting, children: view()) {
+pub view Body(
+  message: Size,
+  passage: Passage,
+  files: [Attachment],
+  setting: Setting,
+  children: view(),
+) {
   match (origin_of(desk.case, message), setting) {
     (:handed_over(_), _) => {
       <Contents passage={passage} files={files}/>
