@@ -36,12 +36,14 @@ pub const asked = "Don't ship. Ask cy@bolt.example"
 pub const asked_again =
   "Don’t ship. Ask cy@bolt.example<mailto:cy@bolt.example>\n[cid:image001.png@01DB8C3A]"
 
-// The emails are labeled A, B and so on.
+// The emails are labeled A, B and so on, and after Z by number.
 pub fn documents_of(texts: List<Text>) -> Map<Text, Document> {
   documents =
-    List.filled_by(texts.size, i => Document { label: "{Char('A' + u8(i))}", text: texts[i] })
+    List.filled_by(texts.size, i => Document { label: label_of(i), text: texts[i] })
   Map.of(documents, document => (document.label, document))
 }
+
+fn label_of(i: Int) -> Text { if i < 26 { "{Char('A' + u8(i))}" } else { "{i}" } }
 
 pub fn case_with(texts: List<Text>, on: List<Switch>) -> Case {
   Case.of(documents_of(texts), on: on)

@@ -1,7 +1,11 @@
 // Large piles. The whole case is worked out again each time that the page opens.
 import random
 
+import ../mail/asides { Switch }
 import ./case { Case }
+import ./choices { Choices }
+import ./cluttered { documents_of, notice_switch }
+import ./offers { offers_for, suggestions_in }
 import ./piles { notice, pile }
 import ./request { loose_ends }
 import ./verdicts { reading_list, verdicts_of }
@@ -72,4 +76,33 @@ test "nor does a long thread in which every second email is withheld, and all ar
   mails = List.filled_by(60, i => "From: Ann Lee\nSent: {sent_at(i)}\n\nLot {i}.{notice}\n\n")
   case = Case(pile(List.filled_by(30, i => mails[..=2 * i + 1].reversed().join(""))))
   expect (case.messages.size, case.missing().size, case.altered().size) == (60, 30, 0)
+}
+
+test "nor do those that have nothing but boilerplate, with hundreds of phrases on" {
+  set_time_limit(60s)
+  texts = List.filled_by(1000, i => {
+    mails = List.filled_by(1 + i % 2, back => {
+      "From: Ann Lee\nSent: {sent_at(i - back)}\n\nACME{100_000 + 2 * i + back}\n\n"
+        + "This is the footer of office number {(i - back) / 4}.{notice}\n\n"
+    })
+
+    mails.join("")
+  })
+
+  documents = documents_of(texts)
+  suggestions = suggestions_in(documents)
+  choices = Choices { on: suggestions + [Switch.stamps("ACME")] }
+  case = Case.of(documents, on: choices.on)
+  expect (case.messages.size, case.altered().size, reading_list(case).size) == (1000, 0, 500)
+  offers = offers_for(case.emails, suggestions, choices).suggested
+  expect (offers.size, offers[0].switch, offers[0].emails) == (251, notice_switch, 1000)
+}
+
+test "nor does one email that repeats a line of a phrase thousands of times" {
+  set_time_limit(30s)
+  lines = "a@b.c<a@b.c> “x”\n".repeat(20_000)
+  documents = documents_of(["From: Ann Lee\nSubject: Log\n\n{lines}"])
+  expect suggestions_in(documents).is_empty()
+  case = Case.of(documents, on: [:links, :curly_quotes, :phrase(`a@b.c "x" a@b.c "x"`)])
+  expect case.emails[0].passages[0].wording == ""
 }

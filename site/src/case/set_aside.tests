@@ -3,8 +3,8 @@ import ../mail/asides { Switch }
 import ./cluttered {
   asked, asked_again, banner, bolts, case_with, lunch, notice_switch, reply, with_follow_up,
 }
-import ./piles { findings_in, items, notice }
-import ./verdicts { verdicts_of }
+import ./piles { findings_in, items, note, notice }
+import ./verdicts { reading_list, spreadsheet, verdicts_of }
 
 const altered = "2 messages: 0 missing, 1 altered. Read A B"
 const faithful = "2 messages: 0 missing, 0 altered. Read B"
@@ -88,4 +88,62 @@ test "copies that differ only in a banner are one message, and the one with the 
   expect findings_in(case_with(texts, [])) == "2 messages: 0 missing, 0 altered. Read A B"
   expect findings_in(case_with(texts, [:phrase(banner)]))
     == "1 messages: 0 missing, 0 altered. Read B"
+}
+
+// Each is added under a passage, and differs from one passage to the next where it can.
+table Extra | text: Str {
+  link      | "Ask cy@bolt.example<mailto:cy@bolt.example>"
+  picture   | "[cid:imageNUMBER]"
+  curly     | "Don’t wait."
+  stamp     | "CONFIDENTIAL ACME0000NUMBER"
+  caution   | banner
+  footer    | notice
+}
+
+table switch_for(extra: Extra) -> Switch {
+  :link    => :links
+  :picture => :pictures
+  :curly   => :curly_quotes
+  :stamp   => :stamps("ACME")
+  :caution => :phrase(banner)
+  :footer  => notice_switch
+}
+
+table without(extra: Extra) -> Str {
+  :link  => "Ask cy@bolt.example"
+  :curly => "Don't wait."
+  else   => ""
+}
+
+// One appearance of Ann's message: a copy of her email, or a quotation in someone's reply.
+data Appearance { is_copy: Bool, drops_not: Bool, extras: List<Extra> }
+
+fn email_of(appearance: Appearance, i: Int, cleared: [Extra]) -> Text {
+  lines = appearance.extras.first_items(3).map(extra => {
+    (if cleared.has(extra) { without(extra) } else { extra.text }).replace("NUMBER", "{i}")
+  })
+
+  ann = bolts(text: "Do {if appearance.drops_not { "" } else { "not " }}ship.\n{lines.join("\n")}")
+  if appearance.is_copy { ann } else { note("Person {i}", "11:{10 + i} AM", "Noted.") + ann }
+}
+
+test "a pile reads as if what's set aside had never been written, and each phrase is still listed" (
+  drawn: List<Appearance>,
+  cleared: List<Extra>,
+) {
+  appearances = drawn.first_items(6)
+  texts = List.filled_by(appearances.size, i => email_of(appearances[i], i, []))
+  case = case_with(texts, cleared.map(switch_for))
+  clean = case_with(List.filled_by(texts.size, i => email_of(appearances[i], i, cleared)), [])
+  expect case.emails.map(email => email.passages.map(it => (it.message, it.wording)))
+    == clean.emails.map(email => email.passages.map(it => (it.message, it.wording)))
+  expect (case.missing(), case.altered()) == (clean.missing(), clean.altered())
+
+  listed = reading_list(case).flat_map(e => case.emails[e].passages.map(it => it.text)).join("\n")
+  for words in [banner, notice.trim(), "Do ship.", "Do not ship."] {
+    expect listed.contains(words) == texts.any(text => text.contains(words))
+  }
+
+  expect spreadsheet(case_with(texts, cleared.reversed().map(switch_for)), has_switches: true)
+    == spreadsheet(case, has_switches: true)
 }
