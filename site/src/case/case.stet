@@ -1,10 +1,11 @@
 // All that's worked out from a pile of email.
-import ../mail/asides { Switch }
+import ../mail/asides { Switch, remainder }
 import ../mail/boilerplate { Boilerplate }
 import ../mail/document { Document }
-import ../mail/email { Email, Passage }
+import ../mail/email { Email, Passage, wordings_hide_nothing }
 import ../mail/people { Person, is_named_in }
 import ../mail/placement
+import ../mail/wording { ink }
 import ./facts { Fact, are_facts_of, facts_of, is_altered }
 import ./lookalikes
 import ./matching
@@ -30,6 +31,7 @@ pub type Case {
 }
   claim reading.has_every_passage(@emails, @is_listed)
   claim reading.has_every_attachment(@emails, @is_listed)
+  claim reading.has_every_phrase(@emails, @is_listed)
   claim reading.has_every_fact(@emails, @is_listed)
   claim reading.has_none_spare(@emails, @lookalikes, @is_listed)
   claim reading.has_every_altered_original(@emails, @is_listed)
@@ -49,6 +51,10 @@ pub fn Case.new(pile: [Email]) -> Case {
   claim result.emails.size == pile.size
   claim every given in pile {
     any email in result.emails { matching.is_same_email(email, given) }
+  }
+
+  claim every email in result.emails {
+    any given in pile { matching.is_same_email(email, given) }
   }
 
   var emails = pile.sorted_by(email => (email.header().order(), email.label[..], email.id[..]))
@@ -75,6 +81,19 @@ pub fn Case.of(documents: Map<Text, Document>, on: [Switch] = []) -> Case {
     any email in result.emails { email.id == id and document.is_whole_in(email) }
   }
 
+  // Only a switch that's on sets anything aside. With none on, the whole text is compared.
+  claim every email in result.emails {
+    every passage in email.passages {
+      every aside in passage.asides { on.has(aside.switch) }
+    }
+  }
+
+  claim if on.is_empty() {
+    every email in result.emails {
+      every passage in email.passages { passage.asides.is_empty() }
+    }
+  }
+
   boilerplate = Boilerplate(on)
   pile = documents.map((id, document) => document.read(id, boilerplate: boilerplate))
   case = Case(pile)
@@ -89,6 +108,10 @@ pub fn Case.of(documents: Map<Text, Document>, on: [Switch] = []) -> Case {
     }
   } by {
     stays_whole(document, given, email)
+  }
+
+  prove every email in case.emails {
+    every it in email.passages { it.asides.is_empty() or on.has(it.asides[0].switch) }
   }
 
   case
@@ -171,6 +194,21 @@ pub proof fn marks_what_was_altered(case: Case, e: Int) {
   claim if message.is_altered() { case.is_listed[e] }
 
   is_marked_if_altered(message, case.emails, e)
+}
+
+// If an email is skipped, each quotation of it has the same characters outside what's set aside.
+pub proof fn hides_no_change(case: Case, e: Int, quoter: Int, position: Int) {
+  require 0 <= e < case.emails.size and not case.is_listed[e]
+  require 0 <= quoter < case.emails.size and 0 <= position < case.emails[quoter].passages.size
+
+  spec own = case.emails[e].passages[0]
+  spec quote = case.emails[quoter].passages[position]
+
+  require quote.message == own.message
+
+  claim ink(remainder(quote.text, quote.asides)) == ink(remainder(own.text, own.asides))
+
+  wordings_hide_nothing(quote, own)
 }
 
 // If an email is skipped, nobody in its To or Cc is lacking from a quotation that gives either.

@@ -38,12 +38,13 @@ pub const asked_again =
 
 // The emails are labeled A, B and so on, and after Z by number.
 pub fn documents_of(texts: List<Text>) -> Map<Text, Document> {
-  documents =
-    List.filled_by(texts.size, i => Document { label: label_of(i), text: texts[i] })
+  documents = List.filled_by(texts.size, i => Document { label: label_of(i), text: texts[i] })
   Map.of(documents, document => (document.label, document))
 }
 
-fn label_of(i: Int) -> Text { if i < 26 { "{Char('A' + u8(i))}" } else { "{i}" } }
+fn label_of(i: Int) -> Text {
+  if i < 26 { "{Char('A' + u8(i))}" } else { "{i}" }
+}
 
 pub fn case_with(texts: List<Text>, on: List<Switch>) -> Case {
   Case.of(documents_of(texts), on: on)

@@ -202,12 +202,8 @@ fn phrase_facts(email: Email) -> List<Fact> {
     result.has(fact) == (fact is :phrase(text) and has_phrase(email, text))
   }
 
-  var facts = List<Fact>()
-  for switch in email.switches() {
-    if switch is :phrase(text) { facts.push(:phrase(text)) }
-  }
-
-  facts
+  email.switches()
+    .filter_map(it => if it is :phrase(text) { some(Fact.phrase(text)) } else { none })
 }
 
 fn header_facts(email: Email) -> List<Fact> {

@@ -2,8 +2,8 @@
 import ../mail/email { Email }
 import ./cover
 import ./facts {
-  BlindRecipients, Fact, are_facts_of, are_facts_by, describes, file_fact, is_altered, is_news_in,
-  respelled, says, shows,
+  BlindRecipients, Fact, are_facts_of, are_facts_by, describes, file_fact, has_phrase, is_altered,
+  is_news_in, respelled, says, shows,
 }
 import ./omissions { loses_someone }
 
@@ -15,6 +15,7 @@ pub fn pick(emails: [Email], lookalikes: [List<Size>], found: [List<Fact>]) -> L
   proved require are_facts_of(found, emails, lookalikes)
   claim has_every_passage(emails, result)
   claim has_every_attachment(emails, result)
+  claim has_every_phrase(emails, result)
   claim has_every_altered_original(emails, result)
   claim every e in 0..emails.size { result[e] or lookalikes[e].is_empty() }
   claim has_every_omission(emails, result)
@@ -25,10 +26,12 @@ pub fn pick(emails: [Email], lookalikes: [List<Size>], found: [List<Fact>]) -> L
   proof keeps_the_rules(emails, lookalikes, found, listed)
   proof covers_passages(emails, listed)
   proof covers_attachments(emails, listed)
+  proof covers_phrases(emails, listed)
   listed
 }
 
-// Every passage is on the list, word for word and as part of the same message.
+// Every passage is on the list, word for word apart from what's set aside, and as part of the same
+// message.
 pub spec fn has_every_passage(emails: [Email], listed: [Bool]) -> Bool {
   listed.size == emails.size and every e in 0..emails.size {
     every passage in emails[e].passages {
@@ -47,6 +50,18 @@ pub spec fn has_every_attachment(emails: [Email], listed: [Bool]) -> Bool {
         listed[k]
           and emails[k].attachments.has(file)
           and (file.digest is not none or emails[k].message() == emails[e].message())
+      }
+    }
+  }
+}
+
+// Every phrase that's set aside anywhere is in an email on the list.
+pub spec fn has_every_phrase(emails: [Email], listed: [Bool]) -> Bool {
+  opaque
+  listed.size == emails.size and every e in 0..emails.size {
+    every text: Text {
+      if has_phrase(emails[e], text) {
+        any k in 0..emails.size { listed[k] and has_phrase(emails[k], text) }
       }
     }
   }

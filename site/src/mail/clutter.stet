@@ -2,7 +2,7 @@
 // page stamps.
 import unicode
 
-import ./asides { Aside }
+import ./asides { Aside, fills_lines, is_in_place }
 import ./stamps { read_stamp }
 
 const schemes: List<Text> = ["", "mailto:", "http://", "https://"]
@@ -10,8 +10,12 @@ const picture_opening = "[cid:"
 
 // All of it, whatever the switches say.
 pub fn clutter_in(text: Str) -> List<Aside> {
+  claim every aside in result { is_in_place(aside, text) and aside.switch is not :phrase(_) }
+
   var found = List<Aside>()
   for at, byte in text.bytes {
+    invariant every it in found { it.switch is :links | :pictures | :curly_quotes }
+
     aside = match byte {
       '<' => link_at(text, at)
       '[' => picture_at(text, at)
@@ -65,8 +69,15 @@ fn curly_quote_at(text: Str, at: Size) -> Aside? {
 }
 
 fn stamps_in(text: Str) -> List<Aside> {
+  claim every it in result {
+    it.switch is :stamps(_) and fills_lines(it.start, it.end, text)
+  }
+
   var found = List<Aside>(), start = 0
-  for line in text.split('\n') {
+  while start < text.size {
+    invariant start == 0 or start > text.size or text.get(start - 1) == '\n'
+
+    line = text[start..].cut('\n').0
     if read_stamp(line) is some(stamp) {
       found.push(Aside { start, end: start + line.size, switch: :stamps(stamp.prefix) })
     }

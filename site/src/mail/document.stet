@@ -19,6 +19,7 @@ pub Document is Json
 
 pub fn Document.read(self, id: Str, boilerplate: Boilerplate = Boilerplate()) -> Email {
   claim result.id == id and @is_whole_in(result)
+  claim every passage in result.passages { boilerplate.allows(passage.asides) }
 
   lines = lines_of(@text)
   above = lines_above_header(lines)

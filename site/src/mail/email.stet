@@ -1,5 +1,5 @@
 // An email that was handed over, and the passages that it's made of.
-import ./asides { Aside, Switch, remainder }
+import ./asides { Aside, Switch, is_in_place, remainder }
 import ./boilerplate { Boilerplate }
 import ./header { Header }
 import ./wording { evened, ink, is_wording_of, wording_of }
@@ -25,6 +25,8 @@ pub type Passage {
 }
   // The rules compare wordings, and the reader sees the text.
   claim is_wording_of(@wording, remainder(@text, @asides))
+  claim if @asides.is_empty() { is_wording_of(@wording, @text) }
+  claim every aside in @asides { is_in_place(aside, @text) }
 
 // A passage while its lines are still being gathered.
 pub data Draft {
@@ -39,6 +41,7 @@ pub data Draft {
 pub fn Passage.new(draft: Draft, boilerplate: Boilerplate) -> Passage {
   claim ink(result.text) == ink(draft.text)
   claim result.header == draft.header and result.heading == draft.heading
+  claim boilerplate.allows(result.asides)
 
   proof utf8_chars_trimmed(draft.text, char => not is_blank_char(char))
   text = draft.text.trim()

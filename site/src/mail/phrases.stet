@@ -1,5 +1,5 @@
 // Finds the places where a phrase fills whole lines of a passage.
-import ./asides { Aside, Switch, remainder }
+import ./asides { Aside, Switch, fills_lines, remainder }
 import ./clutter { clutter_in }
 import ./stamps { read_stamp }
 import ./wording { wording_of }
@@ -12,6 +12,16 @@ data Line { start: Size, end: Size, wording: Text }
 pub type Phrases {
   by_wording: Map<Text, List<Switch>> = Map(),
   sizes: Map<Text, Set<Size>> = Map(),
+}
+
+pub spec fn Phrases.has(self, switch: Switch) -> Bool {
+  any _, switches in @by_wording { switches.has(switch) }
+}
+
+pub spec fn Phrases.are_among(self, on: Set<Switch>) -> Bool {
+  every _, switches in @by_wording {
+    every switch in switches { on.has(switch) }
+  }
 }
 
 // The form in which a phrase is kept, so that wrapping it anew doesn't make another. A stamp keeps
@@ -34,6 +44,8 @@ pub fn phrase_of(text: Str) -> Text {
 
 // The phrases among these switches. The others set aside their clutter in a phrase too.
 pub fn Phrases.new(on: Set<Switch>) -> Phrases {
+  claim result.are_among(on)
+
   var phrases = Phrases {}
   for switch in on {
     :phrase(text) = switch else continue
@@ -49,6 +61,10 @@ pub fn Phrases.new(on: Set<Switch>) -> Phrases {
 
 // `clutter` is what the other switches set aside in the text.
 pub fn Phrases.find(self, text: Str, clutter: [Aside]) -> List<Aside> {
+  claim every aside in result {
+    @has(aside.switch) and fills_lines(aside.start, aside.end, text)
+  }
+
   if @by_wording.is_empty() { return [] }
 
   // The text is tried as it's written too, since a phrase may have a stamp's number in mid-line.
@@ -58,9 +74,15 @@ pub fn Phrases.find(self, text: Str, clutter: [Aside]) -> List<Aside> {
 }
 
 fn Phrases.among(self, lines: [Line]) -> List<Aside> {
+  claim every aside in result { @has(aside.switch) and spans(aside, lines) }
+
   // For each place in `joined` where a line ends, where it ends in the text.
   var joined = "", ends = Map<Int, Size>()
   for line in lines {
+    invariant every _, end in ends {
+      any last in lines { end == last.end }
+    }
+
     joined.add(line.wording)
     ends[joined.size] = line.end
     joined.push(' ')
@@ -68,8 +90,12 @@ fn Phrases.among(self, lines: [Line]) -> List<Aside> {
 
   var found = List<Aside>(), at = 0
   for line in lines {
+    invariant every aside in found { @has(aside.switch) and spans(aside, lines) }
+
     if @sizes.get(line.wording.cut(' ').0) is some(sizes) {
       for size in sizes {
+        invariant every aside in found { @has(aside.switch) and spans(aside, lines) }
+
         end = ends.get(at + size) else continue
         switches = @by_wording.get(joined[at..at + size]) else continue
         found += switches.map(switch => Aside { start: line.start, end, switch })
@@ -82,8 +108,15 @@ fn Phrases.among(self, lines: [Line]) -> List<Aside> {
   found
 }
 
+spec fn spans(aside: Aside, lines: [Line]) -> Bool {
+  (any first in lines { aside.start == first.start })
+    and any last in lines { aside.end == last.end }
+}
+
 // The lines without their clutter. A line break that goes with a link ends no line.
 fn lines_in(text: Str, clutter: [Aside]) -> List<Line> {
+  claim every line in result { fills_lines(line.start, line.end, text) }
+
   in_order = clutter.sorted_by(aside => aside.start)
   var lines = List<Line>(), start = 0, used = 0
   for end in 0..=text.size {

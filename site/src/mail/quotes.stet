@@ -39,6 +39,7 @@ pub fn split(
 ) -> List<Passage> {
   claim keeps_every_line(result, written)
   claim result.size > 0 and result[0].header == header
+  claim every passage in result { boilerplate.allows(passage.asides) }
 
   lines = unquote(written)
   var splitter = Splitter {}, at = header_size

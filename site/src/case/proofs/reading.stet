@@ -74,6 +74,17 @@ proof fn covers_attachments(emails: [Email], listed: [Bool]) {
   }
 }
 
+proof fn covers_phrases(emails: [Email], listed: [Bool]) {
+  require has_every_fact(emails, listed)
+  claim has_every_phrase(emails, listed)
+
+  prove every e in 0..emails.size {
+    every text: Text {
+      has_phrase(emails[e], text) == shows(emails[e], :phrase(text))
+    }
+  }
+}
+
 proof fn covers_pins(
   emails: [Email],
   lookalikes: [List<Size>],
