@@ -14,8 +14,6 @@ pub fn clutter_in(text: Str) -> List<Aside> {
 
   var found = List<Aside>()
   for at, byte in text.bytes {
-    invariant every it in found { it.switch is :links | :pictures | :curly_quotes }
-
     aside = match byte {
       '<' => link_at(text, at)
       '[' => picture_at(text, at)

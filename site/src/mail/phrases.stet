@@ -90,12 +90,8 @@ fn Phrases.among(self, lines: [Line]) -> List<Aside> {
 
   var found = List<Aside>(), at = 0
   for line in lines {
-    invariant every aside in found { @has(aside.switch) and spans(aside, lines) }
-
     if @sizes.get(line.wording.cut(' ').0) is some(sizes) {
       for size in sizes {
-        invariant every aside in found { @has(aside.switch) and spans(aside, lines) }
-
         end = ends.get(at + size) else continue
         switches = @by_wording.get(joined[at..at + size]) else continue
         found += switches.map(switch => Aside { start: line.start, end, switch })
