@@ -113,17 +113,18 @@ answers depend only on which are on, and switching keeps your ticks.
 
 ### What's proved
 
-These hold for any pile. Most of the claims are on the `Case` type in site/src/case/case.stet, which
-is all that the page draws from.
+These hold for any pile, whichever switches are on. Most of the claims are on the `Case` type in
+site/src/case/case.stet, which the page draws its messages and lists from. A passage's words are
+those that aren't set aside, as in rule 12.
 
 1. **Splitting an email loses nothing.** Each line of its plain text is whole in the text or the
    header of just one passage, in order, apart from spacing and `>` marks. The analysis drops no
    email or file, and changes no passage. Dividing a paste leaves out only blank lines and lines of
    `=`. Where the divisions fall, and which lines are taken for a header, is only tested.
 2. **Every distinct passage and attachment is in an email on the reading list.** What's compared is
-   the text that the reader sees, with its spacing evened out, and reflowing it for the page changes
-   nothing but spacing. Files that are known only by name are never taken for the same file in two
-   different messages.
+   the text that the reader sees, less what's set aside and with its spacing evened out, and
+   reflowing it for the page changes nothing but spacing. Files that are known only by name are never
+   taken for the same file in two different messages.
 3. **So is every remark and new header word, every subject, and every file that a quotation names.**
    Picking those out of a header is only tested.
 4. **An email is never skipped if a quotation that was matched to it has different words.** It has
@@ -140,16 +141,24 @@ is all that the page draws from.
    that email gives the address. Reading an address out of a header is only tested.
 8. **No email on the list is spare.** Each was or may have been altered, as in rules 4 and 6, has a
    recipient who was found to be left out, as in rule 10, or has a passage, a file, a subject, a
-   remark, a new header word or a blind copy that the others lack. There a blind copy goes by its
-   spelling. The list isn't always the shortest possible.
+   remark, a new header word, a set-aside phrase or a blind copy that the others lack. There a blind
+   copy goes by its spelling. The list isn't always the shortest possible.
 9. **An email is marked Skip just when it's off the list,** and the emails that are named in its
-   place are on the list and have all that rules 2 and 3 ask for.
+   place are on the list and have all that rules 2, 3 and 13 ask for. It's flagged for "apart from
+   boilerplate" just when a switch touches it or one of them. The reason's words are only tested.
 10. **An email is never skipped if a quotation that was matched to it gives To or Cc recipients, and
     lacks someone in its own.** Reading the names, whether two are one person, telling namesakes
     apart, and that nobody is wrongly found to be left out are only tested.
 11. **A quotation whose subject disagrees with its message's always has an item** among the loose
     ends of the request. Whether two subjects disagree, the item's words, that it's asked just once,
     the items for other recipients, and copying the items into the letter are only tested.
+12. **Only a switch that's on sets anything aside,** and a stamp or a phrase only in whole lines of a
+    passage. What's compared is exactly the rest of the text, in order, with curly quotes made
+    straight if their switch touches it. With every switch off, that's the whole text. Finding the
+    links, marks, quotes, stamps and phrases is only tested. So is that the text which a switch sets
+    aside is what it names, word for word, and that all the other answers are as they were before
+    there were switches.
+13. **Every phrase that's set aside anywhere is set aside in an email on the reading list too.**
 
 A proof says nothing of a run that panics or never ends, and nothing here rules those out. No rule
 rests on a check at run time.
@@ -166,6 +175,10 @@ rests on a check at run time.
   draw quotations that compete for one message, and piles of emails that all end with one notice. So
   which is the better match, which missing message a quotation repeats, and that a faithful
   quotation isn't requested as missing are only tested.
+- Finding boilerplate. One test compares the phrases that are found with a slow reading of the rule.
+  Another checks that a drawn pile reads as if what's set aside had never been written, in whichever
+  order the switches were turned on. The suggestions, the counts, saving the switches, the search and
+  the stamps above a header have examples.
 - That every blind copy is on the list in some spelling, who joined, shared attachments, the reasons
   and the downloads.
 - All that the page draws, since no claim can cover a view. The views that draw a message's header
@@ -253,11 +266,31 @@ rests on a check at run time.
   HTML is listed as a missing message. The page has no way to strike an item from the request.
 - An email's plain text is shown as it's written, so a missing message has no label there. The
   labeled passage is always in the same sheet.
+- A link is *straight after* its address if only spacing comes between, since quoting can wrap the
+  line there. The address has an @ or a dot, is whole and is spelled exactly alike, so a link that
+  adds a slash still counts, as does a second link after the first. A picture mark has no spacing in
+  it. The curly quotes are ‘ ’ “ and ”.
+- Any line of that shape is a stamp, even a lot number, so look at the example before switching on a
+  prefix. Switches don't change how an email is split, so a stamp in the middle of a quotation's
+  header still cuts that short. An .eml or .mbox file can't have stamps above its header.
+- A phrase goes by its case and punctuation. If a quotation wraps a phrase or a stamp onto a line
+  with other words, it's set aside in the original alone, and the message counts as altered. If a
+  quotation changes one word of a phrase, the whole phrase shows as added.
+- A paragraph is *in* any message where it fills whole lines. A phrase's count is of the emails where
+  it would be set aside with the other switches as they are, and the suggestions are in that order.
+- Two messages with nothing but boilerplate are alike, as two empty ones are. So if one sender's are
+  a minute or a time zone apart on one subject, a quotation of one can pass for the other. For a time
+  zone, the request asks for any separate message. Short messages that a footer made alike no longer
+  are once it's set aside, so a misquotation with no exact time can become a missing message.
+- Set-aside text isn't dimmed in an email's plain text, and is left out where changed words are shown.
+- A switch takes about as long as opening the pile, some 2.5 seconds for 3,000 emails. So does the
+  first visit to the Boilerplate screen, which matches the pile with every switch off.
 - A quotation with no date is compared with every message, each time that the page opens. Where half
   the emails have one, 1,000 emails take about 2 seconds, and 3,000 take 8.
 - The browser keeps one pile, unencrypted, until its emails are removed under **All emails**. An
-  email is decoded once, as it's added, so to have it read by newer rules for charsets or HTML,
-  remove it and add it again.
+  email is decoded once, as it's added, so to have it read by newer rules for charsets, HTML or
+  stamps above a header, remove it and add it again. The switches and typed phrases are kept too,
+  even once the pile is empty, so remove any phrase that's confidential first.
 
 ## The code
 
