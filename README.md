@@ -283,7 +283,7 @@ rests on a check at run time.
   zone, the request asks for any separate message. Short messages that a footer made alike no longer
   are once it's set aside, so a misquotation with no exact time can become a missing message.
 - Set-aside text isn't dimmed in an email's plain text, and is left out where changed words are shown.
-- A switch takes about as long as opening the pile, some 2.5 seconds for 3,000 emails. So does the
+- A switch takes about as long as opening the pile, some 3 seconds for 3,000 emails. So does the
   first visit to the Boilerplate screen, which matches the pile with every switch off.
 - A quotation with no date is compared with every message, each time that the page opens. Where half
   the emails have one, 1,000 emails take about 2 seconds, and 3,000 take 8.
