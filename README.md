@@ -22,6 +22,7 @@ anywhere else begins no email.
 
 - **Conversations** maps each thread, and marks who joined or was left off. Choose a message to see
   any words that a quotation changed, and to follow its replies, forwards and shared attachments.
+  **Download the chronology** saves a spreadsheet of who said what, and when.
 - **Reading list** has the emails to read and why. Tick them off, or download the list.
 - **Missing originals** has the messages that survive only as quotations, and a draft request.
 - **All emails** accounts for every email, and names what stands in for each one that's skipped.
@@ -99,7 +100,9 @@ Passages are then compared without that text: in matching quotations, in finding
 Altered mark and its changed words, and for the reading list. A message with nothing but boilerplate
 is still a message, and is reconstructed and requested as usual. Nothing is hidden:
 
-- Set-aside text still shows in place, dimmed, and a search finds whatever it found before.
+- Set-aside text still shows in place, dimmed, and a search finds whatever it found before. A card
+  on the map begins at the first words that aren't set aside, or at the start if there are none.
+  Choosing it shows the whole text.
 - Each phrase that's set aside stays in at least one listed email, and an email that's listed just
   for that says so. Links, marks and stamps needn't be on the list.
 - A skipped email's reason ends "apart from boilerplate" if a switch touches it, or an email that
@@ -110,6 +113,27 @@ is still a message, and is reconstructed and requested as usual. Nothing is hidd
 The switches start off, are saved with the pile, and apply to emails that are added later. One
 that's on stays on the screen even if no email has it now. The invented case has its own. The
 answers depend only on which are on, and switching keeps your ticks.
+
+### The chronology
+
+chronology.csv has one row for each message in the pile, whatever is typed in the search box. That
+includes the messages of skipped emails, and the reconstructed ones.
+
+Rows go by the time as the page shows it, earliest first, with no allowance for time zones. **So a
+reply from another time zone can come before what it answers.** A date alone comes first in its day,
+even before 12:00 AM, and messages with no readable date come last. Ties go alphabetically by Source.
+
+- **Sent, From, To, Cc, Bcc** and **Subject** are the message's, as its page shows them. Times and
+  people are written as in the reading list's download. Bcc has the blind copies of every copy.
+- **Text** is its own words as they're compared: on one line, without what it quotes or what's set
+  aside, and with straight quotes if that switch is on.
+- **Files** has the names of its attachments, including any that only a quotation of it names.
+- **Source** is the email's label, or each copy's. For a reconstructed message it's "Reconstructed
+  from" and the labels of the emails that quote it.
+- **Notes** has "Altered in" and the labels of the emails that quote it with different words, if any
+  do. Then it has "Boilerplate set aside", if a switch touches the text that the row was taken from.
+
+Several things in one cell are separated by "; ", and labels are in alphabetical order.
 
 ### What's proved
 
