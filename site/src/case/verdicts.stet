@@ -1,6 +1,4 @@
 // The reading list in order, with why each email is on it, or what stands in for one that isn't.
-import csv
-
 import ../mail/heading { words_in }
 import ../mail/people { full_names }
 import ./case { Case }
@@ -8,6 +6,7 @@ import ./cover
 import ./facts { Fact }
 import ./omissions { left_out }
 import ./sources { Place }
+import ./spreadsheets { sheet_of }
 
 const named_words = 6
 
@@ -202,27 +201,22 @@ fn quoting_labels(case: Case, messages: [Size]) -> Text {
 pub fn spreadsheet(case: Case, has_switches: Bool = false) -> Text {
   verdicts = verdicts_of(case)
   columns = column_titles.size - if has_switches { 0 } else { 1 }
-  var writer = csv.Writer.for_people(',', List.filled(columns, csv.ColumnFormat.words))
-  writer.write_row(column_titles[..columns])
-  for email in reading_list(case) + skipped(case) {
+  rows = (reading_list(case) + skipped(case)).map(email => {
     header = case.emails[email].header()
     verdict = verdicts[email]
     switches = case.emails[email].switches().sorted_by(it => it.order())
-    writer.write_row(
-      [
-        case.emails[email].label,
-        header.when(),
-        header.sender.full(),
-        header.subject,
-        verdict.word(),
-        verdict.why(case),
-        switches.map(it => it.title()).join("; "),
-      ][..columns]
-    )
-  }
+    [
+      case.emails[email].label,
+      header.when(),
+      header.sender.full(),
+      header.subject,
+      verdict.word(),
+      verdict.why(case),
+      switches.map(it => it.title()).join("; "),
+    ][..columns].list()
+  })
 
-  // Excel needs this mark to read the file as UTF-8.
-  "\u{feff}{writer.take_text()}"
+  sheet_of(column_titles[..columns], rows)
 }
 
 pub fn skipped(case: Case) -> List<Int> {

@@ -1,3 +1,5 @@
+import csv
+
 import ../mail/asides { Switch }
 import ./cluttered { asked, asked_again, banner, bolts, case_with, reply }
 import ./piles { from_ann, from_bo, from_cy, note, pile }
