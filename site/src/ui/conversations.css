@@ -1,4 +1,8 @@
-.index { height: 100%; padding: 12px; overflow: auto; background: var(--sidebar) }
+.sidebar { display: flex; flex-direction: column; height: 100%; background: var(--sidebar) }
+.sidebar footer { padding: 10px 12px; border-top: 1px solid var(--border) }
+.sidebar footer button { width: 100%; height: auto; padding-block: 5px; white-space: normal }
+
+.index { flex: 1; padding: 12px; overflow: auto }
 .index input { width: 100% }
 .index ul { display: grid; gap: 2px; margin: 10px 0 0; padding: 0; list-style: none }
 
@@ -35,7 +39,7 @@
 .scroller { display: flex; flex: 1; align-items: start; padding: 10px 18px 24px; overflow: auto }
 
 @media (max-width: 899px) {
-  .index, .board { height: auto }
+  .sidebar, .board { height: auto }
   .index ul { grid-auto-flow: column; grid-auto-columns: 13rem; overflow-x: auto }
   .scroller { flex: none; max-height: 45dvh; border-block: 1px solid var(--border) }
 }

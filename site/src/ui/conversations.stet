@@ -1,7 +1,10 @@
 // The screen for following a conversation: a list of them, a map of one, and its central message.
+import browser
+import icons { Icon }
 import text_search
 import extra/panes { Pane, Panes }
 
+import ../case/chronology { chronology }
 import ../case/messages { Message }
 import ../case/threads { Conversation }
 import ../mail/header { Header }
@@ -42,10 +45,26 @@ pub view Conversations(central: Size) {
 
 view Column(index: Int, central: Size) {
   match index {
-    0 => <Index central={central}/>
+    0 => <Sidebar central={central}/>
     1 => <Board central={central}/>
     else => <Reader message={central}/>
   }
+}
+
+// The button stands apart from the search, since the chronology is always of the whole pile.
+view Sidebar(central: Size) {
+  <div class="sidebar">
+    <Index central={central}/>
+    <footer>
+      <button class="small" on.click={download()}>
+        <Icon name={icons.download}/>"Download the chronology"
+      </button>
+    </footer>
+  </div>
+}
+
+fn download() {
+  Files.download(File([chronology(desk.case)], "chronology.csv"))
 }
 
 view Index(central: Size) {

@@ -1,4 +1,7 @@
-import test_tabs { css, open_tab }
+import test_tabs { BrowserTab, css, open_tab }
+
+import ../case/chronology { ann, bo, cy, read_columns }
+import ./opening { open_pile }
 
 with test_tabs
 
@@ -52,4 +55,29 @@ test "a search leads to the message that has the words, even across a line break
 test "the lines that lead to the central message stand out" {
   tab = open_tab("/?case=invented&message=NCS-102.0")
   expect tab.attribute(css("path.on-trail"), "d") == "M14 92V136"
+}
+
+fn download_chronology(tab: BrowserTab) -> Text {
+  tab.click("Download the chronology")
+  file = tab.downloads().last() else panic("it was downloaded")
+  expect file.name == "chronology.csv"
+  file.text()
+}
+
+test "the chronology has the whole pile, whatever is skipped or searched for" {
+  tab = open_pile([bo().text, cy().text, ann().text])
+  expect tab.is_visible("Reading list 2")
+  download = download_chronology(tab)
+  expect read_columns(download, ["Source", "Text"])
+    == ["ACME001|Hold the bolts.", "ACME003|Lunch is at noon.", "ACME002|Shipping now."]
+
+  (search, found) = each(("lunch", 1), ("zebra", 0))
+  tab.type("Search the messages", search)
+  expect tab.count(css(".index li")) == found
+  expect download_chronology(tab) == download and tab.downloads().size == 2
+}
+
+test "the invented case's chronology labels each of its missing messages" {
+  sources = read_columns(download_chronology(open_tab("/?case=invented")), ["Source"])
+  expect (sources.size, sources.count(it => it.starts_with("Reconstructed from NCS-"))) == (26, 5)
 }
