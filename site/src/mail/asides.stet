@@ -1,5 +1,6 @@
 // The parts of a passage's text that are set aside as boilerplate, and what's left without them.
 import json { Json }
+import unicode
 
 // Something that the reader can set aside.
 pub type Switch = links | pictures | curly_quotes | stamps(prefix: Text) | phrase(text: Text)
@@ -88,6 +89,24 @@ pub fn runs_of(text: Str, asides: [Aside]) -> List<Run> {
   }
 
   runs
+}
+
+// The text from its first words that aren't left out, with the asides that it still has. If there
+// are no such words, it's the whole text.
+pub fn from_first_words(text: Str, asides: [Aside]) -> (Str, List<Aside>) {
+  start = first_words_at(text, asides) else 0
+  later = asides.filter(it => it.start >= start)
+  (text[start..], later.map(it => Aside { ..it, start: it.start - start, end: it.end - start }))
+}
+
+fn first_words_at(text: Str, asides: [Aside]) -> Int? {
+  if asides.is_empty() { return 0 }
+  is_cut = mask(text.size, asides.filter(it => it.switch != :curly_quotes))
+  for (at, char) in unicode.char_indices(text) {
+    if not is_cut[at] and not "{char}".is_blank() { return at }
+  }
+
+  none
 }
 
 // For each byte of a text, whether it's in any of these asides.

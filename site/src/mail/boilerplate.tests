@@ -1,4 +1,4 @@
-import ./asides { remainder }
+import ./asides { from_first_words, remainder }
 import ./phrases { phrase_of }
 import ./wording { wording_of }
 
@@ -98,4 +98,22 @@ test "what's left is what a slow reading of the rule leaves" (
 
   expect left_of(write(pieces, []), on + typed.map(it => phrase(write(it, []))))
     == model(write(pieces, on), typed.map(it => wording_of(write(it, on))))
+}
+
+test "starting at the first words skips all that's set aside before them, and nothing else" (
+  drawn: List<Piece>,
+  banner_size: u8,
+  cleared: List<Piece>,
+) {
+  pieces = drawn.first_items(30)
+  text = write(pieces, []).trim()
+  on = cleared.filter_map(switch_of) + [phrase(write(pieces.first_items(banner_size % 6), []))]
+  (opening, asides) = from_first_words(text, Boilerplate(on).find(text))
+  left = left_of(text, on)
+  expect text.ends_with(opening) and wording_of(remainder(opening, asides)) == left
+  if left.is_empty() {
+    expect opening == text
+  } else {
+    expect opening[0] == left[0] and asides.all(it => it.start > 0)
+  }
 }

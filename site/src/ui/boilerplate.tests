@@ -1,6 +1,7 @@
 import csv
 import test_tabs { BrowserTab, css, open_tab, role }
 
+import ../case/chronology { read_columns }
 import ../case/cluttered { asked, asked_again, banner, bolts, reply, with_follow_up }
 import ../case/piles { notice }
 import ./opening { open_pile }
@@ -117,6 +118,46 @@ test "just what's set aside is dimmed, in text that's reflowed or isn't ASCII" {
 
   tab.click("Reading list 1")
   expect tab.texts(css(".body .set-aside")) == ["ACME000101", "’", "[cid:a]"]
+}
+
+// What the card reads, what's dimmed on it, and the chronology's Text and Notes.
+fn card_and_row(tab: BrowserTab) -> (Text, List<Text>, Text) {
+  tab.click("Conversations 1")
+  tab.click("Download the chronology")
+  download = tab.downloads().last()?.text() else panic("it was downloaded")
+  (
+    tab.texts(css(".opening"))[0],
+    tab.texts(css(".opening .set-aside")),
+    read_columns(download, ["Text", "Notes"])[0],
+  )
+}
+
+test "a card and the chronology begin after a banner, which choosing the card still shows" {
+  tab = open_pile([bolts(text: "{banner}\n\nHold the bolts.")])
+  expect card_and_row(tab) == ("{banner} Hold the bolts.", [], "{banner} Hold the bolts.|")
+  tab.click("Boilerplate 0")
+  add_phrase(tab, banner)
+  expect card_and_row(tab) == ("Hold the bolts.", [], "Hold the bolts.|Boilerplate set aside")
+  tab.click(css(".message-card"))
+  expect tab.texts(css(".reader .set-aside")) == [banner]
+}
+
+test "a card that has nothing but a banner shows it, dimmed" {
+  tab = open_switches([bolts(text: banner)])
+  add_phrase(tab, banner)
+  expect card_and_row(tab) == (banner, [banner], "|Boilerplate set aside")
+}
+
+test "a card keeps an opening quote, and dims what's set aside further on" {
+  text = "{banner}\n\u{200b}\u{a0}\nACME000101\n{notice}\n[cid:é] “Dée” says[cid:b] no."
+  tab = open_switches([each(bolts(text: text), reply(quotation: bolts(text: text)))])
+  for title in ["Page stamps ACME", "Picture marks", "Curly quotes"] { tab.click(title) }
+
+  for phrase in [banner, notice] { add_phrase(tab, phrase) }
+
+  // A character of no width is compared, but is no word for a card to begin at.
+  row = "\u{200b} \"Dée\" says no.|Boilerplate set aside"
+  expect card_and_row(tab) == ("“Dée” says[cid:b] no.", ["“", "”", "[cid:b]"], row)
 }
 
 test "what's set aside isn't among the changed words" {

@@ -4,6 +4,7 @@ import icons { Icon }
 import ../case/attachments { files_of, shares_of }
 import ../case/audience { audience_of }
 import ../case/threads { Conversation, Kind }
+import ../mail/asides { from_first_words }
 import ../mail/people { Person }
 import ./desk
 import ./labels { Dimmed, Highlight, Provenance }
@@ -79,6 +80,7 @@ fn brief(people: [Person]) -> Text {
 
 view Card(message: Size, is_central: Bool, shares_file: Bool) {
   found = desk.case.messages[message]
+  (opening, asides) = from_first_words(found.text, desk.case.basis_of(message).asides)
 
   <button
     id="card-{message}"
@@ -92,7 +94,7 @@ view Card(message: Size, is_central: Bool, shares_file: Bool) {
       <span class="day">{found.header.sent?.short_day() else ""}</span>
     </span>
     <span class="opening">
-      <Dimmed text={found.text.first_chars(90)} asides={desk.case.basis_of(message).asides}/>
+      <Dimmed text={opening.first_chars(90)} asides={asides}/>
     </span>
     <span class="line">
       <Provenance message={message}/>
