@@ -4,6 +4,7 @@ import random
 import ../mail/asides { Switch }
 import ./case { Case }
 import ./choices { Choices }
+import ./chronology { chronology, read_columns }
 import ./cluttered { documents_of, notice_switch }
 import ./offers { offers_for, suggestions_in }
 import ./piles { notice, pile }
@@ -105,4 +106,10 @@ test "nor does one email that repeats a line of a phrase thousands of times" {
   expect suggestions_in(documents).is_empty()
   case = Case.of(documents, on: [:links, :curly_quotes, :phrase(`a@b.c "x" a@b.c "x"`)])
   expect case.emails[0].passages[0].wording == ""
+}
+
+test "nor does the chronology of a thousand emails" {
+  set_time_limit(30s)
+  case = Case(pile(correspondence(1000, "On WHEN, Ann Lee wrote:")))
+  expect read_columns(chronology(case), ["Text"]) == List.filled_by(1000, i => prose(i))
 }

@@ -1,6 +1,7 @@
 // Invents a conversation whose truth is known, writes it out as email, withholds some of it, and
 // checks that the truth can be worked out again from the text.
 import ../case/case { Case }
+import ../case/chronology { chronology, read_columns }
 import ../mail/intake { read_documents }
 
 pub data Step { answers: u8, is_withheld: Bool, alters: Bool, uses_marks: Bool, has_file: Bool }
@@ -78,5 +79,48 @@ test "the truth is worked out again from what was handed over" (generated: List<
     expect case.messages[email.message()].is_altered() == is_misquoted(steps, i)
     expect case.is_listed[e]
       == (not is_quoted(steps, i) or is_misquoted(steps, i) or steps[i].has_file)
+  }
+}
+
+// The emails that quote a step, and whether each has its words changed.
+fn quotations_of(steps: [Step], i: Int) -> List<(Text, Bool)> {
+  positions(steps)
+    .filter(it => not steps[it].is_withheld and stems_from(steps, it, i))
+    .map(email => {
+      is_changed = positions(steps).any(it => {
+        parent(steps, it) == i
+          and steps[it].alters
+          and (it == email or stems_from(steps, email, it))
+      })
+
+      ("{email}", is_changed)
+    })
+}
+
+test "the chronology has each message that survives, with its words and sources" (
+  generated: List<Step>,
+) {
+  steps = generated.first_items(12)
+  if steps.all(step => step.is_withheld) { return }
+  case = Case(read_documents(write(steps)).map(document => document.read(document.label)))
+  rows = read_columns(chronology(case), ["Text", "Source", "Notes"])
+  surviving = positions(steps).filter(i => survives(steps, i))
+  expect rows.size == surviving.size
+
+  for at, i in surviving {
+    // Where a missing message's quotations disagree, the pile can't show which is right.
+    quotations = quotations_of(steps, i).sorted()
+    is_changed = steps[i].is_withheld and rows[at].starts_with("#{i} is safe.")
+    expect not steps[i].is_withheld or quotations.any(it => it.1 == is_changed)
+
+    source = if steps[i].is_withheld {
+      "Reconstructed from {quotations.map(it => it.0).join("; ")}"
+    } else {
+      "{i}"
+    }
+
+    others = quotations.filter(it => it.1 != is_changed).map(it => it.0)
+    notes = if others.is_empty() { "" } else { "Altered in {others.join("; ")}" }
+    expect rows[at] == "#{i} is {if is_changed { "" } else { "not " }}safe.|{source}|{notes}"
   }
 }

@@ -1,5 +1,5 @@
 import csv
-import test_tabs { BrowserTab, css, open_tab, role }
+import test_tabs { BrowserTab, css, open_tab, role, wait }
 
 import ../case/chronology { read_columns }
 import ../case/cluttered { asked, asked_again, banner, bolts, reply, with_follow_up }
@@ -81,6 +81,20 @@ test "a switch applies to emails that are added later" {
   tab.click("Add to my pile")
   expect findings(tab) == "2 emails hold 2 messages: 0 missing, 0 altered."
   expect tab.texts(css(".count")) == ["2 emails"]
+}
+
+test "and outlasts an emptied pile" {
+  warned = bolts(text: "{banner}\n\nHold the bolts.")
+  tab = open_switches([warned])
+  add_phrase(tab, banner)
+  for step in ["All emails 1", "Select DOC-001", "Remove selected", "Remove"] { tab.click(step) }
+
+  wait(1s)
+  tab.reload()
+  tab.click("Paste your own emails")
+  tab.paste("Paste them here", warned)
+  tab.click("Add to my pile")
+  expect card_and_row(tab) == ("Hold the bolts.", [], "Hold the bolts.|Boilerplate set aside")
 }
 
 test "each pile has its own switches, and two tabs' choices add up and outlast a reload" {
