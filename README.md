@@ -123,8 +123,8 @@ Rows go by the time as the page shows it, earliest first, with no allowance for 
 reply from another time zone can come before what it answers.** A date alone comes first in its day,
 even before 12:00 AM, and messages with no readable date come last. Ties go alphabetically by Source.
 
-- **Sent, From, To, Cc, Bcc** and **Subject** are the message's, as its page shows them. Times and
-  people are written as in the reading list's download. Bcc has the blind copies of every copy.
+- **Sent, From, To, Cc, Bcc** and **Subject** are the message's, as they show when it's chosen, so Bcc
+  draws on every copy. Times and people are written as in the reading list's download.
 - **Text** is its own words as they're compared: on one line, without what it quotes or what's set
   aside, and with straight quotes if that switch is on.
 - **Files** has the names of its attachments, including any that only a quotation of it names.
@@ -183,6 +183,12 @@ those that aren't set aside, as in rule 12.
     aside is what it names, word for word, and that all the other answers are as they were before
     there were switches.
 13. **Every phrase that's set aside anywhere is set aside in an email on the reading list too.**
+14. **Every message has exactly one row in the chronology, with its own words.** Those are the words
+    of its original, or of one quotation if it has none, apart from spacing and what's set aside.
+    With no original, its Source begins "Reconstructed from". Its Notes begin "Altered in" just when
+    a passage that was matched to it has other words. The rows are in order of day and minute, with a
+    date alone first in its day and no date last. The labels that are named, the order of ties, the
+    people, the files, the note on boilerplate and writing the rows into the file are only tested.
 
 A proof says nothing of a run that panics or never ends, and nothing here rules those out. No rule
 rests on a check at run time.
@@ -204,7 +210,9 @@ rests on a check at run time.
   order the switches were turned on. The suggestions, the counts, saving the switches, the search and
   the stamps above a header have examples.
 - That every blind copy is on the list in some spelling, who joined, shared attachments, the reasons
-  and the downloads.
+  and the downloads. One test reads back the chronology of invented conversations, and compares each
+  row's Text, Source and Notes with the truth.
+- Where a card begins, on examples and on drawn text.
 - All that the page draws, since no claim can cover a view. The views that draw a message's header
   and its text also draw its "Reconstructed" label and its sources, so a screen can't use them and
   leave those out. ui/labels.tests visits every screen, message and email of some invented piles,
@@ -307,6 +315,16 @@ rests on a check at run time.
   zone, the request asks for any separate message. Short messages that a footer made alike no longer
   are once it's set aside, so a misquotation with no exact time can become a missing message.
 - Set-aside text isn't dimmed in an email's plain text, and is left out where changed words are shown.
+- A row of the chronology is taken from just one of a message's copies, or from the most direct and
+  earliest quotation of a missing one. So a banner that only another copy or quotation has adds no
+  note. Where a missing message's quotations disagree, "Altered in" names those that differ from the
+  row, though only the original can show which is right. A reconstructed message and an email that it
+  may be each have a row, with no note about the other.
+- Labels are ordered letter by letter, whatever their case, with an accented letter after its plain
+  one. So DOC-10 comes before DOC-9. A tied reconstructed message goes by the R of its Source.
+- In both downloads, a cell that a spreadsheet could run or convert, such as `=1+1`, `- Hold.` or
+  `007`, gets an apostrophe in front. So can =, @, + or - straight after a comma or a semicolon.
+  No text is cut short, though a cell in Excel holds only 32,767 characters.
 - A switch takes about as long as opening the pile, some 3 seconds for 3,000 emails. So does the
   first visit to the Boilerplate screen, which matches the pile with every switch off.
 - A quotation with no date is compared with every message, each time that the page opens. Where half
