@@ -137,58 +137,65 @@ Several things in one cell are separated by "; ", and labels are in alphabetical
 
 ### What's proved
 
-These hold for any pile, whichever switches are on. Most of the claims are on the `Case` type in
-site/src/case/case.stet, which the page draws its messages and lists from. A passage's words are
-those that aren't set aside, as in rule 12.
+These hold for any pile, whichever switches are on. But they're about the emails as the page has read
+and matched them, and these steps are only tested:
 
-1. **Splitting an email loses nothing.** Each line of its plain text is whole in the text or the
-   header of just one passage, in order, apart from spacing and `>` marks. The analysis drops no
-   email or file, and changes no passage. Dividing a paste leaves out only blank lines and lines of
-   `=`. Where the divisions fall, and which lines are taken for a header, is only tested.
-2. **Every distinct passage and attachment is in an email on the reading list.** What's compared is
-   the text that the reader sees, less what's set aside and with its spacing evened out, and
-   reflowing it for the page changes nothing but spacing. Files that are known only by name are never
-   taken for the same file in two different messages.
+- **Reading.** That's turning a file or HTML into text, finding where each email and quotation begins,
+  and reading the names, dates, subjects and files in a header. No rule protects words or recipients
+  that are lost there. A quotation that isn't noticed gives no missing message and no Altered mark.
+- **Matching.** That's deciding which emails and quotations are the same *message*, and which names
+  are the same person. Two messages can be taken for one, or one for two.
+- **Showing.** That's giving each message its sender, time, subject and recipients, drawing the
+  screens, wording the reasons and the request, and writing the downloads.
+
+REVIEWS.md has cases where they go wrong. Below, a passage's words are those that aren't set aside.
+
+1. **Splitting an email into passages loses nothing.** Each line of its plain text is whole in the
+   text or the header of just one passage, in order, apart from spacing and `>` marks. No email, file
+   or passage is dropped or changed after that. Dividing a paste into emails leaves out only blank
+   lines and lines of `=`.
+2. **Every distinct passage and attachment is in an email on the reading list.** The words that are
+   compared are those that you see, apart from spacing. A file that's known only by name is on the
+   list with its own message, so it's taken for another of that name only if their emails were taken
+   for copies.
 3. **So is every remark and new header word, every subject, and every file that a quotation names.**
-   Picking those out of a header is only tested.
-4. **An email is never skipped if a quotation that was matched to it has different words.** It has
-   the Altered mark just then. A message's changed wordings are exactly those of its quotations,
-   each with the places that have it, and are on the list too. The matching is only tested.
-5. **A message counts as reconstructed just when no email was matched to it as its original.** It
-   then has at least one source, its sources are exactly the quotations that were matched to it,
-   each cited by its email's label, its text is the text of one of them, and it's on the list of
-   missing originals. Any other message has the text of an original. Drawing the label and links is
-   only tested, and so is that a withheld message isn't matched to some other one.
+   Subjects go without their RE: or FW:.
+4. **An email is never skipped if a quotation that was matched to it has different words.** Those
+   emails, and no others, count as altered. Each changed wording is kept with all the quotations that
+   have it, and is on the reading list too.
+5. **A message counts as reconstructed just when no email was matched to it as its original.** It's
+   then on the list of missing originals. Its sources are exactly the quotations that were matched to
+   it, there's at least one, and its text is that of one of them. Any other message has the text of
+   an original.
 6. **An email is never skipped if a reconstructed message may be it.** Whether their senders,
    subjects and times agree is only tested.
 7. **No quotation is taken for the email of a sender with a different address,** whichever copy of
-   that email gives the address. Reading an address out of a header is only tested.
-8. **No email on the list is spare.** Each was or may have been altered, as in rules 4 and 6, has a
-   recipient who was found to be left out, as in rule 10, or has a passage, a file, a subject, a
-   remark, a new header word, a set-aside phrase or a blind copy that the others lack. There a blind
-   copy goes by its spelling. The list isn't always the shortest possible.
-9. **An email is marked Skip just when it's off the list,** and the emails that are named in its
-   place are on the list and have all that rules 2, 3 and 13 ask for. It's flagged for "apart from
-   boilerplate" just when a switch touches it or one of them. The reason's words are only tested.
+   that email gives the address.
+8. **No email on the list is spare.** Each is there by rule 4, 6 or 10, or has something that the
+   others lack: a passage, a file, a subject, a remark, a new header word, a set-aside phrase or one
+   spelling of a blind recipient. The list isn't always the shortest possible.
+9. **An email is marked Skip just when it's off the list.** The emails that stand in for it are on
+   the list, and have all that rules 2, 3 and 13 ask for. It's flagged "apart from boilerplate" just
+   when a switch touches it or one of them.
 10. **An email is never skipped if a quotation that was matched to it gives To or Cc recipients, and
-    lacks someone in its own.** Reading the names, whether two are one person, telling namesakes
-    apart, and that nobody is wrongly found to be left out are only tested.
-11. **A quotation whose subject disagrees with its message's always has an item** among the loose
-    ends of the request. Whether two subjects disagree, the item's words, that it's asked just once,
-    the items for other recipients, and copying the items into the letter are only tested.
-12. **Only a switch that's on sets anything aside,** and a stamp or a phrase only in whole lines of a
-    passage. What's compared is exactly the rest of the text, in order, with curly quotes made
-    straight if their switch touches it. With every switch off, that's the whole text. Finding the
-    links, marks, quotes, stamps and phrases is only tested. So is that the text which a switch sets
-    aside is what it names, word for word, and that all the other answers are as they were before
-    there were switches.
-13. **Every phrase that's set aside anywhere is set aside in an email on the reading list too.**
+    lacks one of the email's.** Telling namesakes apart is only tested, and so is that nobody is
+    wrongly said to be left out.
+11. **A quotation whose subject disagrees with its message's always has an item** under "Also worth
+    asking for". Whether two subjects disagree is only tested, and so are asking just once and the
+    items for other recipients.
+12. **Only a switch that's on sets anything aside,** and a stamp or a phrase only in whole lines. All
+    the rest of a passage is compared, with straight quotes if that switch touches it. With every
+    switch off, that's the whole text. That a switch sets aside just what it names is only tested.
+13. **Every phrase that's set aside anywhere is in an email on the reading list,** set aside there too.
 14. **Every message has exactly one row in the chronology, with its own words.** Those are the words
-    of its original, or of one quotation if it has none, apart from spacing and what's set aside.
-    With no original, its Source begins "Reconstructed from". Its Notes begin "Altered in" just when
-    a passage that was matched to it has other words. The rows are in order of day and minute, with a
-    date alone first in its day and no date last. The labels that are named, the order of ties, the
-    people, the files, the note on boilerplate and writing the rows into the file are only tested.
+    of its original, apart from spacing. If it has none, they're those of one quotation, and its
+    Source begins "Reconstructed from". Its Notes begin "Altered in" just when a passage that was
+    matched to it has other words. The rows are in order of the times that they show, with a date
+    alone first in its day and no date last. The rest is only tested: that a row has the right time,
+    people, subject, files and labels, the order of ties, and the note on boilerplate.
+
+Most of the claims are on the `Case` type in site/src/case/case.stet, which the page draws its
+messages and lists from.
 
 A proof says nothing of a run that panics or never ends, and nothing here rules those out. No rule
 rests on a check at run time.
@@ -208,7 +215,8 @@ rests on a check at run time.
 - Finding boilerplate. One test compares the phrases that are found with a slow reading of the rule.
   Another checks that a drawn pile reads as if what's set aside had never been written, in whichever
   order the switches were turned on. The suggestions, the counts, saving the switches, the search and
-  the stamps above a header have examples.
+  the stamps above a header have examples. That the other answers are as they were before there were
+  switches is only tested too.
 - That every blind copy is on the list in some spelling, who joined, shared attachments, the reasons
   and the downloads. One test reads back the chronology of invented conversations, and compares each
   row's Text, Source and Notes with the truth.
