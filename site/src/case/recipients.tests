@@ -1,4 +1,6 @@
 // Who received an email can decide privilege, so nobody may drop out of a list.
+import ../mail/people { full_names }
+import ../mail/spellings { Someone, Spelling }
 import ./opened { as_sent, bo_answers, cells, hold, opened }
 import ./piles { bo_kim, cy_fox, findings_in }
 import ./verdicts { verdicts_of }
@@ -30,4 +32,91 @@ test "a forward's last line of recipients can be wrapped in the middle of a name
     hold(to: "{bo_kim}, {cy_fox}, Diane\nRay <dray@acme.example>").replace("Subject: Bolts\n", "")
   expect cells(opened([bo_answers(forward)]), ["To", "Text"])[0]
     == "{bo_kim}; {cy_fox}; Diane Ray <dray@acme.example>|Hold the bolts."
+}
+
+table Between | text: Str {
+  comma       | ", "
+  semicolon   | "; "
+  tight       | ","
+  comma_break | ",\n"
+  both_folded | ";\n\t"
+  indented    | "\n  "
+  folded      | "\n "
+  bare_break  | "\n"
+  group       | ", Legal team: "
+  next_group  | "; Nobody:; Sales:\n "
+}
+
+type Form = pasted | with_id | sent | quoted
+
+// The recipients that are read from this field, as the chronology would give them.
+fn read_back(field: Str, list: Str, form: Form) -> Text {
+  // Raw email has to indent the rest of a field.
+  lines = if form == :sent { list.replace("\n", "\n ").replace("\n  ", "\n ") } else { "{list}" }
+  email = hold(to: lines).replace("To:", field)
+  case = opened([
+    match form {
+      :pasted => email
+      :with_id => "Message-ID: <1@a>\n{email}"
+      :sent => as_sent(email)
+      :quoted => bo_answers(email)
+    },
+  ])
+  full_names(case.emails[0].passages[if form == :quoted { 1 } else { 0 }].header.recipients())
+}
+
+test "everyone with an address is a recipient, under their own name, whatever comes between" (
+  people: List<(Spelling?, Between)>,
+  form: Form,
+) {
+  var list = each("", "Legal: "), expected = List<Text>()
+  for i, (drawn, between) in people {
+    address = "p{i}@a.example"
+    someone = Someone { given: "Bo", initial: "M.", surname: "Kim", note: "QA, East", address }
+    if drawn is some(how) and not how.locator.has_address { continue }
+    if not expected.is_empty() { list.add(between.text) }
+    if drawn is some(how) {
+      list.add(someone.spelled(how))
+      name = someone.spelled(Spelling { ..how, is_in_quotes: false, locator: :absent })
+      expected.push("{name} <{address}>")
+    } else {
+      list.add(address)
+      expected.push(address)
+    }
+  }
+
+  expect read_back(each("To:", "Cc:", "Bcc:"), list + each("", ";"), form) == expected.join("; ")
+}
+
+pub table Scrap | text: Str {
+  name          | "Bo Kim"
+  bare          | " ADDRESS "
+  angled        | "<ADDRESS>"
+  square        | "[ADDRESS]"
+  linked        | "<ADDRESS<mailto:ADDRESS>>"
+  mailto        | "[mailto:ADDRESS]"
+  path          | "</O=ACME/CN=BKIM>"
+  gap           | "\n "
+}
+
+// Each address is different, and none is part of another.
+pub fn jumble(scraps: List<(Scrap, u8)>) -> (Text, List<Text>) {
+  marks = `<>[]()",;:' `
+  var text = "", addresses = List<Text>()
+  for i, (scrap, mark) in scraps {
+    text.add(scrap.text.replace("ADDRESS", "p{i}@a.example"))
+    if scrap.text.contains("ADDRESS") { addresses.push("p{i}@a.example") }
+    text.add(if mark % 2 == 0 { " " } else { "{Char(marks[mark / 2 % marks.size])}" })
+  }
+
+  (text, addresses)
+}
+
+test "no address is lost from a list, however badly it's written" (
+  scraps: List<(Scrap, u8)>,
+  form: Form,
+) {
+  (list, addresses) = jumble(scraps)
+  shown = read_back("To:", "Di {list}.", form)
+  expect addresses.filter(address => not shown.contains(address)).is_empty()
 }
