@@ -76,6 +76,12 @@ it, or it's a single letter, begins with a digit or is one that mail programs wr
 such as "Sent" or "Monday". The open email shows any such field that its sender, recipients, subject
 and files leave out.
 
+### Reading a header
+
+Everyone with an address in To, Cc or Bcc is a recipient, whether commas, semicolons, line breaks or
+a mix of them come between. A group's title, such as "Legal:", isn't part of anyone's name. Nor does
+an address inside a quoted name hide the one that follows it.
+
 ### Boilerplate
 
 There's a switch for each of these that the pile has, with an example and the number of emails that
@@ -204,9 +210,9 @@ rests on a check at run time.
 
 - Decoding .eml and .mbox files and HTML, and reading headers, dates and names. Generated tests
   follow each word of a paste, a raw email or an HTML one, wrap headers at the usual widths, and
-  plant words in each part of a quoted header. Others draw invalid UTF-8, the lines straight under a
-  header, ">" marks, struck words and the words of an email's two versions. The proofs begin with
-  the decoded text.
+  plant words in each part of a quoted header. Others draw invalid UTF-8, lists of people, the lines
+  straight under a header, ">" marks, struck words and the words of an email's two versions. The
+  proofs begin with the decoded text.
 - Matching quotations to messages, and linking messages into conversations. One test invents
   conversations, withholds and alters parts of them, and checks that the truth is found again. Others
   draw quotations that compete for one message, and piles of emails that all end with one notice. So
@@ -263,6 +269,12 @@ rests on a check at run time.
   senders, recipients and blind copies. Nicknames, first initials and whole middle names aren't
   allowed for, nor is an address in round brackets. Two people with one name and nothing to tell
   them apart are taken for one.
+- Where a list has a semicolon, a comma divides people only after an address or a group's title, so
+  "Kim, Bo; Fox, Cy" is two people. A line break divides them only after an address, so a bare name
+  runs on into the name under it. Whatever stands before a colon is taken for a title. A note in
+  brackets after an address is left out, and so are any last words after one in a list of one line.
+  A line that isn't indented has more recipients only if it follows a separator, if it finishes a
+  name that was wrapped, or if it has an address and another field follows.
 - Subjects are compared without any RE:, FW:, `[EXTERNAL]` or `[EXT]` at their start, in any case or
   order. Other tags, and whatever follows them, stay part of the subject. Two emails are copies of
   one message only if their whole subjects are equal, so there a tag tells them apart, as RE: does.

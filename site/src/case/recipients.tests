@@ -96,7 +96,7 @@ pub table Scrap | text: Str {
   linked        | "<ADDRESS<mailto:ADDRESS>>"
   mailto        | "[mailto:ADDRESS]"
   path          | "</O=ACME/CN=BKIM>"
-  gap           | "\n "
+  next_line     | "\n Fox"
 }
 
 // Each address is different, and none is part of another.

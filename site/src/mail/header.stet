@@ -2,6 +2,7 @@
 import unicode
 
 import ./dates { Sent, is_offset, parse_sent }
+import ./entries { ends_with_address, has_address }
 import ./people { Person, parse_people, parse_person }
 
 pub data Header {
@@ -91,9 +92,11 @@ pub fn read_fields(lines: [Text], is_quoted: Bool = false) -> (Header, Int)? {
       if fields.has(name) { break }
       fields[name] = value
       last = name
-    } else if edit fields.get(last) is some(value)
-        and (continues(last, value, line) or is_wrapped(last, lines[used - 1..], is_quoted)) {
-      value.add(" {line.trim()}")
+    } else if fields.get(last) is some(value)
+        and (continues(last, value, line)
+          or is_wrapped(last, lines[used - 1..], is_quoted)
+          or lists_more(last, lines[used - 1..], fields)) {
+      fields[last].add("{if is_list(last) { "\n" } else { " " }}{line.trim()}")
     } else if is_double_spaced and line.is_blank() and last is not "" | "subject" {
       last = ""
     } else {
@@ -127,7 +130,32 @@ pub fn parse_field(line: Str) -> (Text, Text)? {
 fn continues(name: Str, value: Str, line: Str) -> Bool {
   if line.is_blank() or name == "subject" { return false }
   is_unfinished = [",", ";", "<"].any(end => value.ends_with(end)) or line.starts_with("<")
-  line.starts_with(" ") or line.starts_with("\t") or (name is "to" | "cc" | "bcc" and is_unfinished)
+  is_indented(line) or (is_list(name) and is_unfinished)
+}
+
+fn is_list(name: Str) -> Bool { name is "to" | "cc" | "bcc" }
+
+fn is_indented(line: Str) -> Bool { line.get(0) is some(' ' | '\t') and not line.is_blank() }
+
+// Whether the second of these lines has more recipients, though no mark or indent says so. Either
+// the header goes on under it, or it finishes a name that the first had no room for.
+fn lists_more(name: Str, lines: [Text], fields: Map<Text, Text>) -> Bool {
+  (above, line) = (lines[0], lines[1])
+  if not is_list(name) or not has_address(line) { return false }
+  is_cut_in_name = has_address(above) and not ends_with_address(above) and spills(above, line)
+  (is_cut_in_name and ends_with_address(line.cut_in(ascii_set(",;")).0))
+    or leads_to_field(lines[1..], fields, it => {
+      is_indented(it) or (it.has('@') and not it.ends_with("wrote:"))
+    })
+}
+
+// Whether lines of one kind come first, and then a field that the header could go on with.
+fn leads_to_field(lines: [Text], fields: Map<Text, Text>, is_between: fn(Str) -> Bool) -> Bool {
+  next = lines.first_where(it => parse_field(it) is not none or not is_between(it))
+  next is some(line)
+    and parse_field(line) is some((name, _))
+    and name != "from"
+    and not fields.has(name)
 }
 
 // Whether the second of these lines is the rest of the first. A message's text can come straight

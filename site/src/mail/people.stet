@@ -1,6 +1,6 @@
 // The people on an email, whom each mail program spells in its own way.
-import unicode
 
+import ./entries { addresses_in, entries_in, has_address, is_path, tokens_of }
 import ./names { Name, cut_notes }
 
 const wrapping = ascii_set(" \t\"',")
@@ -94,20 +94,32 @@ fn Person.compared_name(self) -> Name {
 
 // Reads a name, an address, or a name and then an address or a path in angle or square brackets.
 pub fn parse_person(text: Str) -> Person {
-  plain = text.replace("[mailto:", "<").replace("<mailto:", "<")
+  from = enclosed_name_end(text)
+  plain = text[from..].replace("[mailto:", "<").replace("<mailto:", "<")
   (path_at, path) = find_bracketed(plain, '<', is_path)
     else find_bracketed(plain, '[', is_path)
     else (plain.size, "")
-  (address_at, written) = find_bracketed(plain, '<', it => not is_path(it))
+  (address_at, written) = find_bracketed(plain, '<', is_address)
     else find_bracketed(plain, '[', is_address)
+    else find_bracketed(plain, '<', it => not is_path(it))
     else (plain.size, "")
 
-  name = plain[..min(path_at, address_at)].trim_chars(wrapping)
+  before = text[..from] + plain[..min(path_at, address_at)]
+  name = before.trim_chars(wrapping)
   address = (if written.is_empty() and is_address(name) { name } else { written[..] }).lower_ascii()
 
   // A path that stands alone serves as the name, since an unknown sender would match anyone.
   if name.is_empty() and address.is_empty() { return Person { name: path, path } }
   Person { name: if name.lower_ascii() == address { "" } else { name }, address, path }
+}
+
+// What's in quotes or round brackets before an address is only a name, even if it has another.
+fn enclosed_name_end(text: Str) -> Int {
+  if not text.has('"') and not text.has('(') { return 0 }
+  tokens = tokens_of(text)
+  first = tokens.find_where(it => it[0] is '<' | '[' and has_address(it)) else return 0
+  last = tokens[..first].find_last_where(it => it[0] is '"' | '(' and it.size > 1) else return 0
+  tokens[..=last].sum(it => it.size)
 }
 
 // Where the first such bracket opens, and what it holds.
@@ -122,61 +134,20 @@ fn find_bracketed(text: Str, opener: Ascii, is_wanted: fn(Str) -> Bool) -> (Int,
   none
 }
 
-fn is_path(text: Str) -> Bool { text.starts_with("/O=") or text.starts_with("/o=") }
-
 fn is_address(text: Str) -> Bool { text.has('@') and not is_path(text) }
 
-// Outlook puts semicolons between people, and leaves the comma in "Lee, Ann" unquoted.
 pub fn parse_people(text: Str) -> List<Person> {
-  var entries = split_unquoted(text, ';')
-  if entries.size == 1 { entries = split_at_commas(text) }
-  entries.map(entry => parse_person(entry)).filter(person => person.is_known())
+  entries_in(text).flat_map(entry => people_in(entry)).filter(person => person.is_known())
 }
 
-fn split_at_commas(text: Str) -> List<Text> {
-  var entries = List<Text>()
-  for entry in split_unquoted(text, ',') {
-    if edit entries.last() is some(last) and is_surname(last) {
-      last.add(",{entry}")
-    } else {
-      entries.push(entry)
-    }
-  }
-
-  entries
-}
-
-fn is_surname(entry: Str) -> Bool {
-  unicode.words(entry).size == 1 and parse_person(entry).address_or_path().is_empty()
-}
-
-// A note or a path can hold a separator too. A bracket that isn't closed hides nobody.
-fn split_unquoted(text: Str, separator: Ascii) -> List<Text> {
-  var entries = List<Text>(), start = 0, at = 0, is_quoted = false
-  while at < text.size {
-    if text[at] == '"' { is_quoted = not is_quoted }
-    if text[at] == separator and not is_quoted {
-      entries.push(text[start..at])
-      start = at + 1
-    }
-
-    at += if is_quoted { 1 } else { bracketed_size(text.bytes[at..]) else 1 }
-  }
-
-  entries + ["{text[start..]}"]
-}
-
-// The size of a pair of brackets at the start of `rest`, with what they hold.
-fn bracketed_size(rest: [u8]) -> Int? {
-  pair = match rest[0] {
-    '(' => ascii_set("()")
-    '<' => ascii_set("<>")
-    '[' => ascii_set("[]")
-    else => return none
-  }
-
-  end = 1 + try rest[1..].find_in(pair)
-  if rest[end] == rest[0] { none } else { end + 1 }
+// An entry is one person. But a stray quote or bracket can leave others in it, and their addresses
+// are kept.
+fn people_in(entry: Str) -> List<Person> {
+  person = parse_person(entry)
+  if entry.count("@") == person.address.count("@") { return [person] }
+  kept = Set.of(addresses_in("{person.name} {person.address} {person.path}"))
+  others = Set.of(addresses_in(entry)).keys().filter(address => not kept.has(address))
+  [person] + others.map(address => Person { address })
 }
 
 pub fn short_names(people: [Person]) -> Text { people.map(person => person.short()).join(", ") }

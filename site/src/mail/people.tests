@@ -15,6 +15,15 @@ expect names_in(`"Lee, Ann" <a@a.example>, bo@b.example, Cy Ray`)
 expect names_in("Lee, Ann; Ray, Cy;") == ["Lee, Ann", "Ray, Cy"]
 expect names_in("Lee, Ann") == ["Lee, Ann"]
 expect names_in(" ").is_empty()
+expect names_in("De Luca, Maria <m@a.example>, Bo Kim;") == ["De Luca, Maria", "Bo Kim"]
+expect names_in("Ann Lee\nLegal: Bo Kim, Cy Ray;") == ["Ann Lee", "Bo Kim", "Cy Ray"]
+expect names_in("Bo <b@b.example> (Legal), b@b.example <b@b.example>") == ["Bo", "b@b.example"]
+expect names_in(`"Bo <b@b.example>, Cy <c@c.example>`) == ["Bo", "Cy"]
+expect names_in(`"Bo <b@b.example>, Cy <c@c.example>"`) == ["Bo", "c@c.example"]
+expect names_in("Fox< ([mailto:b@b] c@c Fox)</O=ACME>").has("c@c")
+
+expect parse_people(`"[mailto:a@a] [mailto:b@b]"<c@c<mailto:c@c>>`)
+  == [Person { name: "[mailto:a@a] [mailto:b@b]", address: "c@c" }]
 
 test "a person is recognized however they are spelled" {
   expect ann.is_same(parse_person(each("LEE, Ann", "ann.lee@a.example", "A. <ann.lee@a.example>")))
