@@ -1,5 +1,7 @@
 // An email's text can begin straight under its header, and mustn't be taken for part of it.
-import ./opened { bo_answers, cells, hold, opened }
+import ../mail/header { Header }
+import ./chronology { chronology }
+import ./opened { bo_answers, cells, cy_answers, hold, opened }
 import ./piles { ann_lee, bo_kim, cy_fox, findings_in }
 import ./verdicts { verdicts_of }
 
@@ -30,4 +32,76 @@ test "a Date line under a header that has its time is text, in a quotation too" 
   case = opened([each("", "Message-ID: <1@a>\n") + dated("March 5"), bo_answers(dated(quoted))])
   expect findings_in(case) == findings
   expect cells(case, ["Sent", "Text"])[0] == "Mar 3, 2025 at 9:07 AM|Date: March 5 Hold the bolts."
+}
+
+table Last   | field: Str {
+  to         | "To: Bo Kim <bkim@acme.example>"
+  bare       | "Cc: 'cfox@acme.example'"
+  mailto     | "Bcc: Di Ray [mailto:dray@acme.example] (Legal)"
+  path       | "Cc: Di Ray </O=ACME/CN=DRAY>"
+  group      | "To: Legal: Bo Kim <bkim@acme.example>,\n  Cy Fox <cfox@acme.example>;"
+  sender     | "From: Ann Lee <alee@acme.example>"
+  reply_to   | "Reply-To: Ann Lee <ann@home.example>"
+  message_id | "Message-ID: <1@acme.example>"
+  references | "References: <2@acme.example>\n <3@acme.example>"
+  subject    | "Subject: Bolts"
+}
+
+table First | text: Str {
+  sentence  | "Do not ship lot N."
+  indented  | "  Do not ship lot N."
+  tabbed    | "\tSell N bolts @ $5."
+  bracketed | "<lot N is cracked>."
+  date      | "Date: March N."
+  sent      | "Sent: N boxes."
+  note      | "Place: room N."
+}
+
+type Form = pasted | with_id | quoted
+
+// The header, which ends with this field, and then these lines.
+fn laid_out(last: Last, form: Form, lines: Str) -> Text {
+  name = last.field.cut(':').0
+  others = [
+    if form == :with_id { "Message-ID: <1@acme.example>" } else { "Importance: High" },
+    "From: {ann_lee}",
+    "{each("Sent", "Date")}: March 3, 2025 9:07 AM",
+    "Subject: Bolts",
+  ].filter(field => not field.starts_with(name))
+  email = "{others.join("\n")}\n{last.field}\n{lines}"
+  if form == :quoted { bo_answers(email) } else { email }
+}
+
+fn as_read(email: Text) -> List<(Header, Text)> {
+  opened([email]).emails[0].passages.map(it => (it.header, it.wording))
+}
+
+test "an email reads the same with or without a blank line under its header" (
+  last: Last,
+  form: Form,
+  lines: List<First>,
+) {
+  text = List.filled_by(lines.size, i => lines[i].text.replace("N", "{i + 1}")).join("\n")
+  email = laid_out(last, form, "GAP{text}")
+  expect as_read(email.replace("GAP", "")) == as_read(email.replace("GAP", "\n"))
+}
+
+table Mention | text: Str {
+  bare        | "  Ask di@acme.example about WORD"
+  angled      | "  Ask Di <di@acme.example> about WORD."
+  titled      | "  WORD: ask di@acme.example"
+  noted       | "  Di <di@acme.example> (WORD)"
+  plain       | "  WORD"
+}
+
+// Bo's quotation gives no recipients, so only the words can put Ann's email on the list.
+test "whatever an indented line is taken for, its words are in the chronology or are read" (
+  last: Last,
+  mention: Mention,
+) {
+  line = mention.text.replace("WORD", "cracks")
+  email = laid_out(last, :pasted, "{line}\n{each("", "Custodian: Lee\n")}\nHold the bolts.")
+  case = opened([email, cy_answers()])
+  expect chronology(case).contains("cracks")
+    or (case.is_listed[0] and verdicts_of(case)[0].why(case).contains("cracks"))
 }
