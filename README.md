@@ -78,6 +78,11 @@ and files leave out.
 
 ### Reading a header
 
+An email's text can begin straight under its header. In a paste or a text file, where a header ends
+with an address, an indented line under it is more recipients if it has an address, and otherwise is
+text. A Date line at the end of a header that already has its time is text. Both go for a quotation
+too.
+
 Everyone with an address in To, Cc or Bcc is a recipient, whether commas, semicolons, line breaks or
 a mix of them come between. A group's title, such as "Legal:", isn't part of anyone's name. Nor does
 an address inside a quoted name hide the one that follows it.
@@ -285,9 +290,18 @@ rests on a check at run time.
   as "High". Any other field in the header of a raw email is left out. A paste with a Message-ID
   counts as raw, but if it has no Received, MIME-Version or Content-Type field, a line such as
   "Note: ..." at the end of its header is kept as text, unless it begins with "X-".
-- An email's text can begin straight under its header, with no blank line. A raw one is still
-  refused as damaged if that would cost it a field or a part, as when a Content-Type line comes
-  further down.
+- A raw email with no blank line under its header is refused as damaged if reading it would cost it a
+  field or a part, as when a Content-Type line comes further down. In an .eml or .mbox file whose
+  header ends at a blank line, an indented line is part of its field.
+- An indented sentence under a header is taken for recipients if it has an address in it, and so is
+  any indented line under a recipient who has no address. Its words are then in the To, Cc or Bcc.
+  If some aren't, the field counts as a remark, unless the email is raw. Under a list that ends with
+  a comma or a semicolon, a line is text only if it ends as a sentence does, so "Hold the bolts." is
+  text and "Approved." is a name. Under Reply-To or a message's id, an indented line is text unless
+  it begins with "<".
+- A second Date line in the middle of a header is left out. At the end, it's text even if a mail
+  program wrote it, and so is a Sent line with no readable time under a header that has a Date. Any
+  other first line that begins with a field's name, such as "References:", is taken for that field.
 - A quotation that alone gives an address, a path, a note or a recipient has new words, so its email
   is read, even where it's the same person. A header's other words are compared in any order.
 - A header in the middle of a paste is taken for a quotation's, unless it follows `=====` or has a

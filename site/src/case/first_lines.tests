@@ -1,5 +1,6 @@
 // An email's text can begin straight under its header, and mustn't be taken for part of it.
 import ../mail/header { Header }
+import ../mail/intake { read_documents }
 import ./chronology { chronology }
 import ./opened { bo_answers, cells, cy_answers, hold, opened }
 import ./piles { ann_lee, bo_kim, cy_fox, findings_in }
@@ -82,7 +83,17 @@ test "an email reads the same with or without a blank line under its header" (
   lines: List<First>,
 ) {
   text = List.filled_by(lines.size, i => lines[i].text.replace("N", "{i + 1}")).join("\n")
+
+  // A Message-ID makes it raw email, whose subject can be folded.
+  if (last, form) == (:subject, :with_id) and text.trim_start() != text { return }
   email = laid_out(last, form, "GAP{text}")
+
+  // Raw email is refused if its header seems to go on both above and under a line of text.
+  _ = read_documents(email.replace("GAP", "")) catch :damaged {
+    expect email.contains("Message-ID") and lines.has(:note)
+    return
+  }
+
   expect as_read(email.replace("GAP", "")) == as_read(email.replace("GAP", "\n"))
 }
 
@@ -100,8 +111,29 @@ test "whatever an indented line is taken for, its words are in the chronology or
   mention: Mention,
 ) {
   line = mention.text.replace("WORD", "cracks")
-  email = laid_out(last, :pasted, "{line}\n{each("", "Custodian: Lee\n")}\nHold the bolts.")
+
+  // In the middle of a raw email's header, an indented line is no text.
+  next_field = if last == :message_id { "" } else { each("", "Custodian: Lee\n") }
+  email = laid_out(last, :pasted, "{line}\n{next_field}\nHold the bolts.")
   case = opened([email, cy_answers()])
   expect chronology(case).contains("cracks")
     or (case.is_listed[0] and verdicts_of(case)[0].why(case).contains("cracks"))
+}
+
+test "an .eml file's folded line is still part of its field" {
+  email = "MIME-Version: 1.0\n{to_last}  Cy Fox\n\nHold the bolts."
+  expect cells(opened([email], name: "a.eml"), ["To", "Text"])
+    == ["{bo_kim}; Cy Fox|Hold the bolts."]
+  expect cells(opened([email], name: "a.txt"), ["To", "Text"])
+    == ["{bo_kim}|Cy Fox Hold the bolts."]
+}
+
+test "an address under a last From line is a recipient's" {
+  email = laid_out(:sender, :pasted, "  {cy_fox}\n  Hold the bolts.")
+  expect cells(opened([email]), ["From", "To", "Text"]) == ["{ann_lee}|{cy_fox}|Hold the bolts."]
+}
+
+test "a Date line gives the time if the Sent line is empty" {
+  email = "From: {ann_lee}\nSent:\nDate: March 3, 2025 9:07 AM\nHold the bolts."
+  expect cells(opened([email]), ["Sent", "Text"]) == ["Mar 3, 2025 at 9:07 AM|Hold the bolts."]
 }

@@ -25,7 +25,10 @@ const secret = "shred the test report"
 
 test "so is one with words in any field that a header can have" {
   field = each(field_names.filter(name => name is not "From" | "Sent" | "To" | "Subject"))
-  expect to_read_with(ann_with("{field}: {secret}")) == "E1 E2"
+
+  // A second time is text, which alters Ann's email.
+  listed = if field == "Date" { "E0 E1 E2" } else { "E1 E2" }
+  expect to_read_with(ann_with("{field}: {secret}")) == listed
 }
 
 test "so is one with words that run on from a field, or hide in a name" {

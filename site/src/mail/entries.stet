@@ -97,9 +97,11 @@ pub fn text_of(tokens: [Str]) -> Text {
 // Whether there's an address or a path in it.
 pub fn has_address(text: Str) -> Bool { tokens_of(text).any(token => is_address_or_path(token)) }
 
+// Whether nothing but notes and marks follows its last address or path.
 pub fn ends_with_address(text: Str) -> Bool {
-  last = tokens_of(text).last_where(it => not it.is_blank() and it is not "," | ";" | ">" | "]")
-  last is some(token) and is_address_or_path(token)
+  tokens = tokens_of(text)
+  last = tokens.find_last_where(token => is_address_or_path(token)) else return false
+  tokens[last + 1..].all(it => it.is_blank() or it is "," | ";" or is_trailing(it))
 }
 
 // Whatever is in angle brackets is taken for an address.

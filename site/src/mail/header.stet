@@ -4,6 +4,7 @@ import unicode
 import ./dates { Sent, is_offset, parse_sent }
 import ./entries { ends_with_address, has_address }
 import ./people { Person, parse_people, parse_person }
+import ./wording { ends_sentence }
 
 pub data Header {
   sender: Person = Person {},
@@ -96,7 +97,14 @@ pub fn read_fields(lines: [Text], is_quoted: Bool = false) -> (Header, Int)? {
         and (continues(last, value, line)
           or is_wrapped(last, lines[used - 1..], is_quoted)
           or lists_more(last, lines[used - 1..], fields)) {
-      fields[last].add("{if is_list(last) { "\n" } else { " " }}{line.trim()}")
+      // More people under a From line that ends the header are recipients.
+      if last == "from"
+          and begins_entry(lines[used - 1], line)
+          and not leads_to_field(lines[used..], fields, is_indented) {
+        last = "to"
+      }
+
+      fields.get_or_insert(last, "").add("{if is_list(last) { "\n" } else { " " }}{line.trim()}")
     } else if is_double_spaced and line.is_blank() and last is not "" | "subject" {
       last = ""
     } else {
@@ -111,7 +119,65 @@ pub fn read_fields(lines: [Text], is_quoted: Bool = false) -> (Header, Int)? {
     return none
   }
 
-  (header_of(fields), used)
+  end = text_start(lines[..used])
+  if end < used {
+    read_fields(lines[..end], is_quoted: is_quoted)
+  } else {
+    (header_of(fields), used)
+  }
+}
+
+// An email's text can begin straight under its header, with lines that look like more of it. This
+// says where, and is past the last line if they're all the header's. In raw email a field may be
+// folded anywhere, or given twice.
+pub fn text_start(header: [Text], is_raw: Bool = false) -> Int {
+  var end = header.size
+  while header[..end].find_last_where(line => parse_field(line) is not none) is some(at) {
+    (name, value) = parse_field(header[at]) else panic("it's a field")
+    if is_raw and is_indented(header[at]) { break }
+    earlier = header[..at].filter_map(line => parse_field(line))
+    is_repeat = not is_raw and not is_list(name) and earlier.any(it => it.0 == name)
+    if is_repeat or is_second_time(name, value, earlier) {
+      end = at
+      continue
+    }
+
+    if is_raw or name is "subject" | "attachments" { break }
+    for next in at + 1..end {
+      if is_text_under(name, header[next - 1], header[next]) { return next }
+    }
+
+    break
+  }
+
+  end
+}
+
+// Whether a header's last field follows one that gave its time. A Sent line that can be read wins
+// over a Date line, wherever it is.
+fn is_second_time(name: Str, value: Str, earlier: [(Text, Text)]) -> Bool {
+  name is "date" | "sent"
+    and earlier.any(it => it.0 is "date" | "sent" and not it.1.is_empty())
+    and (name == "date" or parse_sent(value)?.clock is none)
+}
+
+// A separator promises another name, so after one it takes a sentence to show that the text began.
+fn is_text_under(name: Str, above: Str, line: Str) -> Bool {
+  if line.is_blank() or not ends_with_address(above) { return false }
+  has_more = has_address(line) and (is_list(name) or name == "from" or line.trim().starts_with("<"))
+  not has_more and (not ends_with_separator(above) or ends_sentence(line))
+}
+
+// Whether a line begins another person, after one whose address ended the line above.
+fn begins_entry(above: Str, line: Str) -> Bool {
+  ends_with_address(above)
+    and not ends_with_separator(above)
+    and has_address(line)
+    and line.trim()[0] is not '<' | '['
+}
+
+fn ends_with_separator(line: Str) -> Bool {
+  line.trim().ends_with(",") or line.trim().ends_with(";")
 }
 
 pub fn is_field_name(name: Str) -> Bool {
@@ -129,7 +195,7 @@ pub fn parse_field(line: Str) -> (Text, Text)? {
 // A long list of people is often wrapped with no indent.
 fn continues(name: Str, value: Str, line: Str) -> Bool {
   if line.is_blank() or name == "subject" { return false }
-  is_unfinished = [",", ";", "<"].any(end => value.ends_with(end)) or line.starts_with("<")
+  is_unfinished = ends_with_separator(value) or value.ends_with("<") or line.starts_with("<")
   is_indented(line) or (is_list(name) and is_unfinished)
 }
 
@@ -185,7 +251,10 @@ fn spills(line: Str, next: Str) -> Bool {
 }
 
 fn header_of(fields: Map<Text, Text>) -> Header {
-  sent_as_written = fields.get("sent") else fields.get("date") else ""
+  sent_as_written = ["sent", "date"]
+      .filter_map(name => fields.get(name))
+      .first_where(it => not it.is_empty())
+    else ""
   attachments = (fields.get("attachments") else "").split_text(";").map(name => "{name.trim()}")
   Header {
     sender: parse_person(fields.get("from") else ""),

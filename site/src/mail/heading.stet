@@ -2,11 +2,13 @@
 // Header leaves some of it out, so this says which of it someone has to read.
 import unicode
 
+import ./entries { has_address }
 import ./header { Header, field_names, parse_field }
+import ./people { parse_people, parse_person }
 import ./wording { split_words, wording_of }
 
 // Lines above the first field, such as "Ann Lee wrote:", make one that has no name.
-data Field { name: Text, value: Text, is_continued: Bool = false }
+data Field { name: Text, value: Text }
 
 const parsed_fields: List<Text> = [
   "", "from", "sent", "date", "to", "cc", "bcc", "subject", "attachments",
@@ -63,9 +65,25 @@ pub fn extra_fields(heading: Str, header: Header, is_quoted: Bool) -> List<Text>
 
 // An email's own header is expected to say how it was filed, and no quotation repeats that.
 fn Field.is_remark(self, is_quoted: Bool) -> Bool {
-  if @is_continued and not long_fields.has(@name) { return true }
+  if @value.has('\n') and not long_fields.has(@name) { return true }
+  if not is_quoted and @hides_later_words() { return true }
   if parsed_fields.has(@name) { return false }
   if filing_fields.has(@name) { is_quoted } else { not usual_flags.has(@value.lower_ascii()) }
+}
+
+// Whether it took in a line with words that are in no name or address, which may have been text.
+fn Field.hides_later_words(self) -> Bool {
+  later = @value.cut('\n').1 else return false
+  kept = match @name {
+    "" | "subject" | "attachments" => return false
+    "from" => [parse_person(@value)].list()
+    "to" | "cc" | "bcc" => parse_people(@value)
+    else =>
+      return later.words().list().any(word => not has_address(word) and not word.starts_with("<"))
+  }
+
+  shown = Set.of(words_in(kept.map(it => "{it.name} {it.address} {it.path}").join(" ")))
+  words_in(later).any(word => not shown.has(word))
 }
 
 fn Field.text(self) -> Text {
@@ -80,8 +98,7 @@ fn fields_in(heading: Str) -> List<Field> {
     if parse_field(line) is some((name, value)) {
       fields.push(Field { name, value })
     } else if edit fields.last() is some(last) {
-      last.value.add(" {line}")
-      last.is_continued = true
+      last.value.add("\n{line}")
     } else {
       fields.push(Field { name: "", value: line })
     }

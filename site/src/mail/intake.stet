@@ -22,19 +22,20 @@ pub table Refusal | reason: Str {
 // `name` labels a document that has no Bates number. It's empty for a paste.
 pub fn read_documents(source: [u8], name: Str = "") -> List<Document> fails Refusal {
   bytes = (source.strip_prefix("\u{feff}") else source).trim()
+  is_eml = name.lower_ascii().ends_with(".eml")
   var documents = List<Document>()
   if bytes.starts_with("From ") {
     messages = mbox.parse(bytes) catch _ { fail Refusal.no_header }
     documents = messages.map(message => decode(message.bytes))
   } else if bytes.utf8() is some(text) {
     lines = lines_of(text)
-    if name.lower_ascii().ends_with(".eml") {
+    if is_eml {
       documents = [read_piece(lines.join("\n"))]
     } else {
       documents = separate(lines).map(piece => read_stamped(lines[piece.start..piece.end]))
     }
   } else if is_mime(bytes) {
-    documents = [decode(bytes)]
+    documents = [decode(bytes, is_pasted: not is_eml)]
   } else {
     fail Refusal.not_text
   }
@@ -115,12 +116,12 @@ fn begins_original(lines: [Text]) -> Bool {
 
 fn read_stamped(lines: [Text]) -> Document fails Refusal {
   above = lines_above_header(lines)
-  document = read_piece(lines[above..].join("\n"))
+  document = read_piece(lines[above..].join("\n"), is_pasted: true)
   Document { ..document, text: (lines[..above] + [document.text]).join("\n").trim() }
 }
 
-fn read_piece(text: Str) -> Document fails Refusal {
-  if is_mime(text) { return decode(text) }
+fn read_piece(text: Str, is_pasted: Bool = false) -> Document fails Refusal {
+  if is_mime(text) { return decode(text, is_pasted: is_pasted) }
   if read_fields(lines_of(text)) is none { fail Refusal.no_header }
   Document { label: "", text: text.trim() }
 }
@@ -130,16 +131,15 @@ fn is_mime(bytes: [u8]) -> Bool {
   headers.get("from") is not none and (is_as_sent(headers) or headers.get("message-id") is not none)
 }
 
-// A paste can have a Message-ID too, but only a mail program writes these.
 fn is_as_sent(headers: mime.Headers) -> Bool {
-  ["mime-version", "content-type", "received"].any(name => headers.get(name) is not none)
+  strays.sending_fields.any(name => headers.get(name) is not none)
 }
 
-fn decode(stored: [u8]) -> Document fails Refusal {
+fn decode(stored: [u8], is_pasted: Bool = false) -> Document fails Refusal {
   // Line endings depend on how the email was stored, and mustn't change a fingerprint. Only an
   // email with a binary part can have a zero byte, and there they're part of the file.
   bytes = if stored.has(0) { stored.list() } else { stored.replace("\r\n", "\n") }
-  mended = strays.mend(bytes) else bytes
+  mended = strays.mend(bytes, is_pasted) else bytes
   (message, problems) = mime.parse(mended, mime.Limits {})
   if not problems.is_empty() { fail Refusal.damaged }
   var text = "From: {field_text(message, "From") else ""}\n"

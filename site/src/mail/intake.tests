@@ -329,7 +329,12 @@ test "a stray line is still damage if a field or a part would be lost by it" {
 }
 
 test "a mail program's own fields stay out of the text" {
-  fields = each("Message-ID: <1@a>\nX-Mailer: Pine", "MIME-Version: 1.0\nThread-Topic: Bolts")
+  fields = each(
+    "Message-ID: <1@a>\nX-Mailer: Pine",
+    "MIME-Version: 1.0\nThread-Topic: Bolts",
+    "MIME-Version: 1.0\nTo: bo@b.example\nList-Post: list@b.example\n  (moderated)",
+    "MIME-Version: 1.0\nDate: March 3, 2025\nDKIM-Signature: h=from:\n date:subject",
+  )
   document = read_documents("From: Ann\nSubject: Bolts\n{fields}\n\nCall me.")[0]
   expect document.read("id").passages[0].text == "Call me."
 }

@@ -2,26 +2,38 @@
 // and the mime library calls any other line there a stray.
 import extra/mime
 
-import ./header { is_field_name, read_fields }
+import ./header { is_field_name, read_fields, text_start }
 
-// The email with no strays in its header. It's none if it had none, or if a field or a part would
-// be lost.
-pub fn mend(email: [u8]) -> List<u8>? {
+// The email with no strays in its header, and none of its text. It's none if it had neither, or if
+// a field or a part would be lost.
+pub fn mend(email: [u8], is_pasted: Bool) -> List<u8>? {
   lines = email.cut_bytes("\n\n").0.split_inclusive('\n')
-  if not lines.any(is_stray) { return none }
-  if not mime.parse(email, mime.Limits {}).1.has(:stray_line) { return none }
+  has_strays = lines.any(is_stray) and mime.parse(email, mime.Limits {}).1.has(:stray_line)
+  texts = lines.map(line => line.trim_end().utf8_lossy())
+  pasted_lines = read_fields(texts)?.1 else 0
+  end = pasted_lines + (lines[pasted_lines..].find_where(is_stray) else lines.size - pasted_lines)
+  start = text_start(texts[..end], is_raw: not is_pasted and not has_strays)
+  used = if start < end and may_be_text(lines[..end], start) { start } else { end }
+  if used == end and not has_strays { return none }
+  if goes_on(lines[end..], is_pasted: used <= pasted_lines) { return none }
 
-  pasted_lines = read_fields(lines.map(line => line.trim_end().utf8_lossy()))?.1 else 0
-  var header = List<u8>(), used = 0
-  while lines.get(used) is some(line) and (used < pasted_lines or not is_stray(line)) {
-    header += concat([if is_stray(line) { " " } else { "" }, line])
-    used += 1
-  }
-
-  if goes_on(lines[used..], is_pasted: used == pasted_lines) { return none }
+  header = lines[..used].flat_map(line => concat([if is_stray(line) { " " } else { "" }, line]))
   rest = email[lines[..used].sum(line => line.size)..]
   mended = concat([header, if used < lines.size { "\n" } else { "" }, rest])
   if is_plain_email(mime.parse(mended, mime.Limits {}).0) { mended } else { none }
+}
+
+// A paste can have a Message-ID too, but only a mail program writes these.
+pub const sending_fields: List<Text> = ["mime-version", "content-type", "received"]
+
+// Whether a header's lines from this one on can go to the text. A mail program's own fields can't,
+// and last lines such as "Note: don't ship" get there anyway.
+fn may_be_text(header: [[u8]], from: Int) -> Bool {
+  field_at = header[..=from].find_last_where(line => field_name(line) is not none) else from
+  names = header[field_at..].filter_map(field_name)
+  is_as_sent = header.filter_map(field_name).any(name => sending_fields.has(name))
+  names.any(name => is_field_name(name))
+    and names.all(it => is_field_name(it) or not (is_as_sent or it.cut('-').0 is "x" | "content"))
 }
 
 // Whether the header may go on in these lines. Any fields from a From line on are a quotation's.

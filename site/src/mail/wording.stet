@@ -13,6 +13,14 @@ pub fn split_words(lowered: Str) -> List<Str> {
   unicode.split_where(lowered, c => c == '_' or not unicode.is_word_char(c))
 }
 
+// A name can end with a stop too, as "Acme Inc." does, and so can a time.
+pub fn ends_sentence(line: Str) -> Bool {
+  word = unicode.words(line).last() else return false
+  word[word.size - 1] is '.' | '!' | '?'
+    and word[0] is not 'A'..='Z'
+    and word is not "a.m." | "p.m."
+}
+
 // The words of a text, with one space between each and the next.
 pub fn wording_of(text: Str) -> Text {
   claim is_wording_of(result, text)
