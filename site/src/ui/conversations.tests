@@ -1,6 +1,7 @@
 import test_tabs { BrowserTab, css, open_tab }
 
 import ../case/chronology { ann, bo, cy, read_columns }
+import ../case/opened { hold }
 import ./opening { open_pile }
 
 with test_tabs
@@ -50,6 +51,12 @@ test "a search leads to the message that has the words, even across a line break
     == ["Owen Pike", "Reconstructed"]
   tab.type("Search the messages", "zebra")
   expect tab.is_visible("No message has those words.")
+}
+
+test "a search finds a subject however it's spaced" {
+  tab = open_pile([hold(subject: "Bolts.  Urgent")])
+  tab.type("Search the messages", "Bolts. Urgent")
+  expect tab.count(css(".index li")) == 1
 }
 
 test "the lines that lead to the central message stand out" {
