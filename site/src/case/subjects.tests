@@ -1,6 +1,7 @@
 // How a subject is spaced makes no difference.
+import ../mail/wording { wording_of }
 import ./opened { as_sent, bo_answers, cells, cy_answers, hold, opened }
-import ./piles { findings_in, items }
+import ./piles { ann_lee, bo_kim, findings_in, items, note }
 
 test "an altered email is read, though its quotation spaces the subject differently" {
   quotation = hold(subject: "Bolts. Urgent", text: "Ship them.")
@@ -21,4 +22,47 @@ test "a folded subject brings no request" {
 test "copies that differ only in the spacing of their subjects are one message" {
   case = opened([hold(subject: "Bolts.  Urgent"), hold(subject: "Bolts. Urgent")])
   expect cells(case, ["Source"]) == ["A; B"]
+}
+
+table Subject | text: Str {
+  plain       | "Bolts for lot 7"
+  reply       | "RE: Bolts for lot 7"
+  tagged      | "[EXT] FW: bolts for lot 7"
+  other       | "Lunch at noon"
+}
+
+table Gap | text: Str {
+  one     | " "
+  two     | "  "
+  tab     | "\t"
+  mixed   | " \t "
+  hard    | "\u{a0}"
+  folded  | "\n\t"
+}
+
+table Clock | text: Str {
+  same      | "9:07 AM"
+  rounded   | "9:08 AM"
+  zoned     | "10:07 AM"
+}
+
+// A copy of Ann's email, or a quotation of it. Its subject has `gap` for each space.
+data Sighting { subject: Subject, gap: Gap, clock: Clock, is_quoted: Bool, is_altered: Bool }
+
+fn outcome(sightings: [Sighting]) -> (Text, List<Text>) {
+  case = opened(sightings.map(it => {
+    subject = it.subject.text.replace(" ", it.gap.text)
+    text = if it.is_altered { "Ship them." } else { "Hold the bolts." }
+    email = note(ann_lee, it.clock.text, text, fields: "Subject: {subject}\nTo: {bo_kim}")
+    if it.is_quoted { bo_answers(email) } else { email }
+  }))
+
+  (findings_in(case), items(case).map(item => wording_of(item)))
+}
+
+test "spacing a pile's subjects changes neither the counts, the reading list nor the request" (
+  drawn: List<Sighting>,
+) {
+  sightings = drawn.first_items(6)
+  expect outcome(sightings) == outcome(sightings.map(it => Sighting { ..it, gap: :one }))
 }

@@ -4,7 +4,7 @@ import unicode
 import ./dates { Sent, is_offset, parse_sent }
 import ./entries { ends_with_address, has_address }
 import ./people { Person, parse_people, parse_person }
-import ./wording { ends_sentence }
+import ./wording { ends_sentence, evened, wording_of }
 
 pub data Header {
   sender: Person = Person {},
@@ -66,6 +66,14 @@ pub fn Header.topic(self) -> Text {
   }
 
   untagged(rest)
+}
+
+// Subjects that differ only in spacing have one topic.
+pub proof fn spacing_makes_no_topic(a: Header, b: Header) {
+  require evened(utf8_chars(a.subject)) == evened(utf8_chars(b.subject))
+  claim a.topic() == b.topic()
+
+  utf8_back(wording_of(a.subject), wording_of(b.subject))
 }
 
 fn prefix_of(subject: Str) -> Text {
