@@ -170,7 +170,7 @@ REVIEWS.md has cases where they go wrong. Below, a passage's words are those tha
    list with its own message, so it's taken for another of that name only if their emails were taken
    for copies.
 3. **So is every remark and new header word, every subject, and every file that a quotation names.**
-   Subjects go without their RE: or FW:.
+   Subjects go without their RE: or FW:, and two that differ only in spacing are one.
 4. **An email is never skipped if a quotation that was matched to it has different words.** Those
    emails, and no others, count as altered. Each changed wording is kept with all the quotations that
    have it, and is on the reading list too.
@@ -220,9 +220,10 @@ rests on a check at run time.
   proofs begin with the decoded text.
 - Matching quotations to messages, and linking messages into conversations. One test invents
   conversations, withholds and alters parts of them, and checks that the truth is found again. Others
-  draw quotations that compete for one message, and piles of emails that all end with one notice. So
-  which is the better match, which missing message a quotation repeats, and that a faithful
-  quotation isn't requested as missing are only tested.
+  draw quotations that compete for one message, piles of emails that all end with one notice, and
+  piles whose subjects are spaced anew. So which is the better match, which missing message a
+  quotation repeats, that a faithful quotation isn't requested as missing, and that a subject's
+  spacing changes no count or request are only tested.
 - Finding boilerplate. One test compares the phrases that are found with a slow reading of the rule.
   Another checks that a drawn pile reads as if what's set aside had never been written, in whichever
   order the switches were turned on. The suggestions, the counts, saving the switches, the search and
@@ -283,7 +284,9 @@ rests on a check at run time.
 - Subjects are compared without any RE:, FW:, `[EXTERNAL]` or `[EXT]` at their start, in any case or
   order. Other tags, and whatever follows them, stay part of the subject. Two emails are copies of
   one message only if their whole subjects are equal, so there a tag tells them apart, as RE: does.
-  An email's own header shows its names and subject as written.
+  Wherever subjects are compared, any run of spaces, tabs or line breaks counts as one space. But in
+  a paste, an indented line under Subject is the rest of it only if another field follows, or the
+  email is raw. An email's own header shows its names and subject as written.
 - An email's own header puts it on the list only for its subject, files, blind copies, a remark or a
   recipient whom a quotation leaves out. Its sender and date don't, nor does its Bates, Custodian,
   Reply-To, Message-ID, In-Reply-To or References field, nor a usual Importance or Sensitivity such

@@ -121,7 +121,7 @@ test "whatever an indented line is taken for, its words are in the chronology or
 }
 
 test "an .eml file's folded line is still part of its field" {
-  email = "MIME-Version: 1.0\n{to_last}  Cy Fox\n\nHold the bolts."
+  email = "{each("", "MIME-Version: 1.0\n")}{to_last}  Cy Fox\n\nHold the bolts."
   expect cells(opened([email], name: "a.eml"), ["To", "Text"])
     == ["{bo_kim}; Cy Fox|Hold the bolts."]
   expect cells(opened([email], name: "a.txt"), ["To", "Text"])

@@ -343,7 +343,7 @@ fn is_duplicate(message: Seen, own: Passage) -> Bool {
 
   (first, second) = (message.model.header, own.header)
   message.model.wording == own.wording
-    and first.subject == second.subject
+    and first.compared_subject() == second.compared_subject()
     and timing(first, second) == :exact
     and second.sender.fits(message.senders)
     and (first.to.size, first.cc.size) == (second.to.size, second.cc.size)

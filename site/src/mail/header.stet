@@ -54,13 +54,18 @@ pub fn Header.time_exactness(self) -> Int {
 // A key that sorts by time, with undated messages last.
 pub fn Header.order(self) -> Int { @sent?.minute() else Int.max_value() }
 
-pub fn Header.is_forward(self) -> Bool { forward_prefixes.has(prefix_of(@subject)) }
+// The subject is shown as it's written, and compared with each run of spacing as one space.
+pub fn Header.compared_subject(self) -> Text { wording_of(@subject) }
 
-pub fn Header.is_reply(self) -> Bool { reply_prefixes.has(prefix_of(@subject)) }
+pub fn Header.is_forward(self) -> Bool { forward_prefixes.has(prefix_of(@compared_subject())) }
+
+pub fn Header.is_reply(self) -> Bool { reply_prefixes.has(prefix_of(@compared_subject())) }
 
 // The subject, without any "Re:", "Fwd:" or "[EXTERNAL]" in front of it.
-pub fn Header.topic(self) -> Text {
-  var rest = @subject[..]
+pub fn Header.topic(self) -> Text { topic_of(@compared_subject()) }
+
+fn topic_of(subject: Str) -> Text {
+  var rest = subject
   while forward_prefixes.has(prefix_of(rest)) or reply_prefixes.has(prefix_of(rest)) {
     rest = rest.cut(':').1 else ""
   }
@@ -73,7 +78,7 @@ pub proof fn spacing_makes_no_topic(a: Header, b: Header) {
   require evened(utf8_chars(a.subject)) == evened(utf8_chars(b.subject))
   claim a.topic() == b.topic()
 
-  utf8_back(wording_of(a.subject), wording_of(b.subject))
+  utf8_back(a.compared_subject(), b.compared_subject())
 }
 
 fn prefix_of(subject: Str) -> Text {
@@ -104,7 +109,8 @@ pub fn read_fields(lines: [Text], is_quoted: Bool = false) -> (Header, Int)? {
     } else if fields.get(last) is some(value)
         and (continues(last, value, line)
           or is_wrapped(last, lines[used - 1..], is_quoted)
-          or lists_more(last, lines[used - 1..], fields)) {
+          or lists_more(last, lines[used - 1..], fields)
+          or (is_indented(line) and leads_to_field(lines[used..], fields, is_indented))) {
       // More people under a From line that ends the header are recipients.
       if last == "from"
           and begins_entry(lines[used - 1], line)
@@ -209,7 +215,7 @@ fn continues(name: Str, value: Str, line: Str) -> Bool {
 
 fn is_list(name: Str) -> Bool { name is "to" | "cc" | "bcc" }
 
-fn is_indented(line: Str) -> Bool { line.get(0) is some(' ' | '\t') and not line.is_blank() }
+pub fn is_indented(line: Str) -> Bool { line.get(0) is some(' ' | '\t') and not line.is_blank() }
 
 // Whether the second of these lines has more recipients, though no mark or indent says so. Either
 // the header goes on under it, or it finishes a name that the first had no room for.

@@ -4,7 +4,7 @@ import extra/mbox
 import extra/mime
 
 import ./document { Document, Fingerprint, digest_of, lines_of }
-import ./header { field_names, is_field_name, read_fields }
+import ./header { field_names, is_field_name, is_indented, read_fields }
 import ./html_text
 import ./quotes { is_quotation_rule, with_quotations_marked }
 import ./stamps { lines_above_header, read_stamp }
@@ -122,8 +122,17 @@ fn read_stamped(lines: [Text]) -> Document fails Refusal {
 
 fn read_piece(text: Str, is_pasted: Bool = false) -> Document fails Refusal {
   if is_mime(text) { return decode(text, is_pasted: is_pasted) }
-  if read_fields(lines_of(text)) is none { fail Refusal.no_header }
+  lines = lines_of(text)
+  (_, used) = read_fields(lines) else fail Refusal.no_header
+  if not is_pasted and is_folded(lines[..used], lines[used..]) { return decode(text) }
   Document { label: "", text: text.trim() }
+}
+
+// Whether the rest of an .eml file's header is indented lines, which a paste would take for text.
+fn is_folded(header: [Text], rest: [Text]) -> Bool {
+  is_raw = header.all(line => is_indented(line) or is_field_name(line.cut(':').0))
+  end = rest.find_where(line => not is_indented(line)) else rest.size
+  is_raw and end > 0 and rest.get(end)?.is_empty() != false
 }
 
 fn is_mime(bytes: [u8]) -> Bool {

@@ -122,7 +122,7 @@ fn searchable(message: Message) -> Text {
 }
 
 fn words_of(header: Header, text: Str) -> Text {
-  [header.subject, full_names(header.people()), wording_of(text)].join(" ")
+  [header.compared_subject(), full_names(header.people()), wording_of(text)].join(" ")
 }
 
 view Summary(conversation: Conversation) {
