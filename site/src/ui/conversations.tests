@@ -2,6 +2,8 @@ import test_tabs { BrowserTab, css, open_tab }
 
 import ../case/chronology { ann, bo, cy, read_columns }
 import ../case/opened { hold }
+import ../case/piles { ann_lee }
+import ../case/senders { pat_cole }
 import ./opening { open_pile }
 
 with test_tabs
@@ -56,6 +58,17 @@ test "a search leads to the message that has the words, even across a line break
 test "a search finds a subject however it's spaced" {
   tab = open_pile([hold(subject: "Bolts.  Urgent")])
   tab.type("Search the messages", "Bolts. Urgent")
+  expect tab.count(css(".index li")) == 1
+}
+
+test "an email shows everyone in its From line, and a search finds each" {
+  (written, shown) = each(
+    ("{pat_cole} on behalf of {ann_lee}", "{pat_cole} on behalf of {ann_lee}"),
+    ("\"{ann_lee}\" <pat@evil.example>", "{ann_lee} <pat@evil.example>"),
+  )
+  tab = open_pile([hold(sender: written)])
+  expect tab.texts(css(".reader .senders")) == ["From: {shown}"]
+  tab.type("Search the messages", each("Ann", "Pat"))
   expect tab.count(css(".index li")) == 1
 }
 
