@@ -1,6 +1,10 @@
 // An email that someone sent on another's behalf is the other's message.
+import ../mail/header { Header }
+import ../mail/people { parse_person }
+import ../mail/spellings { Someone, Spelling }
 import ./opened { as_sent, bo_answers, cells, cy_answers, hold, opened }
 import ./piles { ann_lee, cy_fox, findings_in, items }
+import ./recipients { Scrap, jumble }
 
 pub const pat_cole = "Pat Cole <pcole@acme.example>"
 
@@ -40,4 +44,82 @@ test "a From line with two authors loses neither" {
   email =
     each(hold(sender: "{ann_lee}, {cy_fox}"), as_sent(hold(sender: "{ann_lee}\nFrom: {cy_fox}")))
   expect cells(opened([email]), ["From"]) == ["{ann_lee}; {cy_fox}"]
+}
+
+table Phrase | text: Str {
+  lower      | " on behalf of "
+  outlook    | " On Behalf Of "
+  capitals   | "  ON BEHALF  OF "
+  bold       | " *On Behalf Of *"
+  printed    | "; on behalf of; "
+  folded     | "\n  on behalf\n\tof "
+}
+
+type Form = pasted | sent | quoted | attributed
+
+// The header that's read where this is written as the sender.
+fn header_with(sender: Str, form: Form) -> Header {
+  email = match form {
+    :pasted => hold(sender: sender)
+    :sent => as_sent(hold(sender: sender))
+    :quoted => bo_answers(hold(sender: sender))
+    :attributed => cy_answers(sender: sender.replace("\n", " "))
+  }
+
+  opened([email]).emails[0].passages[if form is :pasted | :sent { 0 } else { 1 }].header
+}
+
+test "it's Ann's message however the two are spelled, and Pat's address is never hers" (
+  pats: Spelling,
+  phrase: Phrase,
+  anns: Spelling,
+  form: Form,
+) {
+  pat = Someone {
+    given: "Pat",
+    initial: "J.",
+    surname: "Cole",
+    note: "Admin",
+    address: "pcole@a.example",
+  }
+
+  ann = Someone {
+    given: "Ann",
+    initial: "M.",
+    surname: "Lee",
+    note: "QA",
+    address: "alee@a.example",
+  }
+
+  agent = pat.spelled(Spelling {
+    ..pats,
+    locator: if form == :attributed { :angled } else { pats.locator },
+  })
+
+  header = header_with(agent + phrase.text + ann.spelled(anns), form)
+  expect header.sender == parse_person(ann.spelled(anns))
+  expect header.people().has(parse_person(agent))
+}
+
+test "nor is it hers when it comes after both names" {
+  sender = each(
+    "\"Pat Cole on behalf of Ann Lee\" <pcole@acme.example>",
+    "Pat Cole (on behalf of Ann Lee) <pcole@acme.example>",
+    "Pat Cole on behalf of Ann Lee <pcole@acme.example>",
+    "{pat_cole} on behalf of Ann Lee <pcole@acme.example>",
+  )
+  expect cells(opened([hold(sender: sender)]), ["From"]) == ["{pat_cole} on behalf of Ann Lee"]
+}
+
+test "no address is lost from a From line, however badly it's written" (
+  scraps: List<(Scrap, u8)>,
+  phrase_at: u8,
+) {
+  (jumbled, addresses) = jumble(scraps)
+  line = "Di {jumbled}.".replace_first(
+    "p{phrase_at % 4}@a.example ",
+    "p{phrase_at % 4}@a.example on behalf of ",
+  )
+  shown = cells(opened([each(hold(sender: line), as_sent(hold(sender: line)))]), ["From"])[0]
+  expect addresses.filter(address => not shown.contains(address)).is_empty()
 }
