@@ -87,6 +87,11 @@ Everyone with an address in To, Cc or Bcc is a recipient, whether commas, semico
 a mix of them come between. A group's title, such as "Legal:", isn't part of anyone's name. Nor does
 an address inside a quoted name hide the one that follows it.
 
+In an email's header or a quotation's, "X on behalf of Y", in any case, is Y's message. It's matched
+and requested as Y's, and X's address is never taken for Y's. The message shows its whole From line,
+both downloads have it, and a search finds either name. So it is with a second author, though the
+message is the first one's.
+
 ### Boilerplate
 
 There's a switch for each of these that the pile has, with an example and the number of emails that
@@ -134,8 +139,8 @@ Rows go by the time as the page shows it, earliest first, with no allowance for 
 reply from another time zone can come before what it answers.** A date alone comes first in its day,
 even before 12:00 AM, and messages with no readable date come last. Ties go alphabetically by Source.
 
-- **Sent, From, To, Cc, Bcc** and **Subject** are the message's, as they show when it's chosen, so Bcc
-  draws on every copy. Times and people are written as in the reading list's download.
+- **Sent, From, To, Cc, Bcc** and **Subject** are the message's, as they show when it's chosen, so From
+  and Bcc draw on every copy. Times and people are written as in the reading list's download.
 - **Text** is its own words as they're compared: on one line, without what it quotes or what's set
   aside, and with straight quotes if that switch is on.
 - **Files** has the names of its attachments, including any that only a quotation of it names.
@@ -281,6 +286,9 @@ rests on a check at run time.
   brackets after an address is left out, and so are any last words after one in a list of one line.
   A line that isn't indented has more recipients only if it follows a separator, if it finishes a
   name that was wrapped, or if it has an address and another field follows.
+- If "X on behalf of Y" has just one address, at its end, that's taken for X's when the phrase is in
+  quotes or round brackets, or when it has a word of X's name and none of Y's. A quotation that names
+  only X isn't matched to Y's message. A raw email's Sender field is left out.
 - Subjects are compared without any RE:, FW:, `[EXTERNAL]` or `[EXT]` at their start, in any case or
   order. Other tags, and whatever follows them, stay part of the subject. Two emails are copies of
   one message only if their whole subjects are equal, so there a tag tells them apart, as RE: does.

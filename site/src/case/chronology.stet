@@ -51,7 +51,7 @@ fn Row.order(self) -> (Int, Int, Text, Text) {
 fn Row.cells(self) -> List<Text> {
   [
     @header.when(),
-    @header.sender.full(),
+    @header.from_line(),
     full_names(@header.to),
     full_names(@header.cc),
     full_names(@header.bcc),

@@ -108,6 +108,7 @@ fn pooled_header(basis: Place, found: Sources, emails: [Email]) -> Header {
   for place in found.places {
     other = place.passage(emails).header
     if not header.sender.is_known() { header.sender = other.sender }
+    pool_byline(edit header, other)
     if other.time_exactness() > header.time_exactness() { header.sent = other.sent }
     if header.subject.is_empty() { header.subject = other.subject }
     if header.recipients().is_empty() {
@@ -128,8 +129,15 @@ fn merged_header(take header: Header, found: Sources, emails: [Email]) -> Header
       it => not header.bcc.has(it) and not header.bcc.any(listed => listed.is_same(it))
     )
     header.bcc.append(unlisted)
+    pool_byline(edit header, other)
     if header.in_reply_to.is_empty() { header.in_reply_to = other.in_reply_to }
   }
 
   header
+}
+
+// Some mail programs give only the person whose message it is.
+fn pool_byline(edit header: Header, other: Header) {
+  if header.coauthors.is_empty() { header.coauthors = other.coauthors }
+  if header.agents.is_empty() { header.agents = other.agents }
 }

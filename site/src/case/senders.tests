@@ -123,3 +123,10 @@ test "no address is lost from a From line, however badly it's written" (
   shown = cells(opened([each(hold(sender: line), as_sent(hold(sender: line)))]), ["From"])[0]
   expect addresses.filter(address => not shown.contains(address)).is_empty()
 }
+
+test "a message's row has Pat if only its second copy does" {
+  both = "{pat_cole} on behalf of {ann_lee}"
+  expect cells(opened([hold(), hold(sender: both)]), ["From", "Source"]) == ["{both}|A; B"]
+}
+
+expect cells(opened([hold(sender: "Jon Behalf Oftedal")]), ["From"]) == ["Jon Behalf Oftedal"]

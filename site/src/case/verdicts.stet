@@ -208,7 +208,7 @@ pub fn spreadsheet(case: Case, has_switches: Bool = false) -> Text {
     [
       case.emails[email].label,
       header.when(),
-      header.sender.full(),
+      header.from_line(),
       header.subject,
       verdict.word(),
       verdict.why(case),

@@ -1,13 +1,17 @@
 // The lines that say who wrote a message, whether they top an email or introduce a quotation.
 import unicode
 
+import ./byline { Byline, begins_on_behalf, parse_byline }
 import ./dates { Sent, is_offset, parse_sent }
 import ./entries { ends_with_address, has_address }
-import ./people { Person, parse_people, parse_person }
+import ./people { Person, full_names, parse_people }
 import ./wording { ends_sentence, evened, wording_of }
 
 pub data Header {
   sender: Person = Person {},
+  // The others in its From line. See Byline.
+  coauthors: List<Person> = [],
+  agents: List<Person> = [],
   to: List<Person> = [],
   cc: List<Person> = [],
   bcc: List<Person> = [],
@@ -39,7 +43,19 @@ pub fn Header.recipients(self) -> List<Person> { @to + @cc + @bcc }
 pub fn Header.open_recipients(self) -> List<Person> { @to + @cc }
 
 pub fn Header.people(self) -> List<Person> {
-  if @sender.is_known() { [@sender] + @recipients() } else { @recipients() }
+  ([@sender] + @coauthors + @agents).filter(person => person.is_known()) + @recipients()
+}
+
+// Everyone in its From line, with their addresses.
+pub fn Header.from_line(self) -> Text {
+  authors = full_names([@sender] + @coauthors)
+  if @agents.is_empty() { authors } else { "{full_names(@agents)} on behalf of {authors}" }
+}
+
+// The header that has just this From line.
+pub fn Header.from(line: Str) -> Header {
+  Byline { sender, coauthors, agents } = take parse_byline(line)
+  Header { sender, coauthors, agents }
 }
 
 pub fn Header.when(self) -> Text {
@@ -188,6 +204,7 @@ fn begins_entry(above: Str, line: Str) -> Bool {
     and not ends_with_separator(above)
     and has_address(line)
     and line.trim()[0] is not '<' | '['
+    and not begins_on_behalf(line)
 }
 
 fn ends_with_separator(line: Str) -> Bool {
@@ -271,7 +288,7 @@ fn header_of(fields: Map<Text, Text>) -> Header {
     else ""
   attachments = (fields.get("attachments") else "").split_text(";").map(name => "{name.trim()}")
   Header {
-    sender: parse_person(fields.get("from") else ""),
+    ..Header.from(fields.get("from") else ""),
     to: parse_people(fields.get("to") else ""),
     cc: parse_people(fields.get("cc") else ""),
     bcc: parse_people(fields.get("bcc") else ""),
@@ -287,19 +304,20 @@ fn header_of(fields: Map<Text, Text>) -> Header {
 
 // Reads "On Mar 4, 2025 at 2:05 PM, Ann Lee <ann@example.com> wrote:", or just "Ann Lee wrote:".
 pub fn parse_attribution(line: Str) -> Header? {
+  (sent_as_written, who) = try cut_attribution(line)
+  Header { ..Header.from(who), sent: parse_sent(sent_as_written), sent_as_written }
+}
+
+// Its time and its sender, as they're written.
+pub fn cut_attribution(line: Str) -> (Text, Text)? {
   words = unicode.words(try line.trim().strip_suffix("wrote:")).map(word => "{word}")
-  if words.first() != "On" { return Header { sender: parse_person(words.join(" ")) } }
+  if words.first() != "On" { return ("", words.join(" ")) }
 
   // A name can have a number in it too, as "3M Sales" does.
   ends = time_ends(words)
   end = ends.first_where(it => parse_sent(time_before(it, words))?.clock is not none)
     else try ends.last()
-  sent_as_written = time_before(end, words)
-  Header {
-    sender: parse_person(words[end..].join(" ")),
-    sent: parse_sent(sent_as_written),
-    sent_as_written,
-  }
+  (time_before(end, words), words[end..].join(" "))
 }
 
 fn time_before(end: Int, words: [Text]) -> Text { words[1..end].join(" ").trim_suffix(",") }

@@ -4,7 +4,7 @@ import unicode
 
 import ./entries { has_address }
 import ./header { Header, field_names, parse_field }
-import ./people { parse_people, parse_person }
+import ./people { parse_people }
 import ./wording { split_words, wording_of }
 
 // Lines above the first field, such as "Ann Lee wrote:", make one that has no name.
@@ -54,8 +54,12 @@ pub fn remarks_in(heading: Str, is_quoted: Bool) -> List<Text> {
 // The remarks, and any field of a quotation that has words which the Header left out.
 pub fn extra_fields(heading: Str, header: Header, is_quoted: Bool) -> List<Text> {
   people = header.people().map(it => if it.address.has(' ') { it.name } else { it.full() })
-  shown =
-    Set.of(words_in((people + header.attachments + [header.subject, header.when()]).join(" ")))
+  others = [
+    header.subject,
+    header.when(),
+    if header.agents.is_empty() { "" } else { "on behalf of" },
+  ]
+  shown = Set.of(words_in((people + header.attachments + others).join(" ")))
   extra = fields_in(heading).filter(field => {
     field.is_remark(is_quoted) or (is_quoted and words_in(field.value).any(it => not shown.has(it)))
   })
@@ -74,16 +78,20 @@ fn Field.is_remark(self, is_quoted: Bool) -> Bool {
 // Whether it took in a line with words that are in no name or address, which may have been text.
 fn Field.hides_later_words(self) -> Bool {
   later = @value.cut('\n').1 else return false
-  kept = match @name {
-    "" | "subject" | "attachments" => return false
-    "from" => [parse_person(@value)].list()
-    "to" | "cc" | "bcc" => parse_people(@value)
-    else =>
-      return later.words().list().any(word => not has_address(word) and not word.starts_with("<"))
+  if @name is "" | "subject" | "attachments" { return false }
+  if @name is not "from" | "to" | "cc" | "bcc" {
+    return later.words().list().any(word => not has_address(word) and not word.starts_with("<"))
   }
 
-  shown = Set.of(words_in(kept.map(it => "{it.name} {it.address} {it.path}").join(" ")))
-  words_in(later).any(word => not shown.has(word))
+  // The lines under From are read as more of it, or else as recipients.
+  listed = parse_people(@value).map(it => "{it.full()} {it.path}").join(" ")
+  lacks_words(listed, later)
+    or (@name == "from" and lacks_words(Header.from(@value).from_line(), later))
+}
+
+fn lacks_words(shown: Str, written: Str) -> Bool {
+  kept = Set.of(words_in(shown))
+  words_in(written).any(word => not kept.has(word))
 }
 
 fn Field.text(self) -> Text {

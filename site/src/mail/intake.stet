@@ -170,7 +170,7 @@ fn decode(stored: [u8], is_pasted: Bool = false) -> Document fails Refusal {
 fn field_text(message: mime.Part, name: Str) -> Text? {
   values = message.headers.get_all(name).map(it => lines_of(utf8.field_of(it, message)).join(" "))
   first = try values.first()
-  if name is "To" | "Cc" | "Bcc" { values.join(", ") } else { first }
+  if name is "From" | "To" | "Cc" | "Bcc" { values.join(", ") } else { first }
 }
 
 // In a paste, a line such as "Note: don't ship" can come straight under the header.

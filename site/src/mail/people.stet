@@ -142,7 +142,7 @@ pub fn parse_people(text: Str) -> List<Person> {
 
 // An entry is one person. But a stray quote or bracket can leave others in it, and their addresses
 // are kept.
-fn people_in(entry: Str) -> List<Person> {
+pub fn people_in(entry: Str) -> List<Person> {
   person = parse_person(entry)
   if entry.count("@") == person.address.count("@") { return [person] }
   kept = Set.of(addresses_in("{person.name} {person.address} {person.path}"))

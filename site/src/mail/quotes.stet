@@ -3,9 +3,9 @@ import unicode
 
 import ./boilerplate { Boilerplate }
 import ./email { Draft, Passage }
-import ./header { Header, parse_attribution, read_fields }
+import ./header { Header, cut_attribution, parse_attribution, read_fields }
 import ./names { cut_notes }
-import ./people { Person }
+import ./people { Person, parse_person }
 import ./placement { Placed, accounts_for, has_a_home, ink_at, is_unmarked, keeps_every_line }
 import ./wording { add_line, ink }
 
@@ -192,8 +192,9 @@ pub fn is_quotation_rule(line: Str) -> Bool {
 }
 
 fn Lines.attribution_at(self, at: Int) -> Opening? {
-  (header, end) = try @read_attribution(at)
-  if not could_be_someone(header.sender) { return none }
+  (line, end) = try @read_attribution(at)
+  header = try parse_attribution(line)
+  if not could_be_someone(try writer_in(line)) { return none }
   depth = @depths[at]
   next_depth = @depths[@next_filled(end) else at]
   if next_depth > depth {
@@ -215,15 +216,21 @@ fn Lines.attribution_at(self, at: Int) -> Opening? {
 
 // A long address pushes the end of an attribution onto a second line, or its last word onto a
 // third.
-fn Lines.read_attribution(self, at: Int) -> (Header, Int)? {
-  if parse_attribution(@texts[at]) is some(header) { return (header, at + 1) }
+fn Lines.read_attribution(self, at: Int) -> (Text, Int)? {
+  if cut_attribution(@texts[at]) is not none { return (@texts[at], at + 1) }
   if not @texts[at].starts_with("On ") { return none }
   end = if @texts.get(at + 2)?.trim() == "wrote:" { at + 3 } else { at + 2 }
   if end > @texts.size { return none }
-  wrapped = try parse_attribution(@texts[at..end].join(" "))
-  if wrapped.sent is none or wrapped.sender.address_or_path().is_empty() { return none }
-  (wrapped, end)
+  line = @texts[at..end].join(" ")
+  if parse_attribution(line)?.sent is none or (try writer_in(line)).address_or_path().is_empty() {
+    return none
+  }
+
+  (line, end)
 }
+
+// All that stands between an attribution's time and its last word, read as one person.
+fn writer_in(line: Str) -> Person? { parse_person((try cut_attribution(line)).1) }
 
 // "I can't believe what she wrote:" is the writer's own sentence, and mustn't vanish into a name.
 fn could_be_someone(person: Person) -> Bool {

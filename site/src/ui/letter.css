@@ -1,6 +1,6 @@
 .envelope { display: flex; gap: 10px; align-items: start }
 .who { flex: 1; min-width: 0; overflow-wrap: anywhere }
-.when, .recipients { font-size: 0.8rem; color: var(--muted-foreground) }
+.when, .senders, .recipients { font-size: 0.8rem; color: var(--muted-foreground) }
 .marks { display: grid; gap: 2px; justify-items: end; max-width: 45%; text-align: end }
 .label { display: contents }
 

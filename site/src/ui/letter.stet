@@ -25,6 +25,7 @@ pub view Envelope(message: Size, header: Header, setting: Setting, children: vie
     <div class="who">
       <b title={header.sender.full()}>{header.sender.short()}</b>
       <div class="when">{header.when()}</div>
+      if is_more_than_a_name(header) { <div class="senders">"From: {header.from_line()}"</div> }
       for (field, people) in [("To", header.to), ("Cc", header.cc), ("Bcc", header.bcc)] key field {
         if not people.is_empty() {
           <div class="recipients" title={full_names(people)}>"{field}: {short_names(people)}"</div>
@@ -36,6 +37,11 @@ pub view Envelope(message: Size, header: Header, setting: Setting, children: vie
       children()
     </div>
   </header>
+}
+
+// Whether the sender's name alone would mislead. A name with an address in it can be a disguise.
+fn is_more_than_a_name(header: Header) -> Bool {
+  not header.agents.is_empty() or not header.coauthors.is_empty() or header.sender.name.has('@')
 }
 
 pub view Body(
