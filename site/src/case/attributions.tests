@@ -1,0 +1,29 @@
+// "On ... wrote:" introduces a quotation, whatever its writer is called.
+import ./opened { bo_answers, cells, cy_answers, hold, opened }
+import ./piles { ann_lee, findings_in, items }
+
+const when = "On Mon, Mar 3, 2025 at 9:07 AM"
+const office = "Law Office of Ann Lee and Partners <ann@law.example>"
+const army = "Lee, Ann M CIV USARMY DEVCOM AC (USA) <ann@army.example>"
+
+test "an altered email is read, though its sender has a long or unusual name" {
+  (sender, quotation) = each(
+    (office, "{when} {office} wrote:\n> Ship them."),
+    (office, "{when} {office} wrote:\nShip them."),
+    (office, "{when} {office.replace("<", "<\n")} wrote:\n> Ship them."),
+    (army, "{when} {army} wrote:\n> Ship them."),
+    ("Maria de Luca", "{when} Maria de Luca wrote:\n> Ship them."),
+  )
+  case = opened([hold(sender: sender), bo_answers(quotation), cy_answers(sender: sender)])
+  expect findings_in(case) == "3 messages: 0 missing, 1 altered. Read A B C"
+  expect cells(case, ["Text"]) == ["Hold the bolts.", "Shipping now.", "Noted."]
+  expect items(case).is_empty()
+}
+
+test "a sentence with no address and no marks under it is still text, and so is its quotation" {
+  text = "On March 3, 2025 at 9:07 AM the inspector from the county wrote:\nLot 7 is cracked."
+  expect findings_in(opened([hold(text: text)])) == "1 messages: 0 missing, 0 altered. Read A"
+  quotation = "{when} {ann_lee} wrote:\n> {text.replace("\n", "\n> ")}"
+  expect findings_in(opened([hold(text: text), bo_answers(quotation)]))
+    == "2 messages: 0 missing, 0 altered. Read B"
+}
