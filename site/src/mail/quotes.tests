@@ -195,3 +195,57 @@ test "the lines that are taken for a header are kept as they're written" {
 }
 
 test "any text can be split" (body: Text) { expect passages_in(body).size > 0 }
+
+table Word | text: Str {
+  name     | "Maria"
+  particle | "de"
+  listed   | "Lee,"
+  initial  | "M."
+  unit     | "(USA)"
+  firm     | "& Partners"
+  number   | "3M"
+}
+
+table Ending | text: Str {
+  absent     | ""
+  angled     | " <ann@law.example>"
+  square     | " [mailto:ann@law.example]"
+  bare       | " ann@law.example"
+}
+
+type Style = gmail | apple | unmarked
+
+test "whatever stands after the time is the sender, given an address or a marked line" (
+  words: List<Word>,
+  ending: Ending,
+  style: Style,
+) {
+  if (ending, style) == (:absent, :unmarked) { return }
+  name = (["office"] + words.map(word => "{word.text}") + ["east"]).join(" ")
+  line = wrapped("On Mon, Mar 3, 2025 at 9:07 AM {name}{ending.text} wrote:", each(30, 72, 9999))
+  quotation = match style {
+    :gmail => "{line}\n\n> Ship them."
+    :apple => "> {line.replace("\n", "\n> ")}\n>\n> Ship them."
+    :unmarked => "{line}\nShip them."
+  }
+
+  address = if ending == :absent { "" } else { "ann@law.example" }
+  passages = passages_in("Fine.\n\n{quotation}")
+  expect passages.map(it => it.wording) == ["Fine.", "Ship them."]
+  expect passages[1].header.sender == Person { name, address }
+  expect passages[1].header.when() == "Mar 3, 2025 at 9:07 AM"
+}
+
+test "the writer's own lines aren't taken for the start of a wrapped one" {
+  (own, attribution) = each(
+    ("On March 3, 2025 at 9:07 AM we shipped all of lot 7 to you.", "Ann Lee wrote:"),
+    ("On March 3, 2025 at 9:07 AM we shipped\nthe lot. Sorry!", "Ann Lee <a@a.example> wrote:"),
+    ("On March 3, 2025 at 9:07 AM we shipped", "On March 2, 2025 at 8:00 AM Ann Lee wrote:"),
+    ("On March 3, 2025 at 9:07 AM we shipped\n", "Ann Lee wrote:"),
+  )
+  expect outline("{own}\n{attribution}\n> Hold.")
+    == ["Me in 0: {own.trim().replace("\n", " ")}", "Ann Lee in 0: Hold."]
+}
+
+expect outline("This is what ann@a.example wrote:\n> No.")[0]
+  == "Me in 0: This is what ann@a.example wrote:"
