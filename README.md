@@ -92,6 +92,11 @@ and requested as Y's, and X's address is never taken for Y's. The message shows 
 both downloads have it, and a search finds either name. So it is with a second author, though the
 message is the first one's.
 
+After "On" and a readable date and time, whatever stands before "wrote:" is the sender if it ends
+with an address, or if the next line that isn't blank is marked as quoted. That holds when the line
+is wrapped, too. Any other line that ends "wrote:" has to name someone in six words or fewer, which
+begin with capitals unless there's an address.
+
 ### Boilerplate
 
 There's a switch for each of these that the pile has, with an example and the number of emails that
@@ -273,8 +278,8 @@ rests on a check at run time.
   that it may be. If a message's quotations give different senders, subjects or times, any will do.
 - "Not approved." is skipped if one reply quotes it faithfully, and another as "Approved." under
   a date alone or a false time. The other words are listed as a missing message, with no link to it.
-- Two people who both have addresses are the same just when those are. An address stands alone, or
-  in angle or square brackets. A path that begins `/O=` or `/o=` isn't one. Otherwise the names
+- Two people who both have addresses are the same just when those are. An address stands alone,
+  last, or in angle or square brackets. A path that begins `/O=` or `/o=` isn't one. Otherwise the names
   decide, in any case or order, and a middle initial or a note in round brackets makes no difference
   if only one of the two has one. Two different initials or notes mean two people. That goes for
   senders, recipients and blind copies. Nicknames, first initials and whole middle names aren't
@@ -308,7 +313,7 @@ rests on a check at run time.
   any indented line under a recipient who has no address. Its words are then in the To, Cc or Bcc.
   If some aren't, the field counts as a remark, unless the email is raw. Under a list that ends with
   a comma or a semicolon, a line is text only if it ends as a sentence does, so "Hold the bolts." is
-  text and "Approved." is a name. Under Reply-To or a message's id, an indented line is text unless
+  text and "Hold the bolts" is a name. Under Reply-To or a message's id, an indented line is text unless
   it begins with "<".
 - A second Date line in the middle of a header is left out. At the end, it's text even if a mail
   program wrote it, and so is a Sent line with no readable time under a header that has a Date. Any
@@ -323,6 +328,11 @@ rests on a check at run time.
   blank one follows, and it doesn't end as a sentence or a greeting does.
 - It knows the English quoting styles of Outlook, Gmail and Apple Mail. Any other quotation stays in
   the text of the email that has it. 3/4/25 is March 4, and times are shown as they're written.
+- So "On March 3, 2025 at 9:07 AM the inspector wrote:" above a marked line is a message from "the
+  inspector", even if it's the writer's own sentence. A wrapped line isn't joined across a blank
+  line, a field, another "On" with a date, a colon, or the end of a sentence. An initial or a common
+  abbreviation such as "Inc." ends none. A line that has marks itself needs more of them under it,
+  unless it's the first with those marks and doesn't come straight after another "wrote:".
 - A ">" before a digit, "=" or "$" is a quotation mark just when the line directly above has a mark
   in that position. Positions are counted in marks, so ">>" and "> >" are alike.
 - An email that comes as both plain text and HTML is read as plain text, unless that's blank. If the

@@ -93,6 +93,7 @@ fn Person.compared_name(self) -> Name {
 }
 
 // Reads a name, an address, or a name and then an address or a path in angle or square brackets.
+// An address can do without them if it's the last word.
 pub fn parse_person(text: Str) -> Person {
   from = enclosed_name_end(text)
   plain = text[from..].replace("[mailto:", "<").replace("<mailto:", "<")
@@ -102,6 +103,7 @@ pub fn parse_person(text: Str) -> Person {
   (address_at, written) = find_bracketed(plain, '<', is_address)
     else find_bracketed(plain, '[', is_address)
     else find_bracketed(plain, '<', it => not is_path(it))
+    else find_last_word(plain)
     else (plain.size, "")
 
   before = text[..from] + plain[..min(path_at, address_at)]
@@ -132,6 +134,13 @@ fn find_bracketed(text: Str, opener: Ascii, is_wanted: fn(Str) -> Bool) -> (Int,
   }
 
   none
+}
+
+// Where the last word begins and what it is, if it's an address and has other words before it.
+fn find_last_word(text: Str) -> (Int, Text)? {
+  (before, some(word)) = text.trim_chars(wrapping).cut_last(' ') else return none
+  if addresses_in(word) != [word.lower_ascii()] or has_address(before) { return none }
+  (text.cut_last_text(word).0.size, word)
 }
 
 fn is_address(text: Str) -> Bool { text.has('@') and not is_path(text) }

@@ -5,6 +5,7 @@ const ann = Person { name: "Ann Lee", address: "ann.lee@a.example" }
 expect parse_person(`"Ann Lee" <Ann.Lee@A.example>`) == ann
 expect parse_person("Ann Lee [mailto:ann.lee@a.example]") == ann
 expect parse_person("Ann Lee <ann.lee@a.example<mailto:ann.lee@a.example>>") == ann
+expect parse_person("Ann Lee ann.lee@a.example") == ann
 expect parse_person("").short() == "Unknown sender"
 
 fn names_in(text: Str) -> List<Text> { parse_people(text).map(person => person.short()) }

@@ -3,11 +3,12 @@ import unicode
 
 import ./boilerplate { Boilerplate }
 import ./email { Draft, Passage }
-import ./header { Header, cut_attribution, parse_attribution, read_fields }
+import ./entries { ends_with_address }
+import ./header { Header, cut_attribution, parse_attribution, parse_field, read_fields }
 import ./names { cut_notes }
-import ./people { Person, parse_person }
+import ./people { parse_person }
 import ./placement { Placed, accounts_for, has_a_home, ink_at, is_unmarked, keeps_every_line }
-import ./wording { add_line, ink }
+import ./wording { add_line, ends_sentence, ink }
 
 // An email's lines without their ">" marks, and how many marks each had.
 data Lines { texts: List<Text>, depths: List<Int> }
@@ -192,12 +193,9 @@ pub fn is_quotation_rule(line: Str) -> Bool {
 }
 
 fn Lines.attribution_at(self, at: Int) -> Opening? {
-  (line, end) = try @read_attribution(at)
-  header = try parse_attribution(line)
-  if not could_be_someone(try writer_in(line)) { return none }
+  (header, end) = @named_attribution(at) else try @timed_attribution(at)
   depth = @depths[at]
-  next_depth = @depths[@next_filled(end) else at]
-  if next_depth > depth {
+  if @depth_under(end) > depth {
     return Opening { header, depth: depth + 1, outer_depth: depth, end }
   }
 
@@ -205,37 +203,83 @@ fn Lines.attribution_at(self, at: Int) -> Opening? {
   if header.sent?.clock is none { return none }
 
   // Apple Mail gives it the marks of the quotation that it opens.
-  previous = @texts[..at].find_last_where(text => not text.is_blank()) else at
   Opening {
     header,
     depth,
-    outer_depth: if @depths[previous] < depth { depth - 1 } else { depth },
+    outer_depth: if @depths[@previous_filled(at)] < depth { depth - 1 } else { depth },
     end,
   }
 }
 
-// A long address pushes the end of an attribution onto a second line, or its last word onto a
-// third.
-fn Lines.read_attribution(self, at: Int) -> (Text, Int)? {
-  if cut_attribution(@texts[at]) is not none { return (@texts[at], at + 1) }
-  if not @texts[at].starts_with("On ") { return none }
-  end = if @texts.get(at + 2)?.trim() == "wrote:" { at + 3 } else { at + 2 }
-  if end > @texts.size { return none }
-  line = @texts[at..end].join(" ")
-  if parse_attribution(line)?.sent is none or (try writer_in(line)).address_or_path().is_empty() {
-    return none
-  }
-
-  (line, end)
+fn Lines.previous_filled(self, at: Int) -> Int {
+  @texts[..at].find_last_where(text => not text.is_blank()) else at
 }
 
-// All that stands between an attribution's time and its last word, read as one person.
-fn writer_in(line: Str) -> Person? { parse_person((try cut_attribution(line)).1) }
+fn Lines.depth_under(self, end: Int) -> Int { @next_filled(end).map(it => @depths[it]) else 0 }
+
+// One whose sender looks like a name, and where it ends. A long address pushes the end onto a
+// second line, or its last word onto a third.
+fn Lines.named_attribution(self, at: Int) -> (Header, Int)? {
+  var end = at + 1
+  if cut_attribution(@texts[at]) is none {
+    if not @texts[at].starts_with("On ") { return none }
+    end = if @texts.get(at + 2)?.trim() == "wrote:" { at + 3 } else { at + 2 }
+  }
+
+  line = (try @texts.slice(at, end)).join(" ")
+  (header, (_, who)) = (try parse_attribution(line), try cut_attribution(line))
+  is_whole = end == at + 1
+    or (header.sent is not none and not parse_person(who).address_or_path().is_empty())
+  if is_whole and could_be_someone(who) { (header, end) } else { none }
+}
 
 // "I can't believe what she wrote:" is the writer's own sentence, and mustn't vanish into a name.
-fn could_be_someone(person: Person) -> Bool {
+fn could_be_someone(who: Str) -> Bool {
+  person = parse_person(who)
   name = cut_notes(person.name).0
   words = unicode.words(name)
   is_a_name = words.all(word => word[0] is not 'a'..='z') or not person.address_or_path().is_empty()
-  person.is_known() and is_a_name and words.size <= 6 and not person.address.has(' ')
+  has_loose_address = who.has('@') and who.has(' ') and not who.has('<') and not who.has('[')
+  person.is_known()
+    and is_a_name
+    and words.size <= 6
+    and not person.address.has(' ')
+    and not has_loose_address
+}
+
+// After a date and a time, anything is the sender if it ends with an address, or if a marked
+// quotation follows.
+fn Lines.timed_attribution(self, at: Int) -> (Header, Int)? {
+  if not @texts[at].trim_start().starts_with("On ") { return none }
+  var end = at + 1
+  while not @texts[end - 1].trim_end().ends_with("wrote:") {
+    if not @wraps_onto(end) { return none }
+    end += 1
+  }
+
+  line = @texts[at..end].join(" ")
+  (header, (_, who)) = (try parse_attribution(line), try cut_attribution(line))
+  if header.sent?.clock is none or not header.sender.is_known() { return none }
+  if ends_with_address(who) or @is_marked_under(at, end) { (header, end) } else { none }
+}
+
+// Whether this line can be more of an attribution. If not, the lines above are someone's text.
+fn Lines.wraps_onto(self, at: Int) -> Bool {
+  line = @texts.get(at)?.trim() else return false
+  if line == "wrote:" { return true }
+  above = @texts[at - 1].trim_end()
+  is_another = line.starts_with("On ") and line.bytes.any(c => c.is_digit())
+  not line.is_blank()
+    and @depths[at] <= @depths[at - 1]
+    and not is_another
+    and parse_field(line) is none
+    and (line.starts_with("<") or not (ends_sentence(above) or above.ends_with(":")))
+}
+
+// In Apple Mail's style the attribution has the marks too. But if another has just opened them,
+// this is the first sentence of that one's quotation.
+fn Lines.is_marked_under(self, at: Int, end: Int) -> Bool {
+  (depth, above) = (@depths[at], @previous_filled(at))
+  opens_marks = @depths[above] < depth and not @texts[above].trim_end().ends_with("wrote:")
+  @depth_under(end) > depth or (@depth_under(end) == depth and opens_marks)
 }

@@ -1,5 +1,7 @@
 import unicode/wrapping
 
+import ./people { Person }
+
 fn passages_in(body: Str) -> List<Passage> {
   split(Header { sender: Person { name: "Me" } }, body.lines().map(line => "{line}"))
 }
@@ -242,6 +244,8 @@ test "the writer's own lines aren't taken for the start of a wrapped one" {
     ("On March 3, 2025 at 9:07 AM we shipped\nthe lot. Sorry!", "Ann Lee <a@a.example> wrote:"),
     ("On March 3, 2025 at 9:07 AM we shipped", "On March 2, 2025 at 8:00 AM Ann Lee wrote:"),
     ("On March 3, 2025 at 9:07 AM we shipped\n", "Ann Lee wrote:"),
+    ("On March 3, 2025 at 9:07 AM I told Bo.", "Ann Lee wrote:"),
+    ("On March 3, 2025 at 9:07 AM I got this:", "Ann Lee wrote:"),
   )
   expect outline("{own}\n{attribution}\n> Hold.")
     == ["Me in 0: {own.trim().replace("\n", " ")}", "Ann Lee in 0: Hold."]

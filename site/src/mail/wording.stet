@@ -13,12 +13,16 @@ pub fn split_words(lowered: Str) -> List<Str> {
   unicode.split_where(lowered, c => c == '_' or not unicode.is_word_char(c))
 }
 
-// A name can end with a stop too, as "Acme Inc." does, and so can a time.
+const abbreviations: List<Text> = [
+  "al", "co", "corp", "dept", "dr", "esq", "inc", "jr", "llc", "llp", "ltd", "mr", "mrs", "ms",
+  "ph", "sr", "st",
+]
+
+// A name or a time can end with a stop too, as "Acme Inc.", "Lee, Ann M." and "9 a.m." do.
 pub fn ends_sentence(line: Str) -> Bool {
-  word = unicode.words(line).last() else return false
-  word[word.size - 1] is '.' | '!' | '?'
-    and word[0] is not 'A'..='Z'
-    and word is not "a.m." | "p.m."
+  word = (unicode.words(line).last() else "").lower_ascii()
+  stem = word.strip_suffix(".") else return word.ends_with("!") or word.ends_with("?")
+  not stem.split_text(".").all(it => abbreviations.has(it) or (it.size == 1 and it[0] is 'a'..='z'))
 }
 
 // The words of a text, with one space between each and the next.
