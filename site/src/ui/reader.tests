@@ -87,3 +87,19 @@ test "each header shows its own spellings, and the map has nobody joining or lea
   tab.click(css(".links small", text: "Answered by"))
   expect tab.texts(css(".recipients, .reader h2")) == ["To: Lee, Ann M., Cy Fox", "RE: [EXT] Bolts"]
 }
+
+test "a reconstructed message that may be an email doesn't say that it was never handed over" {
+  reply = from_bo() + from_ann(clock: "9:08 AM", text: "Approved.")
+  (pile, absence, survival) = each(
+    ([from_ann(), reply].list(), "may not have been handed over", "May not have been handed over"),
+    ([reply].list(), "was never handed over", "Never handed over"),
+  )
+  tab = open_pile(pile.map(it => "Bates: {if it == reply { "B" } else { "A" }}\n{it}"))
+  expect tab.texts(css(".reader .stamp, .absence"))
+    == ["Reconstructed", "The original {absence}. This text is rebuilt from what's quoted in B"]
+  tab.click(css(".absence button"))
+  expect tab.texts(css(".survives")) == ["{survival}. It survives in B"]
+  tab.click("Close")
+  tab.click("Missing originals 1")
+  expect tab.has_text(css(".draft"), "Reconstructed from B.")
+}
