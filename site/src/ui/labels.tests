@@ -2,6 +2,7 @@
 // are. So a screen that's added later is held to the rule too.
 import test_tabs { BrowserTab, css }
 
+import ../case/piles { from_ann, from_bo }
 import ../sample/compose { Step, is_quoted, positions, stems_from, write }
 import ./desk { Screen }
 import ./opening { open_pile }
@@ -86,4 +87,20 @@ test "so is one that lies deep in a long thread, or has many sources" {
     uses_marks: i % 2 == 0,
     has_file: false,
   }))
+}
+
+test "nothing says that a message was never handed over if it may be an email in the pile" {
+  set_time_limit(120s)
+  quotation = from_ann(clock: each("9:08 AM", "6:07 AM"), text: "Approved.")
+  tab = open_pile([from_ann(), from_bo() + quotation])
+  var shown = List<Text>()
+  for screen in Screen.all {
+    tab.visit("/?case=own&view={screen.name}")
+    shown.push(tab.screen())
+  }
+
+  tab.visit("/?case=own&view=emails")
+  tab.click(css("tbody .bates", text: "DOC-002"))
+  shown.push(tab.screen())
+  expect shown.count(screen => screen.lower_ascii().contains("never handed over")) == 0
 }
