@@ -53,8 +53,8 @@ subjects don't disagree, and the times are off by no more than a minute or a tim
 if either one quotes the other, at any depth, even by way of another email. The pile can't settle
 whether it's a misquotation or a second message, so both stand. The email goes on the reading list,
 with a reason that names the quoting emails, and choosing either message shows a link to the other.
-The reconstructed message keeps its label and is still requested, and neither counts as altered on
-that account.
+The reconstructed message says that its original "may not have been handed over". It keeps its label
+and is still requested, and neither counts as altered on that account.
 
 A quotation may be of a *separate message* if its subject disagrees with that of the message that it
 was matched to, or if both give recipients and have none in common, counting blind copies. The match

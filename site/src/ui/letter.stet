@@ -58,7 +58,8 @@ pub view Body(
     }
     (:reconstructed(sources), :central) => {
       <p class="absence">
-        "The original was never handed over. This text is rebuilt from what's quoted in "
+        if may_be_in_pile(message) { "The original may not have been handed over." } else { "The original was never handed over." }
+        " This text is rebuilt from what's quoted in "
         <Citations sources={sources}/>
       </p>
       <Contents passage={passage} files={files}/>
@@ -71,10 +72,16 @@ pub view Body(
     (:reconstructed(sources), :in_email) => {
       <Contents passage={passage} files={files}/>
       children()
-      <p class="survives">"Never handed over. It survives in " <Citations sources={sources}/></p>
+      <p class="survives">
+        if may_be_in_pile(message) { "May not have been handed over." } else { "Never handed over." }
+        " It survives in "
+        <Citations sources={sources}/>
+      </p>
     }
   }
 }
+
+fn may_be_in_pile(reconstructed: Size) -> Bool { not desk.case.lookalikes_of(reconstructed).is_empty() }
 
 view Contents(passage: Passage, files: [Attachment]) {
   if passage.text.is_empty() {
