@@ -103,3 +103,12 @@ test "a reconstructed message that may be an email doesn't say that it was never
   tab.click("Missing originals 1")
   expect tab.has_text(css(".draft"), "Reconstructed from B.")
 }
+
+fn initials_of(sender: Str) -> List<Text> {
+  tab = open_pile([from_ann(sender: sender)])
+  tab.texts(css(".reader .avatar"))
+}
+
+test "a note in round brackets is no part of a sender's initials" {
+  expect initials_of("Lee, Ann (Quality)") == ["LA"]
+}
