@@ -112,3 +112,9 @@ fn initials_of(sender: Str) -> List<Text> {
 test "a note in round brackets is no part of a sender's initials" {
   expect initials_of("Lee, Ann (Quality)") == ["LA"]
 }
+
+test "wherever the note stands, and whatever it holds" {
+  set_time_limit(120s)
+  note = each("(QA)", "(Plant 2 (East) QA)")
+  expect initials_of(each("{note} Ann Lee", "Ann {note} Lee", "Ann Lee{note} {note}")) == ["AL"]
+}
