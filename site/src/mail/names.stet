@@ -1,6 +1,8 @@
 // A person's name, in a form that can be compared.
 import unicode
 
+import ./wording { wording_of }
+
 // The words are sorted, so "Reyes, Tomas", "Tomas Reyes" and "tomas.reyes" all give the same ones.
 // They include the middle initials, and not the note.
 pub type Name { words: List<Text>, initials: List<Text>, note: List<Text> }
@@ -47,6 +49,20 @@ pub fn cut_notes(text: Str) -> (Text, Text) {
 
   (outside + rest, inside)
 }
+
+// The words to take initials from. They're those outside any round brackets, if there are some.
+pub fn without_notes(name: Str) -> Text {
+  var outside = "", depth = 0
+  for char in name.chars {
+    if char == '(' { depth += 1 }
+    outside.push_char(if depth == 0 { char } else { ' ' })
+    if char == ')' and depth > 0 { depth -= 1 }
+  }
+
+  wording_of(if outside.is_blank() { name.trim_chars(ascii_set("()")) } else { outside })
+}
+
+expect without_notes("(Quality)") == "Quality"
 
 fn words_of(text: Str) -> List<Text> {
   words = unicode.split_where(text, c => not unicode.is_letter(c) and not unicode.is_digit(c))
