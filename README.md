@@ -287,7 +287,8 @@ rests on a check at run time.
   them apart are taken for one.
 - Where a list has a semicolon, a comma divides people only after an address or a group's title, so
   "Kim, Bo; Fox, Cy" is two people. A line break divides them only after an address, so a bare name
-  runs on into the name under it. Whatever stands before a colon is taken for a title. A note in
+  runs on into the name under it. Whatever stands before a colon is taken for a title, unless a
+  digit or a slash follows, so "undisclosed-recipients:;" is nobody. A note in
   brackets after an address is left out, and so are any last words after one in a list of one line.
   A line that isn't indented has more recipients only if it follows a separator, if it finishes a
   name that was wrapped, or if it has an address and another field follows.
@@ -385,8 +386,8 @@ rests on a check at run time.
 - A quotation with no date is compared with every message, each time that the page opens. Where half
   the emails have one, 1,000 emails take about 2 seconds, and 3,000 take 8.
 - The browser keeps one pile, unencrypted, until its emails are removed under **All emails**. An
-  email is decoded once, as it's added, so to have it read by newer rules for charsets, HTML or
-  stamps above a header, remove it and add it again. The switches and typed phrases are kept too,
+  email is decoded once, as it's added, so to have it read by newer rules for charsets, HTML,
+  stamps above a header, a folded subject or the lines under a raw email's header, remove it and add it again. The switches and typed phrases are kept too,
   even once the pile is empty, so remove any phrase that's confidential first.
 
 ## The code

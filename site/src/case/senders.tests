@@ -130,3 +130,8 @@ test "a message's row has Pat if only its second copy does" {
 }
 
 expect cells(opened([hold(sender: "Jon Behalf Oftedal")]), ["From"]) == ["Jon Behalf Oftedal"]
+
+test "an address in a sender's name isn't taken for the sender's" {
+  name = each("alee@acme.example via List", "Ann [alee@acme.example]", "\"{ann_lee}\"")
+  expect header_with("{name} <pay@evil.example>", :pasted).sender.address == "pay@evil.example"
+}

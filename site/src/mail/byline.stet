@@ -61,7 +61,14 @@ fn spells(address: Str, name: Str) -> Bool {
 
 // There's always a first, who may be unknown. It takes an address to show that there's another.
 fn senders_in(text: Str) -> List<Person> {
-  entries = split_after_addresses(tokens_of(text)).map(run => text_of(run))
+  var entries = split_after_addresses(tokens_of(text)).map(run => text_of(run))
+
+  // In "ann@a.example via List <list@b.example>", the first address is only part of a name.
+  if entries.get(1) is some(second) and second.has('<') and second.trim()[0] is not ',' | ';' and not entries[0].has('<') {
+    rest = entries.remove(1)
+    entries[0].add(rest)
+  }
+
   later = entries[1..].filter(it => has_address(it)).map(it => "{it.trim_start_chars(padding)}")
   ([entries[0]] + later).flat_map(entry => people_in(entry))
 }

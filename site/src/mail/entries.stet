@@ -76,11 +76,12 @@ fn split_at_commas(run: [Str]) -> List<Text> {
   entries
 }
 
-// Where a group's title, such as "Legal:", ends.
+// Where a group's title, such as "Legal:", ends. The colon of a time or a link ends none.
 fn title_end(tokens: [Str]) -> Int? {
   colon = try tokens.find(":")
   before = tokens[..colon]
-  if before.last() == "mailto" or before.any(it => is_locator(it)) { none } else { colon + 1 }
+  is_in_word = before.last() == "mailto" or tokens.get(colon + 1)?.get(0) is some('0'..='9' | '/')
+  if is_in_word or before.any(it => is_locator(it)) { none } else { colon + 1 }
 }
 
 fn is_surname(entry: Str) -> Bool {

@@ -16,6 +16,7 @@ expect names_in(`"Lee, Ann" <a@a.example>, bo@b.example, Cy Ray`)
 expect names_in("Lee, Ann; Ray, Cy;") == ["Lee, Ann", "Ray, Cy"]
 expect names_in("Lee, Ann") == ["Lee, Ann"]
 expect names_in(" ").is_empty()
+expect names_in("Room 10:30 <r@r.example>") == ["Room 10:30"]
 expect names_in("De Luca, Maria <m@a.example>, Bo Kim;") == ["De Luca, Maria", "Bo Kim"]
 expect names_in("Ann Lee\nLegal: Bo Kim, Cy Ray;") == ["Ann Lee", "Bo Kim", "Cy Ray"]
 expect names_in("Bo <b@b.example> (Legal), b@b.example <b@b.example>") == ["Bo", "b@b.example"]

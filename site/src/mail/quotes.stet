@@ -250,7 +250,7 @@ fn could_be_someone(who: Str) -> Bool {
 // After a date and a time, anything is the sender if it ends with an address, or if a marked
 // quotation follows.
 fn Lines.timed_attribution(self, at: Int) -> (Header, Int)? {
-  if not @texts[at].trim_start().starts_with("On ") { return none }
+  if not may_begin_with_date(@texts[at]) { return none }
   var end = at + 1
   while not @texts[end - 1].trim_end().ends_with("wrote:") {
     if not @wraps_onto(end) { return none }
@@ -268,12 +268,15 @@ fn Lines.wraps_onto(self, at: Int) -> Bool {
   line = @texts.get(at)?.trim() else return false
   if line == "wrote:" { return true }
   above = @texts[at - 1].trim_end()
-  is_another = line.starts_with("On ") and line.bytes.any(c => c.is_digit())
   not line.is_blank()
     and @depths[at] <= @depths[at - 1]
-    and not is_another
+    and not may_begin_with_date(line)
     and parse_field(line) is none
     and (line.starts_with("<") or not (ends_sentence(above) or above.ends_with(":")))
+}
+
+fn may_begin_with_date(line: Str) -> Bool {
+  line.trim_start().starts_with("On ") and line.bytes.any(c => c.is_digit())
 }
 
 // In Apple Mail's style the attribution has the marks too. But if another has just opened them,
