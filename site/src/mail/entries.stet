@@ -8,8 +8,9 @@ const enclosing = ascii_set(" \t\n\"'()<>[]")
 // semicolon, a comma divides people only after an address or a group's title.
 pub fn entries_in(list: Str) -> List<Text> {
   parts = tokens_of(list).split_where(token => token == ";").map(part => part.list())
+  keeps_rest = has_line_break(list)
   parts.flat_map(part => {
-    split_after_addresses(part, keeps_rest: has_line_break(list)).flat_map(run => {
+    split_after_addresses(part, keeps_rest: keeps_rest).flat_map(run => {
       has_commas = parts.size == 1 or run.first() == "," or title_end(run) is not none
       if has_commas { split_at_commas(run) } else { [text_of(run)] }
     })
@@ -111,12 +112,11 @@ fn is_locator(token: Str) -> Bool {
 }
 
 fn is_address_or_path(token: Str) -> Bool {
-  not addresses_in(token).is_empty() or (token.has('=') and is_path(inside(token)))
+  (token.has('@') and not addresses_in(token).is_empty()) or (token.has('=') and is_path(inside(token)))
 }
 
 // Each word that has something on both sides of an @, in lower case.
 pub fn addresses_in(text: Str) -> List<Text> {
-  if not text.has('@') { return [] }
   words = text.split_in(breaks).map(word => word.trim_chars(enclosing).lower_ascii())
   words.filter(word => word.bytes.find('@') is some(at) and 0 < at < word.size - 1)
 }

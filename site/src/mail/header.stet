@@ -36,6 +36,7 @@ const widest_wrap = 80
 
 const forward_prefixes: List<Text> = ["fw", "fwd"]
 const reply_prefixes: List<Text> = ["re"]
+const all_prefixes = forward_prefixes + reply_prefixes
 const external_tags: List<Text> = ["[external]", "[ext]"]
 
 pub fn Header.recipients(self) -> List<Person> { @to + @cc + @bcc }
@@ -82,9 +83,7 @@ pub fn Header.topic(self) -> Text { topic_of(@compared_subject()) }
 
 fn topic_of(subject: Str) -> Text {
   var rest = subject
-  while forward_prefixes.has(prefix_of(rest)) or reply_prefixes.has(prefix_of(rest)) {
-    rest = rest.cut(':').1 else ""
-  }
+  while rest.has(':') and all_prefixes.has(prefix_of(rest)) { rest = rest.cut(':').1 else "" }
 
   untagged(rest)
 }
@@ -113,6 +112,14 @@ fn untagged(subject: Str) -> Str {
 
 // Reads a block of fields at the start of `lines`, and says how many lines it takes.
 pub fn read_fields(lines: [Text], is_quoted: Bool = false) -> (Header, Int)? {
+  (fields, used) = try gather_fields(lines, is_quoted)
+  (header_of(fields), used)
+}
+
+// Just how many lines it takes, which is far quicker to find.
+pub fn header_size(lines: [Text]) -> Int? { (try gather_fields(lines, false)).1 }
+
+fn gather_fields(lines: [Text], is_quoted: Bool) -> (Map<Text, Text>, Int)? {
   var fields = Map<Text, Text>(), last = "", used = 0
 
   // Text that's copied from a PDF often has a blank line after each field.
@@ -150,11 +157,7 @@ pub fn read_fields(lines: [Text], is_quoted: Bool = false) -> (Header, Int)? {
   }
 
   end = text_start(lines[..used])
-  if end < used {
-    read_fields(lines[..end], is_quoted: is_quoted)
-  } else {
-    (header_of(fields), used)
-  }
+  if end < used { gather_fields(lines[..end], is_quoted) } else { (fields, used) }
 }
 
 // An email's text can begin straight under its header, with lines that look like more of it. This

@@ -4,7 +4,7 @@ import extra/mbox
 import extra/mime
 
 import ./document { Document, Fingerprint, digest_of, lines_of }
-import ./header { field_names, is_field_name, is_indented, read_fields }
+import ./header { field_names, header_size, is_field_name, is_indented, read_fields }
 import ./html_text
 import ./quotes { is_quotation_rule, with_quotations_marked }
 import ./stamps { lines_above_header, read_stamp }
@@ -106,7 +106,7 @@ fn is_divider(line: Str) -> Bool {
 fn begins_email(stamped: [Text]) -> Bool {
   lines = stamped[lines_above_header(stamped)..]
   first_block = lines[..(lines.find_where(line => line.is_blank()) else lines.size)]
-  read_fields(lines) is not none or is_mime(first_block.join("\n"))
+  header_size(lines) is not none or is_mime(first_block.join("\n"))
 }
 
 // No mail program writes a Bates number into a quotation.
@@ -123,7 +123,7 @@ fn read_stamped(lines: [Text]) -> Document fails Refusal {
 fn read_piece(text: Str, is_pasted: Bool = false) -> Document fails Refusal {
   if is_mime(text) { return decode(text, is_pasted: is_pasted) }
   lines = lines_of(text)
-  (_, used) = read_fields(lines) else fail Refusal.no_header
+  used = header_size(lines) else fail Refusal.no_header
   if not is_pasted and is_folded(lines[..used], lines[used..]) { return decode(text) }
   Document { label: "", text: text.trim() }
 }

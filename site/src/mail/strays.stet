@@ -2,7 +2,7 @@
 // and the mime library calls any other line there a stray.
 import extra/mime
 
-import ./header { is_field_name, read_fields, text_start }
+import ./header { header_size, is_field_name, text_start }
 
 // The email with no strays in its header, and none of its text. It's none if it had neither, or if
 // a field or a part would be lost.
@@ -10,7 +10,7 @@ pub fn mend(email: [u8], is_pasted: Bool) -> List<u8>? {
   lines = email.cut_bytes("\n\n").0.split_inclusive('\n')
   has_strays = lines.any(is_stray) and mime.parse(email, mime.Limits {}).1.has(:stray_line)
   texts = lines.map(line => line.trim_end().utf8_lossy())
-  pasted_lines = read_fields(texts)?.1 else 0
+  pasted_lines = header_size(texts) else 0
   end = pasted_lines + (lines[pasted_lines..].find_where(is_stray) else lines.size - pasted_lines)
   start = text_start(texts[..end], is_raw: not is_pasted and not has_strays)
   used = if start < end and may_be_text(lines[..end], start) { start } else { end }
