@@ -4,6 +4,7 @@ import extra/data_table { DataTable, column }
 import widgets/dialog
 
 import ../case/sources { Place }
+import ../mail/people { short_names }
 import ./desk
 import ./own_pile
 
@@ -13,6 +14,7 @@ data Row {
   label: Text,
   sent: Int,
   sender: Text,
+  agents: Text,
   subject: Text,
   verdict: Text,
   why: Text,
@@ -25,7 +27,7 @@ pub view AllEmails(can_remove: Bool) {
   live columns = [
     column("label", "Email"),
     column("sent", "Sent", searchable: false),
-    column("sender", "From", filter: true),
+    column("sender", "From", filter: true, also_shows: ["agents"]),
     column("subject", "Subject"),
     column("verdict", "Verdict", filter: true),
     column("why", "Why", sortable: false),
@@ -44,6 +46,11 @@ pub view AllEmails(can_remove: Bool) {
             {row.label}
           </button>
           "sent" => "{desk.case.emails[row.email].header().when()}"
+          "sender" => if row.agents.is_empty() {
+            "{row.sender}"
+          } else {
+            "{row.sender}, sent by {row.agents}"
+          }
           "verdict" => <span class="badge" class.primary={desk.case.is_listed[row.email]}>
             {row.verdict}
           </span>
@@ -73,6 +80,7 @@ fn row_for(email: Size) -> Row {
     label: found.label,
     sent: found.header().order(),
     sender: found.header().sender.short(),
+    agents: short_names(found.header().agents),
     subject: found.header().subject,
     verdict: desk.verdicts[email].word(),
     why: desk.verdicts[email].why(desk.case),

@@ -1,6 +1,7 @@
 import test_tabs { css, open_tab, wait }
 
 import ../case/piles { note }
+import ./opening { open_pile }
 
 with test_tabs
 
@@ -42,4 +43,16 @@ test "the table sorts by when each email was sent" {
   tab.click("Sent")
   expect tab.texts(css("tbody .bates")).last_items(4)
     == ["NCS-123", "NCS-109", "NCS-110", "NCS-111"]
+}
+
+test "an email that was sent on someone's behalf is found by either name" {
+  tab = open_pile([
+    note("Pat Cole on behalf of Ann Lee", "9:07", "Hold."),
+    note("Bo", "9:20", "Go."),
+  ])
+  tab.visit("/?case=own&view=emails")
+  tab.type(css("input[type=search]"), each("Ann", "Pat"))
+  wait(1s)
+  expect tab.texts(css("tbody .bates")) == ["DOC-001"]
+  expect tab.has_text(css("tbody"), "Ann Lee, sent by Pat Cole")
 }
