@@ -89,8 +89,8 @@ an address inside a quoted name hide the one that follows it.
 
 In an email's header or a quotation's, "X on behalf of Y", in any case, is Y's message. It's matched
 and requested as Y's, and X's address is never taken for Y's. The message shows its whole From line,
-both downloads have it, and a search finds either name. So it is with a second author, though the
-message is the first one's.
+both downloads have it, and a search finds either name. If a From line has several authors, the
+message is the first one's, and it shows them all.
 
 After "On" and a readable date and time, whatever stands before "wrote:" is the sender if it ends
 with an address, or if the next line that isn't blank is marked as quoted. That holds when the line
@@ -144,8 +144,8 @@ Rows go by the time as the page shows it, earliest first, with no allowance for 
 reply from another time zone can come before what it answers.** A date alone comes first in its day,
 even before 12:00 AM, and messages with no readable date come last. Ties go alphabetically by Source.
 
-- **Sent, From, To, Cc, Bcc** and **Subject** are the message's, as they show when it's chosen, so From
-  and Bcc draw on every copy. Times and people are written as in the reading list's download.
+- **Sent, From, To, Cc, Bcc** and **Subject** are the message's, as they show when it's chosen, so
+  From and Bcc draw on every copy. Times and people are written as in the reading list's download.
 - **Text** is its own words as they're compared: on one line, without what it quotes or what's set
   aside, and with straight quotes if that switch is on.
 - **Files** has the names of its attachments, including any that only a quotation of it names.
@@ -169,7 +169,8 @@ and matched them, and these steps are only tested:
 - **Showing.** That's giving each message its sender, time, subject and recipients, drawing the
   screens, wording the reasons and the request, and writing the downloads.
 
-REVIEWS.md has cases where they go wrong. Below, a passage's words are those that aren't set aside.
+REVIEWS.md has cases where they go wrong, and says which are fixed. Below, a passage's words are
+those that aren't set aside.
 
 1. **Splitting an email into passages loses nothing.** Each line of its plain text is whole in the
    text or the header of just one passage, in order, apart from spacing and `>` marks. No email, file
@@ -227,7 +228,9 @@ rests on a check at run time.
   follow each word of a paste, a raw email or an HTML one, wrap headers at the usual widths, and
   plant words in each part of a quoted header. Others draw invalid UTF-8, lists of people, the lines
   straight under a header, ">" marks, struck words and the words of an email's two versions. The
-  proofs begin with the decoded text.
+  proofs begin with the decoded text. So it's only tested that no line of text is lost to a header,
+  that no address is lost from From, To, Cc or Bcc, and who the sender is in "on behalf of" and
+  "On … wrote:" lines.
 - Matching quotations to messages, and linking messages into conversations. One test invents
   conversations, withholds and alters parts of them, and checks that the truth is found again. Others
   draw quotations that compete for one message, piles of emails that all end with one notice, and
@@ -279,22 +282,23 @@ rests on a check at run time.
 - "Not approved." is skipped if one reply quotes it faithfully, and another as "Approved." under
   a date alone or a false time. The other words are listed as a missing message, with no link to it.
 - Two people who both have addresses are the same just when those are. An address stands alone,
-  last, or in angle or square brackets. A path that begins `/O=` or `/o=` isn't one. Otherwise the names
-  decide, in any case or order, and a middle initial or a note in round brackets makes no difference
-  if only one of the two has one. Two different initials or notes mean two people. That goes for
-  senders, recipients and blind copies. Nicknames, first initials and whole middle names aren't
-  allowed for, nor is an address in round brackets. Two people with one name and nothing to tell
-  them apart are taken for one.
+  last, or in angle or square brackets. A path that begins `/O=` or `/o=` isn't one. Otherwise the
+  names decide, in any case or order, and a middle initial or a note in round brackets makes no
+  difference if only one of the two has one. Two different initials or notes mean two people. That
+  goes for senders, recipients and blind copies. Nicknames, first initials and whole middle names
+  aren't allowed for, nor is an address in round brackets. Two people with one name and nothing to
+  tell them apart are taken for one.
 - Where a list has a semicolon, a comma divides people only after an address or a group's title, so
   "Kim, Bo; Fox, Cy" is two people. A line break divides them only after an address, so a bare name
   runs on into the name under it. Whatever stands before a colon is taken for a title, unless a
-  digit or a slash follows, so "undisclosed-recipients:;" is nobody. A note in
-  brackets after an address is left out, and so are any last words after one in a list of one line.
-  A line that isn't indented has more recipients only if it follows a separator, if it finishes a
-  name that was wrapped, or if it has an address and another field follows.
+  digit or a slash follows, so "undisclosed-recipients:;" is nobody. A note in brackets after an
+  address is left out, and so are any last words after one in a list of one line. A line that isn't
+  indented has more recipients only if it follows a separator, if it finishes a name that was
+  wrapped, or if it has an address and another field follows.
 - If "X on behalf of Y" has just one address, at its end, that's taken for X's when the phrase is in
-  quotes or round brackets, or when it has a word of X's name and none of Y's. A quotation that names
-  only X isn't matched to Y's message. A raw email's Sender field is left out.
+  quotes or round brackets, or when it has a word of X's name and none of Y's. A quotation that
+  names only X isn't matched to Y's message. A raw email's Sender field is left out. Of two
+  addresses in angle brackets in a From line, outside quotes, the first is the sender's.
 - Subjects are compared without any RE:, FW:, `[EXTERNAL]` or `[EXT]` at their start, in any case or
   order. Other tags, and whatever follows them, stay part of the subject. Two emails are copies of
   one message only if their whole subjects are equal, so there a tag tells them apart, as RE: does.
@@ -307,15 +311,15 @@ rests on a check at run time.
   as "High". Any other field in the header of a raw email is left out. A paste with a Message-ID
   counts as raw, but if it has no Received, MIME-Version or Content-Type field, a line such as
   "Note: ..." at the end of its header is kept as text, unless it begins with "X-".
-- A raw email with no blank line under its header is refused as damaged if reading it would cost it a
-  field or a part, as when a Content-Type line comes further down. In an .eml or .mbox file whose
+- A raw email with no blank line under its header is refused as damaged if reading it would cost it
+  a field or a part, as when a Content-Type line comes further down. In an .eml or .mbox file whose
   header ends at a blank line, an indented line is part of its field.
 - An indented sentence under a header is taken for recipients if it has an address in it, and so is
   any indented line under a recipient who has no address. Its words are then in the To, Cc or Bcc.
   If some aren't, the field counts as a remark, unless the email is raw. Under a list that ends with
   a comma or a semicolon, a line is text only if it ends as a sentence does, so "Hold the bolts." is
-  text and "Hold the bolts" is a name. Under Reply-To or a message's id, an indented line is text unless
-  it begins with "<".
+  text and "Hold the bolts" is a name. Under Reply-To or a message's id, an indented line is text
+  unless it begins with "<".
 - A second Date line in the middle of a header is left out. At the end, it's text even if a mail
   program wrote it, and so is a Sent line with no readable time under a header that has a Date. Any
   other first line that begins with a field's name, such as "References:", is taken for that field.
@@ -329,7 +333,7 @@ rests on a check at run time.
   blank one follows, and it doesn't end as a sentence or a greeting does.
 - It knows the English quoting styles of Outlook, Gmail and Apple Mail. Any other quotation stays in
   the text of the email that has it. 3/4/25 is March 4, and times are shown as they're written.
-- So "On March 3, 2025 at 9:07 AM the inspector wrote:" above a marked line is a message from "the
+- "On March 3, 2025 at 9:07 AM the inspector wrote:" above a marked line is a message from "the
   inspector", even if it's the writer's own sentence. A wrapped line isn't joined across a blank
   line, a field, another "On" with a date, a colon, or the end of a sentence. An initial or a common
   abbreviation such as "Inc." ends none. A line that has marks itself needs more of them under it,
@@ -386,9 +390,10 @@ rests on a check at run time.
 - A quotation with no date is compared with every message, each time that the page opens. Where half
   the emails have one, 1,000 emails take about 2 seconds, and 3,000 take 8.
 - The browser keeps one pile, unencrypted, until its emails are removed under **All emails**. An
-  email is decoded once, as it's added, so to have it read by newer rules for charsets, HTML,
-  stamps above a header, a folded subject or the lines under a raw email's header, remove it and add it again. The switches and typed phrases are kept too,
-  even once the pile is empty, so remove any phrase that's confidential first.
+  email is decoded once, as it's added, so to have it read by newer rules for charsets, HTML, stamps
+  above a header, a folded subject or the lines under a raw email's header, remove it and add it
+  again. The switches and typed phrases are kept too, even once the pile is empty, so remove any
+  phrase that's confidential first.
 
 ## The code
 

@@ -1,5 +1,7 @@
 # Reviews
 
+Bugs 1, 4, 8, 9, 10 and 11 have been fixed, and so has the wrapped To line in bug 14. The rest stand.
+
 ## January 8, 2027, at 9ff3299
 
 I used the release build in Chromium, with some 50 small piles that were pasted or opened as .txt,
