@@ -64,7 +64,10 @@ fn senders_in(text: Str) -> List<Person> {
   var entries = split_after_addresses(tokens_of(text)).map(run => text_of(run))
 
   // In "ann@a.example via List <list@b.example>", the first address is only part of a name.
-  if entries.get(1) is some(second) and second.has('<') and second.trim()[0] is not ',' | ';' and not entries[0].has('<') {
+  if entries.get(1) is some(second)
+      and second.has('<')
+      and second.trim()[0] is not ',' | ';'
+      and not entries[0].has('<') {
     rest = entries.remove(1)
     entries[0].add(rest)
   }

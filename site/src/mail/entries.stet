@@ -47,7 +47,10 @@ fn is_someone_else(entry: [Str], gap: [Str], locator: Str) -> Bool {
   bracketed = entry.filter(token => token[0] is '<' | '[' and token.size > 1)
   if is_repeat { return is_named and not bracketed.is_empty() }
   if is_named or locator[0] is not '<' | '[' or entry.has("<") or entry.has("[") { return true }
-  if bracketed.is_empty() { return (gap.size > 1 or gap.any(has_line_break)) and entry.last()?.get(0) != '"' }
+  if bracketed.is_empty() {
+    return (gap.size > 1 or gap.any(has_line_break)) and entry.last()?.get(0) != '"'
+  }
+
   bracketed.any(token => is_path(inside(token)) == is_path(inside(locator)))
 }
 
@@ -112,7 +115,8 @@ fn is_locator(token: Str) -> Bool {
 }
 
 fn is_address_or_path(token: Str) -> Bool {
-  (token.has('@') and not addresses_in(token).is_empty()) or (token.has('=') and is_path(inside(token)))
+  (token.has('@') and not addresses_in(token).is_empty())
+    or (token.has('=') and is_path(inside(token)))
 }
 
 // Each word that has something on both sides of an @, in lower case.

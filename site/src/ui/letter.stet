@@ -59,7 +59,11 @@ pub view Body(
     }
     (:reconstructed(sources), :central) => {
       <p class="absence">
-        if may_be_in_pile(message) { "The original may not have been handed over." } else { "The original was never handed over." }
+        if may_be_in_pile(message) {
+          "The original may not have been handed over."
+        } else {
+          "The original was never handed over."
+        }
         " This text is rebuilt from what's quoted in "
         <Citations sources={sources}/>
       </p>
@@ -74,7 +78,11 @@ pub view Body(
       <Contents passage={passage} files={files}/>
       children()
       <p class="survives">
-        if may_be_in_pile(message) { "May not have been handed over." } else { "Never handed over." }
+        if may_be_in_pile(message) {
+          "May not have been handed over."
+        } else {
+          "Never handed over."
+        }
         " It survives in "
         <Citations sources={sources}/>
       </p>
@@ -82,7 +90,9 @@ pub view Body(
   }
 }
 
-fn may_be_in_pile(reconstructed: Size) -> Bool { not desk.case.lookalikes_of(reconstructed).is_empty() }
+fn may_be_in_pile(reconstructed: Size) -> Bool {
+  not desk.case.lookalikes_of(reconstructed).is_empty()
+}
 
 view Contents(passage: Passage, files: [Attachment]) {
   if passage.text.is_empty() {
