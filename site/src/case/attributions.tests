@@ -1,6 +1,6 @@
 // "On ... wrote:" introduces a quotation, whatever its writer is called.
-import ./opened { bo_answers, cells, cy_answers, hold, opened }
-import ./piles { ann_lee, findings_in, items }
+import ../helpers/opened { bo_answers, cells, cy_answers, hold, opened }
+import ../helpers/piles { ann_lee, findings_in, items }
 
 const when = "On Mon, Mar 3, 2025 at 9:07 AM"
 const office = "Law Office of Ann Lee and Partners <ann@law.example>"

@@ -1,5 +1,5 @@
 import ../mail/people { short_names }
-import ./piles { note, pile }
+import ../helpers/piles { note, pile }
 
 // Who joined at the email's own message, whether that's certain, and who was left off.
 fn changes(text: Text) -> (Text, Bool, Text) {

@@ -2,8 +2,8 @@ import csv
 
 import ../mail/asides { Switch }
 import ../mail/document { Document, Fingerprint }
-import ./cluttered { asked, asked_again, banner, bolts, reply }
-import ./piles { ann_lee, note }
+import ../helpers/cluttered { asked, asked_again, banner, bolts, reply }
+import ../helpers/piles { ann_lee, note, read_columns }
 
 // An email with this label.
 pub fn labeled(label: Str, text: Str) -> Document {
@@ -20,13 +20,6 @@ pub fn bo(quotation: Str = bolts(), label: Str = "ACME002") -> Document {
 
 pub fn cy(sent: Str = "Sent: March 3, 2025 10:00 AM\n", label: Str = "ACME003") -> Document {
   labeled(label, "From: Cy Fox\n{sent}To: Bo Kim\nSubject: Lunch\n\nLunch is at noon.\n")
-}
-
-// The cells under these titles, with a bar between them, for each row of a download.
-pub fn read_columns(download: Str, titles: [Str]) -> List<Text> {
-  rows = csv.rows(download, ',') catch _ { panic("it's CSV") }
-  columns = titles.map(title => rows[0].find(title) else panic("there's such a column"))
-  rows[1..].map(row => columns.map(column => row[column]).join("|"))
 }
 
 fn download_of(documents: [Document], on: [Switch] = []) -> Text {

@@ -2,7 +2,7 @@
 import ../mail/document { Document }
 import ../mail/intake { read_documents }
 import ./case { Case }
-import ./piles { ann_lee, bo_kim, findings_in, note }
+import ../helpers/piles { ann_lee, bo_kim, findings_in, note }
 
 const anns_header = "From: {ann_lee}\nTo: {bo_kim}\nDate: March 3, 2025 9:07 AM\nSubject: Bolts\n"
 

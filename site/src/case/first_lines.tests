@@ -2,9 +2,9 @@
 import ../mail/header { Header }
 import ../mail/intake { read_documents }
 import ./chronology { chronology }
-import ./opened { bo_answers, cells, cy_answers, hold, opened }
-import ./piles { ann_lee, bo_kim, cy_fox, findings_in }
 import ./verdicts { verdicts_of }
+import ../helpers/opened { bo_answers, cells, cy_answers, hold, opened }
+import ../helpers/piles { ann_lee, bo_kim, cy_fox, findings_in }
 
 const to_last = "From: {ann_lee}\nSent: March 3, 2025 9:07 AM\nSubject: Bolts\nTo: {bo_kim}\n"
 

@@ -1,7 +1,7 @@
 // Ann sends two emails that are alike, since both end with her firm's notice.
 import ../sample/compose { Mail }
 import ./case { Case }
-import ./piles { ann_lee, findings_in, items, notice, pile }
+import ../helpers/piles { ann_lee, findings_in, items, notice, pile }
 
 fn mail(sender: Str, clock: Str, text: Str, subject: Str = "RE: Bolts") -> Mail {
   to = if sender == ann_lee { "Bo Kim" } else { ann_lee }

@@ -1,7 +1,7 @@
 // Words that are taken for a header have to be read too.
 import ../mail/header { field_names }
 import ./case { Case }
-import ./piles { ann_lee, from_ann, from_bo, from_cy, pile }
+import ../helpers/piles { ann_lee, from_ann, from_bo, from_cy, pile }
 
 fn to_read(texts: List<Text>) -> Text {
   case = Case(pile(texts))

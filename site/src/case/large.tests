@@ -4,12 +4,12 @@ import random
 import ../mail/asides { Switch }
 import ./case { Case }
 import ./choices { Choices }
-import ./chronology { chronology, read_columns }
-import ./cluttered { documents_of, notice_switch }
+import ./chronology { chronology }
 import ./offers { offers_for, suggestions_in }
-import ./piles { notice, pile }
 import ./request { loose_ends }
 import ./verdicts { reading_list, verdicts_of }
+import ../helpers/cluttered { documents_of, notice_switch }
+import ../helpers/piles { notice, pile, read_columns }
 
 // Words of which a few are common, and most are rare.
 fn prose(seed: Int) -> Text {

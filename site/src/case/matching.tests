@@ -1,4 +1,4 @@
-import ./piles { note, pile }
+import ../helpers/piles { note, pile }
 
 fn numbers(texts: List<Text>) -> List<List<Size>> {
   var emails = pile(texts)

@@ -1,4 +1,4 @@
-import ./piles { matched_pile, note }
+import ../helpers/piles { matched_pile, note }
 
 const warning = note("Ann", "9:07", "The bolts will not hold.", fields: "To: Bo\nSubject: Bolts")
 

@@ -1,6 +1,6 @@
 // Whether each message that was never handed over is asked for.
 import ./case { Case }
-import ./piles { note, pile }
+import ../helpers/piles { note, pile }
 
 fn requested(texts: List<Text>) -> List<Text> {
   case = Case(pile(texts))

@@ -1,7 +1,7 @@
-import ./cluttered {
+import ../helpers/cluttered {
   asked, asked_again, bolts, documents_of, lunch, notice_switch, reply, with_follow_up,
 }
-import ./piles { note, notice }
+import ../helpers/piles { note, notice }
 
 fn offered(texts: List<Text>, choices: Choices = Choices {}) -> Offers {
   documents = documents_of(texts)

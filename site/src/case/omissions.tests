@@ -1,8 +1,8 @@
-import ../mail/spellings { Someone, Spelling }
 import ./case { Case }
-import ./piles { ann_lee, bo_kim, findings_in, note, pile }
 import ./request { loose_ends }
 import ./verdicts { verdicts_of }
+import ../helpers/piles { ann_lee, bo_kim, findings_in, note, pile }
+import ../helpers/spellings { Someone, Spelling }
 
 const gil_roth = "Gil Roth <groth@law.example>"
 

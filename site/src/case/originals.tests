@@ -1,8 +1,8 @@
 // Whether a quotation is connected with its original, judged by what the paralegal is told.
-import ../mail/spellings { Someone, Spelling }
 import ./audience { Audience, audience_of }
 import ./case { Case }
-import ./piles { ann_lee, findings_in, from_ann, from_bo, from_cy, note, pile }
+import ../helpers/piles { ann_lee, findings_in, from_ann, from_bo, from_cy, note, pile }
+import ../helpers/spellings { Someone, Spelling }
 
 fn findings(texts: List<Text>) -> Text { findings_in(Case(pile(texts))) }
 

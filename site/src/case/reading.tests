@@ -1,6 +1,6 @@
 import ./lookalikes
 import ./messages { rebuild }
-import ./piles { matched_pile, note }
+import ../helpers/piles { matched_pile, note }
 
 fn to_read(texts: List<Text>) -> List<Bool> {
   emails = matched_pile(texts)

@@ -1,9 +1,9 @@
 // Who received an email can decide privilege, so nobody may drop out of a list.
 import ../mail/people { full_names }
-import ../mail/spellings { Someone, Spelling }
-import ./opened { as_sent, bo_answers, cells, hold, opened }
-import ./piles { bo_kim, cy_fox, findings_in }
 import ./verdicts { verdicts_of }
+import ../helpers/opened { as_sent, bo_answers, cells, hold, opened }
+import ../helpers/piles { bo_kim, cy_fox, findings_in }
+import ../helpers/spellings { Scrap, Someone, Spelling, jumble }
 
 test "an email is read for a recipient whom its quotation leaves out, however it lists them" {
   (email, name) = each(
@@ -86,30 +86,6 @@ test "everyone with an address is a recipient, under their own name, whatever co
   }
 
   expect read_back(each("To:", "Cc:", "Bcc:"), list + each("", ";"), form) == expected.join("; ")
-}
-
-pub table Scrap | text: Str {
-  name          | "Bo Kim"
-  bare          | " ADDRESS "
-  angled        | "<ADDRESS>"
-  square        | "[ADDRESS]"
-  linked        | "<ADDRESS<mailto:ADDRESS>>"
-  mailto        | "[mailto:ADDRESS]"
-  path          | "</O=ACME/CN=BKIM>"
-  next_line     | "\n Fox"
-}
-
-// Each address is different, and none is part of another.
-pub fn jumble(scraps: List<(Scrap, u8)>) -> (Text, List<Text>) {
-  marks = `<>[]()",;:' `
-  var text = "", addresses = List<Text>()
-  for i, (scrap, mark) in scraps {
-    text.add(scrap.text.replace("ADDRESS", "p{i}@a.example"))
-    if scrap.text.contains("ADDRESS") { addresses.push("p{i}@a.example") }
-    text.add(if mark % 2 == 0 { " " } else { "{Char(marks[mark / 2 % marks.size])}" })
-  }
-
-  (text, addresses)
 }
 
 test "no address is lost from a list, however badly it's written" (

@@ -1,4 +1,4 @@
-import ./piles { note, pile }
+import ../helpers/piles { note, pile }
 
 fn wanted(texts: List<Text>) -> List<Text> { loose_ends(Case(pile(texts))).map(it => it.wanted) }
 

@@ -1,12 +1,9 @@
 // An email that someone sent on another's behalf is the other's message.
 import ../mail/header { Header }
 import ../mail/people { parse_person }
-import ../mail/spellings { Someone, Spelling }
-import ./opened { as_sent, bo_answers, cells, cy_answers, hold, opened }
-import ./piles { ann_lee, cy_fox, findings_in, items }
-import ./recipients { Scrap, jumble }
-
-pub const pat_cole = "Pat Cole <pcole@acme.example>"
+import ../helpers/opened { as_sent, bo_answers, cells, cy_answers, hold, opened }
+import ../helpers/piles { ann_lee, cy_fox, findings_in, items, pat_cole }
+import ../helpers/spellings { Scrap, Someone, Spelling, jumble }
 
 fn through_pat(text: Str = "Hold the bolts.") -> Text {
   pat = each(pat_cole, "Pat Cole [mailto:pcole@acme.example]")

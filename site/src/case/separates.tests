@@ -1,5 +1,5 @@
-import ./piles { ann_lee, bo_kim, findings_in, items, note, pile }
 import ./verdicts { verdicts_of }
+import ../helpers/piles { ann_lee, bo_kim, findings_in, items, note, pile }
 
 fn approval(subject: Str = "Invoice 101", to: Str = "Bo Kim", clock: Str = "9:07 AM") -> Text {
   note(ann_lee, clock, "Approved.", fields: "To: {to}\nSubject: {subject}")

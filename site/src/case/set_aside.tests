@@ -1,10 +1,10 @@
 // How passages are compared when switches are on.
 import ../mail/asides { Switch }
-import ./cluttered {
+import ./verdicts { reading_list, spreadsheet, verdicts_of }
+import ../helpers/cluttered {
   asked, asked_again, banner, bolts, case_with, lunch, notice_switch, reply, with_follow_up,
 }
-import ./piles { findings_in, items, note, notice }
-import ./verdicts { reading_list, spreadsheet, verdicts_of }
+import ../helpers/piles { findings_in, items, note, notice }
 
 const altered = "2 messages: 0 missing, 1 altered. Read A B"
 const faithful = "2 messages: 0 missing, 0 altered. Read B"

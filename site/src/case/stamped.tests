@@ -1,8 +1,8 @@
 // Emails that have stamps above their headers.
 import ../mail/intake { read_documents }
 import ./case { Case }
-import ./cluttered { bolts, reply }
-import ./piles { findings_in }
+import ../helpers/cluttered { bolts, reply }
+import ../helpers/piles { findings_in }
 
 fn findings_of(paste: Str) -> Text {
   findings_in(Case.of(Map.of(read_documents(paste), document => (document.id(), document))))

@@ -1,7 +1,7 @@
 // How a subject is spaced makes no difference.
 import ../mail/wording { wording_of }
-import ./opened { as_sent, bo_answers, cells, cy_answers, hold, opened }
-import ./piles { ann_lee, bo_kim, findings_in, items, note }
+import ../helpers/opened { as_sent, bo_answers, cells, cy_answers, hold, opened }
+import ../helpers/piles { ann_lee, bo_kim, findings_in, items, note }
 
 test "an altered email is read, though its quotation spaces the subject differently" {
   quotation = hold(subject: "Bolts. Urgent", text: "Ship them.")

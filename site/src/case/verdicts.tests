@@ -1,8 +1,8 @@
 import csv
 
 import ../mail/asides { Switch }
-import ./cluttered { asked, asked_again, banner, bolts, case_with, reply }
-import ./piles { from_ann, from_bo, from_cy, note, pile }
+import ../helpers/cluttered { asked, asked_again, banner, bolts, case_with, reply }
+import ../helpers/piles { from_ann, from_bo, from_cy, note, pile }
 
 const first = note("Ann", "9:07", "The bolts are here.")
 const second = note("Bo", "9:20", "Count them.")

@@ -1,4 +1,4 @@
-import ./spellings { zone_spellings }
+import ../helpers/spellings { zone_spellings }
 
 test "the forms that mail programs write give the same time" {
   text = each(

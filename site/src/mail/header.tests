@@ -1,4 +1,4 @@
-import ./spellings { zone_spellings }
+import ../helpers/spellings { zone_spellings }
 
 fn fields_in(text: Str) -> (Header, Int)? { read_fields(text.lines().map(line => "{line}")) }
 

@@ -1,4 +1,4 @@
-import ./spellings { Someone, Spelling }
+import ../helpers/spellings { Someone, Spelling }
 
 const ann = Person { name: "Ann Lee", address: "ann.lee@a.example" }
 

@@ -1,18 +1,13 @@
-import test_tabs { BrowserTab, css, open_tab, wait }
+import test_tabs { css, open_tab, wait }
 
-import ../case/piles { note }
+import ../helpers/piles { note }
+import ../helpers/tabs { add_emails, open_pile }
 
 with test_tabs
 
 const warning = note("Ann", "9:07", "The bolts will not hold.")
 const reply = note("Bo", "9:20", "Ship them.") + warning
 const lunch = note("Cy", "11:45", "Soup?", fields: "Subject: Lunch")
-
-fn add_by_pasting(tab: BrowserTab, text: Str) {
-  tab.click("Add emails")
-  tab.type("Paste them here", text)
-  tab.click("Add to my pile")
-}
 
 test "a paste is previewed, added and kept" {
   tab = open_tab("/")
@@ -29,27 +24,24 @@ test "a paste is previewed, added and kept" {
 }
 
 test "when the original arrives, its message is no longer reconstructed" {
-  tab = open_tab("/")
-  add_by_pasting(tab, reply)
+  tab = open_pile([reply])
   expect tab.texts(css(".map .stamp, .map .bates")) == ["Reconstructed", "DOC-001"]
-  add_by_pasting(tab, warning)
+  add_emails(tab, [warning])
   expect tab.texts(css(".map .stamp, .map .bates")) == ["DOC-002", "DOC-001"]
   tab.click("Missing originals 0")
   expect tab.is_visible("Every message that's quoted was also handed over.")
 }
 
 test "an original that differs from its quotation joins the reading list" {
-  tab = open_tab("/")
-  add_by_pasting(tab, reply)
+  tab = open_pile([reply])
   tab.click("Reading list 1")
-  add_by_pasting(tab, warning.replace("hold", "hold at all"))
+  add_emails(tab, [warning.replace("hold", "hold at all")])
   expect tab.texts(css(".entry .bates")) == ["DOC-002", "DOC-001"]
 }
 
 test "the same paste isn't added twice" {
-  tab = open_tab("/")
-  add_by_pasting(tab, reply)
-  add_by_pasting(tab, "{reply}=====\n{lunch}")
+  tab = open_pile([reply])
+  add_emails(tab, [reply, lunch])
   expect tab.is_visible("Added 1 email. 1 was in the pile already.")
 }
 
@@ -78,21 +70,22 @@ test "good files are added, and a bad one is named" {
 }
 
 test "an HTML email shows its real text, and what it strikes out" {
-  tab = open_tab("/")
-  add_by_pasting(tab, """
-    From: Ann
-    Subject: Bolts
-    Content-Type: multipart/alternative; boundary=cut
+  tab = open_pile([
+    """
+      From: Ann
+      Subject: Bolts
+      Content-Type: multipart/alternative; boundary=cut
 
-    --cut
+      --cut
 
-    This message needs an HTML viewer.
-    --cut
-    Content-Type: text/html
+      This message needs an HTML viewer.
+      --cut
+      Content-Type: text/html
 
-    The price is <s>$40</s> $55.
-    --cut--
-    """)
+      The price is <s>$40</s> $55.
+      --cut--
+      """,
+  ])
   tab.click("Reading list 1")
   expect tab.texts(css(".paper .body"))
     == ["This message needs an HTML viewer. The price is [struck: $40] $55."]
@@ -102,7 +95,7 @@ test "two tabs add to one pile" {
   (first, second) = (open_tab("/"), open_tab("/"))
   first.click("Add emails")
   first.type("Paste them here", reply)
-  add_by_pasting(second, warning)
+  add_emails(second, [warning])
   first.click("Add to my pile")
   wait(1s)
   expect first.texts(css(".map .bates")) == ["DOC-001", "DOC-002"]

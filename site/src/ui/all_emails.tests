@@ -1,7 +1,7 @@
 import test_tabs { css, open_tab, wait }
 
-import ../case/piles { note }
-import ./opening { open_pile }
+import ../helpers/piles { note }
+import ../helpers/tabs { add_emails, open_pile }
 
 with test_tabs
 
@@ -20,9 +20,7 @@ test "each skipped email names the one on the list that has all of it" {
 test "removing an original makes it a missing one, and removing the rest empties the pile" {
   warning = note("Ann", "9:07", "The bolts will not hold.")
   tab = open_tab("/?case=own&view=emails")
-  tab.click("Add emails")
-  tab.type("Paste them here", "{warning}=====\n{note("Bo", "9:20", "Ship them.")}{warning}")
-  tab.click("Add to my pile")
+  add_emails(tab, [warning, note("Bo", "9:20", "Ship them.") + warning])
   tab.click("Select DOC-001")
   tab.click("Remove selected")
   tab.click("Cancel")

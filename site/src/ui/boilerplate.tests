@@ -1,10 +1,9 @@
 import csv
 import test_tabs { BrowserTab, css, open_tab, role, wait }
 
-import ../case/chronology { read_columns }
-import ../case/cluttered { asked, asked_again, banner, bolts, reply, with_follow_up }
-import ../case/piles { notice }
-import ./opening { open_pile }
+import ../helpers/cluttered { asked, asked_again, banner, bolts, reply, with_follow_up }
+import ../helpers/piles { notice, read_columns }
+import ../helpers/tabs { add_emails, open_pile }
 
 with test_tabs
 
@@ -76,9 +75,7 @@ test "a blank phrase is refused" {
 test "a switch applies to emails that are added later" {
   tab = open_switches([bolts(text: "Hold the bolts.\nACME000101")])
   tab.click("Page stamps ACME")
-  tab.click("Add emails")
-  tab.paste("Paste them here", reply(quotation: bolts(text: "Hold the bolts.\nACME000102")))
-  tab.click("Add to my pile")
+  add_emails(tab, [reply(quotation: bolts(text: "Hold the bolts.\nACME000102"))])
   expect findings(tab) == "2 emails hold 2 messages: 0 missing, 0 altered."
   expect tab.texts(css(".count")) == ["2 emails"]
 }

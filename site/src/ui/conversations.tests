@@ -1,10 +1,9 @@
 import test_tabs { BrowserTab, css, open_tab }
 
-import ../case/chronology { ann, bo, cy, read_columns }
-import ../case/opened { hold }
-import ../case/piles { ann_lee }
-import ../case/senders { pat_cole }
-import ./opening { open_pile }
+import ../case/chronology { ann, bo, cy }
+import ../helpers/opened { hold }
+import ../helpers/piles { ann_lee, pat_cole, read_columns }
+import ../helpers/tabs { open_pile }
 
 with test_tabs
 

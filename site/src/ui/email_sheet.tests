@@ -1,5 +1,7 @@
 import test_tabs { css, open_tab }
 
+import ../helpers/tabs { add_emails }
+
 with test_tabs
 
 test "a source opens at the quotation that a message was rebuilt from" {
@@ -28,9 +30,7 @@ test "an email shows a changed quotation in its own words, and leads back to the
 
 test "answers between quoted lines are shown beside their questions" {
   tab = open_tab("/?case=own&view=reading")
-  tab.click("Add emails")
-  tab.type("Paste them here", "From: Bo\nSubject: Bolts\n\n> Safe?\nNo.\n> Shipped?\nYes.")
-  tab.click("Add to my pile")
+  add_emails(tab, ["From: Bo\nSubject: Bolts\n\n> Safe?\nNo.\n> Shipped?\nYes."])
   expect tab.has_text(css(".sheet > pre"), "> Safe?\nNo.\n> Shipped?\nYes.")
   tab.visit("/?case=invented&view=reading")
   tab.click(css(".entry .bates", text: "NCS-114"))

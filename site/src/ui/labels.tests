@@ -2,10 +2,10 @@
 // are. So a screen that's added later is held to the rule too.
 import test_tabs { BrowserTab, css }
 
-import ../case/piles { from_ann, from_bo }
-import ../sample/compose { Step, is_quoted, positions, stems_from, write }
 import ./desk { Screen }
-import ./opening { open_pile }
+import ../helpers/invented { Step, is_quoted, positions, stems_from, write }
+import ../helpers/piles { from_ann, from_bo }
+import ../helpers/tabs { open_pile }
 
 with test_tabs
 

@@ -1,7 +1,7 @@
 import test_tabs { css, open_tab }
 
-import ../case/piles { from_ann, from_bo, from_cy, notice }
-import ./opening { open_pile }
+import ../helpers/piles { from_ann, from_bo, from_cy, notice }
+import ../helpers/tabs { open_pile }
 
 with test_tabs
 

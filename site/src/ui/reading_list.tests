@@ -1,7 +1,7 @@
 import test_tabs { css, open_tab, wait }
 
-import ../case/piles { from_ann, from_bo, from_cy }
-import ./opening { open_pile }
+import ../helpers/piles { from_ann, from_bo, from_cy }
+import ../helpers/tabs { open_pile }
 
 with test_tabs
 

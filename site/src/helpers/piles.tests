@@ -1,9 +1,11 @@
 // Helpers that write small piles of email for tests. Everything is sent on March 3, 2025.
+import csv
 import ../mail/document { Document }
 import ../mail/email { Email }
-import ./case { Case }
-import ./matching
-import ./request { draft_letter }
+
+import ../case/case { Case }
+import ../case/matching
+import ../case/request { draft_letter }
 
 // One message, which quotes any that are joined on after it.
 pub fn note(sender: Str, clock: Str, text: Str, fields: Str = "Subject: Bolts") -> Text {
@@ -41,6 +43,7 @@ pub const notice = "\n\nThis message and any attachments are intended only for t
 pub const ann_lee = "Ann Lee <alee@acme.example>"
 pub const bo_kim = "Bo Kim <bkim@acme.example>"
 pub const cy_fox = "Cy Fox <cfox@acme.example>"
+pub const pat_cole = "Pat Cole <pcole@acme.example>"
 
 // Ann refuses, and Bo and Cy each answer her.
 pub fn from_ann(
@@ -58,4 +61,11 @@ pub fn from_bo(to: Str = "{ann_lee}; {cy_fox}", subject: Str = "RE: Bolts") -> T
 
 pub fn from_cy() -> Text {
   note(cy_fox, "9:30 AM", "Understood.", fields: "To: {ann_lee}; {bo_kim}\nSubject: RE: Bolts")
+}
+
+// The cells under these titles, with a bar between them, for each row of a download.
+pub fn read_columns(download: Str, titles: [Str]) -> List<Text> {
+  rows = csv.rows(download, ',') catch _ { panic("it's CSV") }
+  columns = titles.map(title => rows[0].find(title) else panic("there's such a column"))
+  rows[1..].map(row => columns.map(column => row[column]).join("|"))
 }

@@ -1,9 +1,9 @@
 // Helpers that take emails in as the page does, and read back what the paralegal is told.
 import ../mail/document { Document }
 import ../mail/intake { read_documents }
-import ./case { Case }
-import ./chronology { chronology, read_columns }
-import ./piles { ann_lee, bo_kim, cy_fox, note }
+import ../case/case { Case }
+import ../case/chronology { chronology }
+import ./piles { ann_lee, bo_kim, cy_fox, note, read_columns }
 
 // The emails are labeled A, B, C and so on. The first is a file with this name, or else is pasted.
 pub fn opened(texts: List<Text>, name: Str = "") -> Case {

@@ -1,4 +1,5 @@
 // The ways in which mail programs spell a person, for tests to draw from.
+
 pub table Locator  | text: Str                    | has_address: Bool {
   absent           | ""                           | false
   angled           | " <ADDRESS>"                 | true
@@ -43,3 +44,27 @@ pub const zone_spellings: List<Text> = [
   " (UTC+01:00) Amsterdam, Berlin, Bern, Rome",
   " (GMT) Dublin, London",
 ]
+
+pub table Scrap | text: Str {
+  name          | "Bo Kim"
+  bare          | " ADDRESS "
+  angled        | "<ADDRESS>"
+  square        | "[ADDRESS]"
+  linked        | "<ADDRESS<mailto:ADDRESS>>"
+  mailto        | "[mailto:ADDRESS]"
+  path          | "</O=ACME/CN=BKIM>"
+  next_line     | "\n Fox"
+}
+
+// Each address is different, and none is part of another.
+pub fn jumble(scraps: List<(Scrap, u8)>) -> (Text, List<Text>) {
+  marks = `<>[]()",;:' `
+  var text = "", addresses = List<Text>()
+  for i, (scrap, mark) in scraps {
+    text.add(scrap.text.replace("ADDRESS", "p{i}@a.example"))
+    if scrap.text.contains("ADDRESS") { addresses.push("p{i}@a.example") }
+    text.add(if mark % 2 == 0 { " " } else { "{Char(marks[mark / 2 % marks.size])}" })
+  }
+
+  (text, addresses)
+}

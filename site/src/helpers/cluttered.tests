@@ -1,7 +1,7 @@
 // Helpers that write the emails of the tests on boilerplate.
 import ../mail/asides { Switch }
 import ../mail/document { Document }
-import ./case { Case }
+import ../case/case { Case }
 import ./piles { ann_lee, bo_kim, cy_fox, note, notice }
 
 // Ann's email, or a quotation of it.
