@@ -1,6 +1,7 @@
 // "On ... wrote:" introduces a quotation, whatever its writer is called.
-import ../helpers/opened { bo_answers, cells, cy_answers, hold, opened }
-import ../helpers/piles { ann_lee, findings_in, items }
+import ../helpers/emails { ann_lee, from_ann, from_bo, from_cy, gmail_quotation }
+import ../helpers/opened { cells, opened }
+import ../helpers/piles { findings_in, items }
 
 const when = "On Mon, Mar 3, 2025 at 9:07 AM"
 const office = "Law Office of Ann Lee and Partners <ann@law.example>"
@@ -14,7 +15,11 @@ test "an altered email is read, though its sender has a long or unusual name" {
     (army, "{when} {army} wrote:\n> Ship them."),
     ("Maria de Luca", "{when} Maria de Luca wrote:\n> Ship them."),
   )
-  case = opened([hold(sender: sender), bo_answers(quotation), cy_answers(sender: sender)])
+  case = opened([
+    from_ann(sender: sender),
+    from_bo() + quotation,
+    from_cy() + gmail_quotation(sender: sender),
+  ])
   expect findings_in(case) == "3 messages: 0 missing, 1 altered. Read A B C"
   expect cells(case, ["Text"]) == ["Hold the bolts.", "Shipping now.", "Noted."]
   expect items(case).is_empty()
@@ -22,8 +27,8 @@ test "an altered email is read, though its sender has a long or unusual name" {
 
 test "a sentence with no address and no marks under it is still text, and so is its quotation" {
   text = "On March 3, 2025 at 9:07 AM the inspector from the county wrote:\nLot 7 is cracked."
-  expect findings_in(opened([hold(text: text)])) == "1 messages: 0 missing, 0 altered. Read A"
+  expect findings_in(opened([from_ann(text: text)])) == "1 messages: 0 missing, 0 altered. Read A"
   quotation = "{when} {ann_lee} wrote:\n> {text.replace("\n", "\n> ")}"
-  expect findings_in(opened([hold(text: text), bo_answers(quotation)]))
+  expect findings_in(opened([from_ann(text: text), from_bo() + quotation]))
     == "2 messages: 0 missing, 0 altered. Read B"
 }

@@ -1,5 +1,6 @@
 import ../mail/people { short_names }
-import ../helpers/piles { note, pile }
+import ../helpers/emails { note }
+import ../helpers/piles { pile }
 
 // Who joined at the email's own message, whether that's certain, and who was left off.
 fn changes(text: Text) -> (Text, Bool, Text) {

@@ -1,4 +1,5 @@
-import ../helpers/piles { note, pile }
+import ../helpers/emails { note }
+import ../helpers/piles { pile }
 
 const first = note("Ann", "9:07", "The bolts are here.")
 const second = note("Bo", "9:20", "Count them.", fields: "Subject: RE: Bolts")

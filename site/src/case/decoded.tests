@@ -2,7 +2,8 @@
 import ../mail/document { Document }
 import ../mail/intake { read_documents }
 import ./case { Case }
-import ../helpers/piles { ann_lee, bo_kim, findings_in, note }
+import ../helpers/emails { ann_lee, bo_kim, from_ann, from_bo }
+import ../helpers/piles { findings_in }
 
 const anns_header = "From: {ann_lee}\nTo: {bo_kim}\nDate: March 3, 2025 9:07 AM\nSubject: Bolts\n"
 
@@ -14,10 +15,7 @@ fn case_of(files: List<List<u8>>) -> Case {
 
 fn texts_of(case: Case) -> List<Text> { case.emails.map(email => email.passages[0].wording) }
 
-fn reply_quoting(text: Str) -> Text {
-  note(bo_kim, "9:40 AM", "Ok.", fields: "To: {ann_lee}\nSubject: RE: Bolts")
-    + note(ann_lee, "9:07 AM", text, fields: "To: {bo_kim}\nSubject: Bolts")
-}
+fn reply_quoting(text: Str) -> Text { from_bo() + from_ann(text: text) }
 
 fn in_utf8(before: Str, byte: u8, after: Str) -> List<u8> {
   concat([anns_header, "Content-Type: text/plain; charset=utf-8\n\n", before, [byte], after])
@@ -37,7 +35,7 @@ test "such a byte doesn't garble the good UTF-8 beside it" {
 test "a paste is taken in though a sentence comes straight under a header with a Message-ID" {
   hers = "Message-ID: <1@acme.example>\n{anns_header}Do not ship the bolts."
   case = case_of(["{reply_quoting("Do not ship the bolts.")}=====\n{hers}".into_bytes()])
-  expect texts_of(case) == ["Do not ship the bolts.", "Ok."]
+  expect texts_of(case) == ["Do not ship the bolts.", "Shipping now."]
   expect findings_in(case) == "2 messages: 0 missing, 0 altered. Read E0"
 }
 

@@ -3,34 +3,35 @@ import ../mail/header { Header }
 import ../mail/intake { read_documents }
 import ./chronology { chronology }
 import ./verdicts { verdicts_of }
-import ../helpers/opened { bo_answers, cells, cy_answers, hold, opened }
-import ../helpers/piles { ann_lee, bo_kim, cy_fox, findings_in }
+import ../helpers/emails { ann_lee, bo_kim, cy_fox, from_ann, from_bo, from_cy, gmail_quotation }
+import ../helpers/opened { cells, opened }
+import ../helpers/piles { findings_in }
 
 const to_last = "From: {ann_lee}\nSent: March 3, 2025 9:07 AM\nSubject: Bolts\nTo: {bo_kim}\n"
 
 test "an indented line under a header's last address is text" {
   email = "{each("", "Message-ID: <1@a>\n")}{to_last}{each("  ", "\t")}Do not ship lot 7.\n"
-  case = opened(["{email}Hold the bolts.", bo_answers()], name: each("a.txt", ""))
+  case = opened(["{email}Hold the bolts.", from_bo() + from_ann()], name: each("a.txt", ""))
   expect findings_in(case) == "2 messages: 0 missing, 1 altered. Read A B"
   expect cells(case, ["To", "Text"])[0] == "{bo_kim}|Do not ship lot 7. Hold the bolts."
 }
 
 test "unless it has an address too" {
   email = "{each("", "Message-ID: <1@a>\n")}{to_last}  {cy_fox}\nHold the bolts."
-  case = opened([email, bo_answers()], name: "a.txt")
+  case = opened([email, from_bo() + from_ann()], name: "a.txt")
   expect findings_in(case) == "2 messages: 0 missing, 0 altered. Read A B"
   expect cells(case, ["To", "Text"])[0] == "{bo_kim}; {cy_fox}|Hold the bolts."
   expect verdicts_of(case)[0].why(case) == "A quotation in B leaves out {cy_fox}"
 }
 
-fn dated(day: Str) -> Text { hold().replace("\n\nHold", "\nDate: {day}\nHold") }
+fn dated(day: Str) -> Text { from_ann().replace("\n\nHold", "\nDate: {day}\nHold") }
 
 test "a Date line under a header that has its time is text, in a quotation too" {
   (quoted, findings) = each(
     ("March 19", "2 messages: 0 missing, 1 altered. Read A B"),
     ("March 5", "2 messages: 0 missing, 0 altered. Read B"),
   )
-  case = opened([each("", "Message-ID: <1@a>\n") + dated("March 5"), bo_answers(dated(quoted))])
+  case = opened([each("", "Message-ID: <1@a>\n") + dated("March 5"), from_bo() + dated(quoted)])
   expect findings_in(case) == findings
   expect cells(case, ["Sent", "Text"])[0] == "Mar 3, 2025 at 9:07 AM|Date: March 5 Hold the bolts."
 }
@@ -70,7 +71,7 @@ fn laid_out(last: Last, form: Form, lines: Str) -> Text {
     "Subject: Bolts",
   ].filter(field => not field.starts_with(name))
   email = "{others.join("\n")}\n{last.field}\n{lines}"
-  if form == :quoted { bo_answers(email) } else { email }
+  if form == :quoted { from_bo() + email } else { email }
 }
 
 fn as_read(email: Text) -> List<(Header, Text)> {
@@ -115,7 +116,7 @@ test "whatever an indented line is taken for, its words are in the chronology or
   // In the middle of a raw email's header, an indented line is no text.
   next_field = if last == :message_id { "" } else { each("", "Custodian: Lee\n") }
   email = laid_out(last, :pasted, "{line}\n{next_field}\nHold the bolts.")
-  case = opened([email, cy_answers()])
+  case = opened([email, from_cy() + gmail_quotation()])
   expect chronology(case).contains("cracks")
     or (case.is_listed[0] and verdicts_of(case)[0].why(case).contains("cracks"))
 }

@@ -1,36 +1,36 @@
 // Ann sends two emails that are alike, since both end with her firm's notice.
-import ../sample/compose { Mail }
 import ./case { Case }
-import ../helpers/piles { ann_lee, findings_in, items, notice, pile }
+import ../helpers/boilerplate_samples { notice }
+import ../helpers/emails { answer, from_ann, from_bo, from_cy, from_diane }
+import ../helpers/piles { findings_in, items, pile }
 
-fn mail(sender: Str, clock: Str, text: Str, subject: Str = "RE: Bolts") -> Mail {
-  to = if sender == ann_lee { "Bo Kim" } else { ann_lee }
-  Mail { sender, to, sent: "March 3, 2025 {clock}", subject, text }
+const first_email = from_ann(text: "Hold the bolts.{notice}")
+
+fn release(clock: Str = "10:07 AM", text: Str = "Release them today.{notice}") -> Text {
+  from_ann(clock: clock, subject: "RE: Bolts", text: text)
 }
 
-fn hold(clock: Str = "9:07 AM", text: Str = "Hold the bolts.{notice}") -> Mail {
-  mail(ann_lee, clock, text, subject: "Bolts")
-}
-
-fn release(clock: Str = "10:07 AM", text: Str = "Release them today.{notice}") -> Mail {
-  mail(ann_lee, clock, text)
-}
-
-fn bo() -> Mail { mail("Bo Kim", "11:00 AM", "Shipping now.") }
-
-fn cy() -> Mail { mail("Cy Fox", "9:30 AM", "Why?") }
-
-fn di() -> Mail { mail("Di Ray", "10:30 AM", "Good.") }
+// Cy answers her before the follow-up, and Diane after it but before Bo.
+const cys = from_cy(clock: "9:30 AM")
+const dianes = from_diane(clock: "10:30 AM")
 
 // An email in which each of these quotes the next.
-fn chain(mails: List<Mail>, uses_marks: Bool = false) -> Text {
+fn chain(emails: List<Text>, uses_marks: Bool = false) -> Text {
   var quoting = ""
-  for quoted in reverse mails[1..] {
-    whole = Mail { ..quoted, quoting }
-    quoting = if uses_marks { whole.marked() } else { whole.quoted() }
+  for quoted in reverse emails[1..] {
+    whole = quoted + quoting
+    quoting = if uses_marks { marked(whole) } else { "-----Original Message-----\n{whole}" }
   }
 
-  Mail { ..mails[0], quoting }.document("").text
+  (emails[0] + quoting).trim()
+}
+
+// As Gmail quotes an email, with a mark on each line, and no recipients or subject.
+fn marked(email: Str) -> Text {
+  (header, some(body)) = email.trim().cut_text("\n\n") else panic("it has text")
+  (sender, sent) =
+    (header.lines()[0].trim_prefix("From: "), header.lines()[1].trim_prefix("Sent: "))
+  "On {sent}, {sender} wrote:\n" + body.lines().map(line => "> {line}").join("\n")
 }
 
 fn release_from(sources: Str, clock: Str = "10:07 AM") -> Text {
@@ -43,19 +43,19 @@ fn hold_from(sources: Str) -> Text {
 }
 
 test "a withheld follow-up doesn't pass for the email under it" {
-  case = Case(pile([chain([hold()]), chain([bo(), release(), hold()])]))
+  case = Case(pile([first_email, chain([from_bo(), release(), first_email])]))
   expect findings_in(case) == "3 messages: 1 missing, 0 altered. Read E1"
   expect items(case) == [release_from("E1")]
 }
 
 test "nor does it in Gmail's style" {
-  case = Case(pile([chain([hold()]), chain([bo(), release(), hold()], uses_marks: true)]))
+  case = Case(pile([first_email, chain([from_bo(), release(), first_email], uses_marks: true)]))
   expect findings_in(case) == "3 messages: 1 missing, 0 altered. Read E1"
   expect items(case) == ["The email from Ann Lee, Mar 3, 2025 at 10:07 AM. Reconstructed from E1."]
 }
 
 test "nor with another message between them" {
-  case = Case(pile([chain([hold()]), chain([bo(), release(), cy(), hold()])]))
+  case = Case(pile([first_email, chain([from_bo(), release(), cys, first_email])]))
   expect findings_in(case) == "4 messages: 2 missing, 0 altered. Read E1"
   expect items(case) == [
     "The email from Cy Fox to Ann Lee, Mar 3, 2025 at 9:30 AM, “RE: Bolts”. Reconstructed from E1.",
@@ -64,37 +64,37 @@ test "nor with another message between them" {
 }
 
 test "nor for a reconstructed message under it" {
-  case = Case(pile([chain([cy(), hold()]), chain([bo(), release(), hold()])]))
+  case = Case(pile([chain([cys, first_email]), chain([from_bo(), release(), first_email])]))
   expect findings_in(case) == "4 messages: 2 missing, 0 altered. Read E0 E1"
   expect items(case) == [hold_from("E0, E1"), release_from("E1")]
 }
 
 test "if both quotations are a time zone off, the words decide" {
-  reply = chain([bo(), release(clock: "7:07 AM"), hold(clock: "6:07 AM")])
-  case = Case(pile([chain([hold()]), reply]))
+  reply = chain([from_bo(), release(clock: "7:07 AM"), first_email.replace("9:07", "6:07")])
+  case = Case(pile([first_email, reply]))
   expect findings_in(case) == "3 messages: 1 missing, 0 altered. Read E1"
   expect items(case) == [release_from("E1", clock: "7:07 AM")]
 }
 
 test "so they do if both were sent in one minute, with no notice" {
-  first = hold(text: "Hold the bolts.")
+  first = from_ann()
   second = release(clock: "9:07 AM", text: "Release them today.")
-  case = Case(pile([chain([first]), chain([bo(), second, first])]))
+  case = Case(pile([chain([first]), chain([from_bo(), second, first])]))
   expect findings_in(case) == "3 messages: 1 missing, 0 altered. Read E1"
   expect items(case) == [release_from("E1", clock: "9:07 AM")]
   expect case.missing().map(it => case.messages[it].text) == ["Release them today."]
 }
 
 test "an email that's misquoted under the follow-up is still altered" {
-  reply = chain([bo(), release(), hold(text: "Do not hold the bolts.{notice}")])
-  case = Case(pile([chain([hold()]), reply]))
+  reply = chain([from_bo(), release(), from_ann(text: "Do not hold the bolts.{notice}")])
+  case = Case(pile([first_email, reply]))
   expect findings_in(case) == "3 messages: 1 missing, 1 altered. Read E0 E1"
   expect case.altered() == [case.emails[0].message()]
   expect items(case) == [release_from("E1")]
 }
 
 test "if nothing shows that there were two, the follow-up passes for an alteration" {
-  case = Case(pile([chain([hold()]), chain([bo(), release()])]))
+  case = Case(pile([first_email, chain([from_bo(), release()])]))
   expect findings_in(case) == "2 messages: 0 missing, 1 altered. Read E0 E1"
   expect items(case) == [
     "Any separate message that Ann Lee sent on Mar 3, 2025 at 10:07 AM. "
@@ -103,54 +103,54 @@ test "if nothing shows that there were two, the follow-up passes for an alterati
 }
 
 test "a quotation of a withheld email doesn't pass for the follow-up that quotes it too" {
-  case = Case(pile([chain([cy(), hold()]), chain([release(), hold()])]))
+  case = Case(pile([chain([cys, first_email]), chain([release(), first_email])]))
   expect findings_in(case) == "3 messages: 1 missing, 0 altered. Read E0 E1"
   expect items(case) == [hold_from("E0, E1")]
 }
 
 test "a follow-up that's quoted alone is a source of the one that a later email shows is missing" {
-  alone = chain([di(), release()], uses_marks: each(false, true))
-  case = Case(pile([chain([hold()]), alone, chain([bo(), release(), hold()])]))
+  alone = chain([dianes, release()], uses_marks: each(false, true))
+  case = Case(pile([first_email, alone, chain([from_bo(), release(), first_email])]))
   expect findings_in(case) == "4 messages: 1 missing, 0 altered. Read E1 E2"
   expect items(case) == [release_from("E1, E2")]
 }
 
 test "it isn't a source of a missing message that it quotes" {
-  case = Case(pile([chain([hold()]), chain([bo(), release(), release()])]))
+  case = Case(pile([first_email, chain([from_bo(), release(), release()])]))
   expect findings_in(case) == "3 messages: 1 missing, 1 altered. Read E0 E1"
   expect case.emails[1].passages.map(it => it.message) == [1, 0, 2]
 }
 
 test "nor of one that it only resembles" {
-  altered = chain([di(), release(text: "Ship the bolts.{notice}")])
-  case = Case(pile([chain([hold()]), altered, chain([bo(), release(), hold()])]))
+  altered = chain([dianes, release(text: "Ship the bolts.{notice}")])
+  case = Case(pile([first_email, altered, chain([from_bo(), release(), first_email])]))
   expect findings_in(case) == "4 messages: 1 missing, 1 altered. Read E0 E1 E2"
 }
 
 test "a quotation that lost an email to the follow-up gets it once that is known to be missing" {
-  // Di's email comes before Bo's or after it.
-  top = Mail { ..di(), sent: "March 3, 2025 {each("10:30 AM", "11:30 AM")}" }
+  // Diane's email comes before Bo's or after it.
+  top = from_diane(clock: each("10:30 AM", "11:30 AM"))
   trimmed = chain([top, release()]) + "\n> Hold the bolts."
-  case = Case(pile([chain([hold()]), trimmed, chain([bo(), release(), hold()])]))
+  case = Case(pile([first_email, trimmed, chain([from_bo(), release(), first_email])]))
   expect findings_in(case) == "4 messages: 1 missing, 1 altered. Read E0 E1 E2"
   expect case.altered() == [case.emails[0].message()]
 }
 
 test "a quotation that repeats a missing message's other wording doesn't alter an email" {
   third = release(clock: "10:37 AM", text: "Wait for my call.{notice}")
-  last = mail("Ed Poe", "11:50 AM", "Waiting.")
+  last = answer("Ed Poe", "11:50 AM", "Waiting.")
   case = Case(pile([
-    chain([hold()]),
-    chain([di(), third]),
-    chain([bo(), release(), hold()]),
-    chain([last, third, hold()]),
+    first_email,
+    chain([dianes, third]),
+    chain([from_bo(), release(), first_email]),
+    chain([last, third, first_email]),
   ]))
   expect not case.messages[case.emails[0].message()].is_altered()
 }
 
 test "two follow-ups that quote one withheld email don't pass for alterations of each other" {
   third = release(clock: "10:37 AM", text: "Wait for my call.{notice}")
-  case = Case(pile([chain([release(), hold()]), chain([third, hold()])]))
+  case = Case(pile([chain([release(), first_email]), chain([third, first_email])]))
   expect findings_in(case) == "3 messages: 1 missing, 0 altered. Read E0 E1"
   expect items(case) == [hold_from("E0, E1")]
 }
@@ -163,20 +163,20 @@ table Update | clock: Str | words: Str {
   third      | "11:37 AM" | "Wait for my call."
 }
 
-fn Update.mail(self) -> Mail { mail(ann_lee, @clock, "{@words}{notice}") }
+fn Update.written(self) -> Text { release(clock: @clock, text: "{@words}{notice}") }
 
 // An email quotes these updates faithfully, the latest on top.
 data Quoted { updates: [Bool; 4], uses_marks: Bool }
 
-fn Quoted.under(self, top: Mail, before: Int = Update.all.size) -> Text {
+fn Quoted.under(self, top: Text, before: Int = Update.all.size) -> Text {
   quoted = Update.all.reversed().filter(it => @updates[Int(it)] and Int(it) < before)
-  chain([top] + quoted.map(it => it.mail()), uses_marks: @uses_marks)
+  chain([top] + quoted.map(it => it.written()), uses_marks: @uses_marks)
 }
 
 fn case_of(held: [Quoted?; 4], replies: [Quoted]) -> Case {
-  var texts = Update.all.filter_map(it => held[Int(it)]?.under(it.mail(), before: Int(it)))
+  var texts = Update.all.filter_map(it => held[Int(it)]?.under(it.written(), before: Int(it)))
   for i, quoted in replies.first_items(6) {
-    texts.push(quoted.under(mail("Reader {i}", "{2 * i + 8}:15", "Reply {i}.")))
+    texts.push(quoted.under(answer("Reader {i}", "{2 * i + 8}:15", "Reply {i}.")))
   }
 
   Case(pile(texts))

@@ -1,7 +1,8 @@
 // Words that are taken for a header have to be read too.
 import ../mail/header { field_names }
 import ./case { Case }
-import ../helpers/piles { ann_lee, from_ann, from_bo, from_cy, pile }
+import ../helpers/emails { ann_lee, from_bo, from_cy, refusal }
+import ../helpers/piles { pile }
 
 fn to_read(texts: List<Text>) -> Text {
   case = Case(pile(texts))
@@ -11,13 +12,13 @@ fn to_read(texts: List<Text>) -> Text {
 
 // Ann's email is E0. Bo's is E1 and has this quotation. Cy's is E2, and quotes them both plainly.
 fn to_read_with(quotation: Str) -> Text {
-  to_read([from_ann(), from_bo() + quotation, from_cy() + from_bo() + from_ann()])
+  to_read([refusal(), from_bo() + quotation, from_cy() + from_bo() + refusal()])
 }
 
-fn ann_with(line: Str) -> Text { from_ann(subject: "Bolts\n{line}") }
+fn ann_with(line: Str) -> Text { refusal(subject: "Bolts\n{line}") }
 
 test "the only email with an extra line under a quotation's subject is read" {
-  expect to_read_with(from_ann()) == "E2"
+  expect to_read_with(refusal()) == "E2"
   expect to_read_with(ann_with("Importance: shred the test report")) == "E1 E2"
 }
 
@@ -43,7 +44,7 @@ test "so is one with words that run on from a field, or hide in a name" {
     ("Ann Lee", "{secret}"),
     ("Bo Kim", "Bo 销毁 Kim"),
   )
-  expect to_read_with(from_ann().replace(plain, doctored)) == "E1 E2"
+  expect to_read_with(refusal().replace(plain, doctored)) == "E1 E2"
 }
 
 test "so is one with words in an attribution" {
@@ -62,7 +63,7 @@ test "a remark is compared word for word, and a faithful quotation stands in for
     ("Importance: it do shred", "E1 E2"),
     ("*Importance:* do\n  shred it", "E2"),
   )
-  expect to_read([from_ann(), from_bo() + remark, from_cy() + from_bo() + ann_with(quoted)])
+  expect to_read([refusal(), from_bo() + remark, from_cy() + from_bo() + ann_with(quoted)])
     == listed
 }
 
@@ -74,12 +75,12 @@ test "an original is read for a remark that its quotation leaves out, and not fo
     ("Importance: High\nSensitivity: Company-Confidential", "E1"),
     ("Bates: X-1\nCustodian: Lee\nMessage-ID: <a@b>\nReferences: <c@d>\n <e@f>", "E1"),
   )
-  expect to_read([ann_with(line), from_bo() + from_ann()]) == listed
+  expect to_read([ann_with(line), from_bo() + refusal()]) == listed
 }
 
 test "the only quotation that names a missing message's recipients is read" {
   bare = "On March 3, 2025 at 9:07 AM, {ann_lee} wrote:\n> Not approved."
-  expect to_read([from_bo() + from_ann(), from_cy() + from_bo() + bare]) == "E0 E1"
+  expect to_read([from_bo() + refusal(), from_cy() + from_bo() + bare]) == "E0 E1"
 }
 
 test "a quotation isn't read for another mail program's way of writing the same header" {
@@ -128,6 +129,6 @@ test "no word of a body is off the list, whatever its lines are taken for" (
   }
 
   // Cy quotes Bo without the words, so only Bo's email has them.
-  listed = to_read([from_ann(), from_bo() + body, from_cy() + from_bo() + plain])
+  listed = to_read([refusal(), from_bo() + body, from_cy() + from_bo() + plain])
   if body.contains("secret") { expect listed.contains("E1") }
 }

@@ -8,8 +8,8 @@ import ./chronology { chronology }
 import ./offers { offers_for, suggestions_in }
 import ./request { loose_ends }
 import ./verdicts { reading_list, verdicts_of }
-import ../helpers/cluttered { documents_of, notice_switch }
-import ../helpers/piles { notice, pile, read_columns }
+import ../helpers/boilerplate_samples { notice, notice_switch }
+import ../helpers/piles { documents_of, pile, read_columns }
 
 // Words of which a few are common, and most are rare.
 fn prose(seed: Int) -> Text {

@@ -1,4 +1,5 @@
-import ../helpers/piles { note, pile }
+import ../helpers/emails { note }
+import ../helpers/piles { pile }
 
 fn numbers(texts: List<Text>) -> List<List<Size>> {
   var emails = pile(texts)

@@ -1,4 +1,5 @@
-import ../helpers/piles { matched_pile, note }
+import ../helpers/emails { note }
+import ../helpers/piles { matched_pile }
 
 const warning = note("Ann", "9:07", "The bolts will not hold.", fields: "To: Bo\nSubject: Bolts")
 

@@ -1,6 +1,7 @@
 // Whether each message that was never handed over is asked for.
 import ./case { Case }
-import ../helpers/piles { note, pile }
+import ../helpers/emails { note }
+import ../helpers/piles { pile }
 
 fn requested(texts: List<Text>) -> List<Text> {
   case = Case(pile(texts))

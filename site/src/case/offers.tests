@@ -1,7 +1,6 @@
-import ../helpers/cluttered {
-  asked, asked_again, bolts, documents_of, lunch, notice_switch, reply, with_follow_up,
-}
-import ../helpers/piles { note, notice }
+import ../helpers/boilerplate_samples { asked, asked_again, notice, notice_switch, with_follow_up }
+import ../helpers/emails { from_ann, from_bo, lunch, note }
+import ../helpers/piles { documents_of }
 
 fn offered(texts: List<Text>, choices: Choices = Choices {}) -> Offers {
   documents = documents_of(texts)
@@ -12,10 +11,11 @@ fn outline(offers: [Offer]) -> List<Text> {
   offers.map(it => "{it.switch.title()} in {it.emails}: {it.example}")
 }
 
-expect offered([bolts(), reply()]) == Offers { clutter: [], suggested: [], typed: [] }
+expect offered([from_ann(), from_bo() + from_ann()])
+  == Offers { clutter: [], suggested: [], typed: [] }
 
 test "links, picture marks and curly quotes are offered with an example" {
-  expect outline(offered([bolts(text: asked), reply(quotation: bolts(text: asked_again))]).clutter)
+  expect outline(offered([from_ann(text: asked), from_bo() + from_ann(text: asked_again)]).clutter)
     == [
       "Repeated links in 1: cy@bolt.example<mailto:cy@bolt.example>",
       "Picture marks in 1: [cid:image001.png@01DB8C3A]",
@@ -25,8 +25,8 @@ test "links, picture marks and curly quotes are offered with an example" {
 
 test "each prefix is offered, but not for a stamp above a header" {
   texts: List<Text> = [
-    "TOP000001\n" + bolts(text: "Hold this lot:\nLOT004471\nACME000101\nACME-000102"),
-    reply(quotation: bolts(text: "Hold this lot:\nCONFIDENTIAL ACME000102\nLOT004471")),
+    "TOP000001\n" + from_ann(text: "Hold this lot:\nLOT004471\nACME000101\nACME-000102"),
+    from_bo() + from_ann(text: "Hold this lot:\nCONFIDENTIAL ACME000102\nLOT004471"),
   ]
   expect outline(offered(texts).clutter)
     == ["Page stamps ACME in 2: ACME000101", "Page stamps LOT in 2: LOT004471"]
@@ -66,7 +66,7 @@ test "a phrase is counted across a stamp only while that's set aside" {
 }
 
 test "a switch that's on is offered though no email has it" {
-  offers = offered([bolts()], choices: Choices { on: [:stamps("ACME"), notice_switch, :links] })
+  offers = offered([from_ann()], choices: Choices { on: [:stamps("ACME"), notice_switch, :links] })
   expect outline(offers.clutter) == ["Repeated links in 0: ", "Page stamps ACME in 0: "]
   expect offers.suggested == [Offer { switch: notice_switch }]
 }

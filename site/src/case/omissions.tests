@@ -1,7 +1,8 @@
 import ./case { Case }
 import ./request { loose_ends }
 import ./verdicts { verdicts_of }
-import ../helpers/piles { ann_lee, bo_kim, findings_in, note, pile }
+import ../helpers/emails { ann_lee, bo_kim, from_bo, note }
+import ../helpers/piles { findings_in, pile }
 import ../helpers/spellings { Someone, Spelling }
 
 const gil_roth = "Gil Roth <groth@law.example>"
@@ -11,7 +12,7 @@ fn approval(recipients: Str) -> Text {
 }
 
 const copied = approval("To: {bo_kim}\nCc: {gil_roth}")
-const reply = note(bo_kim, "9:40 AM", "Thanks.")
+const reply = from_bo(clock: "9:40 AM")
 
 fn first_verdict(texts: List<Text>) -> Text {
   case = Case(pile(texts))

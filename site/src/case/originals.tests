@@ -1,74 +1,71 @@
 // Whether a quotation is connected with its original, judged by what the paralegal is told.
 import ./audience { Audience, audience_of }
 import ./case { Case }
-import ../helpers/piles { ann_lee, findings_in, from_ann, from_bo, from_cy, note, pile }
+import ../helpers/emails { ann_lee, from_bo, from_cy, note, refusal }
+import ../helpers/piles { findings_in, pile }
 import ../helpers/spellings { Someone, Spelling }
+
+// Cy answers before Bo does, so a faithful quotation is matched before a doubtful one.
+const cys = from_cy(clock: "9:30 AM")
 
 fn findings(texts: List<Text>) -> Text { findings_in(Case(pile(texts))) }
 
 // Ann's email is E0. Bo's is E1 and has this quotation, and Cy's is E2 and quotes her faithfully.
 fn findings_with(quotation: Str) -> Text {
-  findings([from_ann(), from_bo() + quotation, from_cy() + from_ann()])
+  findings([refusal(), from_bo() + quotation, cys + refusal()])
 }
 
 test "an email that a quotation may have altered is read" {
   clock = each("9:08 AM", "6:07 AM")
   quotation = each(
-    from_ann(clock: clock, text: "Approved."),
+    refusal(clock: clock, text: "Approved."),
     "On March 3, 2025 at {clock}, {ann_lee} wrote:\n> Approved.",
   )
   expect findings_with(quotation) == "4 messages: 1 missing, 0 altered. Read E0 E1 E2"
 }
 
 test "other words at another time are only a missing message" {
-  expect findings_with(from_ann(clock: "9:20 AM", text: "Approved."))
+  expect findings_with(refusal(clock: "9:20 AM", text: "Approved."))
     == "4 messages: 1 missing, 0 altered. Read E1 E2"
 }
 
 test "a message that quotes an email is no alteration of it" {
-  expect findings([
-    from_ann(),
-    from_bo() + from_ann(clock: "9:08 AM", text: "Call me.") + from_ann(),
-  ]) == "3 messages: 1 missing, 0 altered. Read E1"
+  expect findings([refusal(), from_bo() + refusal(clock: "9:08 AM", text: "Call me.") + refusal()])
+    == "3 messages: 1 missing, 0 altered. Read E1"
 }
 
 test "nor is one that quotes it by way of another email, or in a circle" {
-  later = from_ann(clock: "10:07 AM", text: "Call me.") + from_cy()
+  later = refusal(clock: "10:07 AM", text: "Call me.") + cys
   expect findings([
-    from_ann() + each("", from_cy()),
+    refusal() + each("", cys),
     from_bo() + later,
-    from_cy() + from_ann(),
-    note("Di", "11:15", "Why?") + from_ann(),
+    cys + refusal(),
+    note("Di", "11:15", "Why?") + refusal(),
   ]) == "5 messages: 1 missing, 0 altered. Read E1 E3"
 }
 
 test "every email that a message may be is read, and every copy of it" {
-  earlier = from_ann(clock: "8:07 AM", text: "Still testing.")
-  altered = from_ann(clock: "9:08 AM", text: "Approved.")
-  expect findings([
-    earlier,
-    from_ann(),
-    from_ann(),
-    from_bo() + altered,
-    from_cy() + from_ann() + earlier,
-  ]) == "5 messages: 1 missing, 0 altered. Read E0 E1 E2 E3 E4"
+  earlier = refusal(clock: "8:07 AM", text: "Still testing.")
+  altered = refusal(clock: "9:08 AM", text: "Approved.")
+  expect findings([earlier, refusal(), refusal(), from_bo() + altered, cys + refusal() + earlier])
+    == "5 messages: 1 missing, 0 altered. Read E0 E1 E2 E3 E4"
 }
 
 test "a vaguer quotation of the same words doesn't hide the one that fits" {
   vague = "{each("On March 3, 2025, Ann Lee wrote:\n", "Ann Lee wrote:\n", "")}> Approved."
   expect findings([
-    from_ann(),
-    from_bo() + from_ann(clock: "9:08 AM", text: "Approved."),
-    from_cy() + from_ann(),
+    refusal(),
+    from_bo() + refusal(clock: "9:08 AM", text: "Approved."),
+    cys + refusal(),
     note("Di", "9:15", "Good.") + vague,
   ]) == "5 messages: 1 missing, 0 altered. Read E0 E1 E2 E3"
 }
 
 test "a time zone can put the quotation on the day before, unless both zones are given" {
-  altered = from_ann(clock: "11:07 PM -1000", text: "Approved.").replace("March 3", "March 2")
+  altered = refusal(clock: "11:07 PM -1000", text: "Approved.").replace("March 3", "March 2")
   (clock, listed) = each(("9:07", "E0 E1 E2"), ("9:06 +0000", "E0 E1 E2"), ("9:07 +0100", "E1 E2"))
-  hers = from_ann(clock: clock)
-  expect findings([hers, from_bo() + altered, from_cy() + hers])
+  hers = refusal(clock: clock)
+  expect findings([hers, from_bo() + altered, cys + hers])
     == "4 messages: 1 missing, 0 altered. Read {listed}"
 }
 
@@ -108,14 +105,14 @@ test "a faithfully quoted email is read just when other words may be an alterati
   (sender, subject, time) = (each(Sender.all), each(Subject.all), each(Time.all))
   nesting = each(Nesting.all)
   between = each("", note("Ed", "8:15", "Well?"))
-  other = from_ann(sender: sender.text, clock: time.text, subject: subject.text, text: "Go ahead.")
+  other = refusal(sender: sender.text, clock: time.text, subject: subject.text, text: "Go ahead.")
   (hers, quotation) = match nesting {
-    :apart => (from_ann() + between, other + between)
-    :quotes_hers => (from_ann(), other + between + from_ann())
-    :quoted_by_hers => (from_ann() + between + other, other)
+    :apart => (refusal() + between, other + between)
+    :quotes_hers => (refusal(), other + between + refusal())
+    :quoted_by_hers => (refusal() + between + other, other)
   }
 
-  case = Case(pile([hers, from_bo() + quotation, from_cy() + hers]))
+  case = Case(pile([hers, from_bo() + quotation, cys + hers]))
   email = case.emails.find_where(it => it.label == "E0") else panic("no email is dropped")
   expect case.is_listed[email] == (sender.fits and subject.fits and time.fits and nesting.fits)
   expect case.missing().any(it => case.messages[it].text == "Go ahead.")
@@ -125,12 +122,12 @@ test "a faithfully quoted email is read just when other words may be an alterati
 const namesake = "Ann Lee <ann@bolt.example>"
 
 test "a copy with no address doesn't let a namesake's quotation pass for the email" {
-  expect findings([from_ann(sender: "Ann Lee"), from_ann(), from_bo() + from_ann(sender: namesake)])
+  expect findings([refusal(sender: "Ann Lee"), refusal(), from_bo() + refusal(sender: namesake)])
     == "3 messages: 1 missing, 0 altered. Read E0 E2"
 }
 
 test "an email isn't requested because its sender is spelled another way" {
-  respelled = from_ann(
+  respelled = refusal(
     sender: each(
       "Ann Lee [alee@acme.example]",
       "Ann Lee </O=ACME/OU=EXCHANGE/CN=RECIPIENTS/CN=ALEE>",
@@ -138,19 +135,18 @@ test "an email isn't requested because its sender is spelled another way" {
       "Lee, Ann (Quality)",
     )
   )
-  (original, quotation) = each((respelled, from_ann()), (from_ann(), respelled))
+  (original, quotation) = each((respelled, refusal()), (refusal(), respelled))
   expect findings([original, from_bo() + quotation]) == "2 messages: 0 missing, 0 altered. Read E1"
 }
 
 test "another address or initial is another sender" {
   (hers, other) = each((ann_lee, namesake), ("Lee, Ann M.", "Lee, Ann K."))
-  expect findings([from_ann(sender: hers), from_bo() + from_ann(sender: other)])
+  expect findings([refusal(sender: hers), from_bo() + refusal(sender: other)])
     == "3 messages: 1 missing, 0 altered. Read E0 E1"
 }
 
 test "nobody joins or is left off by being spelled another way" {
-  case =
-    Case(pile([from_ann(), from_bo(to: "Lee, Ann M.; Cy Fox [cfox@acme.example]") + from_ann()]))
+  case = Case(pile([refusal(), from_bo(to: "Lee, Ann M.; Cy Fox [cfox@acme.example]") + refusal()]))
   expect case.threads.link(1)?.parent == 0 and audience_of(case, 1) == Audience {}
 }
 
@@ -211,11 +207,11 @@ test "no finding depends on how each header spells its people" (
   attributed: Spelling,
 ) {
   (sender, blind) = each((ann, di), (di, ann))
-  answer = note(bo.spelled(reply.sender), "9:40 AM", "Why?", fields: reply.to(sender, cy))
+  answered = note(bo.spelled(reply.sender), "9:40 AM", "Why?", fields: reply.to(sender, cy))
   texts: List<Text> = [
     original.refusal(sender, blind),
     twin.refusal(sender, blind),
-    answer + quoted.refusal(sender, blind),
+    answered + quoted.refusal(sender, blind),
     note("Ed", "9:50 AM", "Oh.")
       + "On March 3, 2025 at 9:07 AM, {sender.spelled(attributed)} wrote:\n> Not approved.",
   ]
@@ -225,43 +221,39 @@ test "no finding depends on how each header spells its people" (
 }
 
 test "an email isn't requested because its quotation's subject is tagged as external" {
-  quotation = from_ann(clock: each("6:07 AM", "9:08 AM"), subject: "[EXTERNAL] Bolts")
-  expect findings([from_ann(), from_bo(subject: "RE: [EXTERNAL] Bolts") + quotation])
+  quotation = refusal(clock: each("6:07 AM", "9:08 AM"), subject: "[EXTERNAL] Bolts")
+  expect findings([refusal(), from_bo(subject: "RE: [EXTERNAL] Bolts") + quotation])
     == "2 messages: 0 missing, 0 altered. Read E1"
 }
 
 test "an email with its time zone spelled out isn't requested, and doesn't stand in for another" {
-  hers = from_ann(clock: "9:07 AM Eastern Standard Time")
-  expect findings([hers, from_bo() + from_ann(text: "Approved."), from_cy() + from_ann()])
+  hers = refusal(clock: "9:07 AM Eastern Standard Time")
+  expect findings([hers, from_bo() + refusal(text: "Approved."), cys + refusal()])
     == "3 messages: 0 missing, 1 altered. Read E0 E1 E2"
-  expect findings([hers, from_bo() + from_ann().replace("March 3", "January 20")])
+  expect findings([hers, from_bo() + refusal().replace("March 3", "January 20")])
     == "3 messages: 1 missing, 0 altered. Read E0 E1"
 }
 
 test "an altered email is read when a zone or a number comes between the time and the name" {
   (sender, named) = each((ann_lee, "GMT+1, Ann Lee"), ("3M Sales <s@m.example>", "3M Sales"))
-  hers = from_ann(sender: sender)
+  hers = refusal(sender: sender)
   altered = "On March 3, 2025 at 9:07 AM {named} wrote:\n> Approved."
-  expect findings([hers, from_bo() + altered, from_cy() + hers])
+  expect findings([hers, from_bo() + altered, cys + hers])
     == "3 messages: 0 missing, 1 altered. Read E0 E1 E2"
 }
 
 test "an altered email is read when its quotation repeats a date that can't be read" {
   [hers, altered] = ["Not approved.", "Approved."].map(
-    it => from_ann(text: it).replace("March 3, 2025", "Montag, 3. März 2025")
+    it => refusal(text: it).replace("March 3, 2025", "Montag, 3. März 2025")
   ) else panic("there are two")
-  expect findings([hers, from_bo() + altered, from_cy() + hers])
+  expect findings([hers, from_bo() + altered, cys + hers])
     == "3 messages: 0 missing, 1 altered. Read E0 E1 E2"
 }
 
 test "an altered email is read, though another of the same minute has the altered words" {
-  lunch = from_ann(subject: "Lunch", text: "Approved.")
-  expect findings([
-    from_ann(),
-    from_bo() + from_ann(text: "Approved."),
-    from_cy() + from_ann(),
-    lunch,
-  ]) == "4 messages: 0 missing, 1 altered. Read E0 E1 E2 E3"
+  lunch = refusal(subject: "Lunch", text: "Approved.")
+  expect findings([refusal(), from_bo() + refusal(text: "Approved."), cys + refusal(), lunch])
+    == "4 messages: 0 missing, 1 altered. Read E0 E1 E2 E3"
 }
 
 test "a quotation whose header was wrapped is neither altered nor missing" {
@@ -273,12 +265,12 @@ test "a quotation whose header was wrapped is neither altered nor missing" {
 }
 
 test "a quoted line that begins with a number isn't credited to the one who replies" {
-  hers = from_ann(text: "Send us 5 bolts by Friday.")
+  hers = refusal(text: "Send us 5 bolts by Friday.")
   quotation = "On March 3, 2025 at 9:07 AM, {ann_lee} wrote:\n>Send us\n>5 bolts by Friday."
   texts: List<Text> = [hers, note("Bo Kim", "9:40 AM", "Ok.") + quotation]
   expect findings(texts) == "2 messages: 0 missing, 0 altered. Read E1"
   expect pile(texts)[1].passages[0].text == "Ok."
 }
 
-expect findings([from_ann(text: "Lead was\n>5 ppm in lot 4.")])
+expect findings([refusal(text: "Lead was\n>5 ppm in lot 4.")])
   == "1 messages: 0 missing, 0 altered. Read E0"

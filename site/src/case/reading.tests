@@ -1,6 +1,7 @@
 import ./lookalikes
 import ./messages { rebuild }
-import ../helpers/piles { matched_pile, note }
+import ../helpers/emails { note }
+import ../helpers/piles { matched_pile }
 
 fn to_read(texts: List<Text>) -> List<Bool> {
   emails = matched_pile(texts)

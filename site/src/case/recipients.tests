@@ -1,36 +1,37 @@
 // Who received an email can decide privilege, so nobody may drop out of a list.
 import ../mail/people { full_names }
 import ./verdicts { verdicts_of }
-import ../helpers/opened { as_sent, bo_answers, cells, hold, opened }
-import ../helpers/piles { bo_kim, cy_fox, findings_in }
+import ../helpers/emails { as_sent, bo_kim, cy_fox, from_ann, from_bo }
+import ../helpers/opened { cells, opened }
+import ../helpers/piles { findings_in }
 import ../helpers/spellings { Scrap, Someone, Spelling, jumble }
 
 test "an email is read for a recipient whom its quotation leaves out, however it lists them" {
   (email, name) = each(
-    (as_sent(hold(to: "Legal: {bo_kim}, {cy_fox};")), "a.eml"),
-    (as_sent(hold(to: "{bo_kim}, {cy_fox}, undisclosed-recipients:;")), "a.eml"),
-    (hold(to: "Legal: {bo_kim}, {cy_fox};"), "a.eml"),
-    (hold(to: "{bo_kim}, {cy_fox};"), ""),
-    (hold(to: "{bo_kim}\n  {cy_fox}"), ""),
-    (hold(to: "{bo_kim}\n{cy_fox}"), ""),
+    (as_sent(from_ann(to: "Legal: {bo_kim}, {cy_fox};")), "a.eml"),
+    (as_sent(from_ann(to: "{bo_kim}, {cy_fox}, undisclosed-recipients:;")), "a.eml"),
+    (from_ann(to: "Legal: {bo_kim}, {cy_fox};"), "a.eml"),
+    (from_ann(to: "{bo_kim}, {cy_fox};"), ""),
+    (from_ann(to: "{bo_kim}\n  {cy_fox}"), ""),
+    (from_ann(to: "{bo_kim}\n{cy_fox}"), ""),
   )
-  case = opened([email, bo_answers()], name: name)
+  case = opened([email, from_bo() + from_ann()], name: name)
   expect cells(case, ["To"])[0] == "{bo_kim}; {cy_fox}"
   expect findings_in(case) == "2 messages: 0 missing, 0 altered. Read A B"
   expect verdicts_of(case)[0].why(case) == "A quotation in B leaves out {cy_fox}"
 }
 
-expect cells(opened([hold(to: "Kim, Bo; Fox, Cy")]), ["To"]) == ["Kim, Bo; Fox, Cy"]
+expect cells(opened([from_ann(to: "Kim, Bo; Fox, Cy")]), ["To"]) == ["Kim, Bo; Fox, Cy"]
 
 test "a name that has an address in it doesn't hide the true one" {
-  case = opened([hold(to: "\"{bo_kim}\" <bo@home.example>")])
+  case = opened([from_ann(to: "\"{bo_kim}\" <bo@home.example>")])
   expect cells(case, ["To"]) == ["{bo_kim} <bo@home.example>"]
 }
 
 test "a forward's last line of recipients can be wrapped in the middle of a name" {
-  forward =
-    hold(to: "{bo_kim}, {cy_fox}, Diane\nRay <dray@acme.example>").replace("Subject: Bolts\n", "")
-  expect cells(opened([bo_answers(forward)]), ["To", "Text"])[0]
+  forward = from_ann(to: "{bo_kim}, {cy_fox}, Diane\nRay <dray@acme.example>")
+    .replace("Subject: Bolts\n", "")
+  expect cells(opened([from_bo() + forward]), ["To", "Text"])[0]
     == "{bo_kim}; {cy_fox}; Diane Ray <dray@acme.example>|Hold the bolts."
 }
 
@@ -53,13 +54,13 @@ type Form = pasted | with_id | sent | quoted
 fn read_back(field: Str, list: Str, form: Form) -> Text {
   // Raw email has to indent the rest of a field.
   lines = if form == :sent { list.replace("\n", "\n ").replace("\n  ", "\n ") } else { "{list}" }
-  email = hold(to: lines).replace("To:", field)
+  email = from_ann(to: lines).replace("To:", field)
   case = opened([
     match form {
       :pasted => email
       :with_id => "Message-ID: <1@a>\n{email}"
       :sent => as_sent(email)
-      :quoted => bo_answers(email)
+      :quoted => from_bo() + email
     },
   ])
   full_names(case.emails[0].passages[if form == :quoted { 1 } else { 0 }].header.recipients())

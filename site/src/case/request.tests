@@ -1,4 +1,5 @@
-import ../helpers/piles { note, pile }
+import ../helpers/emails { note }
+import ../helpers/piles { pile }
 
 fn wanted(texts: List<Text>) -> List<Text> { loose_ends(Case(pile(texts))).map(it => it.wanted) }
 

@@ -1,5 +1,6 @@
 // Which quotation gets a message that several could match.
-import ../helpers/piles { matched_pile, note }
+import ../helpers/emails { note }
+import ../helpers/piles { matched_pile }
 
 // The ways in which a quotation can differ from Ann's email. A higher rank is a better match.
 table Time | clock: Str | rank: Int {

@@ -1,28 +1,31 @@
 // An email that someone sent on another's behalf is the other's message.
 import ../mail/header { Header }
 import ../mail/people { parse_person }
-import ../helpers/opened { as_sent, bo_answers, cells, cy_answers, hold, opened }
-import ../helpers/piles { ann_lee, cy_fox, findings_in, items, pat_cole }
+import ../helpers/emails {
+  ann_lee, as_sent, cy_fox, from_ann, from_bo, from_cy, gmail_quotation, pat_cole,
+}
+import ../helpers/opened { cells, opened }
+import ../helpers/piles { findings_in, items }
 import ../helpers/spellings { Scrap, Someone, Spelling, jumble }
 
 fn through_pat(text: Str = "Hold the bolts.") -> Text {
   pat = each(pat_cole, "Pat Cole [mailto:pcole@acme.example]")
-  bo_answers(hold(sender: "{pat} On Behalf Of Ann Lee", text: text))
+  from_bo() + from_ann(sender: "{pat} On Behalf Of Ann Lee", text: text)
 }
 
 test "a quotation from Pat on behalf of Ann is of Ann's email" {
-  case = opened([hold(), through_pat()])
+  case = opened([from_ann(), through_pat()])
   expect findings_in(case) == "2 messages: 0 missing, 0 altered. Read B"
   expect items(case).is_empty()
 }
 
 test "so its changed words are marked" {
-  case = opened([hold(), through_pat(text: "Ship the bolts."), cy_answers()])
+  case = opened([from_ann(), through_pat(text: "Ship the bolts."), from_cy() + gmail_quotation()])
   expect findings_in(case) == "3 messages: 0 missing, 1 altered. Read A B C"
 }
 
 test "and it's requested as Ann's" {
-  case = opened([through_pat(), cy_answers()])
+  case = opened([through_pat(), from_cy() + gmail_quotation()])
   expect cells(case, ["From", "Source"])[0]
     == "{pat_cole} on behalf of Ann Lee|Reconstructed from A; B"
   expect items(case) == [
@@ -32,14 +35,16 @@ test "and it's requested as Ann's" {
 
 test "an email's own header keeps both people" {
   both = "{pat_cole} on behalf of {ann_lee}"
-  case = opened([hold(sender: both), cy_answers()])
+  case = opened([from_ann(sender: both), from_cy() + gmail_quotation()])
   expect findings_in(case) == "2 messages: 0 missing, 0 altered. Read B"
   expect cells(case, ["From"])[0] == both
 }
 
 test "a From line with two authors loses neither" {
-  email =
-    each(hold(sender: "{ann_lee}, {cy_fox}"), as_sent(hold(sender: "{ann_lee}\nFrom: {cy_fox}")))
+  email = each(
+    from_ann(sender: "{ann_lee}, {cy_fox}"),
+    as_sent(from_ann(sender: "{ann_lee}\nFrom: {cy_fox}")),
+  )
   expect cells(opened([email]), ["From"]) == ["{ann_lee}; {cy_fox}"]
 }
 
@@ -57,10 +62,10 @@ type Form = pasted | sent | quoted | attributed
 // The header that's read where this is written as the sender.
 fn header_with(sender: Str, form: Form) -> Header {
   email = match form {
-    :pasted => hold(sender: sender)
-    :sent => as_sent(hold(sender: sender))
-    :quoted => bo_answers(hold(sender: sender))
-    :attributed => cy_answers(sender: sender.replace("\n", " "))
+    :pasted => from_ann(sender: sender)
+    :sent => as_sent(from_ann(sender: sender))
+    :quoted => from_bo() + from_ann(sender: sender)
+    :attributed => from_cy() + gmail_quotation(sender: sender.replace("\n", " "))
   }
 
   opened([email]).emails[0].passages[if form is :pasted | :sent { 0 } else { 1 }].header
@@ -105,7 +110,7 @@ test "nor is it hers when it comes after both names" {
     "Pat Cole on behalf of Ann Lee <pcole@acme.example>",
     "{pat_cole} on behalf of Ann Lee <pcole@acme.example>",
   )
-  expect cells(opened([hold(sender: sender)]), ["From"]) == ["{pat_cole} on behalf of Ann Lee"]
+  expect cells(opened([from_ann(sender: sender)]), ["From"]) == ["{pat_cole} on behalf of Ann Lee"]
 }
 
 test "no address is lost from a From line, however badly it's written" (
@@ -117,16 +122,17 @@ test "no address is lost from a From line, however badly it's written" (
     "p{phrase_at % 4}@a.example ",
     "p{phrase_at % 4}@a.example on behalf of ",
   )
-  shown = cells(opened([each(hold(sender: line), as_sent(hold(sender: line)))]), ["From"])[0]
+  shown =
+    cells(opened([each(from_ann(sender: line), as_sent(from_ann(sender: line)))]), ["From"])[0]
   expect addresses.filter(address => not shown.contains(address)).is_empty()
 }
 
 test "a message's row has Pat if only its second copy does" {
   both = "{pat_cole} on behalf of {ann_lee}"
-  expect cells(opened([hold(), hold(sender: both)]), ["From", "Source"]) == ["{both}|A; B"]
+  expect cells(opened([from_ann(), from_ann(sender: both)]), ["From", "Source"]) == ["{both}|A; B"]
 }
 
-expect cells(opened([hold(sender: "Jon Behalf Oftedal")]), ["From"]) == ["Jon Behalf Oftedal"]
+expect cells(opened([from_ann(sender: "Jon Behalf Oftedal")]), ["From"]) == ["Jon Behalf Oftedal"]
 
 test "an address in a sender's name isn't taken for the sender's" {
   name = each("alee@acme.example via List", "Ann [alee@acme.example]", "\"{ann_lee}\"")

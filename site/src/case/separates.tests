@@ -1,8 +1,9 @@
 import ./verdicts { verdicts_of }
-import ../helpers/piles { ann_lee, bo_kim, findings_in, items, note, pile }
+import ../helpers/emails { bo_kim, from_ann, note }
+import ../helpers/piles { findings_in, items, pile }
 
 fn approval(subject: Str = "Invoice 101", to: Str = "Bo Kim", clock: Str = "9:07 AM") -> Text {
-  note(ann_lee, clock, "Approved.", fields: "To: {to}\nSubject: {subject}")
+  from_ann(clock: clock, to: to, subject: subject, text: "Approved.")
 }
 
 // Each of these is quoted by an email of its own, after the emails that are held.

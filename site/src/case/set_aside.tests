@@ -1,17 +1,18 @@
 // How passages are compared when switches are on.
 import ../mail/asides { Switch }
 import ./verdicts { reading_list, spreadsheet, verdicts_of }
-import ../helpers/cluttered {
-  asked, asked_again, banner, bolts, case_with, lunch, notice_switch, reply, with_follow_up,
+import ../helpers/boilerplate_samples {
+  asked, asked_again, banner, notice, notice_switch, with_follow_up,
 }
-import ../helpers/piles { findings_in, items, note, notice }
+import ../helpers/emails { from_ann, from_bo, lunch, note }
+import ../helpers/piles { case_with, findings_in, items }
 
 const altered = "2 messages: 0 missing, 1 altered. Read A B"
 const faithful = "2 messages: 0 missing, 0 altered. Read B"
 
 // Ann's email has the first text, and Bo quotes it with the second.
 fn quoted_as(original: Str, quotation: Str, on: List<Switch>) -> Text {
-  findings_in(case_with([bolts(text: original), reply(quotation: bolts(text: quotation))], on))
+  findings_in(case_with([from_ann(text: original), from_bo() + from_ann(text: quotation)], on))
 }
 
 test "a quotation with a link, a picture and a curly quote is faithful only with all three on" {
@@ -38,14 +39,14 @@ test "a stamp's switch sets aside its own prefix, and only whole lines" {
 }
 
 test "a subject is never touched" {
-  copies = ["Don't", "Don’t"].map(it => bolts().replace("Bolts", it))
+  copies = ["Don't", "Don’t"].map(it => from_ann().replace("Bolts", it))
   expect findings_in(case_with(copies, [:curly_quotes]))
     == "2 messages: 0 missing, 0 altered. Read A B"
 }
 
 test "a message that's short without its boilerplate may have been sent twice" {
-  first = bolts(text: "Approved.{"\nACME000101".repeat(12)}")
-  texts: List<Text> = [first, reply(quotation: first.replace("9:07", "10:07"))]
+  first = from_ann(text: "Approved.{"\nACME000101".repeat(12)}")
+  texts: List<Text> = [first, from_bo() + first.replace("9:07", "10:07")]
   expect items(case_with(texts, [])).is_empty()
   expect items(case_with(texts, [:stamps("ACME")])) == [
     "Any separate message that Ann Lee sent on Mar 3, 2025 at 10:07 AM. B quotes one with that time, which resembles A.",
@@ -53,14 +54,19 @@ test "a message that's short without its boilerplate may have been sent twice" {
 }
 
 test "a phrase that's set aside stays in one listed email, which says so if that's all it's for" {
-  var texts: List<Text> = [bolts(text: "Hold the bolts.{notice}"), reply()]
+  var texts: List<Text> = [from_ann(text: "Hold the bolts.{notice}"), from_bo() + from_ann()]
   expect findings_in(case_with(texts, [])) == altered
   case = case_with(texts, [notice_switch])
   expect findings_in(case) == "2 messages: 0 missing, 0 altered. Read A B"
   expect verdicts_of(case)[0].why(case)
     == "Listed just for a set-aside phrase that no other listed email has: “This message and any attachments are…”"
 
-  texts.push(lunch(footer: notice.replace(" and may ", "\nand may\nACME000200\n")))
+  texts.push(
+    lunch(
+      sent: "March 4, 2025 9:00 AM",
+      footer: notice.replace(" and may ", "\nand may\nACME000200\n"),
+    )
+  )
   expect findings_in(case_with(texts, [notice_switch]))
     == "3 messages: 0 missing, 0 altered. Read A B C"
   fuller = case_with(texts, [notice_switch, :stamps("ACME")])
@@ -84,7 +90,7 @@ test "a withheld email comes to light once its notice is set aside, even if it s
 }
 
 test "copies that differ only in a banner are one message, and the one with the banner is read" {
-  texts: List<Text> = [bolts(), bolts(text: "{banner}\nHold the bolts.")]
+  texts: List<Text> = [from_ann(), from_ann(text: "{banner}\nHold the bolts.")]
   expect findings_in(case_with(texts, [])) == "2 messages: 0 missing, 0 altered. Read A B"
   expect findings_in(case_with(texts, [:phrase(banner)]))
     == "1 messages: 0 missing, 0 altered. Read B"
@@ -123,7 +129,9 @@ fn email_of(appearance: Appearance, i: Int, cleared: [Extra]) -> Text {
     (if cleared.has(extra) { without(extra) } else { extra.text }).replace("NUMBER", "{i}")
   })
 
-  ann = bolts(text: "Do {if appearance.drops_not { "" } else { "not " }}ship.\n{lines.join("\n")}")
+  ann = from_ann(
+    text: "Do {if appearance.drops_not { "" } else { "not " }}ship.\n{lines.join("\n")}"
+  )
   if appearance.is_copy { ann } else { note("Person {i}", "11:{10 + i} AM", "Noted.") + ann }
 }
 

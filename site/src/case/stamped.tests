@@ -1,7 +1,7 @@
 // Emails that have stamps above their headers.
 import ../mail/intake { read_documents }
 import ./case { Case }
-import ../helpers/cluttered { bolts, reply }
+import ../helpers/emails { from_ann, from_bo }
 import ../helpers/piles { findings_in }
 
 fn findings_of(paste: Str) -> Text {
@@ -9,12 +9,13 @@ fn findings_of(paste: Str) -> Text {
 }
 
 test "stamps above a header label the email, and don't put it on the list" {
-  quotation = each("", "ACME000103\n") + bolts()
-  expect findings_of("ACME000101\nMessage\n{bolts()}=====\nACME000102\n{reply(quotation)}")
+  quotation = each("", "ACME000103\n") + from_ann()
+  expect findings_of("ACME000101\nMessage\n{from_ann()}=====\nACME000102\n{from_bo() + quotation}")
     == "2 messages: 0 missing, 0 altered. Read ACME000102"
 }
 
 test "nor do they tell two copies apart" {
-  expect findings_of("ACME000101\n{bolts()}=====\nCONFIDENTIAL ACME000102\nMessage\n{bolts()}")
-    == "1 messages: 0 missing, 0 altered. Read ACME000101"
+  expect findings_of(
+    "ACME000101\n{from_ann()}=====\nCONFIDENTIAL ACME000102\nMessage\n{from_ann()}"
+  ) == "1 messages: 0 missing, 0 altered. Read ACME000101"
 }

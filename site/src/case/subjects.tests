@@ -1,26 +1,33 @@
 // How a subject is spaced makes no difference.
 import ../mail/wording { wording_of }
-import ../helpers/opened { as_sent, bo_answers, cells, cy_answers, hold, opened }
-import ../helpers/piles { ann_lee, bo_kim, findings_in, items, note }
+import ../helpers/emails {
+  ann_lee, as_sent, bo_kim, from_ann, from_bo, from_cy, gmail_quotation, note,
+}
+import ../helpers/opened { cells, opened }
+import ../helpers/piles { findings_in, items }
 
 test "an altered email is read, though its quotation spaces the subject differently" {
-  quotation = hold(subject: "Bolts. Urgent", text: "Ship them.")
-  case = opened([hold(subject: "Bolts.  Urgent"), bo_answers(quotation), cy_answers()])
+  quotation = from_ann(subject: "Bolts. Urgent", text: "Ship them.")
+  case = opened([
+    from_ann(subject: "Bolts.  Urgent"),
+    from_bo() + quotation,
+    from_cy() + gmail_quotation(),
+  ])
   expect findings_in(case) == "3 messages: 0 missing, 1 altered. Read A B C"
   expect items(case).is_empty()
   expect cells(case, ["Subject"])[0] == "Bolts.  Urgent"
 }
 
 test "a folded subject brings no request" {
-  folded = hold(subject: "Bolts for the\n\tbridge")
-  quotation = hold(subject: "Bolts for the bridge")
-  case = opened([each(as_sent(folded), folded), bo_answers(quotation)], name: "a.eml")
+  folded = from_ann(subject: "Bolts for the\n\tbridge")
+  quotation = from_ann(subject: "Bolts for the bridge")
+  case = opened([each(as_sent(folded), folded), from_bo() + quotation], name: "a.eml")
   expect findings_in(case) == "2 messages: 0 missing, 0 altered. Read B"
   expect items(case).is_empty()
 }
 
 test "copies that differ only in the spacing of their subjects are one message" {
-  case = opened([hold(subject: "Bolts.  Urgent"), hold(subject: "Bolts. Urgent")])
+  case = opened([from_ann(subject: "Bolts.  Urgent"), from_ann(subject: "Bolts. Urgent")])
   expect cells(case, ["Source"]) == ["A; B"]
 }
 
@@ -54,7 +61,7 @@ fn outcome(sightings: [Sighting]) -> (Text, List<Text>) {
     subject = it.subject.text.replace(" ", it.gap.text)
     text = if it.is_altered { "Ship them." } else { "Hold the bolts." }
     email = note(ann_lee, it.clock.text, text, fields: "Subject: {subject}\nTo: {bo_kim}")
-    if it.is_quoted { bo_answers(email) } else { email }
+    if it.is_quoted { from_bo() + email } else { email }
   }))
 
   (findings_in(case), items(case).map(item => wording_of(item)))

@@ -1,8 +1,9 @@
 import csv
 
 import ../mail/asides { Switch }
-import ../helpers/cluttered { asked, asked_again, banner, bolts, case_with, reply }
-import ../helpers/piles { from_ann, from_bo, from_cy, note, pile }
+import ../helpers/boilerplate_samples { asked, asked_again, banner }
+import ../helpers/emails { from_ann, from_bo, from_cy, note, refusal }
+import ../helpers/piles { case_with, pile }
 
 const first = note("Ann", "9:07", "The bolts are here.")
 const second = note("Bo", "9:20", "Count them.")
@@ -29,10 +30,13 @@ test "a skipped email names several if no one email has all of it" {
 }
 
 test "an email that may have been altered names each email that has the other words, once" {
-  (late, west) = (from_ann(clock: "9:08", text: "Approved."), from_ann(clock: "6:07", text: "Go."))
-  expect explanations([from_ann(), from_bo() + each(late, west), from_cy() + from_ann()])[0]
-    == "It may have been altered in a quotation in E1"
-  expect explanations([from_ann(), from_cy() + late + west, from_bo() + late])[0]
+  (late, west) = (refusal(clock: "9:08", text: "Approved."), refusal(clock: "6:07", text: "Go."))
+  expect explanations([
+    refusal(),
+    from_bo() + each(late, west),
+    from_cy(clock: "9:30 AM") + refusal(),
+  ])[0] == "It may have been altered in a quotation in E1"
+  expect explanations([refusal(), from_cy(clock: "9:30 AM") + late + west, from_bo() + late])[0]
     == "It may have been altered in a quotation in E1, E2; Its text is nowhere else on the list"
 }
 
@@ -55,9 +59,12 @@ test "an email that's read for the words in a header says which they are" {
       "A quoted header has words that the list would lack: aa, bb, dd, ee, ff, gg and 2 more",
     ),
   )
-  doctored = from_ann(subject: "Bolts\n{line}")
-  expect explanations([from_ann(), from_bo() + doctored, from_cy() + from_bo() + from_ann()])[2]
-    == reason
+  doctored = refusal(subject: "Bolts\n{line}")
+  expect explanations([
+    refusal(),
+    from_bo() + doctored,
+    from_cy(clock: "9:30 AM") + from_bo() + refusal(),
+  ])[2] == reason
 }
 
 test "a skipped email's reason mentions boilerplate if a switch touches it or its stand-in" {
@@ -68,14 +75,14 @@ test "a skipped email's reason mentions boilerplate if a switch touches it or it
   )
   other = note("Cy", "11:30 AM", "[cid:2]")
   case =
-    case_with([bolts(text: original), reply(quotation: bolts(text: quotation)), other], [:pictures])
+    case_with([from_ann(text: original), from_bo() + from_ann(text: quotation), other], [:pictures])
   expect verdicts_of(case)[0].why(case) == reason
 }
 
 test "with switches on, the spreadsheet names what was set aside in each email" {
   texts: List<Text> = [
-    bolts(text: "{banner}\nACME000101\n{asked}"),
-    reply(quotation: bolts(text: "{banner}\n{asked_again}")),
+    from_ann(text: "{banner}\nACME000101\n{asked}"),
+    from_bo() + from_ann(text: "{banner}\n{asked_again}"),
     note("Cy", "11:30 AM", "Fine."),
   ]
   on: List<Switch> = [:phrase(banner), :stamps("ACME"), :curly_quotes, :pictures, :links]

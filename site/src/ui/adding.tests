@@ -1,6 +1,6 @@
 import test_tabs { css, open_tab, wait }
 
-import ../helpers/piles { note }
+import ../helpers/emails { note }
 import ../helpers/tabs { add_emails, open_pile }
 
 with test_tabs

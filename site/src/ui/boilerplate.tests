@@ -1,8 +1,9 @@
 import csv
 import test_tabs { BrowserTab, css, open_tab, role, wait }
 
-import ../helpers/cluttered { asked, asked_again, banner, bolts, reply, with_follow_up }
-import ../helpers/piles { notice, read_columns }
+import ../helpers/boilerplate_samples { asked, asked_again, banner, notice, with_follow_up }
+import ../helpers/emails { from_ann, from_bo }
+import ../helpers/piles { read_columns }
 import ../helpers/tabs { add_emails, open_pile }
 
 with test_tabs
@@ -23,7 +24,7 @@ fn add_phrase(tab: BrowserTab, text: Str) {
 fn findings(tab: BrowserTab) -> Text { tab.texts(css(".findings"))[0] }
 
 test "each kind has a switch, an example and a count, and the findings follow at once" {
-  tab = open_switches([bolts(text: asked), reply(quotation: bolts(text: asked_again))])
+  tab = open_switches([from_ann(text: asked), from_bo() + from_ann(text: asked_again)])
   expect tab.texts(css(".offer label, .offer samp, .offer .count")) == [
     "Repeated links", "cy@bolt.example<mailto:cy@bolt.example>", "1 email",
     "Picture marks", "[cid:image001.png@01DB8C3A]", "1 email",
@@ -50,7 +51,7 @@ test "a suggested phrase brings a withheld email into the request" {
 }
 
 test "a typed phrase starts on, and can be switched off or removed" {
-  tab = open_switches([bolts(), bolts(text: "{banner}\nHold the bolts.")])
+  tab = open_switches([from_ann(), from_ann(text: "{banner}\nHold the bolts.")])
   add_phrase(tab, banner)
   expect tab.is_checked("“{banner}”") and tab.value("A phrase to set aside") == ""
   expect findings(tab) == "2 emails hold 1 message: 0 missing, 0 altered."
@@ -66,22 +67,22 @@ test "a typed phrase starts on, and can be switched off or removed" {
 }
 
 test "a blank phrase is refused" {
-  tab = open_switches([bolts()])
+  tab = open_switches([from_ann()])
   add_phrase(tab, " \n ")
   expect tab.texts(role(:alert)) == ["A phrase can't be blank. Type or paste its words."]
   expect tab.count(css(".offer")) == 0
 }
 
 test "a switch applies to emails that are added later" {
-  tab = open_switches([bolts(text: "Hold the bolts.\nACME000101")])
+  tab = open_switches([from_ann(text: "Hold the bolts.\nACME000101")])
   tab.click("Page stamps ACME")
-  add_emails(tab, [reply(quotation: bolts(text: "Hold the bolts.\nACME000102"))])
+  add_emails(tab, [from_bo() + from_ann(text: "Hold the bolts.\nACME000102")])
   expect findings(tab) == "2 emails hold 2 messages: 0 missing, 0 altered."
   expect tab.texts(css(".count")) == ["2 emails"]
 }
 
 test "and outlasts an emptied pile" {
-  warned = bolts(text: "{banner}\n\nHold the bolts.")
+  warned = from_ann(text: "{banner}\n\nHold the bolts.")
   tab = open_switches([warned])
   add_phrase(tab, banner)
   for step in ["All emails 1", "Select DOC-001", "Remove selected", "Remove"] { tab.click(step) }
@@ -95,7 +96,7 @@ test "and outlasts an emptied pile" {
 }
 
 test "each pile has its own switches, and two tabs' choices add up and outlast a reload" {
-  first = open_switches([bolts()])
+  first = open_switches([from_ann()])
   second = open_tab(address)
   add_phrase(first, "One.")
   add_phrase(second, "Two.")
@@ -124,7 +125,7 @@ test "set-aside text shows in place, dimmed, wherever a message does" {
 
 test "just what's set aside is dimmed, in text that's reflowed or isn't ASCII" {
   text = "{each("", "\u{feff}")}{"é".repeat(60)}\nACME000101\nLOT004471\nDon’t [cid:a]ship."
-  tab = open_switches([bolts(text: text)])
+  tab = open_switches([from_ann(text: text)])
   for title in ["Page stamps ACME", "Picture marks", "Curly quotes"] { tab.click(title) }
 
   tab.click("Reading list 1")
@@ -144,7 +145,7 @@ fn card_and_row(tab: BrowserTab) -> (Text, List<Text>, Text) {
 }
 
 test "a card and the chronology begin after a banner, which choosing the card still shows" {
-  tab = open_pile([bolts(text: "{banner}\n\nHold the bolts.")])
+  tab = open_pile([from_ann(text: "{banner}\n\nHold the bolts.")])
   expect card_and_row(tab) == ("{banner} Hold the bolts.", [], "{banner} Hold the bolts.|")
   tab.click("Boilerplate 0")
   add_phrase(tab, banner)
@@ -154,14 +155,14 @@ test "a card and the chronology begin after a banner, which choosing the card st
 }
 
 test "a card that has nothing but a banner shows it, dimmed" {
-  tab = open_switches([bolts(text: banner)])
+  tab = open_switches([from_ann(text: banner)])
   add_phrase(tab, banner)
   expect card_and_row(tab) == (banner, [banner], "|Boilerplate set aside")
 }
 
 test "a card keeps an opening quote, and dims what's set aside further on" {
   text = "{banner}\n\u{200b}\u{a0}\nACME000101\n{notice}\n[cid:é] “Dée” says[cid:b] no."
-  tab = open_switches([each(bolts(text: text), reply(quotation: bolts(text: text)))])
+  tab = open_switches([each(from_ann(text: text), from_bo() + from_ann(text: text))])
   for title in ["Page stamps ACME", "Picture marks", "Curly quotes"] { tab.click(title) }
 
   for phrase in [banner, notice] { add_phrase(tab, phrase) }
@@ -173,8 +174,8 @@ test "a card keeps an opening quote, and dims what's set aside further on" {
 
 test "what's set aside isn't among the changed words" {
   tab = open_switches([
-    bolts(text: "Hold this lot:\nLOT004471\nACME000101"),
-    reply(quotation: bolts(text: "Hold this lot:\nCONFIDENTIAL ACME000102\nLOT004417")),
+    from_ann(text: "Hold this lot:\nLOT004471\nACME000101"),
+    from_bo() + from_ann(text: "Hold this lot:\nCONFIDENTIAL ACME000102\nLOT004417"),
   ])
   tab.click("Page stamps ACME")
   tab.click("Conversations 1")
@@ -189,7 +190,7 @@ fn found_by(tab: BrowserTab, search: Str) -> List<Text> {
 }
 
 test "a search finds a banner that only the second copy has" {
-  tab = open_switches([bolts(), bolts(text: "{banner}\nHold the bolts.")])
+  tab = open_switches([from_ann(), from_ann(text: "{banner}\nHold the bolts.")])
   add_phrase(tab, banner)
   tab.click("Conversations 1")
   expect found_by(tab, "outside the firm") == ["Bolts"]
@@ -197,8 +198,8 @@ test "a search finds a banner that only the second copy has" {
 }
 
 test "and the words and people of a missing message that a switch matches to an email" {
-  quotation = bolts(text: "Hold.{notice}").replace("9:07", "9:08").replace("To: Bo", "To: Zed")
-  tab = open_switches([bolts(text: "Hold."), reply(quotation: quotation)])
+  quotation = from_ann(text: "Hold.{notice}").replace("9:07", "9:08").replace("To: Bo", "To: Zed")
+  tab = open_switches([from_ann(text: "Hold."), from_bo() + quotation])
   expect findings(tab) == "2 emails hold 3 messages: 1 missing, 0 altered."
   add_phrase(tab, notice)
   expect findings(tab) == "2 emails hold 2 messages: 0 missing, 0 altered."
@@ -219,7 +220,7 @@ fn answers(tab: BrowserTab) -> List<Text> {
 }
 
 test "switching keeps her ticks, outlasts a reload, and can be undone" {
-  tab = open_pile([bolts(text: asked), reply(quotation: bolts(text: asked_again))])
+  tab = open_pile([from_ann(text: asked), from_bo() + from_ann(text: asked_again)])
   tab.click("Reading list 2")
   tab.click("I have read DOC-002")
   expect tab.count(css(".switches")) == 0
@@ -244,7 +245,7 @@ test "switching keeps her ticks, outlasts a reload, and can be undone" {
 }
 
 test "a passage isn't marked as already read while it has a phrase that she hasn't seen" {
-  tab = open_switches([bolts(text: "Hold the bolts.{notice}"), reply()])
+  tab = open_switches([from_ann(text: "Hold the bolts.{notice}"), from_bo() + from_ann()])
   add_phrase(tab, notice)
   tab.click("Reading list 2")
   (ticked, seen) = each(("DOC-002", 0), ("DOC-001", 1))

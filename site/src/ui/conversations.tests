@@ -1,8 +1,7 @@
 import test_tabs { BrowserTab, css, open_tab }
 
-import ../case/chronology { ann, bo, cy }
-import ../helpers/opened { hold }
-import ../helpers/piles { ann_lee, pat_cole, read_columns }
+import ../helpers/emails { ann_lee, from_ann, from_bo, lunch, pat_cole }
+import ../helpers/piles { read_columns }
 import ../helpers/tabs { open_pile }
 
 with test_tabs
@@ -55,7 +54,7 @@ test "a search leads to the message that has the words, even across a line break
 }
 
 test "a search finds a subject however it's spaced" {
-  tab = open_pile([hold(subject: "Bolts.  Urgent")])
+  tab = open_pile([from_ann(subject: "Bolts.  Urgent")])
   tab.type("Search the messages", "Bolts. Urgent")
   expect tab.count(css(".index li")) == 1
 }
@@ -65,7 +64,7 @@ test "an email shows everyone in its From line, and a search finds each" {
     ("{pat_cole} on behalf of {ann_lee}", "{pat_cole} on behalf of {ann_lee}"),
     ("\"{ann_lee}\" <pat@evil.example>", "{ann_lee} <pat@evil.example>"),
   )
-  tab = open_pile([hold(sender: written)])
+  tab = open_pile([from_ann(sender: written)])
   expect tab.texts(css(".reader .senders")) == ["From: {shown}"]
   tab.type("Search the messages", each("Ann", "Pat"))
   expect tab.count(css(".index li")) == 1
@@ -84,7 +83,11 @@ fn download_chronology(tab: BrowserTab) -> Text {
 }
 
 test "the chronology has the whole pile, whatever is skipped or searched for" {
-  tab = open_pile([bo().text, cy().text, ann().text])
+  tab = open_pile([
+    "Bates: ACME002\n{from_bo()}{from_ann()}",
+    "Bates: ACME003\n{lunch()}",
+    "Bates: ACME001\n{from_ann()}",
+  ])
   expect tab.is_visible("Reading list 2")
   download = download_chronology(tab)
   expect read_columns(download, ["Source", "Text"])

@@ -3,8 +3,8 @@
 import test_tabs { BrowserTab, css }
 
 import ./desk { Screen }
+import ../helpers/emails { from_bo, refusal }
 import ../helpers/invented { Step, is_quoted, positions, stems_from, write }
-import ../helpers/piles { from_ann, from_bo }
 import ../helpers/tabs { open_pile }
 
 with test_tabs
@@ -91,8 +91,8 @@ test "so is one that lies deep in a long thread, or has many sources" {
 
 test "nothing says that a message was never handed over if it may be an email in the pile" {
   set_time_limit(120s)
-  quotation = from_ann(clock: each("9:08 AM", "6:07 AM"), text: "Approved.")
-  tab = open_pile([from_ann(), from_bo() + quotation])
+  quotation = refusal(clock: each("9:08 AM", "6:07 AM"), text: "Approved.")
+  tab = open_pile([refusal(), from_bo() + quotation])
   var shown = List<Text>()
   for screen in Screen.all {
     tab.visit("/?case=own&view={screen.name}")

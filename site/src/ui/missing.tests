@@ -1,6 +1,7 @@
 import test_tabs { css, open_tab }
 
-import ../helpers/piles { from_ann, from_bo, from_cy, notice }
+import ../helpers/boilerplate_samples { notice }
+import ../helpers/emails { from_bo, from_cy, refusal }
 import ../helpers/tabs { open_pile }
 
 with test_tabs
@@ -47,9 +48,8 @@ test "the request lists them all, whether it's copied or downloaded" {
 }
 
 test "a second approval is asked for, though nothing counts as missing" {
-  [held, quoted] = ["Invoice 101", "Invoice 202"].map(
-    it => from_ann(subject: it, text: "Approved.")
-  ) else panic("there are two")
+  [held, quoted] = ["Invoice 101", "Invoice 202"].map(it => refusal(subject: it, text: "Approved."))
+    else panic("there are two")
   tab = open_pile([held, from_bo() + quoted])
   tab.click("Missing originals 0")
   item = "Any separate message from Ann Lee to Bo Kim <bkim@acme.example>; "
@@ -63,9 +63,9 @@ test "a second approval is asked for, though nothing counts as missing" {
 }
 
 test "a withheld follow-up is requested, and the email under it isn't marked Altered" {
-  hold = from_ann(clock: "8:07 AM", text: "Hold the bolts.{notice}")
-  release = from_ann(subject: "RE: Bolts", text: "Release them today.{notice}")
-  tab = open_pile([hold, from_cy() + release, from_bo() + release + hold])
+  hold = refusal(clock: "8:07 AM", text: "Hold the bolts.{notice}")
+  release = refusal(subject: "RE: Bolts", text: "Release them today.{notice}")
+  tab = open_pile([hold, from_cy(clock: "9:30 AM") + release, from_bo() + release + hold])
   tab.click("Missing originals 1")
   expect tab.texts(css(".findings")) == ["3 emails hold 4 messages: 1 missing, 0 altered."]
   expect tab.has_text(css(".original"), "Release them today.")

@@ -1,6 +1,6 @@
 import test_tabs { css, open_tab }
 
-import ../helpers/piles { ann_lee, from_ann, from_bo, from_cy }
+import ../helpers/emails { ann_lee, from_bo, from_cy, refusal }
 import ../helpers/tabs { open_pile }
 
 with test_tabs
@@ -54,11 +54,11 @@ test "each link says how it relates to the central message" {
 test "an email and a reconstructed message that may be it link to each other" {
   set_time_limit(120s)
   quotation = each(
-    from_ann(clock: "9:08 AM", text: "Approved."),
-    from_ann(clock: "6:07 AM", text: "Approved."),
+    refusal(clock: "9:08 AM", text: "Approved."),
+    refusal(clock: "6:07 AM", text: "Approved."),
     "On March 3, 2025 at 9:08 AM, {ann_lee} wrote:\n> Approved.\n",
   )
-  tab = open_pile([from_ann(), from_bo() + quotation, from_cy() + from_ann()])
+  tab = open_pile([refusal(), from_bo() + quotation, from_cy(clock: "9:30 AM") + refusal()])
   links = css(".links small, .links .bates, .links .stamp")
   expect tab.texts(css(".findings")) == ["3 emails hold 4 messages: 1 missing, 0 altered."]
   expect tab.texts(links) == ["May be an altered quotation of", "DOC-001", "Answered by", "DOC-002"]
@@ -78,8 +78,8 @@ test "an email and a reconstructed message that may be it link to each other" {
 test "each header shows its own spellings, and the map has nobody joining or leaving" {
   path = "</O=ACME/OU=EXCHANGE/CN=RECIPIENTS/CN=ALEE>"
   tab = open_pile([
-    from_ann(sender: "Lee, Ann (Quality) {path}"),
-    from_bo(to: "Lee, Ann M.; Cy Fox [cfox@acme.example]", subject: "RE: [EXT] Bolts") + from_ann(),
+    refusal(sender: "Lee, Ann (Quality) {path}"),
+    from_bo(to: "Lee, Ann M.; Cy Fox [cfox@acme.example]", subject: "RE: [EXT] Bolts") + refusal(),
   ])
   expect tab.texts(css(".arrival")) == ["reply"]
   expect tab.texts(css(".who b")) == ["Lee, Ann (Quality)"]
@@ -89,9 +89,9 @@ test "each header shows its own spellings, and the map has nobody joining or lea
 }
 
 test "a reconstructed message that may be an email doesn't say that it was never handed over" {
-  reply = from_bo() + from_ann(clock: "9:08 AM", text: "Approved.")
+  reply = from_bo() + refusal(clock: "9:08 AM", text: "Approved.")
   (pile, absence, survival) = each(
-    ([from_ann(), reply].list(), "may not have been handed over", "May not have been handed over"),
+    ([refusal(), reply].list(), "may not have been handed over", "May not have been handed over"),
     ([reply].list(), "was never handed over", "Never handed over"),
   )
   tab = open_pile(pile.map(it => "Bates: {if it == reply { "B" } else { "A" }}\n{it}"))
@@ -105,7 +105,7 @@ test "a reconstructed message that may be an email doesn't say that it was never
 }
 
 fn initials_of(sender: Str) -> List<Text> {
-  tab = open_pile([from_ann(sender: sender)])
+  tab = open_pile([refusal(sender: sender)])
   tab.texts(css(".reader .avatar"))
 }
 

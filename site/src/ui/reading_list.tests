@@ -1,6 +1,6 @@
 import test_tabs { css, open_tab, wait }
 
-import ../helpers/piles { from_ann, from_bo, from_cy }
+import ../helpers/emails { from_bo, from_cy, refusal }
 import ../helpers/tabs { open_pile }
 
 with test_tabs
@@ -52,8 +52,12 @@ test "a passage is marked as already read only if its words are the same" {
 }
 
 test "words that were taken for a header are shown, and aren't marked as already read" {
-  doctored = from_ann(subject: "Bolts\nImportance: shred the test report")
-  tab = open_pile([from_ann(), from_bo() + doctored, from_cy() + from_bo() + from_ann()])
+  doctored = refusal(subject: "Bolts\nImportance: shred the test report")
+  tab = open_pile([
+    refusal(),
+    from_bo() + doctored,
+    from_cy(clock: "9:30 AM") + from_bo() + refusal(),
+  ])
   tab.click("Reading list 2")
   expect tab.texts(css(".entry .bates, .entry small")) == [
     "DOC-003",
@@ -64,7 +68,7 @@ test "words that were taken for a header are shown, and aren't marked as already
   expect tab.count(css(".extra-field")) == 0
   tab.click("Mark as read and go on")
   expect tab.texts(css(".quoted .extra-field")) == ["Importance: shred the test report"]
-  expect tab.texts(css(".layer:has(.seen) .body")) == ["Shipping today."]
+  expect tab.texts(css(".layer:has(.seen) .body")) == ["Shipping now."]
 }
 
 test "ticks from two tabs add up, and outlast a reload" {
@@ -83,8 +87,8 @@ test "the download accounts for every email" {
 }
 
 test "an email is listed for a lawyer whom its quotation leaves out" {
-  copied = from_ann(subject: "Bolts\nCc: Gil Roth <groth@law.example>")
-  tab = open_pile([copied, from_bo() + from_ann()])
+  copied = refusal(subject: "Bolts\nCc: Gil Roth <groth@law.example>")
+  tab = open_pile([copied, from_bo() + refusal()])
   tab.click("Reading list 2")
   expect tab.texts(css(".findings, .entry .bates, .entry small")) == [
     "2 emails hold 2 messages: 0 missing, 0 altered.",
