@@ -1,7 +1,8 @@
 import ../sample/northgate { documents }
+import ../helpers/piles { case_as_labeled }
 
 fn shares_from(label: Str) -> List<Text> {
-  case = Case(documents().map(document => document.read(document.label)))
+  case = case_as_labeled(documents())
   email = case.emails.first_where(it => it.label == label) else panic("no such email")
   shares_of(case, email.message()).map(share => {
     "{share.name}, {case.messages[share.message].header.sender.name}: {share.likeness.name}"

@@ -1,7 +1,6 @@
 // "On ... wrote:" introduces a quotation, whatever its writer is called.
 import ../helpers/emails { ann_lee, from_ann, from_bo, from_cy, gmail_quotation }
-import ../helpers/opened { cells, opened }
-import ../helpers/piles { findings_in, items }
+import ../helpers/piles { cells, findings_in, items, taken_in }
 
 const when = "On Mon, Mar 3, 2025 at 9:07 AM"
 const office = "Law Office of Ann Lee and Partners <ann@law.example>"
@@ -15,7 +14,7 @@ test "an altered email is read, though its sender has a long or unusual name" {
     (army, "{when} {army} wrote:\n> Ship them."),
     ("Maria de Luca", "{when} Maria de Luca wrote:\n> Ship them."),
   )
-  case = opened([
+  case = taken_in([
     from_ann(sender: sender),
     from_bo() + quotation,
     from_cy() + gmail_quotation(sender: sender),
@@ -27,8 +26,8 @@ test "an altered email is read, though its sender has a long or unusual name" {
 
 test "a sentence with no address and no marks under it is still text, and so is its quotation" {
   text = "On March 3, 2025 at 9:07 AM the inspector from the county wrote:\nLot 7 is cracked."
-  expect findings_in(opened([from_ann(text: text)])) == "1 messages: 0 missing, 0 altered. Read A"
+  expect findings_in(taken_in([from_ann(text: text)])) == "1 messages: 0 missing, 0 altered. Read A"
   quotation = "{when} {ann_lee} wrote:\n> {text.replace("\n", "\n> ")}"
-  expect findings_in(opened([from_ann(text: text), from_bo() + quotation]))
+  expect findings_in(taken_in([from_ann(text: text), from_bo() + quotation]))
     == "2 messages: 0 missing, 0 altered. Read B"
 }

@@ -1,10 +1,10 @@
 import ../mail/people { short_names }
 import ../helpers/emails { note }
-import ../helpers/piles { pile }
+import ../helpers/piles { case_of }
 
 // Who joined at the email's own message, whether that's certain, and who was left off.
 fn changes(text: Text) -> (Text, Bool, Text) {
-  audience = audience_of(Case(pile([text])), 0)
+  audience = audience_of(case_of([text]), 0)
   (short_names(audience.joined), audience.is_certain, short_names(audience.left_off))
 }
 
@@ -31,5 +31,5 @@ test "a quotation with no recipients can't show who was there already" {
 test "a blind copy joins, whichever copy of the email shows it" {
   reply = note("Bo", "9:20", "Is it?", fields: "To: Ann; Cy") + opening
   senders_copy = reply.replace("To: Ann; Cy", "To: Ann; Cy\nBcc: Di")
-  expect short_names(audience_of(Case(pile([reply, senders_copy])), 0).joined) == "Di"
+  expect short_names(audience_of(case_of([reply, senders_copy]), 0).joined) == "Di"
 }

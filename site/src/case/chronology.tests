@@ -4,7 +4,7 @@ import ../mail/asides { Switch }
 import ../mail/document { Document, Fingerprint }
 import ../helpers/boilerplate_samples { asked, asked_again, banner }
 import ../helpers/emails { bo_kim, cy_fox, from_ann, from_bo, lunch, note }
-import ../helpers/piles { read_columns }
+import ../helpers/piles { case_as_labeled, cells }
 
 // An email with this label.
 fn labeled(label: Str, text: Str) -> Document { Document { label, text: "Bates: {label}\n{text}" } }
@@ -19,16 +19,12 @@ const original = labeled("ACME001", from_ann(to: "Bo Kim"))
 const answered = labeled("ACME002", from_bo() + from_ann())
 const unrelated = labeled("ACME003", lunch())
 
-fn download_of(documents: [Document], on: [Switch] = []) -> Text {
-  chronology(Case.of(Map.of(documents, it => (it.id(), it)), on: on))
-}
-
 fn columns_of(documents: [Document], titles: [Str], on: [Switch] = []) -> List<Text> {
-  read_columns(download_of(documents, on: on), titles)
+  cells(case_as_labeled(documents, on: on), titles)
 }
 
 test "each message has a row with its own words, the earliest first" {
-  download = download_of([answered, unrelated, original])
+  download = chronology(case_as_labeled([answered, unrelated, original]))
   expect download.starts_with("\u{feff}")
   expect csv.rows(download, ',').map(row => row.join("|")) == [
     "Sent|From|To|Cc|Bcc|Subject|Text|Files|Source|Notes",

@@ -1,17 +1,10 @@
 // What the paralegal is told about emails that have to be decoded first.
-import ../mail/document { Document }
 import ../mail/intake { read_documents }
 import ./case { Case }
 import ../helpers/emails { ann_lee, bo_kim, from_ann, from_bo }
-import ../helpers/piles { findings_in }
+import ../helpers/piles { case_as_labeled, findings_in, taken_in }
 
 const anns_header = "From: {ann_lee}\nTo: {bo_kim}\nDate: March 3, 2025 9:07 AM\nSubject: Bolts\n"
-
-// The files' emails are labeled E0, E1 and so on.
-fn case_of(files: List<List<u8>>) -> Case {
-  documents = files.flat_map(file => read_documents(file))
-  Case(List.filled_by(documents.size, i => Document { ..documents[i], label: "E{i}" }.read("e{i}")))
-}
 
 fn texts_of(case: Case) -> List<Text> { case.emails.map(email => email.passages[0].wording) }
 
@@ -22,21 +15,22 @@ fn in_utf8(before: Str, byte: u8, after: Str) -> List<u8> {
 }
 
 test "emails that differ only in a byte that isn't UTF-8 are both read" {
-  case = case_of([in_utf8("Pay ", 0xa3, "500."), in_utf8("Pay ", 0x80, "500.")])
+  case = taken_in([in_utf8("Pay ", 0xa3, "500."), in_utf8("Pay ", 0x80, "500.")])
   expect texts_of(case) == ["Pay £500.", "Pay €500."]
-  expect findings_in(case) == "2 messages: 0 missing, 0 altered. Read E0 E1"
+  expect findings_in(case) == "2 messages: 0 missing, 0 altered. Read A B"
 }
 
 test "such a byte doesn't garble the good UTF-8 beside it" {
-  case = case_of([in_utf8("Núñez ", 0xa3, "500"), reply_quoting("Núñez £500").into_bytes()])
-  expect findings_in(case) == "2 messages: 0 missing, 0 altered. Read E1"
+  case = taken_in([in_utf8("Núñez ", 0xa3, "500"), reply_quoting("Núñez £500")])
+  expect findings_in(case) == "2 messages: 0 missing, 0 altered. Read B"
 }
 
 test "a paste is taken in though a sentence comes straight under a header with a Message-ID" {
   hers = "Message-ID: <1@acme.example>\n{anns_header}Do not ship the bolts."
-  case = case_of(["{reply_quoting("Do not ship the bolts.")}=====\n{hers}".into_bytes()])
+  paste = "Bates: A\n{reply_quoting("Do not ship the bolts.")}=====\n{hers}"
+  case = case_as_labeled(read_documents(paste))
   expect texts_of(case) == ["Do not ship the bolts.", "Shipping now."]
-  expect findings_in(case) == "2 messages: 0 missing, 0 altered. Read E0"
+  expect findings_in(case) == "2 messages: 0 missing, 0 altered. Read A"
 }
 
 const in_html = "Content-Type: text/html\n\n"
@@ -44,14 +38,14 @@ const in_html = "Content-Type: text/html\n\n"
 test "a quotation that strikes out other words alters an email" {
   hers = "{anns_header}{in_html}The price is <s>$40</s> $55."
   (quoted, findings) = each(
-    ("$40 <s>$55</s>", "2 messages: 0 missing, 1 altered. Read E0 E1"),
-    ("$40 $55", "2 messages: 0 missing, 1 altered. Read E0 E1"),
-    ("<del>$40 </del>$55", "2 messages: 0 missing, 0 altered. Read E1"),
+    ("$40 <s>$55</s>", "2 messages: 0 missing, 1 altered. Read A B"),
+    ("$40 $55", "2 messages: 0 missing, 1 altered. Read A B"),
+    ("<del>$40 </del>$55", "2 messages: 0 missing, 0 altered. Read B"),
   )
   his = "From: {bo_kim}\nDate: March 3, 2025 9:40 AM\nSubject: RE: Bolts\n{in_html}<p>Ok.</p>"
     + "From: Ann Lee<br>Sent: March 3, 2025 9:07 AM<br>To: Bo Kim<br>Subject: Bolts"
     + "<p><br>The price is {quoted}.</p>"
-  case = case_of([hers.into_bytes(), his.into_bytes()])
+  case = taken_in([hers, his])
   expect texts_of(case) == ["The price is [struck: $40] $55.", "Ok."]
   expect findings_in(case) == findings
 }

@@ -4,21 +4,20 @@ import ../mail/intake { read_documents }
 import ./chronology { chronology }
 import ./verdicts { verdicts_of }
 import ../helpers/emails { ann_lee, bo_kim, cy_fox, from_ann, from_bo, from_cy, gmail_quotation }
-import ../helpers/opened { cells, opened }
-import ../helpers/piles { findings_in }
+import ../helpers/piles { cells, findings_in, taken_in }
 
 const to_last = "From: {ann_lee}\nSent: March 3, 2025 9:07 AM\nSubject: Bolts\nTo: {bo_kim}\n"
 
 test "an indented line under a header's last address is text" {
   email = "{each("", "Message-ID: <1@a>\n")}{to_last}{each("  ", "\t")}Do not ship lot 7.\n"
-  case = opened(["{email}Hold the bolts.", from_bo() + from_ann()], name: each("a.txt", ""))
+  case = taken_in(["{email}Hold the bolts.", from_bo() + from_ann()], name: each("a.txt", ""))
   expect findings_in(case) == "2 messages: 0 missing, 1 altered. Read A B"
   expect cells(case, ["To", "Text"])[0] == "{bo_kim}|Do not ship lot 7. Hold the bolts."
 }
 
 test "unless it has an address too" {
   email = "{each("", "Message-ID: <1@a>\n")}{to_last}  {cy_fox}\nHold the bolts."
-  case = opened([email, from_bo() + from_ann()], name: "a.txt")
+  case = taken_in([email, from_bo() + from_ann()], name: "a.txt")
   expect findings_in(case) == "2 messages: 0 missing, 0 altered. Read A B"
   expect cells(case, ["To", "Text"])[0] == "{bo_kim}; {cy_fox}|Hold the bolts."
   expect verdicts_of(case)[0].why(case) == "A quotation in B leaves out {cy_fox}"
@@ -31,7 +30,7 @@ test "a Date line under a header that has its time is text, in a quotation too" 
     ("March 19", "2 messages: 0 missing, 1 altered. Read A B"),
     ("March 5", "2 messages: 0 missing, 0 altered. Read B"),
   )
-  case = opened([each("", "Message-ID: <1@a>\n") + dated("March 5"), from_bo() + dated(quoted)])
+  case = taken_in([each("", "Message-ID: <1@a>\n") + dated("March 5"), from_bo() + dated(quoted)])
   expect findings_in(case) == findings
   expect cells(case, ["Sent", "Text"])[0] == "Mar 3, 2025 at 9:07 AM|Date: March 5 Hold the bolts."
 }
@@ -75,7 +74,7 @@ fn laid_out(last: Last, form: Form, lines: Str) -> Text {
 }
 
 fn as_read(email: Text) -> List<(Header, Text)> {
-  opened([email]).emails[0].passages.map(it => (it.header, it.wording))
+  taken_in([email]).emails[0].passages.map(it => (it.header, it.wording))
 }
 
 test "an email reads the same with or without a blank line under its header" (
@@ -116,25 +115,25 @@ test "whatever an indented line is taken for, its words are in the chronology or
   // In the middle of a raw email's header, an indented line is no text.
   next_field = if last == :message_id { "" } else { each("", "Custodian: Lee\n") }
   email = laid_out(last, :pasted, "{line}\n{next_field}\nHold the bolts.")
-  case = opened([email, from_cy() + gmail_quotation()])
+  case = taken_in([email, from_cy() + gmail_quotation()])
   expect chronology(case).contains("cracks")
     or (case.is_listed[0] and verdicts_of(case)[0].why(case).contains("cracks"))
 }
 
 test "an .eml file's folded line is still part of its field" {
   email = "{each("", "MIME-Version: 1.0\n")}{to_last}  Cy Fox\n\nHold the bolts."
-  expect cells(opened([email], name: "a.eml"), ["To", "Text"])
+  expect cells(taken_in([email], name: "a.eml"), ["To", "Text"])
     == ["{bo_kim}; Cy Fox|Hold the bolts."]
-  expect cells(opened([email], name: "a.txt"), ["To", "Text"])
+  expect cells(taken_in([email], name: "a.txt"), ["To", "Text"])
     == ["{bo_kim}|Cy Fox Hold the bolts."]
 }
 
 test "an address under a last From line is a recipient's" {
   email = laid_out(:sender, :pasted, "  {cy_fox}\n  Hold the bolts.")
-  expect cells(opened([email]), ["From", "To", "Text"]) == ["{ann_lee}|{cy_fox}|Hold the bolts."]
+  expect cells(taken_in([email]), ["From", "To", "Text"]) == ["{ann_lee}|{cy_fox}|Hold the bolts."]
 }
 
 test "a Date line gives the time if the Sent line is empty" {
   email = "From: {ann_lee}\nSent:\nDate: March 3, 2025 9:07 AM\nHold the bolts."
-  expect cells(opened([email]), ["Sent", "Text"]) == ["Mar 3, 2025 at 9:07 AM|Hold the bolts."]
+  expect cells(taken_in([email]), ["Sent", "Text"]) == ["Mar 3, 2025 at 9:07 AM|Hold the bolts."]
 }

@@ -2,7 +2,7 @@
 import ./case { Case }
 import ../helpers/boilerplate_samples { notice }
 import ../helpers/emails { answer, from_ann, from_bo, from_cy, from_diane }
-import ../helpers/piles { findings_in, items, pile }
+import ../helpers/piles { case_of, findings_in, items }
 
 const first_email = from_ann(text: "Hold the bolts.{notice}")
 
@@ -43,116 +43,116 @@ fn hold_from(sources: Str) -> Text {
 }
 
 test "a withheld follow-up doesn't pass for the email under it" {
-  case = Case(pile([first_email, chain([from_bo(), release(), first_email])]))
-  expect findings_in(case) == "3 messages: 1 missing, 0 altered. Read E1"
-  expect items(case) == [release_from("E1")]
+  case = case_of([first_email, chain([from_bo(), release(), first_email])])
+  expect findings_in(case) == "3 messages: 1 missing, 0 altered. Read B"
+  expect items(case) == [release_from("B")]
 }
 
 test "nor does it in Gmail's style" {
-  case = Case(pile([first_email, chain([from_bo(), release(), first_email], uses_marks: true)]))
-  expect findings_in(case) == "3 messages: 1 missing, 0 altered. Read E1"
-  expect items(case) == ["The email from Ann Lee, Mar 3, 2025 at 10:07 AM. Reconstructed from E1."]
+  case = case_of([first_email, chain([from_bo(), release(), first_email], uses_marks: true)])
+  expect findings_in(case) == "3 messages: 1 missing, 0 altered. Read B"
+  expect items(case) == ["The email from Ann Lee, Mar 3, 2025 at 10:07 AM. Reconstructed from B."]
 }
 
 test "nor with another message between them" {
-  case = Case(pile([first_email, chain([from_bo(), release(), cys, first_email])]))
-  expect findings_in(case) == "4 messages: 2 missing, 0 altered. Read E1"
+  case = case_of([first_email, chain([from_bo(), release(), cys, first_email])])
+  expect findings_in(case) == "4 messages: 2 missing, 0 altered. Read B"
   expect items(case) == [
-    "The email from Cy Fox to Ann Lee, Mar 3, 2025 at 9:30 AM, “RE: Bolts”. Reconstructed from E1.",
-    release_from("E1"),
+    "The email from Cy Fox to Ann Lee, Mar 3, 2025 at 9:30 AM, “RE: Bolts”. Reconstructed from B.",
+    release_from("B"),
   ]
 }
 
 test "nor for a reconstructed message under it" {
-  case = Case(pile([chain([cys, first_email]), chain([from_bo(), release(), first_email])]))
-  expect findings_in(case) == "4 messages: 2 missing, 0 altered. Read E0 E1"
-  expect items(case) == [hold_from("E0, E1"), release_from("E1")]
+  case = case_of([chain([cys, first_email]), chain([from_bo(), release(), first_email])])
+  expect findings_in(case) == "4 messages: 2 missing, 0 altered. Read A B"
+  expect items(case) == [hold_from("A, B"), release_from("B")]
 }
 
 test "if both quotations are a time zone off, the words decide" {
   reply = chain([from_bo(), release(clock: "7:07 AM"), first_email.replace("9:07", "6:07")])
-  case = Case(pile([first_email, reply]))
-  expect findings_in(case) == "3 messages: 1 missing, 0 altered. Read E1"
-  expect items(case) == [release_from("E1", clock: "7:07 AM")]
+  case = case_of([first_email, reply])
+  expect findings_in(case) == "3 messages: 1 missing, 0 altered. Read B"
+  expect items(case) == [release_from("B", clock: "7:07 AM")]
 }
 
 test "so they do if both were sent in one minute, with no notice" {
   first = from_ann()
   second = release(clock: "9:07 AM", text: "Release them today.")
-  case = Case(pile([chain([first]), chain([from_bo(), second, first])]))
-  expect findings_in(case) == "3 messages: 1 missing, 0 altered. Read E1"
-  expect items(case) == [release_from("E1", clock: "9:07 AM")]
+  case = case_of([chain([first]), chain([from_bo(), second, first])])
+  expect findings_in(case) == "3 messages: 1 missing, 0 altered. Read B"
+  expect items(case) == [release_from("B", clock: "9:07 AM")]
   expect case.missing().map(it => case.messages[it].text) == ["Release them today."]
 }
 
 test "an email that's misquoted under the follow-up is still altered" {
   reply = chain([from_bo(), release(), from_ann(text: "Do not hold the bolts.{notice}")])
-  case = Case(pile([first_email, reply]))
-  expect findings_in(case) == "3 messages: 1 missing, 1 altered. Read E0 E1"
+  case = case_of([first_email, reply])
+  expect findings_in(case) == "3 messages: 1 missing, 1 altered. Read A B"
   expect case.altered() == [case.emails[0].message()]
-  expect items(case) == [release_from("E1")]
+  expect items(case) == [release_from("B")]
 }
 
 test "if nothing shows that there were two, the follow-up passes for an alteration" {
-  case = Case(pile([first_email, chain([from_bo(), release()])]))
-  expect findings_in(case) == "2 messages: 0 missing, 1 altered. Read E0 E1"
+  case = case_of([first_email, chain([from_bo(), release()])])
+  expect findings_in(case) == "2 messages: 0 missing, 1 altered. Read A B"
   expect items(case) == [
     "Any separate message that Ann Lee sent on Mar 3, 2025 at 10:07 AM. "
-      + "E1 quotes one with that time, which resembles E0.",
+      + "B quotes one with that time, which resembles A.",
   ]
 }
 
 test "a quotation of a withheld email doesn't pass for the follow-up that quotes it too" {
-  case = Case(pile([chain([cys, first_email]), chain([release(), first_email])]))
-  expect findings_in(case) == "3 messages: 1 missing, 0 altered. Read E0 E1"
-  expect items(case) == [hold_from("E0, E1")]
+  case = case_of([chain([cys, first_email]), chain([release(), first_email])])
+  expect findings_in(case) == "3 messages: 1 missing, 0 altered. Read A B"
+  expect items(case) == [hold_from("A, B")]
 }
 
 test "a follow-up that's quoted alone is a source of the one that a later email shows is missing" {
   alone = chain([dianes, release()], uses_marks: each(false, true))
-  case = Case(pile([first_email, alone, chain([from_bo(), release(), first_email])]))
-  expect findings_in(case) == "4 messages: 1 missing, 0 altered. Read E1 E2"
-  expect items(case) == [release_from("E1, E2")]
+  case = case_of([first_email, alone, chain([from_bo(), release(), first_email])])
+  expect findings_in(case) == "4 messages: 1 missing, 0 altered. Read B C"
+  expect items(case) == [release_from("B, C")]
 }
 
 test "it isn't a source of a missing message that it quotes" {
-  case = Case(pile([first_email, chain([from_bo(), release(), release()])]))
-  expect findings_in(case) == "3 messages: 1 missing, 1 altered. Read E0 E1"
+  case = case_of([first_email, chain([from_bo(), release(), release()])])
+  expect findings_in(case) == "3 messages: 1 missing, 1 altered. Read A B"
   expect case.emails[1].passages.map(it => it.message) == [1, 0, 2]
 }
 
 test "nor of one that it only resembles" {
   altered = chain([dianes, release(text: "Ship the bolts.{notice}")])
-  case = Case(pile([first_email, altered, chain([from_bo(), release(), first_email])]))
-  expect findings_in(case) == "4 messages: 1 missing, 1 altered. Read E0 E1 E2"
+  case = case_of([first_email, altered, chain([from_bo(), release(), first_email])])
+  expect findings_in(case) == "4 messages: 1 missing, 1 altered. Read A B C"
 }
 
 test "a quotation that lost an email to the follow-up gets it once that is known to be missing" {
   // Diane's email comes before Bo's or after it.
   top = from_diane(clock: each("10:30 AM", "11:30 AM"))
   trimmed = chain([top, release()]) + "\n> Hold the bolts."
-  case = Case(pile([first_email, trimmed, chain([from_bo(), release(), first_email])]))
-  expect findings_in(case) == "4 messages: 1 missing, 1 altered. Read E0 E1 E2"
+  case = case_of([first_email, trimmed, chain([from_bo(), release(), first_email])])
+  expect findings_in(case) == "4 messages: 1 missing, 1 altered. Read A B C"
   expect case.altered() == [case.emails[0].message()]
 }
 
 test "a quotation that repeats a missing message's other wording doesn't alter an email" {
   third = release(clock: "10:37 AM", text: "Wait for my call.{notice}")
   last = answer("Ed Poe", "11:50 AM", "Waiting.")
-  case = Case(pile([
+  case = case_of([
     first_email,
     chain([dianes, third]),
     chain([from_bo(), release(), first_email]),
     chain([last, third, first_email]),
-  ]))
+  ])
   expect not case.messages[case.emails[0].message()].is_altered()
 }
 
 test "two follow-ups that quote one withheld email don't pass for alterations of each other" {
   third = release(clock: "10:37 AM", text: "Wait for my call.{notice}")
-  case = Case(pile([chain([release(), first_email]), chain([third, first_email])]))
-  expect findings_in(case) == "3 messages: 1 missing, 0 altered. Read E0 E1"
-  expect items(case) == [hold_from("E0, E1")]
+  case = case_of([chain([release(), first_email]), chain([third, first_email])])
+  expect findings_in(case) == "3 messages: 1 missing, 0 altered. Read A B"
+  expect items(case) == [hold_from("A, B")]
 }
 
 // Any one of Ann's emails could pass for any other.
@@ -173,20 +173,20 @@ fn Quoted.under(self, top: Text, before: Int = Update.all.size) -> Text {
   chain([top] + quoted.map(it => it.written()), uses_marks: @uses_marks)
 }
 
-fn case_of(held: [Quoted?; 4], replies: [Quoted]) -> Case {
+fn drawn_case(held: [Quoted?; 4], replies: [Quoted]) -> Case {
   var texts = Update.all.filter_map(it => held[Int(it)]?.under(it.written(), before: Int(it)))
   for i, quoted in replies.first_items(6) {
     texts.push(quoted.under(answer("Reader {i}", "{2 * i + 8}:15", "Reply {i}.")))
   }
 
-  Case(pile(texts))
+  case_of(texts)
 }
 
 test "a faithful quotation is a source of the message that has its words, in any order" (
   held: [Quoted?; 4],
   replies: List<Quoted>,
 ) {
-  case = case_of(held, replies)
+  case = drawn_case(held, replies)
   for email in case.emails {
     for quote in email.passages[1..] {
       showing =
@@ -205,7 +205,7 @@ test "no email is marked Altered for words that some email has above or under it
   held: [Quoted?; 4],
   replies: List<Quoted>,
 ) {
-  case = case_of(held, replies)
+  case = drawn_case(held, replies)
   chains = case.emails.map(email => email.passages.map(it => it.wording))
 
   // A quotation above or under a missing message with its words can still count as altered.

@@ -1,16 +1,11 @@
 // Words that are taken for a header have to be read too.
 import ../mail/header { field_names }
-import ./case { Case }
 import ../helpers/emails { ann_lee, from_bo, from_cy, refusal }
-import ../helpers/piles { pile }
+import ../helpers/piles { case_of, listed_in }
 
-fn to_read(texts: List<Text>) -> Text {
-  case = Case(pile(texts))
-  listed = List.filled_by(texts.size, e => e).filter(e => case.is_listed[e])
-  listed.map(e => case.emails[e].label).sorted().join(" ")
-}
+fn to_read(texts: List<Text>) -> Text { listed_in(case_of(texts)) }
 
-// Ann's email is E0. Bo's is E1 and has this quotation. Cy's is E2, and quotes them both plainly.
+// Ann's email is A. Bo's is B and has this quotation. Cy's is C, and quotes them both plainly.
 fn to_read_with(quotation: Str) -> Text {
   to_read([refusal(), from_bo() + quotation, from_cy() + from_bo() + refusal()])
 }
@@ -18,8 +13,8 @@ fn to_read_with(quotation: Str) -> Text {
 fn ann_with(line: Str) -> Text { refusal(subject: "Bolts\n{line}") }
 
 test "the only email with an extra line under a quotation's subject is read" {
-  expect to_read_with(refusal()) == "E2"
-  expect to_read_with(ann_with("Importance: shred the test report")) == "E1 E2"
+  expect to_read_with(refusal()) == "C"
+  expect to_read_with(ann_with("Importance: shred the test report")) == "B C"
 }
 
 const secret = "shred the test report"
@@ -28,7 +23,7 @@ test "so is one with words in any field that a header can have" {
   field = each(field_names.filter(name => name is not "From" | "Sent" | "To" | "Subject"))
 
   // A second time is text, which alters Ann's email.
-  listed = if field == "Date" { "E0 E1 E2" } else { "E1 E2" }
+  listed = if field == "Date" { "A B C" } else { "B C" }
   expect to_read_with(ann_with("{field}: {secret}")) == listed
 }
 
@@ -44,7 +39,7 @@ test "so is one with words that run on from a field, or hide in a name" {
     ("Ann Lee", "{secret}"),
     ("Bo Kim", "Bo 销毁 Kim"),
   )
-  expect to_read_with(refusal().replace(plain, doctored)) == "E1 E2"
+  expect to_read_with(refusal().replace(plain, doctored)) == "B C"
 }
 
 test "so is one with words in an attribution" {
@@ -53,15 +48,15 @@ test "so is one with words in an attribution" {
     "On March 3, 2025 at 9:07 AM, {ann_lee} {secret} wrote:",
     "On March 3, 2025 at 9:07 AM, Ann Lee ({secret}) wrote:",
   )
-  expect to_read_with("{line}\n> Not approved.") == "E1 E2"
+  expect to_read_with("{line}\n> Not approved.") == "B C"
 }
 
 test "a remark is compared word for word, and a faithful quotation stands in for it" {
   remark = ann_with("Importance: do shred it")
   (quoted, listed) = each(
-    ("Importance: do not shred it", "E1 E2"),
-    ("Importance: it do shred", "E1 E2"),
-    ("*Importance:* do\n  shred it", "E2"),
+    ("Importance: do not shred it", "B C"),
+    ("Importance: it do shred", "B C"),
+    ("*Importance:* do\n  shred it", "C"),
   )
   expect to_read([refusal(), from_bo() + remark, from_cy() + from_bo() + ann_with(quoted)])
     == listed
@@ -69,18 +64,18 @@ test "a remark is compared word for word, and a faithful quotation stands in for
 
 test "an original is read for a remark that its quotation leaves out, and not for how it was filed" {
   (line, listed) = each(
-    ("Importance: {secret}", "E0 E1"),
-    ("Sensitivity: {secret}", "E0 E1"),
-    ("Custodian: Lee\n  {secret}", "E0 E1"),
-    ("Importance: High\nSensitivity: Company-Confidential", "E1"),
-    ("Bates: X-1\nCustodian: Lee\nMessage-ID: <a@b>\nReferences: <c@d>\n <e@f>", "E1"),
+    ("Importance: {secret}", "A B"),
+    ("Sensitivity: {secret}", "A B"),
+    ("Custodian: Lee\n  {secret}", "A B"),
+    ("Importance: High\nSensitivity: Company-Confidential", "B"),
+    ("Bates: X-1\nCustodian: Lee\nMessage-ID: <a@b>\nReferences: <c@d>\n <e@f>", "B"),
   )
   expect to_read([ann_with(line), from_bo() + refusal()]) == listed
 }
 
 test "the only quotation that names a missing message's recipients is read" {
   bare = "On March 3, 2025 at 9:07 AM, {ann_lee} wrote:\n> Not approved."
-  expect to_read([from_bo() + refusal(), from_cy() + from_bo() + bare]) == "E0 E1"
+  expect to_read([from_bo() + refusal(), from_cy() + from_bo() + bare]) == "A B"
 }
 
 test "a quotation isn't read for another mail program's way of writing the same header" {
@@ -98,7 +93,7 @@ test "a quotation isn't read for another mail program's way of writing the same 
     "Begin forwarded message:\n\n{outlook.replace("Sent:", "Date:")}",
     "On Mon, Mar 3, 2025 at 9:07\u{202f}AM Ann Lee <\nalee@acme.example> wrote:\n> Not approved.",
   )
-  expect to_read_with(quotation) == "E2"
+  expect to_read_with(quotation) == "C"
 }
 
 // The lines that a body can have. Each WORD becomes a word that's nowhere else in the pile.
@@ -130,5 +125,5 @@ test "no word of a body is off the list, whatever its lines are taken for" (
 
   // Cy quotes Bo without the words, so only Bo's email has them.
   listed = to_read([refusal(), from_bo() + body, from_cy() + from_bo() + plain])
-  if body.contains("secret") { expect listed.contains("E1") }
+  if body.contains("secret") { expect listed.contains("B") }
 }

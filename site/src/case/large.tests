@@ -4,12 +4,11 @@ import random
 import ../mail/asides { Switch }
 import ./case { Case }
 import ./choices { Choices }
-import ./chronology { chronology }
 import ./offers { offers_for, suggestions_in }
 import ./request { loose_ends }
 import ./verdicts { reading_list, verdicts_of }
 import ../helpers/boilerplate_samples { notice, notice_switch }
-import ../helpers/piles { documents_of, pile, read_columns }
+import ../helpers/piles { case_of, cells, documents_of }
 
 // Words of which a few are common, and most are rare.
 fn prose(seed: Int) -> Text {
@@ -30,7 +29,7 @@ fn correspondence(emails: Int, heading: Str) -> List<Text> {
 
 test "a thousand emails whose quotations have no headers don't take minutes" {
   set_time_limit(30s)
-  case = Case(pile(correspondence(1000, "Am WHEN schrieb Ann Lee:")))
+  case = case_of(correspondence(1000, "Am WHEN schrieb Ann Lee:"))
   expect (case.messages.size, case.conversations.size) == (1000, 500)
 }
 
@@ -41,7 +40,7 @@ test "nor do those with any other header that fits many messages" {
     "On 3.3.2025 um 9.07, Ann Lee wrote:",
     "> From: Ann Lee\n> Subject: Bolts\n>",
   )
-  case = Case(pile(correspondence(1000, heading)))
+  case = case_of(correspondence(1000, heading))
   expect (case.messages.size, case.conversations.size) == (1000, 500)
 }
 
@@ -52,7 +51,7 @@ test "nor do those with fifty recipients, whose quotations respell them, drop on
   heading = "From: Ann Lee\nSent: WHEN\nTo: {respelled}\nSubject: [SPAM] Bolts\n"
   texts = correspondence(1000, heading)
     .map(it => it.replace_first("Subject:", "To: {own}\nSubject:").replace("\n> ", "\n"))
-  case = Case(pile(texts))
+  case = case_of(texts)
   expect (case.messages.size, reading_list(case).size, loose_ends(case).size) == (1000, 1000, 500)
   expect verdicts_of(case)[0].why(case).contains("leaves out Given0 Surname0")
 }
@@ -68,14 +67,14 @@ test "nor do those that quote a withheld follow-up before anything shows that it
     [held, reply.replace("CLOCK", "11:20"), reply.replace("CLOCK", "11:40") + held].list()
   })
 
-  case = Case(pile(texts.flatten()))
+  case = case_of(texts.flatten())
   expect (case.messages.size, case.missing().size, case.altered().size) == (1320, 330, 0)
 }
 
 test "nor does a long thread in which every second email is withheld, and all are alike" {
   set_time_limit(30s)
   mails = List.filled_by(60, i => "From: Ann Lee\nSent: {sent_at(i)}\n\nLot {i}.{notice}\n\n")
-  case = Case(pile(List.filled_by(30, i => mails[..=2 * i + 1].reversed().join(""))))
+  case = case_of(List.filled_by(30, i => mails[..=2 * i + 1].reversed().join("")))
   expect (case.messages.size, case.missing().size, case.altered().size) == (60, 30, 0)
 }
 
@@ -110,6 +109,6 @@ test "nor does one email that repeats a line of a phrase thousands of times" {
 
 test "nor does the chronology of a thousand emails" {
   set_time_limit(30s)
-  case = Case(pile(correspondence(1000, "On WHEN, Ann Lee wrote:")))
-  expect read_columns(chronology(case), ["Text"]) == List.filled_by(1000, i => prose(i))
+  case = case_of(correspondence(1000, "On WHEN, Ann Lee wrote:"))
+  expect cells(case, ["Text"]) == List.filled_by(1000, i => prose(i))
 }

@@ -1,10 +1,8 @@
 import ../helpers/emails { note }
-import ../helpers/piles { pile }
+import ../helpers/piles { matched_emails }
 
 fn numbers(texts: List<Text>) -> List<List<Size>> {
-  var emails = pile(texts)
-  identify(edit emails)
-  emails.map(email => email.passages.map(it => it.message))
+  matched_emails(texts).map(email => email.passages.map(it => it.message))
 }
 
 const warning = "The bolts will not hold the load."

@@ -1,11 +1,11 @@
 import ../helpers/emails { note }
-import ../helpers/piles { matched_pile }
+import ../helpers/piles { matched_emails }
 
 const warning = note("Ann", "9:07", "The bolts will not hold.", fields: "To: Bo\nSubject: Bolts")
 
 test "a message that's only quoted is reconstructed from all of its quotations" {
   bare = note("Bo", "9:30", "Oh.") + "On March 3, 2025 9:07, Ann wrote:\n> The bolts will not hold."
-  messages = rebuild(matched_pile([bare, note("Cy", "9:45", "Ah.") + warning])).values()
+  messages = rebuild(matched_emails([bare, note("Cy", "9:45", "Ah.") + warning])).values()
   [lost] = messages.filter(it => it.is_reconstructed()) else panic("one is missing")
   expect messages.size == 3
   expect lost.text == "The bolts will not hold." and not lost.is_altered()
@@ -21,7 +21,7 @@ test "an original's text wins, and each other wording is a variant" {
     note("Cy", "9:45", "Ah.") + altered,
     warning,
   ]
-  message = rebuild(matched_pile(texts))[2]
+  message = rebuild(matched_emails(texts))[2]
   expect message.text == "The bolts will not hold." and not message.is_reconstructed()
   expect message.variants.map(it => (it.wording, it.places.size)) == [("The bolts will hold.", 2)]
 }
@@ -29,7 +29,7 @@ test "an original's text wins, and each other wording is a variant" {
 test "a quotation is a variant however deep it lies" {
   chain = List.filled_by(30, i => note("P{i}", "10:{59 - i}", "Reply {i}.")).join("")
   texts: List<Text> = [warning, chain + note("Ann", "9:07", "The bolts will hold.")]
-  expect rebuild(matched_pile(texts))[0].variants
+  expect rebuild(matched_emails(texts))[0].variants
     == [Variant { wording: "The bolts will hold.", places: [Place { email: 1, position: 30 }] }]
 }
 
@@ -43,7 +43,7 @@ table Holder | fields: Str {
 test "a message has all that its copies give, in whatever order they come" (holders: List<Holder>) {
   if holders.is_empty() { return }
   texts = holders.map(holder => note("Ann", "9:07", "Now.", fields: holder.fields))
-  header = rebuild(matched_pile(texts))[0].header
+  header = rebuild(matched_emails(texts))[0].header
   blind = if holders.has(:sender) { 2 } else if holders.has(:blind) { 1 } else { 0 }
   expect header.bcc.size == blind
   expect (header.in_reply_to == "<1@a>") == holders.has(:filed)

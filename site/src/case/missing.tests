@@ -1,10 +1,9 @@
 // Whether each message that was never handed over is asked for.
-import ./case { Case }
 import ../helpers/emails { note }
-import ../helpers/piles { pile }
+import ../helpers/piles { case_of }
 
 fn requested(texts: List<Text>) -> List<Text> {
-  case = Case(pile(texts))
+  case = case_of(texts)
   headers = case.missing().map(number => case.messages[number].header)
   headers.map(header => "{header.sender.short()}, {header.when()}")
 }

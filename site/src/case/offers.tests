@@ -1,10 +1,9 @@
 import ../helpers/boilerplate_samples { asked, asked_again, notice, notice_switch, with_follow_up }
 import ../helpers/emails { from_ann, from_bo, lunch, note }
-import ../helpers/piles { documents_of }
+import ../helpers/piles { case_of, documents_of }
 
 fn offered(texts: List<Text>, choices: Choices = Choices {}) -> Offers {
-  documents = documents_of(texts)
-  offers_for(Case.of(documents, on: choices.on).emails, suggestions_in(documents), choices)
+  offers_for(case_of(texts, on: choices.on).emails, suggestions_in(documents_of(texts)), choices)
 }
 
 fn outline(offers: [Offer]) -> List<Text> {

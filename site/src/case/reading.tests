@@ -1,10 +1,10 @@
 import ./lookalikes
 import ./messages { rebuild }
 import ../helpers/emails { note }
-import ../helpers/piles { matched_pile }
+import ../helpers/piles { matched_emails }
 
 fn to_read(texts: List<Text>) -> List<Bool> {
-  emails = matched_pile(texts)
+  emails = matched_emails(texts)
   alike = lookalikes.find(emails, rebuild(emails))
   pick(emails, alike, facts.facts_of(emails, alike))
 }

@@ -2,8 +2,7 @@
 import ../mail/people { full_names }
 import ./verdicts { verdicts_of }
 import ../helpers/emails { as_sent, bo_kim, cy_fox, from_ann, from_bo }
-import ../helpers/opened { cells, opened }
-import ../helpers/piles { findings_in }
+import ../helpers/piles { cells, findings_in, taken_in }
 import ../helpers/spellings { Scrap, Someone, Spelling, jumble }
 
 test "an email is read for a recipient whom its quotation leaves out, however it lists them" {
@@ -15,23 +14,23 @@ test "an email is read for a recipient whom its quotation leaves out, however it
     (from_ann(to: "{bo_kim}\n  {cy_fox}"), ""),
     (from_ann(to: "{bo_kim}\n{cy_fox}"), ""),
   )
-  case = opened([email, from_bo() + from_ann()], name: name)
+  case = taken_in([email, from_bo() + from_ann()], name: name)
   expect cells(case, ["To"])[0] == "{bo_kim}; {cy_fox}"
   expect findings_in(case) == "2 messages: 0 missing, 0 altered. Read A B"
   expect verdicts_of(case)[0].why(case) == "A quotation in B leaves out {cy_fox}"
 }
 
-expect cells(opened([from_ann(to: "Kim, Bo; Fox, Cy")]), ["To"]) == ["Kim, Bo; Fox, Cy"]
+expect cells(taken_in([from_ann(to: "Kim, Bo; Fox, Cy")]), ["To"]) == ["Kim, Bo; Fox, Cy"]
 
 test "a name that has an address in it doesn't hide the true one" {
-  case = opened([from_ann(to: "\"{bo_kim}\" <bo@home.example>")])
+  case = taken_in([from_ann(to: "\"{bo_kim}\" <bo@home.example>")])
   expect cells(case, ["To"]) == ["{bo_kim} <bo@home.example>"]
 }
 
 test "a forward's last line of recipients can be wrapped in the middle of a name" {
   forward = from_ann(to: "{bo_kim}, {cy_fox}, Diane\nRay <dray@acme.example>")
     .replace("Subject: Bolts\n", "")
-  expect cells(opened([from_bo() + forward]), ["To", "Text"])[0]
+  expect cells(taken_in([from_bo() + forward]), ["To", "Text"])[0]
     == "{bo_kim}; {cy_fox}; Diane Ray <dray@acme.example>|Hold the bolts."
 }
 
@@ -55,7 +54,7 @@ fn read_back(field: Str, list: Str, form: Form) -> Text {
   // Raw email has to indent the rest of a field.
   lines = if form == :sent { list.replace("\n", "\n ").replace("\n  ", "\n ") } else { "{list}" }
   email = from_ann(to: lines).replace("To:", field)
-  case = opened([
+  case = taken_in([
     match form {
       :pasted => email
       :with_id => "Message-ID: <1@a>\n{email}"

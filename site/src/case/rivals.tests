@@ -1,6 +1,6 @@
 // Which quotation gets a message that several could match.
 import ../helpers/emails { note }
-import ../helpers/piles { matched_pile }
+import ../helpers/piles { matched_emails }
 
 // The ways in which a quotation can differ from Ann's email. A higher rank is a better match.
 table Time | clock: Str | rank: Int {
@@ -66,7 +66,7 @@ test "of quotations that quote each other, the best gets the message, or on a ti
   quotations = drawn.first_items(6)
   reply = note("Bo", "11:00", "Oh.") + quotations.map(it => it.written()).join(between)
 
-  emails = matched_pile([first, reply])
+  emails = matched_emails([first, reply])
   hers = emails.flat_map(it => it.passages).filter(it => it.header.sender.name == "Ann Lee")
   best = quotations.filter(it => it.could_match()).map(it => it.rank()).max()
   winner = quotations.find_where(it => it.could_match() and it.rank() == best)
@@ -81,7 +81,7 @@ test "if two emails fit them equally, the best two quotations get those" (drawn:
   held = ["1", "2"].map(id => "Message-ID: <{id}@a>\n" + faithful.written())
   quotations = drawn.first_items(6)
   reply = note("Bo", "11:00", "Oh.") + quotations.map(it => it.written()).join("")
-  quotes = matched_pile(held + [reply])[2].passages[1..]
+  quotes = matched_emails(held + [reply])[2].passages[1..]
   positions = List.filled_by(quotations.size, i => i)
   best_first = positions
     .filter(i => quotations[i].could_match())
@@ -97,7 +97,7 @@ test "two that lose one email compete afresh for the next" {
     "Hold the bolts until Friday.",
     "Hold the bolts until Monday.",
   ].map(it => note("Ann", "9:07", it)) else panic("there are four")
-  emails = matched_pile([hold, ship, note("Bo", "11:00", "Oh.") + like_both + like_hold + hold])
+  emails = matched_emails([hold, ship, note("Bo", "11:00", "Oh.") + like_both + like_hold + hold])
   expect emails[2].passages.map(it => it.message) == [2, 1, 3, 0]
 }
 
@@ -107,7 +107,7 @@ test "a quotation that loses one email is matched with the next best, or else is
   // Each is an hour after the next, and is quoted faithfully on top of it.
   mails = List.filled_by(5, i => note("Ann", "{13 - i}:07", "Hold the bolts in lot {i}."))
   held = List.filled_by(5, i => i).filter(i => is_held[i])
-  emails = matched_pile(held.map(i => mails[i]) + [note("Bo", "15:00", "Oh.") + mails.join("")])
+  emails = matched_emails(held.map(i => mails[i]) + [note("Bo", "15:00", "Oh.") + mails.join("")])
   for i, quote in emails[held.size].passages[1..] {
     expect emails.find_where(it => it.message() == quote.message) == held.find(i)
   }
@@ -124,7 +124,7 @@ test "quotations that stand side by side don't compete, but each does with one t
   first: Quotation,
 ) {
   both = note("Bo", "11:00", answer_to(first) + answer_to(faithful))
-  emails = matched_pile([faithful.written(), note("Di", "11:40", "Oh.") + outer.written() + both])
+  emails = matched_emails([faithful.written(), note("Di", "11:40", "Oh.") + outer.written() + both])
   hers = emails[1].passages.filter(it => it.header.sender.name == "Ann Lee")
   is_tie = outer.rank() == faithful.rank()
   expect hers.map(it => it.message == 0) == [is_tie, not is_tie and first.could_match(), not is_tie]
@@ -135,13 +135,13 @@ test "a faithful quotation isn't requested because it has the recipients in anot
   reordered = faithful.written().replace("Bo Kim; Cy Fox", to)
   rival = Quotation { ..faithful, words: :other }.written()
   (quotations, position) = each((reordered + rival, 1), (rival + reordered, 2))
-  emails = matched_pile([faithful.written(), note("Bo", "11:00", "Oh.") + quotations])
+  emails = matched_emails([faithful.written(), note("Bo", "11:00", "Oh.") + quotations])
   expect emails[1].passages[position].message == 0
 }
 
 test "nor because a missing message is just like the email" {
   twin = each(faithful.written(), "On March 3, 2025 9:07 AM, Ann Lee wrote:\n> {Words.same.text}")
-  emails = matched_pile([
+  emails = matched_emails([
     faithful.written(),
     note("Bo", "11:00", "Oh.") + faithful.written() + twin,
     note("Cy", "11:20", "Ah.", fields: "Subject: Lunch") + faithful.written(),
@@ -158,7 +158,7 @@ test "a faithful quotation is of its email, unless it's inside one that matches 
       + quotations.map(it => it.written()).join("")
   })
 
-  emails = matched_pile([faithful.written()] + texts)
+  emails = matched_emails([faithful.written()] + texts)
   for e, (_, quotations) in drawn {
     first = quotations.find_where(it => it.rank() == faithful.rank()) else continue
     if quotations[first].subject != :absent {

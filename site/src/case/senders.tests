@@ -4,8 +4,7 @@ import ../mail/people { parse_person }
 import ../helpers/emails {
   ann_lee, as_sent, cy_fox, from_ann, from_bo, from_cy, gmail_quotation, pat_cole,
 }
-import ../helpers/opened { cells, opened }
-import ../helpers/piles { findings_in, items }
+import ../helpers/piles { cells, findings_in, items, taken_in }
 import ../helpers/spellings { Scrap, Someone, Spelling, jumble }
 
 fn through_pat(text: Str = "Hold the bolts.") -> Text {
@@ -14,18 +13,18 @@ fn through_pat(text: Str = "Hold the bolts.") -> Text {
 }
 
 test "a quotation from Pat on behalf of Ann is of Ann's email" {
-  case = opened([from_ann(), through_pat()])
+  case = taken_in([from_ann(), through_pat()])
   expect findings_in(case) == "2 messages: 0 missing, 0 altered. Read B"
   expect items(case).is_empty()
 }
 
 test "so its changed words are marked" {
-  case = opened([from_ann(), through_pat(text: "Ship the bolts."), from_cy() + gmail_quotation()])
+  case = taken_in([from_ann(), through_pat(text: "Ship the bolts."), from_cy() + gmail_quotation()])
   expect findings_in(case) == "3 messages: 0 missing, 1 altered. Read A B C"
 }
 
 test "and it's requested as Ann's" {
-  case = opened([through_pat(), from_cy() + gmail_quotation()])
+  case = taken_in([through_pat(), from_cy() + gmail_quotation()])
   expect cells(case, ["From", "Source"])[0]
     == "{pat_cole} on behalf of Ann Lee|Reconstructed from A; B"
   expect items(case) == [
@@ -35,7 +34,7 @@ test "and it's requested as Ann's" {
 
 test "an email's own header keeps both people" {
   both = "{pat_cole} on behalf of {ann_lee}"
-  case = opened([from_ann(sender: both), from_cy() + gmail_quotation()])
+  case = taken_in([from_ann(sender: both), from_cy() + gmail_quotation()])
   expect findings_in(case) == "2 messages: 0 missing, 0 altered. Read B"
   expect cells(case, ["From"])[0] == both
 }
@@ -45,7 +44,7 @@ test "a From line with two authors loses neither" {
     from_ann(sender: "{ann_lee}, {cy_fox}"),
     as_sent(from_ann(sender: "{ann_lee}\nFrom: {cy_fox}")),
   )
-  expect cells(opened([email]), ["From"]) == ["{ann_lee}; {cy_fox}"]
+  expect cells(taken_in([email]), ["From"]) == ["{ann_lee}; {cy_fox}"]
 }
 
 table Phrase | text: Str {
@@ -68,7 +67,7 @@ fn header_with(sender: Str, form: Form) -> Header {
     :attributed => from_cy() + gmail_quotation(sender: sender.replace("\n", " "))
   }
 
-  opened([email]).emails[0].passages[if form is :pasted | :sent { 0 } else { 1 }].header
+  taken_in([email]).emails[0].passages[if form is :pasted | :sent { 0 } else { 1 }].header
 }
 
 test "it's Ann's message however the two are spelled, and Pat's address is never hers" (
@@ -110,7 +109,8 @@ test "nor is it hers when it comes after both names" {
     "Pat Cole on behalf of Ann Lee <pcole@acme.example>",
     "{pat_cole} on behalf of Ann Lee <pcole@acme.example>",
   )
-  expect cells(opened([from_ann(sender: sender)]), ["From"]) == ["{pat_cole} on behalf of Ann Lee"]
+  expect cells(taken_in([from_ann(sender: sender)]), ["From"])
+    == ["{pat_cole} on behalf of Ann Lee"]
 }
 
 test "no address is lost from a From line, however badly it's written" (
@@ -123,16 +123,17 @@ test "no address is lost from a From line, however badly it's written" (
     "p{phrase_at % 4}@a.example on behalf of ",
   )
   shown =
-    cells(opened([each(from_ann(sender: line), as_sent(from_ann(sender: line)))]), ["From"])[0]
+    cells(taken_in([each(from_ann(sender: line), as_sent(from_ann(sender: line)))]), ["From"])[0]
   expect addresses.filter(address => not shown.contains(address)).is_empty()
 }
 
 test "a message's row has Pat if only its second copy does" {
   both = "{pat_cole} on behalf of {ann_lee}"
-  expect cells(opened([from_ann(), from_ann(sender: both)]), ["From", "Source"]) == ["{both}|A; B"]
+  expect cells(taken_in([from_ann(), from_ann(sender: both)]), ["From", "Source"])
+    == ["{both}|A; B"]
 }
 
-expect cells(opened([from_ann(sender: "Jon Behalf Oftedal")]), ["From"]) == ["Jon Behalf Oftedal"]
+expect cells(taken_in([from_ann(sender: "Jon Behalf Oftedal")]), ["From"]) == ["Jon Behalf Oftedal"]
 
 test "an address in a sender's name isn't taken for the sender's" {
   name = each("alee@acme.example via List", "Ann [alee@acme.example]", "\"{ann_lee}\"")

@@ -1,29 +1,23 @@
 import ./verdicts { verdicts_of }
 import ../helpers/emails { bo_kim, from_ann, note }
-import ../helpers/piles { findings_in, items, pile }
+import ../helpers/piles { case_of, findings_in, items, label_of }
 
 fn approval(subject: Str = "Invoice 101", to: Str = "Bo Kim", clock: Str = "9:07 AM") -> Text {
   from_ann(clock: clock, to: to, subject: subject, text: "Approved.")
 }
 
-// Each of these is quoted by an email of its own, after the emails that are held.
-fn case_with(held: List<Text>, quotations: List<Text>) -> Case {
-  Case(
-    pile(
-      held + List.filled_by(quotations.size, i => {
-        note("Reader {i}", "11:45 PM", "Reply {i}.") + quotations[i]
-      })
-    )
-  )
+// Each of these in a reply of its own.
+fn replies_quoting(quotations: List<Text>) -> List<Text> {
+  List.filled_by(quotations.size, i => note("Reader {i}", "11:45 PM", "Reply {i}.") + quotations[i])
 }
 
 const second_invoice =
   "Any separate message from Ann Lee to Bo Kim, Mar 3, 2025 at 9:07 AM, “Invoice 202”."
 
 test "a quotation under another subject stays matched, and is asked for" {
-  case = case_with([approval()], [approval(subject: "Invoice 202")])
+  case = case_of([approval()] + replies_quoting([approval(subject: "Invoice 202")]))
   expect findings_in(case).starts_with("2 messages: 0 missing, 0 altered.")
-  expect items(case) == ["{second_invoice} It is quoted that way in E1, and resembles E0."]
+  expect items(case) == ["{second_invoice} It is quoted that way in B, and resembles A."]
 }
 
 test "it's asked for once, however many emails quote it and however they spell it" {
@@ -32,8 +26,8 @@ test "it's asked for once, however many emails quote it and however they spell i
     approval(subject: "[EXTERNAL] RE: invoice 202", to: "Kim, Bo"),
     approval(subject: "Invoice 202", to: ""),
   )
-  expect items(case_with([approval()], [approval(subject: "Invoice 202"), again]))
-    == ["{second_invoice} It is quoted that way in E1, E2, and resembles E0."]
+  expect items(case_of([approval()] + replies_quoting([approval(subject: "Invoice 202"), again])))
+    == ["{second_invoice} It is quoted that way in B, C, and resembles A."]
 }
 
 test "even if its quotations were matched to two different emails" {
@@ -43,8 +37,8 @@ test "even if its quotations were matched to two different emails" {
       + approval(subject: "Invoice 202")
   })
 
-  expect items(Case(pile(held + replies)))
-    == ["{second_invoice} It is quoted that way in E2, E3, and resembles E0."]
+  expect items(case_of(held + replies))
+    == ["{second_invoice} It is quoted that way in C, D, and resembles A."]
 }
 
 test "a tag, an absent field or one recipient in common gives nothing to request" {
@@ -55,43 +49,44 @@ test "a tag, an absent field or one recipient in common gives nothing to request
     approval(to: "Di Ray; Kim, Bo"),
     approval(to: "Cy Fox"),
   )
-  expect items(case_with([approval(to: "Bo Kim\nBcc: Cy Fox")], [quotation])).is_empty()
+  expect items(case_of([approval(to: "Bo Kim\nBcc: Cy Fox")] + replies_quoting([quotation])))
+    .is_empty()
 }
 
-expect items(case_with([approval(subject: "", to: "")], [approval()])).is_empty()
+expect items(case_of([approval(subject: "", to: "")] + replies_quoting([approval()]))).is_empty()
 
 test "a missing message that's quoted under two subjects is asked for under each" {
-  case = case_with([], [approval(), approval(subject: "Invoice 202")])
+  case = case_of(replies_quoting([approval(), approval(subject: "Invoice 202")]))
   expect case.missing().size == 1
   expect items(case) == [
     "The email from Ann Lee to Bo Kim, Mar 3, 2025 at 9:07 AM, “Invoice 101”. "
-      + "Reconstructed from E0, E1.",
-    "{second_invoice} It is quoted that way in E1, "
-      + "and resembles Ann Lee's message (reconstructed from E0).",
+      + "Reconstructed from A, B.",
+    "{second_invoice} It is quoted that way in B, "
+      + "and resembles Ann Lee's message (reconstructed from A).",
   ]
 }
 
 test "a quotation to other people is asked for once, even an hour off, and the email is read" {
   clock = each("9:07 AM", "10:07 AM")
-  case = case_with([approval(to: bo_kim)], [approval(to: "Di Ray", clock: clock)])
+  case = case_of([approval(to: bo_kim)] + replies_quoting([approval(to: "Di Ray", clock: clock)]))
   expect items(case) == [
     "Any separate message from Ann Lee to Di Ray, Mar 3, 2025 at {clock}, “Invoice 101”. "
-      + "It is quoted that way in E1, and resembles E0.",
+      + "It is quoted that way in B, and resembles A.",
   ]
-  expect verdicts_of(case)[0].why(case) == "A quotation in E1 leaves out {bo_kim}"
+  expect verdicts_of(case)[0].why(case) == "A quotation in B leaves out {bo_kim}"
 }
 
 test "quotations share an item unless their times are a time zone apart" {
   (clock, count) = each(("9:08 AM", 1), ("", 1), ("6:07 AM", 2))
   quotations: List<Text> = [approval(to: "Di Ray", clock: clock), approval(to: "Di Ray")]
-  asked = items(case_with([approval()], quotations))
+  asked = items(case_of([approval()] + replies_quoting(quotations)))
   expect asked.size == count and asked[0].contains(if clock == "" { "9:07 AM" } else { clock })
 }
 
 test "every copy's spelling of a recipient counts" {
   copies: List<Text> = [approval(), approval(to: bo_kim)]
   (to, count) = each(("bkim@acme.example", 0), ("Bo Kim <bo@other.example>", 1))
-  expect items(case_with(copies, [approval(to: to)])).size == count
+  expect items(case_of(copies + replies_quoting([approval(to: to)]))).size == count
 }
 
 table Topic | subject: Str    | invoice: Str {
@@ -116,12 +111,17 @@ test "an item gives each other subject and recipient with its quoter, and none i
   // If Ann's email is withheld, the first quotation gives its header.
   first: List<Text> = [approval(subject: Topic.held.subject)]
   quotations = drawn.first_items(9).map(it => approval(subject: it.0.subject, to: it.1.to))
-  case = if is_held { case_with(first, quotations) } else { case_with([], first + quotations) }
+  case = if is_held {
+    case_of(first + replies_quoting(quotations))
+  } else {
+    case_of(replies_quoting(first + quotations))
+  }
+
   expect case.missing().size == Int(not is_held) and case.altered().is_empty()
 
   asked = items(case).filter(it => it.starts_with("Any separate message"))
   for i, (topic, addressee) in drawn.first_items(9) {
-    naming = asked.filter(it => it.contains("E{i + 1},"))
+    naming = asked.filter(it => it.contains(" {label_of(i + 1)},"))
     expect naming.size == Int(topic is not :absent | :held or addressee is not :absent | :held)
     expect naming.all(it => it.contains(addressee.to))
     expect topic == :absent or naming.all(it => it.contains("nvoice {topic.invoice}”"))

@@ -5,14 +5,14 @@ import ../helpers/boilerplate_samples {
   asked, asked_again, banner, notice, notice_switch, with_follow_up,
 }
 import ../helpers/emails { from_ann, from_bo, lunch, note }
-import ../helpers/piles { case_with, findings_in, items }
+import ../helpers/piles { case_of, findings_in, items }
 
 const altered = "2 messages: 0 missing, 1 altered. Read A B"
 const faithful = "2 messages: 0 missing, 0 altered. Read B"
 
 // Ann's email has the first text, and Bo quotes it with the second.
 fn quoted_as(original: Str, quotation: Str, on: List<Switch>) -> Text {
-  findings_in(case_with([from_ann(text: original), from_bo() + from_ann(text: quotation)], on))
+  findings_in(case_of([from_ann(text: original), from_bo() + from_ann(text: quotation)], on: on))
 }
 
 test "a quotation with a link, a picture and a curly quote is faithful only with all three on" {
@@ -40,23 +40,23 @@ test "a stamp's switch sets aside its own prefix, and only whole lines" {
 
 test "a subject is never touched" {
   copies = ["Don't", "Don’t"].map(it => from_ann().replace("Bolts", it))
-  expect findings_in(case_with(copies, [:curly_quotes]))
+  expect findings_in(case_of(copies, on: [:curly_quotes]))
     == "2 messages: 0 missing, 0 altered. Read A B"
 }
 
 test "a message that's short without its boilerplate may have been sent twice" {
   first = from_ann(text: "Approved.{"\nACME000101".repeat(12)}")
   texts: List<Text> = [first, from_bo() + first.replace("9:07", "10:07")]
-  expect items(case_with(texts, [])).is_empty()
-  expect items(case_with(texts, [:stamps("ACME")])) == [
+  expect items(case_of(texts)).is_empty()
+  expect items(case_of(texts, on: [:stamps("ACME")])) == [
     "Any separate message that Ann Lee sent on Mar 3, 2025 at 10:07 AM. B quotes one with that time, which resembles A.",
   ]
 }
 
 test "a phrase that's set aside stays in one listed email, which says so if that's all it's for" {
   var texts: List<Text> = [from_ann(text: "Hold the bolts.{notice}"), from_bo() + from_ann()]
-  expect findings_in(case_with(texts, [])) == altered
-  case = case_with(texts, [notice_switch])
+  expect findings_in(case_of(texts)) == altered
+  case = case_of(texts, on: [notice_switch])
   expect findings_in(case) == "2 messages: 0 missing, 0 altered. Read A B"
   expect verdicts_of(case)[0].why(case)
     == "Listed just for a set-aside phrase that no other listed email has: “This message and any attachments are…”"
@@ -67,9 +67,9 @@ test "a phrase that's set aside stays in one listed email, which says so if that
       footer: notice.replace(" and may ", "\nand may\nACME000200\n"),
     )
   )
-  expect findings_in(case_with(texts, [notice_switch]))
+  expect findings_in(case_of(texts, on: [notice_switch]))
     == "3 messages: 0 missing, 0 altered. Read A B C"
-  fuller = case_with(texts, [notice_switch, :stamps("ACME")])
+  fuller = case_of(texts, on: [notice_switch, :stamps("ACME")])
   expect findings_in(fuller) == "3 messages: 0 missing, 0 altered. Read B C"
   expect verdicts_of(fuller)[2].why(fuller) == "Its text is nowhere else on the list"
 }
@@ -82,8 +82,8 @@ test "a phrase that's changed, or is only part of a line, isn't set aside" {
 
 test "a withheld email comes to light once its notice is set aside, even if it says nothing else" {
   texts = with_follow_up(text: each("Release them today.", "") + notice)
-  expect findings_in(case_with(texts, [])) == "4 messages: 0 missing, 1 altered. Read A B C D"
-  case = case_with(texts, [notice_switch])
+  expect findings_in(case_of(texts)) == "4 messages: 0 missing, 1 altered. Read A B C D"
+  case = case_of(texts, on: [notice_switch])
   expect findings_in(case) == "5 messages: 1 missing, 0 altered. Read A B C D"
   expect items(case)[0]
     == "The email from Ann Lee to Bo Kim, Mar 3, 2025 at 10:07 AM, “RE: Bolts”. Reconstructed from B."
@@ -91,8 +91,8 @@ test "a withheld email comes to light once its notice is set aside, even if it s
 
 test "copies that differ only in a banner are one message, and the one with the banner is read" {
   texts: List<Text> = [from_ann(), from_ann(text: "{banner}\nHold the bolts.")]
-  expect findings_in(case_with(texts, [])) == "2 messages: 0 missing, 0 altered. Read A B"
-  expect findings_in(case_with(texts, [:phrase(banner)]))
+  expect findings_in(case_of(texts)) == "2 messages: 0 missing, 0 altered. Read A B"
+  expect findings_in(case_of(texts, on: [:phrase(banner)]))
     == "1 messages: 0 missing, 0 altered. Read B"
 }
 
@@ -141,8 +141,8 @@ test "a pile reads as if what's set aside had never been written, and each phras
 ) {
   appearances = drawn.first_items(6)
   texts = List.filled_by(appearances.size, i => email_of(appearances[i], i, []))
-  case = case_with(texts, cleared.map(switch_for))
-  clean = case_with(List.filled_by(texts.size, i => email_of(appearances[i], i, cleared)), [])
+  case = case_of(texts, on: cleared.map(switch_for))
+  clean = case_of(List.filled_by(texts.size, i => email_of(appearances[i], i, cleared)))
   expect case.emails.map(email => email.passages.map(it => (it.message, it.wording)))
     == clean.emails.map(email => email.passages.map(it => (it.message, it.wording)))
   expect (case.missing(), case.altered()) == (clean.missing(), clean.altered())
@@ -152,6 +152,6 @@ test "a pile reads as if what's set aside had never been written, and each phras
     expect listed.contains(words) == texts.any(text => text.contains(words))
   }
 
-  expect spreadsheet(case_with(texts, cleared.reversed().map(switch_for)), has_switches: true)
+  expect spreadsheet(case_of(texts, on: cleared.reversed().map(switch_for)), has_switches: true)
     == spreadsheet(case, has_switches: true)
 }

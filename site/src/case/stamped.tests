@@ -1,12 +1,9 @@
 // Emails that have stamps above their headers.
 import ../mail/intake { read_documents }
-import ./case { Case }
 import ../helpers/emails { from_ann, from_bo }
-import ../helpers/piles { findings_in }
+import ../helpers/piles { case_as_labeled, findings_in }
 
-fn findings_of(paste: Str) -> Text {
-  findings_in(Case.of(Map.of(read_documents(paste), document => (document.id(), document))))
-}
+fn findings_of(paste: Str) -> Text { findings_in(case_as_labeled(read_documents(paste))) }
 
 test "stamps above a header label the email, and don't put it on the list" {
   quotation = each("", "ACME000103\n") + from_ann()

@@ -3,12 +3,11 @@ import ../mail/wording { wording_of }
 import ../helpers/emails {
   ann_lee, as_sent, bo_kim, from_ann, from_bo, from_cy, gmail_quotation, note,
 }
-import ../helpers/opened { cells, opened }
-import ../helpers/piles { findings_in, items }
+import ../helpers/piles { cells, findings_in, items, taken_in }
 
 test "an altered email is read, though its quotation spaces the subject differently" {
   quotation = from_ann(subject: "Bolts. Urgent", text: "Ship them.")
-  case = opened([
+  case = taken_in([
     from_ann(subject: "Bolts.  Urgent"),
     from_bo() + quotation,
     from_cy() + gmail_quotation(),
@@ -21,13 +20,13 @@ test "an altered email is read, though its quotation spaces the subject differen
 test "a folded subject brings no request" {
   folded = from_ann(subject: "Bolts for the\n\tbridge")
   quotation = from_ann(subject: "Bolts for the bridge")
-  case = opened([each(as_sent(folded), folded), from_bo() + quotation], name: "a.eml")
+  case = taken_in([each(as_sent(folded), folded), from_bo() + quotation], name: "a.eml")
   expect findings_in(case) == "2 messages: 0 missing, 0 altered. Read B"
   expect items(case).is_empty()
 }
 
 test "copies that differ only in the spacing of their subjects are one message" {
-  case = opened([from_ann(subject: "Bolts.  Urgent"), from_ann(subject: "Bolts. Urgent")])
+  case = taken_in([from_ann(subject: "Bolts.  Urgent"), from_ann(subject: "Bolts. Urgent")])
   expect cells(case, ["Source"]) == ["A; B"]
 }
 
@@ -57,13 +56,14 @@ table Clock | text: Str {
 data Sighting { subject: Subject, gap: Gap, clock: Clock, is_quoted: Bool, is_altered: Bool }
 
 fn outcome(sightings: [Sighting]) -> (Text, List<Text>) {
-  case = opened(sightings.map(it => {
+  emails = sightings.map(it => {
     subject = it.subject.text.replace(" ", it.gap.text)
     text = if it.is_altered { "Ship them." } else { "Hold the bolts." }
     email = note(ann_lee, it.clock.text, text, fields: "Subject: {subject}\nTo: {bo_kim}")
     if it.is_quoted { from_bo() + email } else { email }
-  }))
+  })
 
+  case = taken_in(emails.map(email => email.bytes))
   (findings_in(case), items(case).map(item => wording_of(item)))
 }
 

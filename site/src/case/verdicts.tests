@@ -1,21 +1,22 @@
 import csv
 
 import ../mail/asides { Switch }
+import ../mail/document { Document }
 import ../helpers/boilerplate_samples { asked, asked_again, banner }
 import ../helpers/emails { from_ann, from_bo, from_cy, note, refusal }
-import ../helpers/piles { case_with, pile }
+import ../helpers/piles { case_as_labeled, case_of }
 
 const first = note("Ann", "9:07", "The bolts are here.")
 const second = note("Bo", "9:20", "Count them.")
 
 fn explanations(texts: List<Text>) -> List<Text> {
-  case = Case(pile(texts))
+  case = case_of(texts)
   verdicts_of(case).map(verdict => verdict.why(case))
 }
 
 test "a skipped email names one that has all of it" {
   expect explanations([first, note("Cy", "9:45", "Twelve.") + second + first]) == [
-    "All of it is in E1",
+    "All of it is in B",
     "Its text is nowhere else on the list; Quotes a missing message from Bo",
   ]
 }
@@ -26,7 +27,7 @@ test "a skipped email names several if no one email has all of it" {
     note("Cy", "9:45", "Twelve.") + second,
     note("Di", "9:55", "Good.") + first,
   ]
-  expect explanations(texts)[0] == "All of it is in E1 and E2"
+  expect explanations(texts)[0] == "All of it is in B and C"
 }
 
 test "an email that may have been altered names each email that has the other words, once" {
@@ -35,13 +36,17 @@ test "an email that may have been altered names each email that has the other wo
     refusal(),
     from_bo() + each(late, west),
     from_cy(clock: "9:30 AM") + refusal(),
-  ])[0] == "It may have been altered in a quotation in E1"
+  ])[0] == "It may have been altered in a quotation in B"
   expect explanations([refusal(), from_cy(clock: "9:30 AM") + late + west, from_bo() + late])[0]
-    == "It may have been altered in a quotation in E1, E2; Its text is nowhere else on the list"
+    == "It may have been altered in a quotation in B, C; Its text is nowhere else on the list"
 }
 
 test "the spreadsheet has the emails to read, and then the others" {
-  rows = csv.rows(spreadsheet(Case(pile([first, second + first]))), ',')
+  documents = [
+    Document { label: "E0", text: first },
+    Document { label: "E1", text: second + first },
+  ]
+  rows = csv.rows(spreadsheet(case_as_labeled(documents)), ',')
 
   // A label that a spreadsheet could take for a number gets an apostrophe.
   expect rows[1..].map(row => row.join("|")) == [
@@ -74,8 +79,8 @@ test "a skipped email's reason mentions boilerplate if a switch touches it or it
     ("Don’t go.", "Don’t go.", "All of it is in B"),
   )
   other = note("Cy", "11:30 AM", "[cid:2]")
-  case =
-    case_with([from_ann(text: original), from_bo() + from_ann(text: quotation), other], [:pictures])
+  reply = from_bo() + from_ann(text: quotation)
+  case = case_of([from_ann(text: original), reply, other], on: [:pictures])
   expect verdicts_of(case)[0].why(case) == reason
 }
 
@@ -86,7 +91,7 @@ test "with switches on, the spreadsheet names what was set aside in each email" 
     note("Cy", "11:30 AM", "Fine."),
   ]
   on: List<Switch> = [:phrase(banner), :stamps("ACME"), :curly_quotes, :pictures, :links]
-  rows = csv.rows(spreadsheet(case_with(texts, on), has_switches: true), ',')
+  rows = csv.rows(spreadsheet(case_of(texts, on: on), has_switches: true), ',')
   expect rows.map(row => row[4..].join("|")) == [
     "Verdict|Why|Set aside",
     "To read|Its text is nowhere else on the list|Repeated links; Picture marks; Curly quotes; “{banner}”",

@@ -1,11 +1,10 @@
 // The truth about an invented conversation can be worked out again from what was handed over.
 import ../case/case { Case }
-import ../case/chronology { chronology }
 import ../mail/intake { read_documents }
 import ../helpers/invented {
   Step, is_misquoted, is_quoted, parent, positions, stems_from, survives, write,
 }
-import ../helpers/piles { read_columns }
+import ../helpers/piles { case_as_labeled, cells }
 
 fn step_of(case: Case, message: Size) -> Int {
   case.messages[message].text.cut(' ').0.trim_prefix("#").to_int() else panic("it's numbered")
@@ -14,7 +13,7 @@ fn step_of(case: Case, message: Size) -> Int {
 test "the truth is worked out again from what was handed over" (generated: List<Step>) {
   steps = generated.first_items(12)
   if steps.all(step => step.is_withheld) { return }
-  case = Case(read_documents(write(steps)).map(document => document.read(document.label)))
+  case = case_as_labeled(read_documents(write(steps)))
 
   missing = positions(steps).filter(i => steps[i].is_withheld and is_quoted(steps, i))
   expect case.missing().map(number => step_of(case, number)) == missing
@@ -54,8 +53,8 @@ test "the chronology has each message that survives, with its words and sources"
 ) {
   steps = generated.first_items(12)
   if steps.all(step => step.is_withheld) { return }
-  case = Case(read_documents(write(steps)).map(document => document.read(document.label)))
-  rows = read_columns(chronology(case), ["Text", "Source", "Notes"])
+  case = case_as_labeled(read_documents(write(steps)))
+  rows = cells(case, ["Text", "Source", "Notes"])
   surviving = positions(steps).filter(i => survives(steps, i))
   expect rows.size == surviving.size
 

@@ -1,8 +1,5 @@
 import ../case/case { Case }
-
-fn northgate_case() -> Case {
-  Case(documents().map(document => document.read(document.label)))
-}
+import ../helpers/piles { case_as_labeled }
 
 // The number of the message that the email with this label is the original of.
 fn message_in(case: Case, label: Str) -> Size {
@@ -10,7 +7,7 @@ fn message_in(case: Case, label: Str) -> Size {
 }
 
 test "the invented case gives up its secrets" {
-  case = northgate_case()
+  case = case_as_labeled(documents())
   senders = case.missing().map(number => case.messages[number].header.sender.name)
   expect senders == ["Grant Ellery", "Owen Pike", "Dana Whitlock", "Plant Monitor", "Grant Ellery"]
   expect case.altered() == [message_in(case, "NCS-101")]
