@@ -70,7 +70,7 @@ fn write(pieces: [Piece], on: [Switch]) -> Text {
     .join("")
 }
 
-// The ticket's rule, tried on every run of lines.
+// A phrase is set aside where it fills whole lines. This tries every run of lines.
 fn model(text: Str, phrases: [Text]) -> Text {
   lines = text.lines()
   var kept = lines.map(line => "{line}")

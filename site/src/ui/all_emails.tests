@@ -3,6 +3,7 @@ import test_tabs { css, open_tab, wait }
 import ../helpers/emails { note }
 import ../helpers/tabs { add_emails, open_pile }
 
+
 with test_tabs
 
 test "each skipped email names the one on the list that has all of it" {

@@ -4,6 +4,7 @@ import ../helpers/boilerplate_samples { notice }
 import ../helpers/emails { from_bo, from_cy, refusal }
 import ../helpers/tabs { open_pile }
 
+
 with test_tabs
 
 const address = "/?case=invented&view=missing"

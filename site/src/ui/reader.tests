@@ -3,6 +3,7 @@ import test_tabs { css, open_tab }
 import ../helpers/emails { ann_lee, from_bo, from_cy, refusal }
 import ../helpers/tabs { open_pile }
 
+
 with test_tabs
 
 test "a reconstructed message is labeled, and points to its sources" {

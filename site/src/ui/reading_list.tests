@@ -3,6 +3,7 @@ import test_tabs { css, open_tab, wait }
 import ../helpers/emails { from_bo, from_cy, refusal }
 import ../helpers/tabs { open_pile }
 
+
 with test_tabs
 
 const address = "/?case=invented&view=reading"

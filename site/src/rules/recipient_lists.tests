@@ -1,6 +1,6 @@
 // Who received an email can decide privilege, so nobody may drop out of a list.
 import ../mail/people { full_names }
-import ./verdicts { verdicts_of }
+import ../case/verdicts { verdicts_of }
 import ../helpers/emails { as_sent, bo_kim, cy_fox, from_ann, from_bo }
 import ../helpers/piles { cells, findings_in, taken_in }
 import ../helpers/spellings { Scrap, Someone, Spelling, jumble }

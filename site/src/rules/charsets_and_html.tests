@@ -1,14 +1,11 @@
 // What the paralegal is told about emails that have to be decoded first.
-import ../mail/intake { read_documents }
-import ./case { Case }
+import ../case/case { Case }
 import ../helpers/emails { ann_lee, bo_kim, from_ann, from_bo }
-import ../helpers/piles { case_as_labeled, findings_in, taken_in }
+import ../helpers/piles { findings_in, taken_in }
 
 const anns_header = "From: {ann_lee}\nTo: {bo_kim}\nDate: March 3, 2025 9:07 AM\nSubject: Bolts\n"
 
 fn texts_of(case: Case) -> List<Text> { case.emails.map(email => email.passages[0].wording) }
-
-fn reply_quoting(text: Str) -> Text { from_bo() + from_ann(text: text) }
 
 fn in_utf8(before: Str, byte: u8, after: Str) -> List<u8> {
   concat([anns_header, "Content-Type: text/plain; charset=utf-8\n\n", before, [byte], after])
@@ -21,16 +18,8 @@ test "emails that differ only in a byte that isn't UTF-8 are both read" {
 }
 
 test "such a byte doesn't garble the good UTF-8 beside it" {
-  case = taken_in([in_utf8("Núñez ", 0xa3, "500"), reply_quoting("Núñez £500")])
+  case = taken_in([in_utf8("Núñez ", 0xa3, "500"), from_bo() + from_ann(text: "Núñez £500")])
   expect findings_in(case) == "2 messages: 0 missing, 0 altered. Read B"
-}
-
-test "a paste is taken in though a sentence comes straight under a header with a Message-ID" {
-  hers = "Message-ID: <1@acme.example>\n{anns_header}Do not ship the bolts."
-  paste = "Bates: A\n{reply_quoting("Do not ship the bolts.")}=====\n{hers}"
-  case = case_as_labeled(read_documents(paste))
-  expect texts_of(case) == ["Do not ship the bolts.", "Shipping now."]
-  expect findings_in(case) == "2 messages: 0 missing, 0 altered. Read A"
 }
 
 const in_html = "Content-Type: text/html\n\n"

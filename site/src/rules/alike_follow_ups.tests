@@ -1,5 +1,5 @@
 // Ann sends two emails that are alike, since both end with her firm's notice.
-import ./case { Case }
+import ../case/case { Case }
 import ../helpers/boilerplate_samples { notice }
 import ../helpers/emails { answer, from_ann, from_bo, from_cy, from_diane }
 import ../helpers/piles { case_of, findings_in, items }

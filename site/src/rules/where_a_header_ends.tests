@@ -1,10 +1,10 @@
 // An email's text can begin straight under its header, and mustn't be taken for part of it.
 import ../mail/header { Header }
 import ../mail/intake { read_documents }
-import ./chronology { chronology }
-import ./verdicts { verdicts_of }
+import ../case/chronology { chronology }
+import ../case/verdicts { verdicts_of }
 import ../helpers/emails { ann_lee, bo_kim, cy_fox, from_ann, from_bo, from_cy, gmail_quotation }
-import ../helpers/piles { cells, findings_in, taken_in }
+import ../helpers/piles { case_as_labeled, cells, findings_in, taken_in }
 
 const to_last = "From: {ann_lee}\nSent: March 3, 2025 9:07 AM\nSubject: Bolts\nTo: {bo_kim}\n"
 
@@ -136,4 +136,13 @@ test "an address under a last From line is a recipient's" {
 test "a Date line gives the time if the Sent line is empty" {
   email = "From: {ann_lee}\nSent:\nDate: March 3, 2025 9:07 AM\nHold the bolts."
   expect cells(taken_in([email]), ["Sent", "Text"]) == ["Mar 3, 2025 at 9:07 AM|Hold the bolts."]
+}
+
+test "a paste is taken in though a sentence comes straight under a header with a Message-ID" {
+  text = "Do not ship the bolts."
+  hers = "Message-ID: <1@acme.example>\nFrom: {ann_lee}\nTo: {bo_kim}\n"
+    + "Date: March 3, 2025 9:07 AM\nSubject: Bolts\n{text}"
+  case = case_as_labeled(read_documents("Bates: B\n{from_bo()}{from_ann(text: text)}=====\n{hers}"))
+  expect cells(case, ["Text"]) == [text, "Shipping now."]
+  expect findings_in(case) == "2 messages: 0 missing, 0 altered. Read B"
 }

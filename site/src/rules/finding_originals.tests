@@ -1,5 +1,5 @@
 // Whether a quotation is connected with its original, judged by what the paralegal is told.
-import ./audience { Audience, audience_of }
+import ../case/audience { Audience, audience_of }
 import ../helpers/emails { ann_lee, from_bo, from_cy, note, refusal }
 import ../helpers/piles { case_of, findings_in }
 import ../helpers/spellings { Someone, Spelling }

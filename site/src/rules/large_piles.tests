@@ -2,11 +2,11 @@
 import random
 
 import ../mail/asides { Switch }
-import ./case { Case }
-import ./choices { Choices }
-import ./offers { offers_for, suggestions_in }
-import ./request { loose_ends }
-import ./verdicts { reading_list, verdicts_of }
+import ../case/case { Case }
+import ../case/choices { Choices }
+import ../case/offers { offers_for, suggestions_in }
+import ../case/request { loose_ends }
+import ../case/verdicts { reading_list, verdicts_of }
 import ../helpers/boilerplate_samples { notice, notice_switch }
 import ../helpers/piles { case_of, cells, documents_of }
 
