@@ -146,3 +146,10 @@ test "a paste is taken in though a sentence comes straight under a header with a
   expect cells(case, ["Text"]) == [text, "Shipping now."]
   expect findings_in(case) == "2 messages: 0 missing, 0 altered. Read B"
 }
+
+test "a name straight under a last To line is a recipient only after a separator" {
+  (separator, to, text) =
+    each((";", "{bo_kim}; Cy Fox", "Hold the bolts."), ("", bo_kim, "Cy Fox Hold the bolts."))
+  email = "{to_last.trim()}{separator}\nCy Fox\n\nHold the bolts."
+  expect cells(taken_in([email]), ["To", "Text"]) == ["{to}|{text}"]
+}

@@ -1,8 +1,8 @@
 import test_tabs { css, open_tab, wait }
 
-import ../helpers/emails { note }
+import ../helpers/emails { ann_lee, cy_fox, from_ann, note, pat_cole }
+import ../helpers/piles { read_columns }
 import ../helpers/tabs { add_emails, open_pile }
-
 
 with test_tabs
 
@@ -54,4 +54,15 @@ test "an email that was sent on someone's behalf is found by either name" {
   wait(1s)
   expect tab.texts(css("tbody .bates")) == ["DOC-001"]
   expect tab.has_text(css("tbody"), "Ann Lee, sent by Pat Cole")
+}
+
+test "an email that two people sent on another's behalf names all three" {
+  line = "{pat_cole}; {cy_fox} on behalf of {ann_lee}"
+  tab = open_pile([from_ann(sender: line)])
+  expect tab.texts(css(".reader .senders")) == ["From: {line}"]
+  tab.click("Reading list 1")
+  tab.click("Download the list")
+  expect read_columns(tab.downloads()[0].text(), ["From"]) == [line]
+  tab.click("All emails 1")
+  expect tab.has_text(css("tbody"), "Ann Lee, sent by Pat Cole, Cy Fox")
 }

@@ -7,6 +7,7 @@ import ../helpers/piles { read_columns }
 import ../helpers/tabs { add_emails, open_pile }
 
 
+
 with test_tabs
 
 const address = "/?case=own&view=boilerplate"

@@ -5,6 +5,7 @@ import ../helpers/piles { read_columns }
 import ../helpers/tabs { open_pile }
 
 
+
 with test_tabs
 
 test "each conversation is listed with what's wrong in it" {

@@ -1,9 +1,8 @@
 import test_tabs { css, open_tab }
 
 import ../helpers/boilerplate_samples { notice }
-import ../helpers/emails { from_bo, from_cy, refusal }
+import ../helpers/emails { bo_kim, from_ann, from_bo, from_cy, from_diane, refusal }
 import ../helpers/tabs { open_pile }
-
 
 with test_tabs
 
@@ -75,4 +74,26 @@ test "a withheld follow-up is requested, and the email under it isn't marked Alt
     "1. The email from Ann Lee to Bo Kim, Cy Fox, Mar 3, 2025 at 9:07 AM, “RE: Bolts”. "
       + "Reconstructed from DOC-002, DOC-003."
   )
+}
+
+test "one email can give rise to each kind of loose end, and they come in order" {
+  approval = from_ann(subject: "RE: Bolts", text: "Approved.")
+  tab = open_pile([
+    approval,
+    from_bo() + approval.replace("RE: Bolts", "RE: Bolts\nAttachments: order.pdf"),
+    from_cy() + approval.replace("9:07", "10:07"),
+    from_diane() + approval.replace("RE: Bolts", "Invoice 202"),
+  ])
+  tab.click("Missing originals 0")
+  wanted: List<Text> = [
+    "The message that DOC-001 replies to but does not quote.",
+    "The file order.pdf, which a quotation lists as attached to DOC-001.",
+    "Any separate message that Ann Lee sent on Mar 3, 2025 at 10:07 AM. "
+      + "DOC-003 quotes one with that time, which resembles DOC-001.",
+    "Any separate message from Ann Lee to {bo_kim}, Mar 3, 2025 at 9:07 AM, “Invoice 202”. "
+      + "It is quoted that way in DOC-004, and resembles DOC-001.",
+  ]
+  expect tab.texts(css(".findings")) == ["4 emails hold 4 messages: 0 missing, 0 altered."]
+  expect tab.texts(css(".loose-end span")) == wanted
+  for i, item in wanted { expect tab.has_text(css(".draft"), "{i + 1}. {item}") }
 }

@@ -1,8 +1,10 @@
 import test_tabs { css, open_tab }
 
-import ../helpers/emails { ann_lee, from_bo, from_cy, refusal }
+import ../helpers/emails {
+  ann_lee, answer, bo_kim, cy_fox, diane_ray, from_ann, from_bo, from_cy, gmail_quotation, lunch,
+  refusal,
+}
 import ../helpers/tabs { open_pile }
-
 
 with test_tabs
 
@@ -118,4 +120,40 @@ test "wherever the note stands, and whatever it holds" {
   set_time_limit(120s)
   note = each("(QA)", "(Plant 2 (East) QA)")
   expect initials_of(each("{note} Ann Lee", "Ann {note} Lee", "Ann Lee{note} {note}")) == ["AL"]
+}
+
+test "a missing message shows a second author whom only its later quotation names" {
+  both = from_ann(sender: "{ann_lee}, {diane_ray}")
+  tab = open_pile([from_bo() + gmail_quotation(), from_cy() + both])
+  expect tab.texts(css(".findings, .reader .senders"))
+    == ["2 emails hold 3 messages: 1 missing, 0 altered.", "From: {ann_lee}; {diane_ray}"]
+}
+
+test "a missing message whose quotations disagree says that only the original can settle it" {
+  tab = open_pile([from_bo() + from_ann(), from_cy() + from_ann(text: "Ship the bolts.")])
+  expect tab.texts(css(".findings, .reader .stamp, .reader .body"))
+    == ["2 emails hold 3 messages: 1 missing, 1 altered.", "Reconstructed", "Hold the bolts."]
+  expect tab.texts(css(".redline button, .redline del, .redline ins"))
+    == ["DOC-002", "Hold", "Ship"]
+  expect tab.has_text(css(".redline"), "Only the original can show which is right.")
+  tab.click("Missing originals 1")
+  expect tab.texts(css(".original mark")) == ["The quotations disagree"]
+}
+
+test "someone may have joined, if the message before names no recipients" {
+  tab = open_pile([answer(bo_kim, "11:00 AM", "", to: "{ann_lee}; {cy_fox}") + gmail_quotation()])
+  expect tab.texts(css(".joined")) == ["+ Cy Fox?"]
+  tab.click(css(".message-card b", text: "Bo Kim"))
+  expect tab.is_visible("It has no text of its own.")
+  expect tab.texts(css(".reader .note"))
+    == ["First seen here: Cy Fox. The message before names no recipients."]
+}
+
+test "two files that are known only by one name are both read, and are linked" {
+  files = "Attachments: test.pdf\nSubject:"
+  tab = open_pile([from_ann().replace("Subject:", files), lunch().replace("Subject:", files)])
+  expect tab.is_visible("Reading list 2")
+  tab.click(css(".index b", text: "Bolts"))
+  expect tab.texts(css(".links small, .links .bates"))
+    == ["Same name, contents not compared: test.pdf", "DOC-002"]
 }

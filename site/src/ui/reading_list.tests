@@ -1,8 +1,7 @@
 import test_tabs { css, open_tab, wait }
 
-import ../helpers/emails { from_bo, from_cy, refusal }
+import ../helpers/emails { bo_kim, cy_fox, from_ann, from_bo, from_cy, from_diane, refusal }
 import ../helpers/tabs { open_pile }
-
 
 with test_tabs
 
@@ -97,5 +96,23 @@ test "an email is listed for a lawyer whom its quotation leaves out" {
     "A quotation in DOC-002 leaves out Gil Roth <groth@law.example>",
     "DOC-002",
     "Its text is nowhere else on the list",
+  ]
+}
+
+test "an email that has all three reasons never to be skipped gives them in order" {
+  to = "{bo_kim}; {cy_fox}"
+  tab = open_pile([
+    from_ann(to: to),
+    from_bo() + from_ann(to: to, text: "Ship the bolts."),
+    from_cy() + from_ann(clock: "9:08 AM", to: to, text: "Approved."),
+    from_diane() + from_ann(),
+  ])
+  tab.click("Reading list 4")
+  expect tab.texts(css(".findings, #entry-0 .bates, #entry-0 small")) == [
+    "4 emails hold 5 messages: 1 missing, 1 altered.",
+    "DOC-001",
+    "Its words were changed in a later quotation",
+    "It may have been altered in a quotation in DOC-003",
+    "A quotation in DOC-004 leaves out {cy_fox}",
   ]
 }
