@@ -2,10 +2,13 @@
 import unicode
 
 import ./byline { Byline, begins_on_behalf, parse_byline }
-import ./dates { Sent, is_offset, parse_sent }
+import ./dates { Sent, parse_sent }
 import ./entries { ends_with_address, has_address }
+import ./fields { is_indented, is_list, parse_field }
 import ./people { Person, full_names, parse_people }
 import ./wording { ends_sentence, evened, wording_of }
+
+part subjects
 
 pub data Header {
   sender: Person = Person {},
@@ -24,20 +27,9 @@ pub data Header {
   bates: Text = "",
 }
 
-// Only these count as fields, so that an opening line such as "Note: don't ship" stays in the text.
-pub const field_names: List<Text> = [
-  "Bates", "From", "Sent", "Date", "To", "Cc", "Bcc", "Reply-To", "Subject", "Attachments",
-  "Importance", "Sensitivity", "Custodian", "Message-ID", "In-Reply-To", "References",
-]
-
 // Mail programs wrap plain text at a width between these, less any ">" marks.
 const narrowest_wrap = 68
 const widest_wrap = 80
-
-const forward_prefixes: List<Text> = ["fw", "fwd"]
-const reply_prefixes: List<Text> = ["re"]
-const all_prefixes = forward_prefixes + reply_prefixes
-const external_tags: List<Text> = ["[external]", "[ext]"]
 
 pub fn Header.recipients(self) -> List<Person> { @to + @cc + @bcc }
 
@@ -70,45 +62,6 @@ pub fn Header.time_exactness(self) -> Int {
 
 // A key that sorts by time, with undated messages last.
 pub fn Header.order(self) -> Int { @sent?.minute() else Int.max_value() }
-
-// The subject is shown as it's written, and compared with each run of spacing as one space.
-pub fn Header.compared_subject(self) -> Text { wording_of(@subject) }
-
-pub fn Header.is_forward(self) -> Bool { forward_prefixes.has(prefix_of(@compared_subject())) }
-
-pub fn Header.is_reply(self) -> Bool { reply_prefixes.has(prefix_of(@compared_subject())) }
-
-// The subject, without any "Re:", "Fwd:" or "[EXTERNAL]" in front of it.
-pub fn Header.topic(self) -> Text { topic_of(@compared_subject()) }
-
-fn topic_of(subject: Str) -> Text {
-  var rest = subject
-  while rest.has(':') and all_prefixes.has(prefix_of(rest)) { rest = rest.cut(':').1 else "" }
-
-  untagged(rest)
-}
-
-// Subjects that differ only in spacing have one topic.
-pub proof fn spacing_makes_no_topic(a: Header, b: Header) {
-  require evened(utf8_chars(a.subject)) == evened(utf8_chars(b.subject))
-  claim a.topic() == b.topic()
-
-  utf8_back(a.compared_subject(), b.compared_subject())
-}
-
-fn prefix_of(subject: Str) -> Text {
-  if untagged(subject).cut(':') is (prefix, some(_)) { prefix.trim().lower_ascii() } else { "" }
-}
-
-fn untagged(subject: Str) -> Str {
-  var rest = subject.trim()
-  while external_tags.first_where(it => it.bytes.equals_no_case_ascii(rest.first_bytes(it.size)))
-      is some(tag) {
-    rest = rest[tag.size..].trim()
-  }
-
-  rest
-}
 
 // Reads a block of fields at the start of `lines`, and says how many lines it takes.
 pub fn read_fields(lines: [Text], is_quoted: Bool = false) -> (Header, Int)? {
@@ -214,28 +167,12 @@ fn ends_with_separator(line: Str) -> Bool {
   line.trim().ends_with(",") or line.trim().ends_with(";")
 }
 
-pub fn is_field_name(name: Str) -> Bool {
-  field_names.any(known => known.bytes.equals_no_case_ascii(name))
-}
-
-// Gmail turns Outlook's bold names into "*From:*".
-pub fn parse_field(line: Str) -> (Text, Text)? {
-  (before, some(value)) = line.cut(':') else return none
-  name = before.trim().trim_prefix("*")
-  if not is_field_name(name) { return none }
-  (name.lower_ascii(), unicode.trim(value.trim_prefix("*")))
-}
-
 // A long list of people is often wrapped with no indent.
 fn continues(name: Str, value: Str, line: Str) -> Bool {
   if line.is_blank() or name == "subject" { return false }
   is_unfinished = ends_with_separator(value) or value.ends_with("<") or line.starts_with("<")
   is_indented(line) or (is_list(name) and is_unfinished)
 }
-
-fn is_list(name: Str) -> Bool { name is "to" | "cc" | "bcc" }
-
-pub fn is_indented(line: Str) -> Bool { line.get(0) is some(' ' | '\t') and not line.is_blank() }
 
 // Whether the second of these lines has more recipients, though no mark or indent says so. Either
 // the header goes on under it, or it finishes a name that the first had no room for.
@@ -303,49 +240,4 @@ fn header_of(fields: Map<Text, Text>) -> Header {
     in_reply_to: fields.get("in-reply-to") else "",
     bates: fields.get("bates") else "",
   }
-}
-
-// Reads "On Mar 4, 2025 at 2:05 PM, Ann Lee <ann@example.com> wrote:", or just "Ann Lee wrote:".
-pub fn parse_attribution(line: Str) -> Header? {
-  (sent_as_written, who) = try cut_attribution(line)
-  Header { ..Header.from(who), sent: parse_sent(sent_as_written), sent_as_written }
-}
-
-// Its time and its sender, as they're written.
-pub fn cut_attribution(line: Str) -> (Text, Text)? {
-  words = unicode.words(try line.trim().strip_suffix("wrote:")).map(word => "{word}")
-  if words.first() != "On" { return ("", words.join(" ")) }
-
-  // A name can have a number in it too, as "3M Sales" does.
-  ends = time_ends(words)
-  end = ends.first_where(it => parse_sent(time_before(it, words))?.clock is not none)
-    else try ends.last()
-  (time_before(end, words), words[end..].join(" "))
-}
-
-fn time_before(end: Int, words: [Text]) -> Text { words[1..end].join(" ").trim_suffix(",") }
-
-// Where the time could end: after any number that isn't in an address, a path or a note such as
-// "(Plant 2)".
-fn time_ends(words: [Text]) -> List<Int> {
-  var ends = List<Int>(), is_in_note = false
-  for at, word in words {
-    if word[0].is_digit() and not (is_in_note or word.has('@') or word.has('=')) {
-      var end = at + 1
-      while words.get(end) is some(next) and follows_a_time(next) { end += 1 }
-      ends.push(end)
-    }
-
-    is_in_note = (is_in_note or word.has('(')) and not word.has(')')
-  }
-
-  ends
-}
-
-const time_suffixes: List<Text> = [
-  "am", "pm", "a.m.", "p.m.", "utc", "gmt", "est", "edt", "cst", "cdt", "mst", "mdt", "pst", "pdt",
-]
-
-fn follows_a_time(word: Str) -> Bool {
-  word[0] is '+' | '-' or is_offset(word) or time_suffixes.has(word.trim_suffix(",").lower_ascii())
 }

@@ -3,7 +3,8 @@
 import unicode
 
 import ./entries { has_address }
-import ./header { Header, field_names, parse_field }
+import ./fields { field_names, parse_field }
+import ./header { Header }
 import ./people { parse_people }
 import ./wording { split_words, wording_of }
 

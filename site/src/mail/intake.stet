@@ -4,7 +4,8 @@ import extra/mbox
 import extra/mime
 
 import ./document { Document, Fingerprint, digest_of, lines_of }
-import ./header { field_names, header_size, is_field_name, is_indented, read_fields }
+import ./fields { field_names, is_field_name, is_indented }
+import ./header { header_size, read_fields }
 import ./html_text
 import ./quotes { is_quotation_rule, with_quotations_marked }
 import ./stamps { lines_above_header, read_stamp }

@@ -1,10 +1,12 @@
 // Splits an email's body into its own text and the messages that it quotes.
 import unicode
 
+import ./attributions { cut_attribution, parse_attribution }
 import ./boilerplate { Boilerplate }
 import ./email { Draft, Passage }
 import ./entries { ends_with_address }
-import ./header { Header, cut_attribution, parse_attribution, parse_field, read_fields }
+import ./fields { parse_field }
+import ./header { Header, read_fields }
 import ./names { cut_notes }
 import ./people { parse_person }
 import ./placement { Placed, accounts_for, has_a_home, ink_at, is_unmarked, keeps_every_line }

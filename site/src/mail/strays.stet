@@ -2,7 +2,8 @@
 // and the mime library calls any other line there a stray.
 import extra/mime
 
-import ./header { header_size, is_field_name, text_start }
+import ./fields { is_field_name }
+import ./header { header_size, text_start }
 
 // The email with no strays in its header, and none of its text. It's none if it had neither, or if
 // a field or a part would be lost.

@@ -1,5 +1,5 @@
 // Words that are taken for a header have to be read too.
-import ../mail/header { field_names }
+import ../mail/fields { field_names }
 import ../helpers/emails { ann_lee, from_bo, from_cy, refusal }
 import ../helpers/piles { case_of, listed_in }
 
