@@ -5,7 +5,7 @@ import sha256
 
 import ./boilerplate { Boilerplate }
 import ./email { Attachment, Email }
-import ./header { Header, read_fields }
+import ./header { Header, read_header }
 import ./placement { keeps_every_line }
 import ./quotes
 import ./stamps { lines_above_header }
@@ -23,7 +23,7 @@ pub fn Document.read(self, id: Str, boilerplate: Boilerplate = Boilerplate()) ->
 
   lines = lines_of(@text)
   above = lines_above_header(lines)
-  (header, used) = read_fields(lines[above..]) else (Header {}, 0)
+  (header, used) = read_header(lines[above..]) else (Header {}, 0)
   var attachments = @files.map(file => Attachment { name: file.name, digest: file.digest })
   for name in header.attachments {
     if not @files.any(file => file.name == name) { attachments.push(Attachment { name }) }

@@ -1,4 +1,4 @@
-fn fields_in(text: Str) -> (Header, Int)? { read_fields(text.lines().map(line => "{line}")) }
+fn fields_in(text: Str) -> (Header, Int)? { read_header(text.lines().map(line => "{line}")) }
 
 test "a block of fields is read up to the first line of text" {
   (header, used) = fields_in("""

@@ -1,8 +1,8 @@
-import ./header { read_fields }
+import ./header { read_header }
 
 fn extras(lines: Str, is_quoted: Bool = true) -> List<Text> {
   heading = "From: Ann Lee <ann@a.example>\nSent: Monday, March 3, 2025 9:07 AM\n{lines}"
-  (header, _) = read_fields(heading.lines().map(line => "{line}")) else panic("that's a header")
+  (header, _) = read_header(heading.lines().map(line => "{line}")) else panic("that's a header")
   extra_fields(heading, header, is_quoted)
 }
 

@@ -5,7 +5,8 @@ import extra/mime
 
 import ./document { Document, Fingerprint, digest_of, lines_of }
 import ./fields { field_names, is_field_name, is_indented }
-import ./header { header_size, read_fields }
+import ./header { read_header }
+import ./header_end { plain_header }
 import ./html_text
 import ./quotes { is_quotation_rule, with_quotations_marked }
 import ./stamps { lines_above_header, read_stamp }
@@ -54,7 +55,7 @@ pub fn read_documents(source: [u8], name: Str = "") -> List<Document> fails Refu
 fn bates_number(document: Document) -> Text? {
   lines = lines_of(document.text)
   above = lines_above_header(lines)
-  if read_fields(lines[above..]) is some((header, _)) and not header.bates.is_empty() {
+  if read_header(lines[above..]) is some((header, _)) and not header.bates.is_empty() {
     return header.bates
   }
 
@@ -107,12 +108,12 @@ fn is_divider(line: Str) -> Bool {
 fn begins_email(stamped: [Text]) -> Bool {
   lines = stamped[lines_above_header(stamped)..]
   first_block = lines[..(lines.find_where(line => line.is_blank()) else lines.size)]
-  header_size(lines) is not none or is_mime(first_block.join("\n"))
+  plain_header(lines, :paste) is not none or is_mime(first_block.join("\n"))
 }
 
 // No mail program writes a Bates number into a quotation.
 fn begins_original(lines: [Text]) -> Bool {
-  read_fields(lines) is some((header, _)) and not header.bates.is_empty()
+  read_header(lines) is some((header, _)) and not header.bates.is_empty()
 }
 
 fn read_stamped(lines: [Text]) -> Document fails Refusal {
@@ -124,7 +125,7 @@ fn read_stamped(lines: [Text]) -> Document fails Refusal {
 fn read_piece(text: Str, is_pasted: Bool = false) -> Document fails Refusal {
   if is_mime(text) { return decode(text, is_pasted: is_pasted) }
   lines = lines_of(text)
-  used = header_size(lines) else fail Refusal.no_header
+  used = plain_header(lines, :paste)?.size() else fail Refusal.no_header
   if not is_pasted and is_folded(lines[..used], lines[used..]) { return decode(text) }
   Document { label: "", text: text.trim() }
 }

@@ -6,7 +6,7 @@ import ./boilerplate { Boilerplate }
 import ./email { Draft, Passage }
 import ./entries { ends_with_address }
 import ./fields { parse_field }
-import ./header { Header, read_fields }
+import ./header { Header, read_header }
 import ./names { cut_notes }
 import ./people { parse_person }
 import ./placement { Placed, accounts_for, has_a_home, ink_at, is_unmarked, keeps_every_line }
@@ -177,7 +177,7 @@ fn Lines.next_filled(self, from: Int) -> Int? {
 }
 
 fn Lines.fields_at(self, at: Int) -> Opening? {
-  (header, used) = try read_fields(@texts[at..], is_quoted: true)
+  (header, used) = try read_header(@texts[at..], source: :quotation)
   Opening { header, depth: @depths[at], outer_depth: @depths[at], end: at + used }
 }
 

@@ -3,7 +3,7 @@
 import extra/mime
 
 import ./fields { is_field_name }
-import ./header { header_size, text_start }
+import ./header_end { plain_header, text_start }
 
 // The email with no strays in its header, and none of its text. It's none if it had neither, or if
 // a field or a part would be lost.
@@ -11,9 +11,9 @@ pub fn mend(email: [u8], is_pasted: Bool) -> List<u8>? {
   lines = email.cut_bytes("\n\n").0.split_inclusive('\n')
   has_strays = lines.any(is_stray) and mime.parse(email, mime.Limits {}).1.has(:stray_line)
   texts = lines.map(line => line.trim_end().utf8_lossy())
-  pasted_lines = header_size(texts) else 0
+  pasted_lines = plain_header(texts, :paste)?.size() else 0
   end = pasted_lines + (lines[pasted_lines..].find_where(is_stray) else lines.size - pasted_lines)
-  start = text_start(texts[..end], is_raw: not is_pasted and not has_strays)
+  start = text_start(texts[..end], if is_pasted or has_strays { :paste } else { :mail_file }) else end
   used = if start < end and may_be_text(lines[..end], start) { start } else { end }
   if used == end and not has_strays { return none }
   if goes_on(lines[end..], is_pasted: used <= pasted_lines) { return none }

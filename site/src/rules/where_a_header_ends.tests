@@ -153,3 +153,12 @@ test "a name straight under a last To line is a recipient only after a separator
   email = "{to_last.trim()}{separator}\nCy Fox\n\nHold the bolts."
   expect cells(taken_in([email]), ["To", "Text"]) == ["{to}|{text}"]
 }
+
+test "a last Date line that's text doesn't make the lines above it part of the header" {
+  header = "Sent: March 3, 2025 9:07 AM\nFrom: {ann_lee}\n"
+  (lines, row) = each(
+    ("Subject: Bolts\n  Hold the bolts.", "|Bolts|Hold the bolts. Date: March 5"),
+    ("  {cy_fox}", "{cy_fox}||Date: March 5"),
+  )
+  expect cells(taken_in(["{header}{lines}\nDate: March 5"]), ["To", "Subject", "Text"]) == [row]
+}
