@@ -9,6 +9,7 @@ import ./header { Header, read_header }
 import ./placement { keeps_every_line }
 import ./quotes
 import ./stamps { lines_above_header }
+import ./wording { lines_of }
 
 pub data Fingerprint { name: Text, digest: Text }
 pub Fingerprint is Json
@@ -50,9 +51,3 @@ pub spec fn Document.is_whole_in(self, email: Email) -> Bool {
 pub fn Document.id(self) -> Text { digest_of(json.encode(self)).first_bytes(20) }
 
 pub fn digest_of(bytes: [u8]) -> Text { codec.hex(sha256.sha256(bytes)) }
-
-pub fn lines_of(text: Str) -> List<Text> {
-  claim result == text.lines()
-
-  text.lines().map(line => "{line}")
-}

@@ -1,17 +1,21 @@
 // Where a header ends. An email's text can begin straight under it, with no blank line between.
 //
 // header_end/plain says which lines a header takes in plain text, which is how most pastes and all
-// quotations are written, and how every email is saved. The last of those lines may only look like
-// more of the header, and `text_start` says which.
+// quotations are written, and how every email is saved. header_end/raw does so for an email that
+// has to be decoded first. In both, the last of those lines may only look like more of the header,
+// and `text_start` says which.
 import unicode
+import extra/mime
 
 import ./byline { begins_on_behalf }
 import ./dates { parse_sent }
 import ./entries { ends_with_address, has_address }
-import ./fields { is_indented, is_list, parse_field }
-import ./wording { ends_sentence }
+import ./fields { field_names, is_field_name, is_indented, is_list, parse_field }
+import ./utf8
+import ./wording { ends_sentence, lines_of }
 
 part header_end/plain
+part header_end/raw
 
 // Where a header comes from. A .txt file counts as a paste, and a `mail_file` is an .eml or .mbox.
 //
@@ -25,7 +29,7 @@ pub table Source | folds_fields: Bool | wraps_last_field: Bool {
 }
 
 // The first of a header's lines that's really text, if any is.
-pub fn text_start(header: [Text], source: Source) -> Int? {
+fn text_start(header: [Text], source: Source) -> Int? {
   var end = header.size
   while header[..end].find_last_where(line => parse_field(line) is not none) is some(last) {
     if not is_text_like_a_field(header[last], header[..last], source) {

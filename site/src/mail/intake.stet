@@ -3,16 +3,16 @@ import unicode
 import extra/mbox
 import extra/mime
 
-import ./document { Document, Fingerprint, digest_of, lines_of }
-import ./fields { field_names, is_field_name, is_indented }
+import ./document { Document, Fingerprint, digest_of }
 import ./header { read_header }
-import ./header_end { plain_header }
+import ./header_end {
+  Source, as_plain_header, form_of, has_raw_fields, plain_header, with_header_ended,
+}
 import ./html_text
 import ./quotes { is_quotation_rule, with_quotations_marked }
 import ./stamps { lines_above_header, read_stamp }
-import ./strays
 import ./utf8
-import ./wording { split_words }
+import ./wording { lines_of, split_words }
 
 // Text that can't be read whole is refused, since a passage that's dropped would never be read.
 pub table Refusal | reason: Str {
@@ -22,22 +22,22 @@ pub table Refusal | reason: Str {
 }
 
 // `name` labels a document that has no Bates number. It's empty for a paste.
-pub fn read_documents(source: [u8], name: Str = "") -> List<Document> fails Refusal {
-  bytes = (source.strip_prefix("\u{feff}") else source).trim()
-  is_eml = name.lower_ascii().ends_with(".eml")
+pub fn read_documents(contents: [u8], name: Str = "") -> List<Document> fails Refusal {
+  bytes = (contents.strip_prefix("\u{feff}") else contents).trim()
+  source: Source = if name.lower_ascii().ends_with(".eml") { :mail_file } else { :paste }
   var documents = List<Document>()
   if bytes.starts_with("From ") {
     messages = mbox.parse(bytes) catch _ { fail Refusal.no_header }
-    documents = messages.map(message => decode(message.bytes))
+    documents = messages.map(message => decode(message.bytes, :mail_file))
   } else if bytes.utf8() is some(text) {
     lines = lines_of(text)
-    if is_eml {
-      documents = [read_piece(lines.join("\n"))]
+    if source == :mail_file {
+      documents = [read_piece(lines.join("\n"), source)]
     } else {
       documents = separate(lines).map(piece => read_stamped(lines[piece.start..piece.end]))
     }
-  } else if is_mime(bytes) {
-    documents = [decode(bytes, is_pasted: not is_eml)]
+  } else if has_raw_fields(bytes) {
+    documents = [decode(bytes, source)]
   } else {
     fail Refusal.not_text
   }
@@ -108,7 +108,7 @@ fn is_divider(line: Str) -> Bool {
 fn begins_email(stamped: [Text]) -> Bool {
   lines = stamped[lines_above_header(stamped)..]
   first_block = lines[..(lines.find_where(line => line.is_blank()) else lines.size)]
-  plain_header(lines, :paste) is not none or is_mime(first_block.join("\n"))
+  plain_header(lines, :paste) is not none or has_raw_fields(first_block.join("\n"))
 }
 
 // No mail program writes a Bates number into a quotation.
@@ -118,69 +118,31 @@ fn begins_original(lines: [Text]) -> Bool {
 
 fn read_stamped(lines: [Text]) -> Document fails Refusal {
   above = lines_above_header(lines)
-  document = read_piece(lines[above..].join("\n"), is_pasted: true)
+  document = read_piece(lines[above..].join("\n"), :paste)
   Document { ..document, text: (lines[..above] + [document.text]).join("\n").trim() }
 }
 
-fn read_piece(text: Str, is_pasted: Bool = false) -> Document fails Refusal {
-  if is_mime(text) { return decode(text, is_pasted: is_pasted) }
-  lines = lines_of(text)
-  used = plain_header(lines, :paste)?.size() else fail Refusal.no_header
-  if not is_pasted and is_folded(lines[..used], lines[used..]) { return decode(text) }
-  Document { label: "", text: text.trim() }
+fn read_piece(text: Str, source: Source) -> Document fails Refusal {
+  form = form_of(text, source) else fail Refusal.no_header
+  match form {
+    :plain => Document { label: "", text: text.trim() }
+    :raw => decode(text, source)
+  }
 }
 
-// Whether the rest of an .eml file's header is indented lines, which a paste would take for text.
-fn is_folded(header: [Text], rest: [Text]) -> Bool {
-  is_raw = header.all(line => is_indented(line) or is_field_name(line.cut(':').0))
-  end = rest.find_where(line => not is_indented(line)) else rest.size
-  is_raw and end > 0 and rest.get(end)?.is_empty() != false
-}
-
-fn is_mime(bytes: [u8]) -> Bool {
-  headers = mime.Headers.parse(bytes)
-  headers.get("from") is not none and (is_as_sent(headers) or headers.get("message-id") is not none)
-}
-
-fn is_as_sent(headers: mime.Headers) -> Bool {
-  strays.sending_fields.any(name => headers.get(name) is not none)
-}
-
-fn decode(stored: [u8], is_pasted: Bool = false) -> Document fails Refusal {
+fn decode(stored: [u8], source: Source) -> Document fails Refusal {
   // Line endings depend on how the email was stored, and mustn't change a fingerprint. Only an
   // email with a binary part can have a zero byte, and there they're part of the file.
   bytes = if stored.has(0) { stored.list() } else { stored.replace("\r\n", "\n") }
-  mended = strays.mend(bytes, is_pasted) else bytes
-  (message, problems) = mime.parse(mended, mime.Limits {})
+  ended = with_header_ended(bytes, source) else bytes
+  (message, problems) = mime.parse(ended, mime.Limits {})
   if not problems.is_empty() { fail Refusal.damaged }
-  var text = "From: {field_text(message, "From") else ""}\n"
-  for name in field_names {
-    if name != "From" and field_text(message, name) is some(value) { text.add("{name}: {value}\n") }
-  }
-
-  if not is_as_sent(message.headers) { text.add(opening_lines(message.headers)) }
-  text.add(body_text(message))
-
+  text = as_plain_header(message) + body_text(message)
   Document {
     label: "",
     text: text.trim(),
     files: message.attachments().map(part => fingerprint(part, message)),
   }
-}
-
-// People may be listed on several lines.
-fn field_text(message: mime.Part, name: Str) -> Text? {
-  values = message.headers.get_all(name).map(it => lines_of(utf8.field_of(it, message)).join(" "))
-  first = try values.first()
-  if name is "From" | "To" | "Cc" | "Bcc" { values.join(", ") } else { first }
-}
-
-// In a paste, a line such as "Note: don't ship" can come straight under the header.
-fn opening_lines(headers: mime.Headers) -> Text {
-  fields = headers.fields()
-  last = fields.find_last_where(field => is_field_name(field.name)) else return ""
-  written = fields[last + 1..].filter(field => not field.name.lower_ascii().starts_with("x-"))
-  if written.is_empty() { "" } else { "\n" + written.map(it => utf8.mend(it.raw)).join("") }
 }
 
 // The plain version, and then the HTML one if most of its words would be lost.

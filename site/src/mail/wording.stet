@@ -6,6 +6,12 @@ const wrapped_line = 55
 
 const punctuation = ascii_set_where(c => c is not 'a'..='z' | '0'..='9')
 
+pub fn lines_of(text: Str) -> List<Text> {
+  claim result == text.lines()
+
+  text.lines().map(line => "{line}")
+}
+
 // The runs of letters and digits in a text that's in lower case. Some are empty.
 pub fn split_words(lowered: Str) -> List<Str> {
   // Most email is ASCII, which is ten times as quick to split.

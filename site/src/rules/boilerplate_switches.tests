@@ -1,7 +1,9 @@
 // How passages are compared when switches are on.
 import ../mail/asides { Switch }
 import ../case/verdicts { reading_list, spreadsheet, verdicts_of }
-import ../helpers/boilerplate_samples { asked, asked_again, banner, notice, notice_switch, with_follow_up }
+import ../helpers/boilerplate_samples {
+  asked, asked_again, banner, notice, notice_switch, with_follow_up,
+}
 import ../helpers/emails { from_ann, from_bo, lunch, note }
 import ../helpers/piles { case_of, findings_in, items }
 

@@ -1,5 +1,5 @@
-// A header in plain text is a run of fields, each given once. It ends at the first line that neither
-// begins a field nor goes on with one.
+// A header in plain text is a run of fields, each given once. It ends at the first line that
+// neither begins a field nor goes on with one.
 part of header_end
 
 // Mail programs wrap plain text at a width between these, less any ">" marks.
@@ -31,9 +31,8 @@ pub fn PlainHeader.size(self) -> Int {
   last = @fields.last() else return 0
 
   // Text that's copied from a PDF often has a blank line after each field.
-  has_gap = last.name != "subject"
-    and @lines.get(last.end)?.is_blank() == true
-    and @lines[1].is_blank()
+  has_gap =
+    last.name != "subject" and @lines.get(last.end)?.is_blank() == true and @lines[1].is_blank()
   last.end + Int(has_gap)
 }
 
@@ -93,7 +92,10 @@ fn PlainHeader.goes_on(self) -> Bool {
 // with no indent, at a separator or an address.
 fn PlainHeader.is_marked_as_more(self, line: Str) -> Bool {
   field = @latest()
-  if is_indented(line) { return field.name != "subject" or @leads_to_field(is_indented) }
+  if is_indented(line) {
+    return field.name != "subject" or @leads_to_field(is_indented)
+  }
+
   is_list(field.name)
     and not line.is_blank()
     and (ends_with_separator(field.value) or field.value.ends_with("<") or line.starts_with("<"))
@@ -128,8 +130,8 @@ fn spills(line: Str, next: Str) -> Bool {
   line.char_count() <= widest_wrap and line.char_count() + 1 + word.char_count() > narrowest_wrap
 }
 
-// Whether the next line has more recipients, though nothing marks it. Either it finishes a name that
-// the line above had no room for, or the header goes on under it.
+// Whether the next line has more recipients, though nothing marks it. Either it finishes a name
+// that the line above had no room for, or the header goes on under it.
 fn PlainHeader.lists_more(self) -> Bool {
   field = @latest()
   (above, line) = (@lines[field.end - 1], @lines[field.end])
