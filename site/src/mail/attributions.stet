@@ -4,12 +4,12 @@
 import unicode
 
 import ./dates { is_offset, parse_sent }
-import ./entries { ends_with_address }
 import ./fields { parse_field }
 import ./header { Header }
 import ./marks { Lines }
 import ./names { cut_notes }
 import ./people { parse_person }
+import ./tokens { ends_with_address }
 import ./wording { ends_sentence }
 
 const most_words_in_a_name = 6

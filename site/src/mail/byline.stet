@@ -1,14 +1,12 @@
 // Who a message is from. "X on behalf of Y" is Y's message.
 import unicode
 
-import ./entries { has_address, split_after_addresses, text_of, tokens_of }
-import ./people { Person, people_in }
+import ./entries { padding }
+import ./people { Person, parse_authors }
+import ./tokens { has_address }
 import ./wording { split_words, wording_of }
 
 const phrase = "on behalf of"
-
-// Outlook prints semicolons around the phrase, and Gmail turns its bold into stars.
-const padding = ascii_set(" ,;*")
 
 // The message is the sender's. `coauthors` has anyone whom the line names after them, and `agents`
 // has those who sent it on their behalf.
@@ -16,7 +14,7 @@ pub data Byline { sender: Person, coauthors: List<Person>, agents: List<Person> 
 
 pub fn parse_byline(line: Str) -> Byline {
   (before, after) = cut_at_phrase(line) else ("", "{line}")
-  var authors = senders_in(after), agents = senders_in(before).filter(it => it.is_known())
+  var authors = parse_authors(after), agents = parse_authors(before).filter(it => it.is_known())
   if edit agents.last() is some(agent) and is_agents_address(authors[0], agent) {
     agent.address = replace(edit authors[0].address, "")
   }
@@ -26,7 +24,7 @@ pub fn parse_byline(line: Str) -> Byline {
 
 pub fn begins_on_behalf(line: Str) -> Bool { line.trim().lower_ascii().starts_with(phrase) }
 
-// The parts for X and for Y.
+// The parts for X and for Y, without the semicolons that Outlook prints around the phrase.
 fn cut_at_phrase(line: Str) -> (Text, Text)? {
   if not line.lower_ascii().contains("behalf") { return none }
   text = wording_of(line)
@@ -57,21 +55,4 @@ fn is_agents_address(author: Person, agent: Person) -> Bool {
 fn spells(address: Str, name: Str) -> Bool {
   lowered = unicode.lower(name)
   split_words(lowered).any(word => word.size > 2 and address.cut('@').0.contains(word))
-}
-
-// There's always a first, who may be unknown. It takes an address to show that there's another.
-fn senders_in(text: Str) -> List<Person> {
-  var entries = split_after_addresses(tokens_of(text)).map(run => text_of(run))
-
-  // In "ann@a.example via List <list@b.example>", the first address is only part of a name.
-  if entries.get(1) is some(second)
-      and second.has('<')
-      and second.trim()[0] is not ',' | ';'
-      and not entries[0].has('<') {
-    rest = entries.remove(1)
-    entries[0].add(rest)
-  }
-
-  later = entries[1..].filter(it => has_address(it)).map(it => "{it.trim_start_chars(padding)}")
-  ([entries[0]] + later).flat_map(entry => people_in(entry))
 }

@@ -1,30 +1,51 @@
 // Divides a list of people into an entry for each, whatever comes between them.
 import unicode
 
-const breaks = ascii_set(" \t\n\",;:()<>[]")
-const enclosing = ascii_set(" \t\n\"'()<>[]")
+import ./tokens { has_address, inside, is_bracketed, is_trailing, locator_of, text_of, tokens_of }
 
-// Outlook puts semicolons between people, and leaves the comma in "Lee, Ann" unquoted. So beside a
-// semicolon, a comma divides people only after an address or a group's title.
-pub fn entries_in(list: Str) -> List<Text> {
-  parts = tokens_of(list).split_where(token => token == ";").map(part => part.list())
+// What may stand around a name in a From line. Gmail turns Outlook's bold into stars.
+pub const padding = ascii_set(" ,;*")
+
+// The entries in To, Cc or Bcc. Outlook puts semicolons between people, and leaves the comma in
+// "Lee, Ann" unquoted. So beside a semicolon, a comma divides people only after an address or a
+// group's title.
+pub fn recipient_entries(list: Str) -> List<Text> {
+  tokens = tokens_of(list)
+  parts = tokens.split_where(token => token == ";")
   keeps_rest = has_line_break(list)
   parts.flat_map(part => {
-    split_after_addresses(part, keeps_rest: keeps_rest).flat_map(run => {
+    cut_at(part, cuts_in(part, keeps_rest)).flat_map(run => {
       has_commas = parts.size == 1 or run.first() == "," or title_end(run) is not none
       if has_commas { split_at_commas(run) } else { [text_of(run)] }
     })
   })
 }
 
-// Cuts wherever someone else follows an address. Words that no other address or comma follows stay
-// with the last address, unless `keeps_rest` gives them a run of their own.
-pub fn split_after_addresses(tokens: [Str], keeps_rest: Bool = false) -> List<List<Str>> {
-  var runs = List<List<Str>>(), start = 0, end = 0
+// The entries in a From line. That's nearly always one person, so there's always a first, and it
+// takes an address to show that there's another.
+pub fn author_entries(line: Str) -> List<Text> {
+  tokens = tokens_of(line)
+  cuts = cuts_in(tokens, false)
+  skipped = Int(is_via(cut_at(tokens, cuts)))
+  entries = cut_at(tokens, cuts[skipped..]).map(text_of)
+  later = entries[1..].filter(it => has_address(it)).map(it => "{it.trim_start_chars(padding)}")
+  [entries[0]] + later
+}
+
+// In "ann@a.example via List <list@b.example>", the first address is only part of a name.
+fn is_via(runs: [[Str]]) -> Bool {
+  second = text_of(runs.get(1) else return false)
+  second.has('<') and second.trim()[0] is not ',' | ';' and not text_of(runs[0]).has('<')
+}
+
+// The places where someone else follows an address. Words that no other address or comma follows
+// stay with the last address, unless `keeps_rest` cuts them off.
+fn cuts_in(tokens: [Str], keeps_rest: Bool) -> List<Int> {
+  var cuts = List<Int>(), start = 0, end = 0
   for at, token in tokens {
-    if is_locator(token) {
-      if end > start and is_someone_else(tokens[start..end], tokens[end..at], token) {
-        runs.push(tokens[start..end].list())
+    if locator_of(token) is not none {
+      if end > start and not is_same_entry(tokens[start..end], tokens[end..at], token) {
+        cuts.push(end)
         start = end
       }
 
@@ -34,30 +55,46 @@ pub fn split_after_addresses(tokens: [Str], keeps_rest: Bool = false) -> List<Li
     }
   }
 
-  rest = tokens[end..]
-  if end == start or not (keeps_rest or rest.has(",")) { return runs + [tokens[start..].list()] }
-  runs + [tokens[start..end].list(), rest.list()]
+  if end > start and (keeps_rest or tokens[end..].has(",")) { cuts.push(end) }
+  cuts
 }
 
-// A person can have a path beside an address, an address twice over, or an address for a name.
-fn is_someone_else(entry: [Str], gap: [Str], locator: Str) -> Bool {
-  if gap.has(",") or gap.has(";") { return true }
-  is_named = not gap.all(token => token.is_blank())
-  is_repeat = entry.any(token => inside(token) == inside(locator))
-  bracketed = entry.filter(token => token[0] is '<' | '[' and token.size > 1)
-  if is_repeat { return is_named and not bracketed.is_empty() }
-  if is_named or locator[0] is not '<' | '[' or entry.has("<") or entry.has("[") { return true }
-  if bracketed.is_empty() {
-    return (gap.size > 1 or gap.any(has_line_break)) and entry.last()?.get(0) != '"'
+fn cut_at(tokens: [Str], cuts: [Int]) -> List<[Str]> {
+  var runs = List<[Str]>(), start = 0
+  for cut in cuts {
+    runs.push(tokens[start..cut])
+    start = cut
   }
 
-  bracketed.any(token => is_path(inside(token)) == is_path(inside(locator)))
+  runs.push(tokens[start..])
+  runs
 }
 
-// A note or a stray mark, which belongs to the address before it.
-fn is_trailing(token: Str) -> Bool {
-  if token.is_blank() or token is "," | ";" | ":" { return false }
-  token[0] is '(' | '[' or not token.char_list().any(char => unicode.is_word_char(char))
+// Whether the next locator belongs to an entry that has one already. `gap` comes between them.
+fn is_same_entry(entry: [Str], gap: [Str], next: Str) -> Bool {
+  if gap.has(",") or gap.has(";") { return false }
+  is_named = not gap.all(token => token.is_blank())
+
+  // An address can be given twice, unless it has had its brackets and a name begins anew.
+  if entry.any(token => inside(token) == inside(next)) {
+    return not (is_named and entry.any(is_bracketed))
+  }
+
+  // Any other has to be in brackets, straight after an entry that left none open.
+  if is_named or next[0] is not '<' | '[' or entry.has("<") or entry.has("[") { return false }
+  if entry.any(is_bracketed) { is_other_kind(entry, next) } else { is_only_a_name(entry, gap) }
+}
+
+// A person can have a path beside an address, but not two of either.
+fn is_other_kind(entry: [Str], next: Str) -> Bool {
+  is_path = locator_of(next) == :path
+  entry.all(token => not is_bracketed(token) or (locator_of(token) == :path) != is_path)
+}
+
+// An address with no brackets is only a name if it's in quotes, or is at most a space from the
+// next.
+fn is_only_a_name(entry: [Str], gap: [Str]) -> Bool {
+  entry.last()?.get(0) == '"' or (gap.size <= 1 and not gap.any(has_line_break))
 }
 
 // Unfolding a raw email's field leaves the indent where each break was.
@@ -85,79 +122,11 @@ fn title_end(tokens: [Str]) -> Int? {
   colon = try tokens.find(":")
   before = tokens[..colon]
   is_in_word = before.last() == "mailto" or tokens.get(colon + 1)?.get(0) is some('0'..='9' | '/')
-  if is_in_word or before.any(it => is_locator(it)) { none } else { colon + 1 }
+  if is_in_word or has_locator(before) { none } else { colon + 1 }
 }
 
 fn is_surname(entry: Str) -> Bool {
-  unicode.words(entry).size == 1 and not tokens_of(entry).any(token => is_locator(token))
+  unicode.words(entry).size == 1 and not has_locator(tokens_of(entry))
 }
 
-pub fn text_of(tokens: [Str]) -> Text {
-  var text = ""
-  for token in tokens { text.add(token) }
-
-  text.replace("\n", " ")
-}
-
-// Whether there's an address or a path in it.
-pub fn has_address(text: Str) -> Bool { tokens_of(text).any(token => is_address_or_path(token)) }
-
-// Whether nothing but notes and marks follows its last address or path.
-pub fn ends_with_address(text: Str) -> Bool {
-  tokens = tokens_of(text)
-  last = tokens.find_last_where(token => is_address_or_path(token)) else return false
-  tokens[last + 1..].all(it => it.is_blank() or it is "," | ";" or is_trailing(it))
-}
-
-// Whatever is in angle brackets is taken for an address.
-fn is_locator(token: Str) -> Bool {
-  (token[0] == '<' and token.size > 1) or is_address_or_path(token)
-}
-
-fn is_address_or_path(token: Str) -> Bool {
-  (token.has('@') and not addresses_in(token).is_empty())
-    or (token.has('=') and is_path(inside(token)))
-}
-
-// Each word that has something on both sides of an @, in lower case.
-pub fn addresses_in(text: Str) -> List<Text> {
-  words = text.split_in(breaks).map(word => word.trim_chars(enclosing).lower_ascii())
-  words.filter(word => word.bytes.find('@') is some(at) and 0 < at < word.size - 1)
-}
-
-fn inside(token: Str) -> Text {
-  token.trim_chars(enclosing).cut_text("<mailto:").0.lower_ascii().trim_prefix("mailto:")
-}
-
-pub fn is_path(text: Str) -> Bool { text.starts_with("/O=") or text.starts_with("/o=") }
-
-// Each word, mark and space, and each pair of brackets or quotes with what it holds. So a name, a
-// note or a path can hold a separator.
-pub fn tokens_of(text: Str) -> List<Str> {
-  var tokens = List<Str>(), rest = text
-  while not rest.is_empty() {
-    size = enclosed_size(rest) else max(1, rest.bytes.find_in(breaks) else rest.size)
-    tokens.push(rest[..size])
-    rest = rest[size..]
-  }
-
-  tokens
-}
-
-// A pair that isn't closed hides nobody.
-fn enclosed_size(rest: Str) -> Int? {
-  pair = match rest[0] {
-    '"' => ascii_set("\"")
-    '(' => ascii_set("()")
-    '<' => ascii_set("<>")
-    '[' => ascii_set("[]")
-    else => return none
-  }
-
-  end = 1 + try rest.bytes[1..].find_in(pair)
-  if rest[end] is not '(' | '<' | '[' { return end + 1 }
-
-  // Outlook repeats an address as a link.
-  linked = "{rest[..end]}<mailto:{rest[1..end]}>>"
-  if rest.starts_with(linked) { linked.size } else { none }
-}
+fn has_locator(tokens: [Str]) -> Bool { tokens.any(token => locator_of(token) is not none) }

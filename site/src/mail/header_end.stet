@@ -9,8 +9,8 @@ import extra/mime
 
 import ./byline { begins_on_behalf }
 import ./dates { parse_sent }
-import ./entries { ends_with_address, has_address }
 import ./fields { field_names, is_field_name, is_indented, is_list, parse_field }
+import ./tokens { ends_with_address, has_address }
 import ./utf8
 import ./wording { ends_sentence, lines_of }
 

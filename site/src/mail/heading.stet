@@ -2,10 +2,10 @@
 // Header leaves some of it out, so this says which of it someone has to read.
 import unicode
 
-import ./entries { has_address }
 import ./fields { field_names, parse_field }
 import ./header { Header }
 import ./people { parse_people }
+import ./tokens { has_address }
 import ./wording { split_words, wording_of }
 
 // Lines above the first field, such as "Ann Lee wrote:", make one that has no name.

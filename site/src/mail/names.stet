@@ -38,31 +38,43 @@ fn Name.without_initials(self) -> List<Text> {
   rest
 }
 
+// Which closing bracket ends a note. Where names are compared it's the first, and a note that has
+// none stays in the name, so that an odd bracket can't hide the words that tell two people apart.
+// Initials are only for show, so there it's the matching one, or else the end of the name.
+pub type Closer = first | matching
+
 // What's outside round brackets, and what's inside them.
-pub fn cut_notes(text: Str) -> (Text, Text) {
+pub fn cut_notes(text: Str, closer: Closer = :first) -> (Text, Text) {
   var outside = "", inside = "", rest = text
-  while rest.cut('(') is (before, some(opened)) and opened.cut(')') is (note, some(after)) {
+  while rest.cut('(') is (before, some(opened)) and note_size(opened, closer) is some(size) {
     outside.add("{before} ")
-    inside.add("{note} ")
-    rest = after
+    inside.add("{opened[..size]} ")
+    rest = opened[size..].trim_prefix(")")
   }
 
   (outside + rest, inside)
 }
 
-// The words to take initials from. They're those outside any round brackets, if there are some.
-pub fn without_notes(name: Str) -> Text {
-  var outside = "", depth = 0
-  for char in name.chars {
-    if char == '(' { depth += 1 }
-    outside.push_char(if depth == 0 { char } else { ' ' })
-    if char == ')' and depth > 0 { depth -= 1 }
+fn note_size(opened: Str, closer: Closer) -> Int? {
+  if closer == :first { return opened.bytes.find(')') }
+  var depth = 1
+  for at, c in opened.bytes {
+    depth += Int(c == '(') - Int(c == ')')
+    if depth == 0 { return at }
   }
 
+  opened.size
+}
+
+// They're those outside any note, if there are some.
+pub fn words_for_initials(name: Str) -> Text {
+  (outside, _) = cut_notes(name, closer: :matching)
   wording_of(if outside.is_blank() { name.trim_chars(ascii_set("()")) } else { outside })
 }
 
-expect without_notes("(Quality)") == "Quality"
+expect words_for_initials("(Quality)") == "Quality"
+expect words_for_initials("Ann (a (b) c) Lee (QA") == "Ann Lee"
+expect cut_notes("Ann (a (b) c) Lee (QA") == ("Ann   c) Lee (QA", "a (b ")
 
 fn words_of(text: Str) -> List<Text> {
   words = unicode.split_where(text, c => not unicode.is_letter(c) and not unicode.is_digit(c))

@@ -1,7 +1,10 @@
 // The people on an email, whom each mail program spells in its own way.
 
-import ./entries { addresses_in, entries_in, has_address, is_path, tokens_of }
-import ./names { Name, cut_notes }
+import ./entries { author_entries, recipient_entries }
+import ./names { Name }
+import ./tokens {
+  Bracket, Locator, addresses_in, brackets_in, has_address, sole_locator, tokens_of,
+}
 
 const wrapping = ascii_set(" \t\"',")
 
@@ -92,27 +95,52 @@ fn Person.compared_name(self) -> Name {
   Name(if @name.is_empty() { @address.cut('@').0 } else { @name })
 }
 
+// The people in To, Cc or Bcc.
+pub fn parse_people(list: Str) -> List<Person> {
+  recipient_entries(list).flat_map(entry => people_in(entry)).filter(person => person.is_known())
+}
+
+// The people in a From line. There's always a first, who may be unknown.
+pub fn parse_authors(line: Str) -> List<Person> {
+  author_entries(line).flat_map(entry => people_in(entry))
+}
+
+// No address is lost. An entry names one person, but a stray quote or bracket can leave other
+// addresses in it, and each of those is someone with no name.
+fn people_in(entry: Str) -> List<Person> {
+  person = parse_person(entry)
+  if entry.count("@") == person.address.count("@") { return [person] }
+  kept = Set.of(addresses_in("{person.name} {person.address} {person.path}"))
+  others = Set.of(addresses_in(entry)).keys().filter(address => not kept.has(address))
+  [person] + others.map(address => Person { address })
+}
+
 // Reads a name, an address, or a name and then an address or a path in angle or square brackets.
 // An address can do without them if it's the last word.
-pub fn parse_person(text: Str) -> Person {
-  from = enclosed_name_end(text)
-  plain = text[from..].replace("[mailto:", "<").replace("<mailto:", "<")
-  (path_at, path) = find_bracketed(plain, '<', is_path)
-    else find_bracketed(plain, '[', is_path)
-    else (plain.size, "")
-  (address_at, written) = find_bracketed(plain, '<', is_address)
-    else find_bracketed(plain, '[', is_address)
-    else find_bracketed(plain, '<', it => not is_path(it))
-    else find_last_word(plain)
-    else (plain.size, "")
+pub fn parse_person(entry: Str) -> Person {
+  from = enclosed_name_end(entry)
+  rest = entry[from..].replace("[mailto:", "<").replace("<mailto:", "<")
 
-  before = text[..from] + plain[..min(path_at, address_at)]
+  // Angle brackets count before square ones, unless they hold neither an address nor a path.
+  brackets = brackets_in(rest).sorted_by(it => (it.locator == :angled, it.is_square))
+  (path_at, path) = first_of(brackets, it => it == :path) else (rest.size, "")
+  (address_at, written) =
+    first_of(brackets, it => it != :path) else find_last_word(rest) else (rest.size, "")
+
+  before = entry[..from] + rest[..min(path_at, address_at)]
   name = before.trim_chars(wrapping)
-  address = (if written.is_empty() and is_address(name) { name } else { written[..] }).lower_ascii()
+  is_bare = written.is_empty() and sole_locator(name) == :address
+  address = (if is_bare { name } else { written }).lower_ascii()
 
   // A path that stands alone serves as the name, since an unknown sender would match anyone.
   if name.is_empty() and address.is_empty() { return Person { name: path, path } }
   Person { name: if name.lower_ascii() == address { "" } else { name }, address, path }
+}
+
+// Where the first such bracket opens, and what it holds.
+fn first_of(brackets: [Bracket], is_wanted: fn(Locator) -> Bool) -> (Int, Str)? {
+  found = try brackets.first_where(it => is_wanted(it.locator))
+  (found.at, found.text)
 }
 
 // What's in quotes or round brackets before an address is only a name, even if it has another.
@@ -124,39 +152,11 @@ fn enclosed_name_end(text: Str) -> Int {
   tokens[..=last].sum(it => it.size)
 }
 
-// Where the first such bracket opens, and what it holds.
-fn find_bracketed(text: Str, opener: Ascii, is_wanted: fn(Str) -> Bool) -> (Int, Text)? {
-  var at = -1
-  for piece in text.split(opener) {
-    inside = piece.cut_in(ascii_set(">]")).0.trim()
-    if at >= 0 and is_wanted(inside) { return (at, inside) }
-    at += piece.size + 1
-  }
-
-  none
-}
-
 // Where the last word begins and what it is, if it's an address and has other words before it.
-fn find_last_word(text: Str) -> (Int, Text)? {
+fn find_last_word(text: Str) -> (Int, Str)? {
   (before, some(word)) = text.trim_chars(wrapping).cut_last(' ') else return none
   if addresses_in(word) != [word.lower_ascii()] or has_address(before) { return none }
   (text.cut_last_text(word).0.size, word)
-}
-
-fn is_address(text: Str) -> Bool { text.has('@') and not is_path(text) }
-
-pub fn parse_people(text: Str) -> List<Person> {
-  entries_in(text).flat_map(entry => people_in(entry)).filter(person => person.is_known())
-}
-
-// An entry is one person. But a stray quote or bracket can leave others in it, and their addresses
-// are kept.
-pub fn people_in(entry: Str) -> List<Person> {
-  person = parse_person(entry)
-  if entry.count("@") == person.address.count("@") { return [person] }
-  kept = Set.of(addresses_in("{person.name} {person.address} {person.path}"))
-  others = Set.of(addresses_in(entry)).keys().filter(address => not kept.has(address))
-  [person] + others.map(address => Person { address })
 }
 
 pub fn short_names(people: [Person]) -> Text { people.map(person => person.short()).join(", ") }

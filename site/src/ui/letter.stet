@@ -9,7 +9,7 @@ import extra/prose_diff
 import ../case/origins { origin_of }
 import ../mail/email { Attachment, Passage }
 import ../mail/header { Header }
-import ../mail/names { without_notes }
+import ../mail/names { words_for_initials }
 import ../mail/people { full_names, short_names }
 import ../mail/wording { reflow }
 import ./desk
@@ -22,7 +22,7 @@ pub type Setting = central | wanted | in_email
 // In an email, `children` has any other marks.
 pub view Envelope(message: Size, header: Header, setting: Setting, children: view()) {
   <header class="envelope">
-    <Avatar name={without_notes(header.sender.short())}/>
+    <Avatar name={words_for_initials(header.sender.short())}/>
     <div class="who">
       <b title={header.sender.full()}>{header.sender.short()}</b>
       <div class="when">{header.when()}</div>
