@@ -6,11 +6,12 @@ import ../mail/email { Email, Passage, wordings_hide_nothing }
 import ../mail/people { Person, is_named_in }
 import ../mail/placement
 import ../mail/wording { ink }
-import ./facts { Fact, are_facts_of, facts_of, is_altered }
+import ./facts { Fact, are_facts_of, facts_of }
 import ./lookalikes
 import ./matching
 import ./messages { Message, has_its_variants, is_faithful, rebuild }
 import ./omissions
+import ./pins { is_altered }
 import ./reading
 import ./threads { Conversation, Threads, by_time }
 import ./sources { Place, is_in }
@@ -35,10 +36,10 @@ pub type Case {
   claim reading.has_every_fact(@emails, @is_listed)
   claim reading.has_none_spare(@emails, @lookalikes, @is_listed)
   claim reading.has_every_altered_original(@emails, @is_listed)
+  claim reading.has_every_lookalike(@lookalikes, @is_listed)
   claim reading.has_every_omission(@emails, @is_listed)
   claim are_facts_of(@facts, @emails, @lookalikes)
   claim lookalikes.are_lookalikes(@lookalikes, @emails, @messages)
-  claim every e in 0..@emails.size { @is_listed[e] or @lookalikes[e].is_empty() }
   claim matching.keeps_senders_apart(@emails)
   claim every email in @emails {
     every passage in email.passages { @messages.has(passage.message) }

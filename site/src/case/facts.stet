@@ -2,7 +2,7 @@
 import ../mail/email { Attachment, Email, Passage }
 import ../mail/heading { remarks_in, words_in }
 import ../mail/people { Person }
-import ./omissions { loses_someone }
+import ./pins { Pin, has_pin, pins_of }
 
 // Something that a reader must come across at least once.
 pub type Fact =
@@ -19,10 +19,8 @@ pub type Fact =
   | remark(message: Size, wording: Text)
   // One word of a quotation's header. Mail programs differ too much for whole lines to be compared.
   | header_word(message: Size, word: Text)
-  // Only this email has these facts, so nothing can stand in for it.
-  | altered_original(email: Size)
-  | possibly_altered(email: Size)
-  | recipient_left_out(email: Size)
+  // Only this email has such a fact, so nothing can stand in for it.
+  | pin(email: Size, pin: Pin)
 
 // For each spelling of a message's blind recipient, the first spelling of the same person.
 pub type BlindRecipients = Map<(Size, Person), Person>
@@ -39,7 +37,7 @@ pub spec fn shows(email: Email, fact: Fact) -> Bool {
     :file(name, digest) => email.attachments.has(Attachment { name, digest })
     :listed_file(message, name) =>
       message == email.message() and email.attachments.has(Attachment { name })
-    :altered_original(_) | :possibly_altered(_) | :recipient_left_out(_) => false
+    :pin(_, _) => false
     else => any position in 0..email.passages.size {
       header_shows(email.passages[position], position, fact)
     }
@@ -70,14 +68,6 @@ pub spec fn has_phrase(email: Email, text: Text) -> Bool {
   }
 }
 
-pub spec fn is_altered(emails: [Email], original: Email) -> Bool {
-  any email in emails {
-    any quote in email.passages {
-      quote.message == original.message() and quote.wording != original.passages[0].wording
-    }
-  }
-}
-
 // A quotation's header says nothing new by repeating a word from the header of its original.
 pub spec fn is_repeated(fact: Fact, emails: [Email]) -> Bool {
   opaque
@@ -94,22 +84,10 @@ pub fn facts_of(emails: [Email], lookalikes: [List<Size>]) -> List<List<Fact>> {
   require lookalikes.size == emails.size
   claim are_facts_of(result, emails, lookalikes)
 
-  disputed = disputed_messages(emails)
-  has_omission = omissions.find(emails)
+  pinned = pins_of(emails, lookalikes)
   blind = blind_recipients(emails)
   own_words = own_header_words(emails)
-  found = List.filled_by(emails.size, e => {
-    facts_in(
-      emails,
-      e,
-      disputed.has(emails[e].message()),
-      not lookalikes[e].is_empty(),
-      has_omission[e],
-      blind,
-      own_words,
-    )
-  })
-
+  found = List.filled_by(emails.size, e => facts_in(emails, e, pinned[e], blind, own_words))
   prove are_facts_by(found, emails, lookalikes, blind)
   found
 }
@@ -129,13 +107,13 @@ pub spec fn are_facts_by(
 ) -> Bool {
   facts.size == emails.size and lookalikes.size == emails.size and every e in 0..emails.size {
     describes(facts[e], e, emails, blind)
-      and facts[e].has(:altered_original(e)) == is_altered(emails, emails[e])
-      and facts[e].has(:possibly_altered(e)) == not lookalikes[e].is_empty()
-      and facts[e].has(:recipient_left_out(e)) == loses_someone(emails, emails[e])
+      and every pin: Pin {
+        facts[e].has(:pin(e, pin)) == has_pin(emails[e], pin, emails, lookalikes[e])
+      }
   }
 }
 
-// The facts have all that's new in the email, and nothing else but the three that pin it.
+// The facts have all that's new in the email, and nothing else but its own pins.
 pub spec fn describes(facts: [Fact], e: Size, emails: [Email], blind: BlindRecipients) -> Bool {
   opaque
   e < emails.size
@@ -149,9 +127,7 @@ pub spec fn describes(facts: [Fact], e: Size, emails: [Email], blind: BlindRecip
     }
 }
 
-spec fn is_pin(fact: Fact, e: Size) -> Bool {
-  fact == :altered_original(e) or fact == :possibly_altered(e) or fact == :recipient_left_out(e)
-}
+spec fn is_pin(fact: Fact, e: Size) -> Bool { fact is :pin(email, _) and email == e }
 
 pub spec fn respelled(fact: Fact, blind: BlindRecipients) -> Fact {
   :blind_copy(message, person) = fact else return fact
@@ -161,24 +137,17 @@ pub spec fn respelled(fact: Fact, blind: BlindRecipients) -> Fact {
 fn facts_in(
   emails: [Email],
   e: Size,
-  is_disputed: Bool,
-  has_lookalike: Bool,
-  has_omission: Bool,
+  pinned: [Pin],
   blind: BlindRecipients,
   own_words: OwnWords,
 ) -> List<Fact> {
   proved require every fact: Fact { repeats(fact, own_words) == is_repeated(fact, emails) }
   claim describes(result, e, emails, blind)
-  claim result.has(:altered_original(e)) == is_disputed
-  claim result.has(:possibly_altered(e)) == has_lookalike
-  claim result.has(:recipient_left_out(e)) == has_omission
+  claim every pin: Pin { result.has(:pin(e, pin)) == pinned.has(pin) }
 
-  pin: List<Fact> = if is_disputed { [:altered_original(e)] } else { [] }
-  doubt: List<Fact> = if has_lookalike { [:possibly_altered(e)] } else { [] }
-  omission: List<Fact> = if has_omission { [:recipient_left_out(e)] } else { [] }
   news = shown_by(emails[e]).filter(fact => not repeats(fact, own_words))
   prove every fact: Fact { news.has(fact) == is_news_in(emails[e], fact, emails) }
-  pin + doubt + omission + news.map(fact => respell(fact, blind))
+  pinned.map(pin => Fact.pin(e, pin)) + news.map(fact => respell(fact, blind))
 }
 
 fn respell(take fact: Fact, blind: BlindRecipients) -> Fact {
@@ -280,27 +249,3 @@ pub fn file_fact(message: Size, file: Attachment) -> Fact {
   }
 }
 
-// The messages that appear in more than one wording.
-fn disputed_messages(emails: [Email]) -> Set<Size> {
-  claim every email in emails { result.has(email.message()) == is_altered(emails, email) }
-
-  said = emails.flat_map(email => email.passages.map(it => (it.message, it.wording[..])))
-  prove every pair in said {
-    any email in emails {
-      any it in email.passages { it.message == pair.0 and it.wording == pair.1 }
-    }
-  }
-
-  prove every email in emails {
-    every it in email.passages {
-      any pair in said { it.message == pair.0 and it.wording == pair.1 }
-    }
-  }
-
-  one_wording = Map.of(said, it => it)
-  prove every message, wording in one_wording {
-    any pair in said { pair.0 == message and pair.1 == wording }
-  }
-
-  Set.of(said.filter(((message, wording)) => one_wording.get(message) != wording).map(it => it.0))
-}

@@ -1,11 +1,13 @@
-// Picks the emails that need reading. The brief's first two rules are claims of `pick`.
+// Picks the emails that need reading. The claims of `pick` say that every passage and attachment is
+// on the list, and which emails are never skipped.
 import ../mail/email { Email }
 import ./cover
 import ./facts {
-  BlindRecipients, Fact, are_facts_of, are_facts_by, describes, file_fact, has_phrase, is_altered,
-  is_news_in, respelled, says, shows,
+  BlindRecipients, Fact, are_facts_of, are_facts_by, describes, file_fact, has_phrase, is_news_in,
+  respelled, says, shows,
 }
 import ./omissions { loses_someone }
+import ./pins { Pin, has_pin, is_altered }
 
 part proofs/reading
 
@@ -17,13 +19,14 @@ pub fn pick(emails: [Email], lookalikes: [List<Size>], found: [List<Fact>]) -> L
   claim has_every_attachment(emails, result)
   claim has_every_phrase(emails, result)
   claim has_every_altered_original(emails, result)
-  claim every e in 0..emails.size { result[e] or lookalikes[e].is_empty() }
+  claim has_every_lookalike(lookalikes, result)
   claim has_every_omission(emails, result)
   claim has_every_fact(emails, result)
   claim has_none_spare(emails, lookalikes, result)
 
   listed = cover.choose(found)
   proof keeps_the_rules(emails, lookalikes, found, listed)
+  proof pins_suffice(emails, lookalikes, listed)
   proof covers_passages(emails, listed)
   proof covers_attachments(emails, listed)
   proof covers_phrases(emails, listed)
@@ -74,6 +77,12 @@ pub spec fn has_every_altered_original(emails: [Email], listed: [Bool]) -> Bool 
   }
 }
 
+// Nor is one that a reconstructed message may be.
+pub spec fn has_every_lookalike(lookalikes: [List<Size>], listed: [Bool]) -> Bool {
+  listed.size == lookalikes.size
+    and every e in 0..listed.size { listed[e] or lookalikes[e].is_empty() }
+}
+
 // Nor is one that has a recipient whom a quotation of it leaves out.
 pub spec fn has_every_omission(emails: [Email], listed: [Bool]) -> Bool {
   listed.size == emails.size and every e in 0..emails.size {
@@ -93,18 +102,14 @@ pub spec fn has_every_fact(emails: [Email], listed: [Bool]) -> Bool {
   }
 }
 
-// Each email on the list was or may have been altered, has a recipient whom a quotation leaves out,
-// or shows something that no other there does.
+// Each email on the list has a pin, or shows something that no other there does.
 pub spec fn has_none_spare(emails: [Email], lookalikes: [List<Size>], listed: [Bool]) -> Bool {
   opaque
   listed.size == emails.size and lookalikes.size == emails.size and every e in 0..emails.size {
     if listed[e] {
-      is_altered(emails, emails[e])
-        or not lookalikes[e].is_empty()
-        or loses_someone(emails, emails[e])
-        or any fact: Fact {
-          is_news_in(emails[e], fact, emails) and is_only_in(e, fact, emails, listed)
-        }
+      (any pin: Pin { has_pin(emails[e], pin, emails, lookalikes[e]) }) or any fact: Fact {
+        is_news_in(emails[e], fact, emails) and is_only_in(e, fact, emails, listed)
+      }
     }
   }
 }

@@ -117,7 +117,7 @@ fn stand_ins(
 
 fn reasons(case: Case, email: Size, unique: [Fact]) -> List<Text> {
   var found = unique.filter_map(fact => explain(case, fact, case.emails[email].message()))
-  if unique.has(:recipient_left_out(email)) { found += omission_reasons(case, email) }
+  if unique.has(:pin(email, :recipient_left_out)) { found += omission_reasons(case, email) }
   if unique.all(fact => fact is :phrase(_)) { found += unique.filter_map(phrase_reason) }
   if words_reason(case, unique) is some(reason) { found.push(reason) }
   for position, passage in case.emails[email].passages {
@@ -181,8 +181,8 @@ fn words_reason(case: Case, unique: [Fact]) -> Text? {
 
 fn explain(case: Case, fact: Fact, own_message: Size) -> Text? {
   match fact {
-    :altered_original(_) => "Its words were changed in a later quotation"
-    :possibly_altered(email) =>
+    :pin(_, :altered) => "Its words were changed in a later quotation"
+    :pin(email, :possibly_altered) =>
       "It may have been altered in a quotation in {quoting_labels(case, case.lookalikes[email])}"
     :passage(message, _) if message == own_message => "Its text is nowhere else on the list"
     :file(name, _) | :listed_file(_, name) => "Carries {name}"

@@ -1,6 +1,23 @@
 // The steps from a cover of the facts to the rules of the reading list.
 part of reading
 
+spec fn has_every_pinned(emails: [Email], lookalikes: [List<Size>], listed: [Bool]) -> Bool {
+  listed.size == emails.size and lookalikes.size == emails.size and every e in 0..emails.size {
+    every pin: Pin {
+      if has_pin(emails[e], pin, emails, lookalikes[e]) { listed[e] }
+    }
+  }
+}
+
+// The three rules on what's never skipped are stated without pins, so that a pin can't be dropped
+// unnoticed.
+proof fn pins_suffice(emails: [Email], lookalikes: [List<Size>], listed: [Bool]) {
+  require has_every_pinned(emails, lookalikes, listed)
+  claim has_every_altered_original(emails, listed)
+  claim has_every_lookalike(lookalikes, listed)
+  claim has_every_omission(emails, listed)
+}
+
 proof fn keeps_the_rules(
   emails: [Email],
   lookalikes: [List<Size>],
@@ -14,16 +31,13 @@ proof fn keeps_the_rules(
   }
 
   claim has_every_fact(emails, listed) and has_none_spare(emails, lookalikes, listed)
-  claim has_every_altered_original(emails, listed) and has_every_omission(emails, listed)
-  claim every e in 0..emails.size { listed[e] or lookalikes[e].is_empty() }
+  claim has_every_pinned(emails, lookalikes, listed)
 
   prove every blind: BlindRecipients {
     if are_facts_by(found, emails, lookalikes, blind) {
       has_every_fact(emails, listed)
         and has_none_spare(emails, lookalikes, listed)
-        and has_every_altered_original(emails, listed)
-        and has_every_omission(emails, listed)
-        and every e in 0..emails.size { listed[e] or lookalikes[e].is_empty() }
+        and has_every_pinned(emails, lookalikes, listed)
     }
   } by {
     covers_facts(emails, lookalikes, found, blind, listed)
@@ -94,18 +108,13 @@ proof fn covers_pins(
 ) {
   require are_facts_by(found, emails, lookalikes, blind)
   require listed.size == emails.size and cover.is_covered(found, listed)
-  claim has_every_altered_original(emails, listed) and has_every_omission(emails, listed)
-  claim every e in 0..emails.size { listed[e] or lookalikes[e].is_empty() }
+  claim has_every_pinned(emails, lookalikes, listed)
 
   prove every k in 0..emails.size {
     every e in 0..emails.size {
-      if found[k].has(:altered_original(e)) or found[k].has(:possibly_altered(e)) { k == e }
-    }
-  }
-
-  prove every k in 0..emails.size {
-    every e in 0..emails.size {
-      if found[k].has(:recipient_left_out(e)) { k == e }
+      every pin: Pin {
+        if found[k].has(:pin(e, pin)) { k == e }
+      }
     }
   }
 }
