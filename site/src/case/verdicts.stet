@@ -1,18 +1,8 @@
-// The reading list in order, with why each email is on it, or what stands in for one that isn't.
-import ../mail/heading { words_in }
-import ../mail/people { full_names }
+// The reading list in order, and a verdict on each email: to read it, or what stands in for it.
 import ./case { Case }
 import ./cover
 import ./facts { Fact }
-import ./omissions { left_out }
-import ./sources { Place }
-import ./spreadsheets { sheet_of }
-
-const named_words = 6
-
-const column_titles: List<Text> = [
-  "Email", "Sent", "From", "Subject", "Verdict", "Why", "Set aside",
-]
+import ./reasons { reasons_for }
 
 // `has_boilerplate` says whether a switch touches a skipped email, or one that stands in for it.
 pub type Verdict = read(reasons: List<Text>) | skip(covered_by: List<Size>, has_boilerplate: Bool)
@@ -61,7 +51,7 @@ fn verdict_of(case: Case, email: Size, readers: Map<Fact, List<Size>>) -> Verdic
   }
 
   unique = case.facts[email].filter(fact => readers[fact].all(reader => reader == email))
-  :read(reasons(case, email, unique))
+  :read(reasons_for(case, email, unique))
 }
 
 spec fn is_any_touched(case: Case, email: Int, others: [Size]) -> Bool {
@@ -113,110 +103,6 @@ fn stand_ins(
   }
 
   Set.of(own.map(fact => readers[fact][0])).keys().sorted()
-}
-
-fn reasons(case: Case, email: Size, unique: [Fact]) -> List<Text> {
-  var found = unique.filter_map(fact => explain(case, fact, case.emails[email].message()))
-  if unique.has(:pin(email, :recipient_left_out)) { found += omission_reasons(case, email) }
-  if unique.all(fact => fact is :phrase(_)) { found += unique.filter_map(phrase_reason) }
-  if words_reason(case, unique) is some(reason) { found.push(reason) }
-  for position, passage in case.emails[email].passages {
-    sender = passage.header.sender.short()
-    if case.messages[passage.message].is_reconstructed() {
-      found.push_unique("Quotes a missing message from {sender}")
-    }
-
-    if case.is_misquoted(Place { email, position }) {
-      found.push_unique("Quotes {sender} with different words")
-    }
-  }
-
-  if found.is_empty() {
-    ["Has a quotation or a subject that nothing else on the list has"]
-  } else {
-    found
-  }
-}
-
-fn phrase_reason(fact: Fact) -> Text? {
-  :phrase(text) = fact else return none
-  "Listed just for a set-aside phrase that no other listed email has: “{opening_of(text)}”"
-}
-
-fn opening_of(phrase: Str) -> Text {
-  words = phrase.words().list()
-  "{words.first_items(named_words).join(" ")}{if words.size > named_words { "…" } else { "" }}"
-}
-
-// One for each group of people that's left out.
-fn omission_reasons(case: Case, email: Size) -> List<Text> {
-  original = case.emails[email]
-  var quoters = Map<Text, List<Place>>()
-  for place in case.messages[original.message()].sources.quotations() {
-    people = left_out(original.header(), place.passage(case.emails).header.open_recipients())
-    if not people.is_empty() { quoters.get_or_insert(full_names(people), []).push(place) }
-  }
-
-  quoters.map((names, places) => "A quotation in {case.labels_of(places)} leaves out {names}")
-}
-
-// All of a missing message's header is new, and it has a reason of its own.
-fn words_reason(case: Case, unique: [Fact]) -> Text? {
-  var words = Set<Text>(), remarks = ""
-  for fact in unique {
-    if fact is :header_word(message, word) and not case.messages[message].is_reconstructed() {
-      words.add(word)
-    }
-
-    if fact is :remark(_, wording) { remarks.add("{wording} ") }
-  }
-
-  // A remark's own reason has its words already.
-  told = words_in(remarks)
-  untold = words.keys().filter(word => not told.has(word))
-  if untold.is_empty() { return none }
-  more = if untold.size > named_words { " and {untold.size - named_words} more" } else { "" }
-  "A quoted header has words that the list would lack: {untold.first_items(named_words).join(", ")}{more}"
-}
-
-fn explain(case: Case, fact: Fact, own_message: Size) -> Text? {
-  match fact {
-    :pin(_, :altered) => "Its words were changed in a later quotation"
-    :pin(email, :possibly_altered) =>
-      "It may have been altered in a quotation in {quoting_labels(case, case.lookalikes[email])}"
-    :passage(message, _) if message == own_message => "Its text is nowhere else on the list"
-    :file(name, _) | :listed_file(_, name) => "Carries {name}"
-    :blind_copy(_, person) => "Shows a blind copy to {person.short()}"
-    :remark(_, wording) => "A header in it says “{wording}”"
-    else => none
-  }
-}
-
-fn quoting_labels(case: Case, messages: [Size]) -> Text {
-  case.labels_of(messages.flat_map(it => case.messages[it].sources.places))
-}
-
-// A spreadsheet that accounts for every email: first those to read, and then the rest. It has its
-// last column only while a switch is on.
-pub fn spreadsheet(case: Case, has_switches: Bool = false) -> Text {
-  verdicts = verdicts_of(case)
-  columns = column_titles.size - if has_switches { 0 } else { 1 }
-  rows = (reading_list(case) + skipped(case)).map(email => {
-    header = case.emails[email].header()
-    verdict = verdicts[email]
-    switches = case.emails[email].switches().sorted_by(it => it.order())
-    [
-      case.emails[email].label,
-      header.when(),
-      header.from_line(),
-      header.subject,
-      verdict.word(),
-      verdict.why(case),
-      switches.map(it => it.title()).join("; "),
-    ][..columns].list()
-  })
-
-  sheet_of(column_titles[..columns], rows)
 }
 
 pub fn skipped(case: Case) -> List<Int> {

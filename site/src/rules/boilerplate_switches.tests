@@ -1,6 +1,7 @@
 // How passages are compared when switches are on.
 import ../mail/asides { Switch }
-import ../case/verdicts { reading_list, spreadsheet, verdicts_of }
+import ../case/reading_sheet { spreadsheet }
+import ../case/verdicts { reading_list, verdicts_of }
 import ../helpers/boilerplate_samples {
   asked, asked_again, banner, notice, notice_switch, with_follow_up,
 }

@@ -3,6 +3,7 @@ import test_tabs { css, open_tab, wait }
 import ../helpers/emails { note }
 import ../helpers/tabs { add_emails, open_pile }
 
+
 with test_tabs
 
 const warning = note("Ann", "9:07", "The bolts will not hold.")

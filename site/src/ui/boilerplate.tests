@@ -6,6 +6,7 @@ import ../helpers/emails { from_ann, from_bo }
 import ../helpers/piles { read_columns }
 import ../helpers/tabs { add_emails, open_pile }
 
+
 with test_tabs
 
 const address = "/?case=own&view=boilerplate"

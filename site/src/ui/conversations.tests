@@ -4,6 +4,7 @@ import ../helpers/emails { ann_lee, from_ann, from_bo, lunch, pat_cole }
 import ../helpers/piles { read_columns }
 import ../helpers/tabs { open_pile }
 
+
 with test_tabs
 
 test "each conversation is listed with what's wrong in it" {

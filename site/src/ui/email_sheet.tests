@@ -2,6 +2,7 @@ import test_tabs { css, open_tab }
 
 import ../helpers/tabs { add_emails }
 
+
 with test_tabs
 
 test "a source opens at the quotation that a message was rebuilt from" {

@@ -2,7 +2,7 @@
 import browser
 import icons { Icon }
 
-import ../case/verdicts { spreadsheet }
+import ../case/reading_sheet { spreadsheet }
 import ./desk
 import ./email_sheet { EmailSheet }
 import ./progress
