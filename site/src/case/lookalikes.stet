@@ -2,8 +2,8 @@
 // second message. The pile can't settle which, so both stand.
 import ../mail/email { Email }
 import ../mail/header { Header }
+import ./agreement { day_of, days_around, subjects_disagree, times_agree }
 import ./cover
-import ./matching { day_of, days_around, subjects_disagree, times_agree }
 import ./messages { Message }
 import ./quoting { Quoting, quotes }
 

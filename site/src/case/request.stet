@@ -1,9 +1,9 @@
 // What to ask the other side for: the missing originals, and other signs that something is absent.
 import ../mail/asides { remainder }
 import ../mail/people { full_names, short_names }
+import ./agreement { may_differ_by_zone, subjects_disagree }
 import ./attachments { files_of }
 import ./case { Case }
-import ./matching { may_differ_by_zone, subjects_disagree }
 import ./messages { Message }
 import ./separates { Separate, may_be_separate }
 import ./sources { Place }

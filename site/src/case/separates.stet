@@ -2,8 +2,8 @@
 // be of another. Someone who clears her inbox can write "Approved." twice in a minute.
 import ../mail/header { Header }
 import ../mail/people { absent_from }
+import ./agreement { may_differ_by_zone, subjects_disagree }
 import ./case { Case }
-import ./matching { may_differ_by_zone, subjects_disagree }
 import ./messages { Message }
 import ./sources { Place }
 
