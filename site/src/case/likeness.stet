@@ -1,6 +1,9 @@
 // How alike a quotation's words are to those of other messages.
 import unicode
 
+// The likeness of two texts that have the same words.
+pub const same_percent = 100
+
 // Two texts are alike if this percentage of the longer one's words are in the other.
 pub const alike_percent = 60
 
@@ -19,7 +22,7 @@ pub fn Lexicon.forget(edit self, message: Size) { _ = @by_message.swap_remove(me
 
 // A percentage for each of these messages, which are given with their wordings.
 pub fn Lexicon.likenesses(edit self, quoted: Str, messages: [(Size, Str)]) -> List<Int> {
-  if messages.all(it => it.1 == quoted) { return List.filled(messages.size, 100) }
+  if messages.all(it => it.1 == quoted) { return List.filled(messages.size, same_percent) }
   for (message, wording) in messages {
     if not @by_message.has(message) { @by_message[message] = @vocabulary(wording) }
   }
@@ -29,7 +32,7 @@ pub fn Lexicon.likenesses(edit self, quoted: Str, messages: [(Size, Str)]) -> Li
   for word in own { is_quoted[word] = true }
 
   messages.map(((message, wording)) => {
-    if wording == quoted { return 100 }
+    if wording == quoted { return same_percent }
     theirs = @by_message[message]
     percent(theirs.count(word => is_quoted[word]), own.size, theirs.size)
   })

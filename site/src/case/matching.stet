@@ -6,7 +6,7 @@ import ../mail/email { Email, Passage }
 import ../mail/header { Header }
 import ../mail/people { Person, absent_from }
 import ./agreement { Timing, conflict, day_of, days_around, subjects_disagree, timing }
-import ./likeness { Lexicon, alike_percent }
+import ./likeness { Lexicon, alike_percent, same_percent }
 import ./sources { Place, Sources, gather, places_in }
 
 part repeats
@@ -29,7 +29,7 @@ const perfect = Score {
   is_on_topic: true,
   is_to_same_people: true,
   is_verbatim: true,
-  likeness: 100,
+  likeness: same_percent,
 }
 
 data Match { message: Size, score: Score }
@@ -39,12 +39,15 @@ data Match { message: Size, score: Score }
 // header, and the sender's spellings are those of all its quotations.
 data Seen { model: Passage, senders: List<Person>, recipients: List<List<Person>> }
 
-// Each message, and the messages of each day.
+// Each message, and the messages of each day. The first `handed_over` are those that have
+// originals.
 type Known {
   messages: List<Seen> = [],
+  handed_over: Size = 0,
   by_day: Map<Int?, List<Size>> = Map(),
   lexicon: Lexicon = Lexicon(),
 }
+  claim @handed_over <= @messages.size
   claim every seen in @messages {
     every sender in seen.senders { shares_address(sender, seen.senders) }
   }
@@ -66,23 +69,23 @@ pub fn identify(edit emails: List<Email>) {
     emails[e].passages[0].message = number
   }
 
-  handed_over = known.messages.size
+  known.handed_over = known.messages.size
   spec originals = known
   for e in 0..emails.size {
     invariant every i in 0..emails.size {
       originals.has_sender(emails[i].message(), emails[i].header().sender)
     }
 
-    invariant known.extends(originals, handed_over)
+    invariant known.extends(originals)
 
     // No quotation so far is taken for the email of a sender with another address.
-    invariant every i in 0..e { originals.admits_quotations(emails[i], handed_over) }
+    invariant every i in 0..e { originals.admits_quotations(emails[i]) }
 
     is_placed = List.filled_by(emails[e].passages.size, position => position == 0)
-    known.place_quotations(edit emails[e], is_placed, handed_over)
+    known.place_quotations(edit emails[e], is_placed)
   }
 
-  known.move_repeats(edit emails, handed_over)
+  known.move_repeats(edit emails)
 }
 
 fn Known.place_original(edit self, own: Passage) -> Size {
@@ -100,23 +103,17 @@ fn Known.place_original(edit self, own: Passage) -> Size {
   twin
 }
 
-// The first `handed_over` messages are those that have originals.
-fn Known.place_quotations(
-  edit self,
-  edit email: Email,
-  take is_placed: List<Bool>,
-  handed_over: Size,
-) {
-  proved require handed_over <= @messages.size
-    and is_placed.size == email.passages.size
-    and is_placed[0]
+fn Known.has_original(self, number: Size) -> Bool { number < @handed_over }
+
+fn Known.place_quotations(edit self, edit email: Email, take is_placed: List<Bool>) {
+  proved require is_placed.size == email.passages.size and is_placed[0]
   claim is_same_email(email, old email) and identical(email.passages[0], (old email).passages[0])
-  claim @extends(old self, handed_over)
+  claim @extends(old self)
   claim every p in 1..email.passages.size {
     if (old is_placed)[p] {
       email.passages[p].message == (old email).passages[p].message
     } else {
-      (old self).admits(email.passages[p].message, email.passages[p].header.sender, handed_over)
+      (old self).admits(email.passages[p].message, email.passages[p].header.sender)
     }
   }
 
@@ -129,13 +126,13 @@ fn Known.place_quotations(
     invariant is_same_email(email, old email)
       and identical(email.passages[0], (old email).passages[0])
 
-    invariant @extends(old self, handed_over) and is_placed.size == email.passages.size
+    invariant @extends(old self) and is_placed.size == email.passages.size
     invariant every p in 0..email.passages.size { is_placed[p] or turns.has(p) }
     invariant every p in 0..email.passages.size {
       if (old is_placed)[p] {
         is_placed[p] and email.passages[p].message == (old email).passages[p].message
       } else if is_placed[p] {
-        (old self).admits(email.passages[p].message, email.passages[p].header.sender, handed_over)
+        (old self).admits(email.passages[p].message, email.passages[p].header.sender)
       }
     }
 
@@ -144,7 +141,7 @@ fn Known.place_quotations(
     quoter = email.passages[quote.quoted_by else 0].header
     nested = nested_with(email, position)
     taken = nested.filter(it => is_placed[it]).map(it => email.passages[it].message)
-    found = @best_match(quote, quoter, taken, handed_over)
+    found = @best_match(quote, quoter, taken)
 
     // A rival may have a still better match elsewhere, so this one gets another turn after it.
     others = nested.filter(it => not is_placed[it] and not waiting.has(it))
@@ -155,7 +152,7 @@ fn Known.place_quotations(
     }
 
     number = found?.message else @add(quote)
-    if number >= handed_over { @learn(number, quote) }
+    if not @has_original(number) { @learn(number, quote) }
     email.passages[position].message = number
     is_placed[position] = true
     waiting.clear()
@@ -165,7 +162,7 @@ fn Known.place_quotations(
 // The best of `others` for the message that the quotation at `position` wants, if it beats that
 // one. On a tie the outer one wins.
 fn Known.rival(edit self, email: Email, position: Size, wanted: Match, others: [Size]) -> Size? {
-  claim identical(@messages, old @messages)
+  claim identical(@messages, old @messages) and @handed_over == old @handed_over
 
   message = @messages[wanted.message]
   var winner = position, best = wanted.score
@@ -277,14 +274,8 @@ fn Known.near(self, header: Header) -> List<Size> {
   (days_around(header) + [none]).flat_map(it => @by_day.get(it) else [])
 }
 
-fn Known.best_match(
-  edit self,
-  quote: Passage,
-  quoter: Header,
-  excluded: [Size],
-  handed_over: Size,
-) -> Match? {
-  claim identical(@messages, old @messages)
+fn Known.best_match(edit self, quote: Passage, quoter: Header, excluded: [Size]) -> Match? {
+  claim identical(@messages, old @messages) and @handed_over == old @handed_over
   claim if result is some(found) {
     found.message < @messages.size
       and shares_address(quote.header.sender, @messages[found.message].senders)
@@ -304,21 +295,15 @@ fn Known.best_match(
     })
   }
 
-  matches.max_by(it => @preference(it, quote.header, quoter, handed_over))
+  matches.max_by(it => @preference(it, quote.header, quoter))
 }
 
 // On a tie the reply's subject decides, but it never takes a faithful quotation from its email.
-fn Known.preference(
-  self,
-  found: Match,
-  quoted: Header,
-  quoter: Header,
-  handed_over: Size,
-) -> (Score, Bool, Bool) {
+fn Known.preference(self, found: Match, quoted: Header, quoter: Header) -> (Score, Bool, Bool) {
   header = @messages[found.message].model.header
   is_faithful =
     found.score == perfect and unicode.lower(header.topic()) == unicode.lower(quoted.topic())
-  (found.score, is_faithful and found.message < handed_over, not subjects_disagree(header, quoter))
+  (found.score, is_faithful and @has_original(found.message), not subjects_disagree(header, quoter))
 }
 
 // Two people's copies of one email. Only the sender's shows its blind copies.

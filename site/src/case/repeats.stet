@@ -19,10 +19,12 @@ Standing is Ordered
 
 const no_match = Score { ..perfect, time: Int(Timing.apart) }
 
-fn Known.move_repeats(edit self, edit emails: List<Email>, handed_over: Size) {
-  proved require handed_over <= @messages.size
-  proved require every i in 0..emails.size { @admits_quotations(emails[i], handed_over) }
-  claim (old self).rematches(emails, old emails, handed_over)
+// Repeats are found by their wording, so here the words count as alike and the header decides.
+fn header_score(message: Seen, quote: Passage) -> Score? { score(message, quote, same_percent) }
+
+fn Known.move_repeats(edit self, edit emails: List<Email>) {
+  proved require every i in 0..emails.size { @admits_quotations(emails[i]) }
+  claim (old self).rematches(emails, old emails)
 
   var survey = Survey {}
   places = places_in(emails)
@@ -32,23 +34,21 @@ fn Known.move_repeats(edit self, edit emails: List<Email>, handed_over: Size) {
 
   // One move can lead to another. None is made twice, so the rounds come to an end.
   loop {
-    invariant @extends(old self, handed_over)
-      and (old self).rematches(emails, old emails, handed_over)
+    invariant @extends(old self) and (old self).rematches(emails, old emails)
 
     survey.sources = gather(emails)
     earlier_moves = survey.moves.size
     for place in places {
-      invariant @extends(old self, handed_over)
-        and (old self).rematches(emails, old emails, handed_over)
+      invariant @extends(old self) and (old self).rematches(emails, old emails)
 
       if not place.is_quotation() { continue }
       quote = copy place.passage(emails)
       var number = quote.message
-      if @repeated_by(place, emails, survey, handed_over) is some(missing) {
+      if @repeated_by(place, emails, survey) is some(missing) {
         number = missing
         survey.moves.add((place, number))
         @learn(number, quote)
-      } else if @is_shown_apart(place, emails, survey, handed_over) {
+      } else if @is_shown_apart(place, emails, survey) {
         survey.moves.add((place, number))
         number = @add(quote)
       } else {
@@ -56,8 +56,8 @@ fn Known.move_repeats(edit self, edit emails: List<Email>, handed_over: Size) {
       }
 
       emails[place.email].passages[place.position].message = number
-      is_placed = @unsettle_around(place, emails, survey, handed_over)
-      @place_quotations(edit emails[place.email], is_placed, handed_over)
+      is_placed = @unsettle_around(place, emails, survey)
+      @place_quotations(edit emails[place.email], is_placed)
     }
 
     if survey.moves.size == earlier_moves { return }
@@ -66,15 +66,9 @@ fn Known.move_repeats(edit self, edit emails: List<Email>, handed_over: Size) {
 
 // A missing message with a source that has this quotation's words, if it suits the quotation better
 // than its present message does.
-fn Known.repeated_by(
-  self,
-  place: Place,
-  emails: [Email],
-  survey: Survey,
-  handed_over: Size,
-) -> Size? {
+fn Known.repeated_by(self, place: Place, emails: [Email], survey: Survey) -> Size? {
   claim if result is some(number) {
-    handed_over <= number < @messages.size
+    @handed_over <= number < @messages.size
       and shares_address(place.passage(emails).header.sender, @messages[number].senders)
   }
 
@@ -88,14 +82,14 @@ fn Known.repeated_by(
   taken = nested_with(email, place.position).map(it => email.passages[it].message)
   for at in twins {
     twin = at.passage(emails)
-    if twin.message < handed_over or twin.message == quote.message { continue }
+    if @has_original(twin.message) or twin.message == quote.message { continue }
     if taken.has(twin.message) or survey.moves.has((place, twin.message)) { continue }
     if not header_fits(@messages[twin.message], quote.header) { continue }
     var offer = @standing(twin.message, quote, emails, survey)
 
     // If these words are only one of that message's variants, it still spares an email its mark.
-    if offer.is_shown or offer.is_compared or quote.message < handed_over {
-      offer.score = score(Seen(twin), quote, 100) else continue
+    if offer.is_shown or offer.is_compared or @has_original(quote.message) {
+      offer.score = header_score(Seen(twin), quote) else continue
       if offer > best { (best, found) = (offer, twin.message) }
     }
   }
@@ -108,8 +102,8 @@ fn Known.standing(self, number: Size, quote: Passage, emails: [Email], survey: S
   shown = survey.sources.get(number)?.basis().passage(emails) else message.model
   is_shown = shown.wording == quote.wording
   scores = [
-    score(message, quote, 100),
-    if is_shown { score(Seen(shown), quote, 100) } else { none },
+    header_score(message, quote),
+    if is_shown { header_score(Seen(shown), quote) } else { none },
   ]
   Standing {
     score: scores.filter_map(it => it).max() else no_match,
@@ -120,28 +114,22 @@ fn Known.standing(self, number: Size, quote: Passage, emails: [Email], survey: S
 
 // Whether this quotation passes for an alteration of an email, though another email has it above or
 // under that one's own words. Its twins may all pass for other emails, so that none is missing.
-fn Known.is_shown_apart(
-  self,
-  place: Place,
-  emails: [Email],
-  survey: Survey,
-  handed_over: Size,
-) -> Bool {
+fn Known.is_shown_apart(self, place: Place, emails: [Email], survey: Survey) -> Bool {
   quote = place.passage(emails)
   original = @messages[quote.message]
-  if quote.message >= handed_over or original.model.wording == quote.wording { return false }
+  if not @has_original(quote.message) or original.model.wording == quote.wording { return false }
   if survey.moves.has((place, quote.message)) { return false }
 
-  present = score(original, quote, 100) else no_match
+  present = header_score(original, quote) else no_match
   twins = survey.twins[quote.wording].filter(it => {
     twin = it.passage(emails)
     twin.message != quote.message
       and timing(twin.header, quote.header) != :apart
       and header_fits(Seen(twin), quote.header)
-      and (score(Seen(twin), quote, 100) else no_match) > present
+      and (header_score(Seen(twin), quote) else no_match) > present
   })
 
-  twins.all(it => it.passage(emails).message < handed_over) and twins.any(twin => {
+  twins.all(it => @has_original(it.passage(emails).message)) and twins.any(twin => {
     email = emails[twin.email]
     nested_with(email, twin.position).any(it => {
       email.passages[it].message == quote.message
@@ -152,14 +140,8 @@ fn Known.is_shown_apart(
 
 // A move frees a message, which a quotation above or under it may have lost. So those are matched
 // again, unless another passage bears them out. The result says which of the email's passages stay.
-fn Known.unsettle_around(
-  edit self,
-  moved: Place,
-  emails: [Email],
-  survey: Survey,
-  handed_over: Size,
-) -> List<Bool> {
-  claim identical(@messages, old @messages)
+fn Known.unsettle_around(edit self, moved: Place, emails: [Email], survey: Survey) -> List<Bool> {
+  claim identical(@messages, old @messages) and @handed_over == old @handed_over
   claim result.size == emails[moved.email].passages.size and result[0]
 
   email = emails[moved.email]
@@ -167,7 +149,7 @@ fn Known.unsettle_around(
   for position in nested_with(email, moved.position) {
     quote = email.passages[position]
     numbers = survey.twins[quote.wording].map(it => it.passage(emails).message)
-    if position == 0 or numbers.count(it => it == quote.message or it >= handed_over) > 1 {
+    if position == 0 or numbers.count(it => it == quote.message or not @has_original(it)) > 1 {
       continue
     }
 

@@ -6,29 +6,29 @@ spec fn Known.has_sender(self, number: Int, sender: Person) -> Bool {
 }
 
 // A passage with this sender can have this number, without contradicting an original's address.
-spec fn Known.admits(self, number: Size, sender: Person, handed_over: Size) -> Bool {
-  number >= handed_over
+spec fn Known.admits(self, number: Size, sender: Person) -> Bool {
+  number >= @handed_over
     or (number < @messages.size and shares_address(sender, @messages[number].senders))
 }
 
-spec fn Known.admits_quotations(self, email: Email, handed_over: Size) -> Bool {
+spec fn Known.admits_quotations(self, email: Email) -> Bool {
   every p in 1..email.passages.size {
-    @admits(email.passages[p].message, email.passages[p].header.sender, handed_over)
+    @admits(email.passages[p].message, email.passages[p].header.sender)
   }
 }
 
 // Each email differs at most in its quotations' numbers, which contradict no original's address.
-spec fn Known.rematches(self, emails: [Email], earlier: [Email], handed_over: Size) -> Bool {
+spec fn Known.rematches(self, emails: [Email], earlier: [Email]) -> Bool {
   emails.size == earlier.size and every i in 0..emails.size {
     is_same_email(emails[i], earlier[i])
       and emails[i].message() == earlier[i].message()
-      and @admits_quotations(emails[i], handed_over)
+      and @admits_quotations(emails[i])
   }
 }
 
 // Placing quotations leaves the senders of the originals as they were.
-spec fn Known.extends(self, earlier: Known, handed_over: Size) -> Bool {
-  handed_over <= min(@messages.size, earlier.messages.size) and every number in 0..handed_over {
+spec fn Known.extends(self, earlier: Known) -> Bool {
+  @handed_over == earlier.handed_over and every number in 0..@handed_over {
     @messages[number].senders == earlier.messages[number].senders
   }
 }
