@@ -1,4 +1,5 @@
-// Where each message can be found. The brief's third rule rests on the claims here.
+// Where each message can be found. That a reconstructed message points to all of its sources rests
+// on the claims here.
 import ../mail/email { Email, Passage }
 import ../mail/heading
 

@@ -6,7 +6,7 @@ import ../case/sources { Place }
 import ../mail/email { Attachment }
 import ./desk
 import ./labels { Highlight, SourceLinks }
-import ./letter { Body, Envelope, Redline }
+import ./message_parts { Body, Envelope, Redline }
 import ./progress
 
 // `sought` is the position of a quotation to point out.

@@ -1,6 +1,7 @@
 /* A file's name can be far longer than a Bates number. */
 .origin { max-width: 8.5rem }
 
+/* The Reconstructed label looks like a rubber stamp. It has nothing to do with page stamps. */
 .stamp {
   padding: 0 0.4em;
   border: 1.5px solid;

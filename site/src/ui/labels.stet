@@ -7,14 +7,14 @@ import ./desk
 // Says which email a message is, or else that it's reconstructed.
 pub view Provenance(message: Size, names_the_email: Bool = true) {
   match origin_of(desk.case, message) {
-    :reconstructed(_) => <Stamp/>
+    :reconstructed(_) => <ReconstructedLabel/>
     :handed_over(label) => if names_the_email {
       <span class="origin bates muted one-line" title={label}>{label}</span>
     }
   }
 }
 
-pub view Stamp() { <span class="stamp">"Reconstructed"</span> }
+pub view ReconstructedLabel() { <span class="stamp">"Reconstructed"</span> }
 
 pub view Highlight(text: Str) { <mark class="highlight">{text}</mark> }
 

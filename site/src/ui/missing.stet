@@ -7,7 +7,7 @@ import ../case/attachments { files_of }
 import ../case/request { LooseEnd, draft_letter, loose_ends }
 import ./desk
 import ./labels { Highlight }
-import ./letter { Body, Envelope }
+import ./message_parts { Body, Envelope }
 
 pub view Missing() {
   live originals = desk.case.missing()

@@ -4,7 +4,6 @@ import ../helpers/boilerplate_samples { notice }
 import ../helpers/emails { bo_kim, from_ann, from_bo, from_cy, from_diane, refusal }
 import ../helpers/tabs { open_pile }
 
-
 with test_tabs
 
 const address = "/?case=invented&view=missing"

@@ -8,7 +8,7 @@ import ../case/sources { Place }
 import ../mail/people { short_names }
 import ./desk
 import ./labels { Provenance, SourceLinks }
-import ./letter { Body, Envelope, Redline }
+import ./message_parts { Body, Envelope, Redline }
 
 pub view Reader(message: Size) {
   found = desk.case.messages[message]
@@ -108,7 +108,7 @@ fn links_from(message: Size) -> List<(Text, Size)> {
     )
   }
 
-  links + shares_of(desk.case, message).map(it => ("{it.likeness.label}: {it.name}", it.message))
+  links + shares_of(desk.case, message).map(it => ("{it.file_match.label}: {it.name}", it.message))
 }
 
 fn misquotes(message: Size, quoted: Size) -> Bool {

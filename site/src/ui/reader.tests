@@ -1,8 +1,10 @@
 import test_tabs { css, open_tab }
 
-import ../helpers/emails { ann_lee, answer, bo_kim, cy_fox, diane_ray, from_ann, from_bo, from_cy, gmail_quotation, lunch, refusal }
+import ../helpers/emails {
+  ann_lee, answer, bo_kim, cy_fox, diane_ray, from_ann, from_bo, from_cy, gmail_quotation, lunch,
+  refusal,
+}
 import ../helpers/tabs { open_pile }
-
 
 with test_tabs
 

@@ -3,7 +3,7 @@ import icons { Icon }
 
 import ./adding
 import ./desk
-import ./labels { Stamp }
+import ./labels { ReconstructedLabel }
 
 pub view Welcome() {
   <main class="welcome">
@@ -33,7 +33,7 @@ view Example() {
     </div>
     <div class="trace">"Quoted here, but never handed over"</div>
     <div class="sheet reconstructed">
-      <header><b>"Grant Ellery"</b><Stamp/></header>
+      <header><b>"Grant Ellery"</b><ReconstructedLabel/></header>
       <p>"Not this quarter. Run it until it breaks. That is what we pay insurance for."</p>
       <small>"Survives in NCS-104 and NCS-105"</small>
     </div>
