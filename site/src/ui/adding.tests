@@ -1,7 +1,7 @@
 import test_tabs { css, open_tab, wait }
 
 import ../helpers/emails { note }
-import ../helpers/tabs { add_emails, open_pile }
+import ../helpers/pasting { add_emails, open_pile }
 
 
 with test_tabs

@@ -2,7 +2,7 @@ import test_tabs { css, open_tab, wait }
 
 import ../helpers/emails { ann_lee, cy_fox, from_ann, note, pat_cole }
 import ../helpers/piles { read_columns }
-import ../helpers/tabs { add_emails, open_pile }
+import ../helpers/pasting { add_emails, open_pile }
 
 
 with test_tabs

@@ -4,7 +4,7 @@ import test_tabs { BrowserTab, css, open_tab, role, wait }
 import ../helpers/boilerplate_samples { asked, asked_again, banner, notice, with_follow_up }
 import ../helpers/emails { from_ann, from_bo }
 import ../helpers/piles { read_columns }
-import ../helpers/tabs { add_emails, open_pile }
+import ../helpers/pasting { add_emails, open_pile }
 
 
 with test_tabs

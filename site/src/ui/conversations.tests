@@ -2,7 +2,7 @@ import test_tabs { BrowserTab, css, open_tab }
 
 import ../helpers/emails { ann_lee, from_ann, from_bo, lunch, pat_cole }
 import ../helpers/piles { read_columns }
-import ../helpers/tabs { open_pile }
+import ../helpers/pasting { open_pile }
 
 
 with test_tabs

@@ -1,6 +1,6 @@
 import test_tabs { css, open_tab }
 
-import ../helpers/tabs { add_emails }
+import ../helpers/pasting { add_emails }
 
 
 with test_tabs

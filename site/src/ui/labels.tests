@@ -5,7 +5,7 @@ import test_tabs { BrowserTab, css }
 import ./desk { Screen }
 import ../helpers/emails { from_bo, refusal }
 import ../helpers/invented { Step, is_quoted, positions, stems_from, write }
-import ../helpers/tabs { open_pile }
+import ../helpers/pasting { open_pile }
 
 with test_tabs
 

@@ -2,7 +2,7 @@ import test_tabs { css, open_tab }
 
 import ../helpers/boilerplate_samples { notice }
 import ../helpers/emails { bo_kim, from_ann, from_bo, from_cy, from_diane, refusal }
-import ../helpers/tabs { open_pile }
+import ../helpers/pasting { open_pile }
 
 with test_tabs
 

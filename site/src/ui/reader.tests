@@ -4,7 +4,7 @@ import ../helpers/emails {
   ann_lee, answer, bo_kim, cy_fox, diane_ray, from_ann, from_bo, from_cy, gmail_quotation, lunch,
   refusal,
 }
-import ../helpers/tabs { open_pile }
+import ../helpers/pasting { open_pile }
 
 with test_tabs
 

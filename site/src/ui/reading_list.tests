@@ -1,7 +1,7 @@
 import test_tabs { css, open_tab, wait }
 
 import ../helpers/emails { bo_kim, cy_fox, from_ann, from_bo, from_cy, from_diane, refusal }
-import ../helpers/tabs { open_pile }
+import ../helpers/pasting { open_pile }
 
 with test_tabs
 
