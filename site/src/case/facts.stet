@@ -106,10 +106,9 @@ pub spec fn are_facts_by(
   blind: BlindRecipients,
 ) -> Bool {
   facts.size == emails.size and lookalikes.size == emails.size and every e in 0..emails.size {
-    describes(facts[e], e, emails, blind)
-      and every pin: Pin {
-        facts[e].has(:pin(e, pin)) == has_pin(emails[e], pin, emails, lookalikes[e])
-      }
+    describes(facts[e], e, emails, blind) and every pin: Pin {
+      facts[e].has(:pin(e, pin)) == has_pin(emails[e], pin, emails, lookalikes[e])
+    }
   }
 }
 
@@ -248,4 +247,3 @@ pub fn file_fact(message: Size, file: Attachment) -> Fact {
     :listed_file(message, file.name)
   }
 }
-

@@ -28,7 +28,9 @@ pub fn pins_of(emails: [Email], lookalikes: [List<Size>]) -> List<List<Pin>> {
   require lookalikes.size == emails.size
   claim result.size == emails.size
   claim every e in 0..emails.size {
-    every pin: Pin { result[e].has(pin) == has_pin(emails[e], pin, emails, lookalikes[e]) }
+    every pin: Pin {
+      result[e].has(pin) == has_pin(emails[e], pin, emails, lookalikes[e])
+    }
   }
 
   disputed = disputed_messages(emails)

@@ -30,13 +30,16 @@ fn worth_telling(unique: [Fact]) -> List<Fact> {
 fn explain(case: Case, email: Size, fact: Fact) -> List<Text> {
   match fact {
     :pin(_, :altered) => ["Its words were changed in a later quotation"]
-    :pin(_, :possibly_altered) =>
-      ["It may have been altered in a quotation in {quoting_labels(case, case.lookalikes[email])}"]
+    :pin(_, :possibly_altered) => [
+      "It may have been altered in a quotation in {quoting_labels(case, case.lookalikes[email])}",
+    ]
     :pin(_, :recipient_left_out) => omission_reasons(case, email)
-    :passage(message, _) if message == case.emails[email].message() =>
-      ["Its text is nowhere else on the list"]
-    :phrase(text) =>
-      ["Listed just for a set-aside phrase that no other listed email has: “{opening_of(text)}”"]
+    :passage(message, _) if message == case.emails[email].message() => [
+      "Its text is nowhere else on the list",
+    ]
+    :phrase(text) => [
+      "Listed just for a set-aside phrase that no other listed email has: “{opening_of(text)}”",
+    ]
     :file(name, _) | :listed_file(_, name) => ["Carries {name}"]
     :blind_copy(_, person) => ["Shows a blind copy to {person.short()}"]
     :remark(_, wording) => ["A header in it says “{wording}”"]

@@ -1,7 +1,9 @@
 // An email that someone sent on another's behalf is the other's message.
 import ../mail/header { Header }
 import ../mail/people { parse_person }
-import ../helpers/emails { ann_lee, as_sent, cy_fox, from_ann, from_bo, from_cy, gmail_quotation, pat_cole }
+import ../helpers/emails {
+  ann_lee, as_sent, cy_fox, from_ann, from_bo, from_cy, gmail_quotation, pat_cole,
+}
 import ../helpers/piles { cells, findings_in, items, taken_in }
 import ../helpers/spellings { Scrap, Someone, Spelling, jumble }
 

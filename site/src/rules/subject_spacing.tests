@@ -1,6 +1,8 @@
 // How a subject is spaced makes no difference.
 import ../mail/wording { wording_of }
-import ../helpers/emails { ann_lee, as_sent, bo_kim, from_ann, from_bo, from_cy, gmail_quotation, note }
+import ../helpers/emails {
+  ann_lee, as_sent, bo_kim, from_ann, from_bo, from_cy, gmail_quotation, note,
+}
 import ../helpers/piles { cells, findings_in, items, taken_in }
 
 test "an altered email is read, though its quotation spaces the subject differently" {

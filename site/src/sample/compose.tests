@@ -1,7 +1,9 @@
 // The truth about an invented conversation can be worked out again from what was handed over.
 import ../case/case { Case }
 import ../mail/intake { read_documents }
-import ../helpers/invented { Step, is_misquoted, is_quoted, parent, positions, stems_from, survives, write }
+import ../helpers/invented {
+  Step, is_misquoted, is_quoted, parent, positions, stems_from, survives, write,
+}
 import ../helpers/piles { case_as_labeled, cells }
 
 fn step_of(case: Case, message: Size) -> Int {

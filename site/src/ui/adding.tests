@@ -3,7 +3,6 @@ import test_tabs { css, open_tab, wait }
 import ../helpers/emails { note }
 import ../helpers/pasting { add_emails, open_pile }
 
-
 with test_tabs
 
 const warning = note("Ann", "9:07", "The bolts will not hold.")

@@ -4,7 +4,6 @@ import ../helpers/emails { ann_lee, cy_fox, from_ann, note, pat_cole }
 import ../helpers/piles { read_columns }
 import ../helpers/pasting { add_emails, open_pile }
 
-
 with test_tabs
 
 test "each skipped email names the one on the list that has all of it" {

@@ -6,7 +6,6 @@ import ../helpers/emails { from_ann, from_bo }
 import ../helpers/piles { read_columns }
 import ../helpers/pasting { add_emails, open_pile }
 
-
 with test_tabs
 
 const address = "/?case=own&view=boilerplate"

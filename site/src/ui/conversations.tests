@@ -4,7 +4,6 @@ import ../helpers/emails { ann_lee, from_ann, from_bo, lunch, pat_cole }
 import ../helpers/piles { read_columns }
 import ../helpers/pasting { open_pile }
 
-
 with test_tabs
 
 test "each conversation is listed with what's wrong in it" {

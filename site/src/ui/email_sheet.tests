@@ -2,7 +2,6 @@ import test_tabs { css, open_tab }
 
 import ../helpers/pasting { add_emails }
 
-
 with test_tabs
 
 test "a source opens at the quotation that a message was rebuilt from" {
