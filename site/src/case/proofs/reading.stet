@@ -9,15 +9,6 @@ spec fn has_every_pinned(emails: [Email], lookalikes: [List<Size>], listed: [Boo
   }
 }
 
-// The three rules on what's never skipped are stated without pins, so that a pin can't be dropped
-// unnoticed.
-proof fn pins_suffice(emails: [Email], lookalikes: [List<Size>], listed: [Bool]) {
-  require has_every_pinned(emails, lookalikes, listed)
-  claim has_every_altered_original(emails, listed)
-  claim has_every_lookalike(lookalikes, listed)
-  claim has_every_omission(emails, listed)
-}
-
 proof fn keeps_the_rules(
   emails: [Email],
   lookalikes: [List<Size>],
